@@ -1,0 +1,38 @@
+// What the judges supply.
+
+// A length of time, or a time since the contest began.
+pub type Seconds = Int where 0 <= it <= 0xffff_ffff
+
+// `rejected` is any failure that costs a penalty, such as a wrong answer or a time limit.
+pub type Verdict = accepted | rejected | compile_error
+
+pub data Team { name: Text, has_confirmed_invitation: Bool = false }
+
+pub data Submission {
+  id: Int,  // Of two submissions in the same second, the one with the lower id came first.
+  team: Text,
+  problem: Text,
+  submitted_at: Seconds,
+  original: Verdict,
+  corrected: Verdict,
+  announced_at: Seconds,                     // when the team saw the original verdict
+  correction_announced_at: Seconds? = none,  // none if it wasn't told during the contest
+}
+
+pub data Contest {
+  duration: Seconds,
+  problems: List<Text>,
+  teams: List<Team>,
+  submissions: List<Submission>,
+}
+
+// Why a contest's records were refused. A number is a submission's id.
+pub type Invalid =
+  | duplicate_team(team: Text)
+  | duplicate_problem(problem: Text)
+  | duplicate_submission(id: Int)
+  | unknown_team(id: Int, team: Text)
+  | unknown_problem(id: Int, problem: Text)
+  | submitted_after_end(id: Int)
+  | announced_before_submitted(id: Int)
+  | corrected_before_announced(id: Int)
