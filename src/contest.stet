@@ -19,11 +19,16 @@ pub data Submission {
   correction_announced_at: Seconds? = none,  // none if it wasn't told during the contest
 }
 
+pub data Policy {
+  penalty_minutes: u16 = 20,  // for each rejection before a problem is solved
+}
+
 pub data Contest {
   duration: Seconds,
   problems: List<Text>,
   teams: List<Team>,
   submissions: List<Submission>,
+  policy: Policy,
 }
 
 // Why a contest's records were refused. A number is a submission's id.

@@ -1,8 +1,9 @@
 // Builders that the tests share. Their times are in minutes, and every contest lasts five hours.
-import ./contest { Contest, Seconds, Submission, Team, Verdict }
-import ./history { Attempt }
+import ./contest { Contest, Policy, Submission, Team, Verdict }
+import ./history { Attempt, History }
 
 pub const duration = 300 * 60
+pub const policy = Policy {}
 
 // What the faulty tests said, and what the corrected ones say.
 pub table Fate     | original: Verdict | corrected: Verdict {
@@ -22,6 +23,10 @@ pub fn attempt(minute: Int, fate: Fate, told: Int = 300) -> Attempt {
     announced_at: minute * 60,
     correction_announced_at: told * 60,
   }
+}
+
+pub fn history_of(attempts: [Attempt]) -> History {
+  History { problem: "A", attempts: copy attempts }
 }
 
 // A contest on the problems A, B and C. Each row of the log has a team, a problem and an attempt.
@@ -45,5 +50,6 @@ pub fn contest_of(teams: [Str], log: [(Str, Str, Attempt)]) -> Contest {
     problems: ["A", "B", "C"],
     teams: teams.map(name => Team { name }),
     submissions,
+    policy,
   }
 }

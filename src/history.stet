@@ -12,6 +12,8 @@ pub data Attempt {
   correction_announced_at: Seconds,
 }
 
+pub fn Attempt.is_correct(self) -> Bool { @corrected is :accepted }
+
 // One team's attempts at one problem, oldest first.
 pub data History { problem: Text, attempts: List<Attempt> }
 
