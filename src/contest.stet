@@ -1,4 +1,5 @@
 // What the judges supply.
+import json { Json }
 
 // A length of time, or a time since the contest began.
 pub type Seconds = Int where 0 <= it <= 0xffff_ffff
@@ -31,6 +32,8 @@ pub data Contest {
   policy: Policy,
 }
 
+pub Contest is Json
+
 // Why a contest's records were refused. A number is a submission's id.
 pub type Invalid =
   | duplicate_team(team: Text)
@@ -41,3 +44,19 @@ pub type Invalid =
   | submitted_after_end(id: Int)
   | announced_before_submitted(id: Int)
   | corrected_before_announced(id: Int)
+
+pub fn Invalid.message(self) -> Text {
+  match self {
+    :duplicate_team(team) => "the team {json.quote(team)} is listed twice"
+    :duplicate_problem(problem) => "the problem {json.quote(problem)} is listed twice"
+    :duplicate_submission(id) => "two submissions have the id {id}"
+    :unknown_team(id, team) => "submission {id} is from the unknown team {json.quote(team)}"
+    :unknown_problem(id, problem) =>
+      "submission {id} is for the unknown problem {json.quote(problem)}"
+    :submitted_after_end(id) => "submission {id} was made after the contest ended"
+    :announced_before_submitted(id) =>
+      "submission {id} has its verdict announced before it was made"
+    :corrected_before_announced(id) =>
+      "submission {id} has its correction announced before its verdict"
+  }
+}

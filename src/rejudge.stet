@@ -1,4 +1,5 @@
 // The library's entry point: `revise` turns the judges' records into revised results.
+import json { Json }
 import ./contest { Contest }
 import ./history { Entrant }
 import ./ranking { Score }
@@ -16,6 +17,8 @@ pub data Standing {
 pub data Revision {
   standings: List<Standing>,  // best first, and tied teams in the contest's order
 }
+
+pub Revision is Json { writes_null = true }
 
 // Fails with a `contest.Invalid` if the records contradict themselves.
 pub fn revise(contest: Contest) -> Revision {

@@ -1,0 +1,79 @@
+// Writes a revision for people to read.
+import unicode
+import ./contest { Seconds }
+import ./rejudge { Revision, Standing }
+import ./remedy { Remedy, Solve }
+
+pub fn text(revision: Revision) -> Text {
+  [standings_section(revision.standings), remedies_section(revision.standings)].join("\n")
+}
+
+fn standings_section(standings: [Standing]) -> Text {
+  rows: List<List<Text>> = standings.map(row => [
+    "{row.rank}",
+    row.team,
+    "{row.score.solved}",
+    "{row.score.penalty}",
+    "rank {row.original_rank}, {row.original_score.solved} solved, {row.original_score.penalty} min",
+  ])
+  section("Standings", ["Rank", "Team", "Solved", "Penalty", "Was"], rows, [
+    :right,
+    :left,
+    :right,
+    :right,
+  ])
+}
+
+fn remedies_section(standings: [Standing]) -> Text {
+  var rows = List<List<Text>>()
+  for standing in standings {
+    for remedy in standing.remedies {
+      reasons = reasons_for(remedy)
+      if reasons.is_empty() { continue }
+      rows.push([
+        standing.team,
+        remedy.problem,
+        solve_text(remedy.original_solve),
+        solve_text(remedy.solve),
+        reasons.join("; "),
+      ])
+    }
+  }
+
+  section("Remedies", ["Team", "Problem", "Was", "Now", "Why"], rows)
+}
+
+// It's empty if the rejudge made no difference to the team on this problem.
+fn reasons_for(remedy: Remedy) -> List<Text> {
+  var reasons = List<Text>()
+  if remedy.wrongful_rejection is some(rejection) {
+    retries = rejection.needless_retries.with_noun("retry", "retries")
+    reasons.push("wrongly rejected at {clock(rejection.submitted_at)}, {retries} disregarded")
+  }
+
+  if reasons.is_empty() and remedy.solve != remedy.original_solve {
+    reasons.push("an earlier verdict changed")
+  }
+
+  reasons
+}
+
+fn solve_text(solve: Solve?) -> Text {
+  if solve is some(solved) { "{solved.penalty} min" } else { "unsolved" }
+}
+
+fn clock(time: Seconds) -> Text {
+  "{time / 3600}:{(time / 60 % 60).zero_pad(2)}:{(time % 60).zero_pad(2)}"
+}
+
+// Names only ever go in a table's cells, where control characters are made harmless.
+fn section(
+  title: Str,
+  take heading: List<Text>,
+  take rows: List<List<Text>>,
+  alignments: [unicode.Align] = [],
+) -> Text {
+  if rows.is_empty() { return "{title}: none\n" }
+  rows.insert(0, heading)
+  "{title}\n{unicode.format_table(rows, alignments)}"
+}

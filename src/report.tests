@@ -1,0 +1,33 @@
+import ./helpers { attempt, contest_of }
+import ./history
+
+test "the report has the standings, and a remedy for each result that changed" {
+  recompiled = history.Attempt { ..attempt(5, :wrong), corrected: :compile_error }
+  records = contest_of(
+    ["ants", "bees"],
+    [
+      ("ants", "A", recompiled),
+      ("ants", "A", attempt(40, :correct)),
+      ("ants", "B", attempt(50, :wrong)),
+      ("bees", "A", attempt(10, :wrongly_rejected)),
+      ("bees", "A", attempt(20, :wrong)),
+    ],
+  )
+  expect text(rejudge.revise(records)) == """
+    Standings
+    Rank  Team  Solved  Penalty  Was
+       1  bees       1       10  rank 2, 0 solved, 0 min
+       2  ants       1       40  rank 1, 1 solved, 60 min
+
+    Remedies
+    Team  Problem  Was       Now     Why
+    bees  A        unsolved  10 min  wrongly rejected at 0:10:00, 1 retry disregarded
+    ants  A        60 min    40 min  an earlier verdict changed
+
+    """
+}
+
+test "a team's name can't forge a line of the report" {
+  printed = text(rejudge.revise(contest_of(["ants\n1  bees"], [])))
+  expect printed.contains("ants\u{FFFD}1  bees")
+}
