@@ -22,6 +22,10 @@ pub data Submission {
 
 pub data Policy {
   penalty_minutes: u16 = 20,  // for each rejection before a problem is solved
+
+  // A correction that leaves at least this long to go gives a team a fair chance to try again.
+  // With none, no notice is enough.
+  fair_notice: Seconds? = none,
 }
 
 pub data Contest {

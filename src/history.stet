@@ -14,8 +14,17 @@ pub data Attempt {
 
 pub fn Attempt.is_correct(self) -> Bool { @corrected is :accepted }
 
+pub fn Attempt.is_false_acceptance(self) -> Bool { @original is :accepted and not @is_correct() }
+
 // One team's attempts at one problem, oldest first.
 pub data History { problem: Text, attempts: List<Attempt> }
+  where every at in 1..attempts.size { attempts[at - 1].submitted_at <= attempts[at].submitted_at }
+
+// Leaves out everything after the first truly correct attempt, which is all that a remedy may see.
+pub fn History.until_solved(self) -> History {
+  at = @attempts.find_where(attempt => attempt.is_correct()) else return self
+  History { problem: @problem, attempts: copy @attempts[..at + 1] }
+}
 
 // A team, with a history for each problem that it tried, in the contest's order of problems.
 pub data Entrant { name: Text, has_confirmed_invitation: Bool, histories: List<History> }
