@@ -20,12 +20,23 @@ pub data Submission {
   correction_announced_at: Seconds? = none,  // none if it wasn't told during the contest
 }
 
+// `uphold` lets a false acceptance count as a solve, `revoke` treats it as the corrected verdict
+// says, and `refer` asks the judges for a ruling.
+pub type Action = uphold | revoke | refer
+
 pub data Policy {
   penalty_minutes: u16 = 20,  // for each rejection before a problem is solved
 
   // A correction that leaves at least this long to go gives a team a fair chance to try again.
   // With none, no notice is enough.
   fair_notice: Seconds? = none,
+
+  // What to do about a false acceptance that misled a team, with no fair notice of the correction.
+  if_stopped_work: Action = :refer,
+  if_kept_working: Action = :refer,
+
+  // Whether the time that a false acceptance kept a team idle comes off its later solve.
+  refunds_idle_time: Bool = false,
 }
 
 pub data Contest {

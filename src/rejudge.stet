@@ -24,7 +24,7 @@ pub Revision is Json { writes_null = true }
 pub fn revise(contest: Contest) -> Revision {
   entrants = history.entrants(contest)
   remedies = entrants.map(entrant => {
-    entrant.histories.map(each => remedy.remedy_for(each, contest.policy))
+    entrant.histories.map(each => remedy.remedy_for(each, contest))
   })
 
   var standings = standings_of(entrants, remedies)

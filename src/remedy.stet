@@ -1,6 +1,7 @@
 // Rebuilds one team's result on one problem.
-import ./contest { Policy, Seconds }
+import ./contest { Action, Contest, Policy, Seconds }
 import ./history { Attempt, History }
+import ./reliance { Finding }
 
 // `penalty` is the minute of the solve plus the charge for the rejections before it.
 pub data Solve { minute: Size, penalty: Int }
@@ -8,20 +9,58 @@ pub data Solve { minute: Size, penalty: Int }
 // A correct program was rejected, and the team then made `needless_retries` more submissions.
 pub data WrongfulRejection { submitted_at: Seconds, needless_retries: Size }
 
+// A bad program was accepted. While `action` is `refer`, the acceptance doesn't count.
+pub data FalseAcceptance {
+  submitted_at: Seconds,
+  finding: Finding,
+  idle_seconds: Seconds,
+  action: Action,
+  solve_if_upheld: Solve,
+}
+
 // What a team gets for a problem, and why. `solve` is none if the problem isn't solved.
 pub data Remedy {
   problem: Text,
   original_solve: Solve?,
   solve: Solve?,
   wrongful_rejection: WrongfulRejection?,
+  false_acceptance: FalseAcceptance?,
 }
 
-pub fn remedy_for(history: History, policy: Policy) -> Remedy {
+pub fn remedy_for(history: History, contest: Contest) -> Remedy {
+  counted = history.until_solved()
+  acceptance = false_acceptance(counted, contest)
+  solve = if acceptance is some(found) and found.action is :uphold {
+    some(found.solve_if_upheld)
+  } else {
+    true_solve(counted, contest.policy)
+  }
+
   Remedy {
     problem: history.problem,
-    original_solve: original_solve(history.attempts, policy),
-    solve: true_solve(history.attempts, policy),
+    original_solve: original_solve(history.attempts, contest.policy),
+    solve,
     wrongful_rejection: wrongful_rejection(history.attempts),
+    false_acceptance: acceptance,
+  }
+}
+
+fn false_acceptance(counted: History, contest: Contest) -> FalseAcceptance? {
+  found = try reliance.assess(counted, contest)
+  FalseAcceptance {
+    submitted_at: counted.attempts[found.attempt].submitted_at,
+    finding: found.finding,
+    idle_seconds: reliance.idle_time(counted, contest.duration),
+    action: action_for(found.finding, contest.policy),
+    solve_if_upheld: revised_solve(counted, found.attempt, contest.policy),
+  }
+}
+
+fn action_for(finding: Finding, policy: Policy) -> Action {
+  match finding {
+    :not_misled | :warned_in_time => :revoke
+    :kept_working => policy.if_kept_working
+    :stopped_work => policy.if_stopped_work
   }
 }
 
@@ -31,10 +70,16 @@ fn original_solve(attempts: [Attempt], policy: Policy) -> Solve? {
   solve_of(attempts[at].submitted_at, rejections, policy)
 }
 
-fn true_solve(attempts: [Attempt], policy: Policy) -> Solve? {
-  at = try attempts.find_where(attempt => attempt.is_correct())
-  rejections = attempts[..at].count(attempt => attempt.corrected is :rejected)
-  solve_of(attempts[at].submitted_at, rejections, policy)
+fn true_solve(counted: History, policy: Policy) -> Solve? {
+  revised_solve(counted, try counted.attempts.find_where(attempt => attempt.is_correct()), policy)
+}
+
+// The solve that a team has if the attempt at position `at` is the one that counts.
+fn revised_solve(counted: History, at: Size, policy: Policy) -> Solve {
+  submitted_at = counted.attempts[at].submitted_at
+  refund = if policy.refunds_idle_time { reliance.idle_time(counted, submitted_at) } else { 0 }
+  rejections = counted.attempts[..at].count(attempt => attempt.corrected is :rejected)
+  solve_of(submitted_at - refund, rejections, policy)
 }
 
 fn solve_of(time: Seconds, rejections: Size, policy: Policy) -> Solve {

@@ -1,7 +1,7 @@
-import ./helpers { attempt, history_of, policy }
+import ./helpers { attempt, contest_of, history_of, policy }
 
 fn remedy_of(attempts: [Attempt], chosen: Policy = policy) -> Remedy {
-  remedy_for(history_of(attempts), chosen)
+  remedy_for(history_of(attempts), Contest { ..contest_of([], []), policy: chosen })
 }
 
 test "a solve costs its minute and a charge for each earlier rejection" {
@@ -45,4 +45,53 @@ test "a wrongful rejection after an acceptance needs no remedy" {
   remedy = remedy_of([attempt(10, :correct), attempt(20, :wrongly_rejected)])
   expect remedy.solve == Solve { minute: 10, penalty: 10 }
   expect remedy.wrongful_rejection is none
+}
+
+test "the policy decides a false acceptance that stopped a team" {
+  action = each(Action.all)
+  remedy = remedy_of([attempt(5, :wrong), attempt(10, :falsely_accepted)], Policy {
+    if_stopped_work: action,
+    if_kept_working: each(Action.all),
+  })
+
+  shown = Solve { minute: 10, penalty: 30 }
+  expect remedy.original_solve == shown
+  expect remedy.solve == if action is :uphold { some(shown) } else { none }
+  expect remedy.false_acceptance == FalseAcceptance {
+    submitted_at: 600,
+    finding: :stopped_work,
+    idle_seconds: 290 * 60,
+    action,
+    solve_if_upheld: shown,
+  }
+}
+
+test "a team that kept working has a rule of its own, and its later solve still counts" {
+  action = each(Action.all)
+  remedy = remedy_of([attempt(10, :falsely_accepted), attempt(50, :correct)], Policy {
+    if_stopped_work: each(Action.all),
+    if_kept_working: action,
+  })
+
+  expect remedy.solve?.penalty == if action is :uphold { 10 } else { 70 }
+}
+
+test "fixing the program after a late correction doesn't cost an upheld acceptance" {
+  attempts = [attempt(10, :falsely_accepted, told: 290), attempt(295, :correct)]
+  expect remedy_of(attempts, Policy { if_stopped_work: :uphold }).solve?.penalty == 10
+}
+
+test "an acceptance is revoked if the team was warned in time or never misled" {
+  lenient = Policy { fair_notice: 1800, if_stopped_work: :uphold, if_kept_working: :uphold }
+  remedy = remedy_of([attempt(10, :falsely_accepted, told: each(10, 100))], lenient)
+  expect remedy.solve is none
+  expect remedy.false_acceptance?.action == :revoke
+}
+
+test "idle time comes off the later solve if the policy refunds it" {
+  attempts = [attempt(10, :falsely_accepted, told: 100), attempt(115, :correct)]
+  expect remedy_of(attempts, Policy { fair_notice: 1800 }).solve
+    == Solve { minute: 115, penalty: 135 }
+  expect remedy_of(attempts, Policy { fair_notice: 1800, refunds_idle_time: true }).solve
+    == Solve { minute: 25, penalty: 45 }
 }

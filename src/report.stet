@@ -2,7 +2,7 @@
 import unicode
 import ./contest { Seconds }
 import ./rejudge { Revision, Standing }
-import ./remedy { Remedy, Solve }
+import ./remedy { FalseAcceptance, Remedy, Solve }
 
 pub fn text(revision: Revision) -> Text {
   [standings_section(revision.standings), remedies_section(revision.standings)].join("\n")
@@ -46,6 +46,16 @@ fn remedies_section(standings: [Standing]) -> Text {
 // It's empty if the rejudge made no difference to the team on this problem.
 fn reasons_for(remedy: Remedy) -> List<Text> {
   var reasons = List<Text>()
+  if remedy.false_acceptance is some(acceptance) {
+    outcome = match acceptance.action {
+      :uphold => "upheld"
+      :revoke => "revoked"
+      :refer => "needs a ruling"
+    }
+
+    reasons.push("{acceptance_text(acceptance)}: {outcome}")
+  }
+
   if remedy.wrongful_rejection is some(rejection) {
     retries = rejection.needless_retries.with_noun("retry", "retries")
     reasons.push("wrongly rejected at {clock(rejection.submitted_at)}, {retries} disregarded")
@@ -56,6 +66,16 @@ fn reasons_for(remedy: Remedy) -> List<Text> {
   }
 
   reasons
+}
+
+fn acceptance_text(acceptance: FalseAcceptance) -> Text {
+  idle = if acceptance.idle_seconds > 0 {
+    ", idle for {clock(acceptance.idle_seconds)}"
+  } else {
+    ""
+  }
+
+  "falsely accepted at {clock(acceptance.submitted_at)}, {acceptance.finding.text}{idle}"
 }
 
 fn solve_text(solve: Solve?) -> Text {

@@ -31,3 +31,20 @@ test "a team's name can't forge a line of the report" {
   printed = text(rejudge.revise(contest_of(["ants\n1  bees"], [])))
   expect printed.contains("ants\u{FFFD}1  bees")
 }
+
+test "the report says what a false acceptance did to a team, and what became of it" {
+  var records = contest_of(
+    ["ants"],
+    [
+      ("ants", "A", attempt(10, :falsely_accepted)),
+      ("ants", "B", attempt(20, :falsely_accepted, told: 20)),
+      ("ants", "C", attempt(30, :falsely_accepted)),
+      ("ants", "C", attempt(40, :wrong)),
+    ],
+  )
+  records.policy.if_stopped_work = :uphold
+  printed = text(rejudge.revise(records))
+  expect printed.contains("falsely accepted at 0:10:00, stopped work, idle for 4:50:00: upheld\n")
+  expect printed.contains("falsely accepted at 0:20:00, not misled: revoked\n")
+  expect printed.contains("falsely accepted at 0:30:00, kept working: needs a ruling\n")
+}
