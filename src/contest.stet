@@ -39,12 +39,18 @@ pub data Policy {
   refunds_idle_time: Bool = false,
 }
 
+pub type Decision = uphold | revoke
+
+// The judges' answer to a case that was referred to them.
+pub data Ruling { team: Text, problem: Text, decision: Decision }
+
 pub data Contest {
   duration: Seconds,
   problems: List<Text>,
   teams: List<Team>,
   submissions: List<Submission>,
   policy: Policy,
+  rulings: List<Ruling> = [],
 }
 
 pub Contest is Json
@@ -59,6 +65,8 @@ pub type Invalid =
   | submitted_after_end(id: Int)
   | announced_before_submitted(id: Int)
   | corrected_before_announced(id: Int)
+  | no_such_case(team: Text, problem: Text)
+  | conflicting_ruling(team: Text, problem: Text)
 
 pub fn Invalid.message(self) -> Text {
   match self {
@@ -73,5 +81,12 @@ pub fn Invalid.message(self) -> Text {
       "submission {id} has its verdict announced before it was made"
     :corrected_before_announced(id) =>
       "submission {id} has its correction announced before its verdict"
+    :no_such_case(team, problem) => "{ruling_name(team, problem)} isn't on a case that was referred"
+    :conflicting_ruling(team, problem) =>
+      "{ruling_name(team, problem)} contradicts another on the same history"
   }
+}
+
+fn ruling_name(team: Str, problem: Str) -> Text {
+  "the ruling for {json.quote(team)} on {json.quote(problem)}"
 }

@@ -4,6 +4,7 @@ import ./contest { Contest }
 import ./history { Entrant }
 import ./ranking { Score }
 import ./remedy { Remedy }
+import ./rulings { Case }
 
 pub data Standing {
   team: Text,
@@ -16,6 +17,7 @@ pub data Standing {
 
 pub data Revision {
   standings: List<Standing>,  // best first, and tied teams in the contest's order
+  cases: List<Case>,
 }
 
 pub Revision is Json { writes_null = true }
@@ -23,13 +25,14 @@ pub Revision is Json { writes_null = true }
 // Fails with a `contest.Invalid` if the records contradict themselves.
 pub fn revise(contest: Contest) -> Revision {
   entrants = history.entrants(contest)
+  precedents = rulings.precedents(entrants, contest)
   remedies = entrants.map(entrant => {
-    entrant.histories.map(each => remedy.remedy_for(each, contest))
+    entrant.histories.map(each => remedy.remedy_for(each, contest, precedents))
   })
 
   var standings = standings_of(entrants, remedies)
   standings.sort_by(standing => standing.rank)
-  Revision { standings }
+  Revision { standings, cases: rulings.open_cases(entrants, remedies) }
 }
 
 // `remedies` and the result are in the order of `entrants`.

@@ -1,5 +1,5 @@
 // Rebuilds one team's result on one problem.
-import ./contest { Action, Contest, Policy, Seconds }
+import ./contest { Action, Contest, Decision, Policy, Seconds }
 import ./history { Attempt, History }
 import ./reliance { Finding }
 
@@ -15,6 +15,7 @@ pub data FalseAcceptance {
   finding: Finding,
   idle_seconds: Seconds,
   action: Action,
+  is_by_ruling: Bool,
   solve_if_upheld: Solve,
 }
 
@@ -27,9 +28,18 @@ pub data Remedy {
   false_acceptance: FalseAcceptance?,
 }
 
-pub fn remedy_for(history: History, contest: Contest) -> Remedy {
+// The false acceptance, if it's still waiting for a ruling.
+pub fn Remedy.open_case(self) -> FalseAcceptance? {
+  acceptance = try @false_acceptance
+  if acceptance.action is :refer { acceptance } else { none }
+}
+
+// The judges' rulings, each under a history that has been cut by `History.until_solved`.
+pub type Precedents = Map<History, Decision>
+
+pub fn remedy_for(history: History, contest: Contest, precedents: Precedents) -> Remedy {
   counted = history.until_solved()
-  acceptance = false_acceptance(counted, contest)
+  acceptance = false_acceptance(counted, contest, precedents)
   solve = if acceptance is some(found) and found.action is :uphold {
     some(found.solve_if_upheld)
   } else {
@@ -45,13 +55,25 @@ pub fn remedy_for(history: History, contest: Contest) -> Remedy {
   }
 }
 
-fn false_acceptance(counted: History, contest: Contest) -> FalseAcceptance? {
+fn false_acceptance(
+  counted: History,
+  contest: Contest,
+  precedents: Precedents,
+) -> FalseAcceptance? {
   found = try reliance.assess(counted, contest)
+  ruling = precedents.get(counted)
+  action: Action = match ruling {
+    some(:uphold) => :uphold
+    some(:revoke) => :revoke
+    none => action_for(found.finding, contest.policy)
+  }
+
   FalseAcceptance {
     submitted_at: counted.attempts[found.attempt].submitted_at,
     finding: found.finding,
     idle_seconds: reliance.idle_time(counted, contest.duration),
-    action: action_for(found.finding, contest.policy),
+    action,
+    is_by_ruling: ruling is not none,
     solve_if_upheld: revised_solve(counted, found.attempt, contest.policy),
   }
 }

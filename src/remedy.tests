@@ -1,7 +1,7 @@
 import ./helpers { attempt, contest_of, history_of, policy }
 
 fn remedy_of(attempts: [Attempt], chosen: Policy = policy) -> Remedy {
-  remedy_for(history_of(attempts), Contest { ..contest_of([], []), policy: chosen })
+  remedy_for(history_of(attempts), Contest { ..contest_of([], []), policy: chosen }, Precedents())
 }
 
 test "a solve costs its minute and a charge for each earlier rejection" {
@@ -62,6 +62,7 @@ test "the policy decides a false acceptance that stopped a team" {
     finding: :stopped_work,
     idle_seconds: 290 * 60,
     action,
+    is_by_ruling: false,
     solve_if_upheld: shown,
   }
 }

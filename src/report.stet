@@ -3,9 +3,14 @@ import unicode
 import ./contest { Seconds }
 import ./rejudge { Revision, Standing }
 import ./remedy { FalseAcceptance, Remedy, Solve }
+import ./rulings { Case }
 
 pub fn text(revision: Revision) -> Text {
-  [standings_section(revision.standings), remedies_section(revision.standings)].join("\n")
+  [
+    standings_section(revision.standings),
+    remedies_section(revision.standings),
+    cases_section(revision.cases),
+  ].join("\n")
 }
 
 fn standings_section(standings: [Standing]) -> Text {
@@ -43,6 +48,26 @@ fn remedies_section(standings: [Standing]) -> Text {
   section("Remedies", ["Team", "Problem", "Was", "Now", "Why"], rows)
 }
 
+// Each team has its own row, and teams that share a case have the same number.
+fn cases_section(cases: [Case]) -> Text {
+  var rows = List<List<Text>>()
+  for at, open in cases {
+    for team in open.teams {
+      rows.push([
+        "{at + 1}",
+        team,
+        open.problem,
+        solve_text(open.acceptance.solve_if_upheld),
+        solve_text(open.solve_if_revoked),
+        acceptance_text(open.acceptance),
+      ])
+    }
+  }
+
+  heading: List<Text> = ["Case", "Team", "Problem", "If upheld", "If revoked", "Why"]
+  section("Cases needing a ruling", heading, rows, [:right])
+}
+
 // It's empty if the rejudge made no difference to the team on this problem.
 fn reasons_for(remedy: Remedy) -> List<Text> {
   var reasons = List<Text>()
@@ -53,7 +78,8 @@ fn reasons_for(remedy: Remedy) -> List<Text> {
       :refer => "needs a ruling"
     }
 
-    reasons.push("{acceptance_text(acceptance)}: {outcome}")
+    source = if acceptance.is_by_ruling { " by ruling" } else { "" }
+    reasons.push("{acceptance_text(acceptance)}: {outcome}{source}")
   }
 
   if remedy.wrongful_rejection is some(rejection) {

@@ -1,4 +1,5 @@
 import ./helpers { attempt, contest_of }
+import ./contest
 import ./history
 
 test "the report has the standings, and a remedy for each result that changed" {
@@ -24,6 +25,8 @@ test "the report has the standings, and a remedy for each result that changed" {
     bees  A        unsolved  10 min  wrongly rejected at 0:10:00, 1 retry disregarded
     ants  A        60 min    40 min  an earlier verdict changed
 
+    Cases needing a ruling: none
+
     """
 }
 
@@ -47,4 +50,25 @@ test "the report says what a false acceptance did to a team, and what became of 
   expect printed.contains("falsely accepted at 0:10:00, stopped work, idle for 4:50:00: upheld\n")
   expect printed.contains("falsely accepted at 0:20:00, not misled: revoked\n")
   expect printed.contains("falsely accepted at 0:30:00, kept working: needs a ruling\n")
+}
+
+test "the report lists the open cases, and marks what a ruling settled" {
+  var records = contest_of(
+    ["ants", "bees"],
+    [
+      ("ants", "A", attempt(10, :falsely_accepted)),
+      ("bees", "A", attempt(10, :falsely_accepted)),
+      ("bees", "B", attempt(20, :falsely_accepted)),
+    ],
+  )
+  records.rulings.push(contest.Ruling { team: "bees", problem: "B", decision: :uphold })
+  printed = text(rejudge.revise(records))
+  expect printed.contains("idle for 4:40:00: upheld by ruling\n")
+  expect printed.contains("""
+    Cases needing a ruling
+    Case  Team  Problem  If upheld  If revoked  Why
+       1  ants  A        10 min     unsolved    falsely accepted at 0:10:00, stopped work, idle for 4:50:00
+       1  bees  A        10 min     unsolved    falsely accepted at 0:10:00, stopped work, idle for 4:50:00
+
+    """)
 }

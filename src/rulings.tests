@@ -1,0 +1,73 @@
+import ./contest { Decision, Ruling }
+import ./helpers { attempt, contest_of }
+import ./rejudge { revise }
+
+// On A, ants and bees have the same history. So would cats, but its acceptance came later.
+fn disputed(rulings: [Ruling]) -> Contest {
+  records = contest_of(
+    ["ants", "bees", "cats"],
+    [
+      ("ants", "A", attempt(10, :falsely_accepted)),
+      ("bees", "A", attempt(10, :falsely_accepted)),
+      ("cats", "A", attempt(11, :falsely_accepted)),
+      ("cats", "B", attempt(10, :falsely_accepted)),
+      ("cats", "C", attempt(20, :correct)),
+    ],
+  )
+  Contest { ..records, rulings: copy rulings }
+}
+
+fn on_a(team: Str, decision: Decision) -> Ruling { Ruling { team, problem: "A", decision } }
+
+fn case_names(records: Contest) -> List<Text> {
+  revise(records).cases.map(each => "{each.problem}: {each.teams.join(" ")}")
+}
+
+test "teams with the same history on a problem share a case" {
+  expect case_names(disputed([])) == ["A: ants bees", "A: cats", "B: cats"]
+}
+
+test "a ruling settles the case for each team with that history, and for no other" {
+  decision = each(Decision.all)
+  records = disputed([on_a(each("ants", "bees"), decision)])
+  expect case_names(records) == ["A: cats", "B: cats"]
+  for row in revise(records).standings {
+    on_problem_a = row.remedies[0]
+    expect (on_problem_a.solve is not none) == (decision is :uphold and row.team != "cats")
+    expect on_problem_a.false_acceptance?.is_by_ruling == (row.team != "cats")
+  }
+}
+
+test "what follows a correct program doesn't split a case" {
+  records = contest_of(
+    ["ants", "bees"],
+    [
+      ("ants", "A", attempt(10, :falsely_accepted)),
+      ("ants", "A", attempt(20, :correct)),
+      ("bees", "A", attempt(10, :falsely_accepted)),
+      ("bees", "A", attempt(20, :correct)),
+      ("bees", "A", attempt(30, :wrong)),
+    ],
+  )
+  expect case_names(records) == ["A: ants bees"]
+  expect revise(records).cases[0].solve_if_revoked == Solve { minute: 20, penalty: 40 }
+}
+
+test "rulings on one history may agree, but not disagree" {
+  expect revise(disputed([on_a("ants", :uphold), on_a("bees", :uphold)])) succeeds
+  expect revise(disputed([
+    on_a("ants", :uphold),
+    on_a("bees", :revoke),
+  ])) fails Invalid.conflicting_ruling("bees", "A")
+}
+
+test "a ruling needs a case that was referred" {
+  (team, problem) = each(("wasps", "A"), ("ants", "B"), ("cats", "C"))
+  expect revise(disputed([Ruling { team, problem, decision: :uphold }])) fails Invalid.no_such_case(
+    _, _,
+  )
+
+  var settled = disputed([on_a("ants", :uphold)])
+  settled.policy.if_stopped_work = :revoke
+  expect revise(settled) fails Invalid.no_such_case("ants", "A")
+}
