@@ -37,6 +37,8 @@ pub data Policy {
 
   // Whether the time that a false acceptance kept a team idle comes off its later solve.
   refunds_idle_time: Bool = false,
+
+  min_solved: Size = 1,  // to qualify, however many places there are
 }
 
 pub type Decision = uphold | revoke
@@ -46,6 +48,7 @@ pub data Ruling { team: Text, problem: Text, decision: Decision }
 
 pub data Contest {
   duration: Seconds,
+  places: Size,  // how many teams qualify for the next round
   problems: List<Text>,
   teams: List<Team>,
   submissions: List<Submission>,

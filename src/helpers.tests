@@ -47,6 +47,7 @@ pub fn contest_of(teams: [Str], log: [(Str, Str, Attempt)]) -> Contest {
 
   Contest {
     duration,
+    places: 1,
     problems: ["A", "B", "C"],
     teams: teams.map(name => Team { name }),
     submissions,

@@ -39,7 +39,7 @@ test "bad records exit with 1 and say why" with scenarios {
     (`"team":"ants"`, `"team":"wasps"`, `submission 1 is from the unknown team "wasps"`),
     (`"id":2`, `"id":1`, "two submissions have the id 1"),
     (`"submitted_at":600`, `"submitted_at":-1`, "submissions[1].submitted_at"),
-    ("has_confirmed_invitation", "invited", "line 1: the name at column 68 isn't allowed here"),
+    ("has_confirmed_invitation", "invited", "line 1: the name at column 79 isn't allowed here"),
   )
   with_tool(() => {
     outcome = run_command("", input: valid.replace(from, to))

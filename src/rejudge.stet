@@ -2,8 +2,9 @@
 import json { Json }
 import ./contest { Contest }
 import ./history { Entrant }
+import ./places { ExtraPlaces, Place }
 import ./ranking { Score }
-import ./remedy { Remedy }
+import ./remedy { Remedy, Solve }
 import ./rulings { Case }
 
 pub data Standing {
@@ -12,12 +13,15 @@ pub data Standing {
   score: Score,
   original_rank: Int,
   original_score: Score,
+  place: Place,
+  is_provisional: Bool,    // a ruling on an open case might change whether the team qualifies
   remedies: List<Remedy>,  // one for each problem that the team tried
 }
 
 pub data Revision {
   standings: List<Standing>,  // best first, and tied teams in the contest's order
   cases: List<Case>,
+  extra_places: ExtraPlaces,
 }
 
 pub Revision is Json { writes_null = true }
@@ -30,17 +34,22 @@ pub fn revise(contest: Contest) -> Revision {
     entrant.histories.map(each => remedy.remedy_for(each, contest, precedents))
   })
 
-  var standings = standings_of(entrants, remedies)
+  var standings = standings_of(entrants, remedies, contest)
   standings.sort_by(standing => standing.rank)
-  Revision { standings, cases: rulings.open_cases(entrants, remedies) }
+  Revision {
+    standings,
+    cases: rulings.open_cases(entrants, remedies),
+    extra_places: places.extra_places(standings.map(standing => standing.place), contest.places),
+  }
 }
 
 // `remedies` and the result are in the order of `entrants`.
-fn standings_of(entrants: [Entrant], remedies: [List<Remedy>]) -> List<Standing> {
-  scores = remedies.map(own => ranking.score_of(own.filter_map(each => each.solve)))
-  originals = remedies.map(own => ranking.score_of(own.filter_map(each => each.original_solve)))
+fn standings_of(entrants: [Entrant], remedies: [List<Remedy>], contest: Contest) -> List<Standing> {
+  scores = scores_by(remedies, each => each.solve)
+  originals = scores_by(remedies, each => each.original_solve)
   ranks = ranking.ranks(scores, scores)
   original_ranks = ranking.ranks(originals, originals)
+  provisional = places.provisional(scores, scores_by(remedies, each => each.best_solve()), contest)
 
   List.filled_by(entrants.size, at => Standing {
     team: entrants[at].name,
@@ -48,6 +57,15 @@ fn standings_of(entrants: [Entrant], remedies: [List<Remedy>]) -> List<Standing>
     score: scores[at],
     original_rank: original_ranks[at],
     original_score: originals[at],
+    place: places.place_for(
+      places.qualifies(ranks[at], scores[at], contest),
+      entrants[at].has_confirmed_invitation,
+    ),
+    is_provisional: provisional[at],
     remedies: remedies[at],
   })
+}
+
+fn scores_by(remedies: [List<Remedy>], solve: fn(Remedy) -> Solve?) -> List<Score> {
+  remedies.map(own => ranking.score_of(own.filter_map(solve)))
 }

@@ -34,6 +34,9 @@ pub fn Remedy.open_case(self) -> FalseAcceptance? {
   if acceptance.action is :refer { acceptance } else { none }
 }
 
+// The solve that the team would have if its open case were upheld.
+pub fn Remedy.best_solve(self) -> Solve? { @open_case()?.solve_if_upheld else @solve }
+
 // The judges' rulings, each under a history that has been cut by `History.until_solved`.
 pub type Precedents = Map<History, Decision>
 

@@ -1,6 +1,7 @@
 // Writes a revision for people to read.
 import unicode
 import ./contest { Seconds }
+import ./places { ExtraPlaces }
 import ./rejudge { Revision, Standing }
 import ./remedy { FalseAcceptance, Remedy, Solve }
 import ./rulings { Case }
@@ -10,6 +11,7 @@ pub fn text(revision: Revision) -> Text {
     standings_section(revision.standings),
     remedies_section(revision.standings),
     cases_section(revision.cases),
+    extra_places_text(revision.extra_places),
   ].join("\n")
 }
 
@@ -19,14 +21,31 @@ fn standings_section(standings: [Standing]) -> Text {
     row.team,
     "{row.score.solved}",
     "{row.score.penalty}",
+    place_text(row),
     "rank {row.original_rank}, {row.original_score.solved} solved, {row.original_score.penalty} min",
   ])
-  section("Standings", ["Rank", "Team", "Solved", "Penalty", "Was"], rows, [
+  section("Standings", ["Rank", "Team", "Solved", "Penalty", "Place", "Was"], rows, [
     :right,
     :left,
     :right,
     :right,
   ])
+}
+
+fn place_text(standing: Standing) -> Text {
+  place = match standing.place {
+    :qualified => "qualified"
+    :protected => "protected"
+    :no_place => "-"
+  }
+
+  if standing.is_provisional { "{place} (provisional)" } else { place }
+}
+
+fn extra_places_text(extra: ExtraPlaces) -> Text {
+  if extra.total() == 0 { return "Extra places: none\n" }
+  reasons = "{extra.for_invitations} to protect invitations, {extra.for_ties} for ties"
+  "Extra places: {extra.total()} ({reasons})\n"
 }
 
 fn remedies_section(standings: [Standing]) -> Text {

@@ -4,7 +4,7 @@ import ./history
 
 test "the report has the standings, and a remedy for each result that changed" {
   recompiled = history.Attempt { ..attempt(5, :wrong), corrected: :compile_error }
-  records = contest_of(
+  var records = contest_of(
     ["ants", "bees"],
     [
       ("ants", "A", recompiled),
@@ -14,11 +14,12 @@ test "the report has the standings, and a remedy for each result that changed" {
       ("bees", "A", attempt(20, :wrong)),
     ],
   )
+  records.teams[0].has_confirmed_invitation = true
   expect text(rejudge.revise(records)) == """
     Standings
-    Rank  Team  Solved  Penalty  Was
-       1  bees       1       10  rank 2, 0 solved, 0 min
-       2  ants       1       40  rank 1, 1 solved, 60 min
+    Rank  Team  Solved  Penalty  Place      Was
+       1  bees       1       10  qualified  rank 2, 0 solved, 0 min
+       2  ants       1       40  protected  rank 1, 1 solved, 60 min
 
     Remedies
     Team  Problem  Was       Now     Why
@@ -26,6 +27,8 @@ test "the report has the standings, and a remedy for each result that changed" {
     ants  A        60 min    40 min  an earlier verdict changed
 
     Cases needing a ruling: none
+
+    Extra places: 1 (1 to protect invitations, 0 for ties)
 
     """
 }
@@ -64,6 +67,7 @@ test "the report lists the open cases, and marks what a ruling settled" {
   records.rulings.push(contest.Ruling { team: "bees", problem: "B", decision: :uphold })
   printed = text(rejudge.revise(records))
   expect printed.contains("idle for 4:40:00: upheld by ruling\n")
+  expect printed.contains("- (provisional)") and printed.ends_with("Extra places: none\n")
   expect printed.contains("""
     Cases needing a ruling
     Case  Team  Problem  If upheld  If revoked  Why

@@ -19,7 +19,7 @@ expect_text() {
 }
 
 cat > in <<'END'
-{"duration": 18000, "problems": ["A"], "teams": [{"name": "ants"}], "policy": {},
+{"duration": 18000, "places": 1, "problems": ["A"], "teams": [{"name": "ants"}], "policy": {},
  "submissions": [{"id": 1, "team": "ants", "problem": "A", "submitted_at": 600,
                   "announced_at": 610, "original": "rejected", "corrected": "accepted"}]}
 END

@@ -1,0 +1,44 @@
+// Decides who goes through to the next round, and how many extra places that takes.
+import ./contest { Contest }
+import ./ranking { Score }
+
+// A `protected` team no longer qualifies, but keeps its confirmed invitation.
+pub type Place = qualified | protected | no_place
+
+// The places that are needed beyond the contest's own.
+pub data ExtraPlaces { for_ties: Int, for_invitations: Int }
+
+pub fn ExtraPlaces.total(self) -> Int { @for_ties + @for_invitations }
+
+// Invitations play no part here, so a protected team can't push another one out.
+pub fn qualifies(rank: Int, score: Score, contest: Contest) -> Bool {
+  rank <= contest.places and score.solved >= contest.policy.min_solved
+}
+
+pub fn place_for(is_qualified: Bool, has_confirmed_invitation: Bool) -> Place {
+  if is_qualified { :qualified } else if has_confirmed_invitation { :protected } else { :no_place }
+}
+
+// A protected team takes a place that nobody qualified for, if there is one.
+pub fn extra_places(awarded: [Place], available: Size) -> ExtraPlaces {
+  qualified = awarded.count(place => place is :qualified)
+  protected = awarded.count(place => place is :protected)
+  unfilled = max(available - qualified, 0)
+  ExtraPlaces {
+    for_ties: max(qualified - available, 0),
+    for_invitations: max(protected - unfilled, 0),
+  }
+}
+
+// Says for each team whether the open cases might change whether it qualifies. `scores` counts
+// them all as revoked, and `hopes` as upheld. It compares the team's best and worst outcomes
+// without knowing which teams share a case, so it can flag a team that is safe.
+pub fn provisional(scores: [Score], hopes: [Score], contest: Contest) -> List<Bool> {
+  best_ranks = ranking.ranks(hopes, scores)
+  ranks_among_hopes = ranking.ranks(scores, hopes)
+  List.filled_by(scores.size, at => {
+    // A team can't be beaten by its own better outcome.
+    worst_rank = ranks_among_hopes[at] - Int(hopes[at].beats(scores[at]))
+    qualifies(best_ranks[at], hopes[at], contest) != qualifies(worst_rank, scores[at], contest)
+  })
+}
