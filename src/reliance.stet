@@ -21,6 +21,10 @@ pub data Reliance { attempt: Size, finding: Finding }
 // Returns none if there's no false acceptance. A team with several gets the gravest finding.
 // Like `idle_time`, it takes a history that has been cut by `History.until_solved`.
 pub fn assess(history: History, contest: Contest) -> Reliance? {
+  claim (result is not none) == history.attempts.any(attempt => attempt.is_false_acceptance())
+  claim if result is some(found) { found.attempt < history.attempts.size }
+  claim if is_left_believing(history, contest.duration) { result?.finding == :stopped_work }
+
   first = try history.attempts.find_where(attempt => attempt.is_false_acceptance())
   misleading = history.attempts.find_where(attempt => misled(history, attempt))
     else return Reliance { attempt: first, finding: :not_misled }
@@ -34,10 +38,21 @@ pub fn assess(history: History, contest: Contest) -> Reliance? {
   Reliance { attempt: unwarned, finding: if has_stopped { :stopped_work } else { :kept_working } }
 }
 
+// The team's last word on an unsolved problem was falsely accepted. It saw that verdict during the
+// contest, and was never told otherwise.
+pub spec fn is_left_believing(history: History, duration: Int) -> Bool {
+  history.attempts.last() is some(last)
+    and last.original is :accepted
+    and last.submitted_at <= last.announced_at < duration
+    and last.correction_announced_at == duration
+    and every attempt in history.attempts { attempt.corrected is not :accepted }
+}
+
 // The seconds before `until` in which the team had stopped work because of a false acceptance.
 // A second that several acceptances cover counts once.
 pub fn idle_time(history: History, until: Seconds) -> Seconds {
   claim result <= until
+  claim result == 0 or history.attempts.any(attempt => attempt.is_false_acceptance())
 
   var stops =
     history.attempts.filter(each => misled(history, each) and is_quiet_after(history, each))

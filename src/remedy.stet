@@ -41,6 +41,26 @@ pub fn Remedy.best_solve(self) -> Solve? { @open_case()?.solve_if_upheld else @s
 pub type Precedents = Map<History, Decision>
 
 pub fn remedy_for(history: History, contest: Contest, precedents: Precedents) -> Remedy {
+  // A correct program always counts, and only what came before it can be charged for.
+  claim if history.attempts.find_where(attempt => attempt.corrected is :accepted) is some(at) {
+    result.solve is some(solve) and is_no_worse(solve, history.attempts, at, contest.policy)
+  }
+
+  // A team that was never falsely accepted gets just what correct tests would have given it.
+  claim if every attempt in history.attempts {
+    attempt.original is not :accepted or attempt.corrected is :accepted
+  } {
+    match history.attempts.find_where(attempt => attempt.corrected is :accepted) {
+      some(at) => result.solve is some(solve)
+        and solve.penalty == plain_penalty(history.attempts, at, contest.policy)
+      none => result.solve is none
+    }
+  }
+
+  claim if reliance.is_left_believing(history, contest.duration) {
+    result.false_acceptance?.finding == :stopped_work
+  }
+
   counted = history.until_solved()
   acceptance = false_acceptance(counted, contest, precedents)
   solve = if acceptance is some(found) and found.action is :uphold {
@@ -58,11 +78,47 @@ pub fn remedy_for(history: History, contest: Contest, precedents: Precedents) ->
   }
 }
 
+// The usual contest penalty for a solve by the attempt at position `at`.
+spec fn plain_penalty(attempts: [Attempt], at: Int, policy: Policy) -> Int {
+  rejections = attempts[..at].count(attempt => attempt.corrected is :rejected)
+  attempts[at].submitted_at / 60 + rejections * policy.penalty_minutes
+}
+
+spec fn is_no_worse(solve: Solve, attempts: [Attempt], at: Int, policy: Policy) -> Bool {
+  solve.minute <= attempts[at].submitted_at / 60
+    and solve.penalty <= plain_penalty(attempts, at, policy)
+}
+
+// Once a team has sent a correct program, nothing that it submits changes its solve or its penalty.
+pub proof fn later_submissions_cost_nothing(
+  earlier: History,
+  later: History,
+  contest: Contest,
+  precedents: Precedents,
+) {
+  require earlier.attempts.any(attempt => attempt.corrected is :accepted)
+  require later.problem == earlier.problem, later.attempts.size >= earlier.attempts.size
+  require later.attempts[..earlier.attempts.size] == earlier.attempts
+
+  claim remedy_for(later, contest, precedents).solve
+    == remedy_for(earlier, contest, precedents).solve
+}
+
 fn false_acceptance(
   counted: History,
   contest: Contest,
   precedents: Precedents,
 ) -> FalseAcceptance? {
+  // Upholding an acceptance never leaves a team worse off than its last attempt would.
+  claim if result is some(acceptance) {
+    is_no_worse(
+      acceptance.solve_if_upheld,
+      counted.attempts,
+      counted.attempts.size - 1,
+      contest.policy,
+    )
+  }
+
   found = try reliance.assess(counted, contest)
   ruling = precedents.get(counted)
   action: Action = match ruling {
@@ -101,6 +157,11 @@ fn true_solve(counted: History, policy: Policy) -> Solve? {
 
 // The solve that a team has if the attempt at position `at` is the one that counts.
 fn revised_solve(counted: History, at: Size, policy: Policy) -> Solve {
+  claim is_no_worse(result, counted.attempts, at, policy)
+  claim if not counted.attempts.any(attempt => attempt.is_false_acceptance()) {
+    result.penalty == plain_penalty(counted.attempts, at, policy)
+  }
+
   submitted_at = counted.attempts[at].submitted_at
   refund = if policy.refunds_idle_time { reliance.idle_time(counted, submitted_at) } else { 0 }
   rejections = counted.attempts[..at].count(attempt => attempt.corrected is :rejected)
