@@ -31,6 +31,13 @@ pub data Entrant { name: Text, has_confirmed_invitation: Bool, histories: List<H
 
 // Returns an entrant for each of the contest's teams, in the same order.
 pub fn entrants(contest: Contest) -> List<Entrant> {
+  claim if succeeds {
+    result.size == contest.teams.size and every at, team in contest.teams {
+      result[at].name == team.name
+        and result[at].has_confirmed_invitation == team.has_confirmed_invitation
+    }
+  }
+
   problem_order = positions(contest.problems, name => :duplicate_problem(name))
   team_order = positions(contest.teams.map(team => team.name), name => :duplicate_team(name))
 

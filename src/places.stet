@@ -21,6 +21,10 @@ pub fn place_for(is_qualified: Bool, has_confirmed_invitation: Bool) -> Place {
 
 // A protected team takes a place that nobody qualified for, if there is one.
 pub fn extra_places(awarded: [Place], available: Size) -> ExtraPlaces {
+  claim result.for_ties >= 0 and result.for_invitations >= 0
+  claim result.for_ties + result.for_invitations
+    == max(awarded.count(place => place is not :no_place) - available, 0)
+
   qualified = awarded.count(place => place is :qualified)
   protected = awarded.count(place => place is :protected)
   unfilled = max(available - qualified, 0)

@@ -1,6 +1,6 @@
 // The library's entry point: `revise` turns the judges' records into revised results.
 import json { Json }
-import ./contest { Contest }
+import ./contest { Contest, Team }
 import ./history { Entrant }
 import ./places { ExtraPlaces, Place }
 import ./ranking { Score }
@@ -28,6 +28,25 @@ pub Revision is Json { writes_null = true }
 
 // Fails with a `contest.Invalid` if the records contradict themselves.
 pub fn revise(contest: Contest) -> Revision {
+  // Every team is in the standings, and a confirmed invitation is never withdrawn.
+  claim if succeeds { result.standings.size == contest.teams.size }
+  claim if succeeds {
+    every team in contest.teams {
+      any row in result.standings { is_fair_to(team, row) }
+    }
+  }
+
+  claim if succeeds {
+    every row in result.standings { is_placed_on_merit(row, result.standings, contest) }
+  }
+
+  // There are just enough extra places to seat everyone.
+  claim if succeeds {
+    seated = result.standings.count(row => row.place is not :no_place)
+    result.extra_places.for_ties + result.extra_places.for_invitations
+      == max(seated - contest.places, 0)
+  }
+
   entrants = history.entrants(contest)
   precedents = rulings.precedents(entrants, contest)
   remedies = entrants.map(entrant => {
@@ -43,8 +62,39 @@ pub fn revise(contest: Contest) -> Revision {
   }
 }
 
+// `row` is the team's. It has a place if it was invited, and is never protected if it wasn't.
+spec fn is_fair_to(team: Team, row: Standing) -> Bool {
+  row.team == team.name
+    and if team.has_confirmed_invitation {
+      row.place is not :no_place
+    } else {
+      row.place is not :protected
+    }
+}
+
+// A team qualifies just when it has solved enough and fewer teams beat it than there are places.
+spec fn is_placed_on_merit(row: Standing, standings: [Standing], contest: Contest) -> Bool {
+  ahead = standings.count(rival => rival.score.beats(row.score))
+  row.rank == ahead + 1
+    and (row.place is :qualified)
+      == (ahead < contest.places and row.score.solved >= contest.policy.min_solved)
+}
+
 // `remedies` and the result are in the order of `entrants`.
 fn standings_of(entrants: [Entrant], remedies: [List<Remedy>], contest: Contest) -> List<Standing> {
+  proved require remedies.size == entrants.size
+  claim result.size == entrants.size
+  claim every at, row in result {
+    row.team == entrants[at].name
+      and if entrants[at].has_confirmed_invitation {
+        row.place is not :no_place
+      } else {
+        row.place is not :protected
+      }
+  }
+
+  claim every row in result { is_placed_on_merit(row, result, contest) }
+
   scores = scores_by(remedies, each => each.solve)
   originals = scores_by(remedies, each => each.original_solve)
   ranks = ranking.ranks(scores, scores)
