@@ -40,6 +40,20 @@ pub fn revise(contest: Contest) -> Revision {
     every row in result.standings { is_placed_on_merit(row, result.standings, contest) }
   }
 
+  // Teams with the same history receive the same remedy.
+  claim if succeeds {
+    entered = history.entrants(contest)
+    every a in entered {
+      every b in entered {
+        if a.histories == b.histories {
+          any x in result.standings {
+            any y in result.standings { are_treated_alike(a, x, b, y) }
+          }
+        }
+      }
+    }
+  }
+
   // There are just enough extra places to seat everyone.
   claim if succeeds {
     seated = result.standings.count(row => row.place is not :no_place)
@@ -72,6 +86,16 @@ spec fn is_fair_to(team: Team, row: Standing) -> Bool {
     }
 }
 
+// `x` and `y` are the rows of `a` and `b`, and only an invitation can set them apart.
+spec fn are_treated_alike(a: Entrant, x: Standing, b: Entrant, y: Standing) -> Bool {
+  x.team == a.name
+    and y.team == b.name
+    and x.remedies == y.remedies
+    and x.score == y.score
+    and x.rank == y.rank
+    and (x.place == y.place or a.has_confirmed_invitation != b.has_confirmed_invitation)
+}
+
 // A team qualifies just when it has solved enough and fewer teams beat it than there are places.
 spec fn is_placed_on_merit(row: Standing, standings: [Standing], contest: Contest) -> Bool {
   ahead = standings.count(rival => rival.score.beats(row.score))
@@ -94,6 +118,11 @@ fn standings_of(entrants: [Entrant], remedies: [List<Remedy>], contest: Contest)
   }
 
   claim every row in result { is_placed_on_merit(row, result, contest) }
+  claim every i, a in entrants {
+    every j, b in entrants {
+      if remedies[i] == remedies[j] { are_treated_alike(a, result[i], b, result[j]) }
+    }
+  }
 
   scores = scores_by(remedies, each => each.solve)
   originals = scores_by(remedies, each => each.original_solve)
