@@ -1,0 +1,39 @@
+#!/bin/sh
+# Runs the built program, $PROGRAM, on inputs far larger than a real contest's. Work that grew with
+# the square of the teams, the rulings or one team's submissions would take minutes here.
+set -eu
+
+# Writes a contest in which each of $1 invited teams makes $2 falsely accepted submissions, one a
+# second. Each team starts a second after the one before it, and has a ruling that upholds its case.
+write_contest() {
+  awk -v teams="$1" -v each="$2" 'BEGIN {
+    printf "{\"duration\":1000000,\"places\":60,\"problems\":[\"A\"],\"policy\":{},\"teams\":["
+    for (t = 0; t < teams; t++)
+      printf "%s{\"name\":\"t%d\",\"has_confirmed_invitation\":true}\n", t ? "," : "", t
+    printf "],\"rulings\":["
+    for (t = 0; t < teams; t++)
+      printf "%s{\"team\":\"t%d\",\"problem\":\"A\",\"decision\":\"uphold\"}\n", t ? "," : "", t
+    printf "],\"submissions\":["
+    for (t = 0; t < teams; t++) for (n = 0; n < each; n++) {
+      printf "%s{\"id\":%d,\"team\":\"t%d\",\"problem\":\"A\",", id ? "," : "", id, t
+      printf "\"submitted_at\":%d,\"announced_at\":%d,", t + n, t + n
+      print "\"original\":\"accepted\",\"corrected\":\"rejected\"}"
+      id++
+    }
+    print "]}"
+  }' > in
+}
+
+expect_output() {
+  grep -qF -- "$1" out || { echo "expected '$1' in the output"; exit 1; }
+}
+
+write_contest 100000 3
+timeout 30 "$PROGRAM" in > out
+expect_output 'Extra places: 99940 (99940 to protect invitations, 0 for ties)'
+timeout 30 "$PROGRAM" in --json > out
+expect_output '"cases":[],"extra_places":{"for_ties":0,"for_invitations":99940}'
+
+write_contest 1 300000
+timeout 30 "$PROGRAM" in > out
+expect_output 'stopped work, idle for 194:26:41: upheld by ruling'
