@@ -24,7 +24,7 @@ pub data Revision {
   extra_places: ExtraPlaces,
 }
 
-pub Revision is Json { writes_null = true }
+pub Revision is Json
 
 // Fails with a `contest.Invalid` if the records contradict themselves.
 pub fn revise(contest: Contest) -> Revision {

@@ -1,0 +1,25 @@
+test "each refusal says which record is at fault" {
+  (refusal, message) = each(
+    (Invalid.duplicate_team("ants"), `the team "ants" is listed twice`),
+    (Invalid.duplicate_problem("A"), `the problem "A" is listed twice`),
+    (Invalid.unknown_problem(7, "Z"), `submission 7 is for the unknown problem "Z"`),
+    (Invalid.submitted_after_end(7), "submission 7 was made after the contest ended"),
+    (
+      Invalid.announced_before_submitted(7),
+      "submission 7 has its verdict announced before it was made",
+    ),
+    (
+      Invalid.corrected_before_announced(7),
+      "submission 7 has its correction announced before its verdict",
+    ),
+    (
+      Invalid.no_such_case("ants", "A"),
+      `the ruling for "ants" on "A" isn't on a case that was referred`,
+    ),
+    (
+      Invalid.conflicting_ruling("ants", "A"),
+      `the ruling for "ants" on "A" contradicts another on the same history`,
+    ),
+  )
+  expect refusal.message() == message
+}
