@@ -8,6 +8,7 @@ The spec is a short brief. Each question has the answer that the program uses un
 - **What can a remedy policy choose?** Whether a false acceptance that misled a team is upheld, revoked or referred for a ruling, how much notice of a correction is fair, and whether time spent idle is refunded.
 - **Is time lost on needless retries made up on other problems?** No. The retries are disregarded, but the log can't show what the team would have done instead.
 - **What is "the same history"?** The same submission times, verdicts and announcements on a problem, up to the first truly correct submission. An invitation is part of a team's history too, so of two otherwise equal teams below the line, only the one with a confirmed invitation has a place.
+- **Can an upheld false acceptance push another team below the line?** Yes. "Now qualifies" is read as qualifying on the revised standings, remedies included, so that team keeps a place only if it was invited.
 - **Who qualifies on a tie for the last place?** All of the tied teams, since any choice among them could treat equal histories differently.
 - **Can a team qualify with nothing solved?** Not unless the judges say so. Otherwise one spare place would go to every team that scored nothing.
 
@@ -20,3 +21,16 @@ The spec is a short brief. Each question has the answer that the program uses un
 5. If we qualify on the revised standings, we get a place, however many invitations are protected.
 6. The organizers are asked for just as many extra places as it takes to seat everyone.
 7. If we stopped work because of a false acceptance, the judges are told.
+
+## Other rules
+
+- Of two submissions in the same second, the one with the lower id came first. The order of the log doesn't matter.
+- A submission in the same second as an announcement doesn't count as working while the acceptance stood.
+- A team with several false acceptances on a problem has one case. It's about the earliest that misled it without fair notice, and the team stopped work if it stopped after any such acceptance.
+- A revoked false acceptance is charged like any other rejection if the team goes on to solve the problem.
+- A place may be marked provisional though no ruling could change it, when teams that share a case would move together. A place that a ruling could change is always marked.
+- A protected team takes a place that nobody qualified for before an extra one is asked for.
+- Tied teams are listed in the order of `teams`.
+- Names are compared exactly as written.
+- These are refused: an unknown JSON field, a repeated or unknown name, a repeated id, a submission at or after the contest's end, a verdict announced before its submission, a correction announced before its verdict, a ruling on a case that the policy didn't refer, and rulings that disagree on one history.
+- A time is at most 4,294,967,295 seconds and `penalty_minutes` at most 65,535, so that penalties can't overflow.

@@ -3,6 +3,9 @@ import server/scenarios { CommandResult, run_command, start_command }
 import ./helpers { attempt, contest_of }
 import ./rejudge { Revision }
 
+const readme: [u8] = embed "../README.md"
+const regional: [u8] = embed "../examples/regional.json"
+
 fn small_contest() -> Contest {
   contest_of(
     ["ants", "bees"],
@@ -68,4 +71,17 @@ test "damaged input is revised or refused, and never panics" (position: u16, new
   index = Int(position) % input.size
   if new_byte is some(byte) { input[index] = byte } else { input.truncate(index) }
   _ = report.text(rejudge.revise(json.decode_strict<Contest>(input))) catch _ { return }
+}
+
+test "the example prints what README.md shows, and its ruling settles the case" with scenarios {
+  input = regional.utf8_lossy()
+  ruling = `"rulings": [{"team": "Bees", "problem": "B", "decision": "uphold"}]`
+  with_tool(() => {
+    expect readme.contains("```text\n{run_command("", input: input).stdout}```")
+
+    settled = run_command("", input: input.replace(`"policy"`, "{ruling}, \"policy\"")).stdout
+    expect settled.contains("2  Bees       2      105  qualified  rank 1")
+    expect settled.contains("3  Ants       2      120  protected  rank 2")
+    expect settled.contains("Cases needing a ruling: none")
+  })
 }
