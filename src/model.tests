@@ -1,13 +1,19 @@
 // A slow, plain model of the rules in README.md, which works straight from the judges' log and
-// calls none of the library. It also makes the random contests that the two are compared on.
+// uses only the library's types. It also makes the random contests that the two are compared on.
 import random
-import ./contest { Action, Contest, Policy, Submission, Team, Verdict }
+import ./contest { Action, Contest, Decision, Policy, Submission, Team, Verdict }
+import ./places { ExtraPlaces, Place }
+import ./ranking { Score }
+import ./rejudge { Revision, Standing }
+import ./reliance { Finding }
+import ./remedy { FalseAcceptance, Remedy, Solve, WrongfulRejection }
+import ./rulings { Case }
 
 // Random contests keep their times on a coarse grid, so that events often coincide.
 const tick = 45
 
 pub fn random_contest(edit rng: random.Rng) -> Contest {
-  teams: List<Text> = ["ants", "bees", "cats", "dogs"]
+  teams: List<Text> = ["ants", "bees", "cats", "dogs", "eels"]
   problems: List<Text> = ["A", "B"]
   var submissions = List<Submission>()
   for id in 0..rng.below(16) {
@@ -29,9 +35,24 @@ pub fn random_contest(edit rng: random.Rng) -> Contest {
     })
   }
 
-  // The last team has the same history as the first.
+  // Dogs have the same history as ants. Eels have nearly the same as bees, so the two may share a
+  // case on just one problem, or differ only in their retries.
   twins = submissions.filter(each => each.team == "ants")
   submissions.append(twins.map(each => Submission { ..each, id: each.id + 100, team: "dogs" }))
+  for each in submissions.filter(one => one.team == "bees") {
+    var near = Submission { ..each, id: each.id + 200, team: "eels" }
+    match rng.below(12) {
+      0 => continue
+      1 => near.submitted_at = tick * rng.below(each.submitted_at / tick + 1)
+      2 => near.original = Verdict.all[rng.below(3)]
+      3 => near.announced_at = each.submitted_at
+      4 => near.correction_announced_at = none
+      else => {}
+    }
+
+    submissions.push(near)
+  }
+
   rng.shuffle(edit submissions)
 
   Contest {
@@ -51,20 +72,144 @@ pub fn random_contest(edit rng: random.Rng) -> Contest {
   }
 }
 
-// `solve` has the minute and the penalty.
-pub data Outcome { solve: (Int, Int)?, finding: Text?, idle: Int, is_referred: Bool }
-
-// `ruling` is what the judges say if the case is referred to them, or `refer` if nothing yet.
-pub fn outcome(records: Contest, team: Str, problem: Str, ruling: Action) -> Outcome {
-  own = records.submissions.filter(each => each.team == team and each.problem == problem)
-  var log = List<Submission>(), correct: Submission? = none
-  for each in own.sorted_by(one => (one.submitted_at, one.id)) {
-    log.push(each)
-    if each.corrected is :accepted {
-      correct = each
-      break
+pub fn revision(records: Contest) -> Revision {
+  scores = records.teams.map(team => scores_of(records, team.name))
+  var standings = List<Standing>()
+  for wanted in 1..=records.teams.size {
+    for at in 0..records.teams.size {
+      if rank(scores[at].now, scores.map(each => each.now)) == wanted {
+        standings.push(standing(records, at, scores))
+      }
     }
   }
+
+  // Seat the teams one at a time, and ask for a place whenever none is left.
+  var left: Int = records.places, extra_places = ExtraPlaces { for_ties: 0, for_invitations: 0 }
+  for place in [Place.qualified, :protected] {
+    for _ in standings.filter(row => row.place == place) {
+      if left > 0 {
+        left -= 1
+      } else if place is :qualified {
+        extra_places.for_ties += 1
+      } else {
+        extra_places.for_invitations += 1
+      }
+    }
+  }
+
+  Revision { standings, cases: cases(records), extra_places }
+}
+
+// `best` is the team's score if all of its open cases are upheld.
+data Scores { original: Score, now: Score, best: Score }
+
+fn scores_of(records: Contest, team: Str) -> Scores {
+  nothing = Score { solved: 0, penalty: 0, last_solve: 0 }
+  var scores = Scores { original: nothing, now: nothing, best: nothing }
+  for own in remedies(records, team) {
+    add(edit scores.original, own.original_solve)
+    add(edit scores.now, own.solve)
+    is_open = own.false_acceptance?.action == :refer
+    add(edit scores.best, if is_open { own.false_acceptance?.solve_if_upheld } else { own.solve })
+  }
+
+  scores
+}
+
+fn add(edit score: Score, solve: Solve?) {
+  solved = solve else return
+  score.solved += 1
+  score.penalty += solved.penalty
+  score.last_solve = max(score.last_solve, solved.minute)
+}
+
+fn rank(score: Score, rivals: [Score]) -> Int {
+  1 + rivals.count(rival => ranking_key(rival) < ranking_key(score))
+}
+
+// The lowest key wins.
+fn ranking_key(score: Score) -> (Int, Int, Int) { (-score.solved, score.penalty, score.last_solve) }
+
+fn qualifies(records: Contest, score: Score, rivals: [Score]) -> Bool {
+  rank(score, rivals) <= records.places and score.solved >= records.policy.min_solved
+}
+
+fn standing(records: Contest, at: Int, scores: [Scores]) -> Standing {
+  team = records.teams[at]
+  own = scores[at]
+  rivals = scores[..at] + scores[at + 1..]
+  rivals_now = rivals.map(each => each.now)
+  Standing {
+    team: team.name,
+    rank: rank(own.now, rivals_now),
+    score: own.now,
+    original_rank: rank(own.original, rivals.map(each => each.original)),
+    original_score: own.original,
+    place: if qualifies(records, own.now, rivals_now) {
+      :qualified
+    } else if team.has_confirmed_invitation {
+      :protected
+    } else {
+      :no_place
+    },
+    is_provisional: qualifies(records, own.best, rivals_now)
+      and not qualifies(records, own.now, rivals.map(each => each.best)),
+    remedies: remedies(records, team.name),
+  }
+}
+
+fn cases(records: Contest) -> List<Case> {
+  var found = List<Case>()
+  for team in records.teams {
+    for own in remedies(records, team.name) {
+      acceptance = own.false_acceptance else continue
+      if acceptance.action is not :refer { continue }
+      teams = records.teams
+        .map(each => each.name)
+        .filter(other => have_same_history(records, team.name, other, own.problem))
+      if teams[0] == team.name {
+        found.push(Case { problem: own.problem, teams, acceptance, solve_if_revoked: own.solve })
+      }
+    }
+  }
+
+  found
+}
+
+fn submitted(records: Contest, team: Str, problem: Str) -> List<Submission> {
+  own = records.submissions.filter(each => each.team == team and each.problem == problem)
+  own.sorted_by(each => (each.submitted_at, each.id))
+}
+
+fn until_correct(log: [Submission]) -> List<Submission> {
+  var counted = List<Submission>()
+  for each in log {
+    counted.push(each)
+    if each.corrected is :accepted { break }
+  }
+
+  counted
+}
+
+fn have_same_history(records: Contest, team: Str, other: Str, problem: Str) -> Bool {
+  until_correct(submitted(records, team, problem)).map(each => as_seen(records, each))
+    == until_correct(submitted(records, other, problem)).map(each => as_seen(records, each))
+}
+
+fn as_seen(records: Contest, each: Submission) -> (Int, Verdict, Verdict, Int, Int?) {
+  told: Int? = if each.original == each.corrected { none } else { belief_end(records, each) }
+  (each.submitted_at, each.original, each.corrected, min(each.announced_at, records.duration), told)
+}
+
+fn remedies(records: Contest, team: Str) -> List<Remedy> {
+  tried = records.problems.filter(problem => submitted(records, team, problem).size > 0)
+  tried.map(problem => outcome(records, team, problem))
+}
+
+fn outcome(records: Contest, team: Str, problem: Str) -> Remedy {
+  whole_log = submitted(records, team, problem)
+  log = until_correct(whole_log)
+  correct = log.first_where(each => each.corrected is :accepted)
 
   accepted = log.filter(each => each.original is :accepted and each.corrected is not :accepted)
   believed = accepted.filter(each => {
@@ -81,32 +226,66 @@ pub fn outcome(records: Contest, team: Str, problem: Str, ruling: Action) -> Out
     told == records.duration or records.duration - told < (records.policy.fair_notice else 9999)
   })
 
-  var finding: Text? = none, action = Action.revoke
+  var finding = Finding.not_misled, action = Action.revoke
   if unwarned.any(each => stops.has(each)) {
-    finding = "stopped_work"
+    finding = :stopped_work
     action = records.policy.if_stopped_work
   } else if unwarned.size > 0 {
-    finding = "kept_working"
+    finding = :kept_working
     action = records.policy.if_kept_working
-  } else if accepted.size > 0 {
-    finding = if believed.size > 0 { "warned_in_time" } else { "not_misled" }
+  } else if believed.size > 0 {
+    finding = :warned_in_time
   }
 
-  if action is :refer { action = ruling }
-  var solve: (Int, Int)? = none
-  if (if action is :uphold { unwarned.first() } else { correct }) is some(credited) {
-    var time: Int = credited.submitted_at, rejections = 0
-    if records.policy.refunds_idle_time { time -= idle_before(records, stops, time) }
-    for each in log {
-      if each.id == credited.id { break }
-      if each.corrected is :rejected { rejections += 1 }
-    }
+  ruling = records.rulings.first_where(each => {
+    each.problem == problem and have_same_history(records, team, each.team, problem)
+  })
 
-    solve = (time / 60, time / 60 + rejections * records.policy.penalty_minutes)
+  if ruling is some(made) {
+    action = if made.decision == Decision.uphold { :uphold } else { :revoke }
   }
 
-  idle = idle_before(records, stops, records.duration)
-  Outcome { solve, finding, idle, is_referred: action is :refer }
+  false_acceptance = (unwarned + believed + accepted).first().map(at_issue => FalseAcceptance {
+    submitted_at: at_issue.submitted_at,
+    finding,
+    idle_seconds: idle_before(records, stops, records.duration),
+    action,
+    is_by_ruling: ruling is not none,
+    solve_if_upheld: solve_by(records, at_issue, log, stops),
+  })
+
+  var wrongful_rejection: WrongfulRejection? = none
+  if correct is some(good) and good.original is not :accepted {
+    needless_retries = whole_log.size - log.size
+    wrongful_rejection = WrongfulRejection { submitted_at: good.submitted_at, needless_retries }
+  }
+
+  as_first_judged = whole_log.map(each => Submission { ..each, corrected: each.original })
+  first_accepted = as_first_judged.first_where(each => each.corrected is :accepted)
+  credited = if action is :uphold { unwarned.first() } else { correct }
+  Remedy {
+    problem,
+    original_solve: first_accepted.map(each => solve_by(records, each, as_first_judged, [])),
+    solve: credited.map(each => solve_by(records, each, log, stops)),
+    wrongful_rejection,
+    false_acceptance,
+  }
+}
+
+fn solve_by(
+  records: Contest,
+  credited: Submission,
+  log: [Submission],
+  stops: [Submission],
+) -> Solve {
+  var time: Int = credited.submitted_at, rejections = 0
+  if records.policy.refunds_idle_time { time -= idle_before(records, stops, time) }
+  for each in log {
+    if each.id == credited.id { break }
+    if each.corrected is :rejected { rejections += 1 }
+  }
+
+  Solve { minute: time / 60, penalty: time / 60 + rejections * records.policy.penalty_minutes }
 }
 
 fn belief_end(records: Contest, acceptance: Submission) -> Int {
@@ -120,25 +299,4 @@ fn idle_before(records: Contest, stops: [Submission], time: Int) -> Int {
   }
 
   idle
-}
-
-// The lowest key wins.
-fn ranking_key(records: Contest, team: Str, ruling: Action) -> (Int, Int, Int) {
-  var solved = 0, penalty = 0, last = 0
-  for problem in records.problems {
-    (minute, cost) = outcome(records, team, problem, ruling).solve else continue
-    solved += 1
-    penalty += cost
-    last = max(last, minute)
-  }
-
-  (-solved, penalty, last)
-}
-
-// Returns a team's rank, and the name of its place.
-pub fn standing(records: Contest, team: Team, ruling: Action) -> (Int, Text) {
-  key = ranking_key(records, team.name, ruling)
-  rank = 1 + records.teams.count(rival => ranking_key(records, rival.name, ruling) < key)
-  if rank <= records.places and -key.0 >= records.policy.min_solved { return (rank, "qualified") }
-  (rank, if team.has_confirmed_invitation { "protected" } else { "no_place" })
 }

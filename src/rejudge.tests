@@ -1,5 +1,5 @@
 import random
-import ./contest { Action, Decision, Ruling, Submission, Verdict }
+import ./contest { Decision, Ruling, Submission, Verdict }
 import ./helpers { attempt, contest_of }
 import ./model
 
@@ -43,42 +43,51 @@ fn for_random_contests(seed: u64, check: fn(Contest, edit random.Rng)) {
   }
 }
 
-// `ruling` is what the judges say on every referred case.
-fn expect_same_as_model(given: Contest, ruling: Action) {
-  var records = copy given
-  for open in revise(given).cases {
-    if Decision.from_name(ruling.name) is some(decision) {
-      records.rulings.push(ruling_on(open, decision))
-    }
+// Each case is upheld, revoked or left open by itself, in the name of any team that shares it.
+fn with_some_rulings(records: Contest, edit rng: random.Rng) -> Contest {
+  var ruled = copy records
+  for open in revise(records).cases {
+    decision = Decision.all.get(rng.below(3)) else continue
+    team = open.teams[rng.below(open.teams.size)]
+    ruled.rulings.push(Ruling { team, problem: open.problem, decision })
   }
 
-  revision = revise(records)
-  for team in records.teams {
-    row = revision.row(team.name)
-    expect model.standing(records, team, ruling) == (row.rank, "{row.place.name}")
-    for problem in records.problems {
-      own = row.remedies.first_where(each => each.problem == problem)
-      expect model.outcome(records, team.name, problem, ruling) == model.Outcome {
-        solve: own?.solve.map(solve => (Int(solve.minute), solve.penalty)),
-        finding: own?.false_acceptance.map(found => "{found.finding.name}"),
-        idle: own?.false_acceptance?.idle_seconds else 0,
-        is_referred: revision.cases.any(
-          open => open.problem == problem and open.teams.has(team.name)
-        ),
-      }
-    }
-  }
-
-  seated = revision.standings.count(row => row.place is not :no_place)
-  expect revision.extra_places.total() == max(seated - records.places, 0)
-  expect revision.standings.map(row => row.rank).is_sorted()
+  ruled
 }
 
 test "the revision agrees with a plain model, before and after rulings" (seed: u64) {
-  for_random_contests(
-    seed,
-    (records, rng) => expect_same_as_model(records, Action.all[rng.below(3)]),
-  )
+  for_random_contests(seed, (records, rng) => {
+    partly_ruled = with_some_rulings(records, edit rng)
+    for stage in [records, partly_ruled, with_some_rulings(partly_ruled, edit rng)] {
+      expect revise(stage) == model.revision(stage)
+    }
+  })
+}
+
+test "the random contests reach the situations that the model is there for" {
+  var rng = random.new(1), revisions = List<Revision>()
+  for _ in 0..300 {
+    records = model.random_contest(edit rng)
+    revisions.push(revise(with_some_rulings(records, edit rng)))
+  }
+
+  expect revisions.any(each => each.extra_places.for_ties * each.extra_places.for_invitations > 0)
+  expect revisions.any(each => each.standings.any(row => row.is_provisional))
+
+  // Rulings go both ways in one contest, while another case is still open.
+  expect revisions.any(each => {
+    remedies = each.standings.flat_map(row => row.remedies)
+    ruled = remedies.filter_map(own => own.false_acceptance).filter(found => found.is_by_ruling)
+    each.cases.size > 0
+      and ruled.any(found => found.action is :uphold)
+      and ruled.any(found => found.action is :revoke)
+  })
+
+  // Two teams share a case though their remedies differ.
+  expect revisions.any(each => {
+    each.cases.any(open => open.teams == ["bees", "eels"])
+      and each.row("bees").remedies != each.row("eels").remedies
+  })
 }
 
 test "a rejudge that changes no verdict changes nothing" (seed: u64) {
