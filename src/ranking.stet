@@ -4,7 +4,27 @@ import ./remedy { Solve }
 // `last_solve` is the minute of the latest solve, or 0 if there's none.
 pub data Score { solved: Int, penalty: Int, last_solve: Int }
 
+// The order of the standings, for claims. It's written apart from `Score.beats` on purpose.
+pub spec fn is_ahead(a: Score, b: Score) -> Bool {
+  a.solved > b.solved
+    or a.solved == b.solved and a.penalty < b.penalty
+    or a.solved == b.solved and a.penalty == b.penalty and a.last_solve < b.last_solve
+}
+
+pub spec fn adds_up(score: Score, solves: [Solve]) -> Bool {
+  score.solved == solves.size
+    and score.penalty == solves.sum(solve => solve.penalty)
+    and (every solve in solves { solve.minute <= score.last_solve })
+    and if solves.is_empty() {
+      score.last_solve == 0
+    } else {
+      any solve in solves { solve.minute == score.last_solve }
+    }
+}
+
 pub fn score_of(solves: [Solve]) -> Score {
+  claim adds_up(result, solves)
+
   Score {
     solved: solves.size,
     penalty: solves.sum(solve => solve.penalty),
@@ -14,6 +34,8 @@ pub fn score_of(solves: [Solve]) -> Score {
 
 // More problems win, then a lower penalty, and then an earlier last solve.
 pub fn Score.beats(self, other: Score) -> Bool {
+  claim result == is_ahead(self, other)
+
   if @solved != other.solved { return @solved > other.solved }
   if @penalty != other.penalty { return @penalty < other.penalty }
   @last_solve < other.last_solve
@@ -22,7 +44,9 @@ pub fn Score.beats(self, other: Score) -> Bool {
 // Returns the rank that each of `scores` has among `field`. Equal scores share a rank.
 pub fn ranks(scores: [Score], field: [Score]) -> List<Int> {
   claim result.size == scores.size
-  claim every at, score in scores { result[at] == 1 + field.count(rival => rival.beats(score)) }
+  claim every at, score in scores {
+    result[at] == 1 + field.count(rival => is_ahead(rival, score))
+  }
 
   var best_first = copy field
   best_first.sort_with((a, b) => a.beats(b))

@@ -98,7 +98,7 @@ spec fn are_treated_alike(a: Entrant, x: Standing, b: Entrant, y: Standing) -> B
 
 // A team qualifies just when it has solved enough and fewer teams beat it than there are places.
 spec fn is_placed_on_merit(row: Standing, standings: [Standing], contest: Contest) -> Bool {
-  ahead = standings.count(rival => rival.score.beats(row.score))
+  ahead = standings.count(rival => ranking.is_ahead(rival.score, row.score))
   row.rank == ahead + 1
     and (row.place is :qualified)
       == (ahead < contest.places and row.score.solved >= contest.policy.min_solved)
