@@ -21,7 +21,8 @@ pub fn place_for(is_qualified: Bool, has_confirmed_invitation: Bool) -> Place {
 
 // A protected team takes a place that nobody qualified for, if there is one.
 pub fn extra_places(awarded: [Place], available: Size) -> ExtraPlaces {
-  claim result.for_ties >= 0 and result.for_invitations >= 0
+  claim result.for_ties == max(awarded.count(place => place is :qualified) - available, 0)
+  claim 0 <= result.for_invitations <= awarded.count(place => place is :protected)
   claim result.for_ties + result.for_invitations
     == max(awarded.count(place => place is not :no_place) - available, 0)
 

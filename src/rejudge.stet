@@ -1,4 +1,6 @@
 // The library's entry point: `revise` turns the judges' records into revised results.
+part proofs/standings
+
 import json { Json }
 import ./contest { Contest, Team }
 import ./history { Entrant }
@@ -61,6 +63,21 @@ pub fn revise(contest: Contest) -> Revision {
       == max(seated - contest.places, 0)
   }
 
+  // Those for ties seat the qualified teams, and the rest are no more than the protected ones.
+  claim if succeeds {
+    qualified = result.standings.count(row => row.place is :qualified)
+    protected = result.standings.count(row => row.place is :protected)
+    result.extra_places.for_ties == max(qualified - contest.places, 0)
+      and 0 <= result.extra_places.for_invitations <= protected
+  }
+
+  // No place is asked for a tie unless the first team past the line is level with the one above.
+  claim if succeeds {
+    if result.extra_places.for_ties > 0 { has_tie_across(result.standings, contest.places) }
+  }
+
+  claim if succeeds { is_best_first(result.standings, contest.teams) }
+
   entrants = history.entrants(contest)
   precedents = rulings.precedents(entrants, contest)
   remedies = entrants.map(entrant => {
@@ -68,7 +85,13 @@ pub fn revise(contest: Contest) -> Revision {
   })
 
   var standings = standings_of(entrants, remedies, contest)
+  spec unsorted = standings
   standings.sort_by(standing => standing.rank)
+  proof sorting_keeps_ties(standings, unsorted, contest.teams)
+  proof if standings.count(row => row.place is :qualified) > contest.places {
+    too_many_qualify_only_on_a_tie(standings, contest)
+  }
+
   Revision {
     standings,
     cases: rulings.open_cases(entrants, remedies),
@@ -83,6 +106,24 @@ spec fn is_fair_to(team: Team, row: Standing) -> Bool {
       row.place is not :no_place
     } else {
       row.place is not :protected
+    }
+}
+
+spec fn has_tie_across(standings: [Standing], line: Int) -> Bool {
+  0 < line < standings.size and standings[line].score == standings[line - 1].score
+}
+
+// The best team comes first, and tied teams are in the order of `teams`.
+spec fn is_best_first(standings: [Standing], teams: [Team]) -> Bool {
+  every j in 0..standings.size {
+    every i in 0..j { is_listed_above(standings[i], standings[j], teams) }
+  }
+}
+
+spec fn is_listed_above(above: Standing, below: Standing, teams: [Team]) -> Bool {
+  above.rank < below.rank
+    or above.rank == below.rank and any j, later in teams {
+      later.name == below.team and any i in 0..j { teams[i].name == above.team }
     }
 }
 

@@ -1,0 +1,45 @@
+// Lemmas about the order of the standings.
+part of rejudge
+
+proof fn sorting_keeps_ties(sorted: [Standing], rows: [Standing], teams: [Team]) {
+  require keeps_ties(sorted, rows, (a, b) => a.rank < b.rank)
+  require sorted.sorted((a, b) => a.rank < b.rank)
+  require rows.size == teams.size, every at, row in rows { row.team == teams[at].name }
+  claim is_best_first(sorted, teams)
+
+  prove every j in 0..sorted.size {
+    every i in 0..j { is_listed_above(sorted[i], sorted[j], teams) }
+  } by {
+    tied_items_kept_order(sorted, rows, i, j, (a, b) => a.rank < b.rank)
+  }
+}
+
+proof fn ahead_means_higher_rank(standings: [Standing], a: Score, b: Score) {
+  require ranking.is_ahead(a, b)
+  claim standings.count(row => ranking.is_ahead(row.score, a))
+      + standings.count(row => row.score == a)
+    <= standings.count(row => ranking.is_ahead(row.score, b))
+}
+
+proof fn too_many_qualify_only_on_a_tie(standings: [Standing], contest: Contest) {
+  require every row in standings { is_placed_on_merit(row, standings, contest) }
+  require is_best_first(standings, contest.teams)
+  require standings.count(row => row.place is :qualified) > contest.places
+  claim has_tie_across(standings, contest.places)
+
+  line = contest.places
+  prove standings[line..].count(row => row.place is :qualified) > 0
+  prove standings[line].rank <= line
+  first_out = standings[line].score
+  last_in = standings[line - 1].score
+  if ranking.is_ahead(first_out, last_in) { ahead_means_higher_rank(standings, first_out, last_in) }
+  if ranking.is_ahead(last_in, first_out) {
+    prove every row in standings[..line] { ranking.is_ahead(row.score, first_out) } by {
+      if ranking.is_ahead(last_in, row.score) {
+        ahead_means_higher_rank(standings, last_in, row.score)
+      }
+    }
+
+    prove standings[..line].count(row => ranking.is_ahead(row.score, first_out)) == line
+  }
+}
