@@ -1,5 +1,7 @@
 // Checks the judges' log, and sorts it into what each team did and saw on each problem.
-import ./contest { Contest, Invalid, Seconds, Submission, Verdict }
+part proofs/sorting
+
+import ./contest { Contest, Invalid, Seconds, Submission, Team, Verdict }
 
 // A submission as its team lived it. It has no team and no id, so a remedy can't depend on them.
 // An announcement that didn't come during the contest is recorded at the contest's end, since its
@@ -31,18 +33,24 @@ pub data Entrant { name: Text, has_confirmed_invitation: Bool, histories: List<H
 
 // Returns an entrant for each of the contest's teams, in the same order.
 pub fn entrants(contest: Contest) -> List<Entrant> {
-  claim if succeeds {
-    result.size == contest.teams.size and every at, team in contest.teams {
-      result[at].name == team.name
-        and result[at].has_confirmed_invitation == team.has_confirmed_invitation
-    }
-  }
+  claim succeeds == is_sound_log(contest)
+  claim if succeeds { are_entrants(result, contest) }
 
   problem_order = positions(contest.problems, name => :duplicate_problem(name))
   team_order = positions(contest.teams.map(team => team.name), name => :duplicate_team(name))
 
   var ids = Set<Int>(), logs = List.filled(contest.teams.size, List<LogEntry>())
-  for submission in contest.submissions {
+  for done, submission in contest.submissions {
+    invariant every id: Int {
+      ids.has(id) == contest.submissions[..done].any(each => each.id == id)
+    }
+
+    invariant contest.submissions[..done].all_distinct(each => each.id)
+    invariant every each in contest.submissions[..done] { is_possible(each, contest) }
+    invariant logs.size == contest.teams.size and every at, log in logs {
+      log == log_of(contest.submissions[..done], contest.teams[at].name, contest)
+    }
+
     id = submission.id
     if ids.has(id) { fail Invalid.duplicate_submission(id) }
     ids.add(id)
@@ -52,17 +60,95 @@ pub fn entrants(contest: Contest) -> List<Entrant> {
     logs[team].push(LogEntry { problem, id, attempt: attempt_of(submission, contest.duration) })
   }
 
-  List.filled_by(contest.teams.size, at => Entrant {
-    name: contest.teams[at].name,
-    has_confirmed_invitation: contest.teams[at].has_confirmed_invitation,
-    histories: histories_of(logs[at], contest.problems),
+  List.filled_by(contest.teams.size, at => entrant_of(contest.teams[at], logs[at], contest))
+}
+
+// The records that must be accepted, leaving the rulings aside.
+pub spec fn is_sound_log(contest: Contest) -> Bool {
+  contest.problems.all_distinct(name => name)
+    and contest.teams.all_distinct(team => team.name)
+    and contest.submissions.all_distinct(each => each.id)
+    and every each in contest.submissions { is_possible(each, contest) }
+}
+
+spec fn is_possible(submission: Submission, contest: Contest) -> Bool {
+  contest.teams.any(team => team.name == submission.team)
+    and contest.problems.has(submission.problem)
+    and has_possible_times(submission, contest.duration)
+}
+
+spec fn has_possible_times(submission: Submission, duration: Seconds) -> Bool {
+  submission.submitted_at < duration
+    and submission.submitted_at <= submission.announced_at
+    and if submission.correction_announced_at is some(told_at) {
+      submission.announced_at <= told_at or submission.original == submission.corrected
+    }
+}
+
+pub spec fn are_entrants(entrants: [Entrant], contest: Contest) -> Bool {
+  entrants.size == contest.teams.size
+    and every at, team in contest.teams { is_entrant(entrants[at], team, contest) }
+}
+
+pub spec fn is_entrant(entrant: Entrant, team: Team, contest: Contest) -> Bool {
+  entrant.name == team.name
+    and entrant.has_confirmed_invitation == team.has_confirmed_invitation
+    and entrant.histories.map(each => each.problem) == problems_tried(contest, team.name)
+    and every each in entrant.histories {
+      each.attempts == attempts_of(contest, team.name, each.problem)
+    }
+}
+
+pub spec fn problems_tried(contest: Contest, team: Str) -> [Text] {
+  contest.problems.filter(problem => {
+    contest.submissions.any(each => each.team == team and each.problem == problem)
   })
+}
+
+// What the team did and saw on the problem, taken straight from the judges' log.
+pub spec fn attempts_of(contest: Contest, team: Str, problem: Str) -> [Attempt] {
+  submissions_of(contest, team, problem).map(each => as_lived(each, contest.duration))
+}
+
+pub spec fn submissions_of(contest: Contest, team: Str, problem: Str) -> [Submission] {
+  oldest_first(contest.submissions.filter(each => each.team == team and each.problem == problem))
+}
+
+pub spec fn comes_before(a: Submission, b: Submission) -> Bool {
+  a.submitted_at < b.submitted_at or a.submitted_at == b.submitted_at and a.id < b.id
+}
+
+spec fn oldest_first(submissions: [Submission]) -> [Submission] {
+  claim is_permutation(result, submissions)
+  claim result.sorted((a, b) => comes_before(a, b))
+
+  last = submissions.last() else return []
+  rest = oldest_first(submissions[..submissions.size - 1])
+  at = rest.find_where(each => comes_before(last, each)) else rest.size
+  rest[..at] + [last] + rest[at..]
+}
+
+pub spec fn as_lived(submission: Submission, duration: Seconds) -> Attempt {
+  is_changed = submission.original != submission.corrected
+  told_at = submission.correction_announced_at else duration
+  Attempt {
+    submitted_at: submission.submitted_at,
+    original: submission.original,
+    corrected: submission.corrected,
+    announced_at: min(submission.announced_at, duration),
+    correction_announced_at: if is_changed and told_at < duration { told_at } else { duration },
+  }
 }
 
 // An attempt with what's needed to put it in order. `problem` is a position in the contest's list.
 data LogEntry { problem: Int, id: Int, attempt: Attempt }
 
 fn positions(names: [Text], duplicate: fn(Str) -> Invalid) -> Map<Text, Int> {
+  claim succeeds == names.all_distinct(name => name)
+  claim if succeeds {
+    every name: Text { result.get(name) == names.find_where(each => each == name) }
+  }
+
   var found = Map<Text, Int>()
   for at, name in names {
     if found.has(name) { fail duplicate(name) }
@@ -74,6 +160,9 @@ fn positions(names: [Text], duplicate: fn(Str) -> Invalid) -> Map<Text, Int> {
 
 // Times that are out of order are refused, because they would misjudge what the team knew.
 fn attempt_of(submission: Submission, duration: Seconds) -> Attempt {
+  claim succeeds == has_possible_times(submission, duration)
+  claim if succeeds { result == as_lived(submission, duration) }
+
   Submission { id, submitted_at, original, corrected, announced_at, .. } = submission
   if submitted_at >= duration { fail Invalid.submitted_after_end(id) }
   if announced_at < submitted_at { fail Invalid.announced_before_submitted(id) }
@@ -93,10 +182,16 @@ fn attempt_of(submission: Submission, duration: Seconds) -> Attempt {
   }
 }
 
-fn histories_of(log: [LogEntry], problems: [Text]) -> List<History> {
+fn entrant_of(team: Team, log: [LogEntry], contest: Contest) -> Entrant {
+  proved require is_sound_log(contest), log == log_of(contest.submissions, team.name, contest)
+  claim is_entrant(result, team, contest)
+
   in_order = log.sorted_by(entry => (entry.problem, entry.attempt.submitted_at, entry.id))
-  in_order.chunks_by(entry => entry.problem).map(run => History {
-    problem: problems[run[0].problem],
+  proof runs_are_histories(in_order, team.name, contest)
+  histories = in_order.chunks_by(entry => entry.problem).map(run => History {
+    problem: contest.problems[run[0].problem],
     attempts: run.map(entry => entry.attempt),
   })
+
+  Entrant { name: team.name, has_confirmed_invitation: team.has_confirmed_invitation, histories }
 }
