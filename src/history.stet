@@ -24,8 +24,25 @@ pub data History { problem: Text, attempts: List<Attempt> }
 
 // Leaves out everything after the first truly correct attempt, which is all that a remedy may see.
 pub fn History.until_solved(self) -> History {
+  claim result.problem == @problem and result.attempts == counted_part(@attempts)
+
   at = @attempts.find_where(attempt => attempt.is_correct()) else return self
   History { problem: @problem, attempts: copy @attempts[..at + 1] }
+}
+
+// The attempts up to the first truly correct one, or all of them if there's none.
+pub spec fn counted_part(attempts: [Attempt]) -> [Attempt] {
+  claim result.is_prefix_of(attempts) and is_cut(result)
+
+  at = attempts.find_where(attempt => attempt.corrected is :accepted) else return attempts
+  attempts[..=at]
+}
+
+// Nothing follows a truly correct attempt.
+pub spec fn is_cut(attempts: [Attempt]) -> Bool {
+  every at, attempt in attempts {
+    attempt.corrected is not :accepted or at == attempts.size - 1
+  }
 }
 
 // A team, with a history for each problem that it tried, in the contest's order of problems.

@@ -1,6 +1,6 @@
 // Rebuilds one team's result on one problem.
 import ./contest { Action, Contest, Decision, Policy, Seconds }
-import ./history { Attempt, History }
+import ./history { Attempt, History, is_cut }
 import ./reliance { Finding }
 
 // `penalty` is the minute of the solve plus the charge for the rejections before it.
@@ -109,6 +109,8 @@ fn false_acceptance(
   contest: Contest,
   precedents: Precedents,
 ) -> FalseAcceptance? {
+  proved require is_cut(counted.attempts)
+
   // Upholding an acceptance never leaves a team worse off than its last attempt would.
   claim if result is some(acceptance) {
     is_no_worse(
@@ -152,11 +154,14 @@ fn original_solve(attempts: [Attempt], policy: Policy) -> Solve? {
 }
 
 fn true_solve(counted: History, policy: Policy) -> Solve? {
+  proved require is_cut(counted.attempts)
+
   revised_solve(counted, try counted.attempts.find_where(attempt => attempt.is_correct()), policy)
 }
 
 // The solve that a team has if the attempt at position `at` is the one that counts.
 fn revised_solve(counted: History, at: Size, policy: Policy) -> Solve {
+  proved require is_cut(counted.attempts)
   claim is_no_worse(result, counted.attempts, at, policy)
   claim if not counted.attempts.any(attempt => attempt.is_false_acceptance()) {
     result.penalty == plain_penalty(counted.attempts, at, policy)
