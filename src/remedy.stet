@@ -1,6 +1,6 @@
 // Rebuilds one team's result on one problem.
 import ./contest { Action, Contest, Decision, Policy, Seconds }
-import ./history { Attempt, History, is_cut }
+import ./history { Attempt, History, counted_part, is_cut }
 import ./reliance { Finding }
 
 // `penalty` is the minute of the solve plus the charge for the rejections before it.
@@ -41,6 +41,9 @@ pub fn Remedy.best_solve(self) -> Solve? { @open_case()?.solve_if_upheld else @s
 pub type Precedents = Map<History, Decision>
 
 pub fn remedy_for(history: History, contest: Contest, precedents: Precedents) -> Remedy {
+  claim result.problem == history.problem
+  claim is_remedy_for(result, history.attempts, contest, precedents.get(history.until_solved()))
+
   // A correct program always counts, and only what came before it can be charged for.
   claim if history.attempts.find_where(attempt => attempt.corrected is :accepted) is some(at) {
     result.solve is some(solve) and is_no_worse(solve, history.attempts, at, contest.policy)
@@ -75,6 +78,96 @@ pub fn remedy_for(history: History, contest: Contest, precedents: Precedents) ->
     solve,
     wrongful_rejection: wrongful_rejection(history.attempts),
     false_acceptance: acceptance,
+  }
+}
+
+// All that README.md says of one team's result on one problem. `ruling` is the judges' decision on
+// that history, if they've made one.
+pub spec fn is_remedy_for(
+  remedy: Remedy,
+  attempts: [Attempt],
+  contest: Contest,
+  ruling: Decision?,
+) -> Bool {
+  counted = counted_part(attempts)
+  is_outcome(
+    remedy.solve, remedy.false_acceptance, counted, contest.policy, contest.duration, ruling,
+  )
+    and is_original_solve(remedy.original_solve, attempts, contest.policy)
+    and is_wrongful_rejection(remedy.wrongful_rejection, counted, attempts.size - counted.size)
+}
+
+// The solve and the false acceptance that follow from the attempts that count, and from no others.
+pub spec fn is_outcome(
+  solve: Solve?,
+  acceptance: FalseAcceptance?,
+  counted: [Attempt],
+  policy: Policy,
+  duration: Int,
+  ruling: Decision?,
+) -> Bool {
+  at = reliance.at_issue(counted, policy, duration)
+    else return acceptance is none and is_true_solve(solve, counted, policy)
+  found = acceptance else return false
+  found.submitted_at == counted[at].submitted_at
+    and found.finding == reliance.gravest_finding(counted, policy, duration)
+    and found.idle_seconds == reliance.idle_between(counted, 0, duration)
+    and found.action == action_on(counted, policy, duration, ruling)
+    and found.is_by_ruling == (ruling is not none)
+    and is_solve_by(found.solve_if_upheld, counted, at, policy)
+    and if found.action is :uphold {
+      solve == found.solve_if_upheld
+    } else {
+      is_true_solve(solve, counted, policy)
+    }
+}
+
+pub spec fn action_on(
+  counted: [Attempt],
+  policy: Policy,
+  duration: Int,
+  ruling: Decision?,
+) -> Action {
+  if ruling is some(decision) {
+    return if decision is :uphold { :uphold } else { :revoke }
+  }
+
+  match reliance.gravest_finding(counted, policy, duration) {
+    :stopped_work => policy.if_stopped_work
+    :kept_working => policy.if_kept_working
+    :warned_in_time | :not_misled => :revoke
+  }
+}
+
+pub spec fn is_true_solve(solve: Solve?, counted: [Attempt], policy: Policy) -> Bool {
+  if counted.last()?.corrected != :accepted { return solve is none }
+  solve is some(solved) and is_solve_by(solved, counted, counted.size - 1, policy)
+}
+
+pub spec fn is_solve_by(solve: Solve, counted: [Attempt], at: Int, policy: Policy) -> Bool {
+  credited = counted.get(at) else return false
+  time = credited.submitted_at
+  refund = if policy.refunds_idle_time { reliance.idle_between(counted, 0, time) } else { 0 }
+  rejections = counted[..at].count(attempt => attempt.corrected is :rejected)
+  solve.minute == (time - refund) / 60
+    and solve.penalty == solve.minute + rejections * policy.penalty_minutes
+}
+
+spec fn is_original_solve(solve: Solve?, attempts: [Attempt], policy: Policy) -> Bool {
+  at = attempts.find_where(attempt => attempt.original is :accepted) else return solve is none
+  rejections = attempts[..at].count(attempt => attempt.original is :rejected)
+  solve is some(solved)
+    and solved.minute == attempts[at].submitted_at / 60
+    and solved.penalty == solved.minute + rejections * policy.penalty_minutes
+}
+
+spec fn is_wrongful_rejection(found: WrongfulRejection?, counted: [Attempt], retries: Int) -> Bool {
+  if counted.last() is some(last)
+      and last.corrected is :accepted
+      and last.original is not :accepted {
+    found?.submitted_at == last.submitted_at and found?.needless_retries == retries
+  } else {
+    found is none
   }
 }
 
@@ -155,6 +248,7 @@ fn original_solve(attempts: [Attempt], policy: Policy) -> Solve? {
 
 fn true_solve(counted: History, policy: Policy) -> Solve? {
   proved require is_cut(counted.attempts)
+  claim is_true_solve(result, counted.attempts, policy)
 
   revised_solve(counted, try counted.attempts.find_where(attempt => attempt.is_correct()), policy)
 }
@@ -162,6 +256,7 @@ fn true_solve(counted: History, policy: Policy) -> Solve? {
 // The solve that a team has if the attempt at position `at` is the one that counts.
 fn revised_solve(counted: History, at: Size, policy: Policy) -> Solve {
   proved require is_cut(counted.attempts)
+  claim is_solve_by(result, counted.attempts, at, policy)
   claim is_no_worse(result, counted.attempts, at, policy)
   claim if not counted.attempts.any(attempt => attempt.is_false_acceptance()) {
     result.penalty == plain_penalty(counted.attempts, at, policy)
