@@ -127,6 +127,11 @@ pub spec fn attempts_of(contest: Contest, team: Str, problem: Str) -> [Attempt] 
   submissions_of(contest, team, problem).map(each => as_lived(each, contest.duration))
 }
 
+// Two teams have the same history on a problem if this is the same for both.
+pub spec fn counted_attempts(contest: Contest, team: Str, problem: Str) -> [Attempt] {
+  counted_part(attempts_of(contest, team, problem))
+}
+
 pub spec fn submissions_of(contest: Contest, team: Str, problem: Str) -> [Submission] {
   oldest_first(contest.submissions.filter(each => each.team == team and each.problem == problem))
 }

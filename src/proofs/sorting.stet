@@ -172,3 +172,16 @@ proof fn runs_are_histories(sorted: [LogEntry], team: Str, contest: Contest) {
   prove every name in tried { found.has(name) }
   same_members_sorted(found, tried, (a, b) => position_of(a, names) < position_of(b, names))
 }
+
+pub proof fn only_tried_problems_have_attempts(contest: Contest, team: Str, problem: Str) {
+  require is_sound_log(contest)
+  claim problems_tried(contest, team).has(problem) == (attempts_of(contest, team, problem).size > 0)
+  claim if attempts_of(contest, team, problem).size > 0 {
+    contest.teams.any(each => each.name == team)
+  }
+
+  are_own_submissions(contest, team, problem)
+  if submissions_of(contest, team, problem).first() is some(first) {
+    prove contest.submissions.has(first) and first.team == team and first.problem == problem
+  }
+}
