@@ -3,10 +3,10 @@ part proofs/standings
 
 import json { Json }
 import ./contest { Contest, Team }
-import ./history { Entrant }
+import ./history { Entrant, History }
 import ./places { ExtraPlaces, Place }
 import ./ranking { Score }
-import ./remedy { Remedy, Solve }
+import ./remedy { Precedents, Remedy, Solve }
 import ./rulings { Case }
 
 pub data Standing {
@@ -30,6 +30,21 @@ pub Revision is Json
 
 // Fails with a `contest.Invalid` if the records contradict themselves.
 pub fn revise(contest: Contest) -> Revision {
+  // Records are refused just when they contradict themselves.
+  claim succeeds == (history.is_sound_log(contest) and rulings.are_sound(contest.rulings, contest))
+
+  // Each team has one row, whose remedies and scores come from its own submissions.
+  claim if succeeds {
+    is_permutation(result.standings.map(row => row.team), contest.teams.map(team => team.name))
+  }
+
+  claim if succeeds {
+    every row in result.standings {
+      rulings.are_remedies_of(row.remedies, row.team, contest)
+        and is_added_up(row, result.standings)
+    }
+  }
+
   // Every team is in the standings, and a confirmed invitation is never withdrawn.
   claim if succeeds { result.standings.size == contest.teams.size }
   claim if succeeds {
@@ -80,13 +95,16 @@ pub fn revise(contest: Contest) -> Revision {
 
   entrants = history.entrants(contest)
   precedents = rulings.precedents(entrants, contest)
-  remedies = entrants.map(entrant => {
-    entrant.histories.map(each => remedy.remedy_for(each, contest, precedents))
-  })
+  remedies = entrants.map(entrant => remedies_for(entrant.histories, contest, precedents))
+  prove every at, team in contest.teams {
+    rulings.are_remedies_of(remedies[at], team.name, contest)
+  }
 
   var standings = standings_of(entrants, remedies, contest)
+  prove standings.map(row => row.team) == contest.teams.map(team => team.name)
   spec unsorted = standings
   standings.sort_by(standing => standing.rank)
+  proof permutation_map(standings, unsorted, row => row.team)
   proof sorting_keeps_ties(standings, unsorted, contest.teams)
   proof if standings.count(row => row.place is :qualified) > contest.places {
     too_many_qualify_only_on_a_tie(standings, contest)
@@ -97,6 +115,14 @@ pub fn revise(contest: Contest) -> Revision {
     cases: rulings.open_cases(entrants, remedies),
     extra_places: places.extra_places(standings.map(standing => standing.place), contest.places),
   }
+}
+
+// The row's scores add up its remedies, and its original rank goes by the original scores.
+spec fn is_added_up(row: Standing, standings: [Standing]) -> Bool {
+  ranking.adds_up(row.score, row.remedies.filter_map(each => each.solve))
+    and ranking.adds_up(row.original_score, row.remedies.filter_map(each => each.original_solve))
+    and row.original_rank
+      == 1 + standings.count(rival => ranking.is_ahead(rival.original_score, row.original_score))
 }
 
 // `row` is the team's. It has a place if it was invited, and is never protected if it wasn't.
@@ -145,6 +171,19 @@ spec fn is_placed_on_merit(row: Standing, standings: [Standing], contest: Contes
       == (ahead < contest.places and row.score.solved >= contest.policy.min_solved)
 }
 
+fn remedies_for(histories: [History], contest: Contest, precedents: Precedents) -> List<Remedy> {
+  proved require rulings.are_precedents(precedents, contest.rulings, contest)
+  claim result.size == histories.size
+  claim every at, tried in histories {
+    counted = history.counted_part(tried.attempts)
+    decision = rulings.decision_on(tried.problem, counted, contest.rulings, contest)
+    result[at].problem == tried.problem
+      and remedy.is_remedy_for(result[at], tried.attempts, contest, decision)
+  }
+
+  histories.map(each => remedy.remedy_for(each, contest, precedents))
+}
+
 // `remedies` and the result are in the order of `entrants`.
 fn standings_of(entrants: [Entrant], remedies: [List<Remedy>], contest: Contest) -> List<Standing> {
   proved require remedies.size == entrants.size
@@ -158,6 +197,7 @@ fn standings_of(entrants: [Entrant], remedies: [List<Remedy>], contest: Contest)
       }
   }
 
+  claim every at, row in result { row.remedies == remedies[at] and is_added_up(row, result) }
   claim every row in result { is_placed_on_merit(row, result, contest) }
   claim every i, a in entrants {
     every j, b in entrants {

@@ -80,15 +80,30 @@ pub spec fn are_precedents(decided: Precedents, rulings: [Ruling], contest: Cont
   }
 }
 
+// `remedies` has what the rules and the rulings give the team on each problem that it tried.
+pub spec fn are_remedies_of(remedies: [Remedy], team: Str, contest: Contest) -> Bool {
+  remedies.map(each => each.problem) == history.problems_tried(contest, team)
+    and every each in remedies { is_owed(each, team, contest) }
+}
+
+pub spec fn is_owed(given: Remedy, team: Str, contest: Contest) -> Bool {
+  attempts = history.attempts_of(contest, team, given.problem)
+  remedy.is_remedy_for(given, attempts, contest, decision_for(team, given.problem, contest))
+}
+
+pub spec fn decision_for(team: Str, problem: Str, contest: Contest) -> Decision? {
+  decision_on(problem, counted_attempts(contest, team, problem), contest.rulings, contest)
+}
+
 // `remedies` has a list for each entrant, with a remedy for each of its histories.
 pub fn open_cases(entrants: [Entrant], remedies: [List<Remedy>]) -> List<Case> {
   var cases = Map<History, Case>()
   for team, entrant in entrants {
-    for at, history in entrant.histories {
+    for at, tried in entrant.histories {
       own = remedies[team][at]
       acceptance = own.open_case() else continue
       unclaimed = Case { problem: own.problem, teams: [], acceptance, solve_if_revoked: own.solve }
-      cases.get_or_insert(history.until_solved(), unclaimed).teams.push(entrant.name)
+      cases.get_or_insert(tried.until_solved(), unclaimed).teams.push(entrant.name)
     }
   }
 
