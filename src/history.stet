@@ -110,10 +110,12 @@ pub spec fn are_entrants(entrants: [Entrant], contest: Contest) -> Bool {
 pub spec fn is_entrant(entrant: Entrant, team: Team, contest: Contest) -> Bool {
   entrant.name == team.name
     and entrant.has_confirmed_invitation == team.has_confirmed_invitation
-    and entrant.histories.map(each => each.problem) == problems_tried(contest, team.name)
-    and every each in entrant.histories {
-      each.attempts == attempts_of(contest, team.name, each.problem)
-    }
+    and are_histories_of(entrant.histories, team.name, contest)
+}
+
+pub spec fn are_histories_of(histories: [History], team: Str, contest: Contest) -> Bool {
+  histories.map(each => each.problem) == problems_tried(contest, team)
+    and every each in histories { each.attempts == attempts_of(contest, team, each.problem) }
 }
 
 pub spec fn problems_tried(contest: Contest, team: Str) -> [Text] {

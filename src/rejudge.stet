@@ -45,6 +45,8 @@ pub fn revise(contest: Contest) -> Revision {
     }
   }
 
+  claim if succeeds { rulings.are_open_cases(result.cases, contest) }
+
   // Every team is in the standings, and a confirmed invitation is never withdrawn.
   claim if succeeds { result.standings.size == contest.teams.size }
   claim if succeeds {
@@ -112,7 +114,7 @@ pub fn revise(contest: Contest) -> Revision {
 
   Revision {
     standings,
-    cases: rulings.open_cases(entrants, remedies),
+    cases: rulings.open_cases(entrants, remedies, proof_only(contest)),
     extra_places: places.extra_places(standings.map(standing => standing.place), contest.places),
   }
 }

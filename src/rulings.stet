@@ -1,6 +1,8 @@
 // The cases that the policy refers to the judges, and their rulings on them. A case is a history
 // and not a team, so one ruling settles it for every team that has that history.
-import ./contest { Contest, Decision, Invalid, Ruling }
+part proofs/cases
+
+import ./contest { Contest, Decision, Invalid, Ruling, Team }
 import ./history { Attempt, Entrant, History, are_entrants, counted_attempts, is_sound_log }
 import ./remedy { FalseAcceptance, Precedents, Remedy, Solve }
 
@@ -96,16 +98,123 @@ pub spec fn decision_for(team: Str, problem: Str, contest: Contest) -> Decision?
 }
 
 // `remedies` has a list for each entrant, with a remedy for each of its histories.
-pub fn open_cases(entrants: [Entrant], remedies: [List<Remedy>]) -> List<Case> {
-  var cases = Map<History, Case>()
-  for team, entrant in entrants {
-    for at, tried in entrant.histories {
-      own = remedies[team][at]
-      acceptance = own.open_case() else continue
-      unclaimed = Case { problem: own.problem, teams: [], acceptance, solve_if_revoked: own.solve }
-      cases.get_or_insert(tried.until_solved(), unclaimed).teams.push(entrant.name)
-    }
+pub fn open_cases(
+  entrants: [Entrant],
+  remedies: [List<Remedy>],
+  contest: ProofOnly<Contest>,
+) -> List<Case> {
+  proved require is_sound_log(contest), are_entrants(entrants, contest)
+  proved require remedies.size == entrants.size
+  proved require every at, team in contest.teams {
+    are_remedies_of(remedies[at], team.name, contest)
   }
 
+  claim are_open_cases(result, contest)
+
+  var cases = Map<History, Case>()
+  for at, entrant in entrants {
+    invariant has_only_open_cases(cases, contest)
+    invariant lists_teams(cases, contest.teams[..at], contest)
+
+    add_cases(edit cases, entrant, remedies[at], contest)
+  }
+
+  proof are_all_listed(cases, entrants, contest)
   cases.values()
+}
+
+// Adds the entrant to the case for each of its histories that's waiting for a ruling.
+fn add_cases(
+  edit cases: Map<History, Case>,
+  entrant: Entrant,
+  remedies: [Remedy],
+  contest: ProofOnly<Contest>,
+) {
+  proved require is_sound_log(contest),
+    history.are_histories_of(entrant.histories, entrant.name, contest)
+  proved require are_remedies_of(remedies, entrant.name, contest),
+    has_only_open_cases(cases, contest)
+  claim has_only_open_cases(cases, contest)
+  claim every key: History {
+    teams_under(key, cases)
+      == teams_under(key, old cases)
+        + if awaits(entrant.name, key, contest) { [entrant.name] } else { [] }
+  }
+
+  prove entrant.histories.all_distinct(each => each.problem) by {
+    prove history.problems_tried(contest, entrant.name).all_distinct(name => name)
+  }
+
+  for at, tried in entrant.histories {
+    invariant has_only_open_cases(cases, contest)
+    invariant every key: History {
+      is_done = entrant.histories[..at].any(each => each.problem == key.problem)
+      teams_under(key, cases)
+        == teams_under(key, old cases)
+          + if is_done and awaits(entrant.name, key, contest) { [entrant.name] } else { [] }
+    }
+
+    own = remedies[at]
+    prove own.problem == tried.problem and is_owed(own, entrant.name, contest)
+    prove (own.open_case() is not none)
+      == is_open(tried.problem, counted_attempts(contest, entrant.name, tried.problem), contest)
+    acceptance = own.open_case() else continue
+    unclaimed = Case { problem: own.problem, teams: [], acceptance, solve_if_revoked: own.solve }
+    cases.get_or_insert(tried.until_solved(), unclaimed).teams.push(entrant.name)
+  }
+
+  prove every key: History {
+    if awaits(entrant.name, key, contest) {
+      entrant.histories.any(each => each.problem == key.problem)
+    }
+  } by {
+    history.only_tried_problems_have_attempts(contest, entrant.name, key.problem)
+  }
+}
+
+// There's one case for each history that's waiting for a ruling, and no other.
+pub spec fn are_open_cases(cases: [Case], contest: Contest) -> Bool {
+  (every open in cases { is_open_case(open, contest) })
+    and (every team in contest.teams {
+      every problem in contest.problems {
+        if is_open(problem, counted_attempts(contest, team.name, problem), contest) {
+          any open in cases { open.problem == problem and open.teams.has(team.name) }
+        }
+      }
+    })
+    and every j in 0..cases.size {
+      every i in 0..j {
+        cases[i].problem != cases[j].problem or cases[i].teams != cases[j].teams
+      }
+    }
+}
+
+// It names every team that has its history and no other, and has that history's two outcomes.
+pub spec fn is_open_case(open: Case, contest: Contest) -> Bool {
+  first = open.teams.first() else return false
+  counted = counted_attempts(contest, first, open.problem)
+  is_case_on(open, counted, contest)
+    and open.teams == teams_with(open.problem, counted, contest.teams, contest)
+}
+
+pub spec fn is_case_on(open: Case, counted: [Attempt], contest: Contest) -> Bool {
+  is_open(open.problem, counted, contest)
+    and remedy.is_outcome(
+      open.solve_if_revoked, open.acceptance, counted, contest.policy, contest.duration, none,
+    )
+}
+
+pub spec fn is_open(problem: Str, counted: [Attempt], contest: Contest) -> Bool {
+  is_referred(counted, contest) and decision_on(problem, counted, contest.rulings, contest) is none
+}
+
+pub spec fn teams_with(
+  problem: Str,
+  counted: [Attempt],
+  teams: [Team],
+  contest: Contest,
+) -> [Text] {
+  teams
+    .filter(team => counted_attempts(contest, team.name, problem) == counted)
+    .map(team => team.name)
 }
