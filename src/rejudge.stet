@@ -1,11 +1,12 @@
 // The library's entry point: `revise` turns the judges' records into revised results.
-part proofs/standings
+part guarantees, proofs/standings, proofs/rows
 
 import json { Json }
-import ./contest { Contest, Team }
-import ./history { Entrant, History }
+import ./contest { Contest, Submission, Team }
+import ./history { Attempt, Entrant, History, attempts_of, comes_before, counted_attempts }
 import ./places { ExtraPlaces, Place }
 import ./ranking { Score }
+import ./reliance
 import ./remedy { Precedents, Remedy, Solve }
 import ./rulings { Case }
 

@@ -1,4 +1,6 @@
 // Rebuilds one team's result on one problem.
+part proofs/outcomes
+
 import ./contest { Action, Contest, Decision, Policy, Seconds }
 import ./history { Attempt, History, counted_part, is_cut }
 import ./reliance { Finding }

@@ -1,0 +1,160 @@
+// The rules in NOTES.md, from a team's side: what its submissions in the judges' log earn it in
+// what `revise` returns. The rules on places are among `revise`'s own claims.
+part of rejudge
+
+// A correct program counts, no later than when it was sent, and only the team's own rejections
+// before it can be charged for. Whatever the team sends afterward adds nothing.
+pub proof fn a_correct_program_counts(contest: Contest, revision: Revision, correct: Submission) {
+  require revise(contest) returns revision
+  require contest.submissions.has(correct), correct.corrected is :accepted
+  claim remedy_in(revision, correct.team, correct.problem)?.solve is some(solve)
+    and solve.minute <= correct.submitted_at / 60
+    and solve.penalty
+      <= solve.minute
+        + contest.policy.penalty_minutes * contest.submissions.count(each => {
+          is_beside(each, correct) and comes_before(each, correct) and each.corrected is :rejected
+        })
+
+  at = position_in_history(contest, correct)
+  attempts = attempts_of(contest, correct.team, correct.problem)
+  counted = counted_attempts(contest, correct.team, correct.problem)
+  is_in_history(contest, correct)
+  remedy_is_owed(contest, revision, correct.team, correct.problem)
+  prove 0 < counted.size <= at + 1 and counted[counted.size - 1].corrected is :accepted
+  rejections = attempts[..at].count(each => each.corrected is :rejected)
+  prove counted.is_prefix_of(attempts)
+  prove every n in 0..counted.size {
+    counted[..n].count(each => each.corrected is :rejected) <= rejections
+  } by {
+    prove attempts[..at] == counted[..n] + attempts[n..at]
+  }
+}
+
+// A problem is only solved by a program of the team's own that's correct or was upheld.
+pub proof fn a_solve_is_earned(contest: Contest, revision: Revision, team: Str, problem: Str) {
+  require revise(contest) returns revision
+  claim if remedy_in(revision, team, problem) is some(own) and own.solve is not none {
+    any each in contest.submissions {
+      each.team == team
+        and each.problem == problem
+        and (each.corrected is :accepted
+          or each.original is :accepted and own.false_acceptance?.action == :uphold)
+    }
+  }
+
+  remedy_is_owed(contest, revision, team, problem)
+  attempts_come_from_the_log(contest, team, problem)
+}
+
+// If a team stopped work because of a false acceptance, its remedy has all of that idle time, and
+// says that it stopped unless it had fair notice. If that needs a ruling, the team is in a case.
+pub proof fn the_judges_are_told(contest: Contest, revision: Revision, accepted: Submission) {
+  require revise(contest) returns revision
+  require contest.submissions.has(accepted), stopped_the_team(accepted, contest)
+
+  spec told_at = min(accepted.correction_announced_at else contest.duration, contest.duration)
+  spec had_fair_notice =
+    contest.policy.fair_notice is some(notice) and told_at + max(notice, 1) <= contest.duration
+  claim remedy_in(revision, accepted.team, accepted.problem)?.false_acceptance is some(found)
+    and found.idle_seconds >= told_at - accepted.announced_at
+    and (had_fair_notice or found.finding is :stopped_work)
+    and if contest.policy.if_stopped_work is :refer and not had_fair_notice {
+      found.is_by_ruling or is_in_a_case(revision, accepted.team, accepted.problem)
+    }
+
+  counted = counted_attempts(contest, accepted.team, accepted.problem)
+  stop = history.as_lived(accepted, contest.duration)
+  is_in_history(contest, accepted)
+  attempts_come_from_the_log(contest, accepted.team, accepted.problem)
+  remedy_is_owed(contest, revision, accepted.team, accepted.problem)
+  referred_acceptances_are_cases(contest, revision, accepted.team, accepted.problem)
+  prove position_in_history(contest, accepted) < counted.size
+  prove counted.has(stop) and reliance.was_a_stop(stop, counted)
+  prove stop.announced_at == accepted.announced_at and stop.correction_announced_at == told_at
+  prove every second in stop.announced_at..told_at { reliance.is_idle_at(second, counted) }
+  prove reliance.idle_between(counted, stop.announced_at, told_at) == told_at - stop.announced_at
+  reliance.idle_time_adds_up(counted, 0, stop.announced_at, told_at)
+  reliance.idle_time_adds_up(counted, 0, told_at, contest.duration)
+}
+
+// The team saw a bad program accepted before it had sent a correct one, and sent nothing more on
+// that problem until it was told the truth or the contest ended.
+pub spec fn stopped_the_team(accepted: Submission, contest: Contest) -> Bool {
+  told_at = min(accepted.correction_announced_at else contest.duration, contest.duration)
+  accepted.original is :accepted
+    and accepted.corrected is not :accepted
+    and accepted.announced_at < told_at
+    and every each in contest.submissions {
+      if is_beside(each, accepted) {
+        each.submitted_at >= told_at
+          or each.submitted_at <= accepted.announced_at and each.corrected is not :accepted
+      }
+    }
+}
+
+// A team is in a case just when its false acceptance is referred, and the case has its outcomes.
+pub proof fn referred_acceptances_are_cases(
+  contest: Contest,
+  revision: Revision,
+  team: Str,
+  problem: Str,
+) {
+  require revise(contest) returns revision
+
+  spec own = remedy_in(revision, team, problem)
+  claim is_in_a_case(revision, team, problem) == (own?.false_acceptance?.action == :refer)
+  claim every open in revision.cases {
+    if open.problem == problem and open.teams.has(team) {
+      own?.false_acceptance == open.acceptance and own?.solve == open.solve_if_revoked
+    }
+  }
+
+  counted = counted_attempts(contest, team, problem)
+  remedy_is_owed(contest, revision, team, problem)
+  history.only_tried_problems_have_attempts(contest, team, problem)
+  prove (own?.false_acceptance?.action == :refer) == rulings.is_open(problem, counted, contest)
+  prove every open in revision.cases {
+    if open.problem == problem and open.teams.has(team) {
+      own?.false_acceptance == open.acceptance
+        and own?.solve == open.solve_if_revoked
+        and open.acceptance.action is :refer
+    }
+  } by {
+    rulings.case_is_on_each_teams_history(open, team, contest)
+    remedy.outcome_is_unique(
+      own?.solve,
+      own?.false_acceptance,
+      open.solve_if_revoked,
+      open.acceptance,
+      counted,
+      contest.policy,
+      contest.duration,
+      none,
+    )
+  }
+
+  if rulings.is_open(problem, counted, contest) {
+    prove contest.problems.has(problem)
+    if contest.teams.first_where(each => each.name == team) is some(entered) {
+      prove is_in_a_case(revision, entered.name, problem)
+    }
+  }
+}
+
+pub spec fn remedy_in(revision: Revision, team: Str, problem: Str) -> Remedy? {
+  row = row_in(revision, team) else return none
+  row.remedies.first_where(each => each.problem == problem)
+}
+
+pub spec fn row_in(revision: Revision, team: Str) -> Standing? {
+  revision.standings.first_where(row => row.team == team)
+}
+
+pub spec fn is_in_a_case(revision: Revision, team: Str, problem: Str) -> Bool {
+  any open in revision.cases { open.problem == problem and open.teams.has(team) }
+}
+
+// They're from the same team, for the same problem.
+pub spec fn is_beside(a: Submission, b: Submission) -> Bool {
+  a.team == b.team and a.problem == b.problem
+}
