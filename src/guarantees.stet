@@ -46,6 +46,75 @@ pub proof fn a_solve_is_earned(contest: Contest, revision: Revision, team: Str, 
   attempts_come_from_the_log(contest, team, problem)
 }
 
+// Two teams with the same history on a problem get the same remedy for it, whatever else they did.
+pub proof fn same_history_same_remedy(
+  contest: Contest,
+  revision: Revision,
+  a: Str,
+  b: Str,
+  problem: Str,
+) {
+  require revise(contest) returns revision
+  require counted_attempts(contest, a, problem) == counted_attempts(contest, b, problem)
+  claim are_same_remedy(remedy_in(revision, a, problem), remedy_in(revision, b, problem))
+
+  remedy_is_owed(contest, revision, a, problem)
+  remedy_is_owed(contest, revision, b, problem)
+  if remedy_in(revision, a, problem) is some(x) and remedy_in(revision, b, problem) is some(y) {
+    remedies_agree(x, a, contest, y, b, contest)
+  }
+}
+
+// Only the original solve and the number of needless retries may differ, since those record what
+// happened after the first correct program.
+pub spec fn are_same_remedy(x: Remedy?, y: Remedy?) -> Bool {
+  x?.problem == y?.problem
+    and x?.solve == y?.solve
+    and x?.false_acceptance == y?.false_acceptance
+    and x?.wrongful_rejection?.submitted_at == y?.wrongful_rejection?.submitted_at
+}
+
+// With the same history on every problem, only an invitation can set two teams apart.
+pub proof fn same_histories_same_standing(contest: Contest, revision: Revision, a: Team, b: Team) {
+  require revise(contest) returns revision, contest.teams.has(a), contest.teams.has(b)
+  require every problem in contest.problems {
+    counted_attempts(contest, a.name, problem) == counted_attempts(contest, b.name, problem)
+  }
+
+  claim row_in(revision, a.name) is some(x)
+    and row_in(revision, b.name) is some(y)
+    and x.score == y.score
+    and x.rank == y.rank
+    and (x.place == y.place or a.has_confirmed_invitation != b.has_confirmed_invitation)
+
+  each_team_has_one_row(contest, revision)
+  if row_in(revision, a.name) is some(x) and row_in(revision, b.name) is some(y) {
+    scores_agree(x, contest, y, contest)
+  }
+}
+
+// A ruling decides the case for every team with that history, and for no other team.
+pub proof fn a_ruling_reaches_its_case(
+  contest: Contest,
+  revision: Revision,
+  team: Str,
+  problem: Str,
+) {
+  require revise(contest) returns revision
+
+  spec counted = counted_attempts(contest, team, problem)
+  spec found = remedy_in(revision, team, problem)?.false_acceptance
+  claim (found?.is_by_ruling == true)
+    == any ruling in contest.rulings { rulings.covers(ruling, problem, counted, contest) }
+  claim every ruling in contest.rulings {
+    if rulings.covers(ruling, problem, counted, contest) {
+      if ruling.decision is :uphold { found?.action == :uphold } else { found?.action == :revoke }
+    }
+  }
+
+  remedy_is_owed(contest, revision, team, problem)
+}
+
 // If a team stopped work because of a false acceptance, its remedy has all of that idle time, and
 // says that it stopped unless it had fair notice. If that needs a ruling, the team is in a case.
 pub proof fn the_judges_are_told(contest: Contest, revision: Revision, accepted: Submission) {

@@ -119,9 +119,11 @@ pub spec fn are_histories_of(histories: [History], team: Str, contest: Contest) 
 }
 
 pub spec fn problems_tried(contest: Contest, team: Str) -> [Text] {
-  contest.problems.filter(problem => {
-    contest.submissions.any(each => each.team == team and each.problem == problem)
-  })
+  contest.problems.filter(problem => has_tried(contest, team, problem))
+}
+
+pub spec fn has_tried(contest: Contest, team: Str, problem: Str) -> Bool {
+  contest.submissions.any(each => each.team == team and each.problem == problem)
 }
 
 // What the team did and saw on the problem, taken straight from the judges' log.

@@ -1,5 +1,7 @@
 // Scores and their order.
-import ./remedy { Solve }
+part proofs/totals
+
+import ./remedy { Remedy, Solve }
 
 // `last_solve` is the minute of the latest solve, or 0 if there's none.
 pub data Score { solved: Int, penalty: Int, last_solve: Int }
@@ -20,6 +22,23 @@ pub spec fn adds_up(score: Score, solves: [Solve]) -> Bool {
     } else {
       any solve in solves { solve.minute == score.last_solve }
     }
+}
+
+// A score as a key, for claims about results that no Score was made for. The higher key is ahead.
+pub spec fn Score.merit(self) -> (Int, Int, Int) { (@solved, -@penalty, -@last_solve) }
+
+// `results` has a team's solve on each problem, or none.
+pub spec fn merit_of(results: [Solve?]) -> (Int, Int, Int) {
+  solved = results.count(each => each is not none)
+  (solved, -results.sum(each => each?.penalty else 0), -last_minute(results))
+}
+
+pub spec fn last_minute(results: [Solve?]) -> Int {
+  claim result >= 0 and every each in results { (each?.minute else 0) <= result }
+  claim result == 0 or any each in results { each?.minute == result }
+
+  last = results.last() else return 0
+  max(last_minute(results[..results.size - 1]), last?.minute else 0)
 }
 
 pub fn score_of(solves: [Solve]) -> Score {

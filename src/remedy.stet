@@ -8,6 +8,11 @@ import ./reliance { Finding }
 // `penalty` is the minute of the solve plus the charge for the rejections before it.
 pub data Solve { minute: Size, penalty: Int }
 
+pub spec fn is_as_good(solve: Solve?, other: Solve?) -> Bool {
+  theirs = other else return true
+  solve is some(ours) and ours.minute <= theirs.minute and ours.penalty <= theirs.penalty
+}
+
 // A correct program was rejected, and the team then made `needless_retries` more submissions.
 pub data WrongfulRejection { submitted_at: Seconds, needless_retries: Size }
 

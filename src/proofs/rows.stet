@@ -62,9 +62,11 @@ proof fn each_team_has_one_row(contest: Contest, revision: Revision) {
 
 proof fn remedy_is_owed(contest: Contest, revision: Revision, team: Str, problem: Str) {
   require revise(contest) returns revision
-  claim match remedy_in(revision, team, problem) {
-    some(own) => own.problem == problem and rulings.is_owed(own, team, contest)
-    none => attempts_of(contest, team, problem).is_empty()
+
+  spec found = remedy_in(revision, team, problem)
+  claim (found is none) == counted_attempts(contest, team, problem).is_empty()
+  claim if found is some(own) {
+    own.problem == problem and rulings.is_owed(own, team, contest)
   }
 
   each_team_has_one_row(contest, revision)

@@ -185,3 +185,25 @@ pub proof fn only_tried_problems_have_attempts(contest: Contest, team: Str, prob
     prove contest.submissions.has(first) and first.team == team and first.problem == problem
   }
 }
+
+pub proof fn same_problems_tried(of_a: Contest, a: Str, of_b: Contest, b: Str) {
+  require is_sound_log(of_a), is_sound_log(of_b), of_a.problems == of_b.problems
+  require every problem in of_a.problems {
+    counted_attempts(of_a, a, problem) == counted_attempts(of_b, b, problem)
+  }
+
+  claim problems_tried(of_a, a) == problems_tried(of_b, b)
+
+  prove every problem in of_a.problems {
+    has_tried(of_a, a, problem) == has_tried(of_b, b, problem)
+  } by {
+    only_tried_problems_have_attempts(of_a, a, problem)
+    only_tried_problems_have_attempts(of_b, b, problem)
+  }
+
+  filter_same(
+    of_a.problems,
+    problem => has_tried(of_a, a, problem),
+    problem => has_tried(of_b, b, problem),
+  )
+}

@@ -1,0 +1,52 @@
+// Lemmas that compare two rows, which may be from different revisions.
+part of rejudge
+
+spec fn have_same_rules(a: Contest, b: Contest) -> Bool {
+  a.duration == b.duration and a.policy == b.policy and a.problems == b.problems
+}
+
+// Team `a` in one contest has the same history and ruling on the problem as `b` in the other.
+spec fn are_alike(problem: Str, a: Str, of_a: Contest, b: Str, of_b: Contest) -> Bool {
+  counted_attempts(of_a, a, problem) == counted_attempts(of_b, b, problem)
+    and rulings.decision_for(a, problem, of_a) == rulings.decision_for(b, problem, of_b)
+}
+
+proof fn remedies_agree(x: Remedy, a: Str, of_a: Contest, y: Remedy, b: Str, of_b: Contest) {
+  require have_same_rules(of_a, of_b),
+    x.problem == y.problem,
+    are_alike(x.problem, a, of_a, b, of_b)
+  require rulings.is_owed(x, a, of_a), rulings.is_owed(y, b, of_b)
+  claim are_same_remedy(x, y)
+
+  counted = counted_attempts(of_a, a, x.problem)
+  decision = rulings.decision_for(a, x.problem, of_a)
+  remedy.outcome_is_unique(
+    x.solve, x.false_acceptance, y.solve, y.false_acceptance, counted, of_a.policy, of_a.duration,
+    decision,
+  )
+}
+
+spec fn is_scored(row: Standing, contest: Contest) -> Bool {
+  history.is_sound_log(contest)
+    and rulings.are_remedies_of(row.remedies, row.team, contest)
+    and ranking.adds_up(row.score, row.remedies.filter_map(each => each.solve))
+}
+
+proof fn scores_agree(x: Standing, of_x: Contest, y: Standing, of_y: Contest) {
+  require have_same_rules(of_x, of_y), is_scored(x, of_x), is_scored(y, of_y)
+  require every problem in of_x.problems { are_alike(problem, x.team, of_x, y.team, of_y) }
+  claim x.score == y.score
+
+  tried = history.problems_tried(of_x, x.team)
+  history.same_problems_tried(of_x, x.team, of_y, y.team)
+  prove x.remedies.size == y.remedies.size
+  prove every at, own in x.remedies { own.solve == y.remedies[at].solve } by {
+    prove own.problem == tried[at] and y.remedies[at].problem == tried[at]
+    prove of_x.problems.has(own.problem)
+    remedies_agree(own, x.team, of_x, y.remedies[at], y.team, of_y)
+  }
+
+  prove x.remedies.map(each => each.solve) == y.remedies.map(each => each.solve)
+  ranking.score_has_merit(x.score, x.remedies, each => each.solve)
+  ranking.score_has_merit(y.score, y.remedies, each => each.solve)
+}
