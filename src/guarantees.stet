@@ -2,8 +2,78 @@
 // what `revise` returns. The rules on places are among `revise`'s own claims.
 part of rejudge
 
+// Submissions after a first correct program change no team's remedies, score, rank or place, and
+// nor does the order of the log. `busier` is `contest` with any number of those added.
+pub proof fn later_submissions_change_nothing(
+  contest: Contest,
+  before: Revision,
+  busier: Contest,
+  after: Revision,
+) {
+  require revise(contest) returns before, revise(busier) returns after
+  require busier == Contest { ..contest, submissions: busier.submissions }
+  require adds_only_retries(contest.submissions, busier.submissions)
+  claim every team in contest.teams {
+    every problem in contest.problems {
+      are_same_remedy(remedy_in(before, team.name, problem), remedy_in(after, team.name, problem))
+    }
+  }
+
+  claim every team in contest.teams {
+    row_in(before, team.name) is some(x)
+      and row_in(after, team.name) is some(y)
+      and x.score == y.score
+      and x.rank == y.rank
+      and x.place == y.place
+  }
+
+  prove every team in contest.teams {
+    every problem in contest.problems {
+      are_same_remedy(remedy_in(before, team.name, problem), remedy_in(after, team.name, problem))
+    }
+  } by {
+    retries_change_no_history(contest, busier, team.name, problem)
+    remedy_is_owed(contest, before, team.name, problem)
+    remedy_is_owed(busier, after, team.name, problem)
+    if remedy_in(before, team.name, problem) is some(x)
+        and remedy_in(after, team.name, problem) is some(y) {
+      remedies_agree(x, team.name, contest, y, team.name, busier)
+    }
+  }
+
+  each_team_has_one_row(contest, before)
+  each_team_has_one_row(busier, after)
+  prove every team in contest.teams {
+    row_in(before, team.name)?.score == row_in(after, team.name)?.score
+  } by {
+    prove every problem in contest.problems {
+      are_alike(problem, team.name, contest, team.name, busier)
+    } by {
+      retries_change_no_history(contest, busier, team.name, problem)
+    }
+
+    if row_in(before, team.name) is some(x) and row_in(after, team.name) is some(y) {
+      scores_agree(x, contest, y, busier)
+    }
+  }
+
+  same_scores_same_places(contest, before, busier, after)
+}
+
+pub spec fn adds_only_retries(log: [Submission], longer: [Submission]) -> Bool {
+  (every each in log { longer.has(each) })
+    and every each in longer { log.has(each) or is_needless(each, log) }
+}
+
+// Its team had already sent a correct program for that problem.
+pub spec fn is_needless(retry: Submission, log: [Submission]) -> Bool {
+  any each in log {
+    is_beside(each, retry) and each.corrected is :accepted and comes_before(each, retry)
+  }
+}
+
 // A correct program counts, no later than when it was sent, and only the team's own rejections
-// before it can be charged for. Whatever the team sends afterward adds nothing.
+// before it can be charged for.
 pub proof fn a_correct_program_counts(contest: Contest, revision: Revision, correct: Submission) {
   require revise(contest) returns revision
   require contest.submissions.has(correct), correct.corrected is :accepted

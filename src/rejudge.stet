@@ -1,5 +1,5 @@
 // The library's entry point: `revise` turns the judges' records into revised results.
-part guarantees, proofs/standings, proofs/rows, proofs/comparing
+part guarantees, proofs/standings, proofs/rows, proofs/comparing, proofs/retries
 
 import json { Json }
 import ./contest { Contest, Submission, Team }

@@ -50,3 +50,36 @@ proof fn scores_agree(x: Standing, of_x: Contest, y: Standing, of_y: Contest) {
   ranking.score_has_merit(x.score, x.remedies, each => each.solve)
   ranking.score_has_merit(y.score, y.remedies, each => each.solve)
 }
+
+proof fn same_scores_same_places(a: Contest, before: Revision, b: Contest, after: Revision) {
+  require revise(a) returns before, revise(b) returns after
+  require a.teams == b.teams, a.places == b.places, a.policy == b.policy
+  require every team in a.teams {
+    row_in(before, team.name)?.score == row_in(after, team.name)?.score
+  }
+
+  claim every team in a.teams {
+    row_in(before, team.name) is some(x)
+      and row_in(after, team.name) is some(y)
+      and x.rank == y.rank
+      and x.place == y.place
+  }
+
+  each_team_has_one_row(a, before)
+  each_team_has_one_row(b, after)
+  prove every team in a.teams {
+    row_in(before, team.name)?.rank == row_in(after, team.name)?.rank
+  } by {
+    if row_in(before, team.name) is some(x) and row_in(after, team.name) is some(y) {
+      prove is_placed_on_merit(x, before.standings, a) and is_placed_on_merit(y, after.standings, b)
+      prove x.score == y.score
+      count_by_team(a, before, rival => ranking.is_ahead(rival.score, x.score))
+      count_by_team(b, after, rival => ranking.is_ahead(rival.score, y.score))
+      count_same(
+        a.teams,
+        other => row_in(before, other.name) is some(row) and ranking.is_ahead(row.score, x.score),
+        other => row_in(after, other.name) is some(row) and ranking.is_ahead(row.score, y.score),
+      )
+    }
+  }
+}
