@@ -280,6 +280,82 @@ pub proof fn referred_acceptances_are_cases(
   }
 }
 
+// However the judges rule on any of the open cases, only a provisional place can change, and no
+// team's score falls. `ruled` is `contest` with those rulings added.
+pub proof fn unmarked_places_are_final(
+  contest: Contest,
+  before: Revision,
+  ruled: Contest,
+  after: Revision,
+) {
+  require revise(contest) returns before, revise(ruled) returns after
+  require adds_only_rulings(contest, ruled)
+  claim every team in contest.teams {
+    row_in(before, team.name) is some(x)
+      and row_in(after, team.name) is some(y)
+      and (x.is_provisional or x.place == y.place)
+      and not ranking.is_ahead(x.score, y.score)
+  }
+
+  each_team_has_one_row(contest, before)
+  each_team_has_one_row(ruled, after)
+  prove every team in contest.teams { is_within_hopes(team.name, before, after) } by {
+    if row_in(before, team.name) is some(x) and row_in(after, team.name) is some(y) {
+      rulings_keep_score_within_hopes(x, contest, y, ruled)
+    }
+  }
+
+  prove every team in contest.teams {
+    row_in(before, team.name) is some(x)
+      and row_in(after, team.name) is some(y)
+      and (x.is_provisional or x.place == y.place)
+      and not ranking.is_ahead(x.score, y.score)
+  } by {
+    if row_in(before, team.name) is some(x) and row_in(after, team.name) is some(y) {
+      rank_is_within_hopes(x, contest, before, y, ruled, after)
+      prove is_within_hopes(team.name, before, before) and is_within_hopes(team.name, before, after)
+      rank_is_within_hopes(x, contest, before, x, contest, before)
+      prove is_placed_on_merit(x, before.standings, contest)
+        and is_placed_on_merit(y, after.standings, ruled)
+      prove x.is_provisional == is_in_doubt(x, before.standings, contest)
+    }
+  }
+}
+
+pub spec fn adds_only_rulings(contest: Contest, ruled: Contest) -> Bool {
+  ruled == Contest { ..contest, rulings: ruled.rulings }
+    and every ruling in contest.rulings { ruled.rulings.has(ruling) }
+}
+
+// Once there's no open case, no place is provisional.
+pub proof fn settled_places_are_not_marked(contest: Contest, revision: Revision) {
+  require revise(contest) returns revision, revision.cases.is_empty()
+  claim every row in revision.standings { not row.is_provisional }
+
+  prove every row in revision.standings { best_merit(row) == row.score.merit() } by {
+    prove rulings.are_remedies_of(row.remedies, row.team, contest)
+    prove every own in row.remedies { remedy.hoped_for(own) == own.solve } by {
+      referred_acceptances_are_cases(contest, revision, row.team, own.problem)
+      remedy_is_owed(contest, revision, row.team, own.problem)
+      history.only_tried_problems_have_attempts(contest, row.team, own.problem)
+      if remedy_in(revision, row.team, own.problem) is some(found) {
+        remedies_agree(own, row.team, contest, found, row.team, contest)
+      }
+    }
+
+    prove row.remedies.map(each => remedy.hoped_for(each)) == row.remedies.map(each => each.solve)
+    ranking.score_has_merit(row.score, row.remedies, each => each.solve)
+  }
+
+  prove every row in revision.standings { not is_in_doubt(row, revision.standings, contest) } by {
+    count_same(
+      revision.standings,
+      rival => rival.score.merit() > best_merit(row),
+      rival => best_merit(rival) > row.score.merit(),
+    )
+  }
+}
+
 pub spec fn remedy_in(revision: Revision, team: Str, problem: Str) -> Remedy? {
   row = row_in(revision, team) else return none
   row.remedies.first_where(each => each.problem == problem)

@@ -1,5 +1,5 @@
 // The library's entry point: `revise` turns the judges' records into revised results.
-part guarantees, proofs/standings, proofs/rows, proofs/comparing, proofs/retries
+part guarantees, proofs/standings, proofs/rows, proofs/comparing, proofs/retries, proofs/doubt
 
 import json { Json }
 import ./contest { Contest, Submission, Team }
@@ -58,6 +58,12 @@ pub fn revise(contest: Contest) -> Revision {
 
   claim if succeeds {
     every row in result.standings { is_placed_on_merit(row, result.standings, contest) }
+  }
+
+  claim if succeeds {
+    every row in result.standings {
+      row.is_provisional == is_in_doubt(row, result.standings, contest)
+    }
   }
 
   // Teams with the same history receive the same remedy.
@@ -174,6 +180,24 @@ spec fn is_placed_on_merit(row: Standing, standings: [Standing], contest: Contes
       == (ahead < contest.places and row.score.solved >= contest.policy.min_solved)
 }
 
+// The team would qualify if only its own open cases were upheld, and wouldn't if only its rivals'
+// were. `unmarked_places_are_final` shows that no other place can change.
+spec fn is_in_doubt(row: Standing, standings: [Standing], contest: Contest) -> Bool {
+  now = row.score.merit()
+  best = best_merit(row)
+  ahead_at_best = standings.count(rival => rival.score.merit() > best)
+  ahead_at_worst = standings.count(rival => best_merit(rival) > now) - Int(best > now)
+  is_enough(ahead_at_best, best.0, contest) != is_enough(ahead_at_worst, now.0, contest)
+}
+
+spec fn best_merit(row: Standing) -> (Int, Int, Int) {
+  ranking.merit_of(row.remedies.map(each => remedy.hoped_for(each)))
+}
+
+spec fn is_enough(ahead: Int, solved: Int, contest: Contest) -> Bool {
+  ahead < contest.places and solved >= contest.policy.min_solved
+}
+
 fn remedies_for(histories: [History], contest: Contest, precedents: Precedents) -> List<Remedy> {
   proved require rulings.are_precedents(precedents, contest.rulings, contest)
   claim result.size == histories.size
@@ -202,6 +226,7 @@ fn standings_of(entrants: [Entrant], remedies: [List<Remedy>], contest: Contest)
 
   claim every at, row in result { row.remedies == remedies[at] and is_added_up(row, result) }
   claim every row in result { is_placed_on_merit(row, result, contest) }
+  claim every row in result { row.is_provisional == is_in_doubt(row, result, contest) }
   claim every i, a in entrants {
     every j, b in entrants {
       if remedies[i] == remedies[j] { are_treated_alike(a, result[i], b, result[j]) }
@@ -212,9 +237,10 @@ fn standings_of(entrants: [Entrant], remedies: [List<Remedy>], contest: Contest)
   originals = scores_by(remedies, each => each.original_solve)
   ranks = ranking.ranks(scores, scores)
   original_ranks = ranking.ranks(originals, originals)
-  provisional = places.provisional(scores, scores_by(remedies, each => each.best_solve()), contest)
+  hopes = scores_by(remedies, each => each.best_solve())
+  provisional = places.provisional(scores, hopes, contest)
 
-  List.filled_by(entrants.size, at => Standing {
+  rows = List.filled_by(entrants.size, at => Standing {
     team: entrants[at].name,
     rank: ranks[at],
     score: scores[at],
@@ -227,6 +253,23 @@ fn standings_of(entrants: [Entrant], remedies: [List<Remedy>], contest: Contest)
     is_provisional: provisional[at],
     remedies: remedies[at],
   })
+
+  prove every at, row in rows {
+    row.score == scores[at] and hopes[at].merit() == best_merit(row)
+  } by {
+    prove row.remedies.filter_map(each => each.best_solve())
+      == row.remedies.filter_map(each => remedy.hoped_for(each))
+    ranking.score_has_merit(hopes[at], row.remedies, each => remedy.hoped_for(each))
+  }
+
+  prove every at, row in rows { row.is_provisional == is_in_doubt(row, rows, contest) } by {
+    prove rows.count(rival => rival.score.merit() > best_merit(row))
+      == scores.count(rival => ranking.is_ahead(rival, hopes[at]))
+    prove rows.count(rival => best_merit(rival) > row.score.merit())
+      == hopes.count(rival => ranking.is_ahead(rival, scores[at]))
+  }
+
+  rows
 }
 
 fn scores_by(remedies: [List<Remedy>], solve: fn(Remedy) -> Solve?) -> List<Score> {

@@ -42,7 +42,16 @@ pub fn Remedy.open_case(self) -> FalseAcceptance? {
 }
 
 // The solve that the team would have if its open case were upheld.
-pub fn Remedy.best_solve(self) -> Solve? { @open_case()?.solve_if_upheld else @solve }
+pub fn Remedy.best_solve(self) -> Solve? {
+  claim result == hoped_for(self)
+
+  @open_case()?.solve_if_upheld else @solve
+}
+
+pub spec fn hoped_for(remedy: Remedy) -> Solve? {
+  found = remedy.false_acceptance else return remedy.solve
+  if found.action is :refer { found.solve_if_upheld } else { remedy.solve }
+}
 
 // The judges' rulings, each under a history that has been cut by `History.until_solved`.
 pub type Precedents = Map<History, Decision>
