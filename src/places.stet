@@ -39,6 +39,8 @@ pub fn extra_places(awarded: [Place], available: Size) -> ExtraPlaces {
 // them all as revoked, and `hopes` as upheld. It compares the team's best and worst outcomes
 // without knowing which teams share a case, so it can flag a team that is safe.
 pub fn provisional(scores: [Score], hopes: [Score], contest: Contest) -> List<Bool> {
+  proved require hopes.size == scores.size
+
   best_ranks = ranking.ranks(hopes, scores)
   ranks_among_hopes = ranking.ranks(scores, hopes)
   List.filled_by(scores.size, at => {

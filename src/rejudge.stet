@@ -31,6 +31,9 @@ pub Revision is Json
 
 // Fails with a `contest.Invalid` if the records contradict themselves.
 pub fn revise(contest: Contest) -> Revision {
+  // No records crash it, unless a penalty overflows, which takes over 10^11 submissions.
+  claim never panics except [remedy.solve_of, prelude.Slice.sum]
+
   // Records are refused just when they contradict themselves.
   claim succeeds == (history.is_sound_log(contest) and rulings.are_sound(contest.rulings, contest))
 

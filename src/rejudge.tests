@@ -27,6 +27,29 @@ test "a contest with no teams has no standings" {
   expect revise(contest_of([], [])).standings.is_empty()
 }
 
+test "the largest times and charges give exact penalties" {
+  end = 0xffff_ffff
+  var log = List<(Str, Str, history.Attempt)>()
+  for problem in ["A", "B"] {
+    for fate in [helpers.Fate.wrong, :falsely_accepted, :wrongly_rejected] {
+      last_second = history.Attempt {
+        ..attempt(0, fate),
+        submitted_at: end - 1,
+        announced_at: end,
+        correction_announced_at: end,
+      }
+
+      log.push(("ants", problem, last_second))
+    }
+  }
+
+  policy = contest.Policy { penalty_minutes: 65_535, fair_notice: end, refunds_idle_time: true }
+  revision = revise(Contest { ..contest_of(["ants"], log), duration: end, policy })
+  minute = 71_582_788
+  expect revision.standings[0].score
+    == Score { solved: 2, penalty: 2 * (minute + 2 * 65_535), last_solve: minute }
+}
+
 fn Revision.row(self, team: Str) -> Standing {
   @standings.first_where(row => row.team == team) else panic("every team has a standing")
 }

@@ -271,7 +271,7 @@ fn true_solve(counted: History, policy: Policy) -> Solve? {
 
 // The solve that a team has if the attempt at position `at` is the one that counts.
 fn revised_solve(counted: History, at: Size, policy: Policy) -> Solve {
-  proved require is_cut(counted.attempts)
+  proved require is_cut(counted.attempts), at < counted.attempts.size
   claim is_solve_by(result, counted.attempts, at, policy)
   claim is_no_worse(result, counted.attempts, at, policy)
   claim if not counted.attempts.any(attempt => attempt.is_false_acceptance()) {

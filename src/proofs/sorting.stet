@@ -137,6 +137,10 @@ proof fn runs_are_histories(sorted: [LogEntry], team: Str, contest: Contest) {
   spec runs = sorted.chunks_by(entry => entry.problem)
   claim every run in runs { 0 <= run[0].problem < contest.problems.size }
   claim every run in runs {
+    run.sorted((a, b) => a.attempt.submitted_at < b.attempt.submitted_at)
+  }
+
+  claim every run in runs {
     run.map(entry => entry.attempt) == attempts_of(contest, team, contest.problems[run[0].problem])
   }
 
