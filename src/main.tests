@@ -1,6 +1,8 @@
 // These tests run the real main on a simulated machine.
+import random
 import server/scenarios { CommandResult, run_command, start_command }
 import ./helpers { attempt, contest_of }
+import ./model
 import ./rejudge { Revision }
 
 const readme: [u8] = embed "../README.md"
@@ -36,12 +38,23 @@ test "--json prints the whole revision" with scenarios {
   })
 }
 
+test "nothing is lost on the way in or out as JSON" (seed: u64) with scenarios {
+  var rng = random.new(seed)
+  records = model.random_contest(edit rng)
+  with_tool(() => {
+    printed = run_command("--json", input: json.encode(records)).stdout
+    expect json.decode<Revision>(printed) == model.revision(records)
+  })
+}
+
 test "bad records exit with 1 and say why" with scenarios {
   valid = json.encode(small_contest())
   (from, to, why) = each(
     (`"team":"ants"`, `"team":"wasps"`, `submission 1 is from the unknown team "wasps"`),
     (`"id":2`, `"id":1`, "two submissions have the id 1"),
     (`"submitted_at":600`, `"submitted_at":-1`, "submissions[1].submitted_at"),
+    (`"duration":18000`, `"duration":4294967296`, "duration"),
+    (`"penalty_minutes":20`, `"penalty_minutes":65536`, "policy.penalty_minutes"),
     ("has_confirmed_invitation", "invited", "line 1: the name at column 79 isn't allowed here"),
   )
   with_tool(() => {

@@ -1,6 +1,8 @@
+import random
 import ./helpers { attempt, contest_of }
 import ./contest
 import ./history
+import ./model
 
 test "the report has the standings, and a remedy for each result that changed" {
   recompiled = history.Attempt { ..attempt(5, :wrong), corrected: :compile_error }
@@ -75,4 +77,49 @@ test "the report lists the open cases, and marks what a ruling settled" {
        1  bees  A        10 min     unsolved    falsely accepted at 0:10:00, stopped work, idle for 4:50:00
 
     """)
+}
+
+// The lines of the table under `title`, without its heading, and with one space between words.
+fn rows_under(title: Str, printed: Str) -> List<Text> {
+  lines = printed.lines()
+  start = lines.find(title) else return []
+  table_lines = lines[start + 2..].split_where(line => line.is_empty())[0]
+  table_lines.map(line => line.words().list().join(" "))
+}
+
+test "the report leaves out no place, mark, false acceptance or case" (seed: u64) {
+  var rng = random.new(seed)
+  revision = rejudge.revise(model.random_contest(edit rng))
+  printed = text(revision)
+
+  standings = rows_under("Standings", printed)
+  remedies = rows_under("Remedies", printed)
+  expect standings.size == revision.standings.size
+  for at, row in revision.standings {
+    place: Text = if row.place is :no_place { "-" } else { row.place.name }
+    mark = if row.is_provisional { " (provisional)" } else { "" }
+    expect standings[at].starts_with(
+      "{row.rank} {row.team} {row.score.solved} {row.score.penalty} {place}{mark} rank "
+    )
+
+    for own in row.remedies {
+      line = remedies.first_where(each => each.starts_with("{row.team} {own.problem} ")) else ""
+      expect line.contains("falsely accepted") == (own.false_acceptance is not none)
+      expect line.contains("stopped work") == (own.false_acceptance?.finding == :stopped_work)
+      expect line.contains("wrongly rejected") == (own.wrongful_rejection is not none)
+      expect not line.is_empty() or own.solve == own.original_solve
+    }
+  }
+
+  var expected = List<Text>()
+  for at, open in revision.cases {
+    for team in open.teams {
+      upheld = open.acceptance.solve_if_upheld.penalty
+      revoked = open.solve_if_revoked.map(solve => "{solve.penalty} min") else "unsolved"
+      expected.push("{at + 1} {team} {open.problem} {upheld} min {revoked}")
+    }
+  }
+
+  cases = rows_under("Cases needing a ruling", printed)
+  expect cases.map(line => "{line.cut_text(" falsely").0}") == expected
 }

@@ -36,5 +36,13 @@ expect_text err duration
 expect_exit 2 "$PROGRAM" missing
 expect_text err 'no such file or folder'
 
+expect_exit 2 "$PROGRAM" in --no-such-option
+expect_text err no-such-option
+
+if [ -w /dev/full ]; then
+  expect_exit 3 sh -c '"$0" in > /dev/full' "$PROGRAM"
+  expect_text err 'the output is incomplete'
+fi
+
 expect_exit 0 "$PROGRAM" --help
 expect_text out usage
