@@ -41,14 +41,13 @@ pub proof fn later_submissions_change_nothing(
     }
   }
 
-  each_team_has_one_row(contest, before)
-  each_team_has_one_row(busier, after)
   prove every team in contest.teams {
     row_in(before, team.name)?.score == row_in(after, team.name)?.score
   } by {
     prove every problem in contest.problems {
       are_alike(problem, team.name, contest, team.name, busier)
     } by {
+      // Retries aren't part of any history, so they can't move a ruling either.
       retries_change_no_history(contest, busier, team.name, problem)
     }
 
@@ -91,13 +90,7 @@ pub proof fn a_correct_program_counts(contest: Contest, revision: Revision, corr
   is_in_history(contest, correct)
   remedy_is_owed(contest, revision, correct.team, correct.problem)
   prove 0 < counted.size <= at + 1 and counted[counted.size - 1].corrected is :accepted
-  rejections = attempts[..at].count(each => each.corrected is :rejected)
   prove counted.is_prefix_of(attempts)
-  prove every n in 0..counted.size {
-    counted[..n].count(each => each.corrected is :rejected) <= rejections
-  } by {
-    prove attempts[..at] == counted[..n] + attempts[n..at]
-  }
 }
 
 // A problem is only solved by a program of the team's own that's correct or was upheld.
@@ -272,12 +265,7 @@ pub proof fn referred_acceptances_are_cases(
     )
   }
 
-  if rulings.is_open(problem, counted, contest) {
-    prove contest.problems.has(problem)
-    if contest.teams.first_where(each => each.name == team) is some(entered) {
-      prove is_in_a_case(revision, entered.name, problem)
-    }
-  }
+  if rulings.is_open(problem, counted, contest) { prove contest.problems.has(problem) }
 }
 
 // However the judges rule on any of the open cases, only a provisional place can change, and no
@@ -313,7 +301,6 @@ pub proof fn unmarked_places_are_final(
   } by {
     if row_in(before, team.name) is some(x) and row_in(after, team.name) is some(y) {
       rank_is_within_hopes(x, contest, before, y, ruled, after)
-      prove is_within_hopes(team.name, before, before) and is_within_hopes(team.name, before, after)
       rank_is_within_hopes(x, contest, before, x, contest, before)
       prove is_placed_on_merit(x, before.standings, contest)
         and is_placed_on_merit(y, after.standings, ruled)
@@ -343,17 +330,10 @@ pub proof fn settled_places_are_not_marked(contest: Contest, revision: Revision)
       }
     }
 
-    prove row.remedies.map(each => remedy.hoped_for(each)) == row.remedies.map(each => each.solve)
     ranking.score_has_merit(row.score, row.remedies, each => each.solve)
   }
 
-  prove every row in revision.standings { not is_in_doubt(row, revision.standings, contest) } by {
-    count_same(
-      revision.standings,
-      rival => rival.score.merit() > best_merit(row),
-      rival => best_merit(rival) > row.score.merit(),
-    )
-  }
+  prove every row in revision.standings { not is_in_doubt(row, revision.standings, contest) }
 }
 
 pub spec fn remedy_in(revision: Revision, team: Str, problem: Str) -> Remedy? {

@@ -49,6 +49,7 @@ pub fn revise(contest: Contest) -> Revision {
     }
   }
 
+  // The cases are just the histories that are waiting for a ruling.
   claim if succeeds { rulings.are_open_cases(result.cases, contest) }
 
   // Every team is in the standings, and a confirmed invitation is never withdrawn.
@@ -260,8 +261,6 @@ fn standings_of(entrants: [Entrant], remedies: [List<Remedy>], contest: Contest)
   prove every at, row in rows {
     row.score == scores[at] and hopes[at].merit() == best_merit(row)
   } by {
-    prove row.remedies.filter_map(each => each.best_solve())
-      == row.remedies.filter_map(each => remedy.hoped_for(each))
     ranking.score_has_merit(hopes[at], row.remedies, each => remedy.hoped_for(each))
   }
 

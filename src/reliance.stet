@@ -134,18 +134,17 @@ pub fn idle_time(history: History, until: Seconds) -> Seconds {
     end = min(stop.correction_announced_at, until)
     if start < end {
       prove every second in counted_to..start { not is_idle_at(second, history.attempts) }
+
+      // The team wasn't idle in the gap before this stop, and was for all of the stop itself.
       prove every second in start..end { is_idle_at(second, history.attempts) }
-      proof idle_time_adds_up(history.attempts, 0, counted_to, start)
       proof idle_time_adds_up(history.attempts, 0, start, end)
       prove idle_between(history.attempts, counted_to, start) == 0
-      prove idle_between(history.attempts, start, end) == end - start
       idle += end - start
       counted_to = end
     }
   }
 
   prove every second in counted_to..until { not is_idle_at(second, history.attempts) }
-  proof idle_time_adds_up(history.attempts, 0, counted_to, until)
   idle
 }
 

@@ -113,7 +113,6 @@ pub fn open_cases(
 
   var cases = Map<History, Case>()
   for at, entrant in entrants {
-    invariant has_only_open_cases(cases, contest)
     invariant lists_teams(cases, contest.teams[..at], contest)
 
     add_cases(edit cases, entrant, remedies[at], contest)

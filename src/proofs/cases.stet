@@ -61,7 +61,4 @@ proof fn are_all_listed(cases: Map<History, Case>, entrants: [Entrant], contest:
 pub proof fn case_is_on_each_teams_history(open: Case, team: Str, contest: Contest) {
   require is_open_case(open, contest), open.teams.has(team)
   claim is_case_on(open, counted_attempts(contest, team, open.problem), contest)
-
-  prove counted_attempts(contest, team, open.problem)
-    == counted_attempts(contest, open.teams[0], open.problem)
 }

@@ -17,13 +17,6 @@ proof fn remedies_agree(x: Remedy, a: Str, of_a: Contest, y: Remedy, b: Str, of_
     are_alike(x.problem, a, of_a, b, of_b)
   require rulings.is_owed(x, a, of_a), rulings.is_owed(y, b, of_b)
   claim are_same_remedy(x, y)
-
-  counted = counted_attempts(of_a, a, x.problem)
-  decision = rulings.decision_for(a, x.problem, of_a)
-  remedy.outcome_is_unique(
-    x.solve, x.false_acceptance, y.solve, y.false_acceptance, counted, of_a.policy, of_a.duration,
-    decision,
-  )
 }
 
 spec fn is_scored(row: Standing, contest: Contest) -> Bool {
@@ -39,14 +32,11 @@ proof fn scores_agree(x: Standing, of_x: Contest, y: Standing, of_y: Contest) {
 
   tried = history.problems_tried(of_x, x.team)
   history.same_problems_tried(of_x, x.team, of_y, y.team)
-  prove x.remedies.size == y.remedies.size
   prove every at, own in x.remedies { own.solve == y.remedies[at].solve } by {
     prove own.problem == tried[at] and y.remedies[at].problem == tried[at]
-    prove of_x.problems.has(own.problem)
     remedies_agree(own, x.team, of_x, y.remedies[at], y.team, of_y)
   }
 
-  prove x.remedies.map(each => each.solve) == y.remedies.map(each => each.solve)
   ranking.score_has_merit(x.score, x.remedies, each => each.solve)
   ranking.score_has_merit(y.score, y.remedies, each => each.solve)
 }

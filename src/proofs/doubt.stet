@@ -16,13 +16,9 @@ proof fn rulings_keep_solve_within_hopes(
 
   counted = counted_attempts(contest, team, x.problem)
   prove counted == counted_attempts(ruled, team, x.problem)
-  prove every ruling in ruled.rulings {
-    rulings.ruled_on(ruling, contest) == rulings.ruled_on(ruling, ruled)
-  }
 
   if rulings.is_open(x.problem, counted, contest) {
     history.are_own_submissions(contest, team, x.problem)
-    prove every each in counted { each.submitted_at <= counted[counted.size - 1].submitted_at }
     remedy.ruling_is_within_hopes(
       x,
       y,
@@ -31,8 +27,6 @@ proof fn rulings_keep_solve_within_hopes(
       rulings.decision_for(team, x.problem, ruled),
     )
   } else {
-    prove rulings.decision_for(team, x.problem, contest)
-      == rulings.decision_for(team, x.problem, ruled)
     remedies_agree(x, team, contest, y, team, ruled)
   }
 }
@@ -47,14 +41,10 @@ proof fn rulings_keep_score_within_hopes(
   require x.team == y.team, is_scored(x, contest), is_scored(y, ruled)
   claim x.score.merit() <= y.score.merit() <= best_merit(x)
 
-  tried = history.problems_tried(contest, x.team)
-  history.same_problems_tried(contest, x.team, ruled, y.team)
-  prove x.remedies.size == y.remedies.size
   prove every at, own in x.remedies {
     remedy.is_as_good(y.remedies[at].solve, own.solve)
       and remedy.is_as_good(remedy.hoped_for(own), y.remedies[at].solve)
   } by {
-    prove own.problem == tried[at] and y.remedies[at].problem == tried[at]
     rulings_keep_solve_within_hopes(own, y.remedies[at], x.team, contest, ruled)
   }
 
@@ -62,7 +52,6 @@ proof fn rulings_keep_score_within_hopes(
   ranking.better_results_have_more_merit(x.remedies.map(each => each.solve), solves)
   ranking.better_results_have_more_merit(solves, x.remedies.map(each => remedy.hoped_for(each)))
   ranking.score_has_merit(x.score, x.remedies, each => each.solve)
-  ranking.score_has_merit(y.score, y.remedies, each => each.solve)
 }
 
 spec fn is_within_hopes(team: Str, before: Revision, after: Revision) -> Bool {

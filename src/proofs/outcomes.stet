@@ -29,11 +29,9 @@ proof fn earlier_solve_is_as_good(
   require counted[at].submitted_at <= counted[counted.size - 1].submitted_at
   claim is_as_good(early, late)
 
-  last = counted.size - 1
-  reliance.idle_time_adds_up(counted, 0, counted[at].submitted_at, counted[last].submitted_at)
-  prove counted[..at].count(each => each.corrected is :rejected)
-    <= counted[..last].count(each => each.corrected is :rejected)
-  prove early.minute <= late.minute
+  // The later attempt's extra refund is at most the time between the two.
+  last = counted[counted.size - 1]
+  reliance.idle_time_adds_up(counted, 0, counted[at].submitted_at, last.submitted_at)
 }
 
 // A ruling on a referred case gives a solve between the one that counts meanwhile and the one hoped

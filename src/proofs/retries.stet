@@ -14,14 +14,9 @@ proof fn needed_submissions_count(contest: Contest, team: Str, problem: Str) {
   own = history.submissions_of(contest, team, problem)
   end = counted_attempts(contest, team, problem).size
   history.are_own_submissions(contest, team, problem)
-  prove every at in 0..end - 1 { own[at].corrected is not :accepted }
   prove end == own.size or own[end - 1].corrected is :accepted
-  prove every each in own[..end] { not is_needless(each, contest.submissions) }
-  prove every each in own[end..] { is_needless(each, contest.submissions) }
-  filter_join(own[..end], own[end..], each => not is_needless(each, contest.submissions))
   filter_all(own[..end], each => not is_needless(each, contest.submissions))
   filter_none(own[end..], each => not is_needless(each, contest.submissions))
-  prove needed(contest, team, problem) == own[..end]
 }
 
 proof fn retries_are_not_counted(contest: Contest, busier: Contest, team: Str, problem: Str) {
@@ -57,7 +52,5 @@ proof fn retries_change_no_history(contest: Contest, busier: Contest, team: Str,
   retries_are_not_counted(contest, busier, team, problem)
   prove every ruling in contest.rulings {
     rulings.ruled_on(ruling, contest) == rulings.ruled_on(ruling, busier)
-  } by {
-    retries_are_not_counted(contest, busier, ruling.team, ruling.problem)
   }
 }

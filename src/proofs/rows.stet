@@ -40,8 +40,6 @@ proof fn attempts_come_from_the_log(contest: Contest, team: Str, problem: Str) {
         and attempt == history.as_lived(each, contest.duration)
     }
   }
-
-  history.are_own_submissions(contest, team, problem)
 }
 
 proof fn each_team_has_one_row(contest: Contest, revision: Revision) {
@@ -69,7 +67,6 @@ proof fn remedy_is_owed(contest: Contest, revision: Revision, team: Str, problem
     own.problem == problem and rulings.is_owed(own, team, contest)
   }
 
-  each_team_has_one_row(contest, revision)
   history.only_tried_problems_have_attempts(contest, team, problem)
   if row_in(revision, team) is some(row) {
     prove rulings.are_remedies_of(row.remedies, team, contest)

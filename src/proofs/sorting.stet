@@ -54,7 +54,6 @@ proof fn runs_are_problems(sorted: [LogEntry]) {
     prove every entry in first { entry.problem == sorted[0].problem }
     prove every entry in rest { entry.problem > sorted[0].problem }
     runs_are_problems(rest)
-    prove sorted == first + rest
     prove every run in runs {
       run == sorted.filter(entry => entry.problem == run[0].problem)
     } by {
@@ -81,11 +80,7 @@ proof fn log_has_own_entries(sorted: [LogEntry], team: Str, contest: Contest) {
 
   claim sorted.strictly_sorted((a, b) => precedes(a, b))
 
-  log = log_of(contest.submissions, team, contest)
-  permutation_has_same_items(sorted, log)
   prove contest.submissions.filter(each => each.team == team).all_distinct(each => each.id)
-  prove log.all_distinct(entry => entry.id)
-  permutation_distinct(sorted, log, entry => entry.id)
 }
 
 proof fn problem_has_own_attempts(sorted: [LogEntry], team: Str, at: Int, contest: Contest) {
@@ -104,7 +99,6 @@ proof fn problem_has_own_attempts(sorted: [LogEntry], team: Str, at: Int, contes
   }
 
   prove found.strictly_sorted((a, b) => precedes(a, b))
-  prove expected.strictly_sorted((a, b) => precedes(a, b))
   prove every entry in found { expected.has(entry) }
   prove every entry in expected { found.has(entry) }
   same_members_sorted(found, expected, (a, b) => precedes(a, b))
@@ -197,13 +191,6 @@ pub proof fn same_problems_tried(of_a: Contest, a: Str, of_b: Contest, b: Str) {
   }
 
   claim problems_tried(of_a, a) == problems_tried(of_b, b)
-
-  prove every problem in of_a.problems {
-    has_tried(of_a, a, problem) == has_tried(of_b, b, problem)
-  } by {
-    only_tried_problems_have_attempts(of_a, a, problem)
-    only_tried_problems_have_attempts(of_b, b, problem)
-  }
 
   filter_same(
     of_a.problems,

@@ -6,12 +6,6 @@ proof fn sorting_keeps_ties(sorted: [Standing], rows: [Standing], teams: [Team])
   require sorted.sorted((a, b) => a.rank < b.rank)
   require rows.size == teams.size, every at, row in rows { row.team == teams[at].name }
   claim is_best_first(sorted, teams)
-
-  prove every j in 0..sorted.size {
-    every i in 0..j { is_listed_above(sorted[i], sorted[j], teams) }
-  } by {
-    tied_items_kept_order(sorted, rows, i, j, (a, b) => a.rank < b.rank)
-  }
 }
 
 proof fn ahead_means_higher_rank(standings: [Standing], a: Score, b: Score) {
