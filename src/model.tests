@@ -51,6 +51,9 @@ pub fn random_contest(edit rng: random.Rng) -> Contest {
     }
 
     submissions.push(near)
+    if near.corrected is :accepted and rng.below(2) == 0 {
+      submissions.push(Submission { ..near, id: near.id + 100, corrected: :rejected })
+    }
   }
 
   rng.shuffle(edit submissions)

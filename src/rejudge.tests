@@ -88,11 +88,20 @@ test "the revision agrees with a plain model, before and after rulings" (seed: u
 }
 
 test "the random contests reach the situations that the model is there for" {
-  var rng = random.new(1), revisions = List<Revision>()
+  var rng = random.new(1), revisions = List<Revision>(), has_uneven_case = false
   for _ in 0..300 {
     records = model.random_contest(edit rng)
+    for open in revise(records).cases {
+      sent = records.submissions.filter(each => each.problem == open.problem)
+      counts = open.teams.map(team => sent.count(each => each.team == team))
+      if counts.min() != counts.max() { has_uneven_case = true }
+    }
+
     revisions.push(revise(with_some_rulings(records, edit rng)))
   }
+
+  // Two teams share a case though they made different numbers of retries on its problem.
+  expect has_uneven_case
 
   expect revisions.any(each => each.extra_places.for_ties * each.extra_places.for_invitations > 0)
   expect revisions.any(each => each.standings.any(row => row.is_provisional))
@@ -104,12 +113,6 @@ test "the random contests reach the situations that the model is there for" {
     each.cases.size > 0
       and ruled.any(found => found.action is :uphold)
       and ruled.any(found => found.action is :revoke)
-  })
-
-  // Two teams share a case though their remedies differ.
-  expect revisions.any(each => {
-    each.cases.any(open => open.teams == ["bees", "eels"])
-      and each.row("bees").remedies != each.row("eels").remedies
   })
 }
 
