@@ -31,6 +31,8 @@ The spec is a short brief. Each question has the answer that the program uses un
 - A place may be marked provisional though no ruling could change it, when teams that share a case would move together. A place that a ruling could change is always marked.
 - A protected team takes a place that nobody qualified for before an extra one is asked for.
 - Tied teams are listed in the order of `teams`.
+- Cases are listed by their first team in the order of `teams`, and then in the order of `problems`.
+- If the rejudge left a verdict as it was, its `correction_announced_at` is ignored, even if it's before the verdict.
 - Names are compared exactly as written.
 - These are refused: an unknown JSON field, a repeated or unknown name, a repeated id, a submission at or after the contest's end, a verdict announced before its submission, a correction announced before its verdict, a ruling on a case that the policy didn't refer, and rulings that disagree on one history.
-- A time is at most 4,294,967,295 seconds and `penalty_minutes` at most 65,535, so that penalties can't overflow.
+- A time is at most 4,294,967,295 seconds and `penalty_minutes` at most 65,535, so that no real contest's penalties can overflow.

@@ -85,15 +85,26 @@ Teams rank by problems solved, then penalty, then the minute of the last solve. 
 
 ## What's proved and what's tested
 
-Proved for one team's history on one problem, under any policy and rulings:
-- Submissions after the first truly correct one change neither the solve nor the penalty.
-- That submission always earns the solve, no later than its own minute and at no more than the usual penalty. A team with no false acceptance gets exactly the usual penalty, and no solve without a correct program.
-- A team is reported as having stopped work if its last submission on an unsolved problem was falsely accepted, and it saw that during the contest and was never told otherwise.
+The proofs run from the judges' records to what `revise` returns, under any policy and rulings. The claims are at the top of `revise` and in src/guarantees.stet, and the lemmas behind them are in src/proofs/.
 
-Proved for every revision that's returned:
-- Teams with the same history get the same remedies, score and rank, and the same place unless only one of them was invited.
-- Every team is in the standings, and each one with a confirmed invitation has a place.
+Proved of a team's results:
+- Its remedies come from its own submissions, in order of time and then id. Each finding, idle time, refund, solve, penalty and count of needless retries is as described above, and its scores add up its solves.
+- Submissions after its first truly correct one on a problem change no team's solves, findings, score, rank or place. Nor does the order of the log.
+- A correct program counts, no later than its own minute, and is charged at most for the team's own rejections before it. Nothing is solved without a correct program or an upheld acceptance.
+- Teams with the same history on a problem get the same remedy for it, apart from the original result and the count of retries. With the same history on every problem they get the same score and rank, and the same place unless only one was invited.
+- If it stopped work because of a false acceptance, its remedy has that idle time, and says that it stopped unless it had fair notice. If the policy refers that and there's no ruling yet, it's in a case.
+
+Proved of cases and rulings:
+- There's one case for each history that's waiting for a ruling, and no other. It names just the teams with that history, and has its two outcomes.
+- A ruling decides the case for every team with that history, and for no other.
+- However the open cases are ruled on, only a place marked provisional can change, and no score falls. With no open case, nothing is marked. A mark doesn't prove that the place can change.
+
+Proved of ranks and places:
+- Each team has one row. It ranks by problems solved, then penalty, then last solve, and tied teams are listed in the order of `teams`.
+- Each team with a confirmed invitation has a place, and no other team is protected.
 - A team qualifies exactly when it has solved enough and fewer teams beat it than there are places, whoever was invited.
-- The extra places are exactly as many as it takes to seat everyone who has a place.
+- The extra places are exactly as many as it takes to seat everyone who has a place. Those for ties are the qualified teams that don't fit, and there are none unless teams tie across the line. The rest are for invitations.
 
-Only tested: which records are refused, sorting the log into histories, the other findings, idle time and its refund, matching rulings to cases, adding up and comparing scores, provisional places, and the command. The tests compare the library with a plain model on random contests, and run the command on 100,000 teams with 300,000 submissions.
+Proved of refusals: `revise` refuses just the contradictory records that NOTES.md lists, and accepts all others. It can't panic unless a penalty overflows. That's checked at run time, and would take over 100 billion submissions.
+
+Only tested: which reason a refusal gives, the order of the cases, speed, and the whole command, which includes reading JSON and its limits, the report, the JSON output and the exit codes. The tests compare the whole revision with a plain model on random contests with mixed rulings, and run the command on 100,000 teams with 300,000 submissions.
