@@ -1,8 +1,8 @@
 import random
-import ./helpers { attempt, contest_of }
-import ./contest
-import ./history
-import ./model
+import ../helpers { attempt, contest_of }
+import ../contest
+import ../history
+import ../model
 
 test "the report has the standings, and a remedy for each result that changed" {
   recompiled = history.Attempt { ..attempt(5, :wrong), corrected: :compile_error }

@@ -4,9 +4,8 @@
 import cli
 import io
 import json
+import rejudge { Contest }
 import system
-import ./contest { Contest }
-import ./rejudge
 import ./report
 
 // Revises a contest's results after a rejudge. Reads standard input if there's no FILE.

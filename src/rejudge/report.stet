@@ -1,10 +1,6 @@
 // Writes a revision for people to read.
+import rejudge { Case, ExtraPlaces, FalseAcceptance, Remedy, Revision, Seconds, Solve, Standing }
 import unicode
-import ./contest { Seconds }
-import ./places { ExtraPlaces }
-import ./rejudge { Revision, Standing }
-import ./remedy { FalseAcceptance, Remedy, Solve }
-import ./rulings { Case }
 
 pub fn text(revision: Revision) -> Text {
   [
