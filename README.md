@@ -4,8 +4,8 @@ A Stet library that revises a programming contest's results after faulty tests a
 
 ## The command
 
-    stet build
-    tmp/main examples/regional.json
+    stet build src/rejudge/main.stet -o tmp/rejudge
+    tmp/rejudge examples/regional.json
 
 ```text
 Standings
@@ -36,11 +36,10 @@ With no file it reads standard input. `--json` prints the whole `Revision`, leav
 
 ## The library
 
-Call `revise` in src/rejudge.stet, which uses no files and no clock. src/contest.stet has its input types, and `Invalid`, which it fails with if the records contradict themselves.
+In your own project, run `stet add DIR judges/rejudge`, where DIR is this folder. Then call `revise`, which uses no files and no clock, and fails with `Invalid` if the records contradict themselves. rejudge.stet lists the types that it takes and returns.
 
 ```stet
-import ./contest { Contest }
-import ./rejudge
+import judges/rejudge { Contest }
 
 fn teams_going_through(records: Contest) -> List<Text> {
   standings = rejudge.revise(records).standings

@@ -4,7 +4,7 @@ import random
 import ./contest { Action, Contest, Decision, Policy, Submission, Team, Verdict }
 import ./places { ExtraPlaces, Place }
 import ./ranking { Score }
-import ./rejudge { Revision, Standing }
+import ../rejudge { Revision, Standing }
 import ./reliance { Finding }
 import ./remedy { FalseAcceptance, Remedy, Solve, WrongfulRejection }
 import ./rulings { Case }

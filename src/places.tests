@@ -1,6 +1,6 @@
 import ./contest { Ruling }
 import ./helpers { Fate, attempt, contest_of }
-import ./rejudge { revise }
+import ../rejudge { revise }
 
 // Each team makes one submission, on A.
 fn qualifier(places: Size, log: [(Str, Int, Fate)], invited: [Str] = []) -> Contest {

@@ -1,6 +1,6 @@
 import ./contest { Decision, Ruling }
 import ./helpers { attempt, contest_of }
-import ./rejudge { revise }
+import ../rejudge { revise }
 
 // On A, ants and bees have the same history. So would cats, but its acceptance came later.
 fn disputed(rulings: [Ruling]) -> Contest {

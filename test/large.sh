@@ -3,6 +3,10 @@
 # the square of the teams, the rulings or one team's submissions would take minutes here.
 set -eu
 
+work=$(mktemp -d)
+trap 'rm -rf "$work"' EXIT
+cd "$work"
+
 # Writes a contest in which each of $1 invited teams makes $2 falsely accepted submissions, one a
 # second. Each team starts a second after the one before it, and has a ruling that upholds its case.
 write_contest() {

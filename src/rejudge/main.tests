@@ -1,9 +1,9 @@
 // These tests run the real main on a simulated machine.
 import random
+import rejudge { Revision }
 import server/scenarios { CommandResult, run_command, start_command }
 import ../helpers { attempt, contest_of }
 import ../model
-import ../rejudge { Revision }
 
 const readme: [u8] = embed "../../README.md"
 const regional: [u8] = embed "../../examples/regional.json"

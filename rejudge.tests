@@ -1,7 +1,7 @@
 import random
-import ./contest { Decision, Ruling, Submission, Verdict }
-import ./helpers { attempt, contest_of }
-import ./model
+import ./src/contest { Decision, Ruling, Submission, Verdict }
+import ./src/helpers { attempt, contest_of }
+import ./src/model
 
 test "a wrongly rejected team moves up, and every team is ranked" {
   standings = revise(

@@ -1,14 +1,40 @@
 // The library's entry point: `revise` turns the judges' records into revised results.
-part guarantees, proofs/standings, proofs/rows, proofs/comparing, proofs/retries, proofs/doubt
+pub module
+
+part src/guarantees, src/proofs/standings, src/proofs/rows, src/proofs/comparing
+part src/proofs/retries, src/proofs/doubt
 
 import json { Json }
-import ./contest { Contest, Submission, Team }
-import ./history { Attempt, Entrant, History, attempts_of, comes_before, counted_attempts }
-import ./places { ExtraPlaces, Place }
-import ./ranking { Score }
-import ./reliance
-import ./remedy { Precedents, Remedy, Solve }
-import ./rulings { Case }
+import ./src/contest
+import ./src/history { Attempt, Entrant, History, attempts_of, comes_before, counted_attempts }
+import ./src/places
+import ./src/ranking
+import ./src/reliance
+import ./src/remedy { Precedents }
+import ./src/rulings
+
+// What the judges supply, and why it can be refused.
+pub type Contest = contest.Contest
+pub type Team = contest.Team
+pub type Submission = contest.Submission
+pub type Verdict = contest.Verdict
+pub type Seconds = contest.Seconds
+pub type Policy = contest.Policy
+pub type Action = contest.Action
+pub type Ruling = contest.Ruling
+pub type Decision = contest.Decision
+pub type Invalid = contest.Invalid
+
+// The parts of a revision.
+pub type Score = ranking.Score
+pub type Place = places.Place
+pub type ExtraPlaces = places.ExtraPlaces
+pub type Remedy = remedy.Remedy
+pub type Solve = remedy.Solve
+pub type WrongfulRejection = remedy.WrongfulRejection
+pub type FalseAcceptance = remedy.FalseAcceptance
+pub type Finding = reliance.Finding
+pub type Case = rulings.Case
 
 pub data Standing {
   team: Text,
@@ -29,8 +55,8 @@ pub data Revision {
 
 pub Revision is Json
 
-// Fails with a `contest.Invalid` if the records contradict themselves.
-pub fn revise(contest: Contest) -> Revision {
+// Fails if the records contradict themselves.
+pub fn revise(contest: Contest) -> Revision fails Invalid {
   // No records crash it, unless a penalty overflows, which takes over 10^11 submissions.
   claim never panics except [remedy.solve_of, prelude.Slice.sum]
 
