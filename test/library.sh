@@ -40,9 +40,18 @@ fn main() {
 
   records.submissions.push(wrongly_rejected)
   _ = teams_going_through(records) catch e { Console.print(e.message()) }
+  _ = teams_going_through(records)
 }
 END
 
 stet add "$library" judges/rejudge
-stet run src/main.stet > out
+stet build src/main.stet --dev -o caller
+code=0
+./caller > out 2> err || code=$?
 printf 'cats ants\ntwo submissions have the id 1\n' | diff - out
+
+# A refusal that the caller doesn't catch still says which record is at fault.
+[ "$code" = 1 ] && grep -qF 'two submissions have the id 1' err || {
+  echo "expected exit code 1 and the reason, but got $code: $(cat err)"
+  exit 1
+}
