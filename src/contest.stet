@@ -71,22 +71,25 @@ pub type Invalid =
   | no_such_case(team: Text, problem: Text)
   | conflicting_ruling(team: Text, problem: Text)
 
-pub fn Invalid.message(self) -> Text {
-  match self {
-    :duplicate_team(team) => "the team {json.quote(team)} is listed twice"
-    :duplicate_problem(problem) => "the problem {json.quote(problem)} is listed twice"
-    :duplicate_submission(id) => "two submissions have the id {id}"
-    :unknown_team(id, team) => "submission {id} is from the unknown team {json.quote(team)}"
-    :unknown_problem(id, problem) =>
-      "submission {id} is for the unknown problem {json.quote(problem)}"
-    :submitted_after_end(id) => "submission {id} was made after the contest ended"
-    :announced_before_submitted(id) =>
-      "submission {id} has its verdict announced before it was made"
-    :corrected_before_announced(id) =>
-      "submission {id} has its correction announced before its verdict"
-    :no_such_case(team, problem) => "{ruling_name(team, problem)} isn't on a case that was referred"
-    :conflicting_ruling(team, problem) =>
-      "{ruling_name(team, problem)} contradicts another on the same history"
+pub Invalid is Shown {
+  fn text(self) -> Text {
+    match self {
+      :duplicate_team(team) => "the team {json.quote(team)} is listed twice"
+      :duplicate_problem(problem) => "the problem {json.quote(problem)} is listed twice"
+      :duplicate_submission(id) => "two submissions have the id {id}"
+      :unknown_team(id, team) => "submission {id} is from the unknown team {json.quote(team)}"
+      :unknown_problem(id, problem) =>
+        "submission {id} is for the unknown problem {json.quote(problem)}"
+      :submitted_after_end(id) => "submission {id} was made after the contest ended"
+      :announced_before_submitted(id) =>
+        "submission {id} has its verdict announced before it was made"
+      :corrected_before_announced(id) =>
+        "submission {id} has its correction announced before its verdict"
+      :no_such_case(team, problem) =>
+        "{ruling_name(team, problem)} isn't on a case that was referred"
+      :conflicting_ruling(team, problem) =>
+        "{ruling_name(team, problem)} contradicts another on the same history"
+    }
   }
 }
 

@@ -21,5 +21,5 @@ test "each refusal says which record is at fault" {
       `the ruling for "ants" on "A" contradicts another on the same history`,
     ),
   )
-  expect refusal.message() == message
+  expect "{refusal}" == message
 }

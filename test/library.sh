@@ -39,7 +39,7 @@ fn main() {
   Console.print(teams_going_through(records).join(" "))
 
   records.submissions.push(wrongly_rejected)
-  _ = teams_going_through(records) catch e { Console.print(e.message()) }
+  _ = teams_going_through(records) catch e { Console.print("{e}") }
   _ = teams_going_through(records)
 }
 END

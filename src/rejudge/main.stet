@@ -28,7 +28,7 @@ fn main() -> u8 {
 
   // A misspelled field is refused, since skipping it could drop an invitation or a correction.
   records = json.decode_strict<Contest>(input) catch e { return report_error(1, "{e}") }
-  revision = rejudge.revise(records) catch e { return report_error(1, e.message()) }
+  revision = rejudge.revise(records) catch e { return report_error(1, "{e}") }
 
   output = if options.json { json.encode(revision) + "\n" } else { report.text(revision) }
   io.with_stdout(add => add(output)) catch e {
