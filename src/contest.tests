@@ -1,3 +1,17 @@
+test "an empty policy has the defaults that README.md gives" {
+  records = json.decode_strict<Contest>(
+    `{"duration": 1, "places": 1, "problems": [], "teams": [], "submissions": [], "policy": {}}`
+  )
+  expect records.policy == Policy {
+    penalty_minutes: 20,
+    fair_notice: none,
+    if_stopped_work: :refer,
+    if_kept_working: :refer,
+    refunds_idle_time: false,
+    min_solved: 1,
+  }
+}
+
 test "each refusal says which record is at fault" {
   (refusal, message) = each(
     (Invalid.duplicate_team("ants"), `the team "ants" is listed twice`),

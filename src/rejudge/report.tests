@@ -79,6 +79,22 @@ test "the report lists the open cases, and marks what a ruling settled" {
     """)
 }
 
+test "the report asks for just enough extra places to seat everyone" (seed: u64) {
+  var rng = random.new(seed)
+  records = model.random_contest(edit rng)
+  revision = rejudge.revise(records)
+  seated = revision.standings.count(row => row.place is not :no_place)
+  needed = max(seated - records.places, 0)
+  for_ties = max(revision.standings.count(row => row.place is :qualified) - records.places, 0)
+  expected: Text = if needed == 0 {
+    "none"
+  } else {
+    "{needed} ({needed - for_ties} to protect invitations, {for_ties} for ties)"
+  }
+
+  expect text(revision).ends_with("\nExtra places: {expected}\n")
+}
+
 // The lines of the table under `title`, without its heading, and with one space between words.
 fn rows_under(title: Str, printed: Str) -> List<Text> {
   lines = printed.lines()
