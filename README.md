@@ -91,7 +91,7 @@ Proved of a team's results:
 - Submissions after its first truly correct one on a problem change no team's solves, findings, score, rank or place. Nor does the order of the log.
 - A correct program counts, no later than its own minute, and is charged at most for the team's own rejections before it. Nothing is solved without a correct program or an upheld acceptance.
 - Teams with the same history on a problem get the same remedy for it, apart from the original result and the count of retries. With the same history on every problem they get the same score and rank, and the same place unless only one was invited.
-- If it stopped work because of a false acceptance, its remedy has that idle time, and says that it stopped unless it had fair notice. If the policy refers that and there's no ruling yet, it's in a case.
+- If it saw a false acceptance before it had sent a correct program, and sent nothing more on that problem while it stood, its remedy has that idle time, and says that it stopped unless it had fair notice. If the policy refers that and there's no ruling yet, it's in a case.
 
 Proved of cases and rulings:
 - There's one case for each history that's waiting for a ruling, and no other. It names just the teams with that history, and has its two outcomes.
@@ -102,8 +102,8 @@ Proved of ranks and places:
 - Each team has one row. It ranks by problems solved, then penalty, then last solve, and tied teams are listed in the order of `teams`.
 - Each team with a confirmed invitation has a place, and no other team is protected.
 - A team qualifies exactly when it has solved enough and fewer teams beat it than there are places, whoever was invited.
-- The extra places are exactly as many as it takes to seat everyone who has a place. Those for ties are the qualified teams that don't fit, and there are none unless teams tie across the line. The rest are for invitations.
+- The extra places are exactly as many as it takes to seat everyone who has a place. Those for ties are the qualified teams that don't fit, and there are none unless teams tie across the line. The rest are for invitations. A ruling that changes a provisional place can change these counts.
 
 Proved of refusals: `revise` refuses just the contradictory records that NOTES.md lists, and accepts all others. It can't panic unless a penalty overflows. That's checked at run time, and would take over 100 billion submissions.
 
-Only tested: which reason a refusal gives, the order of the cases, speed, and the whole command, which includes reading JSON and its limits, the report, the JSON output and the exit codes. The tests compare the whole revision with a plain model on random contests with mixed rulings, and run the command on 100,000 teams with 300,000 submissions.
+Only tested: the policy's defaults, which reason a refusal gives, the order of the cases, `ExtraPlaces.total`, speed, and the whole command, which includes reading JSON and its limits, the report, the JSON output and the exit codes. The tests compare the whole revision with a plain model on random contests with mixed rulings, run the command on 100,000 teams with 300,000 submissions, and call the library from another project.
