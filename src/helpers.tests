@@ -1,4 +1,4 @@
-// Builders that the tests share. Their times are in minutes, and every contest lasts five hours.
+// Builders that the tests share. Times are in minutes unless noted, and a contest lasts five hours.
 import ./contest { Contest, Policy, Submission, Team, Verdict }
 import ./history { Attempt, History }
 
@@ -52,5 +52,42 @@ pub fn contest_of(teams: [Str], log: [(Str, Str, Attempt)]) -> Contest {
     teams: teams.map(name => Team { name }),
     submissions,
     policy,
+  }
+}
+
+// Its times are in seconds, and the team sees the verdict 30 seconds after it submits.
+pub fn judged(second: Int, fate: Fate, told: Int = duration) -> Attempt {
+  Attempt {
+    ..attempt(0, fate),
+    submitted_at: second,
+    announced_at: second + 30,
+    correction_announced_at: told,
+  }
+}
+
+// Cats are second for two places on both sets of tests, and third once Ants' acceptance is upheld.
+pub fn overtaken_by_an_acceptance() -> Contest {
+  log: List<(Str, Str, Attempt)> = [
+    ("Ants", "A", judged(600, :falsely_accepted)),
+    ("Bees", "A", judged(1200, :wrongly_rejected)),
+    ("Cats", "A", judged(1800, :correct)),
+  ]
+  Contest {
+    ..contest_of(["Ants", "Bees", "Cats"], log),
+    places: 2,
+    policy: Policy { if_stopped_work: :uphold },
+  }
+}
+
+// Bees win the one place on the corrected tests, and are second once Ants' idle hour is refunded.
+pub fn overtaken_by_a_refund() -> Contest {
+  log: List<(Str, Str, Attempt)> = [
+    ("Ants", "A", judged(600, :falsely_accepted, told: 4230)),
+    ("Ants", "A", judged(4800, :correct)),
+    ("Bees", "A", judged(3000, :correct)),
+  ]
+  Contest {
+    ..contest_of(["Ants", "Bees"], log),
+    policy: Policy { fair_notice: 3600, refunds_idle_time: true },
   }
 }

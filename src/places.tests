@@ -81,3 +81,19 @@ test "a team's own open case can't put its place in doubt" {
   )
   expect awarded(records) == "ants qualified"
 }
+
+test "an upheld acceptance doesn't cost another team its place" {
+  revision = revise(helpers.overtaken_by_an_acceptance())
+  expect revision.standings.map(row => "{row.team} {row.rank} {row.score.penalty}")
+    == ["Ants 1 10", "Bees 2 20", "Cats 3 30"]
+  expect revision.standings[2].place is not :no_place
+  expect revision.extra_places.total() == 1
+}
+
+test "refunded idle time doesn't cost another team its place" {
+  revision = revise(helpers.overtaken_by_a_refund())
+  expect revision.standings.map(row => "{row.team} {row.rank} {row.score.penalty}")
+    == ["Ants 1 40", "Bees 2 50"]
+  expect revision.standings[1].place is not :no_place
+  expect revision.extra_places.total() == 1
+}
