@@ -128,6 +128,16 @@ test "a rejudge that changes no verdict changes nothing" (seed: u64) {
   })
 }
 
+test "whoever would have qualified on correct tests has a place" (seed: u64) {
+  for_random_contests(seed, (records, rng) => {
+    never_faulty = records.submissions.map(each => Submission { ..each, original: each.corrected })
+    revision = revise(with_some_rulings(records, edit rng))
+    for row in revise(Contest { ..records, submissions: never_faulty }).standings {
+      if row.place is :qualified { expect revision.row(row.team).place is not :no_place }
+    }
+  })
+}
+
 test "submitting after a correct program changes no score" (seed: u64) {
   for_random_contests(seed, (records, rng) => {
     var busier = copy records

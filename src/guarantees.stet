@@ -2,6 +2,32 @@
 // what `revise` returns. The rules on places are among `revise`'s own claims.
 part of rejudge
 
+// A team that qualifies on the corrected verdicts alone has a place, whatever the policy and the
+// rulings give to other teams.
+pub proof fn no_remedy_costs_a_place(contest: Contest, revision: Revision, team: Team) {
+  require revise(contest) returns revision, contest.teams.has(team)
+  require qualifies_when_corrected(team.name, contest)
+  claim row_in(revision, team.name) is some(row) and row.place is not :no_place
+
+  each_team_has_one_row(contest, revision)
+}
+
+pub spec fn qualifies_when_corrected(team: Str, contest: Contest) -> Bool {
+  is_enough(ahead_when_corrected(team, contest), corrected_merit(team, contest).0, contest)
+}
+
+pub spec fn ahead_when_corrected(team: Str, contest: Contest) -> Int {
+  contest.teams.count(
+    rival => corrected_merit(rival.name, contest) > corrected_merit(team, contest)
+  )
+}
+
+// The team's score from the log, with nothing upheld or refunded, as a key like `Score.merit`.
+pub spec fn corrected_merit(team: Str, contest: Contest) -> (Int, Int, Int) {
+  tried = history.problems_tried(contest, team)
+  remedy.plain_merit(tried.map(each => counted_attempts(contest, team, each)), contest.policy)
+}
+
 // Submissions after a first correct program change no team's remedies, score, rank or place, and
 // nor does the order of the log. `busier` is `contest` with any number of those added.
 pub proof fn later_submissions_change_nothing(

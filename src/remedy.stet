@@ -193,6 +193,17 @@ spec fn plain_penalty(attempts: [Attempt], at: Int, policy: Policy) -> Int {
   attempts[at].submitted_at / 60 + rejections * policy.penalty_minutes
 }
 
+// What the usual contest rules make of a team's counted attempts on each problem: its solves, and
+// its penalty and last solve negated, so that the higher key is ahead.
+pub spec fn plain_merit(tried: [[Attempt]], policy: Policy) -> (Int, Int, Int) {
+  counted = tried.last() else return (0, 0, 0)
+  rest = plain_merit(tried[..tried.size - 1], policy)
+  if counted.last()?.corrected != :accepted { return rest }
+  at = counted.size - 1
+  penalty = plain_penalty(counted, at, policy)
+  (rest.0 + 1, rest.1 - penalty, min(rest.2, -(counted[at].submitted_at / 60)))
+}
+
 spec fn is_no_worse(solve: Solve, attempts: [Attempt], at: Int, policy: Policy) -> Bool {
   solve.minute <= attempts[at].submitted_at / 60
     and solve.penalty <= plain_penalty(attempts, at, policy)
