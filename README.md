@@ -1,6 +1,6 @@
 # Contest Rejudge Remedies
 
-A Stet library that revises a programming contest's results after faulty tests are replaced, and a small command that drives it. From the judges' log and their remedy policy, it gives the revised standings, the cases that need a ruling, and the extra qualifying places that protect teams already invited.
+A Stet library that revises a programming contest's results after faulty tests are replaced, and a small command that drives it. From the judges' log and their remedy policy, it gives the revised standings, the cases that need a ruling, and the extra qualifying places for teams that were already invited, or that another team's remedy pushed out.
 
 ## The command
 
@@ -25,7 +25,7 @@ Cases needing a ruling
 Case  Team  Problem  If upheld  If revoked  Why
    1  Bees  B        80 min     unsolved    falsely accepted at 1:20:00, stopped work, idle for 3:39:30
 
-Extra places: 1 (1 to protect invitations, 0 for ties)
+Extra places: 1 (1 to protect invitations, 0 for remedies, 0 for ties)
 ```
 
 To settle that case, add this to the file and run it again:
@@ -80,7 +80,9 @@ A problem is solved by the team's first truly correct submission, and all later 
 
 An upheld acceptance counts as the solve. A referred one counts as revoked until there's a ruling, which applies to every team with the same history on that problem.
 
-Teams rank by problems solved, then penalty, then the minute of the last solve. A team with `min_solved` solves is `qualified` if fewer teams beat it than there are places. Any other team with a confirmed invitation is `protected`. A place is provisional if an open case might change whether the team qualifies.
+Teams rank by problems solved, then penalty, then the minute of the last solve. A team with `min_solved` solves is `qualified` if fewer teams beat it than there are places. Any other team with a confirmed invitation is `protected`. A place is provisional if an open case might change whether the team is `qualified`.
+
+Teams are also ranked in that way on the corrected verdicts alone, with no false acceptance upheld and no time refunded, which gives each row its `corrected_rank`. A team that qualifies there, but is neither `qualified` nor `protected`, is `entitled`. It pushes nobody out, and has an extra place that's counted in `for_remedies`.
 
 ## What's proved and what's tested
 

@@ -42,6 +42,7 @@ pub data Standing {
   score: Score,
   original_rank: Int,
   original_score: Score,
+  corrected_rank: Int,  // on the corrected verdicts alone, with nothing upheld or refunded
   place: Place,
   is_provisional: Bool,    // a ruling on an open case might change whether the team qualifies
   remedies: List<Remedy>,  // one for each problem that the team tried
@@ -113,15 +114,16 @@ pub fn revise(contest: Contest) -> Revision fails Invalid {
   // There are just enough extra places to seat everyone.
   claim if succeeds {
     seated = result.standings.count(row => row.place is not :no_place)
-    result.extra_places.for_ties + result.extra_places.for_invitations
-      == max(seated - contest.places, 0)
+    result.extra_places.total() == max(seated - contest.places, 0)
   }
 
-  // Those for ties seat the qualified teams, and the rest are no more than the protected ones.
+  // Those for ties seat the qualified teams, and those for remedies the entitled ones. The rest are
+  // no more than the protected ones.
   claim if succeeds {
     qualified = result.standings.count(row => row.place is :qualified)
     protected = result.standings.count(row => row.place is :protected)
     result.extra_places.for_ties == max(qualified - contest.places, 0)
+      and result.extra_places.for_remedies == result.standings.count(row => row.place is :entitled)
       and 0 <= result.extra_places.for_invitations <= protected
   }
 
@@ -267,6 +269,8 @@ fn standings_of(entrants: [Entrant], remedies: [List<Remedy>], contest: Contest)
   originals = scores_by(remedies, each => each.original_solve)
   ranks = ranking.ranks(scores, scores)
   original_ranks = ranking.ranks(originals, originals)
+  corrected = entrants.map(entrant => corrected_score(entrant.histories, contest.policy))
+  corrected_ranks = ranking.ranks(corrected, corrected)
   hopes = scores_by(remedies, each => each.best_solve())
   provisional = places.provisional(scores, hopes, contest)
 
@@ -276,9 +280,11 @@ fn standings_of(entrants: [Entrant], remedies: [List<Remedy>], contest: Contest)
     score: scores[at],
     original_rank: original_ranks[at],
     original_score: originals[at],
+    corrected_rank: corrected_ranks[at],
     place: places.place_for(
       places.qualifies(ranks[at], scores[at], contest),
       entrants[at].has_confirmed_invitation,
+      places.qualifies(corrected_ranks[at], corrected[at], contest),
     ),
     is_provisional: provisional[at],
     remedies: remedies[at],
@@ -302,4 +308,8 @@ fn standings_of(entrants: [Entrant], remedies: [List<Remedy>], contest: Contest)
 
 fn scores_by(remedies: [List<Remedy>], solve: fn(Remedy) -> Solve?) -> List<Score> {
   remedies.map(own => ranking.score_of(own.filter_map(solve)))
+}
+
+fn corrected_score(histories: [History], policy: Policy) -> Score {
+  ranking.score_of(histories.filter_map(each => remedy.corrected_solve(each, policy)))
 }

@@ -104,6 +104,7 @@ test "the random contests reach the situations that the model is there for" {
   expect has_uneven_case
 
   expect revisions.any(each => each.extra_places.for_ties * each.extra_places.for_invitations > 0)
+  expect revisions.any(each => each.extra_places.for_remedies > 0)
   expect revisions.any(each => each.standings.any(row => row.is_provisional))
 
   // Rulings go both ways in one contest, while another case is still open.
@@ -133,6 +134,7 @@ test "whoever would have qualified on correct tests has a place" (seed: u64) {
     never_faulty = records.submissions.map(each => Submission { ..each, original: each.corrected })
     revision = revise(with_some_rulings(records, edit rng))
     for row in revise(Contest { ..records, submissions: never_faulty }).standings {
+      expect revision.row(row.team).corrected_rank == row.rank
       if row.place is :qualified { expect revision.row(row.team).place is not :no_place }
     }
   })

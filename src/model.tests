@@ -87,15 +87,18 @@ pub fn revision(records: Contest) -> Revision {
   }
 
   // Seat the teams one at a time, and ask for a place whenever none is left.
-  var left: Int = records.places, extra_places = ExtraPlaces { for_ties: 0, for_invitations: 0 }
-  for place in [Place.qualified, :protected] {
+  var left: Int = records.places
+  var extra_places = ExtraPlaces { for_ties: 0, for_invitations: 0, for_remedies: 0 }
+  for place in [Place.qualified, :protected, :entitled] {
     for _ in standings.filter(row => row.place == place) {
       if left > 0 {
         left -= 1
       } else if place is :qualified {
         extra_places.for_ties += 1
-      } else {
+      } else if place is :protected {
         extra_places.for_invitations += 1
+      } else {
+        extra_places.for_remedies += 1
       }
     }
   }
@@ -104,13 +107,16 @@ pub fn revision(records: Contest) -> Revision {
 }
 
 // `best` is the team's score if all of its open cases are upheld.
-data Scores { original: Score, now: Score, best: Score }
+data Scores { original: Score, corrected: Score, now: Score, best: Score }
 
 fn scores_of(records: Contest, team: Str) -> Scores {
   nothing = Score { solved: 0, penalty: 0, last_solve: 0 }
-  var scores = Scores { original: nothing, now: nothing, best: nothing }
+  var scores = Scores { original: nothing, corrected: nothing, now: nothing, best: nothing }
   for own in remedies(records, team) {
     add(edit scores.original, own.original_solve)
+    log = submitted(records, team, own.problem)
+    correct = log.first_where(each => each.corrected is :accepted)
+    add(edit scores.corrected, correct.map(each => solve_by(records, each, log, [])))
     add(edit scores.now, own.solve)
     is_open = own.false_acceptance?.action == :refer
     add(edit scores.best, if is_open { own.false_acceptance?.solve_if_upheld } else { own.solve })
@@ -142,16 +148,20 @@ fn standing(records: Contest, at: Int, scores: [Scores]) -> Standing {
   own = scores[at]
   rivals = scores[..at] + scores[at + 1..]
   rivals_now = rivals.map(each => each.now)
+  rivals_corrected = rivals.map(each => each.corrected)
   Standing {
     team: team.name,
     rank: rank(own.now, rivals_now),
     score: own.now,
     original_rank: rank(own.original, rivals.map(each => each.original)),
     original_score: own.original,
+    corrected_rank: rank(own.corrected, rivals_corrected),
     place: if qualifies(records, own.now, rivals_now) {
       :qualified
     } else if team.has_confirmed_invitation {
       :protected
+    } else if qualifies(records, own.corrected, rivals_corrected) {
+      :entitled
     } else {
       :no_place
     },

@@ -2,29 +2,35 @@
 import ./contest { Contest }
 import ./ranking { Score }
 
-// A `protected` team no longer qualifies, but keeps its confirmed invitation.
-pub type Place = qualified | protected | no_place
+// A `protected` team no longer qualifies, but keeps its confirmed invitation. An `entitled` one
+// qualifies on the corrected verdicts alone, and was only overtaken through other teams' remedies.
+pub type Place = qualified | protected | entitled | no_place
 
 // The places that are needed beyond the contest's own.
-pub data ExtraPlaces { for_ties: Int, for_invitations: Int }
+pub data ExtraPlaces { for_ties: Int, for_invitations: Int, for_remedies: Int }
 
-pub fn ExtraPlaces.total(self) -> Int { @for_ties + @for_invitations }
+pub fn ExtraPlaces.total(self) -> Int { @for_ties + @for_invitations + @for_remedies }
 
-// Invitations play no part here, so a protected team can't push another one out.
+// Only the scores count here, so a protected or entitled team can't push another one out.
 pub fn qualifies(rank: Int, score: Score, contest: Contest) -> Bool {
   rank <= contest.places and score.solved >= contest.policy.min_solved
 }
 
-pub fn place_for(is_qualified: Bool, has_confirmed_invitation: Bool) -> Place {
-  if is_qualified { :qualified } else if has_confirmed_invitation { :protected } else { :no_place }
+pub table place_for(is_qualified: Bool, is_invited: Bool, qualifies_if_corrected: Bool) -> Place {
+  true  | _     | _     => :qualified
+  false | true  | _     => :protected
+  false | false | true  => :entitled
+  false | false | false => :no_place
 }
 
-// A protected team takes a place that nobody qualified for, if there is one.
+// A protected team takes a place that nobody qualified for, if there is one. There's never one for
+// an entitled team, since the teams that overtook it have filled them all.
 pub fn extra_places(awarded: [Place], available: Size) -> ExtraPlaces {
   claim result.for_ties == max(awarded.count(place => place is :qualified) - available, 0)
   claim 0 <= result.for_invitations <= awarded.count(place => place is :protected)
   claim result.for_ties + result.for_invitations
-    == max(awarded.count(place => place is not :no_place) - available, 0)
+    == max(awarded.count(place => place is :qualified | :protected) - available, 0)
+  claim result.for_remedies == awarded.count(place => place is :entitled)
 
   qualified = awarded.count(place => place is :qualified)
   protected = awarded.count(place => place is :protected)
@@ -32,6 +38,7 @@ pub fn extra_places(awarded: [Place], available: Size) -> ExtraPlaces {
   ExtraPlaces {
     for_ties: max(qualified - available, 0),
     for_invitations: max(protected - unfilled, 0),
+    for_remedies: awarded.count(place => place is :entitled),
   }
 }
 

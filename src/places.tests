@@ -1,5 +1,5 @@
 import ./contest { Ruling }
-import ./helpers { Fate, attempt, contest_of }
+import ./helpers { Fate, attempt, contest_of, judged }
 import ../rejudge { revise }
 
 // Each team makes one submission, on A.
@@ -21,6 +21,11 @@ fn awarded(records: Contest) -> Text {
     .join(", ")
 }
 
+// Each row's rank, penalty and corrected rank.
+fn ranked(records: Contest) -> List<(Int, Int, Int)> {
+  revise(records).standings.map(row => (row.rank, row.score.penalty, row.corrected_rank))
+}
+
 test "a team that now qualifies gets a place, and the one it displaced keeps its invitation" {
   records = qualifier(
     1,
@@ -28,7 +33,8 @@ test "a team that now qualifies gets a place, and the one it displaced keeps its
     invited: ["ants"],
   )
   expect awarded(records) == "bees qualified, ants protected, cats no_place"
-  expect revise(records).extra_places == ExtraPlaces { for_ties: 0, for_invitations: 1 }
+  expect revise(records).extra_places
+    == ExtraPlaces { for_ties: 0, for_invitations: 1, for_remedies: 0 }
 }
 
 test "an invited team that still qualifies needs no extra place" {
@@ -44,7 +50,8 @@ test "all the teams that tie for the last place qualify" {
     invited: ["cats"],
   )
   expect awarded(records) == "ants qualified, bees qualified, cats protected"
-  expect revise(records).extra_places == ExtraPlaces { for_ties: 1, for_invitations: 1 }
+  expect revise(records).extra_places
+    == ExtraPlaces { for_ties: 1, for_invitations: 1, for_remedies: 0 }
 }
 
 test "a team that lost its only solve is protected, in a place that nobody else earned" {
@@ -71,7 +78,7 @@ test "places that hang on a ruling are provisional until it's made" {
   expect awarded(records) == "ants qualified, cats qualified?, bees no_place?, dogs no_place"
 
   records.rulings.push(Ruling { team: "bees", problem: "A", decision: :uphold })
-  expect awarded(records) == "ants qualified, bees qualified, cats no_place, dogs no_place"
+  expect awarded(records) == "ants qualified, bees qualified, cats entitled, dogs no_place"
 }
 
 test "a team's own open case can't put its place in doubt" {
@@ -83,17 +90,66 @@ test "a team's own open case can't put its place in doubt" {
 }
 
 test "an upheld acceptance doesn't cost another team its place" {
-  revision = revise(helpers.overtaken_by_an_acceptance())
-  expect revision.standings.map(row => "{row.team} {row.rank} {row.score.penalty}")
-    == ["Ants 1 10", "Bees 2 20", "Cats 3 30"]
-  expect revision.standings[2].place is not :no_place
-  expect revision.extra_places.total() == 1
+  var records = helpers.overtaken_by_an_acceptance()
+  expect awarded(records) == "Ants qualified, Bees qualified, Cats entitled"
+  expect ranked(records) == [(1, 10, 3), (2, 20, 1), (3, 30, 2)]
+  expect revise(records).extra_places
+    == ExtraPlaces { for_ties: 0, for_invitations: 0, for_remedies: 1 }
+
+  records.teams[2].has_confirmed_invitation = true
+  expect awarded(records) == "Ants qualified, Bees qualified, Cats protected"
+  expect revise(records).extra_places
+    == ExtraPlaces { for_ties: 0, for_invitations: 1, for_remedies: 0 }
 }
 
 test "refunded idle time doesn't cost another team its place" {
-  revision = revise(helpers.overtaken_by_a_refund())
-  expect revision.standings.map(row => "{row.team} {row.rank} {row.score.penalty}")
-    == ["Ants 1 40", "Bees 2 50"]
-  expect revision.standings[1].place is not :no_place
-  expect revision.extra_places.total() == 1
+  records = helpers.overtaken_by_a_refund()
+  expect awarded(records) == "Ants qualified, Bees entitled"
+  expect ranked(records) == [(1, 40, 2), (2, 50, 1)]
+  expect revise(records).extra_places
+    == ExtraPlaces { for_ties: 0, for_invitations: 0, for_remedies: 1 }
+}
+
+test "all the teams that tie for the last place on the corrected verdicts are entitled" {
+  var records = contest_of(
+    ["Ants", "Bees", "Cats", "Dogs"],
+    [
+      ("Ants", "A", judged(600, :falsely_accepted)),
+      ("Bees", "A", judged(1800, :correct)),
+      ("Cats", "A", judged(1830, :correct)),
+      ("Dogs", "A", judged(2400, :correct)),
+    ],
+  )
+  records.policy.if_stopped_work = :uphold
+  expect awarded(records) == "Ants qualified, Bees entitled, Cats entitled, Dogs no_place"
+  expect ranked(records) == [(1, 10, 4), (2, 30, 1), (2, 30, 1), (4, 40, 3)]
+  expect revise(records).extra_places
+    == ExtraPlaces { for_ties: 0, for_invitations: 0, for_remedies: 2 }
+}
+
+test "a team is only entitled if it has enough correct solves" {
+  var records = contest_of(
+    ["Ants", "Bees"],
+    [
+      ("Ants", "A", judged(600, :correct)),
+      ("Ants", "B", judged(1200, :falsely_accepted)),
+      ("Bees", "A", judged(300, :correct)),
+    ],
+  )
+  records.policy = contest.Policy { if_stopped_work: :uphold, min_solved: 2 }
+  expect awarded(records) == "Ants qualified, Bees no_place"
+  expect ranked(records) == [(1, 30, 2), (2, 5, 1)]
+  expect revise(records).extra_places.total() == 0
+
+  // An upheld acceptance of its own doesn't make up the number.
+  records.submissions.push(contest.Submission {
+    ..records.submissions[1],
+    id: 4,
+    team: "Bees",
+    submitted_at: 1620,
+    announced_at: 1650,
+  })
+
+  expect awarded(records) == "Ants qualified, Bees no_place"
+  expect ranked(records) == [(1, 30, 2), (2, 32, 1)]
 }

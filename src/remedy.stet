@@ -1,7 +1,7 @@
 // Rebuilds one team's result on one problem.
 part proofs/outcomes
 
-import ./contest { Action, Contest, Decision, Policy, Seconds }
+import ./contest { Action, Contest, Decision, Policy, Seconds, Verdict }
 import ./history { Attempt, History, counted_part, is_cut }
 import ./reliance { Finding }
 
@@ -90,7 +90,7 @@ pub fn remedy_for(history: History, contest: Contest, precedents: Precedents) ->
 
   Remedy {
     problem: history.problem,
-    original_solve: original_solve(history.attempts, contest.policy),
+    original_solve: plain_solve(history.attempts, contest.policy, attempt => attempt.original),
     solve,
     wrongful_rejection: wrongful_rejection(history.attempts),
     false_acceptance: acceptance,
@@ -267,9 +267,15 @@ fn action_for(finding: Finding, policy: Policy) -> Action {
   }
 }
 
-fn original_solve(attempts: [Attempt], policy: Policy) -> Solve? {
-  at = try attempts.find_where(attempt => attempt.original is :accepted)
-  rejections = attempts[..at].count(attempt => attempt.original is :rejected)
+// The solve on the corrected verdicts alone, with no false acceptance upheld and no time refunded.
+pub fn corrected_solve(history: History, policy: Policy) -> Solve? {
+  plain_solve(history.attempts, policy, attempt => attempt.corrected)
+}
+
+// The solve that the usual contest rules give, on one set of verdicts.
+fn plain_solve(attempts: [Attempt], policy: Policy, verdict: fn(Attempt) -> Verdict) -> Solve? {
+  at = try attempts.find_where(attempt => verdict(attempt) is :accepted)
+  rejections = attempts[..at].count(attempt => verdict(attempt) is :rejected)
   solve_of(attempts[at].submitted_at, rejections, policy)
 }
 

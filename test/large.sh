@@ -34,9 +34,9 @@ expect_output() {
 
 write_contest 100000 3
 timeout 30 "$PROGRAM" in > out
-expect_output 'Extra places: 99940 (99940 to protect invitations, 0 for ties)'
+expect_output 'Extra places: 99940 (99940 to protect invitations, 0 for remedies, 0 for ties)'
 timeout 30 "$PROGRAM" in --json > out
-expect_output '"cases":[],"extra_places":{"for_ties":0,"for_invitations":99940}'
+expect_output '"cases":[],"extra_places":{"for_ties":0,"for_invitations":99940,"for_remedies":0}'
 
 write_contest 1 300000
 timeout 30 "$PROGRAM" in > out

@@ -32,6 +32,7 @@ fn place_text(standing: Standing) -> Text {
   place = match standing.place {
     :qualified => "qualified"
     :protected => "protected"
+    :entitled => "entitled"
     :no_place => "-"
   }
 
@@ -40,8 +41,12 @@ fn place_text(standing: Standing) -> Text {
 
 fn extra_places_text(extra: ExtraPlaces) -> Text {
   if extra.total() == 0 { return "Extra places: none\n" }
-  reasons = "{extra.for_invitations} to protect invitations, {extra.for_ties} for ties"
-  "Extra places: {extra.total()} ({reasons})\n"
+  reasons = [
+    "{extra.for_invitations} to protect invitations",
+    "{extra.for_remedies} for remedies",
+    "{extra.for_ties} for ties",
+  ]
+  "Extra places: {extra.total()} ({reasons.join(", ")})\n"
 }
 
 fn remedies_section(standings: [Standing]) -> Text {

@@ -30,9 +30,22 @@ test "the report has the standings, and a remedy for each result that changed" {
 
     Cases needing a ruling: none
 
-    Extra places: 1 (1 to protect invitations, 0 for ties)
+    Extra places: 1 (1 to protect invitations, 0 for remedies, 0 for ties)
 
     """
+}
+
+test "the report shows an entitled team, and counts its place" {
+  var records = helpers.overtaken_by_an_acceptance()
+  printed = text(rejudge.revise(records))
+  expect printed.contains("   3  Cats       1       30  entitled   rank 2, 1 solved, 30 min\n")
+  expect printed.ends_with(
+    "\nExtra places: 1 (0 to protect invitations, 1 for remedies, 0 for ties)\n"
+  )
+
+  records.teams[2].has_confirmed_invitation = true
+  expect text(rejudge.revise(records))
+    .ends_with("\nExtra places: 1 (1 to protect invitations, 0 for remedies, 0 for ties)\n")
 }
 
 test "a team's name can't forge a line of the report" {
@@ -86,10 +99,12 @@ test "the report asks for just enough extra places to seat everyone" (seed: u64)
   seated = revision.standings.count(row => row.place is not :no_place)
   needed = max(seated - records.places, 0)
   for_ties = max(revision.standings.count(row => row.place is :qualified) - records.places, 0)
+  for_remedies = revision.standings.count(row => row.place is :entitled)
+  invited = needed - for_ties - for_remedies
   expected: Text = if needed == 0 {
     "none"
   } else {
-    "{needed} ({needed - for_ties} to protect invitations, {for_ties} for ties)"
+    "{needed} ({invited} to protect invitations, {for_remedies} for remedies, {for_ties} for ties)"
   }
 
   expect text(revision).ends_with("\nExtra places: {expected}\n")
