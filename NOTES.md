@@ -9,7 +9,6 @@ The spec is a short brief. Each question has the answer that the program uses un
 - **Is time lost on needless retries made up on other problems?** No. The retries are disregarded, but the log can't show what the team would have done instead.
 - **What is "the same history"?** The same submission times, verdicts and announcements on a problem, up to the first truly correct submission. An invitation is part of a team's history too, so of two otherwise equal teams below the line, only the one with a confirmed invitation has a place.
 - **Has a team stopped work if it submitted once more, and then stopped?** No. Any submission while the acceptance stood makes it `kept_working`, with no idle time to refund for that acceptance, even a compile error seconds later followed by hours of nothing. The alternative is to count it as idle from its last submission.
-- **Should the extra places allow for open cases?** They don't. The count takes every open case as revoked and has no provisional mark of its own, so a ruling can raise or lower it while any place is provisional. The alternative is to give the most that could be needed as well.
 - **Who qualifies on a tie for the last place?** All of the tied teams, since any choice among them could treat equal histories differently.
 - **Can a team qualify with nothing solved?** Not unless the judges say so. Otherwise one spare place would go to every team that scored nothing.
 
@@ -22,7 +21,8 @@ The spec is a short brief. Each question has the answer that the program uses un
 5. If we qualify on the revised standings, we get a place, however many invitations are protected.
 6. If we qualify on the corrected verdicts alone, we have a place, whatever the policy and the rulings give to other teams.
 7. The organizers are asked for just as many extra places as it takes to seat everyone who has a place.
-8. If we stopped work because of a false acceptance, the judges are told.
+8. However the open cases are ruled on, the extra places never exceed the `at_most` that the organizers were given.
+9. If we stopped work because of a false acceptance, the judges are told.
 
 ## Other rules
 

@@ -26,6 +26,7 @@ Case  Team  Problem  If upheld  If revoked  Why
    1  Bees  B        80 min     unsolved    falsely accepted at 1:20:00, stopped work, idle for 3:39:30
 
 Extra places: 1 (1 to protect invitations, 0 for remedies, 0 for ties)
+At most 1 after rulings
 ```
 
 To settle that case, add this to the file and run it again:
@@ -83,6 +84,8 @@ An upheld acceptance counts as the solve. A referred one counts as revoked until
 Teams rank by problems solved, then penalty, then the minute of the last solve. A team with `min_solved` solves is `qualified` if fewer teams beat it than there are places. Any other team with a confirmed invitation is `protected`. A place is provisional if an open case might change whether the team is `qualified`.
 
 Teams are also ranked in that way on the corrected verdicts alone, with no false acceptance upheld and no time refunded, which gives each row its `corrected_rank`. A team that qualifies there, but is neither `qualified` nor `protected`, is `entitled`. It pushes nobody out, and has an extra place that's counted in `for_remedies`.
+
+The extra places take every open case as revoked, so a ruling can change them. `at_most` is the total that would be needed if every provisional team had a place as well, and the report gives it while any case is open. It's a ceiling, which no rulings need reach.
 
 ## What's proved and what's tested
 

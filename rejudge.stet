@@ -127,6 +127,12 @@ pub fn revise(contest: Contest) -> Revision fails Invalid {
       and 0 <= result.extra_places.for_invitations <= protected
   }
 
+  // The ceiling would seat every provisional team as well.
+  claim if succeeds {
+    hoping = result.standings.count(row => row.place is not :no_place or row.is_provisional)
+    result.extra_places.at_most == max(hoping - contest.places, 0)
+  }
+
   // No place is asked for a tie unless the first team past the line is level with the one above.
   claim if succeeds {
     if result.extra_places.for_ties > 0 { has_tie_across(result.standings, contest.places) }
@@ -151,10 +157,11 @@ pub fn revise(contest: Contest) -> Revision fails Invalid {
     too_many_qualify_only_on_a_tie(standings, contest)
   }
 
+  hopefuls = standings.count(row => row.is_provisional and row.place is :no_place)
   Revision {
     standings,
     cases: rulings.open_cases(entrants, remedies, proof_only(contest)),
-    extra_places: places.extra_places(standings.map(standing => standing.place), contest.places),
+    extra_places: places.extra_places(standings.map(row => row.place), hopefuls, contest.places),
   }
 }
 

@@ -176,3 +176,17 @@ test "any mix of rulings treats twins alike, and moves only provisional places" 
     }
   })
 }
+
+test "no rulings take the extra places past the ceiling" (seed: u64) {
+  for_random_contests(seed, (records, rng) => {
+    partly_ruled = with_some_rulings(records, edit rng)
+    last = revise(with_some_rulings(partly_ruled, edit rng)).extra_places
+    for stage in [records, partly_ruled] {
+      before = revise(stage)
+      expect last.total() <= before.extra_places.at_most
+      if not before.standings.any(row => row.is_provisional) {
+        expect before.extra_places.at_most == before.extra_places.total()
+      }
+    }
+  })
+}

@@ -88,7 +88,7 @@ pub fn revision(records: Contest) -> Revision {
 
   // Seat the teams one at a time, and ask for a place whenever none is left.
   var left: Int = records.places
-  var extra_places = ExtraPlaces { for_ties: 0, for_invitations: 0, for_remedies: 0 }
+  var extra_places = ExtraPlaces { for_ties: 0, for_invitations: 0, for_remedies: 0, at_most: 0 }
   for place in [Place.qualified, :protected, :entitled] {
     for _ in standings.filter(row => row.place == place) {
       if left > 0 {
@@ -101,6 +101,12 @@ pub fn revision(records: Contest) -> Revision {
         extra_places.for_remedies += 1
       }
     }
+  }
+
+  extra_places.at_most =
+    extra_places.for_ties + extra_places.for_invitations + extra_places.for_remedies
+  for _ in standings.filter(row => row.is_provisional and row.place is :no_place) {
+    if left > 0 { left -= 1 } else { extra_places.at_most += 1 }
   }
 
   Revision { standings, cases: cases(records), extra_places }

@@ -7,7 +7,12 @@ import ./ranking { Score }
 pub type Place = qualified | protected | entitled | no_place
 
 // The places that are needed beyond the contest's own.
-pub data ExtraPlaces { for_ties: Int, for_invitations: Int, for_remedies: Int }
+pub data ExtraPlaces {
+  for_ties: Int,
+  for_invitations: Int,
+  for_remedies: Int,
+  at_most: Int,  // the total if every provisional team had a place too, which no rulings can exceed
+}
 
 pub fn ExtraPlaces.total(self) -> Int { @for_ties + @for_invitations + @for_remedies }
 
@@ -24,21 +29,26 @@ pub table place_for(is_qualified: Bool, is_invited: Bool, qualifies_if_corrected
 }
 
 // A protected team takes a place that nobody qualified for, if there is one. There's never one for
-// an entitled team, since the teams that overtook it have filled them all.
-pub fn extra_places(awarded: [Place], available: Size) -> ExtraPlaces {
+// an entitled team, since the teams that overtook it have filled them all. `hopefuls` is the number
+// of provisional teams that have no place.
+pub fn extra_places(awarded: [Place], hopefuls: Size, available: Size) -> ExtraPlaces {
   claim result.for_ties == max(awarded.count(place => place is :qualified) - available, 0)
   claim 0 <= result.for_invitations <= awarded.count(place => place is :protected)
   claim result.for_ties + result.for_invitations
     == max(awarded.count(place => place is :qualified | :protected) - available, 0)
   claim result.for_remedies == awarded.count(place => place is :entitled)
+  claim result.at_most
+    == max(awarded.count(place => place is not :no_place) + hopefuls - available, 0)
 
   qualified = awarded.count(place => place is :qualified)
   protected = awarded.count(place => place is :protected)
+  entitled = awarded.count(place => place is :entitled)
   unfilled = max(available - qualified, 0)
   ExtraPlaces {
     for_ties: max(qualified - available, 0),
     for_invitations: max(protected - unfilled, 0),
-    for_remedies: awarded.count(place => place is :entitled),
+    for_remedies: entitled,
+    at_most: max(qualified + protected + entitled + hopefuls - available, 0),
   }
 }
 

@@ -34,7 +34,7 @@ test "a team that now qualifies gets a place, and the one it displaced keeps its
   )
   expect awarded(records) == "bees qualified, ants protected, cats no_place"
   expect revise(records).extra_places
-    == ExtraPlaces { for_ties: 0, for_invitations: 1, for_remedies: 0 }
+    == ExtraPlaces { for_ties: 0, for_invitations: 1, for_remedies: 0, at_most: 1 }
 }
 
 test "an invited team that still qualifies needs no extra place" {
@@ -51,7 +51,7 @@ test "all the teams that tie for the last place qualify" {
   )
   expect awarded(records) == "ants qualified, bees qualified, cats protected"
   expect revise(records).extra_places
-    == ExtraPlaces { for_ties: 1, for_invitations: 1, for_remedies: 0 }
+    == ExtraPlaces { for_ties: 1, for_invitations: 1, for_remedies: 0, at_most: 2 }
 }
 
 test "a team that lost its only solve is protected, in a place that nobody else earned" {
@@ -94,12 +94,12 @@ test "an upheld acceptance doesn't cost another team its place" {
   expect awarded(records) == "Ants qualified, Bees qualified, Cats entitled"
   expect ranked(records) == [(1, 10, 3), (2, 20, 1), (3, 30, 2)]
   expect revise(records).extra_places
-    == ExtraPlaces { for_ties: 0, for_invitations: 0, for_remedies: 1 }
+    == ExtraPlaces { for_ties: 0, for_invitations: 0, for_remedies: 1, at_most: 1 }
 
   records.teams[2].has_confirmed_invitation = true
   expect awarded(records) == "Ants qualified, Bees qualified, Cats protected"
   expect revise(records).extra_places
-    == ExtraPlaces { for_ties: 0, for_invitations: 1, for_remedies: 0 }
+    == ExtraPlaces { for_ties: 0, for_invitations: 1, for_remedies: 0, at_most: 1 }
 }
 
 test "refunded idle time doesn't cost another team its place" {
@@ -107,7 +107,7 @@ test "refunded idle time doesn't cost another team its place" {
   expect awarded(records) == "Ants qualified, Bees entitled"
   expect ranked(records) == [(1, 40, 2), (2, 50, 1)]
   expect revise(records).extra_places
-    == ExtraPlaces { for_ties: 0, for_invitations: 0, for_remedies: 1 }
+    == ExtraPlaces { for_ties: 0, for_invitations: 0, for_remedies: 1, at_most: 1 }
 }
 
 test "all the teams that tie for the last place on the corrected verdicts are entitled" {
@@ -124,7 +124,7 @@ test "all the teams that tie for the last place on the corrected verdicts are en
   expect awarded(records) == "Ants qualified, Bees entitled, Cats entitled, Dogs no_place"
   expect ranked(records) == [(1, 10, 4), (2, 30, 1), (2, 30, 1), (4, 40, 3)]
   expect revise(records).extra_places
-    == ExtraPlaces { for_ties: 0, for_invitations: 0, for_remedies: 2 }
+    == ExtraPlaces { for_ties: 0, for_invitations: 0, for_remedies: 2, at_most: 2 }
 }
 
 test "a team is only entitled if it has enough correct solves" {
@@ -152,4 +152,25 @@ test "a team is only entitled if it has enough correct solves" {
 
   expect awarded(records) == "Ants qualified, Bees no_place"
   expect ranked(records) == [(1, 30, 2), (2, 32, 1)]
+}
+
+test "the ceiling allows for a place that a ruling may add" {
+  var records = Contest { ..helpers.overtaken_by_an_acceptance(), policy: helpers.policy }
+  expect awarded(records) == "Bees qualified, Cats qualified?, Ants no_place?"
+  expect revise(records).extra_places
+    == ExtraPlaces { for_ties: 0, for_invitations: 0, for_remedies: 0, at_most: 1 }
+
+  records.rulings = [Ruling { team: "Ants", problem: "A", decision: :uphold }]
+  expect awarded(records) == "Ants qualified, Bees qualified, Cats entitled"
+  expect revise(records).extra_places.at_most == 1
+
+  records.rulings[0].decision = :revoke
+  expect awarded(records) == "Bees qualified, Cats qualified, Ants no_place"
+  expect revise(records).extra_places.at_most == 0
+}
+
+test "a provisional team doesn't raise the ceiling if there's a spare place for it" {
+  records = qualifier(2, [("ants", 10, :falsely_accepted), ("bees", 20, :correct)])
+  expect awarded(records) == "bees qualified, ants no_place?"
+  expect revise(records).extra_places.at_most == 0
 }

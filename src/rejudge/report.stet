@@ -7,7 +7,7 @@ pub fn text(revision: Revision) -> Text {
     standings_section(revision.standings),
     remedies_section(revision.standings),
     cases_section(revision.cases),
-    extra_places_text(revision.extra_places),
+    extra_places_text(revision.extra_places) + ceiling_text(revision),
   ].join("\n")
 }
 
@@ -47,6 +47,11 @@ fn extra_places_text(extra: ExtraPlaces) -> Text {
     "{extra.for_ties} for ties",
   ]
   "Extra places: {extra.total()} ({reasons.join(", ")})\n"
+}
+
+fn ceiling_text(revision: Revision) -> Text {
+  if revision.cases.is_empty() { return "" }
+  "At most {revision.extra_places.at_most} after rulings\n"
 }
 
 fn remedies_section(standings: [Standing]) -> Text {

@@ -48,6 +48,23 @@ test "the report shows an entitled team, and counts its place" {
     .ends_with("\nExtra places: 1 (1 to protect invitations, 0 for remedies, 0 for ties)\n")
 }
 
+test "the report gives a ceiling just while a case is open" {
+  var records = helpers.overtaken_by_an_acceptance()
+  records.policy = helpers.policy
+  expect text(rejudge.revise(records)).ends_with("\nExtra places: none\nAt most 1 after rulings\n")
+
+  // The case is still open, though there's now room for everyone.
+  expect text(rejudge.revise(contest.Contest { ..records, places: 3 }))
+    .ends_with("\nExtra places: none\nAt most 0 after rulings\n")
+
+  records.rulings = [contest.Ruling { team: "Ants", problem: "A", decision: :uphold }]
+  expect text(rejudge.revise(records))
+    .ends_with("\nExtra places: 1 (0 to protect invitations, 1 for remedies, 0 for ties)\n")
+
+  records.rulings[0].decision = :revoke
+  expect text(rejudge.revise(records)).ends_with("\nExtra places: none\n")
+}
+
 test "a team's name can't forge a line of the report" {
   printed = text(rejudge.revise(contest_of(["ants\n1  bees"], [])))
   expect printed.contains("ants\u{FFFD}1  bees")
@@ -82,7 +99,8 @@ test "the report lists the open cases, and marks what a ruling settled" {
   records.rulings.push(contest.Ruling { team: "bees", problem: "B", decision: :uphold })
   printed = text(rejudge.revise(records))
   expect printed.contains("idle for 4:40:00: upheld by ruling\n")
-  expect printed.contains("- (provisional)") and printed.ends_with("Extra places: none\n")
+  expect printed.contains("- (provisional)")
+    and printed.ends_with("Extra places: none\nAt most 1 after rulings\n")
   expect printed.contains("""
     Cases needing a ruling
     Case  Team  Problem  If upheld  If revoked  Why
@@ -107,7 +125,13 @@ test "the report asks for just enough extra places to seat everyone" (seed: u64)
     "{needed} ({invited} to protect invitations, {for_remedies} for remedies, {for_ties} for ties)"
   }
 
-  expect text(revision).ends_with("\nExtra places: {expected}\n")
+  ceiling: Text = if revision.cases.is_empty() {
+    ""
+  } else {
+    "At most {model.revision(records).extra_places.at_most} after rulings\n"
+  }
+
+  expect text(revision).ends_with("\nExtra places: {expected}\n{ceiling}")
 }
 
 // The lines of the table under `title`, without its heading, and with one space between words.
