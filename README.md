@@ -9,11 +9,11 @@ A Stet library that revises a programming contest's results after faulty tests a
 
 ```text
 Standings
-Rank  Team  Solved  Penalty  Place                    Was
-   1  Cats       2       75  qualified                rank 3, 1 solved, 15 min
-   2  Ants       2      120  qualified (provisional)  rank 2, 2 solved, 120 min
-   3  Bees       1       25  protected (provisional)  rank 1, 2 solved, 105 min
-   4  Dogs       1      150  -                        rank 4, 1 solved, 120 min
+Rank  Team  Solved  Penalty  Last  Place                    Was
+   1  Cats       2       75    60  qualified                rank 3, 1 solved, 15 min
+   2  Ants       2      120   100  qualified (provisional)  rank 2, 2 solved, 120 min
+   3  Bees       1       25    25  protected (provisional)  rank 1, 2 solved, 105 min
+   4  Dogs       1      150   130  -                        rank 4, 1 solved, 120 min
 
 Remedies
 Team  Problem  Was       Now       Why
@@ -81,7 +81,7 @@ A problem is solved by the team's first truly correct submission, and all later 
 
 An upheld acceptance counts as the solve. A referred one counts as revoked until there's a ruling, which applies to every team with the same history on that problem.
 
-Teams rank by problems solved, then penalty, then the minute of the last solve. A team with `min_solved` solves is `qualified` if fewer teams beat it than there are places. Any other team with a confirmed invitation is `protected`. A place is provisional if an open case might change whether the team is `qualified`.
+Teams rank by problems solved, then penalty, then the minute of the last solve, which the report shows under "Last", as 0 if there's none. A team with `min_solved` solves is `qualified` if fewer teams beat it than there are places. Any other team with a confirmed invitation is `protected`. A place is provisional if an open case might change whether the team is `qualified`.
 
 Teams are also ranked in that way on the corrected verdicts alone, with no false acceptance upheld and no time refunded, which gives each row its `corrected_rank`. A team that qualifies there, but is neither `qualified` nor `protected`, is `entitled`. It pushes nobody out, and has an extra place that's counted in `for_remedies`.
 

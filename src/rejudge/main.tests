@@ -93,8 +93,8 @@ test "the example prints what README.md shows, and its ruling settles the case" 
     expect readme.contains("```text\n{run_command("", input: input).stdout}```")
 
     settled = run_command("", input: input.replace(`"policy"`, "{ruling}, \"policy\"")).stdout
-    expect settled.contains("2  Bees       2      105  qualified  rank 1")
-    expect settled.contains("3  Ants       2      120  protected  rank 2")
+    expect settled.contains("2  Bees       2      105    80  qualified  rank 1")
+    expect settled.contains("3  Ants       2      120   100  protected  rank 2")
     expect settled.contains("Cases needing a ruling: none")
   })
 }

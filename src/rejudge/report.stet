@@ -17,15 +17,12 @@ fn standings_section(standings: [Standing]) -> Text {
     row.team,
     "{row.score.solved}",
     "{row.score.penalty}",
+    "{row.score.last_solve}",
     place_text(row),
     "rank {row.original_rank}, {row.original_score.solved} solved, {row.original_score.penalty} min",
   ])
-  section("Standings", ["Rank", "Team", "Solved", "Penalty", "Place", "Was"], rows, [
-    :right,
-    :left,
-    :right,
-    :right,
-  ])
+  heading: List<Text> = ["Rank", "Team", "Solved", "Penalty", "Last", "Place", "Was"]
+  section("Standings", heading, rows, [:right, :left, :right, :right, :right])
 }
 
 fn place_text(standing: Standing) -> Text {

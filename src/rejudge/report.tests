@@ -1,5 +1,5 @@
 import random
-import ../helpers { attempt, contest_of }
+import ../helpers { attempt, contest_of, judged }
 import ../contest
 import ../history
 import ../model
@@ -19,9 +19,9 @@ test "the report has the standings, and a remedy for each result that changed" {
   records.teams[0].has_confirmed_invitation = true
   expect text(rejudge.revise(records)) == """
     Standings
-    Rank  Team  Solved  Penalty  Place      Was
-       1  bees       1       10  qualified  rank 2, 0 solved, 0 min
-       2  ants       1       40  protected  rank 1, 1 solved, 60 min
+    Rank  Team  Solved  Penalty  Last  Place      Was
+       1  bees       1       10    10  qualified  rank 2, 0 solved, 0 min
+       2  ants       1       40    40  protected  rank 1, 1 solved, 60 min
 
     Remedies
     Team  Problem  Was       Now     Why
@@ -35,10 +35,32 @@ test "the report has the standings, and a remedy for each result that changed" {
     """
 }
 
+test "the standings show the last solve, which breaks a tie" {
+  records = contest_of(
+    ["Ants", "Bees"],
+    [
+      ("Ants", "A", judged(600, :correct)),
+      ("Ants", "B", judged(3000, :correct)),
+      ("Bees", "A", judged(1200, :correct)),
+      ("Bees", "B", judged(2400, :correct)),
+    ],
+  )
+  expect text(rejudge.revise(records)).starts_with("""
+    Standings
+    Rank  Team  Solved  Penalty  Last  Place      Was
+       1  Bees       2       60    40  qualified  rank 1, 2 solved, 60 min
+       2  Ants       2       60    50  -          rank 2, 2 solved, 60 min
+
+    """)
+  expect text(rejudge.revise(contest_of(["Ants"], []))).contains("Ants       0        0     0  -")
+}
+
 test "the report shows an entitled team, and counts its place" {
   var records = helpers.overtaken_by_an_acceptance()
   printed = text(rejudge.revise(records))
-  expect printed.contains("   3  Cats       1       30  entitled   rank 2, 1 solved, 30 min\n")
+  expect printed.contains(
+    "   3  Cats       1       30    30  entitled   rank 2, 1 solved, 30 min\n"
+  )
   expect printed.ends_with(
     "\nExtra places: 1 (0 to protect invitations, 1 for remedies, 0 for ties)\n"
   )
@@ -153,9 +175,8 @@ test "the report leaves out no place, mark, false acceptance or case" (seed: u64
   for at, row in revision.standings {
     place: Text = if row.place is :no_place { "-" } else { row.place.name }
     mark = if row.is_provisional { " (provisional)" } else { "" }
-    expect standings[at].starts_with(
-      "{row.rank} {row.team} {row.score.solved} {row.score.penalty} {place}{mark} rank "
-    )
+    score = "{row.score.solved} {row.score.penalty} {row.score.last_solve}"
+    expect standings[at].starts_with("{row.rank} {row.team} {score} {place}{mark} rank ")
 
     for own in row.remedies {
       line = remedies.first_where(each => each.starts_with("{row.team} {own.problem} ")) else ""
