@@ -19,7 +19,7 @@ Remedies
 Team  Problem  Was       Now       Why
 Cats  B        unsolved  60 min    wrongly rejected at 1:00:00, 2 retries disregarded
 Bees  B        80 min    unsolved  falsely accepted at 1:20:00, stopped work, idle for 3:39:30: needs a ruling
-Dogs  A        120 min   150 min   falsely accepted at 2:00:00, warned in time, idle for 0:30:00: revoked
+Dogs  A        120 min   150 min   falsely accepted at 2:00:00, warned in time, idle for 0:30:00: revoked; 30 min refunded
 
 Cases needing a ruling
 Case  Team  Problem  If upheld  If revoked  Why
@@ -79,7 +79,7 @@ A problem is solved by the team's first truly correct submission, and all later 
 | `kept_working` | The team submitted again while it stood | By the policy |
 | `stopped_work` | The team didn't submit again while it stood | By the policy |
 
-An upheld acceptance counts as the solve. A referred one counts as revoked until there's a ruling, which applies to every team with the same history on that problem.
+An upheld acceptance counts as the solve. A referred one counts as revoked until there's a ruling, which applies to every team with the same history on that problem. A solve's `refunded_minutes` is its submission's minute less the minute that counts, which is 0 unless idle time was refunded.
 
 Teams rank by problems solved, then penalty, then the minute of the last solve, which the report shows under "Last", as 0 if there's none. A team with `min_solved` solves is `qualified` if fewer teams beat it than there are places. Any other team with a confirmed invitation is `protected`. A place is provisional if an open case might change whether the team is `qualified`.
 

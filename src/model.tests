@@ -304,7 +304,11 @@ fn solve_by(
     if each.corrected is :rejected { rejections += 1 }
   }
 
-  Solve { minute: time / 60, penalty: time / 60 + rejections * records.policy.penalty_minutes }
+  Solve {
+    minute: time / 60,
+    penalty: time / 60 + rejections * records.policy.penalty_minutes,
+    refunded_minutes: credited.submitted_at / 60 - time / 60,
+  }
 }
 
 fn belief_end(records: Contest, acceptance: Submission) -> Int {

@@ -106,6 +106,8 @@ test "refunded idle time doesn't cost another team its place" {
   records = helpers.overtaken_by_a_refund()
   expect awarded(records) == "Ants qualified, Bees entitled"
   expect ranked(records) == [(1, 40, 2), (2, 50, 1)]
+  expect revise(records).standings[0].remedies[0].solve
+    == rejudge.Solve { minute: 20, penalty: 40, refunded_minutes: 60 }
   expect revise(records).extra_places
     == ExtraPlaces { for_ties: 0, for_invitations: 0, for_remedies: 1, at_most: 1 }
 }

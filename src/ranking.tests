@@ -3,7 +3,10 @@ fn score(solved: Int, penalty: Int, last_solve: Int) -> Score {
 }
 
 test "a score adds up its solves" {
-  solves = [Solve { minute: 90, penalty: 90 }, Solve { minute: 30, penalty: 130 }]
+  solves = [
+    Solve { minute: 90, penalty: 90, refunded_minutes: 0 },
+    Solve { minute: 30, penalty: 130, refunded_minutes: 0 },
+  ]
   expect score_of(solves) == score(2, 220, 90)
   expect score_of([]) == score(0, 0, 0)
 }

@@ -5,8 +5,9 @@ import ./contest { Action, Contest, Decision, Policy, Seconds, Verdict }
 import ./history { Attempt, History, counted_part, is_cut }
 import ./reliance { Finding }
 
-// `penalty` is the minute of the solve plus the charge for the rejections before it.
-pub data Solve { minute: Size, penalty: Int }
+// `penalty` is the minute of the solve plus the charge for the rejections before it. `minute` is
+// `refunded_minutes` earlier than the submission's own.
+pub data Solve { minute: Size, penalty: Int, refunded_minutes: Size }
 
 pub spec fn is_as_good(solve: Solve?, other: Solve?) -> Bool {
   theirs = other else return true
@@ -166,6 +167,7 @@ pub spec fn is_solve_by(solve: Solve, counted: [Attempt], at: Int, policy: Polic
   refund = if policy.refunds_idle_time { reliance.idle_between(counted, 0, time) } else { 0 }
   rejections = counted[..at].count(attempt => attempt.corrected is :rejected)
   solve.minute == (time - refund) / 60
+    and solve.refunded_minutes == time / 60 - solve.minute
     and solve.penalty == solve.minute + rejections * policy.penalty_minutes
 }
 
@@ -174,6 +176,7 @@ spec fn is_original_solve(solve: Solve?, attempts: [Attempt], policy: Policy) ->
   rejections = attempts[..at].count(attempt => attempt.original is :rejected)
   solve is some(solved)
     and solved.minute == attempts[at].submitted_at / 60
+    and solved.refunded_minutes == 0
     and solved.penalty == solved.minute + rejections * policy.penalty_minutes
 }
 
@@ -276,7 +279,7 @@ pub fn corrected_solve(history: History, policy: Policy) -> Solve? {
 fn plain_solve(attempts: [Attempt], policy: Policy, verdict: fn(Attempt) -> Verdict) -> Solve? {
   at = try attempts.find_where(attempt => verdict(attempt) is :accepted)
   rejections = attempts[..at].count(attempt => verdict(attempt) is :rejected)
-  solve_of(attempts[at].submitted_at, rejections, policy)
+  solve_of(attempts[at].submitted_at, refund: 0, rejections, policy)
 }
 
 fn true_solve(counted: History, policy: Policy) -> Solve? {
@@ -298,12 +301,18 @@ fn revised_solve(counted: History, at: Size, policy: Policy) -> Solve {
   submitted_at = counted.attempts[at].submitted_at
   refund = if policy.refunds_idle_time { reliance.idle_time(counted, submitted_at) } else { 0 }
   rejections = counted.attempts[..at].count(attempt => attempt.corrected is :rejected)
-  solve_of(submitted_at - refund, rejections, policy)
+  solve_of(submitted_at, refund, rejections, policy)
 }
 
-fn solve_of(time: Seconds, rejections: Size, policy: Policy) -> Solve {
-  minute = time / 60
-  Solve { minute, penalty: minute + rejections * policy.penalty_minutes }
+fn solve_of(submitted_at: Seconds, refund: Seconds, rejections: Size, policy: Policy) -> Solve {
+  proved require refund <= submitted_at
+
+  minute = (submitted_at - refund) / 60
+  Solve {
+    minute,
+    penalty: minute + rejections * policy.penalty_minutes,
+    refunded_minutes: submitted_at / 60 - minute,
+  }
 }
 
 // Only the first correct program matters. If that was accepted, no later verdict misled the team.

@@ -1,4 +1,4 @@
-import ./helpers { attempt, contest_of, history_of, policy }
+import ./helpers { attempt, contest_of, history_of, judged, policy }
 
 fn remedy_of(attempts: [Attempt], chosen: Policy = policy) -> Remedy {
   remedy_for(history_of(attempts), Contest { ..contest_of([], []), policy: chosen }, Precedents())
@@ -12,7 +12,7 @@ test "a solve costs its minute and a charge for each earlier rejection" {
     attempt(30, :correct),
   ]
   remedy = remedy_of(attempts)
-  expect remedy.solve == Solve { minute: 30, penalty: 70 }
+  expect remedy.solve == Solve { minute: 30, penalty: 70, refunded_minutes: 0 }
   expect remedy.original_solve == remedy.solve
   expect remedy.wrongful_rejection is none
   expect remedy_of(attempts, Policy { ..policy, penalty_minutes: 5 }).solve?.penalty == 40
@@ -20,7 +20,7 @@ test "a solve costs its minute and a charge for each earlier rejection" {
 
 test "a part of a minute isn't charged" {
   late = Attempt { ..attempt(3, :correct), submitted_at: 179 }
-  expect remedy_of([late]).solve == Solve { minute: 2, penalty: 2 }
+  expect remedy_of([late]).solve == Solve { minute: 2, penalty: 2, refunded_minutes: 0 }
 }
 
 test "an unsolved problem costs nothing" {
@@ -36,14 +36,14 @@ test "the retries after a wrongful rejection are disregarded" {
     attempt(40, :wrongly_rejected),
     attempt(50, :correct),
   ])
-  expect remedy.original_solve == Solve { minute: 50, penalty: 130 }
-  expect remedy.solve == Solve { minute: 20, penalty: 40 }
+  expect remedy.original_solve == Solve { minute: 50, penalty: 130, refunded_minutes: 0 }
+  expect remedy.solve == Solve { minute: 20, penalty: 40, refunded_minutes: 0 }
   expect remedy.wrongful_rejection == WrongfulRejection { submitted_at: 1200, needless_retries: 3 }
 }
 
 test "a wrongful rejection after an acceptance needs no remedy" {
   remedy = remedy_of([attempt(10, :correct), attempt(20, :wrongly_rejected)])
-  expect remedy.solve == Solve { minute: 10, penalty: 10 }
+  expect remedy.solve == Solve { minute: 10, penalty: 10, refunded_minutes: 0 }
   expect remedy.wrongful_rejection is none
 }
 
@@ -54,7 +54,7 @@ test "the policy decides a false acceptance that stopped a team" {
     if_kept_working: each(Action.all),
   })
 
-  shown = Solve { minute: 10, penalty: 30 }
+  shown = Solve { minute: 10, penalty: 30, refunded_minutes: 0 }
   expect remedy.original_solve == shown
   expect remedy.solve == if action is :uphold { some(shown) } else { none }
   expect remedy.false_acceptance == FalseAcceptance {
@@ -92,7 +92,16 @@ test "an acceptance is revoked if the team was warned in time or never misled" {
 test "idle time comes off the later solve if the policy refunds it" {
   attempts = [attempt(10, :falsely_accepted, told: 100), attempt(115, :correct)]
   expect remedy_of(attempts, Policy { fair_notice: 1800 }).solve
-    == Solve { minute: 115, penalty: 135 }
+    == Solve { minute: 115, penalty: 135, refunded_minutes: 0 }
   expect remedy_of(attempts, Policy { fair_notice: 1800, refunds_idle_time: true }).solve
-    == Solve { minute: 25, penalty: 45 }
+    == Solve { minute: 25, penalty: 45, refunded_minutes: 90 }
+}
+
+test "the refunded minutes are the whole minutes that the solve moved by" {
+  (idle, solved_at, minute, refunded_minutes) =
+    each((59, 1259, 20, 0), (1, 1200, 19, 1), (61, 1200, 18, 2))
+  attempts = [judged(600, :falsely_accepted, told: 630 + idle), judged(solved_at, :correct)]
+  remedy = remedy_of(attempts, Policy { refunds_idle_time: true })
+  expect remedy.solve == Solve { minute, penalty: minute + 20, refunded_minutes }
+  expect remedy.original_solve?.refunded_minutes == 0
 }

@@ -50,7 +50,8 @@ test "what follows a correct program doesn't split a case" {
     ],
   )
   expect case_names(records) == ["A: ants bees"]
-  expect revise(records).cases[0].solve_if_revoked == Solve { minute: 20, penalty: 40 }
+  expect revise(records).cases[0].solve_if_revoked
+    == Solve { minute: 20, penalty: 40, refunded_minutes: 0 }
 }
 
 test "rulings on one history may agree, but not disagree" {

@@ -113,6 +113,10 @@ fn reasons_for(remedy: Remedy) -> List<Text> {
     reasons.push("an earlier verdict changed")
   }
 
+  if remedy.solve is some(solve) and solve.refunded_minutes > 0 {
+    reasons.push("{solve.refunded_minutes} min refunded")
+  }
+
   reasons
 }
 

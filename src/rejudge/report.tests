@@ -109,6 +109,16 @@ test "the report says what a false acceptance did to a team, and what became of 
   expect printed.contains("falsely accepted at 0:30:00, kept working: needs a ruling\n")
 }
 
+test "the report says last of all how much time was refunded" {
+  var records = helpers.overtaken_by_a_refund()
+  why = "falsely accepted at 0:10:00, warned in time, idle for 1:00:00: revoked"
+  expect text(rejudge.revise(records)).contains("  40 min  {why}; 60 min refunded\n")
+
+  records.submissions[1].original = :rejected
+  expect text(rejudge.revise(records))
+    .contains("{why}; wrongly rejected at 1:20:00, 0 retries disregarded; 60 min refunded\n")
+}
+
 test "the report lists the open cases, and marks what a ruling settled" {
   var records = contest_of(
     ["ants", "bees"],
@@ -164,7 +174,7 @@ fn rows_under(title: Str, printed: Str) -> List<Text> {
   table_lines.map(line => line.words().list().join(" "))
 }
 
-test "the report leaves out no place, mark, false acceptance or case" (seed: u64) {
+test "the report leaves out no place, mark, false acceptance, refund or case" (seed: u64) {
   var rng = random.new(seed)
   revision = rejudge.revise(model.random_contest(edit rng))
   printed = text(revision)
@@ -183,6 +193,8 @@ test "the report leaves out no place, mark, false acceptance or case" (seed: u64
       expect line.contains("falsely accepted") == (own.false_acceptance is not none)
       expect line.contains("stopped work") == (own.false_acceptance?.finding == :stopped_work)
       expect line.contains("wrongly rejected") == (own.wrongful_rejection is not none)
+      refunded = own.solve?.refunded_minutes else 0
+      expect line.ends_with("; {refunded} min refunded") == (refunded > 0)
       expect not line.is_empty() or own.solve == own.original_solve
     }
   }
