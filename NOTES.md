@@ -2,15 +2,7 @@
 
 ## Open questions about the spec
 
-The spec is a short brief. Each question has the answer that the program uses until the owner gives another.
-
-- **What are the "announcement times"?** Each submission has two: when the team saw its original verdict, and when it was told the corrected one.
-- **What can a remedy policy choose?** Whether a false acceptance that misled a team is upheld, revoked or referred for a ruling, how much notice of a correction is fair, and whether time spent idle is refunded.
-- **Is time lost on needless retries made up on other problems?** No. The retries are disregarded, but the log can't show what the team would have done instead.
-- **What is "the same history"?** The same submission times, verdicts and announcements on a problem, up to the first truly correct submission. An invitation is part of a team's history too, so of two otherwise equal teams below the line, only the one with a confirmed invitation has a place.
-- **Has a team stopped work if it submitted once more, and then stopped?** No. Any submission while the acceptance stood makes it `kept_working`, with no idle time to refund for that acceptance, even a compile error seconds later followed by hours of nothing. The alternative is to count it as idle from its last submission.
-- **Who qualifies on a tie for the last place?** All of the tied teams, since any choice among them could treat equal histories differently.
-- **Can a team qualify with nothing solved?** Not unless the judges say so. Otherwise one spare place would go to every team that scored nothing.
+None.
 
 ## Rules that must always hold
 
@@ -26,6 +18,9 @@ The spec is a short brief. Each question has the answer that the program uses un
 
 ## Other rules
 
+- Two teams have "the same history" on a problem if they have the same submission times, verdicts and announcements there, up to the first truly correct submission. Of two otherwise equal teams, an invitation can give just one a place.
+- Time lost on needless retries isn't made up on other problems.
+- All the teams that tie for the last place qualify, since any choice among them could treat equal histories differently.
 - Of two submissions in the same second, the one with the lower id came first. The order of the log doesn't matter.
 - A submission in the same second as an announcement doesn't count as working while the acceptance stood.
 - A team with several false acceptances on a problem has one case. It's about the earliest that misled it without fair notice, and the team stopped work if it stopped after any such acceptance.
@@ -36,5 +31,5 @@ The spec is a short brief. Each question has the answer that the program uses un
 - Cases are listed by their first team in the order of `teams`, and then in the order of `problems`.
 - If the rejudge left a verdict as it was, its `correction_announced_at` is ignored, even if it's before the verdict.
 - Names are compared exactly as written.
-- These are refused: an unknown JSON field, a repeated or unknown name, a repeated id, a submission at or after the contest's end, a verdict announced before its submission, a correction announced before its verdict, a ruling on a case that the policy didn't refer, and rulings that disagree on one history.
+- These are refused: an unknown JSON field, a repeated or unknown name, a repeated id, a submission at or after the contest's end, a verdict announced before its submission, a correction announced before its verdict (even after the contest), a ruling on a case that the policy didn't refer, and rulings that disagree on one history.
 - A time is at most 4,294,967,295 seconds and `penalty_minutes` at most 65,535, so that no real contest's penalties can overflow.

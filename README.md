@@ -79,6 +79,8 @@ A problem is solved by the team's first truly correct submission, and all later 
 | `kept_working` | The team submitted again while it stood | By the policy |
 | `stopped_work` | The team didn't submit again while it stood | By the policy |
 
+Any submission on that problem while the acceptance stood means that the team kept working, even a compile error seconds later followed by hours of nothing. The log can't show when a team really stopped, so that acceptance gives it no idle time to refund.
+
 An upheld acceptance counts as the solve. A referred one counts as revoked until there's a ruling, which applies to every team with the same history on that problem. A solve's `refunded_minutes` is its submission's minute less the minute that counts, which is 0 unless idle time was refunded.
 
 Teams rank by problems solved, then penalty, then the minute of the last solve, which the report shows under "Last", as 0 if there's none. A team with `min_solved` solves is `qualified` if fewer teams beat it than there are places. Any other team with a confirmed invitation is `protected`. A place is provisional if an open case might change whether the team is `qualified`.

@@ -67,6 +67,10 @@ test "a submission that can't have happened is refused" {
     (Submission { ..valid, submitted_at: duration }, :submitted_after_end(1)),
     (Submission { ..valid, announced_at: 599 }, :announced_before_submitted(1)),
     (Submission { ..valid, correction_announced_at: 599 }, :corrected_before_announced(1)),
+    (
+      Submission { ..valid, announced_at: duration + 60, correction_announced_at: duration + 30 },
+      :corrected_before_announced(1),
+    ),
   ]
   for (submission, reason) in cases {
     _ = entrants(Contest { ..records, submissions: [submission] }) catch refusal {

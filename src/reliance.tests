@@ -32,6 +32,12 @@ test "a team that submits while the acceptance stands has kept working" {
     == :kept_working
 }
 
+test "even one compile error means that the team kept working, with no idle time" {
+  attempts = [attempt(10, :falsely_accepted), attempt(11, :uncompiled)]
+  expect finding(attempts) == :kept_working
+  expect idle_time(history_of(attempts), duration) == 0
+}
+
 test "a verdict that came too late misled nobody" {
   expect finding([seen_at(300, attempt(299, :falsely_accepted))]) == :not_misled
   expect finding([attempt(10, :falsely_accepted, told: 10)]) == :not_misled
