@@ -94,23 +94,25 @@ The extra places take every open case as revoked, so a ruling can change them. `
 The proofs run from the judges' records to what `revise` returns, under any policy and rulings. The claims are at the top of `revise` and in src/guarantees.stet, and the lemmas behind them are in src/proofs/.
 
 Proved of a team's results:
-- Its remedies come from its own submissions, in order of time and then id. Each finding, idle time, refund, solve, penalty and count of needless retries is as described above, and its scores add up its solves.
-- Submissions after its first truly correct one on a problem change no team's solves, findings, score, rank or place. Nor does the order of the log.
+- Its remedies come from its own submissions, in order of time and then id. Each finding, idle time, refund, `refunded_minutes`, solve, penalty and count of needless retries is as described above, and its scores add up its solves.
+- Submissions after its first truly correct one on a problem change no team's solves, findings, score, rank, corrected rank or place. Nor does the order of the log.
 - A correct program counts, no later than its own minute, and is charged at most for the team's own rejections before it. Nothing is solved without a correct program or an upheld acceptance.
-- Teams with the same history on a problem get the same remedy for it, apart from the original result and the count of retries. With the same history on every problem they get the same score and rank, and the same place unless only one was invited.
+- Teams with the same history on a problem get the same remedy for it, apart from the original result and the count of retries. With the same history on every problem they get the same score, rank and corrected rank, and the same place unless only one was invited.
 - If it saw a false acceptance before it had sent a correct program, and sent nothing more on that problem while it stood, its remedy has that idle time, and says that it stopped unless it had fair notice. If the policy refers that and there's no ruling yet, it's in a case.
 
 Proved of cases and rulings:
 - There's one case for each history that's waiting for a ruling, and no other. It names just the teams with that history, and has its two outcomes.
 - A ruling decides the case for every team with that history, and for no other.
 - However the open cases are ruled on, only a place marked provisional can change, and no score falls. With no open case, nothing is marked. A mark doesn't prove that the place can change.
+- However the open cases are ruled on, the extra places never exceed the `at_most` that was given before. It's exactly what it would take to seat the provisional teams too.
 
 Proved of ranks and places:
 - Each team has one row. It ranks by problems solved, then penalty, then last solve, and tied teams are listed in the order of `teams`.
-- Each team with a confirmed invitation has a place, and no other team is protected.
-- A team qualifies exactly when it has solved enough and fewer teams beat it than there are places, whoever was invited.
-- The extra places are exactly as many as it takes to seat everyone who has a place. Those for ties are the qualified teams that don't fit, and there are none unless teams tie across the line. The rest are for invitations. A ruling that changes a provisional place can change these counts.
+- Each team with a confirmed invitation is qualified or protected, and no other team is protected.
+- A team is qualified exactly when it has solved enough and fewer teams beat it than there are places, whoever is invited or entitled.
+- Its corrected rank is the one that the log gives on the corrected verdicts alone. If it qualifies there it has a place, whatever other teams are given. It's entitled exactly when it qualifies there and is neither qualified nor protected.
+- The extra places are exactly as many as it takes to seat everyone who has a place. Those for ties are the qualified teams that don't fit, and there are none unless teams tie across the line. Those for remedies are the entitled teams, and the rest are for invitations. A ruling that changes a provisional place can change these counts.
 
 Proved of refusals: `revise` refuses just the contradictory records that NOTES.md lists, and accepts all others. It can't panic unless a penalty overflows. That's checked at run time, and would take over 100 billion submissions.
 
-Only tested: the policy's defaults, which reason a refusal gives, the order of the cases, `ExtraPlaces.total`, speed, and the whole command, which includes reading JSON and its limits, the report, the JSON output and the exit codes. The tests compare the whole revision with a plain model on random contests with mixed rulings, run the command on 100,000 teams with 300,000 submissions, and call the library from another project.
+Only tested: the policy's defaults, which reason a refusal gives, the order of the cases, speed, and the whole command, which includes reading JSON and its limits, the report, the JSON output and the exit codes. The tests compare the whole revision with a plain model on random contests with mixed rulings, run the command on 100,000 teams with 300,000 submissions, and call the library from another project.

@@ -2,7 +2,7 @@
 pub module
 
 part src/guarantees, src/proofs/standings, src/proofs/rows, src/proofs/comparing
-part src/proofs/retries, src/proofs/doubt
+part src/proofs/retries, src/proofs/doubt, src/proofs/corrected
 
 import json { Json }
 import ./src/contest
@@ -97,6 +97,10 @@ pub fn revise(contest: Contest) -> Revision fails Invalid {
     }
   }
 
+  claim if succeeds {
+    every row in result.standings { is_placed_when_corrected(row, contest) }
+  }
+
   // Teams with the same history receive the same remedy.
   claim if succeeds {
     entered = history.entrants(contest)
@@ -157,6 +161,11 @@ pub fn revise(contest: Contest) -> Revision fails Invalid {
     too_many_qualify_only_on_a_tie(standings, contest)
   }
 
+  proof if standings.find_where(row => row.place is :entitled) is some(at) {
+    entitled_only_when_full(standings, at, contest)
+  }
+
+  proof places_add_up(standings)
   hopefuls = standings.count(row => row.is_provisional and row.place is :no_place)
   Revision {
     standings,
@@ -173,11 +182,11 @@ spec fn is_added_up(row: Standing, standings: [Standing]) -> Bool {
       == 1 + standings.count(rival => ranking.is_ahead(rival.original_score, row.original_score))
 }
 
-// `row` is the team's. It has a place if it was invited, and is never protected if it wasn't.
+// `row` is the team's. If invited it's qualified or protected, and if not it's never protected.
 spec fn is_fair_to(team: Team, row: Standing) -> Bool {
   row.team == team.name
     and if team.has_confirmed_invitation {
-      row.place is not :no_place
+      row.place is :qualified | :protected
     } else {
       row.place is not :protected
     }
@@ -219,6 +228,13 @@ spec fn is_placed_on_merit(row: Standing, standings: [Standing], contest: Contes
       == (ahead < contest.places and row.score.solved >= contest.policy.min_solved)
 }
 
+// A team with no other place is entitled just when it qualifies on the corrected verdicts alone.
+spec fn is_placed_when_corrected(row: Standing, contest: Contest) -> Bool {
+  row.corrected_rank == ahead_when_corrected(row.team, contest) + 1
+    and (row.place is :qualified | :protected
+      or (row.place is :entitled) == qualifies_when_corrected(row.team, contest))
+}
+
 // The team would qualify if only its own open cases were upheld, and wouldn't if only its rivals'
 // were. `unmarked_places_are_final` shows that no other place can change.
 spec fn is_in_doubt(row: Standing, standings: [Standing], contest: Contest) -> Bool {
@@ -252,12 +268,12 @@ fn remedies_for(histories: [History], contest: Contest, precedents: Precedents) 
 
 // `remedies` and the result are in the order of `entrants`.
 fn standings_of(entrants: [Entrant], remedies: [List<Remedy>], contest: Contest) -> List<Standing> {
-  proved require remedies.size == entrants.size
+  proved require remedies.size == entrants.size, history.are_entrants(entrants, contest)
   claim result.size == entrants.size
   claim every at, row in result {
     row.team == entrants[at].name
       and if entrants[at].has_confirmed_invitation {
-        row.place is not :no_place
+        row.place is :qualified | :protected
       } else {
         row.place is not :protected
       }
@@ -265,10 +281,13 @@ fn standings_of(entrants: [Entrant], remedies: [List<Remedy>], contest: Contest)
 
   claim every at, row in result { row.remedies == remedies[at] and is_added_up(row, result) }
   claim every row in result { is_placed_on_merit(row, result, contest) }
+  claim every row in result { is_placed_when_corrected(row, contest) }
   claim every row in result { row.is_provisional == is_in_doubt(row, result, contest) }
   claim every i, a in entrants {
     every j, b in entrants {
-      if remedies[i] == remedies[j] { are_treated_alike(a, result[i], b, result[j]) }
+      if remedies[i] == remedies[j] and a.histories == b.histories {
+        are_treated_alike(a, result[i], b, result[j])
+      }
     }
   }
 
@@ -276,7 +295,7 @@ fn standings_of(entrants: [Entrant], remedies: [List<Remedy>], contest: Contest)
   originals = scores_by(remedies, each => each.original_solve)
   ranks = ranking.ranks(scores, scores)
   original_ranks = ranking.ranks(originals, originals)
-  corrected = entrants.map(entrant => corrected_score(entrant.histories, contest.policy))
+  corrected = corrected_scores(entrants, contest)
   corrected_ranks = ranking.ranks(corrected, corrected)
   hopes = scores_by(remedies, each => each.best_solve())
   provisional = places.provisional(scores, hopes, contest)
@@ -297,6 +316,10 @@ fn standings_of(entrants: [Entrant], remedies: [List<Remedy>], contest: Contest)
     remedies: remedies[at],
   })
 
+  prove rows.map(row => row.score) == scores and rows.map(row => row.original_score) == originals
+  prove every row in rows { is_added_up(row, rows) }
+  prove every row in rows { is_placed_on_merit(row, rows, contest) }
+  prove every row in rows { is_placed_when_corrected(row, contest) }
   prove every at, row in rows {
     row.score == scores[at] and hopes[at].merit() == best_merit(row)
   } by {
@@ -317,6 +340,45 @@ fn scores_by(remedies: [List<Remedy>], solve: fn(Remedy) -> Solve?) -> List<Scor
   remedies.map(own => ranking.score_of(own.filter_map(solve)))
 }
 
+// Each entrant's score on the corrected verdicts alone.
+fn corrected_scores(entrants: [Entrant], contest: Contest) -> List<Score> {
+  proved require history.are_entrants(entrants, contest)
+  claim result.size == entrants.size
+  claim every i, a in entrants {
+    every j, b in entrants {
+      if a.histories == b.histories { result[i] == result[j] }
+    }
+  }
+
+  claim every at, score in result {
+    score.solved == corrected_merit(entrants[at].name, contest).0
+      and result.count(rival => ranking.is_ahead(rival, score))
+        == ahead_when_corrected(entrants[at].name, contest)
+  }
+
+  scores = entrants.map(entrant => corrected_score(entrant.histories, contest.policy))
+  prove every at, team in contest.teams {
+    scores[at].merit() == corrected_merit(team.name, contest)
+  } by {
+    prove entrants[at].histories.map(each => history.counted_part(each.attempts))
+      == history.problems_tried(contest, team.name)
+        .map(each => counted_attempts(contest, team.name, each))
+  }
+
+  scores
+}
+
 fn corrected_score(histories: [History], policy: Policy) -> Score {
-  ranking.score_of(histories.filter_map(each => remedy.corrected_solve(each, policy)))
+  claim result.merit()
+    == remedy.plain_merit(histories.map(each => history.counted_part(each.attempts)), policy)
+
+  solves = histories.map(each => remedy.corrected_solve(each, policy))
+  score = ranking.score_of(solves.filter_map(each => each))
+  proof ranking.score_has_merit(score, solves, each => each)
+  proof ranking.plain_solves_have_plain_merit(
+    solves,
+    histories.map(each => history.counted_part(each.attempts)),
+    policy,
+  )
+  score
 }

@@ -50,6 +50,7 @@ pub proof fn later_submissions_change_nothing(
       and row_in(after, team.name) is some(y)
       and x.score == y.score
       and x.rank == y.rank
+      and x.corrected_rank == y.corrected_rank
       and x.place == y.place
   }
 
@@ -80,6 +81,14 @@ pub proof fn later_submissions_change_nothing(
     if row_in(before, team.name) is some(x) and row_in(after, team.name) is some(y) {
       scores_agree(x, contest, y, busier)
     }
+  }
+
+  prove every team in contest.teams {
+    every problem in contest.problems {
+      counted_attempts(contest, team.name, problem) == counted_attempts(busier, team.name, problem)
+    }
+  } by {
+    retries_are_not_counted(contest, busier, team.name, problem)
   }
 
   same_scores_same_places(contest, before, busier, after)
@@ -174,9 +183,11 @@ pub proof fn same_histories_same_standing(contest: Contest, revision: Revision, 
     and row_in(revision, b.name) is some(y)
     and x.score == y.score
     and x.rank == y.rank
+    and x.corrected_rank == y.corrected_rank
     and (x.place == y.place or a.has_confirmed_invitation != b.has_confirmed_invitation)
 
   each_team_has_one_row(contest, revision)
+  corrected_merits_agree(a.name, contest, b.name, contest)
   if row_in(revision, a.name) is some(x) and row_in(revision, b.name) is some(y) {
     scores_agree(x, contest, y, contest)
   }
@@ -313,6 +324,7 @@ pub proof fn unmarked_places_are_final(
 
   each_team_has_one_row(contest, before)
   each_team_has_one_row(ruled, after)
+  corrected_rankings_agree(contest, ruled)
   prove every team in contest.teams { is_within_hopes(team.name, before, after) } by {
     if row_in(before, team.name) is some(x) and row_in(after, team.name) is some(y) {
       rulings_keep_score_within_hopes(x, contest, y, ruled)
@@ -331,8 +343,32 @@ pub proof fn unmarked_places_are_final(
       prove is_placed_on_merit(x, before.standings, contest)
         and is_placed_on_merit(y, after.standings, ruled)
       prove x.is_provisional == is_in_doubt(x, before.standings, contest)
+      prove is_placed_when_corrected(x, contest) and is_placed_when_corrected(y, ruled)
     }
   }
+}
+
+// However the judges rule on any of the open cases, the extra places stay within the ceiling that
+// the organizers were given.
+pub proof fn rulings_stay_within_the_ceiling(
+  contest: Contest,
+  before: Revision,
+  ruled: Contest,
+  after: Revision,
+) {
+  require revise(contest) returns before, revise(ruled) returns after
+  require adds_only_rulings(contest, ruled)
+  claim after.extra_places.total() <= before.extra_places.at_most
+
+  unmarked_places_are_final(contest, before, ruled, after)
+  count_by_team(ruled, after, row => row.place is not :no_place)
+  count_by_team(contest, before, row => row.place is not :no_place or row.is_provisional)
+  prove contest.teams.count(
+    team => row_in(after, team.name) is some(row) and row.place is not :no_place
+  )
+    <= contest.teams.count(team => {
+      row_in(before, team.name) is some(row) and (row.place is not :no_place or row.is_provisional)
+    })
 }
 
 pub spec fn adds_only_rulings(contest: Contest, ruled: Contest) -> Bool {

@@ -32,10 +32,12 @@ pub table place_for(is_qualified: Bool, is_invited: Bool, qualifies_if_corrected
 // an entitled team, since the teams that overtook it have filled them all. `hopefuls` is the number
 // of provisional teams that have no place.
 pub fn extra_places(awarded: [Place], hopefuls: Size, available: Size) -> ExtraPlaces {
+  proved require not awarded.has(:entitled)
+    or awarded.count(place => place is :qualified) >= available
   claim result.for_ties == max(awarded.count(place => place is :qualified) - available, 0)
   claim 0 <= result.for_invitations <= awarded.count(place => place is :protected)
-  claim result.for_ties + result.for_invitations
-    == max(awarded.count(place => place is :qualified | :protected) - available, 0)
+  claim result.for_ties + result.for_invitations + result.for_remedies
+    == max(awarded.count(place => place is not :no_place) - available, 0)
   claim result.for_remedies == awarded.count(place => place is :entitled)
   claim result.at_most
     == max(awarded.count(place => place is not :no_place) + hopefuls - available, 0)

@@ -1,7 +1,9 @@
 // Scores and their order.
 part proofs/totals
 
-import ./remedy { Remedy, Solve }
+import ./contest { Policy }
+import ./history { Attempt }
+import ./remedy { Solve }
 
 // `last_solve` is the minute of the latest solve, or 0 if there's none.
 pub data Score { solved: Int, penalty: Int, last_solve: Int }

@@ -196,9 +196,19 @@ spec fn plain_penalty(attempts: [Attempt], at: Int, policy: Policy) -> Int {
   attempts[at].submitted_at / 60 + rejections * policy.penalty_minutes
 }
 
+// It's what the usual contest rules give on the corrected verdicts.
+pub spec fn is_plain_solve(solve: Solve?, counted: [Attempt], policy: Policy) -> Bool {
+  if counted.last()?.corrected != :accepted { return solve is none }
+  at = counted.size - 1
+  solve?.minute == counted[at].submitted_at / 60
+    and solve?.penalty == plain_penalty(counted, at, policy)
+}
+
 // What the usual contest rules make of a team's counted attempts on each problem: its solves, and
 // its penalty and last solve negated, so that the higher key is ahead.
 pub spec fn plain_merit(tried: [[Attempt]], policy: Policy) -> (Int, Int, Int) {
+  claim result.0 == tried.count(each => each.last()?.corrected == :accepted)
+
   counted = tried.last() else return (0, 0, 0)
   rest = plain_merit(tried[..tried.size - 1], policy)
   if counted.last()?.corrected != :accepted { return rest }
@@ -272,6 +282,8 @@ fn action_for(finding: Finding, policy: Policy) -> Action {
 
 // The solve on the corrected verdicts alone, with no false acceptance upheld and no time refunded.
 pub fn corrected_solve(history: History, policy: Policy) -> Solve? {
+  claim is_plain_solve(result, counted_part(history.attempts), policy)
+
   plain_solve(history.attempts, policy, attempt => attempt.corrected)
 }
 

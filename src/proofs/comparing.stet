@@ -43,7 +43,7 @@ proof fn scores_agree(x: Standing, of_x: Contest, y: Standing, of_y: Contest) {
 
 proof fn same_scores_same_places(a: Contest, before: Revision, b: Contest, after: Revision) {
   require revise(a) returns before, revise(b) returns after
-  require a.teams == b.teams, a.places == b.places, a.policy == b.policy
+  require have_same_rules(a, b), have_same_histories(a, b), a.places == b.places
   require every team in a.teams {
     row_in(before, team.name)?.score == row_in(after, team.name)?.score
   }
@@ -52,11 +52,13 @@ proof fn same_scores_same_places(a: Contest, before: Revision, b: Contest, after
     row_in(before, team.name) is some(x)
       and row_in(after, team.name) is some(y)
       and x.rank == y.rank
+      and x.corrected_rank == y.corrected_rank
       and x.place == y.place
   }
 
   each_team_has_one_row(a, before)
   each_team_has_one_row(b, after)
+  corrected_rankings_agree(a, b)
   prove every team in a.teams {
     row_in(before, team.name)?.rank == row_in(after, team.name)?.rank
   } by {

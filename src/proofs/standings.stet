@@ -15,6 +15,19 @@ proof fn ahead_means_higher_rank(standings: [Standing], a: Score, b: Score) {
     <= standings.count(row => ranking.is_ahead(row.score, b))
 }
 
+proof fn rank_is_at_most_position(standings: [Standing], at: Int, contest: Contest) {
+  require every row in standings { is_placed_on_merit(row, standings, contest) }
+  require is_best_first(standings, contest.teams), 0 <= at < standings.size
+  claim standings[at].rank <= at + 1
+
+  own = standings[at].score
+  prove every row in standings[at..] { not ranking.is_ahead(row.score, own) } by {
+    if ranking.is_ahead(row.score, own) { ahead_means_higher_rank(standings, row.score, own) }
+  }
+
+  prove standings[at..].count(row => ranking.is_ahead(row.score, own)) == 0
+}
+
 proof fn too_many_qualify_only_on_a_tie(standings: [Standing], contest: Contest) {
   require every row in standings { is_placed_on_merit(row, standings, contest) }
   require is_best_first(standings, contest.teams)
@@ -36,4 +49,14 @@ proof fn too_many_qualify_only_on_a_tie(standings: [Standing], contest: Contest)
 
     prove standings[..line].count(row => ranking.is_ahead(row.score, first_out)) == line
   }
+}
+
+proof fn places_add_up(standings: [Standing]) {
+  spec seated = standings.count(row => row.place is not :no_place)
+  claim seated
+    == standings.count(row => row.place is :qualified)
+      + standings.count(row => row.place is :protected)
+      + standings.count(row => row.place is :entitled)
+  claim standings.count(row => row.place is not :no_place or row.is_provisional)
+    == seated + standings.count(row => row.is_provisional and row.place is :no_place)
 }

@@ -1,17 +1,17 @@
 // Lemmas that compare the scores of two lists of results, problem by problem.
 part of ranking
 
-pub proof fn score_has_merit(score: Score, remedies: [Remedy], solve: fn(Remedy) -> Solve?) {
-  require adds_up(score, remedies.filter_map(solve))
-  claim score.merit() == merit_of(remedies.map(solve))
+pub proof fn score_has_merit<T: Exact>(score: Score, problems: [T], solve: fn(T) -> Solve?) {
+  require adds_up(score, problems.filter_map(solve))
+  claim score.merit() == merit_of(problems.map(solve))
 
-  filter_map_adds_up(remedies, solve)
+  filter_map_adds_up(problems, solve)
 }
 
-proof fn filter_map_adds_up(remedies: [Remedy], solve: fn(Remedy) -> Solve?) {
-  claim remedies.filter_map(solve).size == remedies.map(solve).count(each => each is not none)
-  claim remedies.filter_map(solve).sum(each => each.penalty)
-    == remedies.map(solve).sum(each => each?.penalty else 0)
+proof fn filter_map_adds_up<T: Exact>(problems: [T], solve: fn(T) -> Solve?) {
+  claim problems.filter_map(solve).size == problems.map(solve).count(each => each is not none)
+  claim problems.filter_map(solve).sum(each => each.penalty)
+    == problems.map(solve).sum(each => each?.penalty else 0)
 }
 
 pub proof fn better_results_have_more_merit(low: [Solve?], high: [Solve?]) {
@@ -21,5 +21,16 @@ pub proof fn better_results_have_more_merit(low: [Solve?], high: [Solve?]) {
 
   if low.size > 0 {
     better_results_have_more_merit(low[..low.size - 1], high[..high.size - 1])
+  }
+}
+
+pub proof fn plain_solves_have_plain_merit(solves: [Solve?], tried: [[Attempt]], policy: Policy) {
+  require solves.size == tried.size
+  require every at, solve in solves { remedy.is_plain_solve(solve, tried[at], policy) }
+  claim merit_of(solves) == remedy.plain_merit(tried, policy)
+  decreases solves.size
+
+  if solves.size > 0 {
+    plain_solves_have_plain_merit(solves[..solves.size - 1], tried[..tried.size - 1], policy)
   }
 }
