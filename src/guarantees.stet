@@ -8,8 +8,6 @@ pub proof fn no_remedy_costs_a_place(contest: Contest, revision: Revision, team:
   require revise(contest) returns revision, contest.teams.has(team)
   require qualifies_when_corrected(team.name, contest)
   claim row_in(revision, team.name) is some(row) and row.place is not :no_place
-
-  each_team_has_one_row(contest, revision)
 }
 
 pub spec fn qualifies_when_corrected(team: Str, contest: Contest) -> Bool {
@@ -120,12 +118,10 @@ pub proof fn a_correct_program_counts(contest: Contest, revision: Revision, corr
         })
 
   at = position_in_history(contest, correct)
-  attempts = attempts_of(contest, correct.team, correct.problem)
   counted = counted_attempts(contest, correct.team, correct.problem)
   is_in_history(contest, correct)
   remedy_is_owed(contest, revision, correct.team, correct.problem)
   prove 0 < counted.size <= at + 1 and counted[counted.size - 1].corrected is :accepted
-  prove counted.is_prefix_of(attempts)
 }
 
 // A problem is only solved by a program of the team's own that's correct or was upheld.

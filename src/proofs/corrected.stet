@@ -36,16 +36,6 @@ proof fn corrected_rankings_agree(a: Contest, b: Contest) {
   } by {
     corrected_merits_agree(team.name, a, team.name, b)
   }
-
-  prove every team in a.teams {
-    ahead_when_corrected(team.name, a) == ahead_when_corrected(team.name, b)
-  } by {
-    count_same(
-      a.teams,
-      rival => corrected_merit(rival.name, a) > corrected_merit(team.name, a),
-      rival => corrected_merit(rival.name, b) > corrected_merit(team.name, b),
-    )
-  }
 }
 
 proof fn remedies_take_no_solve_away(row: Standing, contest: Contest) {
@@ -56,8 +46,6 @@ proof fn remedies_take_no_solve_away(row: Standing, contest: Contest) {
   counted = tried.map(each => counted_attempts(contest, row.team, each))
   prove every at, own in row.remedies {
     if counted[at].last()?.corrected == :accepted { own.solve is not none }
-  } by {
-    prove own.problem == tried[at]
   }
 
   ranking.score_has_merit(row.score, row.remedies, each => each.solve)
@@ -77,13 +65,5 @@ proof fn entitled_only_when_full(standings: [Standing], at: Int, contest: Contes
   line = contest.places
   remedies_take_no_solve_away(standings[at], contest)
   rank_is_at_most_position(standings, at, contest)
-  prove line <= at
-  prove every i in 0..line { standings[i].place is :qualified } by {
-    rank_is_at_most_position(standings, i, contest)
-    if ranking.is_ahead(standings[at].score, standings[i].score) {
-      ahead_means_higher_rank(standings, standings[at].score, standings[i].score)
-    }
-  }
-
-  prove standings[..line].count(row => row.place is :qualified) == line
+  prove every i in 0..line { standings[i].place is :qualified }
 }

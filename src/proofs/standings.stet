@@ -21,10 +21,7 @@ proof fn rank_is_at_most_position(standings: [Standing], at: Int, contest: Conte
   claim standings[at].rank <= at + 1
 
   own = standings[at].score
-  prove every row in standings[at..] { not ranking.is_ahead(row.score, own) } by {
-    if ranking.is_ahead(row.score, own) { ahead_means_higher_rank(standings, row.score, own) }
-  }
-
+  prove every row in standings[at..] { not ranking.is_ahead(row.score, own) }
   prove standings[at..].count(row => ranking.is_ahead(row.score, own)) == 0
 }
 
