@@ -41,3 +41,29 @@ expect_output '"cases":[],"extra_places":{"for_ties":0,"for_invitations":99940,"
 write_contest 1 300000
 timeout 30 "$PROGRAM" in > out
 expect_output 'stopped work, idle for 194:26:41: upheld by ruling'
+
+# Of 100,000 teams, the first half are falsely accepted and the rest solve the problem after them,
+# a minute apart. There are places for half, and $1 is the policy on the false acceptances.
+write_overtaking() {
+  awk -v action="$1" 'BEGIN {
+    printf "{\"duration\":9000000,\"places\":50000,\"problems\":[\"A\"],"
+    printf "\"policy\":{\"if_stopped_work\":\"%s\"},\"teams\":[", action
+    for (t = 0; t < 100000; t++) printf "%s{\"name\":\"t%d\"}\n", t ? "," : "", t
+    printf "],\"submissions\":["
+    for (t = 0; t < 100000; t++) {
+      printf "%s{\"id\":%d,\"team\":\"t%d\",\"problem\":\"A\",", t ? "," : "", t, t
+      printf "\"submitted_at\":%d,\"announced_at\":%d,", t * 60, t * 60
+      printf "\"original\":\"accepted\",\"corrected\":\"%s\"}\n", t < 50000 ? "rejected" : "accepted"
+    }
+    print "]}"
+  }' > in
+}
+
+write_overtaking refer
+timeout 30 "$PROGRAM" in > out
+expect_output 'Extra places: none'
+expect_output 'At most 50000 after rulings'
+
+write_overtaking uphold
+timeout 30 "$PROGRAM" in > out
+expect_output 'Extra places: 50000 (0 to protect invitations, 50000 for remedies, 0 for ties)'
