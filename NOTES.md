@@ -8,17 +8,19 @@ None.
 
 1. Nothing that we submit after our first truly correct program adds a penalty.
 2. A correct program counts, no later than when we submitted it, whatever verdict we saw.
-3. A team with the same history as ours gets the same remedy, even when the judges rule on a case by hand.
-4. Our confirmed invitation is never withdrawn.
+3. A team with the same history as ours gets the same remedy, even when the judges rule on a case by hand. If it's of our institution and equally invited, it fares the same.
+4. Our confirmed invitation is never withdrawn, whatever our institution's limit.
 5. If we qualify on the revised standings, we get a place, however many invitations are protected.
 6. If we qualify on the corrected verdicts alone, we have a place, whatever the policy and the rulings give to other teams.
 7. The organizers are asked for just as many extra places as it takes to seat everyone who has a place.
-8. However the open cases are ruled on, the extra places never exceed the `at_most` that the organizers were given.
+8. However the open cases are ruled on, no unmarked place changes, and the extra places never exceed the `at_most` that the organizers were given.
 9. If we stopped work because of a false acceptance, the judges are told.
+10. No institution counts against us for more than its limit.
+11. An institution has more places than its limit only through a tie, an invitation or an entitlement, and then a waiver is listed.
 
 ## Other rules
 
-- Two teams have "the same history" on a problem if they have the same submission times, verdicts and announcements there, up to the first truly correct submission. Of two otherwise equal teams, an invitation can give just one a place.
+- Two teams have "the same history" on a problem if they have the same submission times, verdicts and announcements there, up to the first truly correct submission. Of two otherwise equal teams, an invitation or an institution's limit can give just one a place.
 - Time lost on needless retries isn't made up on other problems.
 - All the teams that tie for the last place qualify, since any choice among them could treat equal histories differently.
 - Of two submissions in the same second, the one with the lower id came first. The order of the log doesn't matter.
@@ -26,10 +28,10 @@ None.
 - A team with several false acceptances on a problem has one case. It's about the earliest that misled it without fair notice, and the team stopped work if it stopped after any such acceptance.
 - A revoked false acceptance is charged like any other rejection if the team goes on to solve the problem.
 - A place may be marked provisional though no ruling could change it, when teams that share a case would move together. A place that a ruling could change is always marked.
-- A protected team takes a place that nobody qualified for before an extra one is asked for.
+- The mark is only about qualifying, so a ruling can change whether an unmarked team with no place is passed over.
 - Tied teams are listed in the order of `teams`.
 - Cases are listed by their first team in the order of `teams`, and then in the order of `problems`.
 - If the rejudge left a verdict as it was, its `correction_announced_at` is ignored, even if it's before the verdict.
-- Names are compared exactly as written.
-- These are refused: an unknown JSON field, a repeated or unknown name, a repeated id, a submission at or after the contest's end, a verdict announced before its submission, a correction announced before its verdict (even after the contest), a ruling on a case that the policy didn't refer, and rulings that disagree on one history.
+- Names are compared exactly as written, so an institution's name that's only spaces isn't empty.
+- These are refused: an unknown JSON field, a repeated or unknown name, an empty institution name, a negative limit, an entry in `institution_limits` that repeats an institution or names one that no team has, a repeated id, a submission at or after the contest's end, a verdict announced before its submission, a correction announced before its verdict (even after the contest), a ruling on a case that the policy didn't refer, and rulings that disagree on one history.
 - A time is at most 4,294,967,295 seconds and `penalty_minutes` at most 65,535, so that no real contest's penalties can overflow.
