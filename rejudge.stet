@@ -38,6 +38,7 @@ pub type Case = rulings.Case
 
 pub data Standing {
   team: Text,
+  institution: Text? = none,
   rank: Int,
   score: Score,
   original_rank: Int,
@@ -302,6 +303,7 @@ fn standings_of(entrants: [Entrant], remedies: [List<Remedy>], contest: Contest)
 
   rows = List.filled_by(entrants.size, at => Standing {
     team: entrants[at].name,
+    institution: contest.teams[at].institution,
     rank: ranks[at],
     score: scores[at],
     original_rank: original_ranks[at],

@@ -89,7 +89,7 @@ test "the revision agrees with a plain model, before and after rulings" (seed: u
 
 test "the random contests reach the situations that the model is there for" {
   var rng = random.new(1), revisions = List<Revision>(), has_uneven_case = false
-  for _ in 0..300 {
+  for _ in 0..2000 {
     records = model.random_contest(edit rng)
     for open in revise(records).cases {
       sent = records.submissions.filter(each => each.problem == open.problem)

@@ -7,7 +7,7 @@ pub type Seconds = Int where 0 <= it <= 0xffff_ffff
 // `rejected` is any failure that costs a penalty, such as a wrong answer or a time limit.
 pub type Verdict = accepted | rejected | compile_error
 
-pub data Team { name: Text, has_confirmed_invitation: Bool = false }
+pub data Team { name: Text, has_confirmed_invitation: Bool = false, institution: Text? = none }
 
 pub data Submission {
   id: Int,  // Of two submissions in the same second, the one with the lower id came first.

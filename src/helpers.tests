@@ -91,3 +91,18 @@ pub fn overtaken_by_a_refund() -> Contest {
     policy: Policy { fair_notice: 3600, refunds_idle_time: true },
   }
 }
+
+// Each team has a name and an institution. They solve A in turn, ten minutes apart, for two places.
+pub fn solving_in_turn(teams: [(Str, Str?)]) -> Contest {
+  var log = List<(Str, Str, Attempt)>()
+  for at, (name, _) in teams { log.push((name, "A", judged(600 * (at + 1), :correct))) }
+  Contest {
+    ..contest_of([], log),
+    places: 2,
+    teams: teams.map(((name, institution)) => Team { name, institution }),
+  }
+}
+
+pub fn two_from_the_north() -> Contest {
+  solving_in_turn([("Ants", "North"), ("Bees", "North"), ("Cats", "South"), ("Dogs", "West")])
+}

@@ -58,7 +58,7 @@ pub fn random_contest(edit rng: random.Rng) -> Contest {
 
   rng.shuffle(edit submissions)
 
-  Contest {
+  var records = Contest {
     duration: 8 * tick,
     places: rng.below(5),
     problems,
@@ -73,6 +73,14 @@ pub fn random_contest(edit rng: random.Rng) -> Contest {
       min_solved: rng.below(3),
     },
   }
+
+  if rng.below(4) > 0 { add_institutions(edit records, edit rng) }
+  records
+}
+
+fn add_institutions(edit records: Contest, edit rng: random.Rng) {
+  names: List<Text> = ["North", "North", "South", "West"]
+  for edit team in records.teams { team.institution = names.get(rng.below(5)) }
 }
 
 pub fn revision(records: Contest) -> Revision {
@@ -157,6 +165,7 @@ fn standing(records: Contest, at: Int, scores: [Scores]) -> Standing {
   rivals_corrected = rivals.map(each => each.corrected)
   Standing {
     team: team.name,
+    institution: team.institution,
     rank: rank(own.now, rivals_now),
     score: own.now,
     original_rank: rank(own.original, rivals.map(each => each.original)),

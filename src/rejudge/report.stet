@@ -12,7 +12,7 @@ pub fn text(revision: Revision) -> Text {
 }
 
 fn standings_section(standings: [Standing]) -> Text {
-  rows: List<List<Text>> = standings.map(row => [
+  var rows: List<List<Text>> = standings.map(row => [
     "{row.rank}",
     row.team,
     "{row.score.solved}",
@@ -21,8 +21,16 @@ fn standings_section(standings: [Standing]) -> Text {
     place_text(row),
     "rank {row.original_rank}, {row.original_score.solved} solved, {row.original_score.penalty} min",
   ])
-  heading: List<Text> = ["Rank", "Team", "Solved", "Penalty", "Last", "Place", "Was"]
-  section("Standings", heading, rows, [:right, :left, :right, :right, :right])
+  var heading: List<Text> = ["Rank", "Team", "Solved", "Penalty", "Last", "Place", "Was"]
+  var alignments: List<unicode.Align> = [:right, :left, :right, :right, :right]
+  if standings.any(row => row.institution is not none) {
+    after_team = 2
+    heading.insert(after_team, "Institution")
+    alignments.insert(after_team, :left)
+    for at, row in standings { rows[at].insert(after_team, row.institution else "-") }
+  }
+
+  section("Standings", heading, rows, alignments)
 }
 
 fn place_text(standing: Standing) -> Text {

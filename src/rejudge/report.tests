@@ -55,6 +55,20 @@ test "the standings show the last solve, which breaks a tie" {
   expect text(rejudge.revise(contest_of(["Ants"], []))).contains("Ants       0        0     0  -")
 }
 
+test "the standings show institutions if any team has one" {
+  var records = helpers.two_from_the_north()
+  records.teams[3].institution = none
+  expect text(rejudge.revise(records)).starts_with("""
+    Standings
+    Rank  Team  Institution  Solved  Penalty  Last  Place      Was
+       1  Ants  North             1       10    10  qualified  rank 1, 1 solved, 10 min
+       2  Bees  North             1       20    20  qualified  rank 2, 1 solved, 20 min
+       3  Cats  South             1       30    30  -          rank 3, 1 solved, 30 min
+       4  Dogs  -                 1       40    40  -          rank 4, 1 solved, 40 min
+
+    """)
+}
+
 test "the report shows an entitled team, and counts its place" {
   var records = helpers.overtaken_by_an_acceptance()
   printed = text(rejudge.revise(records))
@@ -181,12 +195,14 @@ test "the report leaves out no place, mark, false acceptance, refund or case" (s
 
   standings = rows_under("Standings", printed)
   remedies = rows_under("Remedies", printed)
+  has_institutions = revision.standings.any(row => row.institution is not none)
   expect standings.size == revision.standings.size
   for at, row in revision.standings {
     place: Text = if row.place is :no_place { "-" } else { row.place.name }
     mark = if row.is_provisional { " (provisional)" } else { "" }
     score = "{row.score.solved} {row.score.penalty} {row.score.last_solve}"
-    expect standings[at].starts_with("{row.rank} {row.team} {score} {place}{mark} rank ")
+    team = if has_institutions { "{row.team} {row.institution else "-"}" } else { row.team }
+    expect standings[at].starts_with("{row.rank} {team} {score} {place}{mark} rank ")
 
     for own in row.remedies {
       line = remedies.first_where(each => each.starts_with("{row.team} {own.problem} ")) else ""
