@@ -7,6 +7,7 @@ part src/proofs/retries, src/proofs/doubt, src/proofs/corrected
 import json { Json }
 import ./src/contest
 import ./src/history { Attempt, Entrant, History, attempts_of, comes_before, counted_attempts }
+import ./src/institutions
 import ./src/places
 import ./src/ranking
 import ./src/reliance
@@ -16,6 +17,7 @@ import ./src/rulings
 // What the judges supply, and why it can be refused.
 pub type Contest = contest.Contest
 pub type Team = contest.Team
+pub type InstitutionLimit = contest.InstitutionLimit
 pub type Submission = contest.Submission
 pub type Verdict = contest.Verdict
 pub type Seconds = contest.Seconds
@@ -146,6 +148,7 @@ pub fn revise(contest: Contest) -> Revision fails Invalid {
   claim if succeeds { is_best_first(result.standings, contest.teams) }
 
   entrants = history.entrants(contest)
+  _ = institutions.roster(contest)
   precedents = rulings.precedents(entrants, contest)
   remedies = entrants.map(entrant => remedies_for(entrant.histories, contest, precedents))
   prove every at, team in contest.teams {

@@ -9,6 +9,8 @@ pub type Verdict = accepted | rejected | compile_error
 
 pub data Team { name: Text, has_confirmed_invitation: Bool = false, institution: Text? = none }
 
+pub data InstitutionLimit { institution: Text, places: Size }
+
 pub data Submission {
   id: Int,  // Of two submissions in the same second, the one with the lower id came first.
   team: Text,
@@ -54,6 +56,10 @@ pub data Contest {
   submissions: List<Submission>,
   policy: Policy,
   rulings: List<Ruling> = [],
+
+  // How many teams may qualify from each institution, unless `institution_limits` says otherwise.
+  places_per_institution: Size? = none,
+  institution_limits: List<InstitutionLimit> = [],
 }
 
 pub Contest is Json
@@ -70,6 +76,9 @@ pub type Invalid =
   | corrected_before_announced(id: Int)
   | no_such_case(team: Text, problem: Text)
   | conflicting_ruling(team: Text, problem: Text)
+  | empty_institution(team: Text)
+  | unknown_institution(institution: Text)
+  | duplicate_limit(institution: Text)
 
 pub Invalid is Shown {
   fn text(self) -> Text {
@@ -89,6 +98,10 @@ pub Invalid is Shown {
         "{ruling_name(team, problem)} isn't on a case that was referred"
       :conflicting_ruling(team, problem) =>
         "{ruling_name(team, problem)} contradicts another on the same history"
+      :empty_institution(team) => "the team {json.quote(team)} has an empty institution name"
+      :unknown_institution(institution) =>
+        "the institution {json.quote(institution)} has a limit but no team"
+      :duplicate_limit(institution) => "the institution {json.quote(institution)} has two limits"
     }
   }
 }

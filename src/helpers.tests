@@ -1,5 +1,5 @@
 // Builders that the tests share. Times are in minutes unless noted, and a contest lasts five hours.
-import ./contest { Contest, Policy, Submission, Team, Verdict }
+import ./contest { Contest, InstitutionLimit, Policy, Submission, Team, Verdict }
 import ./history { Attempt, History }
 
 pub const duration = 300 * 60
@@ -105,4 +105,8 @@ pub fn solving_in_turn(teams: [(Str, Str?)]) -> Contest {
 
 pub fn two_from_the_north() -> Contest {
   solving_in_turn([("Ants", "North"), ("Bees", "North"), ("Cats", "South"), ("Dogs", "West")])
+}
+
+pub fn limit_on(institution: Str, places: Size) -> InstitutionLimit {
+  InstitutionLimit { institution, places }
 }

@@ -64,6 +64,31 @@ test "bad records exit with 1 and say why" with scenarios {
   })
 }
 
+test "bad institutions and limits exit with 1 and say why" with scenarios {
+  valid = json.encode(Contest { ..helpers.two_from_the_north(), places_per_institution: 1 })
+  north = `{"institution":"North","places":1}`
+  no_limits = `"institution_limits":[]`
+  (from, to, why) = each(
+    (
+      no_limits,
+      with_limits(north.replace("North", "north")),
+      `the institution "north" has a limit but no team`,
+    ),
+    (no_limits, with_limits("{north},{north}"), `the institution "North" has two limits`),
+    (no_limits, with_limits(north.replace("1", "-1")), "institution_limits[0].places"),
+    (`"West"`, `""`, `the team "Dogs" has an empty institution name`),
+    (`"places_per_institution":1`, `"places_per_institution":-1`, "places_per_institution"),
+    (`"places_per_institution":1`, `"places_per_institution":1.5`, "places_per_institution"),
+  )
+  with_tool(() => {
+    outcome = run_command("", input: valid.replace(from, to))
+    expect outcome.exit_code == 1 and outcome.stdout == ""
+    expect outcome.stderr.contains(why)
+  })
+}
+
+fn with_limits(entries: Str) -> Text { "\"institution_limits\":[{entries}]" }
+
 test "a missing file exits with 2" with scenarios {
   with_tool(() => {
     expect run_command("x")
