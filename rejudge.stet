@@ -7,7 +7,7 @@ part src/proofs/retries, src/proofs/doubt, src/proofs/corrected
 import json { Json }
 import ./src/contest
 import ./src/history { Attempt, Entrant, History, attempts_of, comes_before, counted_attempts }
-import ./src/institutions
+import ./src/institutions { Roster }
 import ./src/places
 import ./src/ranking
 import ./src/reliance
@@ -148,14 +148,14 @@ pub fn revise(contest: Contest) -> Revision fails Invalid {
   claim if succeeds { is_best_first(result.standings, contest.teams) }
 
   entrants = history.entrants(contest)
-  _ = institutions.roster(contest)
+  roster = institutions.roster(contest)
   precedents = rulings.precedents(entrants, contest)
   remedies = entrants.map(entrant => remedies_for(entrant.histories, contest, precedents))
   prove every at, team in contest.teams {
     rulings.are_remedies_of(remedies[at], team.name, contest)
   }
 
-  var standings = standings_of(entrants, remedies, contest)
+  var standings = standings_of(entrants, remedies, roster, contest)
   prove standings.map(row => row.team) == contest.teams.map(team => team.name)
   spec unsorted = standings
   standings.sort_by(standing => standing.rank)
@@ -271,7 +271,12 @@ fn remedies_for(histories: [History], contest: Contest, precedents: Precedents) 
 }
 
 // `remedies` and the result are in the order of `entrants`.
-fn standings_of(entrants: [Entrant], remedies: [List<Remedy>], contest: Contest) -> List<Standing> {
+fn standings_of(
+  entrants: [Entrant],
+  remedies: [List<Remedy>],
+  roster: Roster,
+  contest: Contest,
+) -> List<Standing> {
   proved require remedies.size == entrants.size, history.are_entrants(entrants, contest)
   claim result.size == entrants.size
   claim every at, row in result {
@@ -302,7 +307,9 @@ fn standings_of(entrants: [Entrant], remedies: [List<Remedy>], contest: Contest)
   corrected = corrected_scores(entrants, contest)
   corrected_ranks = ranking.ranks(corrected, corrected)
   hopes = scores_by(remedies, each => each.best_solve())
-  provisional = places.provisional(scores, hopes, contest)
+  qualifies = places.qualifying(scores, scores, roster, contest)
+  qualifies_if_corrected = places.qualifying(corrected, corrected, roster, contest)
+  provisional = places.provisional(scores, hopes, roster, contest)
 
   rows = List.filled_by(entrants.size, at => Standing {
     team: entrants[at].name,
@@ -313,9 +320,9 @@ fn standings_of(entrants: [Entrant], remedies: [List<Remedy>], contest: Contest)
     original_score: originals[at],
     corrected_rank: corrected_ranks[at],
     place: places.place_for(
-      places.qualifies(ranks[at], scores[at], contest),
+      qualifies[at],
       entrants[at].has_confirmed_invitation,
-      places.qualifies(corrected_ranks[at], corrected[at], contest),
+      qualifies_if_corrected[at],
     ),
     is_provisional: provisional[at],
     remedies: remedies[at],

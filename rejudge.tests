@@ -66,6 +66,15 @@ fn for_random_contests(seed: u64, check: fn(Contest, edit random.Rng)) {
   }
 }
 
+fn for_random_and_crowded_contests(seed: u64, check: fn(Contest, edit random.Rng)) {
+  for_random_contests(seed, check)
+  var rng = random.new(seed)
+  for _ in 0..5 {
+    records = model.crowded_contest(edit rng)
+    check(records, edit rng)
+  }
+}
+
 // Each case is upheld, revoked or left open by itself, in the name of any team that shares it.
 fn with_some_rulings(records: Contest, edit rng: random.Rng) -> Contest {
   var ruled = copy records
@@ -79,7 +88,7 @@ fn with_some_rulings(records: Contest, edit rng: random.Rng) -> Contest {
 }
 
 test "the revision agrees with a plain model, before and after rulings" (seed: u64) {
-  for_random_contests(seed, (records, rng) => {
+  for_random_and_crowded_contests(seed, (records, rng) => {
     partly_ruled = with_some_rulings(records, edit rng)
     for stage in [records, partly_ruled, with_some_rulings(partly_ruled, edit rng)] {
       expect revise(stage) == model.revision(stage)
@@ -130,7 +139,7 @@ test "a rejudge that changes no verdict changes nothing" (seed: u64) {
 }
 
 test "whoever would have qualified on correct tests has a place" (seed: u64) {
-  for_random_contests(seed, (records, rng) => {
+  for_random_and_crowded_contests(seed, (records, rng) => {
     never_faulty = records.submissions.map(each => Submission { ..each, original: each.corrected })
     revision = revise(with_some_rulings(records, edit rng))
     for row in revise(Contest { ..records, submissions: never_faulty }).standings {
@@ -178,7 +187,7 @@ test "any mix of rulings treats twins alike, and moves only provisional places" 
 }
 
 test "no rulings take the extra places past the ceiling" (seed: u64) {
-  for_random_contests(seed, (records, rng) => {
+  for_random_and_crowded_contests(seed, (records, rng) => {
     partly_ruled = with_some_rulings(records, edit rng)
     last = revise(with_some_rulings(partly_ruled, edit rng)).extra_places
     for stage in [records, partly_ruled] {
@@ -186,6 +195,33 @@ test "no rulings take the extra places past the ceiling" (seed: u64) {
       expect last.total() <= before.extra_places.at_most
       if not before.standings.any(row => row.is_provisional) {
         expect before.extra_places.at_most == before.extra_places.total()
+      }
+    }
+  })
+}
+
+test "a team within its limit is only kept out by a full set of teams that go through" (seed: u64) {
+  for_random_and_crowded_contests(seed, (records, _) => {
+    standings = revise(records).standings
+    for row in standings.filter(each => each.score.solved >= records.policy.min_solved) {
+      through = standings.filter(rival => rival.place is :qualified and rival.rank < row.rank)
+      at_home = through.count(rival => rival.institution == row.institution)
+      is_full = model.limit_of(records, row.institution) is some(limit) and at_home >= limit
+      expect row.place is :qualified or is_full or through.size >= records.places
+    }
+  })
+}
+
+test "limits change no score, remedy, rank or case" (seed: u64) {
+  for_random_and_crowded_contests(seed, (records, _) => {
+    limited = revise(records)
+    open = revise(Contest { ..records, places_per_institution: none, institution_limits: [] })
+    expect limited.cases == open.cases
+    for at, row in open.standings {
+      expect row == Standing {
+        ..limited.standings[at],
+        place: row.place,
+        is_provisional: row.is_provisional,
       }
     }
   })

@@ -110,3 +110,7 @@ pub fn two_from_the_north() -> Contest {
 pub fn limit_on(institution: Str, places: Size) -> InstitutionLimit {
   InstitutionLimit { institution, places }
 }
+
+pub fn one_place_each() -> Contest {
+  Contest { ..two_from_the_north(), places_per_institution: 1 }
+}

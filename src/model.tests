@@ -1,7 +1,7 @@
 // A slow, plain model of the rules in README.md, which works straight from the judges' log and
 // uses only the library's types. It also makes the random contests that the two are compared on.
 import random
-import ./contest { Action, Contest, Decision, Policy, Submission, Team, Verdict }
+import ./contest { Action, Contest, Decision, InstitutionLimit, Policy, Submission, Team, Verdict }
 import ./places { ExtraPlaces, Place }
 import ./ranking { Score }
 import ../rejudge { Revision, Standing }
@@ -81,6 +81,44 @@ pub fn random_contest(edit rng: random.Rng) -> Contest {
 fn add_institutions(edit records: Contest, edit rng: random.Rng) {
   names: List<Text> = ["North", "North", "South", "West"]
   for edit team in records.teams { team.institution = names.get(rng.below(5)) }
+  if rng.below(3) > 0 { records.places_per_institution = rng.below(4) }
+  for institution in names[1..] {
+    if rng.below(4) == 0 and records.teams.any(team => team.institution == institution) {
+      records.institution_limits.push(InstitutionLimit { institution, places: rng.below(4) })
+    }
+  }
+
+  rng.shuffle(edit records.institution_limits)
+}
+
+// More teams with simpler histories and many ties, so that limits decide more of the places.
+pub fn crowded_contest(edit rng: random.Rng) -> Contest {
+  var teams = List<Team>(), submissions = List<Submission>()
+  for at in 0..4 + rng.below(8) {
+    teams.push(Team { name: "team {at}", has_confirmed_invitation: rng.below(6) == 0 })
+    submitted_at = tick * rng.below(12)
+    submissions.push(Submission {
+      id: at,
+      team: teams[at].name,
+      problem: "A",
+      submitted_at,
+      original: if rng.below(6) == 0 { :rejected } else { :accepted },
+      corrected: if rng.below(3) == 0 { :rejected } else { :accepted },
+      announced_at: submitted_at,
+    })
+  }
+
+  var records = Contest {
+    duration: 12 * tick,
+    places: rng.below(8),
+    problems: ["A"],
+    teams,
+    submissions,
+    policy: Policy { if_stopped_work: Action.all[rng.below(3)], min_solved: rng.below(2) },
+  }
+
+  add_institutions(edit records, edit rng)
+  records
 }
 
 pub fn revision(records: Contest) -> Revision {
@@ -153,8 +191,32 @@ fn rank(score: Score, rivals: [Score]) -> Int {
 // The lowest key wins.
 fn ranking_key(score: Score) -> (Int, Int, Int) { (-score.solved, score.penalty, score.last_solve) }
 
-fn qualifies(records: Contest, score: Score, rivals: [Score]) -> Bool {
-  rank(score, rivals) <= records.places and score.solved >= records.policy.min_solved
+pub fn limit_of(records: Contest, institution: Text?) -> Int? {
+  name = institution else return none
+  for entry in records.institution_limits {
+    if entry.institution == name { return entry.places }
+  }
+
+  records.places_per_institution
+}
+
+// `rivals` has the scores of all the teams but the one at `at`, in order.
+fn qualifies(records: Contest, at: Int, score: Score, rivals: [Score]) -> Bool {
+  var counted = List<Text?>()
+  for other, team in records.teams[..at] + records.teams[at + 1..] {
+    if ranking_key(rivals[other]) < ranking_key(score)
+        and not is_full(records, team.institution, counted) {
+      counted.push(team.institution)
+    }
+  }
+
+  score.solved >= records.policy.min_solved
+    and counted.size < records.places
+    and not is_full(records, records.teams[at].institution, counted)
+}
+
+fn is_full(records: Contest, institution: Text?, counted: [Text?]) -> Bool {
+  limit_of(records, institution) == counted.count(each => each == institution)
 }
 
 fn standing(records: Contest, at: Int, scores: [Scores]) -> Standing {
@@ -171,17 +233,17 @@ fn standing(records: Contest, at: Int, scores: [Scores]) -> Standing {
     original_rank: rank(own.original, rivals.map(each => each.original)),
     original_score: own.original,
     corrected_rank: rank(own.corrected, rivals_corrected),
-    place: if qualifies(records, own.now, rivals_now) {
+    place: if qualifies(records, at, own.now, rivals_now) {
       :qualified
     } else if team.has_confirmed_invitation {
       :protected
-    } else if qualifies(records, own.corrected, rivals_corrected) {
+    } else if qualifies(records, at, own.corrected, rivals_corrected) {
       :entitled
     } else {
       :no_place
     },
-    is_provisional: qualifies(records, own.best, rivals_now)
-      and not qualifies(records, own.now, rivals.map(each => each.best)),
+    is_provisional: qualifies(records, at, own.best, rivals_now)
+      and not qualifies(records, at, own.now, rivals.map(each => each.best)),
     remedies: remedies(records, team.name),
   }
 }

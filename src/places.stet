@@ -1,5 +1,6 @@
 // Decides who goes through to the next round, and how many extra places that takes.
 import ./contest { Contest }
+import ./institutions { Institution, Roster }
 import ./ranking { Score }
 
 // A `protected` team no longer qualifies, but keeps its confirmed invitation. An `entitled` one
@@ -16,9 +17,32 @@ pub data ExtraPlaces {
 
 pub fn ExtraPlaces.total(self) -> Int { @for_ties + @for_invitations + @for_remedies }
 
-// Only the scores count here, so a protected or entitled team can't push another one out.
-pub fn qualifies(rank: Int, score: Score, contest: Contest) -> Bool {
-  rank <= contest.places and score.solved >= contest.policy.min_solved
+// Says for each team whether it qualifies with its entry in `scores`, if the other teams have
+// theirs in `field`. Only the scores count here, so a protected or entitled team can't push another
+// one out, or use up a limit.
+pub fn qualifying(scores: [Score], field: [Score], roster: Roster, contest: Contest) -> List<Bool> {
+  sides = roster.institutions.map(each => ranking.best_first(each.teams.map(at => field[at])))
+  counted = ranking.best_first(within_limits(sides, roster.institutions))
+  List.filled_by(scores.size, at => {
+    score = scores[at]
+    home = roster.institutions[roster.homes[at]]
+    var ahead = ranking.count_ahead(counted, score)
+
+    // A team can't be beaten by its own better outcome.
+    itself = Int(field[at].beats(score))
+    at_home = ranking.count_ahead(sides[roster.homes[at]], score)
+    ahead -= home.capped(at_home) - home.capped(at_home - itself)
+    score.solved >= contest.policy.min_solved
+      and ahead < contest.places
+      and home.has_room(at_home - itself)
+  })
+}
+
+// The scores that count against other teams. `sides` has each institution's, best first.
+fn within_limits(sides: [List<Score>], institutions: [Institution]) -> List<Score> {
+  var counted = List<Score>()
+  for at, side in sides { counted.extend(side[..institutions[at].capped(side.size)]) }
+  counted
 }
 
 pub table place_for(is_qualified: Bool, is_invited: Bool, qualifies_if_corrected: Bool) -> Place {
@@ -28,12 +52,9 @@ pub table place_for(is_qualified: Bool, is_invited: Bool, qualifies_if_corrected
   false | false | false => :no_place
 }
 
-// A protected team takes a place that nobody qualified for, if there is one. There's never one for
-// an entitled team, since the teams that overtook it have filled them all. `hopefuls` is the number
-// of provisional teams that have no place.
+// The places that nobody qualified for go to protected teams, and then to entitled ones. `hopefuls`
+// is the number of provisional teams that have no place.
 pub fn extra_places(awarded: [Place], hopefuls: Size, available: Size) -> ExtraPlaces {
-  proved require not awarded.has(:entitled)
-    or awarded.count(place => place is :qualified) >= available
   claim result.for_ties == max(awarded.count(place => place is :qualified) - available, 0)
   claim 0 <= result.for_invitations <= awarded.count(place => place is :protected)
   claim result.for_ties + result.for_invitations + result.for_remedies
@@ -49,7 +70,7 @@ pub fn extra_places(awarded: [Place], hopefuls: Size, available: Size) -> ExtraP
   ExtraPlaces {
     for_ties: max(qualified - available, 0),
     for_invitations: max(protected - unfilled, 0),
-    for_remedies: entitled,
+    for_remedies: max(entitled - max(unfilled - protected, 0), 0),
     at_most: max(qualified + protected + entitled + hopefuls - available, 0),
   }
 }
@@ -57,14 +78,15 @@ pub fn extra_places(awarded: [Place], hopefuls: Size, available: Size) -> ExtraP
 // Says for each team whether the open cases might change whether it qualifies. `scores` counts
 // them all as revoked, and `hopes` as upheld. It compares the team's best and worst outcomes
 // without knowing which teams share a case, so it can flag a team that is safe.
-pub fn provisional(scores: [Score], hopes: [Score], contest: Contest) -> List<Bool> {
+pub fn provisional(
+  scores: [Score],
+  hopes: [Score],
+  roster: Roster,
+  contest: Contest,
+) -> List<Bool> {
   proved require hopes.size == scores.size
 
-  best_ranks = ranking.ranks(hopes, scores)
-  ranks_among_hopes = ranking.ranks(scores, hopes)
-  List.filled_by(scores.size, at => {
-    // A team can't be beaten by its own better outcome.
-    worst_rank = ranks_among_hopes[at] - Int(hopes[at].beats(scores[at]))
-    qualifies(best_ranks[at], hopes[at], contest) != qualifies(worst_rank, scores[at], contest)
-  })
+  at_best = qualifying(hopes, scores, roster, contest)
+  at_worst = qualifying(scores, hopes, roster, contest)
+  List.filled_by(scores.size, at => at_best[at] and not at_worst[at])
 }

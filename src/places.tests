@@ -1,5 +1,5 @@
 import ./contest { Ruling }
-import ./helpers { Fate, attempt, contest_of, judged }
+import ./helpers { Fate, attempt, contest_of, judged, limit_on, one_place_each, solving_in_turn }
 import ../rejudge { revise }
 
 // Each team makes one submission, on A.
@@ -175,4 +175,108 @@ test "a provisional team doesn't raise the ceiling if there's a spare place for 
   records = qualifier(2, [("ants", 10, :falsely_accepted), ("bees", 20, :correct)])
   expect awarded(records) == "bees qualified, ants no_place?"
   expect revise(records).extra_places.at_most == 0
+}
+
+test "an institution counts against other teams for no more than its limit" {
+  expect awarded(one_place_each()) == "Ants qualified, Bees no_place, Cats qualified, Dogs no_place"
+  expect revise(one_place_each()).extra_places.total() == 0
+  expect awarded(helpers.two_from_the_north())
+    == "Ants qualified, Bees qualified, Cats no_place, Dogs no_place"
+}
+
+test "an invitation stands though its institution is full" {
+  var records = one_place_each()
+  records.submissions[0].original = :rejected
+  for edit team in records.teams[1..3] { team.has_confirmed_invitation = true }
+  expect awarded(records) == "Ants qualified, Bees protected, Cats qualified, Dogs no_place"
+  expect revise(records).extra_places
+    == ExtraPlaces { for_ties: 0, for_invitations: 1, for_remedies: 0, at_most: 1 }
+}
+
+test "teams that tie for their institution's last place all qualify, and count as one" {
+  var records = one_place_each()
+  records.submissions[1].submitted_at = 600
+  records.submissions[1].announced_at = 630
+  expect awarded(records) == "Ants qualified, Bees qualified, Cats qualified, Dogs no_place"
+  expect revise(records).standings.map(row => row.rank) == [1, 1, 3, 4]
+  expect revise(records).extra_places
+    == ExtraPlaces { for_ties: 1, for_invitations: 0, for_remedies: 0, at_most: 1 }
+}
+
+test "a place that a limit leaves unfilled goes to a protected team, or else an entitled one" {
+  var records = Contest { ..one_place_each(), places: 3 }
+  records.policy.if_stopped_work = :uphold
+  records.submissions[0].corrected = :rejected
+  without_dogs = Contest {
+    ..records,
+    teams: records.teams[..3],
+    submissions: records.submissions[..3],
+  }
+
+  expect awarded(without_dogs) == "Ants qualified, Bees entitled, Cats qualified"
+  expect revise(without_dogs).extra_places
+    == ExtraPlaces { for_ties: 0, for_invitations: 0, for_remedies: 0, at_most: 0 }
+
+  records.teams[3].institution = "South"
+  records.teams[3].has_confirmed_invitation = true
+  expect awarded(records) == "Ants qualified, Bees entitled, Cats qualified, Dogs protected"
+  expect revise(records).extra_places
+    == ExtraPlaces { for_ties: 0, for_invitations: 0, for_remedies: 1, at_most: 1 }
+}
+
+test "an open case within an institution marks only the teams that it could move" {
+  var records = one_place_each()
+  records.submissions[0].corrected = :rejected
+  expect awarded(records) == "Bees qualified?, Cats qualified, Dogs no_place, Ants no_place?"
+  expect revise(records).extra_places
+    == ExtraPlaces { for_ties: 0, for_invitations: 0, for_remedies: 0, at_most: 1 }
+
+  records.rulings = [Ruling { team: "Ants", problem: "A", decision: :uphold }]
+  expect awarded(records) == "Ants qualified, Bees entitled, Cats qualified, Dogs no_place"
+  expect revise(records).extra_places.for_remedies == 1
+
+  records.rulings[0].decision = :revoke
+  expect awarded(records) == "Bees qualified, Cats qualified, Dogs no_place, Ants no_place"
+}
+
+test "a team's own open case can't use up its institution's limit" {
+  var records = one_place_each()
+  records.submissions.push(contest.Submission {
+    ..records.submissions[0],
+    id: 5,
+    problem: "B",
+    corrected: :rejected,
+  })
+
+  expect awarded(records) == "Ants qualified, Bees no_place, Cats qualified, Dogs no_place"
+}
+
+test "guests take no place, and teams with no institution have no limit" {
+  var records = solving_in_turn([
+    ("Ants", "Guests"),
+    ("Bees", "North"),
+    ("Cats", "North"),
+    ("Dogs", "North"),
+    ("Eels", none),
+    ("Foxes", none),
+  ])
+  records.places = 4
+  records.places_per_institution = 1
+  records.institution_limits = [limit_on("Guests", 0), limit_on("North", 2)]
+  expect awarded(records)
+    == "Ants no_place, Bees qualified, Cats qualified, Dogs no_place, Eels qualified, Foxes qualified"
+  expect revise(records).standings.map(row => row.rank) == [1, 2, 3, 4, 5, 6]
+  expect revise(records).extra_places.total() == 0
+}
+
+test "an invitation stands under a limit of 0" {
+  var records = Contest {
+    ..helpers.two_from_the_north(),
+    institution_limits: [limit_on("South", 0)],
+  }
+
+  records.teams[2].has_confirmed_invitation = true
+  expect awarded(records) == "Ants qualified, Bees qualified, Cats protected, Dogs no_place"
+  expect revise(records).extra_places
+    == ExtraPlaces { for_ties: 0, for_invitations: 1, for_remedies: 0, at_most: 1 }
 }

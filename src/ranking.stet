@@ -69,7 +69,16 @@ pub fn ranks(scores: [Score], field: [Score]) -> List<Int> {
     result[at] == 1 + field.count(rival => is_ahead(rival, score))
   }
 
-  var best_first = copy field
-  best_first.sort_with((a, b) => a.beats(b))
-  scores.map(score => 1 + best_first.partition_point(rival => rival.beats(score)))
+  sorted = best_first(field)
+  scores.map(score => 1 + count_ahead(sorted, score))
+}
+
+pub fn best_first(take scores: List<Score>) -> List<Score> {
+  scores.sort_with((a, b) => a.beats(b))
+  scores
+}
+
+// How many of `sorted`, which is best first, beat the score.
+pub fn count_ahead(sorted: [Score], score: Score) -> Int {
+  sorted.partition_point(rival => rival.beats(score))
 }

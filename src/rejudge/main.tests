@@ -65,7 +65,7 @@ test "bad records exit with 1 and say why" with scenarios {
 }
 
 test "bad institutions and limits exit with 1 and say why" with scenarios {
-  valid = json.encode(Contest { ..helpers.two_from_the_north(), places_per_institution: 1 })
+  valid = json.encode(helpers.one_place_each())
   north = `{"institution":"North","places":1}`
   no_limits = `"institution_limits":[]`
   (from, to, why) = each(

@@ -163,7 +163,7 @@ test "the report asks for just enough extra places to seat everyone" (seed: u64)
   seated = revision.standings.count(row => row.place is not :no_place)
   needed = max(seated - records.places, 0)
   for_ties = max(revision.standings.count(row => row.place is :qualified) - records.places, 0)
-  for_remedies = revision.standings.count(row => row.place is :entitled)
+  for_remedies = min(revision.standings.count(row => row.place is :entitled), needed)
   invited = needed - for_ties - for_remedies
   expected: Text = if needed == 0 {
     "none"
