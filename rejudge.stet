@@ -47,8 +47,9 @@ pub data Standing {
   original_score: Score,
   corrected_rank: Int,  // on the corrected verdicts alone, with nothing upheld or refunded
   place: Place,
-  is_provisional: Bool,    // a ruling on an open case might change whether the team qualifies
-  remedies: List<Remedy>,  // one for each problem that the team tried
+  is_passed_over: Bool = false,  // it has no place only because of its institution's limit
+  is_provisional: Bool,          // a ruling on an open case might change whether the team qualifies
+  remedies: List<Remedy>,        // one for each problem that the team tried
 }
 
 pub data Revision {
@@ -307,25 +308,29 @@ fn standings_of(
   corrected = corrected_scores(entrants, contest)
   corrected_ranks = ranking.ranks(corrected, corrected)
   hopes = scores_by(remedies, each => each.best_solve())
-  qualifies = places.qualifying(scores, scores, roster, contest)
-  qualifies_if_corrected = places.qualifying(corrected, corrected, roster, contest)
+  outcomes = places.outcomes(scores, scores, roster, contest)
+  corrected_outcomes = places.outcomes(corrected, corrected, roster, contest)
   provisional = places.provisional(scores, hopes, roster, contest)
 
-  rows = List.filled_by(entrants.size, at => Standing {
-    team: entrants[at].name,
-    institution: contest.teams[at].institution,
-    rank: ranks[at],
-    score: scores[at],
-    original_rank: original_ranks[at],
-    original_score: originals[at],
-    corrected_rank: corrected_ranks[at],
-    place: places.place_for(
-      qualifies[at],
+  rows = List.filled_by(entrants.size, at => {
+    place = places.place_for(
+      outcomes[at] is :qualifies,
       entrants[at].has_confirmed_invitation,
-      qualifies_if_corrected[at],
-    ),
-    is_provisional: provisional[at],
-    remedies: remedies[at],
+      corrected_outcomes[at] is :qualifies,
+    )
+    Standing {
+      team: entrants[at].name,
+      institution: contest.teams[at].institution,
+      rank: ranks[at],
+      score: scores[at],
+      original_rank: original_ranks[at],
+      original_score: originals[at],
+      corrected_rank: corrected_ranks[at],
+      place,
+      is_passed_over: place is :no_place and outcomes[at] is :over_limit,
+      is_provisional: provisional[at],
+      remedies: remedies[at],
+    }
   })
 
   prove rows.map(row => row.score) == scores and rows.map(row => row.original_score) == originals

@@ -221,6 +221,7 @@ test "limits change no score, remedy, rank or case" (seed: u64) {
       expect row == Standing {
         ..limited.standings[at],
         place: row.place,
+        is_passed_over: false,
         is_provisional: row.is_provisional,
       }
     }

@@ -202,6 +202,11 @@ pub fn limit_of(records: Contest, institution: Text?) -> Int? {
 
 // `rivals` has the scores of all the teams but the one at `at`, in order.
 fn qualifies(records: Contest, at: Int, score: Score, rivals: [Score]) -> Bool {
+  conditions(records, at, score, rivals) == (true, true, true)
+}
+
+// Whether it has solved enough, is within the places, and is within its institution's limit.
+fn conditions(records: Contest, at: Int, score: Score, rivals: [Score]) -> (Bool, Bool, Bool) {
   var counted = List<Text?>()
   for other, team in records.teams[..at] + records.teams[at + 1..] {
     if ranking_key(rivals[other]) < ranking_key(score)
@@ -210,9 +215,11 @@ fn qualifies(records: Contest, at: Int, score: Score, rivals: [Score]) -> Bool {
     }
   }
 
-  score.solved >= records.policy.min_solved
-    and counted.size < records.places
-    and not is_full(records, records.teams[at].institution, counted)
+  (
+    score.solved >= records.policy.min_solved,
+    counted.size < records.places,
+    not is_full(records, records.teams[at].institution, counted),
+  )
 }
 
 fn is_full(records: Contest, institution: Text?, counted: [Text?]) -> Bool {
@@ -242,6 +249,9 @@ fn standing(records: Contest, at: Int, scores: [Scores]) -> Standing {
     } else {
       :no_place
     },
+    is_passed_over: conditions(records, at, own.now, rivals_now) == (true, true, false)
+      and not team.has_confirmed_invitation
+      and not qualifies(records, at, own.corrected, rivals_corrected),
     is_provisional: qualifies(records, at, own.best, rivals_now)
       and not qualifies(records, at, own.now, rivals.map(each => each.best)),
     remedies: remedies(records, team.name),

@@ -17,24 +17,31 @@ pub data ExtraPlaces {
 
 pub fn ExtraPlaces.total(self) -> Int { @for_ties + @for_invitations + @for_remedies }
 
-// Says for each team whether it qualifies with its entry in `scores`, if the other teams have
-// theirs in `field`. Only the scores count here, so a protected or entitled team can't push another
-// one out, or use up a limit.
-pub fn qualifying(scores: [Score], field: [Score], roster: Roster, contest: Contest) -> List<Bool> {
+// What a score earns. A team that's `over_limit` is kept out only by its institution's limit.
+pub type Outcome = qualifies | over_limit | falls_short
+
+// Gives each team's outcome with its entry in `scores`, if the other teams have theirs in `field`.
+// Only the scores count here, so a protected or entitled team can't push another one out, or use up
+// a limit.
+pub fn outcomes(
+  scores: [Score],
+  field: [Score],
+  roster: Roster,
+  contest: Contest,
+) -> List<Outcome> {
   sides = roster.institutions.map(each => ranking.best_first(each.teams.map(at => field[at])))
   counted = ranking.best_first(within_limits(sides, roster.institutions))
   List.filled_by(scores.size, at => {
     score = scores[at]
     home = roster.institutions[roster.homes[at]]
-    var ahead = ranking.count_ahead(counted, score)
+    at_home = ranking.count_ahead(sides[roster.homes[at]], score)
+    elsewhere = ranking.count_ahead(counted, score) - home.capped(at_home)
 
     // A team can't be beaten by its own better outcome.
-    itself = Int(field[at].beats(score))
-    at_home = ranking.count_ahead(sides[roster.homes[at]], score)
-    ahead -= home.capped(at_home) - home.capped(at_home - itself)
-    score.solved >= contest.policy.min_solved
-      and ahead < contest.places
-      and home.has_room(at_home - itself)
+    colleagues = at_home - Int(field[at].beats(score))
+    ahead = elsewhere + home.capped(colleagues)
+    if score.solved < contest.policy.min_solved or ahead >= contest.places { return :falls_short }
+    if home.has_room(colleagues) { :qualifies } else { :over_limit }
   })
 }
 
@@ -86,7 +93,7 @@ pub fn provisional(
 ) -> List<Bool> {
   proved require hopes.size == scores.size
 
-  at_best = qualifying(hopes, scores, roster, contest)
-  at_worst = qualifying(scores, hopes, roster, contest)
-  List.filled_by(scores.size, at => at_best[at] and not at_worst[at])
+  at_best = outcomes(hopes, scores, roster, contest)
+  at_worst = outcomes(scores, hopes, roster, contest)
+  List.filled_by(scores.size, at => at_best[at] is :qualifies and at_worst[at] is not :qualifies)
 }

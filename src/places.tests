@@ -16,7 +16,8 @@ fn qualifier(places: Size, log: [(Str, Int, Fate)], invited: [Str] = []) -> Cont
 fn awarded(records: Contest) -> Text {
   revise(records).standings
     .map(row => {
-      "{row.team} {row.place.name}{if row.is_provisional { "?" } else { "" }}"
+      passed = if row.is_passed_over { " (passed over)" } else { "" }
+      "{row.team} {row.place.name}{passed}{if row.is_provisional { "?" } else { "" }}"
     })
     .join(", ")
 }
@@ -178,7 +179,8 @@ test "a provisional team doesn't raise the ceiling if there's a spare place for 
 }
 
 test "an institution counts against other teams for no more than its limit" {
-  expect awarded(one_place_each()) == "Ants qualified, Bees no_place, Cats qualified, Dogs no_place"
+  expect awarded(one_place_each())
+    == "Ants qualified, Bees no_place (passed over), Cats qualified, Dogs no_place"
   expect revise(one_place_each()).extra_places.total() == 0
   expect awarded(helpers.two_from_the_north())
     == "Ants qualified, Bees qualified, Cats no_place, Dogs no_place"
@@ -248,7 +250,8 @@ test "a team's own open case can't use up its institution's limit" {
     corrected: :rejected,
   })
 
-  expect awarded(records) == "Ants qualified, Bees no_place, Cats qualified, Dogs no_place"
+  expect awarded(records)
+    == "Ants qualified, Bees no_place (passed over), Cats qualified, Dogs no_place"
 }
 
 test "guests take no place, and teams with no institution have no limit" {
@@ -264,7 +267,8 @@ test "guests take no place, and teams with no institution have no limit" {
   records.places_per_institution = 1
   records.institution_limits = [limit_on("Guests", 0), limit_on("North", 2)]
   expect awarded(records)
-    == "Ants no_place, Bees qualified, Cats qualified, Dogs no_place, Eels qualified, Foxes qualified"
+    == "Ants no_place (passed over), Bees qualified, Cats qualified, Dogs no_place (passed over), "
+      + "Eels qualified, Foxes qualified"
   expect revise(records).standings.map(row => row.rank) == [1, 2, 3, 4, 5, 6]
   expect revise(records).extra_places.total() == 0
 }

@@ -38,7 +38,7 @@ fn place_text(standing: Standing) -> Text {
     :qualified => "qualified"
     :protected => "protected"
     :entitled => "entitled"
-    :no_place => "-"
+    :no_place => if standing.is_passed_over { "passed over" } else { "-" }
   }
 
   if standing.is_provisional { "{place} (provisional)" } else { place }

@@ -69,6 +69,38 @@ test "the standings show institutions if any team has one" {
     """)
 }
 
+test "the standings say who was passed over" {
+  printed = text(rejudge.revise(helpers.one_place_each()))
+  expect printed == """
+    Standings
+    Rank  Team  Institution  Solved  Penalty  Last  Place        Was
+       1  Ants  North             1       10    10  qualified    rank 1, 1 solved, 10 min
+       2  Bees  North             1       20    20  passed over  rank 2, 1 solved, 20 min
+       3  Cats  South             1       30    30  qualified    rank 3, 1 solved, 30 min
+       4  Dogs  West              1       40    40  -            rank 4, 1 solved, 40 min
+
+    Remedies: none
+
+    Cases needing a ruling: none
+
+    Extra places: none
+
+    """
+}
+
+test "a team that's passed over is marked if a ruling could put it first in its institution" {
+  var records = helpers.one_place_each()
+  records.submissions.push(contest.Submission {
+    ..records.submissions[1],
+    id: 5,
+    problem: "B",
+    corrected: :rejected,
+  })
+
+  expect text(rejudge.revise(records))
+    .contains("Bees  North             1       20    20  passed over (provisional)  rank")
+}
+
 test "the report shows an entitled team, and counts its place" {
   var records = helpers.overtaken_by_an_acceptance()
   printed = text(rejudge.revise(records))
@@ -198,7 +230,14 @@ test "the report leaves out no place, mark, false acceptance, refund or case" (s
   has_institutions = revision.standings.any(row => row.institution is not none)
   expect standings.size == revision.standings.size
   for at, row in revision.standings {
-    place: Text = if row.place is :no_place { "-" } else { row.place.name }
+    place: Text = if row.is_passed_over {
+      "passed over"
+    } else if row.place is :no_place {
+      "-"
+    } else {
+      row.place.name
+    }
+
     mark = if row.is_provisional { " (provisional)" } else { "" }
     score = "{row.score.solved} {row.score.penalty} {row.score.last_solve}"
     team = if has_institutions { "{row.team} {row.institution else "-"}" } else { row.team }
