@@ -31,6 +31,7 @@ pub type Invalid = contest.Invalid
 pub type Score = ranking.Score
 pub type Place = places.Place
 pub type ExtraPlaces = places.ExtraPlaces
+pub type Waiver = places.Waiver
 pub type Remedy = remedy.Remedy
 pub type Solve = remedy.Solve
 pub type WrongfulRejection = remedy.WrongfulRejection
@@ -55,6 +56,7 @@ pub data Standing {
 pub data Revision {
   standings: List<Standing>,  // best first, and tied teams in the contest's order
   cases: List<Case>,
+  waivers: List<Waiver> = [],  // in the order of each institution's first team
   extra_places: ExtraPlaces,
 }
 
@@ -158,6 +160,7 @@ pub fn revise(contest: Contest) -> Revision fails Invalid {
 
   var standings = standings_of(entrants, remedies, roster, contest)
   prove standings.map(row => row.team) == contest.teams.map(team => team.name)
+  waivers = places.waivers(standings.map(row => row.place), roster)
   spec unsorted = standings
   standings.sort_by(standing => standing.rank)
   proof permutation_map(standings, unsorted, row => row.team)
@@ -175,6 +178,7 @@ pub fn revise(contest: Contest) -> Revision fails Invalid {
   Revision {
     standings,
     cases: rulings.open_cases(entrants, remedies, proof_only(contest)),
+    waivers,
     extra_places: places.extra_places(standings.map(row => row.place), hopefuls, contest.places),
   }
 }

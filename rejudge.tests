@@ -126,6 +126,22 @@ test "the random contests reach the situations that the model is there for" {
   })
 }
 
+test "the crowded contests reach the situations that limits bring" {
+  var rng = random.new(1), revisions = List<Revision>()
+  for _ in 0..2000 { revisions.push(revise(model.crowded_contest(edit rng))) }
+
+  expect revisions.any(each => each.waivers.size > 1)
+  expect revisions.any(each => each.standings.any(row => row.is_passed_over and row.is_provisional))
+  expect revisions.any(each => {
+    0 < each.extra_places.for_remedies < each.standings.count(row => row.place is :entitled)
+  })
+
+  // Only a tie has taken an institution over its limit.
+  expect revisions.any(each => {
+    each.waivers.size > 0 and each.standings.all(row => row.place is :qualified | :no_place)
+  })
+}
+
 test "a rejudge that changes no verdict changes nothing" (seed: u64) {
   for_random_contests(seed, (records, _) => {
     unchanged = records.submissions.map(each => Submission { ..each, corrected: each.original })

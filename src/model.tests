@@ -2,7 +2,7 @@
 // uses only the library's types. It also makes the random contests that the two are compared on.
 import random
 import ./contest { Action, Contest, Decision, InstitutionLimit, Policy, Submission, Team, Verdict }
-import ./places { ExtraPlaces, Place }
+import ./places { ExtraPlaces, Place, Waiver }
 import ./ranking { Score }
 import ../rejudge { Revision, Standing }
 import ./reliance { Finding }
@@ -155,7 +155,19 @@ pub fn revision(records: Contest) -> Revision {
     if left > 0 { left -= 1 } else { extra_places.at_most += 1 }
   }
 
-  Revision { standings, cases: cases(records), extra_places }
+  Revision { standings, cases: cases(records), waivers: waivers(records, standings), extra_places }
+}
+
+fn waivers(records: Contest, standings: [Standing]) -> List<Waiver> {
+  var found = List<Waiver>()
+  for team in records.teams {
+    institution = team.institution else continue
+    limit = limit_of(records, institution) else continue
+    places = standings.count(row => row.institution == institution and row.place is not :no_place)
+    if places > limit { found.push_unique(Waiver { institution, limit, places }) }
+  }
+
+  found
 }
 
 // `best` is the team's score if all of its open cases are upheld.

@@ -15,6 +15,9 @@ pub data ExtraPlaces {
   at_most: Int,  // the total if every provisional team had a place too, which no rulings can exceed
 }
 
+// An institution that has more teams with a place than its limit.
+pub data Waiver { institution: Text, limit: Size, places: Int }
+
 pub fn ExtraPlaces.total(self) -> Int { @for_ties + @for_invitations + @for_remedies }
 
 // What a score earns. A team that's `over_limit` is kept out only by its institution's limit.
@@ -80,6 +83,16 @@ pub fn extra_places(awarded: [Place], hopefuls: Size, available: Size) -> ExtraP
     for_remedies: max(entitled - max(unfilled - protected, 0), 0),
     at_most: max(qualified + protected + entitled + hopefuls - available, 0),
   }
+}
+
+// `awarded` is in the order of the contest's teams.
+pub fn waivers(awarded: [Place], roster: Roster) -> List<Waiver> {
+  roster.institutions.filter_map(each => {
+    limit = try each.limit
+    places = each.teams.count(at => awarded[at] is not :no_place)
+    if places <= limit { return none }
+    Waiver { institution: try each.name, limit, places }
+  })
 }
 
 // Says for each team whether the open cases might change whether it qualifies. `scores` counts

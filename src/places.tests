@@ -22,6 +22,11 @@ fn awarded(records: Contest) -> Text {
     .join(", ")
 }
 
+// Each waiver's institution, limit and places.
+fn waived(records: Contest) -> Text {
+  revise(records).waivers.map(each => "{each.institution} {each.limit} {each.places}").join(", ")
+}
+
 // Each row's rank, penalty and corrected rank.
 fn ranked(records: Contest) -> List<(Int, Int, Int)> {
   revise(records).standings.map(row => (row.rank, row.score.penalty, row.corrected_rank))
@@ -181,6 +186,7 @@ test "a provisional team doesn't raise the ceiling if there's a spare place for 
 test "an institution counts against other teams for no more than its limit" {
   expect awarded(one_place_each())
     == "Ants qualified, Bees no_place (passed over), Cats qualified, Dogs no_place"
+  expect waived(one_place_each()) == ""
   expect revise(one_place_each()).extra_places.total() == 0
   expect awarded(helpers.two_from_the_north())
     == "Ants qualified, Bees qualified, Cats no_place, Dogs no_place"
@@ -191,6 +197,7 @@ test "an invitation stands though its institution is full" {
   records.submissions[0].original = :rejected
   for edit team in records.teams[1..3] { team.has_confirmed_invitation = true }
   expect awarded(records) == "Ants qualified, Bees protected, Cats qualified, Dogs no_place"
+  expect waived(records) == "North 1 2"
   expect revise(records).extra_places
     == ExtraPlaces { for_ties: 0, for_invitations: 1, for_remedies: 0, at_most: 1 }
 }
@@ -201,6 +208,7 @@ test "teams that tie for their institution's last place all qualify, and count a
   records.submissions[1].announced_at = 630
   expect awarded(records) == "Ants qualified, Bees qualified, Cats qualified, Dogs no_place"
   expect revise(records).standings.map(row => row.rank) == [1, 1, 3, 4]
+  expect waived(records) == "North 1 2"
   expect revise(records).extra_places
     == ExtraPlaces { for_ties: 1, for_invitations: 0, for_remedies: 0, at_most: 1 }
 }
@@ -216,12 +224,14 @@ test "a place that a limit leaves unfilled goes to a protected team, or else an 
   }
 
   expect awarded(without_dogs) == "Ants qualified, Bees entitled, Cats qualified"
+  expect waived(without_dogs) == "North 1 2"
   expect revise(without_dogs).extra_places
     == ExtraPlaces { for_ties: 0, for_invitations: 0, for_remedies: 0, at_most: 0 }
 
   records.teams[3].institution = "South"
   records.teams[3].has_confirmed_invitation = true
   expect awarded(records) == "Ants qualified, Bees entitled, Cats qualified, Dogs protected"
+  expect waived(records) == "North 1 2, South 1 2"
   expect revise(records).extra_places
     == ExtraPlaces { for_ties: 0, for_invitations: 0, for_remedies: 1, at_most: 1 }
 }
@@ -230,11 +240,13 @@ test "an open case within an institution marks only the teams that it could move
   var records = one_place_each()
   records.submissions[0].corrected = :rejected
   expect awarded(records) == "Bees qualified?, Cats qualified, Dogs no_place, Ants no_place?"
+  expect waived(records) == ""
   expect revise(records).extra_places
     == ExtraPlaces { for_ties: 0, for_invitations: 0, for_remedies: 0, at_most: 1 }
 
   records.rulings = [Ruling { team: "Ants", problem: "A", decision: :uphold }]
   expect awarded(records) == "Ants qualified, Bees entitled, Cats qualified, Dogs no_place"
+  expect waived(records) == "North 1 2"
   expect revise(records).extra_places.for_remedies == 1
 
   records.rulings[0].decision = :revoke
@@ -270,6 +282,7 @@ test "guests take no place, and teams with no institution have no limit" {
     == "Ants no_place (passed over), Bees qualified, Cats qualified, Dogs no_place (passed over), "
       + "Eels qualified, Foxes qualified"
   expect revise(records).standings.map(row => row.rank) == [1, 2, 3, 4, 5, 6]
+  expect waived(records) == ""
   expect revise(records).extra_places.total() == 0
 }
 
@@ -281,6 +294,18 @@ test "an invitation stands under a limit of 0" {
 
   records.teams[2].has_confirmed_invitation = true
   expect awarded(records) == "Ants qualified, Bees qualified, Cats protected, Dogs no_place"
+  expect waived(records) == "South 0 1"
   expect revise(records).extra_places
     == ExtraPlaces { for_ties: 0, for_invitations: 1, for_remedies: 0, at_most: 1 }
+}
+
+test "waivers follow the order of the teams, and not the standings or the limits" {
+  var records = Contest {
+    ..helpers.two_from_the_north(),
+    institution_limits: [limit_on("North", 0), limit_on("West", 0)],
+  }
+
+  for edit team in records.teams { team.has_confirmed_invitation = true }
+  records.teams.reverse()
+  expect waived(records) == "West 0 1, North 0 2"
 }

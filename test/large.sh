@@ -36,7 +36,7 @@ write_contest 100000 3
 timeout 30 "$PROGRAM" in > out
 expect_output 'Extra places: 99940 (99940 to protect invitations, 0 for remedies, 0 for ties)'
 timeout 30 "$PROGRAM" in --json > out
-expect_output '"cases":[],"extra_places":{"for_ties":0,"for_invitations":99940,"for_remedies":0,"at_most":99940}'
+expect_output '"cases":[],"waivers":[],"extra_places":{"for_ties":0,"for_invitations":99940,"for_remedies":0,"at_most":99940}'
 
 write_contest 1 300000
 timeout 30 "$PROGRAM" in > out

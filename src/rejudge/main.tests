@@ -38,6 +38,29 @@ test "--json prints the whole revision" with scenarios {
   })
 }
 
+test "--json has each row's institution, who was passed over, and the waivers" with scenarios {
+  var records = helpers.one_place_each()
+  records.teams[3].institution = none
+  records.teams[2].has_confirmed_invitation = true
+  records.institution_limits = [helpers.limit_on("South", 0)]
+  with_tool(() => {
+    printed = run_command("--json", input: json.encode(records)).stdout
+    expect printed.contains(`{"team":"Bees","institution":"North","rank":2,`)
+    expect printed.contains(`{"team":"Dogs","rank":4,`)
+    expect printed.contains(`"corrected_rank":2,"place":"no_place","is_passed_over":true,`)
+    expect printed.contains(`"corrected_rank":3,"place":"protected","is_passed_over":false,`)
+    expect printed.contains(`"waivers":[{"institution":"South","limit":0,"places":1}]`)
+    expect run_command("in --json").stdout.contains(`"waivers":[]`)
+  })
+}
+
+test "output from before there were institutions still reads as a revision" {
+  revision = rejudge.revise(small_contest())
+  earlier =
+    json.encode(revision).replace(`"is_passed_over":false,`, "").replace(`"waivers":[],`, "")
+  expect json.decode<Revision>(earlier) == revision
+}
+
 test "nothing is lost on the way in or out as JSON" (seed: u64) with scenarios {
   var rng = random.new(seed)
   records = model.random_contest(edit rng)

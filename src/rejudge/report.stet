@@ -1,14 +1,18 @@
 // Writes a revision for people to read.
-import rejudge { Case, ExtraPlaces, FalseAcceptance, Remedy, Revision, Seconds, Solve, Standing }
+import rejudge {
+  Case, ExtraPlaces, FalseAcceptance, Remedy, Revision, Seconds, Solve, Standing, Waiver,
+}
 import unicode
 
 pub fn text(revision: Revision) -> Text {
-  [
+  sections = [
     standings_section(revision.standings),
     remedies_section(revision.standings),
     cases_section(revision.cases),
+    waivers_section(revision.waivers),
     extra_places_text(revision.extra_places) + ceiling_text(revision),
-  ].join("\n")
+  ]
+  sections.filter(each => not each.is_empty()).join("\n")
 }
 
 fn standings_section(standings: [Standing]) -> Text {
@@ -96,6 +100,14 @@ fn cases_section(cases: [Case]) -> Text {
 
   heading: List<Text> = ["Case", "Team", "Problem", "If upheld", "If revoked", "Why"]
   section("Cases needing a ruling", heading, rows, [:right])
+}
+
+// Unlike the other sections, it's empty if it has no rows.
+fn waivers_section(waivers: [Waiver]) -> Text {
+  if waivers.is_empty() { return "" }
+  rows: List<List<Text>> = waivers.map(each => [each.institution, "{each.limit}", "{each.places}"])
+  heading: List<Text> = ["Institution", "Limit", "Places"]
+  section("Institutions over their limit", heading, rows, [:left, :right, :right])
 }
 
 // It's empty if the rejudge made no difference to the team on this problem.

@@ -101,6 +101,30 @@ test "a team that's passed over is marked if a ruling could put it first in its 
     .contains("Bees  North             1       20    20  passed over (provisional)  rank")
 }
 
+test "the report lists the waivers between the cases and the extra places" {
+  var records = helpers.one_place_each()
+  records.submissions[0].original = :rejected
+  for edit team in records.teams[1..3] { team.has_confirmed_invitation = true }
+  expect text(rejudge.revise(records)).ends_with("""
+
+    Cases needing a ruling: none
+
+    Institutions over their limit
+    Institution  Limit  Places
+    North            1       2
+
+    Extra places: 1 (1 to protect invitations, 0 for remedies, 0 for ties)
+
+    """)
+}
+
+test "an institution's name can't forge a line of the report" {
+  var records = helpers.solving_in_turn([("Ants", "North\nSouth")])
+  records.places_per_institution = 0
+  records.teams[0].has_confirmed_invitation = true
+  expect text(rejudge.revise(records)).count("North\u{FFFD}South") == 2
+}
+
 test "the report shows an entitled team, and counts its place" {
   var records = helpers.overtaken_by_an_acceptance()
   printed = text(rejudge.revise(records))
@@ -220,7 +244,7 @@ fn rows_under(title: Str, printed: Str) -> List<Text> {
   table_lines.map(line => line.words().list().join(" "))
 }
 
-test "the report leaves out no place, mark, false acceptance, refund or case" (seed: u64) {
+test "the report leaves out no place, mark, false acceptance, refund, case or waiver" (seed: u64) {
   var rng = random.new(seed)
   revision = rejudge.revise(model.random_contest(edit rng))
   printed = text(revision)
@@ -265,4 +289,6 @@ test "the report leaves out no place, mark, false acceptance, refund or case" (s
 
   cases = rows_under("Cases needing a ruling", printed)
   expect cases.map(line => "{line.cut_text(" falsely").0}") == expected
+  expect rows_under("Institutions over their limit", printed)
+    == revision.waivers.map(each => "{each.institution} {each.limit} {each.places}")
 }
