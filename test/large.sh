@@ -44,11 +44,19 @@ expect_output 'stopped work, idle for 194:26:41: upheld by ruling'
 
 # Of 100,000 teams, the first half are falsely accepted and the rest solve the problem after them,
 # a minute apart. There are places for half, and $1 is the policy on the false acceptances.
+# With $2 and $3, the teams take turns to come from $2 institutions, each with a limit of $3.
 write_overtaking() {
-  awk -v action="$1" 'BEGIN {
+  awk -v action="$1" -v institutions="${2:-0}" -v limit="${3:-0}" 'BEGIN {
     printf "{\"duration\":9000000,\"places\":50000,\"problems\":[\"A\"],"
-    printf "\"policy\":{\"if_stopped_work\":\"%s\"},\"teams\":[", action
-    for (t = 0; t < 100000; t++) printf "%s{\"name\":\"t%d\"}\n", t ? "," : "", t
+    printf "\"policy\":{\"if_stopped_work\":\"%s\"},\"institution_limits\":[", action
+    for (i = 0; i < institutions; i++)
+      printf "%s{\"institution\":\"i%d\",\"places\":%d}\n", i ? "," : "", i, limit
+    printf "],\"teams\":["
+    for (t = 0; t < 100000; t++) {
+      printf "%s{\"name\":\"t%d\"", t ? "," : "", t
+      if (institutions) printf ",\"institution\":\"i%d\"", t % institutions
+      print "}"
+    }
     printf "],\"submissions\":["
     for (t = 0; t < 100000; t++) {
       printf "%s{\"id\":%d,\"team\":\"t%d\",\"problem\":\"A\",", t ? "," : "", t, t
@@ -67,3 +75,20 @@ expect_output 'At most 50000 after rulings'
 write_overtaking uphold
 timeout 30 "$PROGRAM" in > out
 expect_output 'Extra places: 50000 (0 to protect invitations, 50000 for remedies, 0 for ties)'
+
+# Each institution sends its limit, and as many again that are entitled.
+write_overtaking uphold 3 10000
+timeout 30 "$PROGRAM" in > out
+expect_output 'i2           10000   20000'
+expect_output 'Extra places: 10000 (0 to protect invitations, 10000 for remedies, 0 for ties)'
+
+write_overtaking uphold 30000 1
+timeout 30 "$PROGRAM" in > out
+expect_output 'i29999           1       2'
+expect_output 'Extra places: 10000 (0 to protect invitations, 10000 for remedies, 0 for ties)'
+
+# Each of the 50,000 open cases could win its institution's place from one of the 30,000 holders.
+write_overtaking refer 30000 1
+timeout 30 "$PROGRAM" in > out
+expect_output 'passed over'
+expect_output 'At most 30000 after rulings'
