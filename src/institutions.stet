@@ -5,12 +5,6 @@ import ./contest { Contest, Invalid, Team }
 // `teams` are positions in the contest's list.
 pub data Institution { name: Text?, limit: Size?, teams: List<Int> }
 
-// How many of that number of its teams count against another team.
-pub fn Institution.capped(self, teams: Int) -> Int { min(teams, @limit else teams) }
-
-// Whether one of its teams is within the limit, if `ahead` of the others beat it.
-pub fn Institution.has_room(self, ahead: Int) -> Bool { ahead < (@limit else return true) }
-
 pub data Roster {
   institutions: List<Institution>,  // in the order of their first teams
   homes: List<Int>,                 // for each team, the position of its institution

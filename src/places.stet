@@ -32,26 +32,36 @@ pub fn outcomes(
   roster: Roster,
   contest: Contest,
 ) -> List<Outcome> {
-  sides = roster.institutions.map(each => ranking.best_first(each.teams.map(at => field[at])))
+  sides = roster.institutions.map(each => side_of(each, field))
   counted = ranking.best_first(within_limits(sides, roster.institutions))
   List.filled_by(scores.size, at => {
     score = scores[at]
-    home = roster.institutions[roster.homes[at]]
-    at_home = ranking.count_ahead(sides[roster.homes[at]], score)
-    elsewhere = ranking.count_ahead(counted, score) - home.capped(at_home)
+    home = roster.homes[at]
 
-    // A team can't be beaten by its own better outcome.
-    colleagues = at_home - Int(field[at].beats(score))
-    ahead = elsewhere + home.capped(colleagues)
+    // A team can't be beaten by its own better outcome. If the others fill its institution's limit,
+    // that made no difference to the count.
+    itself = Int(field[at].beats(score))
+    is_full = roster.institutions[home].limit is some(limit)
+      and ranking.count_ahead(sides[home], score) - itself >= limit
+    ahead = ranking.count_ahead(counted, score) - (if is_full { 0 } else { itself })
     if score.solved < contest.policy.min_solved or ahead >= contest.places { return :falls_short }
-    if home.has_room(colleagues) { :qualifies } else { :over_limit }
+    if is_full { :over_limit } else { :qualifies }
   })
 }
 
-// The scores that count against other teams. `sides` has each institution's, best first.
+// The institution's scores. If it has a limit, they're best first.
+fn side_of(institution: Institution, field: [Score]) -> List<Score> {
+  side = institution.teams.map(at => field[at])
+  if institution.limit is none { side } else { ranking.best_first(side) }
+}
+
+// The scores that count against other teams.
 fn within_limits(sides: [List<Score>], institutions: [Institution]) -> List<Score> {
   var counted = List<Score>()
-  for at, side in sides { counted.extend(side[..institutions[at].capped(side.size)]) }
+  for at, side in sides {
+    counted.extend(side.first_items(institutions[at].limit else side.size))
+  }
+
   counted
 }
 
