@@ -2,14 +2,14 @@
 pub module
 
 part src/guarantees, src/proofs/standings, src/proofs/rows, src/proofs/comparing
-part src/proofs/retries, src/proofs/doubt, src/proofs/corrected
+part src/proofs/retries, src/proofs/doubt, src/proofs/corrected, src/proofs/positions
 
 import json { Json }
 import ./src/contest
 import ./src/history { Attempt, Entrant, History, attempts_of, comes_before, counted_attempts }
-import ./src/institutions { Roster }
+import ./src/institutions { Roster, limit_of }
 import ./src/places
-import ./src/ranking
+import ./src/ranking { Merit }
 import ./src/reliance
 import ./src/remedy { Precedents }
 import ./src/rulings
@@ -68,7 +68,10 @@ pub fn revise(contest: Contest) -> Revision fails Invalid {
   claim never panics except [remedy.solve_of, prelude.Slice.sum]
 
   // Records are refused just when they contradict themselves.
-  claim succeeds == (history.is_sound_log(contest) and rulings.are_sound(contest.rulings, contest))
+  claim succeeds
+    == (history.is_sound_log(contest)
+      and institutions.are_sound(contest)
+      and rulings.are_sound(contest.rulings, contest))
 
   // Each team has one row, whose remedies and scores come from its own submissions.
   claim if succeeds {
@@ -94,17 +97,24 @@ pub fn revise(contest: Contest) -> Revision fails Invalid {
   }
 
   claim if succeeds {
-    every row in result.standings { is_placed_on_merit(row, result.standings, contest) }
+    every row in result.standings { is_ranked(row, result.standings, contest) }
   }
 
+  // The rules on places go by each team's position in `teams`.
   claim if succeeds {
-    every row in result.standings {
-      row.is_provisional == is_in_doubt(row, result.standings, contest)
+    rows = in_team_order(result.standings, contest)
+    is_permutation(result.standings, rows) and every at, team in contest.teams {
+      row_in(result, team.name) == rows[at] and rows[at].institution == team.institution
     }
   }
 
   claim if succeeds {
-    every row in result.standings { is_placed_when_corrected(row, contest) }
+    are_placed(in_team_order(result.standings, contest), contest)
+  }
+
+  claim if succeeds {
+    awarded = in_team_order(result.standings, contest).map(row => row.place)
+    places.are_waivers(result.waivers, awarded, contest)
   }
 
   // Teams with the same history receive the same remedy.
@@ -114,7 +124,7 @@ pub fn revise(contest: Contest) -> Revision fails Invalid {
       every b in entered {
         if a.histories == b.histories {
           any x in result.standings {
-            any y in result.standings { are_treated_alike(a, x, b, y) }
+            any y in result.standings { are_treated_alike(a, x, b, y, contest) }
           }
         }
       }
@@ -127,25 +137,21 @@ pub fn revise(contest: Contest) -> Revision fails Invalid {
     result.extra_places.total() == max(seated - contest.places, 0)
   }
 
-  // Those for ties seat the qualified teams, and those for remedies the entitled ones. The rest are
-  // no more than the protected ones.
+  // The contest's own places go to the qualified teams, then the protected, and then the entitled.
   claim if succeeds {
     qualified = result.standings.count(row => row.place is :qualified)
     protected = result.standings.count(row => row.place is :protected)
-    result.extra_places.for_ties == max(qualified - contest.places, 0)
-      and result.extra_places.for_remedies == result.standings.count(row => row.place is :entitled)
-      and 0 <= result.extra_places.for_invitations <= protected
+    extra = result.extra_places
+    extra.for_ties == max(qualified - contest.places, 0)
+      and extra.for_ties + extra.for_invitations == max(qualified + protected - contest.places, 0)
+      and 0 <= extra.for_invitations <= protected
+      and 0 <= extra.for_remedies <= result.standings.count(row => row.place is :entitled)
   }
 
   // The ceiling would seat every provisional team as well.
   claim if succeeds {
     hoping = result.standings.count(row => row.place is not :no_place or row.is_provisional)
     result.extra_places.at_most == max(hoping - contest.places, 0)
-  }
-
-  // No place is asked for a tie unless the first team past the line is level with the one above.
-  claim if succeeds {
-    if result.extra_places.for_ties > 0 { has_tie_across(result.standings, contest.places) }
   }
 
   claim if succeeds { is_best_first(result.standings, contest.teams) }
@@ -160,19 +166,12 @@ pub fn revise(contest: Contest) -> Revision fails Invalid {
 
   var standings = standings_of(entrants, remedies, roster, contest)
   prove standings.map(row => row.team) == contest.teams.map(team => team.name)
-  waivers = places.waivers(standings.map(row => row.place), roster)
+  waivers = places.waivers(standings.map(row => row.place), roster, proof_only(contest))
   spec unsorted = standings
   standings.sort_by(standing => standing.rank)
   proof permutation_map(standings, unsorted, row => row.team)
   proof sorting_keeps_ties(standings, unsorted, contest.teams)
-  proof if standings.count(row => row.place is :qualified) > contest.places {
-    too_many_qualify_only_on_a_tie(standings, contest)
-  }
-
-  proof if standings.find_where(row => row.place is :entitled) is some(at) {
-    entitled_only_when_full(standings, at, contest)
-  }
-
+  proof team_order_undoes_sorting(standings, unsorted, contest)
   proof places_add_up(standings)
   hopefuls = standings.count(row => row.is_provisional and row.place is :no_place)
   Revision {
@@ -201,10 +200,6 @@ spec fn is_fair_to(team: Team, row: Standing) -> Bool {
     }
 }
 
-spec fn has_tie_across(standings: [Standing], line: Int) -> Bool {
-  0 < line < standings.size and standings[line].score == standings[line - 1].score
-}
-
 // The best team comes first, and tied teams are in the order of `teams`.
 spec fn is_best_first(standings: [Standing], teams: [Team]) -> Bool {
   every j in 0..standings.size {
@@ -219,47 +214,57 @@ spec fn is_listed_above(above: Standing, below: Standing, teams: [Team]) -> Bool
     }
 }
 
-// `x` and `y` are the rows of `a` and `b`, and only an invitation can set them apart.
-spec fn are_treated_alike(a: Entrant, x: Standing, b: Entrant, y: Standing) -> Bool {
+// `x` and `y` are the rows of `a` and `b`, and only an invitation or a limit can set them apart.
+spec fn are_treated_alike(
+  a: Entrant,
+  x: Standing,
+  b: Entrant,
+  y: Standing,
+  contest: Contest,
+) -> Bool {
   x.team == a.name
     and y.team == b.name
     and x.remedies == y.remedies
     and x.score == y.score
     and x.rank == y.rank
-    and (x.place == y.place or a.has_confirmed_invitation != b.has_confirmed_invitation)
+    and if a.has_confirmed_invitation == b.has_confirmed_invitation
+        and places.are_limited_alike(x.institution, y.institution, contest) {
+          x.place == y.place
+        }
 }
 
-// A team qualifies just when it has solved enough and fewer teams beat it than there are places.
-spec fn is_placed_on_merit(row: Standing, standings: [Standing], contest: Contest) -> Bool {
-  ahead = standings.count(rival => ranking.is_ahead(rival.score, row.score))
-  row.rank == ahead + 1
-    and (row.place is :qualified)
-      == (ahead < contest.places and row.score.solved >= contest.policy.min_solved)
+// Ranks ignore institutions.
+spec fn is_ranked(row: Standing, standings: [Standing], contest: Contest) -> Bool {
+  row.rank == standings.count(rival => ranking.is_ahead(rival.score, row.score)) + 1
+    and row.corrected_rank == ahead_when_corrected(row.team, contest) + 1
 }
 
-// A team with no other place is entitled just when it qualifies on the corrected verdicts alone.
-spec fn is_placed_when_corrected(row: Standing, contest: Contest) -> Bool {
-  row.corrected_rank == ahead_when_corrected(row.team, contest) + 1
+pub spec fn in_team_order(standings: [Standing], contest: Contest) -> [Standing] {
+  contest.teams.filter_map(team => standings.first_where(row => row.team == team.name))
+}
+
+// `rows` are in the order of `teams`, and each has the place and the marks that the scores earn.
+spec fn are_placed(rows: [Standing], contest: Contest) -> Bool {
+  every at, row in rows {
+    is_placed(row, at, merits_now(rows), merits_at_best(rows), contest)
+  }
+}
+
+spec fn is_placed(row: Standing, at: Int, now: [Merit], best: [Merit], contest: Contest) -> Bool {
+  outcome = places.outcome_for(at, row.score.merit(), now, contest)
+  (row.place is :qualified) == (outcome is :qualifies)
     and (row.place is :qualified | :protected
-      or (row.place is :entitled) == qualifies_when_corrected(row.team, contest))
+      or (row.place is :entitled) == qualifies_when_corrected(at, contest))
+    and row.is_passed_over == (row.place is :no_place and outcome is :over_limit)
+    and row.is_provisional == places.is_in_doubt(at, now, best, contest)
 }
 
-// The team would qualify if only its own open cases were upheld, and wouldn't if only its rivals'
-// were. `unmarked_places_are_final` shows that no other place can change.
-spec fn is_in_doubt(row: Standing, standings: [Standing], contest: Contest) -> Bool {
-  now = row.score.merit()
-  best = best_merit(row)
-  ahead_at_best = standings.count(rival => rival.score.merit() > best)
-  ahead_at_worst = standings.count(rival => best_merit(rival) > now) - Int(best > now)
-  is_enough(ahead_at_best, best.0, contest) != is_enough(ahead_at_worst, now.0, contest)
-}
+spec fn merits_now(rows: [Standing]) -> [Merit] { rows.map(row => row.score.merit()) }
+
+spec fn merits_at_best(rows: [Standing]) -> [Merit] { rows.map(row => best_merit(row)) }
 
 spec fn best_merit(row: Standing) -> (Int, Int, Int) {
   ranking.merit_of(row.remedies.map(each => remedy.hoped_for(each)))
-}
-
-spec fn is_enough(ahead: Int, solved: Int, contest: Contest) -> Bool {
-  ahead < contest.places and solved >= contest.policy.min_solved
 }
 
 fn remedies_for(histories: [History], contest: Contest, precedents: Precedents) -> List<Remedy> {
@@ -283,9 +288,11 @@ fn standings_of(
   contest: Contest,
 ) -> List<Standing> {
   proved require remedies.size == entrants.size, history.are_entrants(entrants, contest)
+  proved require institutions.is_roster(roster, contest)
   claim result.size == entrants.size
   claim every at, row in result {
     row.team == entrants[at].name
+      and row.institution == contest.teams[at].institution
       and if entrants[at].has_confirmed_invitation {
         row.place is :qualified | :protected
       } else {
@@ -294,13 +301,12 @@ fn standings_of(
   }
 
   claim every at, row in result { row.remedies == remedies[at] and is_added_up(row, result) }
-  claim every row in result { is_placed_on_merit(row, result, contest) }
-  claim every row in result { is_placed_when_corrected(row, contest) }
-  claim every row in result { row.is_provisional == is_in_doubt(row, result, contest) }
+  claim every row in result { is_ranked(row, result, contest) }
+  claim are_placed(result, contest)
   claim every i, a in entrants {
     every j, b in entrants {
       if remedies[i] == remedies[j] and a.histories == b.histories {
-        are_treated_alike(a, result[i], b, result[j])
+        are_treated_alike(a, result[i], b, result[j], contest)
       }
     }
   }
@@ -339,19 +345,29 @@ fn standings_of(
 
   prove rows.map(row => row.score) == scores and rows.map(row => row.original_score) == originals
   prove every row in rows { is_added_up(row, rows) }
-  prove every row in rows { is_placed_on_merit(row, rows, contest) }
-  prove every row in rows { is_placed_when_corrected(row, contest) }
+  prove every row in rows { is_ranked(row, rows, contest) }
   prove every at, row in rows {
     row.score == scores[at] and hopes[at].merit() == best_merit(row)
   } by {
     ranking.score_has_merit(hopes[at], row.remedies, each => remedy.hoped_for(each))
   }
 
-  prove every at, row in rows { row.is_provisional == is_in_doubt(row, rows, contest) } by {
-    prove rows.count(rival => rival.score.merit() > best_merit(row))
-      == scores.count(rival => ranking.is_ahead(rival, hopes[at]))
-    prove rows.count(rival => best_merit(rival) > row.score.merit())
-      == hopes.count(rival => ranking.is_ahead(rival, scores[at]))
+  prove merits_now(rows) == places.merits(scores) and merits_at_best(rows) == places.merits(hopes)
+  prove every at, row in rows {
+    is_placed(row, at, merits_now(rows), merits_at_best(rows), contest)
+  }
+
+  prove every i, a in entrants {
+    every j, b in entrants {
+      if remedies[i] == remedies[j]
+          and a.histories == b.histories
+          and places.are_limited_alike(rows[i].institution, rows[j].institution, contest) {
+        outcomes[i] == outcomes[j] and corrected_outcomes[i] == corrected_outcomes[j]
+      }
+    }
+  } by {
+    places.twins_fare_alike(i, j, scores[i].merit(), places.merits(scores), contest)
+    places.twins_fare_alike(i, j, corrected[i].merit(), places.merits(corrected), contest)
   }
 
   rows
@@ -371,10 +387,10 @@ fn corrected_scores(entrants: [Entrant], contest: Contest) -> List<Score> {
     }
   }
 
+  claim places.merits(result) == corrected_merits(contest)
   claim every at, score in result {
-    score.solved == corrected_merit(entrants[at].name, contest).0
-      and result.count(rival => ranking.is_ahead(rival, score))
-        == ahead_when_corrected(entrants[at].name, contest)
+    result.count(rival => ranking.is_ahead(rival, score))
+      == ahead_when_corrected(entrants[at].name, contest)
   }
 
   scores = entrants.map(entrant => corrected_score(entrant.histories, contest.policy))

@@ -4,14 +4,20 @@ part of rejudge
 
 // A team that qualifies on the corrected verdicts alone has a place, whatever the policy and the
 // rulings give to other teams.
-pub proof fn no_remedy_costs_a_place(contest: Contest, revision: Revision, team: Team) {
-  require revise(contest) returns revision, contest.teams.has(team)
-  require qualifies_when_corrected(team.name, contest)
-  claim row_in(revision, team.name) is some(row) and row.place is not :no_place
+pub proof fn no_remedy_costs_a_place(contest: Contest, revision: Revision, at: Int) {
+  require revise(contest) returns revision, 0 <= at < contest.teams.size
+  require qualifies_when_corrected(at, contest)
+  claim row_in(revision, contest.teams[at].name) is some(row) and row.place is not :no_place
 }
 
-pub spec fn qualifies_when_corrected(team: Str, contest: Contest) -> Bool {
-  is_enough(ahead_when_corrected(team, contest), corrected_merit(team, contest).0, contest)
+// `at` is the team's position in `teams`.
+pub spec fn qualifies_when_corrected(at: Int, contest: Contest) -> Bool {
+  field = corrected_merits(contest)
+  0 <= at < field.size and places.outcome_for(at, field[at], field, contest) is :qualifies
+}
+
+pub spec fn corrected_merits(contest: Contest) -> [Merit] {
+  contest.teams.map(team => corrected_merit(team.name, contest))
 }
 
 pub spec fn ahead_when_corrected(team: Str, contest: Contest) -> Int {
@@ -168,7 +174,7 @@ pub spec fn are_same_remedy(x: Remedy?, y: Remedy?) -> Bool {
     and x?.wrongful_rejection?.submitted_at == y?.wrongful_rejection?.submitted_at
 }
 
-// With the same history on every problem, only an invitation can set two teams apart.
+// With the same history on every problem, only an invitation or a limit can set two teams apart.
 pub proof fn same_histories_same_standing(contest: Contest, revision: Revision, a: Team, b: Team) {
   require revise(contest) returns revision, contest.teams.has(a), contest.teams.has(b)
   require every problem in contest.problems {
@@ -180,12 +186,24 @@ pub proof fn same_histories_same_standing(contest: Contest, revision: Revision, 
     and x.score == y.score
     and x.rank == y.rank
     and x.corrected_rank == y.corrected_rank
-    and (x.place == y.place or a.has_confirmed_invitation != b.has_confirmed_invitation)
+    and if a.has_confirmed_invitation == b.has_confirmed_invitation
+        and places.are_limited_alike(a.institution, b.institution, contest) {
+          x.place == y.place
+            and x.is_passed_over == y.is_passed_over
+            and x.is_provisional == y.is_provisional
+        }
 
   each_team_has_one_row(contest, revision)
   corrected_merits_agree(a.name, contest, b.name, contest)
   if row_in(revision, a.name) is some(x) and row_in(revision, b.name) is some(y) {
     scores_agree(x, contest, y, contest)
+    prove is_ranked(x, revision.standings, contest) and is_ranked(y, revision.standings, contest)
+    prove x.rank == y.rank and x.corrected_rank == y.corrected_rank
+    i = contest.teams.find_where(team => team == a) else 0
+    j = contest.teams.find_where(team => team == b) else 0
+    if places.are_limited_alike(a.institution, b.institution, contest) {
+      equal_scores_are_placed_alike(in_team_order(revision.standings, contest), i, j, contest)
+    }
   }
 }
 
@@ -327,20 +345,15 @@ pub proof fn unmarked_places_are_final(
     }
   }
 
-  prove every team in contest.teams {
-    row_in(before, team.name) is some(x)
-      and row_in(after, team.name) is some(y)
-      and (x.is_provisional or x.place == y.place)
-      and not ranking.is_ahead(x.score, y.score)
-  } by {
-    if row_in(before, team.name) is some(x) and row_in(after, team.name) is some(y) {
-      rank_is_within_hopes(x, contest, before, y, ruled, after)
-      rank_is_within_hopes(x, contest, before, x, contest, before)
-      prove is_placed_on_merit(x, before.standings, contest)
-        and is_placed_on_merit(y, after.standings, ruled)
-      prove x.is_provisional == is_in_doubt(x, before.standings, contest)
-      prove is_placed_when_corrected(x, contest) and is_placed_when_corrected(y, ruled)
-    }
+  was = in_team_order(before.standings, contest)
+  now = in_team_order(after.standings, ruled)
+  prove every at, x in was { x.score.merit() <= now[at].score.merit() <= best_merit(x) } by {
+    prove is_within_hopes(contest.teams[at].name, before, after)
+  }
+
+  prove every at, x in was { x.is_provisional or x.place == now[at].place } by {
+    unmarked_outcome_is_final(at, was, contest, now, ruled)
+    prove is_fair_to(contest.teams[at], x) and is_fair_to(contest.teams[at], now[at])
   }
 }
 
@@ -391,7 +404,9 @@ pub proof fn settled_places_are_not_marked(contest: Contest, revision: Revision)
     ranking.score_has_merit(row.score, row.remedies, each => each.solve)
   }
 
-  prove every row in revision.standings { not is_in_doubt(row, revision.standings, contest) }
+  rows = in_team_order(revision.standings, contest)
+  prove merits_at_best(rows) == merits_now(rows)
+  prove every row in rows { not row.is_provisional }
 }
 
 pub spec fn remedy_in(revision: Revision, team: Str, problem: Str) -> Remedy? {
@@ -410,4 +425,69 @@ pub spec fn is_in_a_case(revision: Revision, team: Str, problem: Str) -> Bool {
 // They're from the same team, for the same problem.
 pub spec fn is_beside(a: Submission, b: Submission) -> Bool {
   a.team == b.team and a.problem == b.problem
+}
+
+// Where no team has a limit, places, marks and extra places go by rank alone.
+pub proof fn without_limits_places_go_by_rank(contest: Contest, revision: Revision) {
+  require revise(contest) returns revision, places.has_no_limits(contest)
+
+  spec standings = revision.standings
+  claim every row in standings { goes_by_rank(row, standings, contest) }
+  claim revision.waivers.is_empty()
+  claim revision.extra_places.for_remedies == standings.count(row => row.place is :entitled)
+
+  // No place is asked for a tie unless the first team past the line is level with the one above.
+  claim if revision.extra_places.for_ties > 0 { has_tie_across(standings, contest.places) }
+
+  rows = in_team_order(standings, contest)
+  prove every at, row in rows { goes_by_rank(row, standings, contest) } by {
+    row_goes_by_rank(at, contest, revision)
+  }
+
+  permutation_has_same_items(standings, rows)
+  prove every row in standings { goes_by_rank(row, standings, contest) }
+  if standings.count(row => row.place is :qualified) > contest.places {
+    too_many_qualify_only_on_a_tie(standings, contest)
+  }
+
+  if standings.find_where(row => row.place is :entitled) is some(at) {
+    entitled_only_when_full(standings, at, contest)
+  }
+
+  places_add_up(standings)
+}
+
+pub spec fn goes_by_rank(row: Standing, standings: [Standing], contest: Contest) -> Bool {
+  is_placed_on_rank(row, standings, contest)
+    and is_entitled_on_rank(row, contest)
+    and row.is_provisional == is_in_doubt_on_rank(row, standings, contest)
+    and not row.is_passed_over
+}
+
+pub spec fn is_placed_on_rank(row: Standing, standings: [Standing], contest: Contest) -> Bool {
+  ahead = standings.count(rival => ranking.is_ahead(rival.score, row.score))
+  row.rank == ahead + 1
+    and (row.place is :qualified) == places.is_enough(ahead, row.score.solved, contest)
+}
+
+pub spec fn is_entitled_on_rank(row: Standing, contest: Contest) -> Bool {
+  row.place is :qualified | :protected
+    or (row.place is :entitled) == places.is_enough(
+      ahead_when_corrected(row.team, contest),
+      corrected_merit(row.team, contest).0,
+      contest,
+    )
+}
+
+pub spec fn is_in_doubt_on_rank(row: Standing, standings: [Standing], contest: Contest) -> Bool {
+  now = row.score.merit()
+  best = best_merit(row)
+  ahead_at_best = standings.count(rival => rival.score.merit() > best)
+  ahead_at_worst = standings.count(rival => best_merit(rival) > now) - Int(best > now)
+  places.is_enough(ahead_at_best, best.0, contest)
+    != places.is_enough(ahead_at_worst, now.0, contest)
+}
+
+pub spec fn has_tie_across(standings: [Standing], line: Int) -> Bool {
+  0 < line < standings.size and standings[line].score == standings[line - 1].score
 }

@@ -1,5 +1,5 @@
 // Checks the institutions' limits, and sorts the teams by institution.
-import ./contest { Contest, Invalid, Team }
+import ./contest { Contest, InstitutionLimit, Invalid, Team }
 
 // The teams that have no institution share one with no name and no limit.
 // `teams` are positions in the contest's list.
@@ -12,14 +12,31 @@ pub data Roster {
 
 // Fails if an institution's name is empty, or a limit is repeated or is for no team's institution.
 pub fn roster(contest: Contest) -> Roster {
+  claim succeeds == are_sound(contest)
+  claim if succeeds { is_roster(result, contest) }
+
   if contest.teams.first_where(team => team.institution == "") is some(team) {
     fail Invalid.empty_institution(team.name)
   }
 
   var positions = Map<Text?, Int>(), institutions = List<Institution>(), homes = List<Int>()
   for at, team in contest.teams {
+    invariant institutions.map(each => each.name) == names_of(contest.teams[..at])
+    invariant every name: Text? {
+      positions.get(name) == institutions.find_where(each => each.name == name)
+    }
+
+    invariant every each in institutions {
+      each.limit == limit_under(each.name, [], contest.places_per_institution)
+        and each.teams
+          == range_list(0, at).filter(other => is_from(each.name, other, contest.teams))
+    }
+
+    invariant are_homes(homes, institutions.map(each => each.name), contest.teams[..at])
+
     home = positions.get_or_insert(team.institution, institutions.size)
     if home == institutions.size {
+      proof filter_none(range_list(0, at), other => is_from(team.institution, other, contest.teams))
       limit = if team.institution is none { none } else { contest.places_per_institution }
       institutions.push(Institution { name: team.institution, limit, teams: [] })
     }
@@ -28,8 +45,25 @@ pub fn roster(contest: Contest) -> Roster {
     homes.push(home)
   }
 
+  spec grouped = institutions
   var overridden = Set<Text>()
-  for entry in contest.institution_limits {
+  for done, entry in contest.institution_limits {
+    invariant every name: Text {
+      overridden.has(name)
+        == contest.institution_limits[..done].any(each => each.institution == name)
+    }
+
+    invariant are_sound_limits(contest.institution_limits[..done], contest.teams)
+    invariant institutions.size == grouped.size and every at, each in institutions {
+      each.name == grouped[at].name
+        and each.teams == grouped[at].teams
+        and each.limit == limit_under(
+          each.name,
+          contest.institution_limits[..done],
+          contest.places_per_institution,
+        )
+    }
+
     name = entry.institution
     home = positions.get(name) else fail Invalid.unknown_institution(name)
     if overridden.has(name) { fail Invalid.duplicate_limit(name) }
@@ -38,4 +72,62 @@ pub fn roster(contest: Contest) -> Roster {
   }
 
   Roster { institutions, homes }
+}
+
+// The institutions and limits that must be accepted.
+pub spec fn are_sound(contest: Contest) -> Bool {
+  (every team in contest.teams { team.institution != "" })
+    and are_sound_limits(contest.institution_limits, contest.teams)
+}
+
+spec fn are_sound_limits(limits: [InstitutionLimit], teams: [Team]) -> Bool {
+  limits.all_distinct(each => each.institution)
+    and every each in limits { teams.any(team => team.institution == each.institution) }
+}
+
+pub spec fn is_roster(roster: Roster, contest: Contest) -> Bool {
+  roster.institutions.map(each => each.name) == names_of(contest.teams)
+    and are_homes(roster.homes, names_of(contest.teams), contest.teams)
+    and every each in roster.institutions {
+      each.limit == limit_of(each.name, contest) and each.teams == members(each.name, contest.teams)
+    }
+}
+
+spec fn are_homes(homes: [Int], names: [Text?], teams: [Team]) -> Bool {
+  homes.size == teams.size and every at, home in homes {
+    0 <= home < names.size and names[home] == teams[at].institution
+  }
+}
+
+pub spec fn limit_of(institution: Text?, contest: Contest) -> Size? {
+  limit_under(institution, contest.institution_limits, contest.places_per_institution)
+}
+
+spec fn limit_under(institution: Text?, limits: [InstitutionLimit], general: Size?) -> Size? {
+  name = institution else return none
+  limits.first_where(each => each.institution == name)?.places else general
+}
+
+// Each of the teams' institutions once, in the order of their first teams.
+pub spec fn names_of(teams: [Team]) -> [Text?] {
+  claim result.all_distinct(name => name)
+  claim every team in teams { result.has(team.institution) }
+  claim every name in result { teams.any(team => team.institution == name) }
+
+  last = teams.last() else return []
+  earlier = names_of(teams[..teams.size - 1])
+  if earlier.has(last.institution) { earlier } else { earlier + [last.institution] }
+}
+
+// The positions of the institution's teams.
+pub spec fn members(institution: Text?, teams: [Team]) -> [Int] {
+  claim every at in result {
+    0 <= at < teams.size and teams[at].institution == institution
+  }
+
+  range_list(0, teams.size).filter(at => is_from(institution, at, teams))
+}
+
+pub spec fn is_from(institution: Text?, at: Int, teams: [Team]) -> Bool {
+  0 <= at < teams.size and teams[at].institution == institution
 }

@@ -1,4 +1,3 @@
-import ./contest { InstitutionLimit }
 import ./helpers { limit_on, solving_in_turn, two_from_the_north }
 
 test "an institution's own limit overrides the general one, or stands without it" {

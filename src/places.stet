@@ -1,7 +1,9 @@
 // Decides who goes through to the next round, and how many extra places that takes.
-import ./contest { Contest }
-import ./institutions { Institution, Roster }
-import ./ranking { Score }
+part proofs/limits, proofs/qualifying
+
+import ./contest { Contest, Team }
+import ./institutions { Institution, Roster, is_roster, limit_of, members, names_of }
+import ./ranking { Merit, Score, is_ahead }
 
 // A `protected` team no longer qualifies, but keeps its confirmed invitation. An `entitled` one
 // qualifies on the corrected verdicts alone, and was only overtaken through other teams' remedies.
@@ -32,11 +34,19 @@ pub fn outcomes(
   roster: Roster,
   contest: Contest,
 ) -> List<Outcome> {
+  proved require is_roster(roster, contest)
+  proved require scores.size == contest.teams.size, field.size == scores.size
+  claim result.size == scores.size
+  claim every at, score in scores {
+    result[at] == outcome_for(at, score.merit(), merits(field), contest)
+  }
+
   sides = roster.institutions.map(each => side_of(each, field))
   counted = ranking.best_first(within_limits(sides, roster.institutions))
   List.filled_by(scores.size, at => {
     score = scores[at]
     home = roster.homes[at]
+    proof sides_count_rivals(at, score, field, sides, roster, contest)
 
     // A team can't be beaten by its own better outcome. If the others fill its institution's limit,
     // that made no difference to the count.
@@ -49,16 +59,93 @@ pub fn outcomes(
   })
 }
 
+// The rule on qualifying, for the team at `at` if it has the score `own`. `field` has each team's
+// score, in the contest's order.
+pub spec fn outcome_for(at: Int, own: Merit, field: [Merit], contest: Contest) -> Outcome {
+  institution = contest.teams.get(at)?.institution
+  if not is_enough(counted_ahead(at, own, field, contest), own.0, contest) {
+    :falls_short
+  } else if limit_of(institution, contest) is some(limit)
+      and ahead_from(institution, at, own, field, contest.teams) >= limit {
+    :over_limit
+  } else {
+    :qualifies
+  }
+}
+
+pub spec fn is_enough(ahead: Int, solved: Int, contest: Contest) -> Bool {
+  ahead < contest.places and solved >= contest.policy.min_solved
+}
+
+pub spec fn has_no_limits(contest: Contest) -> Bool {
+  every team in contest.teams { limit_of(team.institution, contest) is none }
+}
+
+// They're the same institution, or neither has a limit.
+pub spec fn are_limited_alike(a: Text?, b: Text?, contest: Contest) -> Bool {
+  a == b or limit_of(a, contest) is none and limit_of(b, contest) is none
+}
+
+// No institution counts against a team for more than its limit.
+pub spec fn counted_ahead(at: Int, own: Merit, field: [Merit], contest: Contest) -> Int {
+  names_of(contest.teams)
+    .sum(name => capped(ahead_from(name, at, own, field, contest.teams), limit_of(name, contest)))
+}
+
+pub spec fn ahead_from(
+  institution: Text?,
+  at: Int,
+  own: Merit,
+  field: [Merit],
+  teams: [Team],
+) -> Int {
+  members(institution, teams).count(other => other != at and is_above(other, own, field))
+}
+
+pub spec fn is_above(at: Int, own: Merit, field: [Merit]) -> Bool {
+  0 <= at < field.size and field[at] > own
+}
+
+pub spec fn capped(count: Int, limit: Size?) -> Int {
+  if limit is some(most) { min(count, most) } else { count }
+}
+
+pub spec fn merits(scores: [Score]) -> [Merit] { scores.map(score => score.merit()) }
+
 // The institution's scores. If it has a limit, they're best first.
 fn side_of(institution: Institution, field: [Score]) -> List<Score> {
+  proved require every at in institution.teams { 0 <= at < field.size }
+  claim is_side(result, institution, field)
+
   side = institution.teams.map(at => field[at])
   if institution.limit is none { side } else { ranking.best_first(side) }
 }
 
 // The scores that count against other teams.
 fn within_limits(sides: [List<Score>], institutions: [Institution]) -> List<Score> {
+  proved require sides.size == institutions.size
+  proved require every at, side in sides {
+    institutions[at].limit is none or ranking.is_in_order(side)
+  }
+
+  claim every score: Score {
+    result.count(rival => is_ahead(rival, score))
+      == counted_in(sides, institutions, sides.size, score)
+  }
+
   var counted = List<Score>()
   for at, side in sides {
+    invariant every score: Score {
+      counted.count(rival => is_ahead(rival, score)) == counted_in(sides, institutions, at, score)
+    }
+
+    prove every score: Score {
+      side.first_items(institutions[at].limit else side.size).count(rival => is_ahead(rival, score))
+        == capped(side.count(rival => is_ahead(rival, score)), institutions[at].limit)
+    } by {
+      if institutions[at].limit is some(limit) { the_best_count_first(side, limit, score) }
+    }
+
     counted.extend(side.first_items(institutions[at].limit else side.size))
   }
 
@@ -79,7 +166,13 @@ pub fn extra_places(awarded: [Place], hopefuls: Size, available: Size) -> ExtraP
   claim 0 <= result.for_invitations <= awarded.count(place => place is :protected)
   claim result.for_ties + result.for_invitations + result.for_remedies
     == max(awarded.count(place => place is not :no_place) - available, 0)
-  claim result.for_remedies == awarded.count(place => place is :entitled)
+  claim result.for_ties + result.for_invitations == max(
+    awarded.count(place => place is :qualified)
+      + awarded.count(place => place is :protected)
+      - available,
+    0,
+  )
+  claim 0 <= result.for_remedies <= awarded.count(place => place is :entitled)
   claim result.at_most
     == max(awarded.count(place => place is not :no_place) + hopefuls - available, 0)
 
@@ -96,13 +189,53 @@ pub fn extra_places(awarded: [Place], hopefuls: Size, available: Size) -> ExtraP
 }
 
 // `awarded` is in the order of the contest's teams.
-pub fn waivers(awarded: [Place], roster: Roster) -> List<Waiver> {
-  roster.institutions.filter_map(each => {
-    limit = try each.limit
+pub fn waivers(awarded: [Place], roster: Roster, contest: ProofOnly<Contest>) -> List<Waiver> {
+  proved require is_roster(roster, contest), awarded.size == contest.teams.size
+  claim are_waivers(result, awarded, contest)
+
+  prove every each in roster.institutions {
+    each.teams.count(at => awarded.get(at) != :no_place)
+      == seated_from(each.name, awarded, contest.teams)
+  }
+
+  var found = List<Waiver>()
+  for done, each in roster.institutions {
+    invariant lists_waivers(found, names_of(contest.teams)[..done], awarded, contest)
+
+    name = each.name else continue
+    limit = each.limit else continue
     places = each.teams.count(at => awarded[at] is not :no_place)
-    if places <= limit { return none }
-    Waiver { institution: try each.name, limit, places }
+    prove places == seated_from(each.name, awarded, contest.teams)
+    if places > limit { found.push(Waiver { institution: name, limit, places }) }
+  }
+
+  found
+}
+
+// There's one for each institution that's over its limit, in the order of their first teams.
+pub spec fn are_waivers(waivers: [Waiver], awarded: [Place], contest: Contest) -> Bool {
+  lists_waivers(waivers, names_of(contest.teams), awarded, contest)
+}
+
+spec fn lists_waivers(
+  waivers: [Waiver],
+  names: [Text?],
+  awarded: [Place],
+  contest: Contest,
+) -> Bool {
+  over = names.filter(name => {
+    limit_of(name, contest) is some(limit) and seated_from(name, awarded, contest.teams) > limit
   })
+
+  waivers.size == over.size and every at, waiver in waivers {
+    over[at] == waiver.institution
+      and limit_of(over[at], contest) == waiver.limit
+      and seated_from(over[at], awarded, contest.teams) == waiver.places
+  }
+}
+
+pub spec fn seated_from(institution: Text?, awarded: [Place], teams: [Team]) -> Int {
+  members(institution, teams).count(at => awarded.get(at) != :no_place)
 }
 
 // Says for each team whether the open cases might change whether it qualifies. `scores` counts
@@ -114,9 +247,22 @@ pub fn provisional(
   roster: Roster,
   contest: Contest,
 ) -> List<Bool> {
-  proved require hopes.size == scores.size
+  proved require is_roster(roster, contest)
+  proved require scores.size == contest.teams.size, hopes.size == scores.size
+  claim result.size == scores.size
+  claim every at, is_marked in result {
+    is_marked == is_in_doubt(at, merits(scores), merits(hopes), contest)
+  }
 
   at_best = outcomes(hopes, scores, roster, contest)
   at_worst = outcomes(scores, hopes, roster, contest)
   List.filled_by(scores.size, at => at_best[at] is :qualifies and at_worst[at] is not :qualifies)
+}
+
+// The team would qualify if only its own open cases were upheld, and wouldn't if only its rivals'
+// were. `unmarked_places_are_final` shows that no other place can change.
+pub spec fn is_in_doubt(at: Int, now: [Merit], best: [Merit], contest: Contest) -> Bool {
+  0 <= at < min(now.size, best.size)
+    and outcome_for(at, best[at], now, contest) is :qualifies
+    and outcome_for(at, now[at], best, contest) is not :qualifies
 }

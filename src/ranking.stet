@@ -27,6 +27,8 @@ pub spec fn adds_up(score: Score, solves: [Solve]) -> Bool {
 }
 
 // A score as a key, for claims about results that no Score was made for. The higher key is ahead.
+pub type Merit = (Int, Int, Int)
+
 pub spec fn Score.merit(self) -> (Int, Int, Int) { (@solved, -@penalty, -@last_solve) }
 
 // `results` has a team's solve on each problem, or none.
@@ -73,12 +75,19 @@ pub fn ranks(scores: [Score], field: [Score]) -> List<Int> {
   scores.map(score => 1 + count_ahead(sorted, score))
 }
 
+pub spec fn is_in_order(scores: [Score]) -> Bool { scores.sorted((a, b) => is_ahead(a, b)) }
+
 pub fn best_first(take scores: List<Score>) -> List<Score> {
+  claim is_permutation(result, old scores) and is_in_order(result)
+
   scores.sort_with((a, b) => a.beats(b))
   scores
 }
 
 // How many of `sorted`, which is best first, beat the score.
 pub fn count_ahead(sorted: [Score], score: Score) -> Int {
+  proved require is_in_order(sorted)
+  claim result == sorted.count(rival => is_ahead(rival, score))
+
   sorted.partition_point(rival => rival.beats(score))
 }

@@ -28,22 +28,24 @@ spec fn is_scored(row: Standing, contest: Contest) -> Bool {
 proof fn scores_agree(x: Standing, of_x: Contest, y: Standing, of_y: Contest) {
   require have_same_rules(of_x, of_y), is_scored(x, of_x), is_scored(y, of_y)
   require every problem in of_x.problems { are_alike(problem, x.team, of_x, y.team, of_y) }
-  claim x.score == y.score
+  claim x.score == y.score and best_merit(x) == best_merit(y)
 
   tried = history.problems_tried(of_x, x.team)
   history.same_problems_tried(of_x, x.team, of_y, y.team)
-  prove every at, own in x.remedies { own.solve == y.remedies[at].solve } by {
+  prove every at, own in x.remedies { are_same_remedy(own, y.remedies[at]) } by {
     prove own.problem == tried[at] and y.remedies[at].problem == tried[at]
     remedies_agree(own, x.team, of_x, y.remedies[at], y.team, of_y)
   }
 
+  prove x.remedies.map(each => remedy.hoped_for(each))
+    == y.remedies.map(each => remedy.hoped_for(each))
   ranking.score_has_merit(x.score, x.remedies, each => each.solve)
   ranking.score_has_merit(y.score, y.remedies, each => each.solve)
 }
 
 proof fn same_scores_same_places(a: Contest, before: Revision, b: Contest, after: Revision) {
   require revise(a) returns before, revise(b) returns after
-  require have_same_rules(a, b), have_same_histories(a, b), a.places == b.places
+  require have_same_rules(a, b), have_same_histories(a, b), places.have_same_places(a, b)
   require every team in a.teams {
     row_in(before, team.name)?.score == row_in(after, team.name)?.score
   }
@@ -63,7 +65,7 @@ proof fn same_scores_same_places(a: Contest, before: Revision, b: Contest, after
     row_in(before, team.name)?.rank == row_in(after, team.name)?.rank
   } by {
     if row_in(before, team.name) is some(x) and row_in(after, team.name) is some(y) {
-      prove is_placed_on_merit(x, before.standings, a) and is_placed_on_merit(y, after.standings, b)
+      prove is_ranked(x, before.standings, a) and is_ranked(y, after.standings, b)
       prove x.score == y.score
       count_by_team(a, before, rival => ranking.is_ahead(rival.score, x.score))
       count_by_team(b, after, rival => ranking.is_ahead(rival.score, y.score))
@@ -73,5 +75,17 @@ proof fn same_scores_same_places(a: Contest, before: Revision, b: Contest, after
         other => row_in(after, other.name) is some(row) and ranking.is_ahead(row.score, y.score),
       )
     }
+  }
+
+  was = in_team_order(before.standings, a)
+  now = in_team_order(after.standings, b)
+  prove every at, x in was { x.score == now[at].score } by {
+    prove row_in(before, a.teams[at].name) == x and row_in(after, a.teams[at].name) == now[at]
+  }
+
+  prove merits_now(was) == merits_now(now)
+  prove every at, x in was { x.place == now[at].place } by {
+    places.same_places_same_outcome(at, x.score.merit(), merits_now(was), a, b)
+    prove is_fair_to(a.teams[at], x) and is_fair_to(a.teams[at], now[at])
   }
 }

@@ -25,16 +25,27 @@ spec fn have_same_histories(a: Contest, b: Contest) -> Bool {
 
 proof fn corrected_rankings_agree(a: Contest, b: Contest) {
   require history.is_sound_log(a), history.is_sound_log(b)
-  require have_same_rules(a, b), have_same_histories(a, b), a.places == b.places
+  require have_same_rules(a, b), have_same_histories(a, b), places.have_same_places(a, b)
   claim every team in a.teams {
     ahead_when_corrected(team.name, a) == ahead_when_corrected(team.name, b)
-      and qualifies_when_corrected(team.name, a) == qualifies_when_corrected(team.name, b)
+  }
+
+  claim every at in 0..a.teams.size {
+    qualifies_when_corrected(at, a) == qualifies_when_corrected(at, b)
   }
 
   prove every team in a.teams {
     corrected_merit(team.name, a) == corrected_merit(team.name, b)
   } by {
     corrected_merits_agree(team.name, a, team.name, b)
+  }
+
+  field = corrected_merits(a)
+  prove field == corrected_merits(b)
+  prove every at, own in field {
+    places.outcome_for(at, own, field, a) == places.outcome_for(at, own, field, b)
+  } by {
+    places.same_places_same_outcome(at, own, field, a, b)
   }
 }
 
@@ -56,10 +67,10 @@ proof fn remedies_take_no_solve_away(row: Standing, contest: Contest) {
 // An entitled team has solved enough, so it missed out on rank alone, and the teams above the line
 // have solved enough too.
 proof fn entitled_only_when_full(standings: [Standing], at: Int, contest: Contest) {
-  require every row in standings { is_placed_on_merit(row, standings, contest) }
+  require every row in standings { is_placed_on_rank(row, standings, contest) }
   require is_best_first(standings, contest.teams)
   require 0 <= at < standings.size, standings[at].place is :entitled
-  require is_scored(standings[at], contest), is_placed_when_corrected(standings[at], contest)
+  require is_scored(standings[at], contest), is_entitled_on_rank(standings[at], contest)
   claim standings.count(row => row.place is :qualified) >= contest.places
 
   line = contest.places

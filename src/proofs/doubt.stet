@@ -60,45 +60,24 @@ spec fn is_within_hopes(team: Str, before: Revision, after: Revision) -> Bool {
     and x.score.merit() <= y.score.merit() <= best_merit(x)
 }
 
-proof fn rank_is_within_hopes(
-  x: Standing,
+// `was` and `now` are the rows before and after the rulings, in the order of `teams`.
+proof fn unmarked_outcome_is_final(
+  at: Int,
+  was: [Standing],
   contest: Contest,
-  before: Revision,
-  y: Standing,
+  now: [Standing],
   ruled: Contest,
-  after: Revision,
 ) {
-  require revise(contest) returns before, revise(ruled) returns after, contest.teams == ruled.teams
-  require every team in contest.teams { is_within_hopes(team.name, before, after) }
-  require row_in(before, x.team) == x, row_in(after, x.team) == y
+  require places.have_same_places(contest, ruled), are_placed(was, contest), are_placed(now, ruled)
+  require was.size == now.size, 0 <= at < was.size
+  require every i, x in was { x.score.merit() <= now[i].score.merit() <= best_merit(x) }
+  claim was[at].is_provisional or (was[at].place is :qualified) == (now[at].place is :qualified)
 
-  spec ahead = after.standings.count(rival => ranking.is_ahead(rival.score, y.score))
-  claim before.standings.count(rival => rival.score.merit() > best_merit(x)) <= ahead
-  claim ahead
-    <= before.standings.count(rival => best_merit(rival) > x.score.merit())
-      - Int(best_merit(x) > x.score.merit())
-
-  each_team_has_one_row(contest, before)
-  count_by_team(ruled, after, rival => ranking.is_ahead(rival.score, y.score))
-  count_by_team(contest, before, rival => rival.score.merit() > best_merit(x))
-  count_by_team(contest, before, rival => best_merit(rival) > x.score.merit())
-  prove is_within_hopes(x.team, before, after)
-  prove contest.teams.count(
-    team => row_in(before, team.name) is some(row) and row.score.merit() > best_merit(x)
-  )
-    <= contest.teams.count(
-      team => row_in(after, team.name) is some(row) and ranking.is_ahead(row.score, y.score)
-    )
-  count_grows(
-    contest.teams,
-    contest.teams.find_where(team => team.name == x.team) else 0,
-    team => row_in(after, team.name) is some(row) and ranking.is_ahead(row.score, y.score),
-    team => row_in(before, team.name) is some(row) and best_merit(row) > x.score.merit(),
-  )
-}
-
-proof fn count_grows(teams: [Team], at: Int, narrow: fn(Team) -> Bool, wide: fn(Team) -> Bool) {
-  require 0 <= at < teams.size, not narrow(teams[at])
-  require every team in teams { wide(team) or not narrow(team) }
-  claim teams.count(narrow) + Int(wide(teams[at])) <= teams.count(wide)
+  low = merits_now(was)
+  real = merits_now(now)
+  high = merits_at_best(was)
+  places.better_odds(at, low[at], high, contest, real[at], real, ruled)
+  places.better_odds(at, real[at], real, ruled, high[at], low, contest)
+  places.better_odds(at, low[at], high, contest, low[at], low, contest)
+  places.better_odds(at, low[at], low, contest, high[at], low, contest)
 }

@@ -16,7 +16,7 @@ proof fn ahead_means_higher_rank(standings: [Standing], a: Score, b: Score) {
 }
 
 proof fn rank_is_at_most_position(standings: [Standing], at: Int, contest: Contest) {
-  require every row in standings { is_placed_on_merit(row, standings, contest) }
+  require every row in standings { is_placed_on_rank(row, standings, contest) }
   require is_best_first(standings, contest.teams), 0 <= at < standings.size
   claim standings[at].rank <= at + 1
 
@@ -26,7 +26,7 @@ proof fn rank_is_at_most_position(standings: [Standing], at: Int, contest: Conte
 }
 
 proof fn too_many_qualify_only_on_a_tie(standings: [Standing], contest: Contest) {
-  require every row in standings { is_placed_on_merit(row, standings, contest) }
+  require every row in standings { is_placed_on_rank(row, standings, contest) }
   require is_best_first(standings, contest.teams)
   require standings.count(row => row.place is :qualified) > contest.places
   claim has_tie_across(standings, contest.places)

@@ -1,0 +1,107 @@
+// Lemmas about the rows in the order of `teams`.
+part of rejudge
+
+proof fn team_order_undoes_sorting(sorted: [Standing], rows: [Standing], contest: Contest) {
+  require is_permutation(sorted, rows), contest.teams.all_distinct(team => team.name)
+  require rows.size == contest.teams.size,
+    every at, row in rows { row.team == contest.teams[at].name }
+  claim every at, team in contest.teams {
+    sorted.first_where(row => row.team == team.name) == rows[at]
+  }
+
+  claim in_team_order(sorted, contest) == rows
+
+  permutation_has_same_items(sorted, rows)
+  prove every at, team in contest.teams {
+    sorted.first_where(row => row.team == team.name) == rows[at]
+  } by {
+    prove sorted.has(rows[at])
+  }
+
+  finds_every_row(contest.teams, rows, team => sorted.first_where(row => row.team == team.name))
+}
+
+proof fn finds_every_row(teams: [Team], rows: [Standing], find: fn(Team) -> Standing?) {
+  require rows.size == teams.size, every at, team in teams { find(team) == rows[at] }
+  claim teams.filter_map(find) == rows
+  decreases teams.size
+
+  if teams.size > 0 {
+    finds_every_row(teams[..teams.size - 1], rows[..rows.size - 1], find)
+  }
+}
+
+proof fn equal_scores_are_placed_alike(rows: [Standing], i: Int, j: Int, contest: Contest) {
+  require are_placed(rows, contest),
+    rows.size == contest.teams.size,
+    0 <= i < rows.size,
+    0 <= j < rows.size
+  require places.are_limited_alike(
+    contest.teams[i].institution,
+    contest.teams[j].institution,
+    contest,
+  )
+  require rows[i].score == rows[j].score, best_merit(rows[i]) == best_merit(rows[j])
+  require corrected_merits(contest)[i] == corrected_merits(contest)[j]
+
+  spec x = rows[i]
+  spec y = rows[j]
+  claim x.is_provisional == y.is_provisional
+  claim (x.place is :qualified) == (y.place is :qualified)
+  claim if (x.place is :protected) == (y.place is :protected) {
+    x.place == y.place and x.is_passed_over == y.is_passed_over
+  }
+
+  now = merits_now(rows)
+  best = merits_at_best(rows)
+  corrected = corrected_merits(contest)
+  places.twins_fare_alike(i, j, now[i], now, contest)
+  places.twins_fare_alike(i, j, best[i], now, contest)
+  places.twins_fare_alike(i, j, now[i], best, contest)
+  places.twins_fare_alike(i, j, corrected[i], corrected, contest)
+}
+
+proof fn row_goes_by_rank(at: Int, contest: Contest, revision: Revision) {
+  require revise(contest) returns revision,
+    places.has_no_limits(contest),
+    0 <= at < contest.teams.size
+
+  spec standings = revision.standings
+  spec rows = in_team_order(standings, contest)
+  claim goes_by_rank(rows[at], standings, contest)
+
+  row = rows[at]
+  now = merits_now(rows)
+  best = merits_at_best(rows)
+  corrected = corrected_merits(contest)
+  prove standings.has(row) and row.team == contest.teams[at].name
+  prove is_placed(row, at, now, best, contest) and is_ranked(row, standings, contest)
+  prove every i, each in rows { now[i] <= best[i] } by {
+    prove standings.has(each)
+    rulings_keep_score_within_hopes(each, contest, each, contest)
+  }
+
+  prove is_placed_on_rank(row, standings, contest) and not row.is_passed_over by {
+    places.only_rank_counts(at, now[at], now, contest)
+    prove now.count(each => each > now[at])
+      == rows.count(rival => ranking.is_ahead(rival.score, row.score))
+  }
+
+  prove is_entitled_on_rank(row, contest) by {
+    places.only_rank_counts(at, corrected[at], corrected, contest)
+    prove corrected.count(each => each > corrected[at]) == ahead_when_corrected(row.team, contest)
+  }
+
+  prove row.is_provisional == is_in_doubt_on_rank(row, standings, contest) by {
+    places.only_rank_counts(at, best[at], now, contest)
+    places.only_rank_counts(at, now[at], best, contest)
+    places.better_odds(at, now[at], best, contest, best[at], now, contest)
+    prove now.count(each => each > best[at])
+      == standings.count(rival => rival.score.merit() > best_merit(row))
+    prove now[at] == row.score.merit()
+    prove best.count(each => each > now[at])
+      == rows.count(rival => best_merit(rival) > row.score.merit())
+    prove best.count(each => each > now[at])
+      == standings.count(rival => best_merit(rival) > row.score.merit())
+  }
+}
