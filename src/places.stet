@@ -1,5 +1,5 @@
 // Decides who goes through to the next round, and how many extra places that takes.
-part proofs/limits, proofs/qualifying
+part proofs/limits, proofs/qualifying, proofs/filling
 
 import ./contest { Contest, Team }
 import ./institutions { Institution, Roster, is_roster, limit_of, members, names_of }
@@ -223,15 +223,17 @@ spec fn lists_waivers(
   awarded: [Place],
   contest: Contest,
 ) -> Bool {
-  over = names.filter(name => {
-    limit_of(name, contest) is some(limit) and seated_from(name, awarded, contest.teams) > limit
-  })
-
+  over = names.filter(name => is_over(name, awarded, contest))
   waivers.size == over.size and every at, waiver in waivers {
     over[at] == waiver.institution
       and limit_of(over[at], contest) == waiver.limit
       and seated_from(over[at], awarded, contest.teams) == waiver.places
   }
+}
+
+spec fn is_over(institution: Text?, awarded: [Place], contest: Contest) -> Bool {
+  limit_of(institution, contest) is some(limit)
+    and seated_from(institution, awarded, contest.teams) > limit
 }
 
 pub spec fn seated_from(institution: Text?, awarded: [Place], teams: [Team]) -> Int {

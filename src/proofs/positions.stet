@@ -105,3 +105,47 @@ proof fn row_goes_by_rank(at: Int, contest: Contest, revision: Revision) {
       == standings.count(rival => best_merit(rival) > row.score.merit())
   }
 }
+
+proof fn qualified_rows_are_through(contest: Contest, revision: Revision) {
+  require revise(contest) returns revision
+
+  spec rows = in_team_order(revision.standings, contest)
+  claim every at, row in rows {
+    revision.standings.has(row)
+      and row.team == contest.teams[at].name
+      and row.institution == contest.teams[at].institution
+      and (row.place is :qualified) == places.is_through(at, merits_now(rows), contest)
+  }
+}
+
+// `by_position` is the same test as `by_row`, given the row's position in `teams`.
+proof fn count_by_position(
+  contest: Contest,
+  revision: Revision,
+  institution: Text?,
+  by_row: fn(Standing) -> Bool,
+  by_position: fn(Int) -> Bool,
+) {
+  require revise(contest) returns revision
+
+  spec rows = in_team_order(revision.standings, contest)
+
+  require every at, row in rows { by_row(row) == by_position(at) }
+
+  claim revision.standings.count(by_row) == range_list(0, contest.teams.size).count(by_position)
+  claim revision.standings.count(row => row.institution == institution and by_row(row))
+    == institutions.members(institution, contest.teams).count(by_position)
+
+  all = range_list(0, contest.teams.size)
+  prove rows.count(by_row) == all.count(by_position)
+  prove rows.count(row => row.institution == institution and by_row(row))
+    == all.count(at => institutions.is_from(institution, at, contest.teams) and by_position(at))
+  prove revision.standings.count(row => row.institution == institution and by_row(row))
+    == rows.count(row => row.institution == institution and by_row(row))
+  members_are_counted(institution, contest.teams, by_position)
+}
+
+proof fn members_are_counted(institution: Text?, teams: [Team], test: fn(Int) -> Bool) {
+  claim institutions.members(institution, teams).count(test) == range_list(0, teams.size)
+    .count(at => institutions.is_from(institution, at, teams) and test(at))
+}
