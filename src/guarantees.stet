@@ -446,7 +446,6 @@ pub proof fn only_qualified_teams_keep_us_out(contest: Contest, revision: Revisi
   at = rows.find_where(row => row == us) else 0
   prove rows.has(us) and rows[at] == us
   own = us.score.merit()
-  prove now[at] == own and contest.teams[at].institution == us.institution
   places.only_qualifiers_keep_a_team_out(at, own, now, contest)
   count_by_position(
     contest,

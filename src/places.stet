@@ -193,11 +193,6 @@ pub fn waivers(awarded: [Place], roster: Roster, contest: ProofOnly<Contest>) ->
   proved require is_roster(roster, contest), awarded.size == contest.teams.size
   claim are_waivers(result, awarded, contest)
 
-  prove every each in roster.institutions {
-    each.teams.count(at => awarded.get(at) != :no_place)
-      == seated_from(each.name, awarded, contest.teams)
-  }
-
   var found = List<Waiver>()
   for done, each in roster.institutions {
     invariant lists_waivers(found, names_of(contest.teams)[..done], awarded, contest)

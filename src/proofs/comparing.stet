@@ -30,10 +30,8 @@ proof fn scores_agree(x: Standing, of_x: Contest, y: Standing, of_y: Contest) {
   require every problem in of_x.problems { are_alike(problem, x.team, of_x, y.team, of_y) }
   claim x.score == y.score and best_merit(x) == best_merit(y)
 
-  tried = history.problems_tried(of_x, x.team)
   history.same_problems_tried(of_x, x.team, of_y, y.team)
   prove every at, own in x.remedies { are_same_remedy(own, y.remedies[at]) } by {
-    prove own.problem == tried[at] and y.remedies[at].problem == tried[at]
     remedies_agree(own, x.team, of_x, y.remedies[at], y.team, of_y)
   }
 

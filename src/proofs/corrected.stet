@@ -42,11 +42,6 @@ proof fn corrected_rankings_agree(a: Contest, b: Contest) {
 
   field = corrected_merits(a)
   prove field == corrected_merits(b)
-  prove every at, own in field {
-    places.outcome_for(at, own, field, a) == places.outcome_for(at, own, field, b)
-  } by {
-    places.same_places_same_outcome(at, own, field, a, b)
-  }
 }
 
 proof fn remedies_take_no_solve_away(row: Standing, contest: Contest) {

@@ -42,8 +42,6 @@ pub proof fn untied_teams_keep_to_the_limit(institution: Text?, field: [Merit], 
     prove own.has(last) and is_through(last, field, contest)
     prove every at in own {
       if at != last and is_through(at, field, contest) { is_above(at, field[last], field) }
-    } by {
-      prove through.has(at)
     }
 
     prove own.count(at => at != last and is_through(at, field, contest))
@@ -148,10 +146,7 @@ proof fn places_are_filled_from_above(own: Merit, field: [Merit], contest: Conte
 
   if field.find_where(each => each > own and counted_above(each, field, contest) >= contest.places)
       is some(out) {
-    fewer_are_above(out, own, field)
     places_are_filled_from_above(field[out], field, contest)
-    prove range_list(0, field.size).count(at => is_through_above(at, field[out], field, contest))
-      <= through
   } else {
     prove every name in names_of(contest.teams) {
       members(name, contest.teams).count(at => is_through_above(at, own, field, contest))
@@ -212,9 +207,4 @@ pub proof fn waiver_is_listed(
   require limit_of(institution, contest) == limit,
     seated_from(institution, awarded, contest.teams) > limit
   claim waivers.any(each => each.institution == institution)
-
-  over = names_of(contest.teams).filter(name => is_over(name, awarded, contest))
-  prove over.has(institution)
-  at = over.find_where(name => name == institution) else 0
-  prove waivers[at].institution == institution
 }

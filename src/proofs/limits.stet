@@ -25,14 +25,6 @@ proof fn the_best_count_first(side: [Score], limit: Size, score: Score) {
   require ranking.is_in_order(side)
   claim side[..min(limit, side.size)].count(rival => is_ahead(rival, score))
     == min(side.count(rival => is_ahead(rival, score)), limit)
-
-  if limit < side.size {
-    if is_ahead(side[limit], score) {
-      prove every rival in side[..limit] { is_ahead(rival, score) }
-    } else {
-      prove every rival in side[limit..] { not is_ahead(rival, score) }
-    }
-  }
 }
 
 proof fn sides_count_rivals(
@@ -59,8 +51,6 @@ proof fn sides_count_rivals(
   prove every i, name in names_of(contest.teams) {
     above_from(name, score.merit(), merits(field), contest.teams)
       == sides[i].count(rival => is_ahead(rival, score))
-  } by {
-    prove roster.institutions[i].name == name and is_side(sides[i], roster.institutions[i], field)
   }
 
   prove counted_above(score.merit(), merits(field), contest)

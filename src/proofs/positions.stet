@@ -10,25 +10,6 @@ proof fn team_order_undoes_sorting(sorted: [Standing], rows: [Standing], contest
   }
 
   claim in_team_order(sorted, contest) == rows
-
-  permutation_has_same_items(sorted, rows)
-  prove every at, team in contest.teams {
-    sorted.first_where(row => row.team == team.name) == rows[at]
-  } by {
-    prove sorted.has(rows[at])
-  }
-
-  finds_every_row(contest.teams, rows, team => sorted.first_where(row => row.team == team.name))
-}
-
-proof fn finds_every_row(teams: [Team], rows: [Standing], find: fn(Team) -> Standing?) {
-  require rows.size == teams.size, every at, team in teams { find(team) == rows[at] }
-  claim teams.filter_map(find) == rows
-  decreases teams.size
-
-  if teams.size > 0 {
-    finds_every_row(teams[..teams.size - 1], rows[..rows.size - 1], find)
-  }
 }
 
 proof fn equal_scores_are_placed_alike(rows: [Standing], i: Int, j: Int, contest: Contest) {
@@ -52,6 +33,7 @@ proof fn equal_scores_are_placed_alike(rows: [Standing], i: Int, j: Int, contest
     x.place == y.place and x.is_passed_over == y.is_passed_over
   }
 
+  // The two have the same outcome now, at best, at worst, and on the corrected verdicts.
   now = merits_now(rows)
   best = merits_at_best(rows)
   corrected = corrected_merits(contest)

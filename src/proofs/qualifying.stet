@@ -101,8 +101,6 @@ pub proof fn better_odds(
   }
 
   prove counted_ahead(at, high, weak, a) <= counted_ahead(at, low, strong, a)
-
-  same_places_same_outcome(at, high, weak, a, b)
 }
 
 // Each team is in just one institution.
@@ -112,16 +110,6 @@ proof fn institutions_add_up(teams: [Team], test: fn(Int) -> Bool) {
 
   names = names_of(teams)
   all = range_list(0, teams.size)
-  prove every at in all {
-    Int(test(at)) == names.sum(name => Int(institutions.is_from(name, at, teams) and test(at)))
-  } by {
-    sum_differs_at(
-      names,
-      names.find_where(name => name == teams[at].institution) else 0,
-      name => Int(institutions.is_from(name, at, teams) and test(at)),
-      _ => 0,
-    )
-  }
 
   sum_by_rows_or_columns(
     names,

@@ -77,12 +77,4 @@ proof fn count_by_team(contest: Contest, revision: Revision, test: fn(Standing) 
   require revise(contest) returns revision
   claim revision.standings.count(test)
     == contest.teams.count(team => row_in(revision, team.name) is some(row) and test(row))
-
-  each_team_has_one_row(contest, revision)
-  listed = revision.standings.map(row => row.team)
-  names = contest.teams.map(team => team.name)
-  prove revision.standings.count(test)
-    == listed.count(name => row_in(revision, name) is some(row) and test(row))
-  prove listed.count(name => row_in(revision, name) is some(row) and test(row))
-    == names.count(name => row_in(revision, name) is some(row) and test(row))
 }

@@ -36,7 +36,6 @@ proof fn too_many_qualify_only_on_a_tie(standings: [Standing], contest: Contest)
   prove standings[line].rank <= line
   first_out = standings[line].score
   last_in = standings[line - 1].score
-  if ranking.is_ahead(first_out, last_in) { ahead_means_higher_rank(standings, first_out, last_in) }
   if ranking.is_ahead(last_in, first_out) {
     prove every row in standings[..line] { ranking.is_ahead(row.score, first_out) } by {
       if ranking.is_ahead(last_in, row.score) {
