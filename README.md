@@ -1,6 +1,6 @@
 # Contest Rejudge Remedies
 
-A Stet library that revises a programming contest's results after faulty tests are replaced, and a small command that drives it. From the judges' log and their remedy policy, it gives the revised standings, the cases that need a ruling, and the extra qualifying places for teams that were already invited, or that another team's remedy pushed out.
+A Stet library that revises a programming contest's results after faulty tests are replaced, and a small command that drives it. From the judges' log and their remedy policy, it gives the revised standings, the cases that need a ruling, and the extra qualifying places for teams that were already invited, or that another team's remedy pushed out. It can limit the places for each institution, and lists the institutions that need a waiver.
 
 ## The command
 
@@ -55,7 +55,9 @@ Times are in seconds, counted from the contest's start. See [examples/regional.j
 | Field | Meaning |
 |-|-|
 | `duration`, `places`, `problems` | The contest's length, how many teams qualify, and the problems' names |
-| `teams` | Each has a `name`, and `has_confirmed_invitation` if it has one |
+| `teams` | Each has a `name`, and `has_confirmed_invitation` and an `institution` if it has one |
+| `places_per_institution` | Optional. Every institution's limit, which may be 0. A team with no institution has no limit |
+| `institution_limits` | Optional. Limits that override that or stand without it, as in `[{"institution": "North", "places": 2}]` |
 | `submissions` | Each has an `id`, `team`, `problem` and `submitted_at`; an `original` and a `corrected` verdict (`accepted`, `rejected` or `compile_error`); `announced_at`, when the team saw the original; and `correction_announced_at`, if it was told the corrected one during the contest |
 | `policy` | The settings below |
 | `rulings` | Optional. Each has a `team`, a `problem` and a `decision` (`uphold` or `revoke`) |
@@ -83,21 +85,35 @@ Any submission on that problem while the acceptance stood means that the team ke
 
 An upheld acceptance counts as the solve. A referred one counts as revoked until there's a ruling, which applies to every team with the same history on that problem. A solve's `refunded_minutes` is its submission's minute less the minute that counts, which is 0 unless idle time was refunded.
 
-Teams rank by problems solved, then penalty, then the minute of the last solve, which the report shows under "Last", as 0 if there's none. A team with `min_solved` solves is `qualified` if fewer teams beat it than there are places. Any other team with a confirmed invitation is `protected`. A place is provisional if an open case might change whether the team is `qualified`.
+Teams rank by problems solved, then penalty, then the minute of the last solve, which the report shows under "Last", as 0 if there's none. They're also ranked in that way on the corrected verdicts alone, with no false acceptance upheld and no time refunded, which gives each row its `corrected_rank`. Scores, remedies, cases and ranks ignore institutions.
 
-Teams are also ranked in that way on the corrected verdicts alone, with no false acceptance upheld and no time refunded, which gives each row its `corrected_rank`. A team that qualifies there, but is neither `qualified` nor `protected`, is `entitled`. It pushes nobody out, and has an extra place that's counted in `for_remedies`.
+## Who has a place
 
-The extra places take every open case as revoked, so a ruling can change them. `at_most` is the total that would be needed if every provisional team had a place as well, and the report gives it while any case is open. It's a ceiling, which no rulings need reach.
+A team is `qualified` when:
+
+1. It has `min_solved` solves.
+2. Fewer teams beat it than there are places, counting no more than its limit from any institution, its own included.
+3. Fewer teams of its own institution beat it than its limit, if it has one.
+
+So teams that tie for their institution's last place all qualify. Any other team with a confirmed invitation is `protected`, whatever its limit. A team that's neither is `entitled` if it meets the three conditions on the corrected verdicts alone. Protected and entitled teams push nobody out, and use up nobody's limit.
+
+A team with no place that meets only the first two conditions has `is_passed_over`, and the report shows "passed over". A place is provisional if the team would be `qualified` with only its own open cases upheld, but not with only everyone else's. The standings have an "Institution" column if any team has one.
+
+Places that nobody qualified for go to protected teams, and then to entitled ones. The qualified, protected and entitled teams that don't fit are counted in `for_ties`, `for_invitations` and `for_remedies`.
+
+`waivers` has the `institution`, `limit` and `places` of each institution that has more teams with a place than its limit, in the order of their first teams. If there are any, the report lists them under "Institutions over their limit".
+
+The waivers and the extra places take every open case as revoked, so a ruling can change them. `at_most` is the total that would be needed if every provisional team had a place as well, and the report gives it while any case is open. It's a ceiling, which no rulings need reach.
 
 ## What's proved and what's tested
 
-The proofs run from the judges' records to what `revise` returns, under any policy and rulings. The claims are at the top of `revise` and in src/guarantees.stet, and the lemmas behind them are in src/proofs/.
+The proofs run from the judges' records to what `revise` returns, under any policy, limits and rulings. The claims are at the top of `revise` and in src/guarantees.stet, and the lemmas behind them are in src/proofs/.
 
 Proved of a team's results:
 - Its remedies come from its own submissions, in order of time and then id. Each finding, idle time, refund, `refunded_minutes`, solve, penalty and count of needless retries is as described above, and its scores add up its solves.
 - Submissions after its first truly correct one on a problem change no team's solves, findings, score, rank, corrected rank or place. Nor does the order of the log.
 - A correct program counts, no later than its own minute, and is charged at most for the team's own rejections before it. Nothing is solved without a correct program or an upheld acceptance.
-- Teams with the same history on a problem get the same remedy for it, apart from the original result and the count of retries. With the same history on every problem they get the same score, rank and corrected rank, and the same place unless only one was invited.
+- Teams with the same history on a problem get the same remedy for it, apart from the original result and the count of retries. With the same history on every problem they get the same score, rank and corrected rank. If they're also equally invited, and share an institution or have no limit, they get the same place and mark, and both or neither is passed over.
 - If it saw a false acceptance before it had sent a correct program, and sent nothing more on that problem while it stood, its remedy has that idle time, and says that it stopped unless it had fair notice. If the policy refers that and there's no ruling yet, it's in a case.
 
 Proved of cases and rulings:
@@ -109,10 +125,16 @@ Proved of cases and rulings:
 Proved of ranks and places:
 - Each team has one row. It ranks by problems solved, then penalty, then last solve, and tied teams are listed in the order of `teams`.
 - Each team with a confirmed invitation is qualified or protected, and no other team is protected.
-- A team is qualified exactly when it has solved enough and fewer teams beat it than there are places, whoever is invited or entitled.
+- A team is qualified exactly when it meets the three conditions above, whoever is invited or entitled. It's passed over, and marked provisional, exactly as described there.
 - Its corrected rank is the one that the log gives on the corrected verdicts alone. If it qualifies there it has a place, whatever other teams are given. It's entitled exactly when it qualifies there and is neither qualified nor protected.
-- The extra places are exactly as many as it takes to seat everyone who has a place. Those for ties are the qualified teams that don't fit, and there are none unless teams tie across the line. Those for remedies are the entitled teams, and the rest are for invitations. A ruling that changes a provisional place can change these counts.
+- The extra places are exactly as many as it takes to seat everyone who has a place. The contest's own places go to the qualified teams, then the protected and then the entitled, and each count is the teams of its kind that don't fit. There are none for ties unless two qualified teams tie. A ruling that changes a provisional place can change these counts.
+
+Proved of limits:
+- No institution counts against a team for more than its limit. A team that has solved enough only fails to qualify if the qualified teams that beat it fill the places, or fill its institution's limit.
+- More of an institution's teams qualify than its limit only if two of those tie. Its other places are for invitations and entitlements.
+- An institution has a waiver exactly when it has more places than its limit. Each has the right limit and count, and they're in the order of their first teams.
+- Where no team has a limit, places and marks go by rank alone, nobody is passed over, and there are no waivers. Every entitled team then needs an extra place, and there are none for ties unless teams tie across the line.
 
 Proved of refusals: `revise` refuses just the contradictory records that NOTES.md lists, and accepts all others. It can't panic unless a penalty overflows. That's checked at run time, and would take over 100 billion submissions.
 
-Only tested: the policy's defaults, which reason a refusal gives, the order of the cases, speed, and the whole command, which includes reading JSON and its limits, the report, the JSON output and the exit codes. The tests compare the whole revision with a plain model on random contests with mixed rulings, run the command on 100,000 teams with 300,000 submissions, and call the library from another project.
+Only tested: the policy's defaults, which reason a refusal gives, the order of the cases, speed, and the whole command, which includes reading JSON and its limits, the report, the JSON output and the exit codes. The tests compare the whole revision with a plain model on random contests with mixed rulings and limits, run the command on 100,000 teams with 300,000 submissions and on 100,000 teams from 3 and from 30,000 institutions, and call the library from another project.
