@@ -2,7 +2,10 @@
 
 ## Open questions about the spec
 
-None.
+The ticket on `fix_minutes` doesn't mention a team that goes on to send a correct program. Twice that makes it clash with a rule below, and there the rule is kept. Are these the results that you want?
+
+- **The fix would end after the correct program was sent,** against rule 2. The added minutes stop at that program's minute, and the charges stay as they are. Falsely accepted at minute 60 and correct at 70, with `fix_minutes` 30, a team has minute 70, penalty 70 and 10 minutes added, and not 90.
+- **A refund would make upholding worse for the team than revoking.** A ruling could then take away an unmarked place, against rule 8. So if the correct program's own solve has a lower penalty, or the same penalty and an earlier minute, that solve counts, with its own charges and refund and nothing added. Falsely accepted at minute 10, idle until 100 and correct at 115, with `fix_minutes` 60, a team has minute 25 and penalty 45, and not 70.
 
 ## Rules that must always hold
 
@@ -17,6 +20,8 @@ None.
 9. If we stopped work because of a false acceptance, the judges are told.
 10. No institution counts against us for more than its limit.
 11. An institution has more places than its limit only through a tie, an invitation or an entitlement, and then a waiver is listed.
+12. `fix_minutes` never changes which problems we solved, and never improves our score.
+13. If we have no upheld acceptance, our score is the same whatever `fix_minutes` is.
 
 ## Other rules
 
