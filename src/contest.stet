@@ -40,6 +40,9 @@ pub data Policy {
   // Whether the time that a false acceptance kept a team idle comes off its later solve.
   refunds_idle_time: Bool = false,
 
+  // How much later an upheld acceptance counts, since its team still had a bug to find.
+  fix_minutes: u16 = 0,
+
   min_solved: Size = 1,  // to qualify, however many places there are
 }
 

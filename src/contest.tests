@@ -8,6 +8,7 @@ test "an empty policy has the defaults that README.md gives" {
     if_stopped_work: :refer,
     if_kept_working: :refer,
     refunds_idle_time: false,
+    fix_minutes: 0,
     min_solved: 1,
   }
 }

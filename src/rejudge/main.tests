@@ -87,6 +87,16 @@ test "bad records exit with 1 and say why" with scenarios {
   })
 }
 
+test "a fix_minutes that isn't a whole number from 0 to 65,535 exits with 1" with scenarios {
+  valid = json.encode(small_contest())
+  value = each("-1", "1.5", "65536", `"30"`, "true", "null")
+  with_tool(() => {
+    outcome = run_command("", input: valid.replace(`"fix_minutes":0`, "\"fix_minutes\":{value}"))
+    expect outcome.exit_code == 1 and outcome.stdout == ""
+    expect outcome.stderr.contains("policy.fix_minutes")
+  })
+}
+
 test "bad institutions and limits exit with 1 and say why" with scenarios {
   valid = json.encode(helpers.one_place_each())
   north = `{"institution":"North","places":1}`
