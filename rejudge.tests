@@ -58,6 +58,55 @@ fn ruling_on(open: Case, decision: Decision) -> Ruling {
   Ruling { team: open.teams[0], problem: open.problem, decision }
 }
 
+test "the time for a fix can put a team behind one that solved the problem" {
+  var records = helpers.overtaken_during_a_fix()
+  revision = revise(records)
+  expect revision.standings.map(row => (row.team[..], row.score.penalty, row.place))
+    == [("Bees", 80, :qualified), ("Ants", 90, :no_place)]
+  expect revision.extra_places.total() == 0
+
+  records.policy.fix_minutes = 0
+  expect revise(records).standings.map(row => (row.team[..], row.score.penalty, row.place))
+    == [("Ants", 60, :qualified), ("Bees", 80, :entitled)]
+}
+
+test "the time for a fix goes into the last solve, and can make a tie" {
+  var records = helpers.overtaken_during_a_fix()
+  records.policy.fix_minutes = 20
+  records.policy.if_kept_working = :uphold
+  records.submissions.push(Submission {
+    ..records.submissions[0],
+    id: 3,
+    submitted_at: 4200,
+    announced_at: 4230,
+    original: :rejected,
+  })
+
+  revision = revise(records)
+  for row in revision.standings {
+    expect row.score == Score { solved: 1, penalty: 80, last_solve: 80 }
+    expect row.rank == 1 and row.place is :qualified
+  }
+
+  expect revision.extra_places.for_ties == 1
+}
+
+test "the time for a fix doesn't let a ruling to uphold take a place away" {
+  log: List<(Str, Str, history.Attempt)> = [
+    ("Ants", "A", attempt(10, :falsely_accepted, told: 100)),
+    ("Ants", "A", attempt(115, :correct)),
+    ("Bees", "A", attempt(45, :correct)),
+  ]
+  policy = contest.Policy { refunds_idle_time: true, fix_minutes: each(34, 35, 60) }
+  records = Contest { ..contest_of(["Ants", "Bees"], log), policy }
+  before = revise(records)
+  after = revise(Contest { ..records, rulings: [ruling_on(before.cases[0], :uphold)] })
+  for revision in [before, after] {
+    expect revision.row("Ants").place is :qualified and not revision.row("Ants").is_provisional
+    expect revision.row("Bees").place is :entitled
+  }
+}
+
 fn for_random_contests(seed: u64, check: fn(Contest, edit random.Rng)) {
   var rng = random.new(seed)
   for _ in 0..10 {

@@ -92,6 +92,18 @@ pub fn overtaken_by_a_refund() -> Contest {
   }
 }
 
+// Ants' acceptance at minute 60 is upheld with half an hour for a fix, and Bees solve at minute 80.
+pub fn overtaken_during_a_fix() -> Contest {
+  log: List<(Str, Str, Attempt)> = [
+    ("Ants", "A", judged(3600, :falsely_accepted)),
+    ("Bees", "A", judged(4800, :correct)),
+  ]
+  Contest {
+    ..contest_of(["Ants", "Bees"], log),
+    policy: Policy { if_stopped_work: :uphold, fix_minutes: 30 },
+  }
+}
+
 // Each team has a name and an institution. They solve A in turn, ten minutes apart, for two places.
 pub fn solving_in_turn(teams: [(Str, Str?)]) -> Contest {
   var log = List<(Str, Str, Attempt)>()

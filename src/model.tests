@@ -70,6 +70,7 @@ pub fn random_contest(edit rng: random.Rng) -> Contest {
       if_stopped_work: Action.all[rng.below(3)],
       if_kept_working: Action.all[rng.below(3)],
       refunds_idle_time: rng.below(2) == 0,
+      fix_minutes: u16(rng.below(5)),
       min_solved: rng.below(3),
     },
   }
@@ -114,7 +115,11 @@ pub fn crowded_contest(edit rng: random.Rng) -> Contest {
     problems: ["A"],
     teams,
     submissions,
-    policy: Policy { if_stopped_work: Action.all[rng.below(3)], min_solved: rng.below(2) },
+    policy: Policy {
+      if_stopped_work: Action.all[rng.below(3)],
+      fix_minutes: u16(rng.below(3)),
+      min_solved: rng.below(2),
+    },
   }
 
   add_institutions(edit records, edit rng)
@@ -363,7 +368,7 @@ fn outcome(records: Contest, team: Str, problem: Str) -> Remedy {
     idle_seconds: idle_before(records, stops, records.duration),
     action,
     is_by_ruling: ruling is not none,
-    solve_if_upheld: solve_by(records, at_issue, log, stops),
+    solve_if_upheld: solve_after_fix(records, at_issue, log, stops),
   })
 
   var wrongful_rejection: WrongfulRejection? = none
@@ -374,11 +379,14 @@ fn outcome(records: Contest, team: Str, problem: Str) -> Remedy {
 
   as_first_judged = whole_log.map(each => Submission { ..each, corrected: each.original })
   first_accepted = as_first_judged.first_where(each => each.corrected is :accepted)
-  credited = if action is :uphold { unwarned.first() } else { correct }
   Remedy {
     problem,
     original_solve: first_accepted.map(each => solve_by(records, each, as_first_judged, [])),
-    solve: credited.map(each => solve_by(records, each, log, stops)),
+    solve: if action is :uphold {
+      unwarned.first().map(each => solve_after_fix(records, each, log, stops))
+    } else {
+      correct.map(each => solve_by(records, each, log, stops))
+    },
     wrongful_rejection,
     false_acceptance,
   }
@@ -402,6 +410,27 @@ fn solve_by(
     penalty: time / 60 + rejections * records.policy.penalty_minutes,
     refunded_minutes: credited.submitted_at / 60 - time / 60,
   }
+}
+
+// The team works on its fix a minute at a time, for as long as the next minute would come.
+fn solve_after_fix(
+  records: Contest,
+  upheld: Submission,
+  log: [Submission],
+  stops: [Submission],
+) -> Solve {
+  correct = log.filter(each => each.corrected is :accepted)
+  var solve = solve_by(records, upheld, log, stops)
+  for _ in 0..records.policy.fix_minutes {
+    next = (solve.minute + 1) * 60
+    if next >= records.duration or correct.any(each => each.submitted_at < next) { break }
+    solve.minute += 1
+    solve.penalty += 1
+    solve.added_minutes += 1
+  }
+
+  choices = [solve] + correct.map(each => solve_by(records, each, log, stops))
+  choices.sorted_by(each => (each.penalty, each.minute))[0]
 }
 
 fn belief_end(records: Contest, acceptance: Submission) -> Int {

@@ -6,8 +6,8 @@ import ./history { Attempt, History, counted_part, is_cut }
 import ./reliance { Finding }
 
 // `penalty` is the minute of the solve plus the charge for the rejections before it. `minute` is
-// `refunded_minutes` earlier than the submission's own.
-pub data Solve { minute: Size, penalty: Int, refunded_minutes: Size }
+// the submission's own, less `refunded_minutes`, plus the `added_minutes` for a fix.
+pub data Solve { minute: Size, penalty: Int, refunded_minutes: Size, added_minutes: Size = 0 }
 
 pub spec fn is_as_good(solve: Solve?, other: Solve?) -> Bool {
   theirs = other else return true
@@ -268,8 +268,31 @@ fn false_acceptance(
     idle_seconds: reliance.idle_time(counted, contest.duration),
     action,
     is_by_ruling: ruling is not none,
-    solve_if_upheld: revised_solve(counted, found.attempt, contest.policy),
+    solve_if_upheld: upheld_solve(counted, found.attempt, contest),
   }
+}
+
+// The solve that a team has if the false acceptance at position `at` is upheld.
+fn upheld_solve(counted: History, at: Size, contest: Contest) -> Solve {
+  proved require is_cut(counted.attempts), at < counted.attempts.size
+
+  // A fix can't outlast the contest, or end after the team really did send a correct program.
+  correct = counted.attempts.first_where(attempt => attempt.is_correct())
+  deadline = correct?.submitted_at else (contest.duration - 1)
+  as_sent = revised_solve(counted, at, contest.policy)
+  added_minutes = min(contest.policy.fix_minutes, deadline / 60 - as_sent.minute)
+  fixed = Solve {
+    ..as_sent,
+    minute: as_sent.minute + added_minutes,
+    penalty: as_sent.penalty + added_minutes,
+    added_minutes,
+  }
+
+  // A refund can put the correct program ahead even so. The marks rely on a team never losing by
+  // having its acceptance upheld.
+  if_revoked = true_solve(counted, contest.policy) else return fixed
+  is_worse = (fixed.penalty, fixed.minute) > (if_revoked.penalty, if_revoked.minute)
+  if is_worse { if_revoked } else { fixed }
 }
 
 fn action_for(finding: Finding, policy: Policy) -> Action {

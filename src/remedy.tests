@@ -105,3 +105,68 @@ test "the refunded minutes are the whole minutes that the solve moved by" {
   expect remedy.solve == Solve { minute, penalty: minute + 20, refunded_minutes }
   expect remedy.original_solve?.refunded_minutes == 0
 }
+
+fn upholding(fix_minutes: u16) -> Policy {
+  Policy { if_stopped_work: :uphold, if_kept_working: :uphold, fix_minutes }
+}
+
+fn fixed_at(minute: Size, penalty: Int, added_minutes: Size) -> Solve {
+  Solve { minute, penalty, refunded_minutes: 0, added_minutes }
+}
+
+test "an upheld acceptance counts after the time for a fix, and its charges stay as they are" {
+  accepted = judged(3600, :falsely_accepted)
+  expect remedy_of([accepted], upholding(30)).solve == fixed_at(90, 90, 30)
+  expect remedy_of([accepted], upholding(30)).original_solve == fixed_at(60, 60, 0)
+  expect remedy_of([accepted], upholding(0)).solve == fixed_at(60, 60, 0)
+  expect remedy_of([judged(1800, :wrong), accepted], upholding(30)).solve == fixed_at(90, 110, 30)
+  expect remedy_of([accepted, judged(4200, :wrong)], upholding(20)).solve == fixed_at(80, 80, 20)
+}
+
+test "a correct program needs no fix" {
+  expect remedy_of([judged(4800, each(:correct, :wrongly_rejected))], upholding(30)).solve
+    == fixed_at(80, 80, 0)
+}
+
+test "a fix ends by the contest's last minute" {
+  (second, fix_minutes, added) = each((17_400, 30, 9), (17_950, 30, 0), (3600, 65_535, 239))
+  expect remedy_of([judged(second, :falsely_accepted)], upholding(u16(fix_minutes))).solve
+    == fixed_at(299, 299, added)
+}
+
+test "the contest's last minute is that of its last second" {
+  (duration, last) = each((1, 0), (60, 0), (61, 1), (119, 1), (120, 1), (0xffff_ffff, 65_535))
+  records = Contest { ..contest_of([], []), duration, policy: upholding(65_535) }
+  accepted = Attempt { ..attempt(0, :falsely_accepted), correction_announced_at: duration }
+  expect remedy_for(history_of([accepted]), records, Precedents()).solve
+    == fixed_at(last, last, last)
+}
+
+test "the time for a fix is added after the refund" {
+  attempts = [judged(3600, :falsely_accepted, told: 5430), judged(7200, :falsely_accepted)]
+  chosen = Policy { ..upholding(15), fair_notice: 3600, refunds_idle_time: true }
+  expect remedy_of(attempts, chosen).solve
+    == Solve { minute: 105, penalty: 125, refunded_minutes: 30, added_minutes: 15 }
+  expect remedy_of(attempts, Policy { ..chosen, fix_minutes: 65_535 }).solve
+    == Solve { minute: 299, penalty: 319, refunded_minutes: 30, added_minutes: 209 }
+}
+
+test "a fix ends by the minute when the team sent a correct program" {
+  (fix_minutes, added) = each((9, 9), (10, 10), (11, 10), (30, 10), (65_535, 10))
+  attempts = [judged(3600, :falsely_accepted), judged(4259, each(:correct, :wrongly_rejected))]
+  expect remedy_of(attempts, upholding(u16(fix_minutes))).solve
+    == fixed_at(60 + added, 60 + added, added)
+}
+
+test "a refunded correct program counts instead just when the fix would leave the team worse off" {
+  attempts = [attempt(10, :falsely_accepted, told: 100), attempt(115, :correct)]
+  refunding = Policy { ..upholding(34), refunds_idle_time: true }
+  expect remedy_of(attempts, refunding).solve == fixed_at(44, 44, 34)
+
+  // With 35 the penalties are level, and the later minute could lose a tie.
+  expect remedy_of(attempts, Policy { ..refunding, fix_minutes: each(35, 60, 65_535) }).solve
+    == Solve { minute: 25, penalty: 45, refunded_minutes: 90, added_minutes: 0 }
+
+  expect remedy_of(attempts, Policy { ..refunding, fix_minutes: 15, penalty_minutes: 0 }).solve
+    == fixed_at(25, 25, 15)
+}
