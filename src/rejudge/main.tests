@@ -61,6 +61,22 @@ test "output from before there were institutions still reads as a revision" {
   expect json.decode<Revision>(earlier) == revision
 }
 
+test "--json has the added minutes of every solve" with scenarios {
+  with_tool(() => {
+    printed = run_command("--json", input: json.encode(helpers.overtaken_during_a_fix())).stdout
+    as_sent = `{"minute":60,"penalty":60,"refunded_minutes":0,"added_minutes":0}`
+    fixed = `{"minute":90,"penalty":90,"refunded_minutes":0,"added_minutes":30}`
+    expect printed.contains("\"original_solve\":{as_sent},\"solve\":{fixed}")
+    expect printed.contains("\"solve_if_upheld\":{fixed}")
+  })
+}
+
+test "output from before there were added minutes still reads as a revision" {
+  revision = rejudge.revise(small_contest())
+  earlier = json.encode(revision).replace(`,"added_minutes":0`, "")
+  expect not earlier.contains("added_minutes") and json.decode<Revision>(earlier) == revision
+}
+
 test "nothing is lost on the way in or out as JSON" (seed: u64) with scenarios {
   var rng = random.new(seed)
   records = model.random_contest(edit rng)

@@ -137,6 +137,10 @@ fn reasons_for(remedy: Remedy) -> List<Text> {
     reasons.push("{solve.refunded_minutes} min refunded")
   }
 
+  if remedy.solve is some(solve) and solve.added_minutes > 0 {
+    reasons.push("{solve.added_minutes} min added for a fix")
+  }
+
   reasons
 }
 

@@ -179,7 +179,7 @@ test "the report says what a false acceptance did to a team, and what became of 
   expect printed.contains("falsely accepted at 0:30:00, kept working: needs a ruling\n")
 }
 
-test "the report says last of all how much time was refunded" {
+test "the report says after the other reasons how much time was refunded" {
   var records = helpers.overtaken_by_a_refund()
   why = "falsely accepted at 0:10:00, warned in time, idle for 1:00:00: revoked"
   expect text(rejudge.revise(records)).contains("  40 min  {why}; 60 min refunded\n")
@@ -187,6 +187,68 @@ test "the report says last of all how much time was refunded" {
   records.submissions[1].original = :rejected
   expect text(rejudge.revise(records))
     .contains("{why}; wrongly rejected at 1:20:00, 0 retries disregarded; 60 min refunded\n")
+}
+
+test "the report says how much time was really added for a fix" {
+  var records = helpers.overtaken_during_a_fix()
+  why = "falsely accepted at 1:00:00, stopped work, idle for 3:59:30: upheld"
+  expect text(rejudge.revise(records)).contains("  60 min  90 min  {why}; 30 min added for a fix\n")
+
+  records.policy.fix_minutes = 0
+  expect text(rejudge.revise(records)).contains("  60 min  60 min  {why}\n")
+
+  (second, ending) = each((17_400, ": upheld; 9 min added for a fix\n"), (17_950, ": upheld\n"))
+  late = contest_of(["Ants"], [("Ants", "A", judged(second, :falsely_accepted))])
+  policy = helpers.overtaken_during_a_fix().policy
+  expect text(rejudge.revise(contest.Contest { ..late, policy })).contains(ending)
+}
+
+test "the report gives the time for a fix after a refund" {
+  var records = contest_of(
+    ["Ants"],
+    [
+      ("Ants", "A", judged(3600, :falsely_accepted, told: 5430)),
+      ("Ants", "A", judged(7200, :falsely_accepted)),
+    ],
+  )
+  records.policy = contest.Policy {
+    if_stopped_work: :uphold,
+    fix_minutes: 15,
+    fair_notice: 3600,
+    refunds_idle_time: true,
+  }
+
+  why = "falsely accepted at 2:00:00, stopped work, idle for 3:29:30: upheld"
+  expect text(rejudge.revise(records))
+    .contains("  125 min  {why}; 30 min refunded; 15 min added for a fix\n")
+}
+
+test "an open case, the marks and the ceiling allow for the time for a fix" {
+  var records = helpers.overtaken_during_a_fix()
+  records.policy.if_stopped_work = :refer
+  too_late = text(rejudge.revise(records))
+  expect rows_under("Cases needing a ruling", too_late)[0].starts_with("1 Ants A 90 min unsolved ")
+  expect too_late.contains(": needs a ruling\n") and not too_late.contains("provisional")
+  expect too_late.ends_with("\nAt most 0 after rulings\n")
+
+  records.policy.fix_minutes = 10
+  in_time = text(rejudge.revise(records))
+  expect rows_under("Cases needing a ruling", in_time)[0].starts_with("1 Ants A 70 min unsolved ")
+  expect in_time.count("(provisional)") == 2 and in_time.ends_with("\nAt most 1 after rulings\n")
+}
+
+test "a ruling adds the time for a fix just when it upholds" {
+  var records = helpers.overtaken_during_a_fix()
+  records.policy = contest.Policy { fix_minutes: 10 }
+  records.rulings = [contest.Ruling { team: "Ants", problem: "A", decision: :uphold }]
+  upheld = text(rejudge.revise(records))
+  expect rows_under("Standings", upheld).map(line => "{line.cut_text(" rank").0}")
+    == ["1 Ants 1 70 70 qualified", "2 Bees 1 80 80 entitled"]
+  expect upheld.contains(": upheld by ruling; 10 min added for a fix\n")
+
+  records.rulings[0].decision = :revoke
+  revoked = rows_under("Remedies", text(rejudge.revise(records)))[0]
+  expect revoked.starts_with("Ants A 60 min unsolved ") and revoked.ends_with(": revoked by ruling")
 }
 
 test "the report lists the open cases, and marks what a ruling settled" {
@@ -244,7 +306,9 @@ fn rows_under(title: Str, printed: Str) -> List<Text> {
   table_lines.map(line => line.words().list().join(" "))
 }
 
-test "the report leaves out no place, mark, false acceptance, refund, case or waiver" (seed: u64) {
+test "the report leaves out no place, mark, false acceptance, refund, fix, case or waiver" (
+  seed: u64,
+) {
   var rng = random.new(seed)
   revision = rejudge.revise(model.random_contest(edit rng))
   printed = text(revision)
@@ -273,7 +337,10 @@ test "the report leaves out no place, mark, false acceptance, refund, case or wa
       expect line.contains("stopped work") == (own.false_acceptance?.finding == :stopped_work)
       expect line.contains("wrongly rejected") == (own.wrongful_rejection is not none)
       refunded = own.solve?.refunded_minutes else 0
-      expect line.ends_with("; {refunded} min refunded") == (refunded > 0)
+      added = own.solve?.added_minutes else 0
+      fix = "; {added} min added for a fix"
+      expect line.ends_with(fix) == (added > 0)
+      expect line.trim_suffix(fix).ends_with("; {refunded} min refunded") == (refunded > 0)
       expect not line.is_empty() or own.solve == own.original_solve
     }
   }
