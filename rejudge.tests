@@ -191,6 +191,66 @@ test "the crowded contests reach the situations that limits bring" {
   })
 }
 
+test "the random contests reach each way in which a fix can end" {
+  var rng = random.new(1), endings = Set<Text>()
+  for _ in 0..2000 {
+    records = model.random_contest(edit rng)
+    for own in revise(records).standings.flat_map(row => row.remedies) {
+      found = own.false_acceptance else continue
+      if found.action is not :refer { continue }
+      upheld = found.solve_if_upheld
+      endings.add(
+        if upheld.minute + upheld.refunded_minutes - upheld.added_minutes
+            != found.submitted_at / 60 {
+          "a refunded solve is better"
+        } else if upheld.added_minutes == records.policy.fix_minutes {
+          "in full"
+        } else if own.solve is none {
+          "the contest ends"
+        } else {
+          "a correct program is sent"
+        }
+      )
+    }
+  }
+
+  expect endings.size == 4
+}
+
+test "more time for a fix only makes upheld acceptances later" (seed: u64) {
+  for_random_and_crowded_contests(seed, (records, rng) => {
+    var ruled = with_some_rulings(records, edit rng)
+    before = revise(ruled)
+    ruled.policy.fix_minutes += u16(1 + rng.below(4))
+    after = revise(ruled)
+
+    expect after.cases.map(open => (open.problem, open.teams, open.solve_if_revoked))
+      == before.cases.map(open => (open.problem, open.teams, open.solve_if_revoked))
+    for was in before.standings {
+      now = after.row(was.team)
+      expect now.remedies.map(untimed) == was.remedies.map(untimed)
+      expect now.corrected_rank == was.corrected_rank and now.original_rank == was.original_rank
+      expect not now.score.beats(was.score)
+      if not was.remedies.any(own => own.false_acceptance?.action == :uphold) {
+        expect now.score == was.score
+      }
+    }
+  })
+}
+
+// The remedy without the minutes of its revised solves.
+fn untimed(own: Remedy) -> Remedy {
+  blank = Solve { minute: 0, penalty: 0, refunded_minutes: 0 }
+  Remedy {
+    ..own,
+    solve: own.solve.map(_ => blank),
+    false_acceptance: own.false_acceptance.map(found => FalseAcceptance {
+      ..found,
+      solve_if_upheld: blank,
+    }),
+  }
+}
+
 test "a rejudge that changes no verdict changes nothing" (seed: u64) {
   for_random_contests(seed, (records, _) => {
     unchanged = records.submissions.map(each => Submission { ..each, corrected: each.original })

@@ -45,10 +45,12 @@ expect_output 'stopped work, idle for 194:26:41: upheld by ruling'
 # Of 100,000 teams, the first half are falsely accepted and the rest solve the problem after them,
 # a minute apart. There are places for half, and $1 is the policy on the false acceptances.
 # With $2 and $3, the teams take turns to come from $2 institutions, each with a limit of $3.
+# $4 is the time for a fix.
 write_overtaking() {
-  awk -v action="$1" -v institutions="${2:-0}" -v limit="${3:-0}" 'BEGIN {
+  awk -v action="$1" -v institutions="${2:-0}" -v limit="${3:-0}" -v fix="${4:-0}" 'BEGIN {
     printf "{\"duration\":9000000,\"places\":50000,\"problems\":[\"A\"],"
-    printf "\"policy\":{\"if_stopped_work\":\"%s\"},\"institution_limits\":[", action
+    printf "\"policy\":{\"if_stopped_work\":\"%s\",\"fix_minutes\":%d},", action, fix
+    printf "\"institution_limits\":["
     for (i = 0; i < institutions; i++)
       printf "%s{\"institution\":\"i%d\",\"places\":%d}\n", i ? "," : "", i, limit
     printf "],\"teams\":["
@@ -75,6 +77,13 @@ expect_output 'At most 50000 after rulings'
 write_overtaking uphold
 timeout 30 "$PROGRAM" in > out
 expect_output 'Extra places: 50000 (0 to protect invitations, 50000 for remedies, 0 for ties)'
+
+# With the longest fix, 15,535 correct teams come first. The two kinds then tie in pairs, and the
+# 17,233rd pair is across the line.
+write_overtaking uphold 0 0 65535
+timeout 30 "$PROGRAM" in > out
+expect_output 'upheld; 65535 min added for a fix'
+expect_output 'Extra places: 17233 (0 to protect invitations, 17232 for remedies, 1 for ties)'
 
 # Each institution sends its limit, and as many again that are entitled.
 write_overtaking uphold 3 10000
