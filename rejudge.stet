@@ -159,6 +159,7 @@ pub fn revise(contest: Contest) -> Revision fails Invalid {
   entrants = history.entrants(contest)
   roster = institutions.roster(contest)
   precedents = rulings.precedents(entrants, contest)
+  proof history.histories_are_within(entrants, contest)
   remedies = entrants.map(entrant => remedies_for(entrant.histories, contest, precedents))
   prove every at, team in contest.teams {
     rulings.are_remedies_of(remedies[at], team.name, contest)
@@ -269,6 +270,7 @@ spec fn best_merit(row: Standing) -> (Int, Int, Int) {
 
 fn remedies_for(histories: [History], contest: Contest, precedents: Precedents) -> List<Remedy> {
   proved require rulings.are_precedents(precedents, contest.rulings, contest)
+  proved require every tried in histories { history.are_within(tried.attempts, contest.duration) }
   claim result.size == histories.size
   claim every at, tried in histories {
     counted = history.counted_part(tried.attempts)

@@ -128,6 +128,19 @@ pub proof fn a_correct_program_counts(contest: Contest, revision: Revision, corr
   is_in_history(contest, correct)
   remedy_is_owed(contest, revision, correct.team, correct.problem)
   prove 0 < counted.size <= at + 1 and counted[counted.size - 1].corrected is :accepted
+  attempts = attempts_of(contest, correct.team, correct.problem)
+  prove counted[..counted.size - 1].count(each => each.corrected is :rejected)
+    <= attempts[..at].count(each => each.corrected is :rejected)
+  if remedy_in(revision, correct.team, correct.problem) is some(own) {
+    remedy.correct_program_bounds_the_outcome(
+      own.solve,
+      own.false_acceptance,
+      counted,
+      contest.policy,
+      contest.duration,
+      rulings.decision_for(correct.team, correct.problem, contest),
+    )
+  }
 }
 
 // A problem is only solved by a program of the team's own that's correct or was upheld.

@@ -45,6 +45,11 @@ pub spec fn is_cut(attempts: [Attempt]) -> Bool {
   }
 }
 
+// Each was made before the contest ended.
+pub spec fn are_within(attempts: [Attempt], duration: Int) -> Bool {
+  every attempt in attempts { attempt.submitted_at < duration }
+}
+
 // A team, with a history for each problem that it tried, in the contest's order of problems.
 pub data Entrant { name: Text, has_confirmed_invitation: Bool, histories: List<History> }
 

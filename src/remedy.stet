@@ -2,7 +2,7 @@
 part proofs/outcomes
 
 import ./contest { Action, Contest, Decision, Policy, Seconds, Verdict }
-import ./history { Attempt, History, counted_part, is_cut }
+import ./history { Attempt, History, are_within, counted_part, is_cut }
 import ./reliance { Finding }
 
 // `penalty` is the minute of the solve plus the charge for the rejections before it. `minute` is
@@ -11,7 +11,7 @@ pub data Solve { minute: Size, penalty: Int, refunded_minutes: Size, added_minut
 
 pub spec fn is_as_good(solve: Solve?, other: Solve?) -> Bool {
   theirs = other else return true
-  solve is some(ours) and ours.minute <= theirs.minute and ours.penalty <= theirs.penalty
+  solve is some(ours) and (ours.penalty, ours.minute) <= (theirs.penalty, theirs.minute)
 }
 
 // A correct program was rejected, and the team then made `needless_retries` more submissions.
@@ -58,6 +58,7 @@ pub spec fn hoped_for(remedy: Remedy) -> Solve? {
 pub type Precedents = Map<History, Decision>
 
 pub fn remedy_for(history: History, contest: Contest, precedents: Precedents) -> Remedy {
+  proved require are_within(history.attempts, contest.duration)
   claim result.problem == history.problem
   claim is_remedy_for(result, history.attempts, contest, precedents.get(history.until_solved()))
 
@@ -131,7 +132,7 @@ pub spec fn is_outcome(
     and found.idle_seconds == reliance.idle_between(counted, 0, duration)
     and found.action == action_on(counted, policy, duration, ruling)
     and found.is_by_ruling == (ruling is not none)
-    and is_solve_by(found.solve_if_upheld, counted, at, policy)
+    and is_upheld_solve(found.solve_if_upheld, counted, at, policy, duration)
     and if found.action is :uphold {
       solve == found.solve_if_upheld
     } else {
@@ -162,13 +163,58 @@ pub spec fn is_true_solve(solve: Solve?, counted: [Attempt], policy: Policy) -> 
 }
 
 pub spec fn is_solve_by(solve: Solve, counted: [Attempt], at: Int, policy: Policy) -> Bool {
+  is_delayed_solve(solve, counted, at, 0, policy)
+}
+
+// The fix ends by the contest's last minute and by a correct program's. If that program's own solve
+// is better, it counts instead.
+spec fn is_upheld_solve(
+  solve: Solve,
+  counted: [Attempt],
+  at: Int,
+  policy: Policy,
+  duration: Int,
+) -> Bool {
+  start = minute_of(counted, at, policy)
+  end = min(start + policy.fix_minutes, (duration - 1) / 60)
+  if counted.last()?.corrected != :accepted {
+    return is_delayed_solve(solve, counted, at, end - start, policy)
+  }
+
+  last = counted.size - 1
+  minute = min(end, counted[last].submitted_at / 60)
+  true_minute = minute_of(counted, last, policy)
+  if (minute + charge_on(counted, at, policy), minute)
+      <= (true_minute + charge_on(counted, last, policy), true_minute) {
+    is_delayed_solve(solve, counted, at, minute - start, policy)
+  } else {
+    is_solve_by(solve, counted, last, policy)
+  }
+}
+
+spec fn is_delayed_solve(
+  solve: Solve,
+  counted: [Attempt],
+  at: Int,
+  added: Int,
+  policy: Policy,
+) -> Bool {
   credited = counted.get(at) else return false
-  time = credited.submitted_at
+  solve.minute == minute_of(counted, at, policy) + added
+    and solve.refunded_minutes == credited.submitted_at / 60 - minute_of(counted, at, policy)
+    and solve.added_minutes == added
+    and solve.penalty == solve.minute + charge_on(counted, at, policy)
+}
+
+// The minute of the attempt at position `at`, after any refund.
+spec fn minute_of(counted: [Attempt], at: Int, policy: Policy) -> Int {
+  time = counted.get(at)?.submitted_at else 0
   refund = if policy.refunds_idle_time { reliance.idle_between(counted, 0, time) } else { 0 }
-  rejections = counted[..at].count(attempt => attempt.corrected is :rejected)
-  solve.minute == (time - refund) / 60
-    and solve.refunded_minutes == time / 60 - solve.minute
-    and solve.penalty == solve.minute + rejections * policy.penalty_minutes
+  (time - refund) / 60
+}
+
+spec fn charge_on(counted: [Attempt], at: Int, policy: Policy) -> Int {
+  counted[..at].count(attempt => attempt.corrected is :rejected) * policy.penalty_minutes
 }
 
 spec fn is_original_solve(solve: Solve?, attempts: [Attempt], policy: Policy) -> Bool {
@@ -177,6 +223,7 @@ spec fn is_original_solve(solve: Solve?, attempts: [Attempt], policy: Policy) ->
   solve is some(solved)
     and solved.minute == attempts[at].submitted_at / 60
     and solved.refunded_minutes == 0
+    and solved.added_minutes == 0
     and solved.penalty == solved.minute + rejections * policy.penalty_minutes
 }
 
@@ -232,6 +279,7 @@ pub proof fn later_submissions_cost_nothing(
   require earlier.attempts.any(attempt => attempt.corrected is :accepted)
   require later.problem == earlier.problem, later.attempts.size >= earlier.attempts.size
   require later.attempts[..earlier.attempts.size] == earlier.attempts
+  require are_within(later.attempts, contest.duration)
 
   claim remedy_for(later, contest, precedents).solve
     == remedy_for(earlier, contest, precedents).solve
@@ -242,10 +290,10 @@ fn false_acceptance(
   contest: Contest,
   precedents: Precedents,
 ) -> FalseAcceptance? {
-  proved require is_cut(counted.attempts)
+  proved require is_cut(counted.attempts), are_within(counted.attempts, contest.duration)
 
-  // Upholding an acceptance never leaves a team worse off than its last attempt would.
-  claim if result is some(acceptance) {
+  // Upholding an acceptance never leaves a team worse off than its correct program would.
+  claim if result is some(acceptance) and counted.attempts.last()?.corrected == :accepted {
     is_no_worse(
       acceptance.solve_if_upheld,
       counted.attempts,
@@ -275,18 +323,18 @@ fn false_acceptance(
 // The solve that a team has if the false acceptance at position `at` is upheld.
 fn upheld_solve(counted: History, at: Size, contest: Contest) -> Solve {
   proved require is_cut(counted.attempts), at < counted.attempts.size
+  proved require are_within(counted.attempts, contest.duration)
+  claim is_upheld_solve(result, counted.attempts, at, contest.policy, contest.duration)
 
   // A fix can't outlast the contest, or end after the team really did send a correct program.
   correct = counted.attempts.first_where(attempt => attempt.is_correct())
   deadline = correct?.submitted_at else (contest.duration - 1)
-  as_sent = revised_solve(counted, at, contest.policy)
-  added_minutes = min(contest.policy.fix_minutes, deadline / 60 - as_sent.minute)
-  fixed = Solve {
-    ..as_sent,
-    minute: as_sent.minute + added_minutes,
-    penalty: as_sent.penalty + added_minutes,
-    added_minutes,
-  }
+  submitted_at = counted.attempts[at].submitted_at
+  refund = refund_for(counted, at, contest.policy)
+  prove submitted_at <= deadline
+  added_minutes = min(contest.policy.fix_minutes, deadline / 60 - (submitted_at - refund) / 60)
+  rejections = rejections_before(counted, at)
+  fixed = solve_of(submitted_at, refund, rejections, contest.policy, added_minutes)
 
   // A refund can put the correct program ahead even so. The marks rely on a team never losing by
   // having its acceptance upheld.
@@ -333,20 +381,38 @@ fn revised_solve(counted: History, at: Size, policy: Policy) -> Solve {
     result.penalty == plain_penalty(counted.attempts, at, policy)
   }
 
-  submitted_at = counted.attempts[at].submitted_at
-  refund = if policy.refunds_idle_time { reliance.idle_time(counted, submitted_at) } else { 0 }
-  rejections = counted.attempts[..at].count(attempt => attempt.corrected is :rejected)
-  solve_of(submitted_at, refund, rejections, policy)
+  refund = refund_for(counted, at, policy)
+  solve_of(counted.attempts[at].submitted_at, refund, rejections_before(counted, at), policy)
 }
 
-fn solve_of(submitted_at: Seconds, refund: Seconds, rejections: Size, policy: Policy) -> Solve {
-  proved require refund <= submitted_at
+fn refund_for(counted: History, at: Size, policy: Policy) -> Seconds {
+  proved require is_cut(counted.attempts), at < counted.attempts.size
+
+  if not policy.refunds_idle_time { return 0 }
+  reliance.idle_time(counted, counted.attempts[at].submitted_at)
+}
+
+fn rejections_before(counted: History, at: Size) -> Size {
+  proved require at < counted.attempts.size
+
+  counted.attempts[..at].count(attempt => attempt.corrected is :rejected)
+}
+
+fn solve_of(
+  submitted_at: Seconds,
+  refund: Seconds,
+  rejections: Size,
+  policy: Policy,
+  added_minutes: Int = 0,
+) -> Solve {
+  proved require refund <= submitted_at, 0 <= added_minutes <= policy.fix_minutes
 
   minute = (submitted_at - refund) / 60
   Solve {
-    minute,
-    penalty: minute + rejections * policy.penalty_minutes,
+    minute: minute + added_minutes,
+    penalty: minute + added_minutes + rejections * policy.penalty_minutes,
     refunded_minutes: submitted_at / 60 - minute,
+    added_minutes,
   }
 }
 

@@ -34,6 +34,7 @@ pub fn precedents(entrants: [Entrant], contest: Contest) -> Precedents {
     tried =
       entrants[at].histories.first_where(each => each.problem == ruling.problem) else fail no_case
     prove tried.until_solved().attempts == ruled_on(ruling, contest)
+    proof history.attempts_are_within(contest, ruling.team, ruling.problem)
     if remedy.remedy_for(tried, contest, Precedents()).open_case() is none { fail no_case }
 
     if decided.get_or_insert(tried.until_solved(), ruling.decision) != ruling.decision {

@@ -16,22 +16,22 @@ pub proof fn outcome_is_unique(
   claim solve == other_solve and acceptance == other_acceptance
 }
 
-// A refund of idle time can't put a later attempt ahead of an earlier one.
-proof fn earlier_solve_is_as_good(
-  early: Solve,
-  at: Int,
-  late: Solve,
+// No solve is later than a correct program, or charged for more than the rejections before it.
+pub proof fn correct_program_bounds_the_outcome(
+  solve: Solve?,
+  acceptance: FalseAcceptance?,
   counted: [Attempt],
   policy: Policy,
+  duration: Int,
+  ruling: Decision?,
 ) {
-  require is_solve_by(early, counted, at, policy),
-    is_solve_by(late, counted, counted.size - 1, policy)
-  require counted[at].submitted_at <= counted[counted.size - 1].submitted_at
-  claim is_as_good(early, late)
+  require is_outcome(solve, acceptance, counted, policy, duration, ruling)
+  require counted.last()?.corrected == :accepted
 
-  // The later attempt's extra refund is at most the time between the two.
-  last = counted[counted.size - 1]
-  reliance.idle_time_adds_up(counted, 0, counted[at].submitted_at, last.submitted_at)
+  spec last = counted.size - 1
+  claim solve is some(solved)
+    and solved.minute <= counted[last].submitted_at / 60
+    and solved.penalty <= solved.minute + charge_on(counted, last, policy)
 }
 
 // A ruling on a referred case gives a solve between the one that counts meanwhile and the one hoped
@@ -52,10 +52,4 @@ pub proof fn ruling_is_within_hopes(
     after.solve, after.false_acceptance, counted, contest.policy, contest.duration, ruling,
   )
   claim is_as_good(after.solve, before.solve) and is_as_good(hoped_for(before), after.solve)
-
-  if reliance.at_issue(counted, contest.policy, contest.duration) is some(at)
-      and before.false_acceptance is some(found)
-      and before.solve is some(solve) {
-    earlier_solve_is_as_good(found.solve_if_upheld, at, solve, counted, contest.policy)
-  }
 }

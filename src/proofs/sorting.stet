@@ -184,6 +184,22 @@ pub proof fn only_tried_problems_have_attempts(contest: Contest, team: Str, prob
   }
 }
 
+pub proof fn attempts_are_within(contest: Contest, team: Str, problem: Str) {
+  require is_sound_log(contest)
+  claim are_within(attempts_of(contest, team, problem), contest.duration)
+
+  are_own_submissions(contest, team, problem)
+}
+
+pub proof fn histories_are_within(entered: [Entrant], contest: Contest) {
+  require is_sound_log(contest), are_entrants(entered, contest)
+  claim every entrant in entered {
+    every tried in entrant.histories { are_within(tried.attempts, contest.duration) }
+  } by {
+    attempts_are_within(contest, entrant.name, tried.problem)
+  }
+}
+
 pub proof fn same_problems_tried(of_a: Contest, a: Str, of_b: Contest, b: Str) {
   require is_sound_log(of_a), is_sound_log(of_b), of_a.problems == of_b.problems
   require every problem in of_a.problems {
