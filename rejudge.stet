@@ -3,6 +3,7 @@ pub module
 
 part src/guarantees, src/proofs/standings, src/proofs/rows, src/proofs/comparing
 part src/proofs/retries, src/proofs/doubt, src/proofs/corrected, src/proofs/positions
+part src/proofs/fixes
 
 import json { Json }
 import ./src/contest

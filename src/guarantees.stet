@@ -398,6 +398,41 @@ pub spec fn adds_only_rulings(contest: Contest, ruled: Contest) -> Bool {
     and every ruling in contest.rulings { ruled.rulings.has(ruling) }
 }
 
+// More time for a fix never changes which problems a team solved and never improves its score,
+// which stays the same unless it has an upheld acceptance. `slower` is `contest` with that time.
+pub proof fn a_longer_fix_only_costs_time(
+  contest: Contest,
+  before: Revision,
+  slower: Contest,
+  after: Revision,
+) {
+  require revise(contest) returns before, revise(slower) returns after
+  require adds_only_fix_time(contest, slower)
+  claim every team in contest.teams {
+    row_in(before, team.name) is some(x)
+      and row_in(after, team.name) is some(y)
+      and only_loses_time(x, y)
+  } by {
+    each_team_has_one_row(contest, before)
+    each_team_has_one_row(slower, after)
+    if row_in(before, team.name) is some(x) and row_in(after, team.name) is some(y) {
+      longer_fix_delays_score(x, contest, y, slower)
+    }
+  }
+}
+
+pub spec fn adds_only_fix_time(contest: Contest, slower: Contest) -> Bool {
+  slower == Contest { ..contest, policy: slower.policy }
+    and remedy.has_longer_fix(contest.policy, slower.policy)
+}
+
+pub spec fn only_loses_time(x: Standing, y: Standing) -> Bool {
+  x.remedies.map(each => each.problem) == y.remedies.map(each => each.problem)
+    and x.remedies.map(each => each.solve is none) == y.remedies.map(each => each.solve is none)
+    and not ranking.is_ahead(y.score, x.score)
+    and (x.score == y.score or any own in x.remedies { own.false_acceptance?.action == :uphold })
+}
+
 // Once there's no open case, no place is provisional.
 pub proof fn settled_places_are_not_marked(contest: Contest, revision: Revision) {
   require revise(contest) returns revision, revision.cases.is_empty()

@@ -53,3 +53,29 @@ pub proof fn ruling_is_within_hopes(
   )
   claim is_as_good(after.solve, before.solve) and is_as_good(hoped_for(before), after.solve)
 }
+
+pub spec fn has_longer_fix(policy: Policy, slower: Policy) -> Bool {
+  slower == Policy { ..policy, fix_minutes: slower.fix_minutes }
+    and policy.fix_minutes <= slower.fix_minutes
+}
+
+pub spec fn is_only_delayed(before: Remedy, after: Remedy) -> Bool {
+  (before.solve is none) == (after.solve is none)
+    and is_as_good(before.solve, after.solve)
+    and (before.solve == after.solve or before.false_acceptance?.action == :uphold)
+}
+
+pub proof fn longer_fix_delays_outcome(
+  before: Remedy,
+  after: Remedy,
+  counted: [Attempt],
+  policy: Policy,
+  slower: Policy,
+  duration: Int,
+  ruling: Decision?,
+) {
+  require has_longer_fix(policy, slower)
+  require is_outcome(before.solve, before.false_acceptance, counted, policy, duration, ruling)
+  require is_outcome(after.solve, after.false_acceptance, counted, slower, duration, ruling)
+  claim is_only_delayed(before, after)
+}
