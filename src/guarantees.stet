@@ -413,8 +413,6 @@ pub proof fn a_longer_fix_only_costs_time(
       and row_in(after, team.name) is some(y)
       and only_loses_time(x, y)
   } by {
-    each_team_has_one_row(contest, before)
-    each_team_has_one_row(slower, after)
     if row_in(before, team.name) is some(x) and row_in(after, team.name) is some(y) {
       longer_fix_delays_score(x, contest, y, slower)
     }

@@ -200,7 +200,6 @@ pub fn waivers(awarded: [Place], roster: Roster, contest: ProofOnly<Contest>) ->
     name = each.name else continue
     limit = each.limit else continue
     places = each.teams.count(at => awarded[at] is not :no_place)
-    prove places == seated_from(each.name, awarded, contest.teams)
     if places > limit { found.push(Waiver { institution: name, limit, places }) }
   }
 

@@ -12,8 +12,6 @@ proof fn longer_fix_delays_solve(
   require rulings.is_owed(x, team, contest), rulings.is_owed(y, team, slower)
   claim remedy.is_only_delayed(x, y)
 
-  prove are_alike(x.problem, team, contest, team, slower)
-
   remedy.longer_fix_delays_outcome(
     x,
     y,

@@ -8,13 +8,6 @@ proof fn sorting_keeps_ties(sorted: [Standing], rows: [Standing], teams: [Team])
   claim is_best_first(sorted, teams)
 }
 
-proof fn ahead_means_higher_rank(standings: [Standing], a: Score, b: Score) {
-  require ranking.is_ahead(a, b)
-  claim standings.count(row => ranking.is_ahead(row.score, a))
-      + standings.count(row => row.score == a)
-    <= standings.count(row => ranking.is_ahead(row.score, b))
-}
-
 proof fn rank_is_at_most_position(standings: [Standing], at: Int, contest: Contest) {
   require every row in standings { is_placed_on_rank(row, standings, contest) }
   require is_best_first(standings, contest.teams), 0 <= at < standings.size
@@ -37,12 +30,6 @@ proof fn too_many_qualify_only_on_a_tie(standings: [Standing], contest: Contest)
   first_out = standings[line].score
   last_in = standings[line - 1].score
   if ranking.is_ahead(last_in, first_out) {
-    prove every row in standings[..line] { ranking.is_ahead(row.score, first_out) } by {
-      if ranking.is_ahead(last_in, row.score) {
-        ahead_means_higher_rank(standings, last_in, row.score)
-      }
-    }
-
     prove standings[..line].count(row => ranking.is_ahead(row.score, first_out)) == line
   }
 }
