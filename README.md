@@ -68,6 +68,7 @@ Times are in seconds, counted from the contest's start. See [examples/regional.j
 | `fair_notice` | none | A correction with at least this many seconds left gives a team a fair chance to try again |
 | `if_stopped_work`, `if_kept_working` | `refer` | `uphold`, `revoke` or `refer` a false acceptance with that finding |
 | `refunds_idle_time` | false | Take the time that a false acceptance kept a team idle off its later solve of that problem |
+| `fix_minutes` | 0 | How many minutes later an upheld acceptance counts, for the bug that its team still had to find. At most 65,535 |
 | `min_solved` | 1 | The fewest solves with which a team can qualify |
 
 ## How results are revised
@@ -83,7 +84,15 @@ A problem is solved by the team's first truly correct submission, and all later 
 
 Any submission on that problem while the acceptance stood means that the team kept working, even a compile error seconds later followed by hours of nothing. The log can't show when a team really stopped, so that acceptance gives it no idle time to refund.
 
-An upheld acceptance counts as the solve. A referred one counts as revoked until there's a ruling, which applies to every team with the same history on that problem. A solve's `refunded_minutes` is its submission's minute less the minute that counts, which is 0 unless idle time was refunded.
+An upheld acceptance counts as the solve. A referred one counts as revoked until there's a ruling, which applies to every team with the same history on that problem.
+
+An upheld acceptance counts `fix_minutes` later, after any refund, whether the policy or a ruling upheld it. The later minute goes into the penalty and the last solve, and the charges for rejections stay as they are. A case's `solve_if_upheld`, the marks and `at_most` go by it too. It has three bounds:
+
+- It's no later than the contest's last minute, which is that of its last second.
+- It's no later than the minute when the team sent a correct program, if it did.
+- It's never worse than being revoked. If a refund gives the correct program's own solve a lower penalty, or the same penalty and an earlier minute, that solve counts instead.
+
+A solve's minute is its submission's, less the `refunded_minutes` that idle time took off, plus the `added_minutes` that were really added for a fix. The report gives each under "Why" unless it's 0.
 
 Teams rank by problems solved, then penalty, then the minute of the last solve, which the report shows under "Last", as 0 if there's none. They're also ranked in that way on the corrected verdicts alone, with no false acceptance upheld and no time refunded, which gives each row its `corrected_rank`. Scores, remedies, cases and ranks ignore institutions.
 
@@ -110,9 +119,10 @@ The waivers and the extra places take every open case as revoked, so a ruling ca
 The proofs run from the judges' records to what `revise` returns, under any policy, limits and rulings. The claims are at the top of `revise` and in src/guarantees.stet, and the lemmas behind them are in src/proofs/.
 
 Proved of a team's results:
-- Its remedies come from its own submissions, in order of time and then id. Each finding, idle time, refund, `refunded_minutes`, solve, penalty and count of needless retries is as described above, and its scores add up its solves.
+- Its remedies come from its own submissions, in order of time and then id. Each finding, idle time, refund, `refunded_minutes`, `added_minutes`, solve, penalty and count of needless retries is as described above, and its scores add up its solves.
 - Submissions after its first truly correct one on a problem change no team's solves, findings, score, rank, corrected rank or place. Nor does the order of the log.
 - A correct program counts, no later than its own minute, and is charged at most for the team's own rejections before it. Nothing is solved without a correct program or an upheld acceptance.
+- Raising `fix_minutes` never changes which problems it solved, and never improves its score. If it has no upheld acceptance, its score stays the same.
 - Teams with the same history on a problem get the same remedy for it, apart from the original result and the count of retries. With the same history on every problem they get the same score, rank and corrected rank. If they're also equally invited, and share an institution or have no limit, they get the same place and mark, and both or neither is passed over.
 - If it saw a false acceptance before it had sent a correct program, and sent nothing more on that problem while it stood, its remedy has that idle time, and says that it stopped unless it had fair notice. If the policy refers that and there's no ruling yet, it's in a case.
 
@@ -137,4 +147,4 @@ Proved of limits:
 
 Proved of refusals: `revise` refuses just the contradictory records that NOTES.md lists, and accepts all others. It can't panic unless a penalty overflows. That's checked at run time, and would take over 100 billion submissions.
 
-Only tested: the policy's defaults, which reason a refusal gives, the order of the cases, speed, and the whole command, which includes reading JSON and its limits, the report, the JSON output and the exit codes. The tests compare the whole revision with a plain model on random contests with mixed rulings and limits, run the command on 100,000 teams with 300,000 submissions and on 100,000 teams from 3 and from 30,000 institutions, and call the library from another project.
+Only tested: the policy's defaults, which reason a refusal gives, the order of the cases, speed, and the whole command, which includes reading JSON and its limits, the report, the JSON output and the exit codes. The tests compare the whole revision with a plain model on random contests with mixed rulings, limits and times for a fix, run the command on 100,000 teams with 300,000 submissions and on 100,000 teams from 3 and from 30,000 institutions, and call the library from another project.
