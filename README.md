@@ -84,7 +84,9 @@ A problem is solved by the team's first truly correct submission, and all later 
 
 Any submission on that problem while the acceptance stood means that the team kept working, even a compile error seconds later followed by hours of nothing. The log can't show when a team really stopped, so that acceptance gives it no idle time to refund.
 
-An upheld acceptance counts as the solve. A referred one counts as revoked until there's a ruling, which applies to every team with the same history on that problem.
+A team with several false acceptances on a problem gets one finding, the gravest. The table lists them from mildest to gravest. If the team's acceptance is upheld, the solve counts from the earliest one that misled it without fair notice, even if it only stopped after a later one.
+
+An upheld acceptance counts as the solve. A referred one counts as revoked until there's a ruling, which applies to every team with the same history on that problem. That means the same verdicts, submitted and announced in the very same seconds, up to the first truly correct submission.
 
 An upheld acceptance counts `fix_minutes` later, after any refund, whether the policy or a ruling upheld it. The later minute goes into the penalty and the last solve, and the charges for rejections stay as they are. A case's `solve_if_upheld`, the marks and `at_most` go by it too. It has three bounds:
 
@@ -116,35 +118,38 @@ The waivers and the extra places take every open case as revoked, so a ruling ca
 
 ## What's proved and what's tested
 
-The proofs run from the judges' records to what `revise` returns, under any policy, limits and rulings. The claims are at the top of `revise` and in src/guarantees.stet, and the lemmas behind them are in src/proofs/.
+The proofs run from the judges' records to what `revise` returns, under any policy, limits and rulings. They take names exactly as written, so "North" and "north" are two institutions. The claims are at the top of `revise` and in src/guarantees.stet, and the lemmas behind them are in src/proofs/.
 
 Proved of a team's results:
-- Its remedies come from its own submissions, in order of time and then id. Each finding, idle time, refund, `refunded_minutes`, `added_minutes`, solve, penalty and count of needless retries is as described above, and its scores add up its solves.
-- Submissions after its first truly correct one on a problem change no team's solves, findings, score, rank, corrected rank or place. Nor does the order of the log.
+- Its remedies come from its own submissions, in order of time and then id. Its findings, idle time, solves, penalties, refunded and added minutes, and counts of needless retries are as described above. Its scores add up its solves.
+- Submissions after its first truly correct one on a problem change no team's revised solves, findings, score, rank, corrected rank or place. Nor does the order of the log.
 - A correct program counts, no later than its own minute, and is charged at most for the team's own rejections before it. Nothing is solved without a correct program or an upheld acceptance.
 - Raising `fix_minutes` never changes which problems it solved, and never improves its score. If it has no upheld acceptance, its score stays the same.
-- Teams with the same history on a problem get the same remedy for it, apart from the original result and the count of retries. With the same history on every problem they get the same score, rank and corrected rank. If they're also equally invited, and share an institution or have no limit, they get the same place and mark, and both or neither is passed over.
-- If it saw a false acceptance before it had sent a correct program, and sent nothing more on that problem while it stood, its remedy has that idle time, and says that it stopped unless it had fair notice. If the policy refers that and there's no ruling yet, it's in a case.
+- Teams with the same history on a problem, to the second, get the same remedy for it. Only their original results and counts of retries can differ.
+- Teams with the same history on every problem get the same score, rank and corrected rank. Only an invitation or an institution's limit can give them different places or provisional marks, or pass over just one.
+- If a false acceptance misled it, and it sent nothing more on that problem while the acceptance stood, its remedy has that idle time. Unless it had fair notice, the finding is `stopped_work`, and if the policy refers that, the team is in a case until there's a ruling.
 
 Proved of cases and rulings:
 - There's one case for each history that's waiting for a ruling, and no other. It names just the teams with that history, and has its two outcomes.
 - A ruling decides the case for every team with that history, and for no other.
-- However the open cases are ruled on, only a place marked provisional can change, and no score falls. With no open case, nothing is marked. A mark doesn't prove that the place can change.
+- However the open cases are ruled on, only a place marked provisional can change, and no score falls. Ranks, waivers and whether a team with no place is "passed over" can change with no mark.
+- With no open case, nothing is marked provisional. While one is open, a place may be marked though no ruling could change it.
 - However the open cases are ruled on, the extra places never exceed the `at_most` that was given before. It's exactly what it would take to seat the provisional teams too.
 
 Proved of ranks and places:
 - Each team has one row. It ranks by problems solved, then penalty, then last solve, and tied teams are listed in the order of `teams`.
 - Each team with a confirmed invitation is qualified or protected, and no other team is protected.
 - A team is qualified exactly when it meets the three conditions above, whoever is invited or entitled. It's passed over, and marked provisional, exactly as described there.
-- Its corrected rank is the one that the log gives on the corrected verdicts alone. If it qualifies there it has a place, whatever other teams are given. It's entitled exactly when it qualifies there and is neither qualified nor protected.
-- The extra places are exactly as many as it takes to seat everyone who has a place. The contest's own places go to the qualified teams, then the protected and then the entitled, and each count is the teams of its kind that don't fit. There are none for ties unless two qualified teams tie. A ruling that changes a provisional place can change these counts.
+- A team's corrected rank is the one that the log gives on the corrected verdicts alone. If it qualifies there it has a place, whatever other teams are given. It's entitled exactly when it qualifies there and is neither qualified nor protected.
+- The extra places are exactly as many as it takes to seat everyone who has a place. A ruling can change who has one, and so change the count.
+- The contest's own places go to the qualified teams, then the protected and then the entitled. `for_ties`, `for_invitations` and `for_remedies` count the teams of each kind that don't fit. `for_ties` is 0 unless two qualified teams tie.
 
 Proved of limits:
 - No institution counts against a team for more than its limit. A team that has solved enough only fails to qualify if the qualified teams that beat it fill the places, or fill its institution's limit.
 - More of an institution's teams qualify than its limit only if two of those tie. Its other places are for invitations and entitlements.
 - An institution has a waiver exactly when it has more places than its limit. Each has the right limit and count, and they're in the order of their first teams.
-- Where no team has a limit, places and marks go by rank alone, nobody is passed over, and there are no waivers. Every entitled team then needs an extra place, and there are none for ties unless teams tie across the line.
+- Where no team has a limit, places and marks go by rank alone, nobody is passed over, and there are no waivers. Every entitled team then needs an extra place, and `for_ties` is 0 unless teams tie for the last qualifying place.
 
-Proved of refusals: `revise` refuses just the contradictory records that NOTES.md lists, and accepts all others. It can't panic unless a penalty overflows. That's checked at run time, and would take over 100 billion submissions.
+Proved of refusals: `revise` refuses just the contradictory records that NOTES.md lists, and accepts all others. It can't panic unless a penalty overflows, which is checked at run time and would take over 100 billion submissions. Unknown fields and numbers out of range are refused earlier, as the JSON is read, and that's only tested.
 
 Only tested: the policy's defaults, which reason a refusal gives, the order of the cases, speed, and the whole command, which includes reading JSON and its limits, the report, the JSON output and the exit codes. The tests compare the whole revision with a plain model on random contests with mixed rulings, limits and times for a fix, run the command on 100,000 teams with 300,000 submissions and on 100,000 teams from 3 and from 30,000 institutions, and call the library from another project.
