@@ -23,3 +23,29 @@ Each of these does what README.md or NOTES.md says, but could hurt a team or an 
 5. **One compile error can cost the solve.** With the policy of 1, Ants are falsely accepted at 3,600, send a compile error at 3,640 and then nothing. That's revoked as "kept working", with no case. The owner has accepted this before.
 6. **"The same history" is exact to the second.** Two teams are falsely accepted at 600, and see it at 630 and 631. The judges can uphold one and revoke the other, with no warning.
 7. **A ruling can call for a waiver, or change "passed over", with no mark for either.** Take two places and a limit of 1, with Ants' acceptance at 600 open. If Ants and Bees are both from North, there's no waiver and "At most 0 after rulings", but upholding it needs a waiver. If Ants are from South, North's second team goes from an unmarked "passed over" to "-".
+
+## 2027-01-09, at 64bf9be
+
+**No bug found.** This review looked where the one above didn't.
+
+### What was tried
+
+- 6,000 random contests, of 59 seconds up to the longest allowed, changing one thing at a time and comparing the answers. With `fix_minutes` 0, the report and the JSON match a build from before that setting (9baf4b3), apart from the new field. The order of the teams, problems and log changes no row. One more place unseats nobody, and refunds worsen no score. An added correct program can worsen one, as in 8 below. An added rejection improved one only where `kept_working` is upheld and `stopped_work` isn't.
+- Every way of ruling on those that had up to four cases, about 10,800 runs. Each gave the solves that its cases showed, changed no unmarked place, and kept within `at_most`.
+- The places, ranks and counts in the cases of the two earlier tickets, README.md's example, and the order of 14,734 cases. All are as written.
+- Other spellings of numbers, settings and keys (exponents, values that would wrap, escapes, half a surrogate pair), a million open brackets, and names with joiners, combining marks and direction marks. Each was read rightly, or refused.
+- Odd arguments and file names, a closed input, and non-blocking pipes that stall for over a minute, in and out.
+- Large inputs shaped to be slow: ids and histories that could collide in a table, 100,000 teams with a problem each, and huge names. None took over 3 seconds. The exception is one ruling repeated 10,000 times on a history of 10,000 submissions, which took 5 and grows with the square. No real contest has that.
+- The library from another project, ruling on one case at a time, and reading its own JSON.
+
+### For the owner to decide
+
+These add to the seven above, with the same contest unless one says otherwise. The worst are first.
+
+8. **Sending a correct program can cost a team its place.** It's the rule behind 5, but here the team is worse off for being right. The policy upholds `stopped_work` and revokes `kept_working`. Ants are falsely accepted at 600 and do nothing more, so they qualify with 10. If they find the bug themselves and send a correct program at 9,000, they get 170 and no place, with no case. Refunds do the same. With `refunds_idle_time`, `fair_notice` 3,600 and a correction at 9,000, a correct program at 9,000 gets 30 and qualifies, and one at 8,999 gets 169 and no place.
+9. **A ruling stays in force when its case changes.** It names only a team and a problem. With `fair_notice` 3,600, Ants are falsely accepted at 600, corrected at 9,000, and falsely accepted again at 15,000. The case shows "270 min" if upheld, which wins no place, and the judges uphold it. If the correction's time is then taken out of the log, the same ruling gives minute 10 and first place. The report says "upheld by ruling" of an acceptance that the judges never ruled on.
+10. **The judges can't overrule `not_misled` or `warned_in_time`, and a slip in a time can cause either.** Ants are falsely accepted at 600, and `announced_at` is typed as 63,000 for 630, which is over 12 hours after the end. They lose the solve as "not misled", with no case and no warning, and a ruling to uphold is refused. With `fair_notice` 3,600 and a policy of upholding, a team corrected at 14,400 has no solve, and one corrected at 14,401 gets minute 10.
+11. **Only the command refuses a misspelled field.** The library has no reader of its own, and neither README.md nor NOTES.md tells a caller to use `json.decode_strict`. With `json.decode<Contest>`, `"ruling"` for `"rulings"` drops every ruling, and `"fix_minute"` gives 0, with no error.
+12. **A name in Arabic or Hebrew can show its row's numbers under the wrong headings,** in a viewer that lays out right-to-left text. A team named "الصقور" is rejected at 600 and solves at 1,200, so Solved, Penalty and Last are 1, 40 and 20. Laid out by FriBidi in a left-to-right line, the row reads rank, 20, 40, 1, and then the name. The report's bytes are in the right order.
+13. **`at_most` can be far above any real need.** Forty teams are falsely accepted a minute apart from 600, and all are referred. The report says "At most 40 after rulings", but only one of them can qualify, so no rulings need more than 1.
+14. **With `min_solved` 0, teams that never submitted can all be entitled.** Take two places, a policy of upholding, Ants falsely accepted at 600, and 98 more teams that sent nothing. Ants and Bees fill the places, and the report asks for 98 more "for remedies", since those teams tie for second on the corrected verdicts.
