@@ -1,6 +1,6 @@
 import random
 import ./src/contest { Decision, Ruling, Submission, Verdict }
-import ./src/helpers { attempt, contest_of }
+import ./src/helpers { ants_against_bees, attempt, contest_of, judged }
 import ./src/model
 
 test "a wrongly rejected team moves up, and every team is ranked" {
@@ -105,6 +105,33 @@ test "the time for a fix doesn't let a ruling to uphold take a place away" {
     expect revision.row("Ants").place is :qualified and not revision.row("Ants").is_provisional
     expect revision.row("Bees").place is :entitled
   }
+}
+
+fn Revision.results(self) -> List<(Text, Int, Place)> {
+  @standings.map(row => (row.team, row.score.penalty, row.place))
+}
+
+test "a late false acceptance doesn't revive one that the team kept working on" {
+  revision = revise(helpers.stopped_by_the_second_acceptance())
+  expect revision.results() == [("Bees", 80, :qualified), ("Ants", 290, :no_place)]
+  expect revision.row("Ants").score.last_solve == 250
+  expect revision.extra_places.total() == 0
+
+  in_a_row = ants_against_bees([judged(600, :falsely_accepted), judged(900, :falsely_accepted)])
+  expect revise(in_a_row).row("Ants").score == Score { solved: 1, penalty: 35, last_solve: 15 }
+}
+
+test "a case is about the acceptance that stopped the team" {
+  revision = revise(Contest { ..helpers.stopped_by_the_second_acceptance(), policy: Policy {} })
+  expect revision.cases.map(open => open.acceptance.submitted_at) == [15_000]
+  expect revision.cases[0].acceptance.solve_if_upheld.penalty == 290
+  expect not revision.standings.any(row => row.is_provisional)
+}
+
+test "an acceptance that the team kept working on counts if the policy upholds those" {
+  var records = helpers.stopped_by_the_second_acceptance()
+  records.policy.if_kept_working = :uphold
+  expect revise(records).results() == [("Ants", 10, :qualified), ("Bees", 80, :entitled)]
 }
 
 fn for_random_contests(seed: u64, check: fn(Contest, edit random.Rng)) {

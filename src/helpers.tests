@@ -104,6 +104,27 @@ pub fn overtaken_during_a_fix() -> Contest {
   }
 }
 
+// Ants make these attempts on A, and Bees solve it at minute 80. The policy upholds an acceptance
+// that stopped a team, and revokes one that didn't.
+pub fn ants_against_bees(attempts: [Attempt]) -> Contest {
+  var log: List<(Str, Str, Attempt)> = [("Bees", "A", judged(4800, :correct))]
+  for made in attempts { log.push(("Ants", "A", made)) }
+  Contest {
+    ..contest_of(["Ants", "Bees"], log),
+    problems: ["A"],
+    policy: Policy { if_stopped_work: :uphold, if_kept_working: :revoke },
+  }
+}
+
+// Ants keep working after a false acceptance at minute 10, and stop after another at minute 250.
+pub fn stopped_by_the_second_acceptance() -> Contest {
+  ants_against_bees([
+    judged(600, :falsely_accepted, told: 1500),
+    judged(1200, :wrong),
+    judged(15_000, :falsely_accepted),
+  ])
+}
+
 // Each team has a name and an institution. They solve A in turn, ten minutes apart, for two places.
 pub fn solving_in_turn(teams: [(Str, Str?)]) -> Contest {
   var log = List<(Str, Str, Attempt)>()

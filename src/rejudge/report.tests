@@ -179,6 +179,19 @@ test "the report says what a false acceptance did to a team, and what became of 
   expect printed.contains("falsely accepted at 0:30:00, kept working: needs a ruling\n")
 }
 
+test "the report names the earliest acceptance after which the team stopped" {
+  expect text(rejudge.revise(helpers.stopped_by_the_second_acceptance()))
+    .contains("  290 min  falsely accepted at 4:10:00, stopped work, idle for 0:49:30: upheld\n")
+
+  in_a_row = [judged(600, :falsely_accepted), judged(900, :falsely_accepted)]
+  expect text(rejudge.revise(helpers.ants_against_bees(in_a_row)))
+    .contains("  35 min  falsely accepted at 0:15:00, stopped work, idle for 4:44:30: upheld\n")
+
+  both_stops = [judged(600, :falsely_accepted, told: 1500), judged(15_000, :falsely_accepted)]
+  expect text(rejudge.revise(helpers.ants_against_bees(both_stops)))
+    .contains("  10 min  falsely accepted at 0:10:00, stopped work, idle for 1:04:00: upheld\n")
+}
+
 test "the report says after the other reasons how much time was refunded" {
   var records = helpers.overtaken_by_a_refund()
   why = "falsely accepted at 0:10:00, warned in time, idle for 1:00:00: revoked"
