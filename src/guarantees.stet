@@ -288,6 +288,36 @@ pub spec fn stopped_the_team(accepted: Submission, contest: Contest) -> Bool {
     }
 }
 
+// Unless the policy upholds `kept_working`, an acceptance that a team kept working on never counts
+// because it stopped after another. The one that's named did stop it, and the solve's minute is
+// that of such an acceptance or of a correct program.
+pub proof fn only_a_stop_counts_as_one(
+  contest: Contest,
+  revision: Revision,
+  team: Str,
+  problem: Str,
+) {
+  require revise(contest) returns revision, contest.policy.if_kept_working is not :uphold
+
+  spec own = remedy_in(revision, team, problem)
+  spec sent = history.submissions_of(contest, team, problem)
+  claim if own?.false_acceptance is some(found) and found.finding is :stopped_work {
+    any each in sent {
+      each.submitted_at == found.submitted_at and stopped_the_team(each, contest)
+    }
+  }
+
+  claim if own?.false_acceptance?.finding == :stopped_work and own?.solve is some(solve) {
+    any each in sent {
+      each.submitted_at / 60 == solve.minute + solve.refunded_minutes - solve.added_minutes
+        and (each.corrected is :accepted or stopped_the_team(each, contest))
+    }
+  }
+
+  remedy_is_owed(contest, revision, team, problem)
+  stops_are_in_the_log(contest, team, problem)
+}
+
 // A team is in a case just when its false acceptance is referred, and the case has its outcomes.
 pub proof fn referred_acceptances_are_cases(
   contest: Contest,

@@ -42,6 +42,19 @@ proof fn attempts_come_from_the_log(contest: Contest, team: Str, problem: Str) {
   }
 }
 
+proof fn stops_are_in_the_log(contest: Contest, team: Str, problem: Str) {
+  require history.is_sound_log(contest)
+
+  spec sent = history.submissions_of(contest, team, problem)
+  spec counted = counted_attempts(contest, team, problem)
+  claim counted.size <= sent.size and every at, attempt in counted {
+    attempt == history.as_lived(sent[at], contest.duration)
+      and if reliance.was_a_stop(attempt, counted) { stopped_the_team(sent[at], contest) }
+  }
+
+  history.are_own_submissions(contest, team, problem)
+}
+
 proof fn each_team_has_one_row(contest: Contest, revision: Revision) {
   require revise(contest) returns revision
   claim every row in revision.standings { row_in(revision, row.team) == row }
