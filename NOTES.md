@@ -22,6 +22,7 @@ The ticket on `fix_minutes` doesn't mention a team that goes on to send a correc
 11. An institution has more places than its limit only through a tie, an invitation or an entitlement, and then a waiver is listed.
 12. `fix_minutes` never changes which problems we solved, and never improves our score.
 13. If we have no upheld acceptance, our score is the same whatever `fix_minutes` is.
+14. Unless the policy upholds `kept_working`, an acceptance that we kept working on never counts because we stopped after another.
 
 ## Other rules
 
@@ -30,7 +31,7 @@ The ticket on `fix_minutes` doesn't mention a team that goes on to send a correc
 - All the teams that tie for the last place qualify, since any choice among them could treat equal histories differently.
 - Of two submissions in the same second, the one with the lower id came first. The order of the log doesn't matter.
 - A submission in the same second as an announcement doesn't count as working while the acceptance stood.
-- A team with several false acceptances on a problem has one case. It's about the earliest that misled it without fair notice, and the team stopped work if it stopped after any such acceptance.
+- A team with several false acceptances on a problem has at most one case there.
 - A revoked false acceptance is charged like any other rejection if the team goes on to solve the problem.
 - A place may be marked provisional though no ruling could change it, when teams that share a case would move together. A place that a ruling could change is always marked.
 - The mark is only about qualifying, so a ruling can change whether an unmarked team with no place is passed over.

@@ -84,7 +84,7 @@ A problem is solved by the team's first truly correct submission, and all later 
 
 Any submission on that problem while the acceptance stood means that the team kept working, even a compile error seconds later followed by hours of nothing. The log can't show when a team really stopped, so that acceptance gives it no idle time to refund.
 
-A team with several false acceptances on a problem gets one finding, the gravest. The table lists them from mildest to gravest. If the team's acceptance is upheld, the solve counts from the earliest one that misled it without fair notice, even if it only stopped after a later one.
+A team with several false acceptances on a problem gets one finding, the gravest. The table lists them from mildest to gravest. The acceptance that's named, and that counts if it's upheld, is the earliest with that finding, and the submissions before it are charged by their corrected verdicts. But a policy that upholds `kept_working` lets an acceptance that the team kept working on count in its own right. Under such a policy it's the earliest that misled the team without fair notice, even if the team only stopped after a later one.
 
 An upheld acceptance counts as the solve. A referred one counts as revoked until there's a ruling, which applies to every team with the same history on that problem. That means the same verdicts, submitted and announced in the very same seconds, up to the first truly correct submission.
 
@@ -128,6 +128,7 @@ Proved of a team's results:
 - Teams with the same history on a problem, to the second, get the same remedy for it. Only their original results and counts of retries can differ.
 - Teams with the same history on every problem get the same score, rank and corrected rank. Only an invitation or an institution's limit can give them different places or provisional marks, or pass over just one.
 - If a false acceptance misled it, and it sent nothing more on that problem while the acceptance stood, its remedy has that idle time. Unless it had fair notice, the finding is `stopped_work`, and if the policy refers that, the team is in a case until there's a ruling.
+- Unless the policy upholds `kept_working`, the acceptance that's named with `stopped_work` is one after which it did stop, and its solve's minute is worked out from such an acceptance or from a correct program.
 
 Proved of cases and rulings:
 - There's one case for each history that's waiting for a ruling, and no other. It names just the teams with that history, and has its two outcomes.

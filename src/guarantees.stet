@@ -316,6 +316,16 @@ pub proof fn only_a_stop_counts_as_one(
 
   remedy_is_owed(contest, revision, team, problem)
   stops_are_in_the_log(contest, team, problem)
+  if own?.solve is some(solve) {
+    remedy.solve_has_a_source(
+      solve,
+      own?.false_acceptance,
+      counted_attempts(contest, team, problem),
+      contest.policy,
+      contest.duration,
+      rulings.decision_for(team, problem, contest),
+    )
+  }
 }
 
 // A team is in a case just when its false acceptance is referred, and the case has its outcomes.

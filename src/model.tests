@@ -362,7 +362,12 @@ fn outcome(records: Contest, team: Str, problem: Str) -> Remedy {
     action = if made.decision == Decision.uphold { :uphold } else { :revoke }
   }
 
-  false_acceptance = (unwarned + believed + accepted).first().map(at_issue => FalseAcceptance {
+  // An acceptance that the team kept working on only counts in its own right.
+  could_count = unwarned.filter(each => {
+    finding is :kept_working or stops.has(each) or records.policy.if_kept_working is :uphold
+  })
+
+  false_acceptance = (could_count + believed + accepted).first().map(at_issue => FalseAcceptance {
     submitted_at: at_issue.submitted_at,
     finding,
     idle_seconds: idle_before(records, stops, records.duration),
@@ -383,7 +388,7 @@ fn outcome(records: Contest, team: Str, problem: Str) -> Remedy {
     problem,
     original_solve: first_accepted.map(each => solve_by(records, each, as_first_judged, [])),
     solve: if action is :uphold {
-      unwarned.first().map(each => solve_after_fix(records, each, log, stops))
+      could_count.first().map(each => solve_after_fix(records, each, log, stops))
     } else {
       correct.map(each => solve_by(records, each, log, stops))
     },

@@ -14,8 +14,8 @@ pub table Finding | text: Str {
   stopped_work    | "stopped work"
 }
 
-// `attempt` is the position of the earliest false acceptance that could be owed a remedy, or else
-// of the earliest that has this finding.
+// `attempt` is the position of the earliest false acceptance that has this finding. But if the
+// policy upholds `kept_working`, an earlier one that the team kept working on comes before a stop.
 pub data Reliance { attempt: Size, finding: Finding }
 
 // Returns none if there's no false acceptance. A team with several gets the gravest finding.
@@ -36,17 +36,21 @@ pub fn assess(history: History, contest: Contest) -> Reliance? {
   unwarned = history.attempts.find_where(attempt => misled_unfairly(history, attempt, contest))
     else return Reliance { attempt: misleading, finding: :warned_in_time }
 
-  has_stopped = history.attempts.any(attempt => {
+  stop = history.attempts.find_where(attempt => {
     misled_unfairly(history, attempt, contest) and is_quiet_after(history, attempt)
-  })
+  }) else return Reliance { attempt: unwarned, finding: :kept_working }
 
-  Reliance { attempt: unwarned, finding: if has_stopped { :stopped_work } else { :kept_working } }
+  attempt = if contest.policy.if_kept_working is :uphold { unwarned } else { stop }
+  Reliance { attempt, finding: :stopped_work }
 }
 
 // The position of the false acceptance that a team's case is about, if it has one.
 pub spec fn at_issue(counted: [Attempt], policy: Policy, duration: Int) -> Int? {
   claim if result is some(at) { 0 <= at < counted.size and is_false(counted[at]) }
 
+  stop =
+    counted.find_where(each => was_a_stop(each, counted) and not was_warned(each, policy, duration))
+  if stop is not none and policy.if_kept_working is not :uphold { return stop }
   counted.find_where(each => was_believed(each, counted) and not was_warned(each, policy, duration))
     else counted.find_where(each => was_believed(each, counted))
     else counted.find_where(each => is_false(each))

@@ -1,4 +1,4 @@
-import ./contest { Policy }
+import ./contest { Action, Policy }
 import ./helpers { attempt, contest_of, duration, history_of, policy }
 
 fn assessed(attempts: [Attempt], fair_notice: Seconds? = 30 * 60) -> Reliance? {
@@ -53,12 +53,25 @@ test "notice is fair only if it leaves the time that the policy asks for" {
   expect finding([attempt(10, :falsely_accepted, told: 300)], 0) == :stopped_work
 }
 
-test "of several false acceptances, the first without fair notice is the one at issue" {
+test "of several false acceptances, the first stop without fair notice is the one at issue" {
+  history = history_of([
+    attempt(10, :falsely_accepted, told: 20),
+    attempt(30, :falsely_accepted),
+    attempt(40, :falsely_accepted),
+  ])
+  (if_kept_working, at) = each((Action.revoke, 2), (Action.refer, 2), (Action.uphold, 1))
+  chosen = Policy { fair_notice: 30 * 60, if_kept_working }
+  expect assess(history, Contest { ..contest_of([], []), policy: chosen })
+    == Reliance { attempt: at, finding: :stopped_work }
+}
+
+test "if the team never stopped, the first acceptance without fair notice is the one at issue" {
   expect assessed([
     attempt(10, :falsely_accepted, told: 20),
     attempt(30, :falsely_accepted),
     attempt(40, :falsely_accepted),
-  ]) == Reliance { attempt: 1, finding: :stopped_work }
+    attempt(50, :wrong),
+  ]) == Reliance { attempt: 1, finding: :kept_working }
 }
 
 test "idle time counts each second once, and only while no work was done" {

@@ -34,6 +34,25 @@ pub proof fn correct_program_bounds_the_outcome(
     and solved.penalty <= solved.minute + charge_on(counted, last, policy)
 }
 
+// A solve's minute is worked out from the acceptance at issue, or from the correct program.
+pub proof fn solve_has_a_source(
+  solve: Solve,
+  acceptance: FalseAcceptance?,
+  counted: [Attempt],
+  policy: Policy,
+  duration: Int,
+  ruling: Decision?,
+) {
+  require is_outcome(solve, acceptance, counted, policy, duration, ruling)
+
+  spec minute = solve.minute + solve.refunded_minutes - solve.added_minutes
+  claim reliance.at_issue(counted, policy, duration) is some(at)
+      and counted[at].submitted_at / 60 == minute
+    or counted.last() is some(last)
+      and last.corrected is :accepted
+      and last.submitted_at / 60 == minute
+}
+
 // A ruling on a referred case gives a solve between the one that counts meanwhile and the one hoped
 // for.
 pub proof fn ruling_is_within_hopes(
