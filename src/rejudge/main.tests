@@ -138,6 +138,45 @@ test "bad institutions and limits exit with 1 and say why" with scenarios {
 
 fn with_limits(entries: Str) -> Text { "\"institution_limits\":[{entries}]" }
 
+// Ants and Bees are from these institutions, and Cats are from South. Each has one of two places.
+fn from_institutions(of_ants: Str, of_bees: Str) -> Contest {
+  records = helpers.solving_in_turn([("Ants", of_ants), ("Bees", of_bees), ("Cats", "South")])
+  Contest { ..records, places_per_institution: 1 }
+}
+
+fn expect_refusal(records: Contest, parts: [Str]) {
+  outcome = run_command("", input: json.encode(records))
+  expect outcome.exit_code == 1 and outcome.stdout == ""
+  for wanted in parts { expect outcome.stderr.contains(wanted) }
+}
+
+test "two spellings of an institution exit with 1, and both are quoted" with scenarios {
+  (first, second) = each(("North", "North "), ("Li\u{e8}ge", "Lie\u{300}ge"))
+  records = Contest { ..from_institutions(first, second), places_per_institution: each(1, none) }
+  with_tool(() => expect_refusal(records, ["\"{first}\"", "\"{second}\""]))
+}
+
+test "two spellings of a team or of a problem exit with 1, and both are quoted" with scenarios {
+  with_tool(() => {
+    expect_refusal(contest_of(["X", " X"], []), [`"X"`, `" X"`])
+    expect_refusal(Contest { ..small_contest(), problems: ["A", "A\u{a0}"] }, [
+      `"A"`,
+      "\"A\u{a0}\"",
+    ])
+  })
+}
+
+test "names are otherwise compared exactly" {
+  same = rejudge.revise(from_institutions("North ", "North ")).standings
+  expect same.map(row => (row.place, row.is_passed_over))
+    == [(:qualified, false), (:no_place, true), (:qualified, false)]
+
+  other = each("north", "No rth", "\u{ff2e}orth", "North\u{200b}")
+  apart = rejudge.revise(from_institutions("North", other)).standings
+  expect apart.map(row => (row.place, row.is_passed_over))
+    == [(:qualified, false), (:qualified, false), (:no_place, false)]
+}
+
 test "a missing file exits with 2" with scenarios {
   with_tool(() => {
     expect run_command("x")
