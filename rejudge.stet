@@ -6,6 +6,7 @@ part src/proofs/retries, src/proofs/doubt, src/proofs/corrected, src/proofs/posi
 part src/proofs/fixes
 
 import json { Json }
+import unicode
 import ./src/contest
 import ./src/history { Attempt, Entrant, History, attempts_of, comes_before, counted_attempts }
 import ./src/institutions { Roster, limit_of }

@@ -701,3 +701,18 @@ pub spec fn is_in_doubt_on_rank(row: Standing, standings: [Standing], contest: C
 pub spec fn has_tie_across(standings: [Standing], line: Int) -> Bool {
   0 < line < standings.size and standings[line].score == standings[line - 1].score
 }
+
+// White space at a name's ends never makes a second institution.
+pub proof fn a_stray_space_makes_no_institution(
+  contest: Contest,
+  revision: Revision,
+  a: Team,
+  b: Team,
+) {
+  require revise(contest) returns revision, contest.teams.has(a), contest.teams.has(b)
+  claim if a.institution is some(x)
+      and b.institution is some(y)
+      and unicode.trim(x) == unicode.trim(y) {
+    x == y
+  }
+}
