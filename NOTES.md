@@ -23,6 +23,7 @@ The ticket on `fix_minutes` doesn't mention a team that goes on to send a correc
 12. `fix_minutes` never changes which problems we solved, and never improves our score.
 13. If we have no upheld acceptance, our score is the same whatever `fix_minutes` is.
 14. Unless the policy upholds `kept_working`, an acceptance that we kept working on never counts because we stopped after another.
+15. A stray space at a name's end never makes a second institution.
 
 ## Other rules
 
@@ -38,6 +39,7 @@ The ticket on `fix_minutes` doesn't mention a team that goes on to send a correc
 - Tied teams are listed in the order of `teams`.
 - Cases are listed by their first team in the order of `teams`, and then in the order of `problems`.
 - If the rejudge left a verdict as it was, its `correction_announced_at` is ignored, even if it's before the verdict.
-- Names are compared exactly as written, so an institution's name that's only spaces isn't empty.
-- These are refused: an unknown JSON field, a repeated or unknown name, an empty institution name, a negative limit, an entry in `institution_limits` that repeats an institution or names one that no team has, a repeated id, a submission at or after the contest's end, a verdict announced before its submission, a correction announced before its verdict (even after the contest), a ruling on a case that the policy didn't refer, and rulings that disagree on one history.
+- No name is trimmed or changed, so an institution's name that's only spaces isn't empty.
+- Second spellings are looked for in `teams`, `problems` and `institution_limits`. In a submission or a ruling, one is refused like any other unknown name.
+- These are refused: an unknown JSON field, a repeated or unknown name, two spellings of one name, an empty institution name, a negative limit, an entry in `institution_limits` that repeats an institution or names one that no team has, a repeated id, a submission at or after the contest's end, a verdict announced before its submission, a correction announced before its verdict (even after the contest), a ruling on a case that the policy didn't refer, and rulings that disagree on one history.
 - A time is at most 4,294,967,295 seconds and `penalty_minutes` at most 65,535, so that no real contest's penalties can overflow.

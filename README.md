@@ -62,6 +62,8 @@ Times are in seconds, counted from the contest's start. See [examples/regional.j
 | `policy` | The settings below |
 | `rulings` | Optional. Each has a `team`, a `problem` and a `decision` (`uphold` or `revoke`) |
 
+The records are refused if two different names of teams, of problems or of institutions become equal once white space is taken off their ends and both are in Unicode's composed form (NFC). So "North" and "North " can't both appear, and nor can two encodings of "Liège". Names are otherwise compared exactly, and that's the limit of this check: "North" and "north" are two institutions, each with its own limit. So are names that differ in an inner space, an invisible character or a letter that only looks the same.
+
 | Policy | Default | Meaning |
 |-|-|-|
 | `penalty_minutes` | 20 | The charge for each rejection before a solve. A compile error is free |
@@ -118,7 +120,7 @@ The waivers and the extra places take every open case as revoked, so a ruling ca
 
 ## What's proved and what's tested
 
-The proofs run from the judges' records to what `revise` returns, under any policy, limits and rulings. They take names exactly as written, so "North" and "north" are two institutions. The claims are at the top of `revise` and in src/guarantees.stet, and the lemmas behind them are in src/proofs/.
+The proofs run from the judges' records to what `revise` returns, under any policy, limits and rulings. The claims are at the top of `revise` and in src/guarantees.stet, and the lemmas behind them are in src/proofs/.
 
 Proved of a team's results:
 - Its remedies come from its own submissions, in order of time and then id. Its findings, idle time, solves, penalties, refunded and added minutes, and counts of needless retries are as described above. Its scores add up its solves.
@@ -146,11 +148,12 @@ Proved of ranks and places:
 - The contest's own places go to the qualified teams, then the protected and then the entitled. `for_ties`, `for_invitations` and `for_remedies` count the teams of each kind that don't fit. `for_ties` is 0 unless two qualified teams tie.
 
 Proved of limits:
+- No two of the teams' institutions differ only in white space at their ends.
 - No institution counts against a team for more than its limit. A team that has solved enough only fails to qualify if the qualified teams that beat it fill the places, or fill its institution's limit.
 - More of an institution's teams qualify than its limit only if two of those tie. Its other places are for invitations and entitlements.
 - An institution has a waiver exactly when it has more places than its limit. Each has the right limit and count, and they're in the order of their first teams.
 - Where no team has a limit, places and marks go by rank alone, nobody is passed over, and there are no waivers. Every entitled team then needs an extra place, and `for_ties` is 0 unless teams tie for the last qualifying place.
 
-Proved of refusals: `revise` refuses just the contradictory records that NOTES.md lists, and accepts all others. It can't panic unless a penalty overflows, which is checked at run time and would take over 100 billion submissions. Unknown fields and numbers out of range are refused earlier, as the JSON is read, and that's only tested.
+Proved of refusals: `revise` refuses just the contradictory records that NOTES.md lists, and accepts all others. What counts as white space and as NFC is taken from Stet's Unicode library. It can't panic unless a penalty overflows, which is checked at run time and would take over 100 billion submissions. Unknown fields and numbers out of range are refused earlier, as the JSON is read, and that's only tested.
 
 Only tested: the policy's defaults, which reason a refusal gives, the order of the cases, speed, and the whole command, which includes reading JSON and its limits, the report, the JSON output and the exit codes. The tests compare the whole revision with a plain model on random contests with mixed rulings, limits and times for a fix, run the command on 100,000 teams with 300,000 submissions and on 100,000 teams from 3 and from 30,000 institutions, and call the library from another project.

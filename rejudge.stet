@@ -15,6 +15,7 @@ import ./src/ranking { Merit }
 import ./src/reliance
 import ./src/remedy { Precedents }
 import ./src/rulings
+import ./src/spelling
 
 // What the judges supply, and why it can be refused.
 pub type Contest = contest.Contest
@@ -72,6 +73,7 @@ pub fn revise(contest: Contest) -> Revision fails Invalid {
   // Records are refused just when they contradict themselves.
   claim succeeds
     == (history.is_sound_log(contest)
+      and spelling.are_sound(contest)
       and institutions.are_sound(contest)
       and rulings.are_sound(contest.rulings, contest))
 
@@ -159,6 +161,7 @@ pub fn revise(contest: Contest) -> Revision fails Invalid {
   claim if succeeds { is_best_first(result.standings, contest.teams) }
 
   entrants = history.entrants(contest)
+  spelling.check_names(contest)
   roster = institutions.roster(contest)
   precedents = rulings.precedents(entrants, contest)
   proof history.histories_are_within(entrants, contest)

@@ -82,6 +82,9 @@ pub type Invalid =
   | empty_institution(team: Text)
   | unknown_institution(institution: Text)
   | duplicate_limit(institution: Text)
+  | team_spelled_twice(first: Text, second: Text)
+  | problem_spelled_twice(first: Text, second: Text)
+  | institution_spelled_twice(first: Text, second: Text)
 
 pub Invalid is Shown {
   fn text(self) -> Text {
@@ -105,10 +108,17 @@ pub Invalid is Shown {
       :unknown_institution(institution) =>
         "the institution {json.quote(institution)} has a limit but no team"
       :duplicate_limit(institution) => "the institution {json.quote(institution)} has two limits"
+      :team_spelled_twice(first, second) => "the teams {two_spellings(first, second)}"
+      :problem_spelled_twice(first, second) => "the problems {two_spellings(first, second)}"
+      :institution_spelled_twice(first, second) => "the institutions {two_spellings(first, second)}"
     }
   }
 }
 
 fn ruling_name(team: Str, problem: Str) -> Text {
   "the ruling for {json.quote(team)} on {json.quote(problem)}"
+}
+
+fn two_spellings(first: Str, second: Str) -> Text {
+  "{json.quote(first)} and {json.quote(second)} differ only in white space at their ends or in how their letters are encoded"
 }

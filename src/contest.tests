@@ -35,6 +35,10 @@ test "each refusal says which record is at fault" {
       Invalid.conflicting_ruling("ants", "A"),
       `the ruling for "ants" on "A" contradicts another on the same history`,
     ),
+    (
+      Invalid.team_spelled_twice("X", " X"),
+      `the teams "X" and " X" differ only in white space at their ends or in how their letters are encoded`,
+    ),
   )
   expect "{refusal}" == message
 }

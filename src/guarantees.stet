@@ -715,4 +715,8 @@ pub proof fn a_stray_space_makes_no_institution(
       and unicode.trim(x) == unicode.trim(y) {
     x == y
   }
+
+  if a.institution is some(x) and b.institution is some(y) {
+    spelling.institutions_have_one_spelling(contest, x, y)
+  }
 }
