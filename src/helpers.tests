@@ -125,6 +125,16 @@ pub fn stopped_by_the_second_acceptance() -> Contest {
   ])
 }
 
+// Ants stop after false acceptances at minutes 10 and 250, which are referred. The first one's
+// correction is fair notice if it's `told` by the second 14,400.
+pub fn falsely_accepted_twice(told: Int) -> Contest {
+  attempts = [judged(600, :falsely_accepted, told), judged(15_000, :falsely_accepted)]
+  Contest {
+    ..ants_against_bees(attempts),
+    policy: Policy { fair_notice: 3600, if_kept_working: :revoke },
+  }
+}
+
 // Each team has a name and an institution. They solve A in turn, ten minutes apart, for two places.
 pub fn solving_in_turn(teams: [(Str, Str?)]) -> Contest {
   var log = List<(Str, Str, Attempt)>()

@@ -2,7 +2,7 @@
 import random
 import rejudge { Revision }
 import server/scenarios { CommandResult, run_command, start_command }
-import ../helpers { attempt, contest_of }
+import ../helpers { attempt, contest_of, judged }
 import ../model
 
 const readme: [u8] = embed "../../README.md"
@@ -144,8 +144,8 @@ fn from_institutions(of_ants: Str, of_bees: Str) -> Contest {
   Contest { ..records, places_per_institution: 1 }
 }
 
-fn expect_refusal(records: Contest, parts: [Str]) {
-  outcome = run_command("", input: json.encode(records))
+fn expect_refusal(input: Str, parts: [Str]) {
+  outcome = run_command("", input: input)
   expect outcome.exit_code == 1 and outcome.stdout == ""
   for wanted in parts { expect outcome.stderr.contains(wanted) }
 }
@@ -153,16 +153,14 @@ fn expect_refusal(records: Contest, parts: [Str]) {
 test "two spellings of an institution exit with 1, and both are quoted" with scenarios {
   (first, second) = each(("North", "North "), ("Li\u{e8}ge", "Lie\u{300}ge"))
   records = Contest { ..from_institutions(first, second), places_per_institution: each(1, none) }
-  with_tool(() => expect_refusal(records, ["\"{first}\"", "\"{second}\""]))
+  with_tool(() => expect_refusal(json.encode(records), ["\"{first}\"", "\"{second}\""]))
 }
 
 test "two spellings of a team or of a problem exit with 1, and both are quoted" with scenarios {
   with_tool(() => {
-    expect_refusal(contest_of(["X", " X"], []), [`"X"`, `" X"`])
-    expect_refusal(Contest { ..small_contest(), problems: ["A", "A\u{a0}"] }, [
-      `"A"`,
-      "\"A\u{a0}\"",
-    ])
+    expect_refusal(json.encode(contest_of(["X", " X"], [])), [`"X"`, `" X"`])
+    records = Contest { ..small_contest(), problems: ["A", "A\u{a0}"] }
+    expect_refusal(json.encode(records), [`"A"`, "\"A\u{a0}\""])
   })
 }
 
@@ -175,6 +173,46 @@ test "names are otherwise compared exactly" {
   apart = rejudge.revise(from_institutions("North", other)).standings
   expect apart.map(row => (row.place, row.is_passed_over))
     == [(:qualified, false), (:qualified, false), (:no_place, false)]
+}
+
+// The records as JSON, with a ruling that upholds Ants' case and gives this time, if any.
+fn upholding(records: Contest, time: Int?) -> Text {
+  field = time.map(second => "\"submitted_at\":{second},") else ""
+  ruling = "\{\"team\":\"Ants\",\"problem\":\"A\",{field}\"decision\":\"uphold\"}"
+  json.encode(records).replace(`"rulings":[]`, "\"rulings\":[{ruling}]")
+}
+
+// Each team's name, last solve, penalty and place.
+fn results_of(input: Str) -> List<Text> {
+  outcome = run_command("--json", input: input)
+  expect outcome.stderr == ""
+  json.decode<Revision>(outcome.stdout).standings.map(row => {
+    "{row.team} {row.score.last_solve} {row.score.penalty} {row.place}"
+  })
+}
+
+test "a ruling exits with 1 once its case names another acceptance" with scenarios {
+  with_tool(() => {
+    expect results_of(upholding(helpers.falsely_accepted_twice(told: 9000), 15_000))
+      == ["Bees 80 80 qualified", "Ants 250 270 no_place"]
+
+    mended = helpers.falsely_accepted_twice(told: 14_500)
+    expect_refusal(upholding(mended, 15_000), [`"Ants"`, `"A"`, " 600"])
+    expect results_of(upholding(mended, 600)) == ["Ants 10 10 qualified", "Bees 80 80 entitled"]
+  })
+}
+
+test "a ruling with no time exits with 1 unless there's just one false acceptance" with scenarios {
+  twice = helpers.falsely_accepted_twice(told: 9000)
+  once = Contest {
+    ..helpers.ants_against_bees([judged(600, :falsely_accepted)]),
+    policy: twice.policy,
+  }
+
+  with_tool(() => {
+    expect results_of(upholding(once, none)) == ["Ants 10 10 qualified", "Bees 80 80 entitled"]
+    expect_refusal(upholding(twice, none), [`"Ants"`, `"A"`, " 15000"])
+  })
 }
 
 test "a missing file exits with 2" with scenarios {
