@@ -49,7 +49,16 @@ pub data Policy {
 pub type Decision = uphold | revoke
 
 // The judges' answer to a case that was referred to them.
-pub data Ruling { team: Text, problem: Text, decision: Decision }
+pub data Ruling {
+  team: Text,
+  problem: Text,
+
+  // When the acceptance that the case names was submitted. It may be none if the team has only that
+  // false acceptance on the problem, up to its first truly correct submission.
+  submitted_at: Seconds? = none,
+
+  decision: Decision,
+}
 
 pub data Contest {
   duration: Seconds,

@@ -242,6 +242,28 @@ pub proof fn a_ruling_reaches_its_case(
   remedy_is_owed(contest, revision, team, problem)
 }
 
+// A ruling that gives a time never decides an acceptance submitted at another, for any team that it
+// reaches. If it gives none, there was no other false acceptance that it could have meant.
+pub proof fn a_ruling_keeps_to_its_acceptance(
+  contest: Contest,
+  revision: Revision,
+  ruling: Ruling,
+  team: Str,
+) {
+  require revise(contest) returns revision, contest.rulings.has(ruling)
+
+  spec counted = counted_attempts(contest, team, ruling.problem)
+  claim if rulings.covers(ruling, ruling.problem, counted, contest) {
+    match ruling.submitted_at {
+      some(time) =>
+        remedy_in(revision, team, ruling.problem)?.false_acceptance?.submitted_at == time
+      none => counted.count(each => reliance.is_false(each)) == 1
+    }
+  }
+
+  remedy_is_owed(contest, revision, team, ruling.problem)
+}
+
 // If a team stopped work because of a false acceptance, its remedy has all of that idle time, and
 // says that it stopped unless it had fair notice. If that needs a ruling, the team is in a case.
 pub proof fn the_judges_are_told(contest: Contest, revision: Revision, accepted: Submission) {
