@@ -24,6 +24,7 @@ The ticket on `fix_minutes` doesn't mention a team that goes on to send a correc
 13. If we have no upheld acceptance, our score is the same whatever `fix_minutes` is.
 14. Unless the policy upholds `kept_working`, an acceptance that we kept working on never counts because we stopped after another.
 15. A stray space at a name's end never makes a second institution.
+16. A ruling that gives a time never decides an acceptance submitted at another.
 
 ## Other rules
 
@@ -33,6 +34,7 @@ The ticket on `fix_minutes` doesn't mention a team that goes on to send a correc
 - Of two submissions in the same second, the one with the lower id came first. The order of the log doesn't matter.
 - A submission in the same second as an announcement doesn't count as working while the acceptance stood.
 - A team with several false acceptances on a problem has at most one case there.
+- A ruling's time only picks out the acceptance. If an edit to the log changes what that acceptance is worth, or its finding, the ruling stands while the case is still referred.
 - A revoked false acceptance is charged like any other rejection if the team goes on to solve the problem.
 - A place may be marked provisional though no ruling could change it, when teams that share a case would move together. A place that a ruling could change is always marked.
 - The mark is only about qualifying, so a ruling can change whether an unmarked team with no place is passed over.
@@ -41,5 +43,5 @@ The ticket on `fix_minutes` doesn't mention a team that goes on to send a correc
 - If the rejudge left a verdict as it was, its `correction_announced_at` is ignored, even if it's before the verdict.
 - No name is trimmed or changed, so an institution's name that's only spaces isn't empty.
 - Second spellings are looked for in `teams`, `problems` and `institution_limits`. In a submission or a ruling, one is refused like any other unknown name.
-- These are refused: an unknown JSON field, a repeated or unknown name, two spellings of one name, an empty institution name, a negative limit, an entry in `institution_limits` that repeats an institution or names one that no team has, a repeated id, a submission at or after the contest's end, a verdict announced before its submission, a correction announced before its verdict (even after the contest), a ruling on a case that the policy didn't refer, and rulings that disagree on one history.
+- These are refused: an unknown JSON field, a repeated or unknown name, two spellings of one name, an empty institution name, a negative limit, an entry in `institution_limits` that repeats an institution or names one that no team has, a repeated id, a submission at or after the contest's end, a verdict announced before its submission, a correction announced before its verdict (even after the contest), a ruling on a case that the policy didn't refer, a ruling whose `submitted_at` isn't its case's or is left out where it's needed, and rulings that disagree on one history.
 - A time is at most 4,294,967,295 seconds and `penalty_minutes` at most 65,535, so that no real contest's penalties can overflow.

@@ -31,7 +31,9 @@ At most 1 after rulings
 
 To settle that case, add this to the file and run it again:
 
-    "rulings": [{"team": "Bees", "problem": "B", "decision": "uphold"}]
+    "rulings": [{"team": "Bees", "problem": "B", "submitted_at": 4800, "decision": "uphold"}]
+
+`submitted_at` is the time in seconds of the acceptance that the case names, here 1:20:00. If the log is edited and the case comes to name another time, the ruling is refused, and the reason gives the case's time. The field may be left out only where the team has just one false acceptance on that problem before its first truly correct submission, if any. A ruling without it follows the log as edited.
 
 With no file it reads standard input. `--json` prints the whole `Revision`, leaving out any field that has no value. It exits with 1 if the records are refused, 2 for a wrong option or an unreadable file, and 3 if output was lost.
 
@@ -60,7 +62,7 @@ Times are in seconds, counted from the contest's start. See [examples/regional.j
 | `institution_limits` | Optional. Limits that override that or stand without it, as in `[{"institution": "North", "places": 2}]` |
 | `submissions` | Each has an `id`, `team`, `problem` and `submitted_at`; an `original` and a `corrected` verdict (`accepted`, `rejected` or `compile_error`); `announced_at`, when the team saw the original; and `correction_announced_at`, if it was told the corrected one during the contest |
 | `policy` | The settings below |
-| `rulings` | Optional. Each has a `team`, a `problem` and a `decision` (`uphold` or `revoke`) |
+| `rulings` | Optional. Each has a `team`, a `problem`, the `submitted_at` of the acceptance that its case names, and a `decision` (`uphold` or `revoke`) |
 
 The records are refused if two different names of teams, of problems or of institutions become equal once white space is taken off their ends and both are in Unicode's composed form (NFC). So "North" and "North " can't both appear, and nor can two encodings of "Liège". Names are otherwise compared exactly, and that's the limit of this check: "North" and "north" are two institutions, each with its own limit. So are names that differ in an inner space, an invisible character or a letter that only looks the same.
 
@@ -135,6 +137,7 @@ Proved of a team's results:
 Proved of cases and rulings:
 - There's one case for each history that's waiting for a ruling, and no other. It names just the teams with that history, and has its two outcomes.
 - A ruling decides the case for every team with that history, and for no other.
+- A ruling that gives a time only decides a case whose acceptance was submitted then. One that gives none only decides a history with a single false acceptance.
 - However the open cases are ruled on, only a place marked provisional can change, and no score falls. Ranks, waivers and whether a team with no place is "passed over" can change with no mark.
 - With no open case, nothing is marked provisional. While one is open, a place may be marked though no ruling could change it.
 - However the open cases are ruled on, the extra places never exceed the `at_most` that was given before. It's exactly what it would take to seat the provisional teams too.

@@ -55,7 +55,8 @@ fn Revision.row(self, team: Str) -> Standing {
 }
 
 fn ruling_on(open: Case, decision: Decision) -> Ruling {
-  Ruling { team: open.teams[0], problem: open.problem, decision }
+  submitted_at = open.acceptance.submitted_at
+  Ruling { team: open.teams[0], problem: open.problem, submitted_at, decision }
 }
 
 test "the time for a fix can put a team behind one that solved the problem" {
@@ -157,7 +158,7 @@ fn with_some_rulings(records: Contest, edit rng: random.Rng) -> Contest {
   for open in revise(records).cases {
     decision = Decision.all.get(rng.below(3)) else continue
     team = open.teams[rng.below(open.teams.size)]
-    ruled.rulings.push(Ruling { team, problem: open.problem, decision })
+    ruled.rulings.push(Ruling { ..ruling_on(open, decision), team })
   }
 
   ruled
@@ -168,6 +169,30 @@ test "the revision agrees with a plain model, before and after rulings" (seed: u
     partly_ruled = with_some_rulings(records, edit rng)
     for stage in [records, partly_ruled, with_some_rulings(partly_ruled, edit rng)] {
       expect revise(stage) == model.revision(stage)
+    }
+  })
+}
+
+test "a ruling is accepted just when it can only mean its case's acceptance" (seed: u64) {
+  for_random_contests(seed, (records, _) => {
+    for open in revise(records).cases {
+      team = open.teams[0]
+      case_time = open.acceptance.submitted_at
+      times = model.false_acceptance_times(records, team, open.problem)
+      for submitted_at in times.map(time => some(time)) + [case_time + 1, none] {
+        ruled = Contest {
+          ..records,
+          rulings: [Ruling { ..ruling_on(open, :uphold), submitted_at }],
+        }
+
+        if submitted_at == case_time or submitted_at is none and times.size == 1 {
+          expect revise(ruled) == model.revision(ruled)
+        } else if submitted_at is none {
+          expect revise(ruled) fails :ruling_needs_time(team, open.problem, case_time)
+        } else {
+          expect revise(ruled) fails :ruling_has_wrong_time(team, open.problem, case_time)
+        }
+      }
     }
   })
 }

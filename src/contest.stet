@@ -76,7 +76,8 @@ pub data Contest {
 
 pub Contest is Json
 
-// Why a contest's records were refused. A number is a submission's id.
+// Why a contest's records were refused. An `id` is a submission's, and `case_time` is when
+// the acceptance that a ruling's case names was submitted.
 pub type Invalid =
   | duplicate_team(team: Text)
   | duplicate_problem(problem: Text)
@@ -88,6 +89,8 @@ pub type Invalid =
   | corrected_before_announced(id: Int)
   | no_such_case(team: Text, problem: Text)
   | conflicting_ruling(team: Text, problem: Text)
+  | ruling_has_wrong_time(team: Text, problem: Text, case_time: Seconds)
+  | ruling_needs_time(team: Text, problem: Text, case_time: Seconds)
   | empty_institution(team: Text)
   | unknown_institution(institution: Text)
   | duplicate_limit(institution: Text)
@@ -113,6 +116,8 @@ pub Invalid is Shown {
         "{ruling_name(team, problem)} isn't on a case that was referred"
       :conflicting_ruling(team, problem) =>
         "{ruling_name(team, problem)} contradicts another on the same history"
+      :ruling_has_wrong_time(team, problem, case_time) => "{ruling_name(team, problem)} gives another time than its case, which is about the acceptance submitted at {case_time}"
+      :ruling_needs_time(team, problem, case_time) => "{ruling_name(team, problem)} needs submitted_at, since there are several false acceptances: its case is about the one submitted at {case_time}"
       :empty_institution(team) => "the team {json.quote(team)} has an empty institution name"
       :unknown_institution(institution) =>
         "the institution {json.quote(institution)} has a limit but no team"

@@ -36,6 +36,14 @@ test "each refusal says which record is at fault" {
       `the ruling for "ants" on "A" contradicts another on the same history`,
     ),
     (
+      Invalid.ruling_has_wrong_time("ants", "A", 600),
+      `the ruling for "ants" on "A" gives another time than its case, which is about the acceptance submitted at 600`,
+    ),
+    (
+      Invalid.ruling_needs_time("ants", "A", 600),
+      `the ruling for "ants" on "A" needs submitted_at, since there are several false acceptances: its case is about the one submitted at 600`,
+    ),
+    (
       Invalid.team_spelled_twice("X", " X"),
       `the teams "X" and " X" differ only in white space at their ends or in how their letters are encoded`,
     ),

@@ -1,7 +1,9 @@
 // A slow, plain model of the rules in README.md, which works straight from the judges' log and
 // uses only the library's types. It also makes the random contests that the two are compared on.
 import random
-import ./contest { Action, Contest, Decision, InstitutionLimit, Policy, Submission, Team, Verdict }
+import ./contest {
+  Action, Contest, Decision, InstitutionLimit, Policy, Seconds, Submission, Team, Verdict,
+}
 import ./places { ExtraPlaces, Place, Waiver }
 import ./ranking { Score }
 import ../rejudge { Revision, Standing }
@@ -306,6 +308,13 @@ fn until_correct(log: [Submission]) -> List<Submission> {
   }
 
   counted
+}
+
+// Those that came before the team's first truly correct submission.
+pub fn false_acceptance_times(records: Contest, team: Str, problem: Str) -> List<Seconds> {
+  until_correct(submitted(records, team, problem))
+    .filter(each => each.original is :accepted and each.corrected is not :accepted)
+    .map(each => each.submitted_at)
 }
 
 fn have_same_history(records: Contest, team: Str, other: Str, problem: Str) -> Bool {

@@ -2,8 +2,9 @@
 // and not a team, so one ruling settles it for every team that has that history.
 part proofs/cases
 
-import ./contest { Contest, Decision, Invalid, Ruling, Team }
+import ./contest { Contest, Decision, Invalid, Ruling, Seconds, Team }
 import ./history { Attempt, Entrant, History, are_entrants, counted_attempts, is_sound_log }
+import ./reliance
 import ./remedy { FalseAcceptance, Precedents, Remedy, Solve }
 
 // A false acceptance that needs a ruling. All of `teams` have the same history on the problem.
@@ -14,7 +15,8 @@ pub data Case {
   solve_if_revoked: Solve?,
 }
 
-// Fails if a ruling isn't on a referred case, or if two rulings on one history disagree.
+// Fails if a ruling isn't on a referred case or may be meant for another acceptance, or if two
+// rulings on one history disagree.
 pub fn precedents(entrants: [Entrant], contest: Contest) -> Precedents {
   proved require is_sound_log(contest), are_entrants(entrants, contest)
   claim succeeds == are_sound(contest.rulings, contest)
@@ -35,9 +37,16 @@ pub fn precedents(entrants: [Entrant], contest: Contest) -> Precedents {
       entrants[at].histories.first_where(each => each.problem == ruling.problem) else fail no_case
     prove tried.until_solved().attempts == ruled_on(ruling, contest)
     proof history.attempts_are_within(contest, ruling.team, ruling.problem)
-    if remedy.remedy_for(tried, contest, Precedents()).open_case() is none { fail no_case }
+    acceptance = remedy.remedy_for(tried, contest, Precedents()).open_case() else fail no_case
+    counted = tried.until_solved()
+    prove reliance.at_issue(ruled_on(ruling, contest), contest.policy, contest.duration)
+        is some(named)
+      and ruled_on(ruling, contest)[named].submitted_at == acceptance.submitted_at
+    prove counted.attempts.count(each => reliance.is_false(each)) >= 1
+    check_time(ruling, acceptance.submitted_at, counted.attempts)
+    prove is_on_the_named_acceptance(ruling, contest)
 
-    if decided.get_or_insert(tried.until_solved(), ruling.decision) != ruling.decision {
+    if decided.get_or_insert(counted, ruling.decision) != ruling.decision {
       fail Invalid.conflicting_ruling(ruling.team, ruling.problem)
     }
   }
@@ -45,14 +54,40 @@ pub fn precedents(entrants: [Entrant], contest: Contest) -> Precedents {
   decided
 }
 
-// Each ruling is on a case that the policy referred, and those on one history agree.
+// An edit to the log can make a case name another acceptance, and its ruling mustn't go with it.
+fn check_time(ruling: Ruling, case_time: Seconds, counted: [Attempt]) {
+  claim succeeds == match ruling.submitted_at {
+    some(time) => time == case_time
+    none => counted.count(each => reliance.is_false(each)) <= 1
+  }
+
+  if ruling.submitted_at is some(time) {
+    if time != case_time {
+      fail Invalid.ruling_has_wrong_time(ruling.team, ruling.problem, case_time)
+    }
+  } else if counted.count(attempt => attempt.is_false_acceptance()) > 1 {
+    fail Invalid.ruling_needs_time(ruling.team, ruling.problem, case_time)
+  }
+}
+
+// Each ruling is on a case that the policy referred and on the acceptance that it names, and those
+// on one history agree.
 pub spec fn are_sound(rulings: [Ruling], contest: Contest) -> Bool {
   every ruling in rulings {
-    is_referred(ruled_on(ruling, contest), contest) and every other in rulings {
-      other.decision == ruling.decision
-        or not covers(other, ruling.problem, ruled_on(ruling, contest), contest)
-    }
+    is_referred(ruled_on(ruling, contest), contest)
+      and is_on_the_named_acceptance(ruling, contest)
+      and every other in rulings {
+        other.decision == ruling.decision
+          or not covers(other, ruling.problem, ruled_on(ruling, contest), contest)
+      }
   }
+}
+
+spec fn is_on_the_named_acceptance(ruling: Ruling, contest: Contest) -> Bool {
+  counted = ruled_on(ruling, contest)
+  time = ruling.submitted_at else return counted.count(each => reliance.is_false(each)) == 1
+  reliance.at_issue(counted, contest.policy, contest.duration) is some(at)
+    and counted[at].submitted_at == time
 }
 
 pub spec fn is_referred(counted: [Attempt], contest: Contest) -> Bool {

@@ -72,3 +72,21 @@ test "a ruling needs a case that was referred" {
   settled.policy.if_stopped_work = :revoke
   expect revise(settled) fails Invalid.no_such_case("ants", "A")
 }
+
+test "a false acceptance after a correct program doesn't make a ruling need a time" {
+  log: List<(Str, Str, Attempt)> = [
+    ("ants", "A", attempt(10, :falsely_accepted)),
+    ("ants", "A", attempt(20, :correct)),
+    ("ants", "A", attempt(30, :falsely_accepted)),
+  ]
+  expect revise(Contest { ..contest_of(["ants"], log), rulings: [on_a("ants", :uphold)] }) succeeds
+}
+
+test "a ruling's time is checked even if another ruling has settled its history" {
+  late = Ruling { ..on_a("bees", :revoke), submitted_at: 660 }
+  expect revise(disputed([on_a("ants", :revoke), late])) fails :ruling_has_wrong_time(
+    "bees",
+    "A",
+    600,
+  )
+}

@@ -8,15 +8,18 @@ trap 'rm -rf "$work"' EXIT
 cd "$work"
 
 # Writes a contest in which each of $1 invited teams makes $2 falsely accepted submissions, one a
-# second. Each team starts a second after the one before it, and has a ruling that upholds its case.
+# second. Each team starts a second after the one before it, and has a ruling that upholds its case,
+# which is about the last.
 write_contest() {
   awk -v teams="$1" -v each="$2" 'BEGIN {
     printf "{\"duration\":1000000,\"places\":60,\"problems\":[\"A\"],\"policy\":{},\"teams\":["
     for (t = 0; t < teams; t++)
       printf "%s{\"name\":\"t%d\",\"has_confirmed_invitation\":true}\n", t ? "," : "", t
     printf "],\"rulings\":["
-    for (t = 0; t < teams; t++)
-      printf "%s{\"team\":\"t%d\",\"problem\":\"A\",\"decision\":\"uphold\"}\n", t ? "," : "", t
+    for (t = 0; t < teams; t++) {
+      printf "%s{\"team\":\"t%d\",\"problem\":\"A\",", t ? "," : "", t
+      printf "\"submitted_at\":%d,\"decision\":\"uphold\"}\n", t + each - 1
+    }
     printf "],\"submissions\":["
     for (t = 0; t < teams; t++) for (n = 0; n < each; n++) {
       printf "%s{\"id\":%d,\"team\":\"t%d\",\"problem\":\"A\",", id ? "," : "", id, t
@@ -32,11 +35,12 @@ expect_output() {
   grep -qF -- "$1" out || { echo "expected '$1' in the output"; exit 1; }
 }
 
+# 58 teams stop in the first minute, and the 60 that stop in the second tie for the last two places.
 write_contest 100000 3
 timeout 30 "$PROGRAM" in > out
-expect_output 'Extra places: 99940 (99940 to protect invitations, 0 for remedies, 0 for ties)'
+expect_output 'Extra places: 99940 (99882 to protect invitations, 0 for remedies, 58 for ties)'
 timeout 30 "$PROGRAM" in --json > out
-expect_output '"cases":[],"waivers":[],"extra_places":{"for_ties":0,"for_invitations":99940,"for_remedies":0,"at_most":99940}'
+expect_output '"cases":[],"waivers":[],"extra_places":{"for_ties":58,"for_invitations":99882,"for_remedies":0,"at_most":99940}'
 
 write_contest 1 300000
 timeout 30 "$PROGRAM" in > out

@@ -239,9 +239,11 @@ test "damaged input is revised or refused, and never panics" (position: u16, new
 
 test "the example prints what README.md shows, and its ruling settles the case" with scenarios {
   input = regional.utf8_lossy()
-  ruling = `"rulings": [{"team": "Bees", "problem": "B", "decision": "uphold"}]`
+  ruling =
+    `"rulings": [{"team": "Bees", "problem": "B", "submitted_at": 4800, "decision": "uphold"}]`
   with_tool(() => {
     expect readme.contains("```text\n{run_command("", input: input).stdout}```")
+    expect readme.contains(ruling)
 
     settled = run_command("", input: input.replace(`"policy"`, "{ruling}, \"policy\"")).stdout
     expect settled.contains("2  Bees       2      105    80  qualified  rank 1")
