@@ -25,6 +25,7 @@ The ticket on `fix_minutes` doesn't mention a team that goes on to send a correc
 14. Unless the policy upholds `kept_working`, an acceptance that we kept working on never counts because we stopped after another.
 15. A stray space at a name's end never makes a second institution.
 16. A ruling that gives a time never decides an acceptance submitted at another.
+17. The library's reader never skips a misspelled field.
 
 ## Other rules
 

@@ -39,16 +39,23 @@ With no file it reads standard input. `--json` prints the whole `Revision`, leav
 
 ## The library
 
-In your own project, run `stet add DIR judges/rejudge`, where DIR is this folder. Then call `revise`, which uses no files and no clock, and fails with `Invalid` if the records contradict themselves. rejudge.stet lists the types that it takes and returns.
+In your own project, run `stet add DIR judges/rejudge`, where DIR is this folder. Then read the judges' JSON with `read_contest`, or build a `Contest` in code, and call `revise`. Neither uses files or the clock. `read_contest` fails with a `json.Error` if the JSON is malformed or has an unknown field or a bad value, and `revise` fails with `Invalid` if the records contradict themselves. The command makes the same two calls, so together they accept and refuse just what it does, with the same reasons. rejudge.stet lists the types that they take and return.
 
 ```stet
-import judges/rejudge { Contest }
+import judges/rejudge { Contest, Standing }
+
+fn standings_from(judges_json: [u8]) -> List<Standing> {
+  records = rejudge.read_contest(judges_json)
+  rejudge.revise(records).standings
+}
 
 fn teams_going_through(records: Contest) -> List<Text> {
   standings = rejudge.revise(records).standings
   standings.filter(row => row.place is not :no_place).map(row => row.team)
 }
 ```
+
+**Don't read the records with another JSON reader.** One such as `json.decode` may skip a field that it doesn't know, so `"ruling"` typed for `"rulings"` would drop every ruling with no warning.
 
 ## What the judges supply
 
@@ -157,6 +164,6 @@ Proved of limits:
 - An institution has a waiver exactly when it has more places than its limit. Each has the right limit and count, and they're in the order of their first teams.
 - Where no team has a limit, places and marks go by rank alone, nobody is passed over, and there are no waivers. Every entitled team then needs an extra place, and `for_ties` is 0 unless teams tie for the last qualifying place.
 
-Proved of refusals: `revise` refuses just the contradictory records that NOTES.md lists, and accepts all others. What counts as white space and as NFC is taken from Stet's Unicode library. It can't panic unless a penalty overflows, which is checked at run time and would take over 100 billion submissions. Unknown fields and numbers out of range are refused earlier, as the JSON is read, and that's only tested.
+Proved of refusals: `revise` refuses just the contradictory records that NOTES.md lists, and accepts all others. What counts as white space and as NFC is taken from Stet's Unicode library. It can't panic unless a penalty overflows, which is checked at run time and would take over 100 billion submissions. Unknown fields and numbers out of range are refused earlier, by `read_contest`, and that's only tested.
 
-Only tested: the policy's defaults, which reason a refusal gives, the order of the cases, speed, and the whole command, which includes reading JSON and its limits, the report, the JSON output and the exit codes. The tests compare the whole revision with a plain model on random contests with mixed rulings, limits and times for a fix, run the command on 100,000 teams with 300,000 submissions and on 100,000 teams from 3 and from 30,000 institutions, and call the library from another project.
+Only tested: the policy's defaults, which reason a refusal gives, the order of the cases, speed, reading JSON and its limits, and the whole command, which includes the report, the JSON output and the exit codes. The tests compare the whole revision with a plain model on random contests with mixed rulings, limits and times for a fix, run the command on 100,000 teams with 300,000 submissions and on 100,000 teams from 3 and from 30,000 institutions, and call the library from another project.

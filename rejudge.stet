@@ -1,4 +1,5 @@
-// The library's entry point: `revise` turns the judges' records into revised results.
+// The library's entry points: `read_contest` reads the judges' records, and `revise` turns them
+// into revised results.
 pub module
 
 part src/guarantees, src/proofs/standings, src/proofs/rows, src/proofs/comparing
@@ -64,6 +65,12 @@ pub data Revision {
 }
 
 pub Revision is Json
+
+// Reads the judges' JSON for `revise`. Unlike `json.decode`, it refuses a misspelled field, since
+// skipping one could drop an invitation, a correction or a ruling.
+pub fn read_contest(source: [u8]) -> Contest fails json.Error {
+  json.decode_strict<Contest>(source)
+}
 
 // Fails if the records contradict themselves.
 pub fn revise(contest: Contest) -> Revision fails Invalid {

@@ -135,6 +135,22 @@ test "an acceptance that the team kept working on counts if the policy upholds t
   expect revise(records).results() == [("Ants", 10, :qualified), ("Bees", 80, :entitled)]
 }
 
+test "the reader keeps every field, and refuses a misspelling of any one" {
+  var records = helpers.falsely_accepted_twice(told: 9000)
+  records.teams[0].institution = "North"
+  records.places_per_institution = 2
+  records.institution_limits = [helpers.limit_on("North", 1)]
+  records.rulings = [ruling_on(revise(records).cases[0], :uphold)]
+  source = json.encode(records)
+  expect read_contest(source) == records
+
+  for at in 0..source.size {
+    if not source[at..].starts_with(`":`) { continue }
+    expect read_contest(source[..at - 1] + source[at..]) fails json.Error { .. }
+    expect read_contest("{source[..at]}s{source[at..]}") fails json.Error { .. }
+  }
+}
+
 fn for_random_contests(seed: u64, check: fn(Contest, edit random.Rng)) {
   var rng = random.new(seed)
   for _ in 0..10 {

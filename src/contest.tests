@@ -1,5 +1,7 @@
+import ../rejudge
+
 test "an empty policy has the defaults that README.md gives" {
-  records = json.decode_strict<Contest>(
+  records = rejudge.read_contest(
     `{"duration": 1, "places": 1, "problems": [], "teams": [], "submissions": [], "policy": {}}`
   )
   expect records.policy == Policy {

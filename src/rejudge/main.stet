@@ -4,7 +4,7 @@
 import cli
 import io
 import json
-import rejudge { Contest }
+import rejudge
 import system
 import ./report
 
@@ -26,8 +26,7 @@ fn main() -> u8 {
     return report_error(2, "{e}")
   }
 
-  // A misspelled field is refused, since skipping it could drop an invitation or a correction.
-  records = json.decode_strict<Contest>(input) catch e { return report_error(1, "{e}") }
+  records = rejudge.read_contest(input) catch e { return report_error(1, "{e}") }
   revision = rejudge.revise(records) catch e { return report_error(1, "{e}") }
 
   output = if options.json { json.encode(revision) + "\n" } else { report.text(revision) }

@@ -1,6 +1,6 @@
 // These tests run the real main on a simulated machine.
 import random
-import rejudge { Revision }
+import rejudge { Contest, Revision }
 import server/scenarios { CommandResult, run_command, start_command }
 import ../helpers { attempt, contest_of, judged }
 import ../model
@@ -234,7 +234,7 @@ test "damaged input is revised or refused, and never panics" (position: u16, new
   var input = json.encode(small_contest()).into_bytes()
   index = Int(position) % input.size
   if new_byte is some(byte) { input[index] = byte } else { input.truncate(index) }
-  _ = report.text(rejudge.revise(json.decode_strict<Contest>(input))) catch _ { return }
+  _ = report.text(rejudge.revise(rejudge.read_contest(input))) catch _ { return }
 }
 
 test "the example prints what README.md shows, and its ruling settles the case" with scenarios {
