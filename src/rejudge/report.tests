@@ -3,6 +3,7 @@ import ../helpers { attempt, contest_of, judged }
 import ../contest
 import ../history
 import ../model
+import ../viewer
 
 test "the report has the standings, and a remedy for each result that changed" {
   recompiled = history.Attempt { ..attempt(5, :wrong), corrected: :compile_error }
@@ -371,4 +372,52 @@ test "the report leaves out no place, mark, false acceptance, refund, fix, case 
   expect cases.map(line => "{line.cut_text(" falsely").0}") == expected
   expect rows_under("Institutions over their limit", printed)
     == revision.waivers.map(each => "{each.institution} {each.limit} {each.places}")
+}
+
+const falcons = "الصقور"
+const cairo = "القاهرة"
+
+fn with_an_arabic_name(institution: Str?) -> Text {
+  log: List<(Str, Str, history.Attempt)> = [
+    (falcons, "A", judged(600, :wrong)),
+    (falcons, "A", judged(1200, :wrongly_rejected)),
+    ("Bees", "A", judged(4800, :correct)),
+  ]
+  var records = contest_of([falcons, "Bees"], log)
+  records.teams[0].institution = institution
+  text(rejudge.revise(records))
+}
+
+fn leftwards(name: Str) -> Text { name.char_list().reversed().map(c => "{c}").join("") }
+
+test "a right-to-left name leaves its row's cells under their headings" {
+  base = each(viewer.Base.all)
+  lines = with_an_arabic_name(none).lines().map(line => viewer.shown(line, base))
+  expect lines[2]
+    == "   1  {leftwards(falcons)}       1       40    20  qualified  rank 2, 0 solved, 0 min"
+  expect lines[7].starts_with("{leftwards(falcons)}  A        unsolved  40 min  wrongly rejected")
+
+  expect viewer.shown(with_an_arabic_name(cairo).lines()[2], base).starts_with(
+    "   1  {leftwards(falcons)}  {leftwards(cairo)}           1       40    20  qualified"
+  )
+}
+
+test "a right-to-left name changes nothing that's visible, and no other row" {
+  printed = with_an_arabic_name(none)
+  expect not printed.lines()[3].contains(viewer.mark)
+  expect printed.replace(viewer.mark, "") == """
+    Standings
+    Rank  Team    Solved  Penalty  Last  Place      Was
+       1  {falcons}       1       40    20  qualified  rank 2, 0 solved, 0 min
+       2  Bees         1       80    80  -          rank 1, 1 solved, 80 min
+
+    Remedies
+    Team    Problem  Was       Now     Why
+    {falcons}  A        unsolved  40 min  wrongly rejected at 0:20:00, 0 retries disregarded
+
+    Cases needing a ruling: none
+
+    Extra places: none
+
+    """
 }
