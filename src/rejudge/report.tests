@@ -421,3 +421,63 @@ test "a right-to-left name changes nothing that's visible, and no other row" {
 
     """
 }
+
+// What names are drawn from. Each character is one column wide.
+table Piece    | text: Str          | is_right_to_left: Bool {
+  latin        | "x"                | false
+  digit        | "7"                | false
+  space        | " "                | false
+  gap          | "  "               | false
+  sign         | "!"                | false
+  hebrew       | "\u{5d0}"          | true
+  arabic       | "\u{635}\u{642}"   | true
+  arabic_digit | "\u{663}"          | true
+  arabic_forms | "\u{fb50}\u{fefb}" | true
+  nko          | "\u{7ca}"          | true
+  phoenician   | "\u{10900}"        | true
+  adlam        | "\u{1e900}"        | true
+}
+
+type Name = List<Piece> where 1 <= it.size <= 4
+
+// The team and its institution have a row in each table that can show them.
+fn with_every_table(team: Str, institution: Str, problem: Str) -> Text {
+  log: List<(Str, Str, history.Attempt)> = [
+    (team, problem, judged(600, :falsely_accepted)),
+    ("Bees", "A", judged(4800, :wrongly_rejected)),
+  ]
+  var records = contest_of([team, "Bees"], log)
+  records.teams[0] = contest.Team { name: team, has_confirmed_invitation: true, institution }
+  records.problems.push(problem)
+  records.places_per_institution = 0
+  text(rejudge.revise(records))
+}
+
+test "whatever the names, a viewer moves nothing outside them" (
+  team: Name,
+  institution: Name,
+  problem: Name,
+) {
+  names = [team, institution, problem].map(name => name.map(piece => piece.text).join(""))
+  printed = with_every_table(names[0], names[1], names[2]).lines()
+
+  // This has a @ for each character of a right-to-left name, and a # for each of any other name.
+  masks = [team, institution, problem].map(name => {
+    sign = if name.any(piece => piece.is_right_to_left) { "@" } else { "#" }
+    sign.repeat(name.sum(piece => piece.text.char_count()))
+  })
+
+  masked = with_every_table(masks[0], masks[1], masks[2]).lines()
+
+  base = each(viewer.Base.all)
+  expect printed.size == masked.size
+  for row, line in printed {
+    expect masked[row].contains("@") or not line.contains(viewer.mark)
+    visible = line.replace(viewer.mark, "").char_list()
+    order = viewer.order(line, base)
+    expect visible.size == masked[row].size
+    for at, c in masked[row].char_list() {
+      expect c is '@' | '#' or order[at] == at and visible[at] == c
+    }
+  }
+}
