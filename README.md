@@ -35,6 +35,8 @@ To settle that case, add this to the file and run it again:
 
 `submitted_at` is the time in seconds of the acceptance that the case names, here 1:20:00. If the log is edited and the case comes to name another time, the ruling is refused, and the reason gives the case's time. The field may be left out only where the team has just one false acceptance on that problem before its first truly correct submission, if any. A ruling without it follows the log as edited.
 
+In the report's tables, a name with right-to-left text has an invisible left-to-right mark (U+200E) on each side, so that a viewer that lays out Arabic or Hebrew keeps each row's cells in their headings' order. The JSON has no such marks added.
+
 With no file it reads standard input. `--json` prints the whole `Revision`, leaving out any field that has no value. It exits with 1 if the records are refused, 2 for a wrong option or an unreadable file, and 3 if output was lost.
 
 ## The library
@@ -166,4 +168,4 @@ Proved of limits:
 
 Proved of refusals: `revise` refuses just the contradictory records that NOTES.md lists, and accepts all others. What counts as white space and as NFC is taken from Stet's Unicode library. It can't panic unless a penalty overflows, which is checked at run time and would take over 100 billion submissions. Unknown fields and numbers out of range are refused earlier, by `read_contest`, and that's only tested.
 
-Only tested: the policy's defaults, which reason a refusal gives, the order of the cases, speed, reading JSON and its limits, and the whole command, which includes the report, the JSON output and the exit codes. The tests compare the whole revision with a plain model on random contests with mixed rulings, limits and times for a fix, run the command on 100,000 teams with 300,000 submissions and on 100,000 teams from 3 and from 30,000 institutions, and call the library from another project.
+Only tested: the policy's defaults, which reason a refusal gives, the order of the cases, speed, reading JSON and its limits, and the whole command, which includes the report, the JSON output and the exit codes. The tests compare the whole revision with a plain model on random contests with mixed rulings, limits and times for a fix, run the command on 100,000 teams with 300,000 submissions and on 100,000 teams from 3 and from 30,000 institutions, lay out the report by a model of Unicode's bidirectional rules, and call the library from another project.

@@ -46,6 +46,12 @@ write_contest 1 300000
 timeout 30 "$PROGRAM" in > out
 expect_output 'stopped work, idle for 194:26:41: upheld by ruling'
 
+# Every row of 100,000 has a name in Arabic, with a left-to-right mark on each side.
+write_contest 100000 1
+sed 's/"t\([0-9]\)/"الصقور\1/' in > arabic
+timeout 30 "$PROGRAM" arabic > out
+expect_output "$(printf '\342\200\216الصقور99999\342\200\216')"
+
 # Of 100,000 teams, the first half are falsely accepted and the rest solve the problem after them,
 # a minute apart. There are places for half, and $1 is the policy on the false acceptances.
 # With $2 and $3, the teams take turns to come from $2 institutions, each with a limit of $3.

@@ -3,6 +3,7 @@ import rejudge {
   Case, ExtraPlaces, FalseAcceptance, Remedy, Revision, Seconds, Solve, Standing, Waiver,
 }
 import unicode
+import ./columns
 
 pub fn text(revision: Revision) -> Text {
   sections = [
@@ -171,5 +172,5 @@ fn section(
 ) -> Text {
   if rows.is_empty() { return "{title}: none\n" }
   rows.insert(0, heading)
-  "{title}\n{unicode.format_table(rows, alignments)}"
+  "{title}\n{columns.text(rows, alignments)}"
 }
