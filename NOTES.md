@@ -2,10 +2,7 @@
 
 ## Open questions about the spec
 
-The ticket on `fix_minutes` doesn't mention a team that goes on to send a correct program. Twice that makes it clash with a rule below, and there the rule is kept. Are these the results that you want?
-
-- **The fix would end after the correct program was sent,** against rule 2. The added minutes stop at that program's minute, and the charges stay as they are. Falsely accepted at minute 60 and correct at 70, with `fix_minutes` 30, a team has minute 70, penalty 70 and 10 minutes added, and not 90.
-- **A refund would make upholding worse for the team than revoking.** A ruling could then take away an unmarked place, against rule 8. So if the correct program's own solve has a lower penalty, or the same penalty and an earlier minute, that solve counts, with its own charges and refund and nothing added. Falsely accepted at minute 10, idle until 100 and correct at 115, with `fix_minutes` 60, a team has minute 25 and penalty 45, and not 70.
+None.
 
 ## Rules that must always hold
 
@@ -30,6 +27,7 @@ The ticket on `fix_minutes` doesn't mention a team that goes on to send a correc
 ## Other rules
 
 - Two teams have "the same history" on a problem if they have the same submission times, verdicts and announcements there, up to the first truly correct submission. Of two otherwise equal teams, an invitation or an institution's limit can give just one a place.
+- When a refunded correct program counts in place of an upheld acceptance, it has its own charges and refund, and nothing is added for a fix.
 - Time lost on needless retries isn't made up on other problems.
 - All the teams that tie for the last place qualify, since any choice among them could treat equal histories differently.
 - Of two submissions in the same second, the one with the lower id came first. The order of the log doesn't matter.
