@@ -671,6 +671,7 @@ pub proof fn without_limits_places_go_by_rank(contest: Contest, revision: Revisi
   // No place is asked for a tie unless the first team past the line is level with the one above.
   claim if revision.extra_places.for_ties > 0 { has_tie_across(standings, contest.places) }
 
+  prove revision.waivers.is_empty()
   rows = in_team_order(standings, contest)
   prove every at, row in rows { goes_by_rank(row, standings, contest) } by {
     row_goes_by_rank(at, contest, revision)

@@ -35,15 +35,6 @@ pub proof fn institutions_have_one_spelling(contest: Contest, x: Text, y: Text) 
   require contest.teams.any(team => team.institution == x),
     contest.teams.any(team => team.institution == y)
   claim if unicode.trim(x) == unicode.trim(y) { x == y }
-
-  named = contest.teams.filter_map(team => team.institution)
-  prove named.has(x) and named.has(y)
-  all_named = named + contest.institution_limits.map(entry => entry.institution)
-  prove all_named.has(x) and all_named.has(y)
-  prove x == y or tidied(x) != tidied(y)
-  prove tidied(x) == unicode.nfc_spec(unicode.trim(x))
-  prove tidied(y) == unicode.nfc_spec(unicode.trim(y))
-  prove if unicode.trim(x) == unicode.trim(y) { tidied(x) == tidied(y) }
 }
 
 fn check_each(names: [Text], refusal: fn(Str, Str) -> Invalid) {

@@ -42,4 +42,11 @@ proof fn places_add_up(standings: [Standing]) {
       + standings.count(row => row.place is :entitled)
   claim standings.count(row => row.place is not :no_place or row.is_provisional)
     == seated + standings.count(row => row.is_provisional and row.place is :no_place)
+
+  spec awarded = standings.map(row => row.place)
+  claim awarded.count(place => place is :qualified)
+    == standings.count(row => row.place is :qualified)
+  claim awarded.count(place => place is :protected)
+    == standings.count(row => row.place is :protected)
+  claim awarded.count(place => place is :entitled) == standings.count(row => row.place is :entitled)
 }
