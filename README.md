@@ -146,7 +146,7 @@ Proved of a team's results:
 Proved of cases and rulings:
 - There's one case for each history that's waiting for a ruling, and no other. It names just the teams with that history, and has its two outcomes.
 - A ruling decides the case for every team with that history, and for no other.
-- A ruling that gives a time only decides a case whose acceptance was submitted then. One that gives none only decides a history with a single false acceptance.
+- A ruling that gives a time only decides a case whose acceptance was submitted then. One that gives none only decides a case with a single false acceptance before any correct program.
 - However the open cases are ruled on, only a place marked provisional can change, and no score falls. Ranks, waivers and whether a team with no place is "passed over" can change with no mark.
 - With no open case, nothing is marked provisional. While one is open, a place may be marked though no ruling could change it.
 - However the open cases are ruled on, the extra places never exceed the `at_most` that was given before. It's exactly what it would take to seat the provisional teams too.
@@ -166,6 +166,6 @@ Proved of limits:
 - An institution has a waiver exactly when it has more places than its limit. Each has the right limit and count, and they're in the order of their first teams.
 - Where no team has a limit, places and marks go by rank alone, nobody is passed over, and there are no waivers. Every entitled team then needs an extra place, and `for_ties` is 0 unless teams tie for the last qualifying place.
 
-Proved of refusals: `revise` refuses just the contradictory records that NOTES.md lists, and accepts all others. What counts as white space and as NFC is taken from Stet's Unicode library. It can't panic unless a penalty overflows, which is checked at run time and would take over 100 billion submissions. Unknown fields and numbers out of range are refused earlier, by `read_contest`, and that's only tested.
+Proved of refusals: `revise` refuses just the contradictory records that NOTES.md lists, and accepts all others. What counts as white space and as NFC is taken from Stet's Unicode library. `revise` can't panic unless a penalty overflows, which is checked at run time and would take over 100 billion submissions. Unknown fields and numbers out of range are refused earlier, by `read_contest`, and that's only tested.
 
 Only tested: the policy's defaults, which reason a refusal gives, the order of the cases, speed, reading JSON and its limits, and the whole command, which includes the report, the JSON output and the exit codes. The tests compare the whole revision with a plain model on random contests with mixed rulings, limits and times for a fix, run the command on 100,000 teams with 300,000 submissions and on 100,000 teams from 3 and from 30,000 institutions, lay out the report by a model of Unicode's bidirectional rules, and call the library from another project.
