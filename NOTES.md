@@ -6,42 +6,34 @@ None.
 
 ## Rules that must always hold
 
+They're worded from a team's side, and README.md explains their terms.
+
 1. Nothing that we submit after our first truly correct program adds a penalty.
 2. A correct program counts, no later than when we submitted it, whatever verdict we saw.
 3. A team with the same history as ours gets the same remedy, even when the judges rule on a case by hand. If it's of our institution and equally invited, it fares the same.
-4. Our confirmed invitation is never withdrawn, whatever our institution's limit.
-5. If we qualify on the revised standings, we get a place, however many invitations are protected.
-6. If we qualify on the corrected verdicts alone, we have a place, whatever the policy and the rulings give to other teams.
-7. The organizers are asked for just as many extra places as it takes to seat everyone who has a place.
+4. If we stopped work because of a false acceptance, the judges are told.
+5. Unless the policy upholds `kept_working`, an acceptance that we kept working on never counts because we stopped after another.
+6. `fix_minutes` never changes which problems we solved and never improves our score, which it leaves alone unless we have an upheld acceptance.
+7. A ruling that gives a time never decides an acceptance submitted at another.
 8. However the open cases are ruled on, no unmarked place changes, and the extra places never exceed the `at_most` that the organizers were given.
-9. If we stopped work because of a false acceptance, the judges are told.
-10. No institution counts against us for more than its limit.
-11. An institution has more places than its limit only through a tie, an invitation or an entitlement, and then a waiver is listed.
-12. `fix_minutes` never changes which problems we solved, and never improves our score.
-13. If we have no upheld acceptance, our score is the same whatever `fix_minutes` is.
-14. Unless the policy upholds `kept_working`, an acceptance that we kept working on never counts because we stopped after another.
-15. A stray space at a name's end never makes a second institution.
-16. A ruling that gives a time never decides an acceptance submitted at another.
-17. The library's reader never skips a misspelled field.
+9. Our confirmed invitation is never withdrawn, whatever our institution's limit.
+10. If we qualify on the revised standings, or on the corrected verdicts alone, we have a place, however many invitations are protected and whatever the policy and the rulings give to other teams.
+11. The organizers are asked for just as many extra places as it takes to seat everyone who has a place.
+12. No institution counts against us for more than its limit. It only has more places than that through a tie, an invitation or an entitlement, and then a waiver is listed.
+13. A stray space at a name's end never makes a second institution.
+14. The library's reader never skips a misspelled field.
 
 ## Other rules
 
-- Two teams have "the same history" on a problem if they have the same submission times, verdicts and announcements there, up to the first truly correct submission. Of two otherwise equal teams, an invitation or an institution's limit can give just one a place.
-- When a refunded correct program counts in place of an upheld acceptance, it has its own charges and refund, and nothing is added for a fix.
 - Time lost on needless retries isn't made up on other problems.
-- All the teams that tie for the last place qualify, since any choice among them could treat equal histories differently.
-- Of two submissions in the same second, the one with the lower id came first. The order of the log doesn't matter.
 - A submission in the same second as an announcement doesn't count as working while the acceptance stood.
-- A team with several false acceptances on a problem has at most one case there.
-- A ruling's time only picks out the acceptance. If an edit to the log changes what that acceptance is worth, or its finding, the ruling stands while the case is still referred.
-- A revoked false acceptance is charged like any other rejection if the team goes on to solve the problem.
-- A place may be marked provisional though no ruling could change it, when teams that share a case would move together. A place that a ruling could change is always marked.
-- The mark is only about qualifying, so a ruling can change whether an unmarked team with no place is passed over.
-- Tied teams are listed in the order of `teams`.
-- Cases are listed by their first team in the order of `teams`, and then in the order of `problems`.
 - If the rejudge left a verdict as it was, its `correction_announced_at` is ignored, even if it's before the verdict.
+- When a refunded correct program counts in place of an upheld acceptance, it has its own charges and refund, and nothing is added for a fix.
+- Cases are listed by their first team in the order of `teams`, and then in the order of `problems`.
+- A ruling's time only picks out the acceptance. If an edit to the log changes what that acceptance is worth, or its finding, the ruling stands while the case is still referred.
 - No name is trimmed or changed, so an institution's name that's only spaces isn't empty.
-- Any character from Unicode's ranges for right-to-left scripts counts as right-to-left text in the report, even an Arabic digit.
 - Second spellings are looked for in `teams`, `problems` and `institution_limits`. In a submission or a ruling, one is refused like any other unknown name.
+- Any character from Unicode's ranges for right-to-left scripts counts as right-to-left text in the report, even an Arabic digit.
+- Of two submissions in the same second, the one with the lower id came first.
 - These are refused: an unknown JSON field, a repeated or unknown name, two spellings of one name, an empty institution name, a negative limit, an entry in `institution_limits` that repeats an institution or names one that no team has, a repeated id, a submission at or after the contest's end, a verdict announced before its submission, a correction announced before its verdict (even after the contest), a ruling on a case that the policy didn't refer, a ruling whose `submitted_at` isn't its case's or is left out where it's needed, and rulings that disagree on one history.
 - A time is at most 4,294,967,295 seconds and `penalty_minutes` at most 65,535, so that no real contest's penalties can overflow.
