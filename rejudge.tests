@@ -465,3 +465,23 @@ test "records are refused just when they spell one name in two ways" (a: Spellin
 
   expect a.name != second.name
 }
+
+test "time lost on needless retries isn't made up on another problem" {
+  log: List<(Str, Str, history.Attempt)> = [
+    ("Ants", "A", judged(600, :wrongly_rejected)),
+    ("Ants", "A", judged(3600, :wrong)),
+    ("Ants", "A", judged(7200, :correct)),
+    ("Ants", "B", judged(9000, :correct)),
+    ("Bees", "A", judged(1200, :correct)),
+    ("Bees", "B", judged(4800, :correct)),
+  ]
+  policy = Policy { refunds_idle_time: true }
+  revision = revise(Contest { ..contest_of(["Ants", "Bees"], log), policy })
+  expect revision.results() == [("Bees", 100, :qualified), ("Ants", 160, :no_place)]
+
+  ants = revision.row("Ants")
+  expect ants.original_score.penalty == 310
+  expect ants.remedies[0].solve == Solve { minute: 10, penalty: 10, refunded_minutes: 0 }
+  expect ants.remedies[0].wrongful_rejection?.needless_retries == 2
+  expect ants.remedies[1].solve == Solve { minute: 150, penalty: 150, refunded_minutes: 0 }
+}

@@ -309,3 +309,33 @@ test "waivers follow the order of the teams, and not the standings or the limits
   records.teams.reverse()
   expect waived(records) == "West 0 1, North 0 2"
 }
+
+test "a ruling can change whether a team is passed over, though it has no mark" {
+  var records = solving_in_turn([("Ants", "South"), ("Bees", "North"), ("Cats", "North")])
+  records.places_per_institution = 1
+  records.submissions[0].corrected = :rejected
+  expect awarded(records) == "Bees qualified, Cats no_place (passed over), Ants no_place?"
+
+  records.rulings = [Ruling { team: "Ants", problem: "A", decision: :uphold }]
+  expect awarded(records) == "Ants qualified, Bees qualified, Cats no_place"
+}
+
+test "teams that share a case are provisional, though any ruling moves them together" {
+  var records = contest_of(
+    ["Ants", "Bees"],
+    [
+      ("Ants", "A", judged(600, :correct)),
+      ("Bees", "A", judged(600, :correct)),
+      ("Ants", "B", judged(1200, :falsely_accepted)),
+      ("Bees", "B", judged(1200, :falsely_accepted)),
+    ],
+  )
+  one_for_a_tie = ExtraPlaces { for_ties: 1, for_invitations: 0, for_remedies: 0, at_most: 1 }
+  expect revise(records).cases.map(open => open.teams.join(" ")) == ["Ants Bees"]
+  expect awarded(records) == "Ants qualified?, Bees qualified?"
+  expect revise(records).extra_places == one_for_a_tie
+
+  records.rulings = [Ruling { team: "Ants", problem: "B", decision: each(:uphold, :revoke) }]
+  expect awarded(records) == "Ants qualified, Bees qualified"
+  expect revise(records).extra_places == one_for_a_tie
+}

@@ -1,5 +1,5 @@
 import ./contest { Decision, Ruling }
-import ./helpers { attempt, contest_of }
+import ./helpers { attempt, contest_of, judged }
 import ../rejudge { revise }
 
 // On A, ants and bees have the same history. So would cats, but its acceptance came later.
@@ -89,4 +89,46 @@ test "a ruling's time is checked even if another ruling has settled its history"
     "A",
     600,
   )
+}
+
+test "cases follow the order of the teams, and then of the problems" {
+  log: List<(Str, Str, Attempt)> = [
+    ("Ants", "A", judged(600, :falsely_accepted)),
+    ("Ants", "B", judged(1200, :falsely_accepted)),
+    ("Bees", "A", judged(1800, :falsely_accepted)),
+    ("Bees", "B", judged(2400, :falsely_accepted)),
+  ]
+  records = Contest { ..contest_of(["Bees", "Ants"], log), problems: ["B", "A"] }
+  revision = revise(records)
+  expect case_names(records) == ["B: Bees", "A: Bees", "B: Ants", "A: Ants"]
+  expect revision.cases.map(open => open.acceptance.solve_if_upheld.penalty) == [40, 30, 20, 10]
+  expect revision.standings.map(row => (row.team[..], row.rank)) == [("Bees", 1), ("Ants", 1)]
+}
+
+// Ants make these attempts, and a ruling that gives this time upholds their case.
+fn ants_upheld(attempts: [Attempt], submitted_at: Seconds?) -> Contest {
+  Contest {
+    ..helpers.ants_against_bees(attempts),
+    policy: helpers.policy,
+    rulings: [Ruling { ..on_a("Ants", :uphold), submitted_at }],
+  }
+}
+
+test "a ruling stands if an edit to the log only changes what its acceptance is worth" {
+  accepted = judged(600, :falsely_accepted)
+  expect revise(ants_upheld([accepted], 600)).standings
+      .map(row => (row.team[..], row.score.penalty, row.place))
+    == [("Ants", 10, :qualified), ("Bees", 80, :entitled)]
+
+  ants = revise(ants_upheld([judged(300, :wrong), accepted], 600)).standings[0]
+  expect ants.team == "Ants"
+  expect ants.remedies[0].solve == Solve { minute: 10, penalty: 30, refunded_minutes: 0 }
+}
+
+test "a ruling only follows an acceptance that was moved if it gives no time" {
+  moved = judged(900, :falsely_accepted)
+  expect revise(ants_upheld([moved], 600)) fails :ruling_has_wrong_time("Ants", "A", 900)
+
+  ants = revise(ants_upheld([moved], none)).standings[0]
+  expect ants.team == "Ants" and ants.score.penalty == 15
 }

@@ -17,3 +17,10 @@ test "a limit that spells a team's institution another way is refused with both 
 test "names of different kinds aren't compared" {
   expect revise(helpers.solving_in_turn([("A ", " A")])) succeeds
 }
+
+test "an institution's name may be a single space" {
+  records = helpers.solving_in_turn([("Ants", " "), ("Bees", " ")])
+  expect revise(Contest { ..records, places_per_institution: 1 }).standings
+      .map(row => (row.team[..], row.place, row.is_passed_over))
+    == [("Ants", :qualified, false), ("Bees", :no_place, true)]
+}

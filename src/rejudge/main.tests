@@ -251,3 +251,45 @@ test "the example prints what README.md shows, and its ruling settles the case" 
     expect settled.contains("Cases needing a ruling: none")
   })
 }
+
+test "a second spelling in a submission or a ruling is just an unknown name" with scenarios {
+  valid = contest_of(
+    ["Ants", "Bees"],
+    [("Ants", "A", judged(600, :falsely_accepted)), ("Bees", "A", judged(4800, :correct))],
+  )
+  var in_the_log = copy valid
+  in_the_log.submissions[0].team = "Ants "
+  ruling = rejudge.Ruling { team: "Ants ", problem: "A", decision: :uphold }
+  with_tool(() => {
+    expect_refusal(json.encode(in_the_log), [`submission 1 is from the unknown team "Ants "`])
+    expect_refusal(json.encode(Contest { ..valid, rulings: [ruling] }), [
+      `the ruling for "Ants " on "A" isn't on a case that was referred`,
+    ])
+  })
+}
+
+test "a fault in the log is given first, then a spelling, a limit and a ruling" with scenarios {
+  with_tool(() => {
+    var records = contest_of(
+      ["Ants", "Bees"],
+      [("Ants", "A", judged(600, :correct)), ("Bees", "A", judged(4800, :correct))],
+    )
+    records.submissions[1].id = 1
+    records.teams[0].institution = "North"
+    records.teams[1].institution = "North "
+    records.institution_limits = [helpers.limit_on("West", 1)]
+    records.rulings = [rejudge.Ruling { team: "Bees", problem: "A", decision: :uphold }]
+    expect_refusal(json.encode(records), ["two submissions have the id 1"])
+
+    records.submissions[1].id = 2
+    expect_refusal(json.encode(records), [`the institutions "North" and "North " differ only in`])
+
+    records.teams[1].institution = "North"
+    expect_refusal(json.encode(records), [`the institution "West" has a limit but no team`])
+
+    records.institution_limits = []
+    expect_refusal(json.encode(records), [
+      `the ruling for "Bees" on "A" isn't on a case that was referred`,
+    ])
+  })
+}
