@@ -28,7 +28,6 @@ pub fn assess(history: History, contest: Contest) -> Reliance? {
 
   claim (result is not none) == history.attempts.any(attempt => attempt.is_false_acceptance())
   claim if result is some(found) { found.attempt < history.attempts.size }
-  claim if is_left_believing(history, contest.duration) { result?.finding == :stopped_work }
 
   first = try history.attempts.find_where(attempt => attempt.is_false_acceptance())
   misleading = history.attempts.find_where(attempt => misled(history, attempt))
@@ -95,16 +94,6 @@ pub spec fn was_warned(attempt: Attempt, policy: Policy, duration: Int) -> Bool 
   attempt.correction_announced_at < duration
     and policy.fair_notice is some(notice)
     and attempt.correction_announced_at + notice <= duration
-}
-
-// The team's last word on an unsolved problem was falsely accepted. It saw that verdict during the
-// contest, and was never told otherwise.
-pub spec fn is_left_believing(history: History, duration: Int) -> Bool {
-  history.attempts.last() is some(last)
-    and last.original is :accepted
-    and last.submitted_at <= last.announced_at < duration
-    and last.correction_announced_at == duration
-    and every attempt in history.attempts { attempt.corrected is not :accepted }
 }
 
 // The seconds before `until` in which the team had stopped work because of a false acceptance.

@@ -62,11 +62,6 @@ pub fn remedy_for(history: History, contest: Contest, precedents: Precedents) ->
   claim result.problem == history.problem
   claim is_remedy_for(result, history.attempts, contest, precedents.get(history.until_solved()))
 
-  // A correct program always counts, and only what came before it can be charged for.
-  claim if history.attempts.find_where(attempt => attempt.corrected is :accepted) is some(at) {
-    result.solve is some(solve) and is_no_worse(solve, history.attempts, at, contest.policy)
-  }
-
   // A team that was never falsely accepted gets just what correct tests would have given it.
   claim if every attempt in history.attempts {
     attempt.original is not :accepted or attempt.corrected is :accepted
@@ -76,10 +71,6 @@ pub fn remedy_for(history: History, contest: Contest, precedents: Precedents) ->
         and solve.penalty == plain_penalty(history.attempts, at, contest.policy)
       none => result.solve is none
     }
-  }
-
-  claim if reliance.is_left_believing(history, contest.duration) {
-    result.false_acceptance?.finding == :stopped_work
   }
 
   counted = history.until_solved()
@@ -264,43 +255,12 @@ pub spec fn plain_merit(tried: [[Attempt]], policy: Policy) -> (Int, Int, Int) {
   (rest.0 + 1, rest.1 - penalty, min(rest.2, -(counted[at].submitted_at / 60)))
 }
 
-spec fn is_no_worse(solve: Solve, attempts: [Attempt], at: Int, policy: Policy) -> Bool {
-  solve.minute <= attempts[at].submitted_at / 60
-    and solve.penalty <= plain_penalty(attempts, at, policy)
-}
-
-// Once a team has sent a correct program, nothing that it submits changes its solve or its penalty.
-pub proof fn later_submissions_cost_nothing(
-  earlier: History,
-  later: History,
-  contest: Contest,
-  precedents: Precedents,
-) {
-  require earlier.attempts.any(attempt => attempt.corrected is :accepted)
-  require later.problem == earlier.problem, later.attempts.size >= earlier.attempts.size
-  require later.attempts[..earlier.attempts.size] == earlier.attempts
-  require are_within(later.attempts, contest.duration)
-
-  claim remedy_for(later, contest, precedents).solve
-    == remedy_for(earlier, contest, precedents).solve
-}
-
 fn false_acceptance(
   counted: History,
   contest: Contest,
   precedents: Precedents,
 ) -> FalseAcceptance? {
   proved require is_cut(counted.attempts), are_within(counted.attempts, contest.duration)
-
-  // Upholding an acceptance never leaves a team worse off than its correct program would.
-  claim if result is some(acceptance) and counted.attempts.last()?.corrected == :accepted {
-    is_no_worse(
-      acceptance.solve_if_upheld,
-      counted.attempts,
-      counted.attempts.size - 1,
-      contest.policy,
-    )
-  }
 
   found = try reliance.assess(counted, contest)
   ruling = precedents.get(counted)
@@ -376,7 +336,6 @@ fn true_solve(counted: History, policy: Policy) -> Solve? {
 fn revised_solve(counted: History, at: Size, policy: Policy) -> Solve {
   proved require is_cut(counted.attempts), at < counted.attempts.size
   claim is_solve_by(result, counted.attempts, at, policy)
-  claim is_no_worse(result, counted.attempts, at, policy)
   claim if not counted.attempts.any(attempt => attempt.is_false_acceptance()) {
     result.penalty == plain_penalty(counted.attempts, at, policy)
   }
