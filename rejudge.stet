@@ -75,7 +75,7 @@ pub fn read_contest(source: [u8]) -> Contest fails json.Error {
 // Fails if the records contradict themselves.
 pub fn revise(contest: Contest) -> Revision fails Invalid {
   // No records crash it, unless a penalty overflows, which takes over 10^11 submissions.
-  claim never panics except [remedy.solve_of, prelude.Slice.sum]
+  claim never panics except [remedy.Credit.to_solve, prelude.Slice.sum]
 
   // Records are refused just when they contradict themselves.
   claim succeeds
@@ -420,13 +420,15 @@ fn corrected_scores(entrants: [Entrant], contest: Contest) -> List<Score> {
 }
 
 fn corrected_score(histories: [History], policy: Policy) -> Score {
-  claim result.merit()
-    == remedy.plain_merit(histories.map(each => history.counted_part(each.attempts)), policy)
+  claim result.merit() == remedy.merit_on_corrected_verdicts(
+    histories.map(each => history.counted_part(each.attempts)),
+    policy,
+  )
 
-  solves = histories.map(each => remedy.corrected_solve(each, policy))
+  solves = histories.map(each => remedy.solve_on_corrected_verdicts(each, policy))
   score = ranking.score_of(solves.filter_map(each => each))
   proof ranking.score_has_merit(score, solves, each => each)
-  proof ranking.plain_solves_have_plain_merit(
+  proof ranking.corrected_solves_add_up(
     solves,
     histories.map(each => history.counted_part(each.attempts)),
     policy,

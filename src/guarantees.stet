@@ -29,7 +29,10 @@ pub spec fn ahead_when_corrected(team: Str, contest: Contest) -> Int {
 // The team's score from the log, with nothing upheld or refunded, as a key like `Score.merit`.
 pub spec fn corrected_merit(team: Str, contest: Contest) -> (Int, Int, Int) {
   tried = history.problems_tried(contest, team)
-  remedy.plain_merit(tried.map(each => counted_attempts(contest, team, each)), contest.policy)
+  remedy.merit_on_corrected_verdicts(
+    tried.map(each => counted_attempts(contest, team, each)),
+    contest.policy,
+  )
 }
 
 // Submissions after a first correct program change no team's remedies, score, rank or place, and

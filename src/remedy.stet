@@ -47,6 +47,8 @@ pub fn Remedy.best_solve(self) -> Solve? {
 // The judges' rulings, each under a history that has been cut by `History.until_solved`.
 pub type Precedents = Map<History, Decision>
 
+// The main rule. An upheld false acceptance solves the problem, and otherwise the team's first
+// truly correct program does. Nothing that it sent after that program counts.
 pub fn remedy_for(history: History, contest: Contest, precedents: Precedents) -> Remedy {
   proved require are_within(history.attempts, contest.duration)
   claim result.problem == history.problem
@@ -58,7 +60,7 @@ pub fn remedy_for(history: History, contest: Contest, precedents: Precedents) ->
   } {
     match history.attempts.find_where(attempt => attempt.corrected is :accepted) {
       some(at) => result.solve is some(solve)
-        and solve.penalty == plain_penalty(history.attempts, at, contest.policy)
+        and solve.penalty == corrected_penalty(history.attempts, at, contest.policy)
       none => result.solve is none
     }
   }
@@ -68,12 +70,12 @@ pub fn remedy_for(history: History, contest: Contest, precedents: Precedents) ->
   solve = if acceptance is some(found) and found.action is :uphold {
     some(found.solve_if_upheld)
   } else {
-    true_solve(counted, contest.policy)
+    solve_if_revoked(counted, contest.policy)
   }
 
   Remedy {
     problem: history.problem,
-    original_solve: plain_solve(history.attempts, contest.policy, attempt => attempt.original),
+    original_solve: solve_on_verdicts(history.attempts, contest.policy, each => each.original),
     solve,
     wrongful_rejection: wrongful_rejection(history.attempts),
     false_acceptance: acceptance,
@@ -101,31 +103,8 @@ fn false_acceptance(
     idle_seconds: reliance.idle_time(counted, contest.duration),
     action,
     is_by_ruling: ruling is not none,
-    solve_if_upheld: upheld_solve(counted, found.attempt, contest),
+    solve_if_upheld: solve_if_upheld(counted, found.attempt, contest),
   }
-}
-
-// The solve that a team has if the false acceptance at position `at` is upheld.
-fn upheld_solve(counted: History, at: Size, contest: Contest) -> Solve {
-  proved require is_cut(counted.attempts), at < counted.attempts.size
-  proved require are_within(counted.attempts, contest.duration)
-  claim is_upheld_solve(result, counted.attempts, at, contest.policy, contest.duration)
-
-  // A fix can't outlast the contest, or end after the team really did send a correct program.
-  correct = counted.attempts.first_where(attempt => attempt.is_correct())
-  deadline = correct?.submitted_at else (contest.duration - 1)
-  submitted_at = counted.attempts[at].submitted_at
-  refund = refund_for(counted, at, contest.policy)
-  prove submitted_at <= deadline
-  added_minutes = min(contest.policy.fix_minutes, deadline / 60 - (submitted_at - refund) / 60)
-  rejections = rejections_before(counted, at)
-  fixed = solve_of(submitted_at, refund, rejections, contest.policy, added_minutes)
-
-  // A refund can put the correct program ahead even so. The marks rely on a team never losing by
-  // having its acceptance upheld.
-  if_revoked = true_solve(counted, contest.policy) else return fixed
-  is_worse = (fixed.penalty, fixed.minute) > (if_revoked.penalty, if_revoked.minute)
-  if is_worse { if_revoked } else { fixed }
 }
 
 fn action_for(finding: Finding, policy: Policy) -> Action {
@@ -136,70 +115,6 @@ fn action_for(finding: Finding, policy: Policy) -> Action {
   }
 }
 
-// The solve on the corrected verdicts alone, with no false acceptance upheld and no time refunded.
-pub fn corrected_solve(history: History, policy: Policy) -> Solve? {
-  claim is_plain_solve(result, counted_part(history.attempts), policy)
-
-  plain_solve(history.attempts, policy, attempt => attempt.corrected)
-}
-
-// The solve that the usual contest rules give, on one set of verdicts.
-fn plain_solve(attempts: [Attempt], policy: Policy, verdict: fn(Attempt) -> Verdict) -> Solve? {
-  at = try attempts.find_where(attempt => verdict(attempt) is :accepted)
-  rejections = attempts[..at].count(attempt => verdict(attempt) is :rejected)
-  solve_of(attempts[at].submitted_at, refund: 0, rejections, policy)
-}
-
-fn true_solve(counted: History, policy: Policy) -> Solve? {
-  proved require is_cut(counted.attempts)
-  claim is_true_solve(result, counted.attempts, policy)
-
-  revised_solve(counted, try counted.attempts.find_where(attempt => attempt.is_correct()), policy)
-}
-
-// The solve that a team has if the attempt at position `at` is the one that counts.
-fn revised_solve(counted: History, at: Size, policy: Policy) -> Solve {
-  proved require is_cut(counted.attempts), at < counted.attempts.size
-  claim is_solve_by(result, counted.attempts, at, policy)
-  claim if not counted.attempts.any(attempt => attempt.is_false_acceptance()) {
-    result.penalty == plain_penalty(counted.attempts, at, policy)
-  }
-
-  refund = refund_for(counted, at, policy)
-  solve_of(counted.attempts[at].submitted_at, refund, rejections_before(counted, at), policy)
-}
-
-fn refund_for(counted: History, at: Size, policy: Policy) -> Seconds {
-  proved require is_cut(counted.attempts), at < counted.attempts.size
-
-  if not policy.refunds_idle_time { return 0 }
-  reliance.idle_time(counted, counted.attempts[at].submitted_at)
-}
-
-fn rejections_before(counted: History, at: Size) -> Size {
-  proved require at < counted.attempts.size
-
-  counted.attempts[..at].count(attempt => attempt.corrected is :rejected)
-}
-
-fn solve_of(
-  submitted_at: Seconds,
-  refund: Seconds,
-  rejections: Size,
-  policy: Policy,
-  added_minutes: Int = 0,
-) -> Solve {
-  proved require refund <= submitted_at, 0 <= added_minutes <= policy.fix_minutes
-
-  minute = (submitted_at - refund) / 60
-  Solve {
-    minute: minute + added_minutes,
-    penalty: minute + added_minutes + rejections * policy.penalty_minutes,
-    refunded_minutes: submitted_at / 60 - minute,
-    added_minutes,
-  }
-}
-
 // Only the first correct program matters. If that was accepted, no later verdict misled the team.
 fn wrongful_rejection(attempts: [Attempt]) -> WrongfulRejection? {
   at = try attempts.find_where(attempt => attempt.is_correct())
@@ -207,5 +122,85 @@ fn wrongful_rejection(attempts: [Attempt]) -> WrongfulRejection? {
   WrongfulRejection {
     submitted_at: attempts[at].submitted_at,
     needless_retries: attempts.size - at - 1,
+  }
+}
+
+// The solve by the false acceptance at position `at`, after any refund and the time for a fix.
+fn solve_if_upheld(counted: History, at: Size, contest: Contest) -> Solve {
+  proved require is_cut(counted.attempts), at < counted.attempts.size
+  proved require are_within(counted.attempts, contest.duration)
+  claim is_solve_if_upheld(result, counted.attempts, at, contest.policy, contest.duration)
+
+  // A fix can't outlast the contest, or end after the team really did send a correct program.
+  correct = counted.attempts.first_where(attempt => attempt.is_correct())
+  deadline = correct?.submitted_at else (contest.duration - 1)
+  credit = credit_with_refund(counted, at, contest.policy)
+  prove credit.submitted_at <= deadline
+  added_minutes = min(contest.policy.fix_minutes, deadline / 60 - credit.minute())
+  fixed = credit.to_solve(contest.policy, added_minutes)
+
+  // A refund can put the correct program ahead even so. The marks rely on a team never losing by
+  // having its acceptance upheld.
+  if_revoked = solve_if_revoked(counted, contest.policy) else return fixed
+  is_worse = (fixed.penalty, fixed.minute) > (if_revoked.penalty, if_revoked.minute)
+  if is_worse { if_revoked } else { fixed }
+}
+
+// The solve by the team's correct program, after any refund. It's also what a team gets if it has
+// no false acceptance to revoke.
+fn solve_if_revoked(counted: History, policy: Policy) -> Solve? {
+  proved require is_cut(counted.attempts)
+  claim is_solve_if_revoked(result, counted.attempts, policy)
+
+  at = try counted.attempts.find_where(attempt => attempt.is_correct())
+  credit_with_refund(counted, at, policy).to_solve(policy)
+}
+
+// The solve that the usual contest rules give on one set of verdicts, with no remedy: nothing is
+// upheld, refunded or added.
+fn solve_on_verdicts(
+  attempts: [Attempt],
+  policy: Policy,
+  verdict: fn(Attempt) -> Verdict,
+) -> Solve? {
+  at = try attempts.find_where(attempt => verdict(attempt) is :accepted)
+  rejections = attempts[..at].count(attempt => verdict(attempt) is :rejected)
+  Credit { submitted_at: attempts[at].submitted_at, refund: 0, rejections }.to_solve(policy)
+}
+
+pub fn solve_on_corrected_verdicts(history: History, policy: Policy) -> Solve? {
+  claim is_corrected_solve(result, counted_part(history.attempts), policy)
+
+  solve_on_verdicts(history.attempts, policy, attempt => attempt.corrected)
+}
+
+// The attempt that a solve is credited to, with the idle time and the rejections that came before
+// it.
+data Credit { submitted_at: Seconds, refund: Seconds, rejections: Size }
+  where refund <= submitted_at
+
+// Credits the attempt at position `at`, on the corrected verdicts.
+fn credit_with_refund(counted: History, at: Size, policy: Policy) -> Credit {
+  proved require is_cut(counted.attempts), at < counted.attempts.size
+
+  submitted_at = counted.attempts[at].submitted_at
+  Credit {
+    submitted_at,
+    refund: if policy.refunds_idle_time { reliance.idle_time(counted, submitted_at) } else { 0 },
+    rejections: counted.attempts[..at].count(attempt => attempt.corrected is :rejected),
+  }
+}
+
+fn Credit.minute(self) -> Size { (@submitted_at - @refund) / 60 }
+
+fn Credit.to_solve(self, policy: Policy, added_minutes: Int = 0) -> Solve {
+  proved require 0 <= added_minutes <= policy.fix_minutes
+
+  minute = @minute() + added_minutes
+  Solve {
+    minute,
+    penalty: minute + @rejections * policy.penalty_minutes,
+    refunded_minutes: @submitted_at / 60 - @minute(),
+    added_minutes,
   }
 }

@@ -24,13 +24,13 @@ pub proof fn better_results_have_more_merit(low: [Solve?], high: [Solve?]) {
   }
 }
 
-pub proof fn plain_solves_have_plain_merit(solves: [Solve?], tried: [[Attempt]], policy: Policy) {
+pub proof fn corrected_solves_add_up(solves: [Solve?], tried: [[Attempt]], policy: Policy) {
   require solves.size == tried.size
-  require every at, solve in solves { remedy.is_plain_solve(solve, tried[at], policy) }
-  claim merit_of(solves) == remedy.plain_merit(tried, policy)
+  require every at, solve in solves { remedy.is_corrected_solve(solve, tried[at], policy) }
+  claim merit_of(solves) == remedy.merit_on_corrected_verdicts(tried, policy)
   decreases solves.size
 
   if solves.size > 0 {
-    plain_solves_have_plain_merit(solves[..solves.size - 1], tried[..tried.size - 1], policy)
+    corrected_solves_add_up(solves[..solves.size - 1], tried[..tried.size - 1], policy)
   }
 }

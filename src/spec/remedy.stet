@@ -28,18 +28,18 @@ pub spec fn is_outcome(
   ruling: Decision?,
 ) -> Bool {
   at = reliance.at_issue(counted, policy, duration)
-    else return acceptance is none and is_true_solve(solve, counted, policy)
+    else return acceptance is none and is_solve_if_revoked(solve, counted, policy)
   found = acceptance else return false
   found.submitted_at == counted[at].submitted_at
     and found.finding == reliance.gravest_finding(counted, policy, duration)
     and found.idle_seconds == reliance.idle_between(counted, 0, duration)
     and found.action == action_on(counted, policy, duration, ruling)
     and found.is_by_ruling == (ruling is not none)
-    and is_upheld_solve(found.solve_if_upheld, counted, at, policy, duration)
+    and is_solve_if_upheld(found.solve_if_upheld, counted, at, policy, duration)
     and if found.action is :uphold {
       solve == found.solve_if_upheld
     } else {
-      is_true_solve(solve, counted, policy)
+      is_solve_if_revoked(solve, counted, policy)
     }
 }
 
@@ -62,7 +62,7 @@ pub spec fn action_on(
 
 // The fix ends by the contest's last minute and by a correct program's. If that program's own solve
 // is better, it counts instead.
-spec fn is_upheld_solve(
+spec fn is_solve_if_upheld(
   solve: Solve,
   counted: [Attempt],
   at: Int,
@@ -86,7 +86,7 @@ spec fn is_upheld_solve(
   }
 }
 
-pub spec fn is_true_solve(solve: Solve?, counted: [Attempt], policy: Policy) -> Bool {
+pub spec fn is_solve_if_revoked(solve: Solve?, counted: [Attempt], policy: Policy) -> Bool {
   if counted.last()?.corrected != :accepted { return solve is none }
   solve is some(solved) and is_solve_by(solved, counted, counted.size - 1, policy)
 }
@@ -141,29 +141,29 @@ spec fn is_wrongful_rejection(found: WrongfulRejection?, counted: [Attempt], ret
 }
 
 // It's what the usual contest rules give on the corrected verdicts.
-pub spec fn is_plain_solve(solve: Solve?, counted: [Attempt], policy: Policy) -> Bool {
+pub spec fn is_corrected_solve(solve: Solve?, counted: [Attempt], policy: Policy) -> Bool {
   if counted.last()?.corrected != :accepted { return solve is none }
   at = counted.size - 1
   solve?.minute == counted[at].submitted_at / 60
-    and solve?.penalty == plain_penalty(counted, at, policy)
+    and solve?.penalty == corrected_penalty(counted, at, policy)
 }
 
 // The usual contest penalty for a solve by the attempt at position `at`.
-spec fn plain_penalty(attempts: [Attempt], at: Int, policy: Policy) -> Int {
+spec fn corrected_penalty(attempts: [Attempt], at: Int, policy: Policy) -> Int {
   rejections = attempts[..at].count(attempt => attempt.corrected is :rejected)
   attempts[at].submitted_at / 60 + rejections * policy.penalty_minutes
 }
 
 // What the usual contest rules make of a team's counted attempts on each problem: its solves, and
 // its penalty and last solve negated, so that the higher key is ahead.
-pub spec fn plain_merit(tried: [[Attempt]], policy: Policy) -> (Int, Int, Int) {
+pub spec fn merit_on_corrected_verdicts(tried: [[Attempt]], policy: Policy) -> (Int, Int, Int) {
   claim result.0 == tried.count(each => each.last()?.corrected == :accepted)
 
   counted = tried.last() else return (0, 0, 0)
-  rest = plain_merit(tried[..tried.size - 1], policy)
+  rest = merit_on_corrected_verdicts(tried[..tried.size - 1], policy)
   if counted.last()?.corrected != :accepted { return rest }
   at = counted.size - 1
-  penalty = plain_penalty(counted, at, policy)
+  penalty = corrected_penalty(counted, at, policy)
   (rest.0 + 1, rest.1 - penalty, min(rest.2, -(counted[at].submitted_at / 60)))
 }
 
