@@ -161,8 +161,9 @@ pub fn revise(contest: Contest) -> Revision fails Invalid {
 
   // The ceiling would seat every provisional team as well.
   claim if succeeds {
-    hoping = result.standings.count(row => row.place is not :no_place or row.is_provisional)
-    result.extra_places.at_most == max(hoping - contest.places, 0)
+    seated_or_provisional =
+      result.standings.count(row => row.place is not :no_place or row.is_provisional)
+    result.extra_places.at_most == max(seated_or_provisional - contest.places, 0)
   }
 
   claim if succeeds { is_best_first(result.standings, contest.teams) }
@@ -186,12 +187,16 @@ pub fn revise(contest: Contest) -> Revision fails Invalid {
   proof sorting_keeps_ties(standings, unsorted, contest.teams)
   proof team_order_undoes_sorting(standings, unsorted, contest)
   proof places_add_up(standings)
-  hopefuls = standings.count(row => row.is_provisional and row.place is :no_place)
+  provisional_without_place = standings.count(row => row.is_provisional and row.place is :no_place)
   Revision {
     standings,
     cases: rulings.open_cases(entrants, remedies, proof_only(contest)),
     waivers,
-    extra_places: places.extra_places(standings.map(row => row.place), hopefuls, contest.places),
+    extra_places: places.extra_places(
+      standings.map(row => row.place),
+      provisional_without_place,
+      contest.places,
+    ),
   }
 }
 
@@ -269,7 +274,7 @@ spec fn is_placed(row: Standing, at: Int, now: [Merit], best: [Merit], contest: 
     and (row.place is :qualified | :protected
       or (row.place is :entitled) == qualifies_when_corrected(at, contest))
     and row.is_passed_over == (row.place is :no_place and outcome is :over_limit)
-    and row.is_provisional == places.is_in_doubt(at, now, best, contest)
+    and row.is_provisional == places.is_provisional(at, now, best, contest)
 }
 
 spec fn merits_now(rows: [Standing]) -> [Merit] { rows.map(row => row.score.merit()) }
@@ -277,7 +282,7 @@ spec fn merits_now(rows: [Standing]) -> [Merit] { rows.map(row => row.score.meri
 spec fn merits_at_best(rows: [Standing]) -> [Merit] { rows.map(row => best_merit(row)) }
 
 spec fn best_merit(row: Standing) -> (Int, Int, Int) {
-  ranking.merit_of(row.remedies.map(each => remedy.hoped_for(each)))
+  ranking.merit_of(row.remedies.map(each => remedy.best_solve_of(each)))
 }
 
 fn remedies_for(histories: [History], contest: Contest, precedents: Precedents) -> List<Remedy> {
@@ -331,10 +336,10 @@ fn standings_of(
   original_ranks = ranking.ranks(originals, originals)
   corrected = corrected_scores(entrants, contest)
   corrected_ranks = ranking.ranks(corrected, corrected)
-  hopes = scores_by(remedies, each => each.best_solve())
+  best = scores_by(remedies, each => each.best_solve())
   outcomes = places.outcomes(scores, scores, roster, contest)
   corrected_outcomes = places.outcomes(corrected, corrected, roster, contest)
-  provisional = places.provisional(scores, hopes, roster, contest)
+  provisional = places.provisional(scores, best, roster, contest)
 
   rows = List.filled_by(entrants.size, at => {
     place = places.place_for(
@@ -361,12 +366,12 @@ fn standings_of(
   prove every row in rows { is_added_up(row, rows) }
   prove every row in rows { is_ranked(row, rows, contest) }
   prove every at, row in rows {
-    row.score == scores[at] and hopes[at].merit() == best_merit(row)
+    row.score == scores[at] and best[at].merit() == best_merit(row)
   } by {
-    ranking.score_has_merit(hopes[at], row.remedies, each => remedy.hoped_for(each))
+    ranking.score_has_merit(best[at], row.remedies, each => remedy.best_solve_of(each))
   }
 
-  prove merits_now(rows) == places.merits(scores) and merits_at_best(rows) == places.merits(hopes)
+  prove merits_now(rows) == places.merits(scores) and merits_at_best(rows) == places.merits(best)
   prove every at, row in rows {
     is_placed(row, at, merits_now(rows), merits_at_best(rows), contest)
   }

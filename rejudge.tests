@@ -393,14 +393,14 @@ test "no rulings take the extra places past the ceiling" (seed: u64) {
   })
 }
 
-test "a team within its limit is only kept out by a full set of teams that go through" (seed: u64) {
+test "a team within its limit is only kept out by a full set of teams that qualify" (seed: u64) {
   for_random_and_crowded_contests(seed, (records, _) => {
     standings = revise(records).standings
     for row in standings.filter(each => each.score.solved >= records.policy.min_solved) {
-      through = standings.filter(rival => rival.place is :qualified and rival.rank < row.rank)
-      at_home = through.count(rival => rival.institution == row.institution)
+      qualified = standings.filter(rival => rival.place is :qualified and rival.rank < row.rank)
+      at_home = qualified.count(rival => rival.institution == row.institution)
       is_full = model.limit_of(records, row.institution) is some(limit) and at_home >= limit
-      expect row.place is :qualified or is_full or through.size >= records.places
+      expect row.place is :qualified or is_full or qualified.size >= records.places
     }
   })
 }

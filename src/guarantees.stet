@@ -135,7 +135,7 @@ pub proof fn a_correct_program_counts(contest: Contest, revision: Revision, corr
   prove counted[..counted.size - 1].count(each => each.corrected is :rejected)
     <= attempts[..at].count(each => each.corrected is :rejected)
   if remedy_in(revision, correct.team, correct.problem) is some(own) {
-    remedy.correct_program_bounds_the_outcome(
+    remedy.correct_program_bounds_the_solve(
       own.solve,
       own.false_acceptance,
       counted,
@@ -353,7 +353,7 @@ pub proof fn only_a_stop_counts_as_one(
   }
 }
 
-// A team is in a case just when its false acceptance is referred, and the case has its outcomes.
+// A team is in a case just when its false acceptance is referred, and the case has both its solves.
 pub proof fn referred_acceptances_are_cases(
   contest: Contest,
   revision: Revision,
@@ -382,7 +382,7 @@ pub proof fn referred_acceptances_are_cases(
     }
   } by {
     rulings.case_is_on_each_teams_history(open, team, contest)
-    remedy.outcome_is_unique(
+    remedy.counted_remedy_is_unique(
       own?.solve,
       own?.false_acceptance,
       open.solve_if_revoked,
@@ -417,16 +417,16 @@ pub proof fn unmarked_places_are_final(
   each_team_has_one_row(contest, before)
   each_team_has_one_row(ruled, after)
   corrected_rankings_agree(contest, ruled)
-  prove every team in contest.teams { is_within_hopes(team.name, before, after) } by {
+  prove every team in contest.teams { is_between_now_and_best(team.name, before, after) } by {
     if row_in(before, team.name) is some(x) and row_in(after, team.name) is some(y) {
-      rulings_keep_score_within_hopes(x, contest, y, ruled)
+      rulings_keep_score_between_now_and_best(x, contest, y, ruled)
     }
   }
 
   was = in_team_order(before.standings, contest)
   now = in_team_order(after.standings, ruled)
   prove every at, x in was { x.score.merit() <= now[at].score.merit() <= best_merit(x) } by {
-    prove is_within_hopes(contest.teams[at].name, before, after)
+    prove is_between_now_and_best(contest.teams[at].name, before, after)
   }
 
   prove every at, x in was { x.is_provisional or x.place == now[at].place } by {
@@ -503,7 +503,7 @@ pub proof fn settled_places_are_not_marked(contest: Contest, revision: Revision)
 
   prove every row in revision.standings { best_merit(row) == row.score.merit() } by {
     prove rulings.are_remedies_of(row.remedies, row.team, contest)
-    prove every own in row.remedies { remedy.hoped_for(own) == own.solve } by {
+    prove every own in row.remedies { remedy.best_solve_of(own) == own.solve } by {
       referred_acceptances_are_cases(contest, revision, row.team, own.problem)
       remedy_is_owed(contest, revision, row.team, own.problem)
       history.only_tried_problems_have_attempts(contest, row.team, own.problem)
@@ -553,7 +553,7 @@ pub proof fn only_qualified_teams_keep_us_out(contest: Contest, revision: Revisi
 
   rows = in_team_order(revision.standings, contest)
   now = merits_now(rows)
-  qualified_rows_are_through(contest, revision)
+  rows_qualify_by_position(contest, revision)
   at = rows.find_where(row => row == us) else 0
   prove rows.has(us) and rows[at] == us
   own = us.score.merit()
@@ -563,7 +563,7 @@ pub proof fn only_qualified_teams_keep_us_out(contest: Contest, revision: Revisi
     revision,
     us.institution,
     row => is_qualified_above(row, us),
-    other => places.is_through_above(other, own, now, contest),
+    other => places.is_qualified_above(other, own, now, contest),
   )
 }
 
@@ -590,13 +590,13 @@ pub proof fn only_a_tie_qualifies_too_many(
 
   rows = in_team_order(revision.standings, contest)
   now = merits_now(rows)
-  qualified_rows_are_through(contest, revision)
+  rows_qualify_by_position(contest, revision)
   count_by_position(
     contest,
     revision,
     institution,
     row => row.place is :qualified,
-    at => places.is_through(at, now, contest),
+    at => places.is_qualified(at, now, contest),
   )
   if places.are_untied(institutions.members(institution, contest.teams), now, contest) {
     places.untied_teams_keep_to_the_limit(institution, now, contest)
@@ -612,13 +612,13 @@ pub proof fn places_for_ties_need_a_tie(contest: Contest, revision: Revision) {
 
   rows = in_team_order(revision.standings, contest)
   now = merits_now(rows)
-  qualified_rows_are_through(contest, revision)
+  rows_qualify_by_position(contest, revision)
   count_by_position(
     contest,
     revision,
     none,
     row => row.place is :qualified,
-    at => places.is_through(at, now, contest),
+    at => places.is_qualified(at, now, contest),
   )
   if places.are_untied(range_list(0, now.size), now, contest) {
     places.untied_teams_fit(now, contest)
@@ -696,7 +696,7 @@ pub proof fn without_limits_places_go_by_rank(contest: Contest, revision: Revisi
 pub spec fn goes_by_rank(row: Standing, standings: [Standing], contest: Contest) -> Bool {
   is_placed_on_rank(row, standings, contest)
     and is_entitled_on_rank(row, contest)
-    and row.is_provisional == is_in_doubt_on_rank(row, standings, contest)
+    and row.is_provisional == is_provisional_on_rank(row, standings, contest)
     and not row.is_passed_over
 }
 
@@ -715,13 +715,18 @@ pub spec fn is_entitled_on_rank(row: Standing, contest: Contest) -> Bool {
     )
 }
 
-pub spec fn is_in_doubt_on_rank(row: Standing, standings: [Standing], contest: Contest) -> Bool {
+pub spec fn is_provisional_on_rank(row: Standing, standings: [Standing], contest: Contest) -> Bool {
   now = row.score.merit()
   best = best_merit(row)
   ahead_at_best = standings.count(rival => rival.score.merit() > best)
   ahead_at_worst = standings.count(rival => best_merit(rival) > now) - Int(best > now)
   places.is_enough(ahead_at_best, best.0, contest)
     != places.is_enough(ahead_at_worst, now.0, contest)
+}
+
+// The former name of `is_provisional_on_rank`, which callers' own claims may use.
+pub spec fn is_in_doubt_on_rank(row: Standing, standings: [Standing], contest: Contest) -> Bool {
+  is_provisional_on_rank(row, standings, contest)
 }
 
 pub spec fn has_tie_across(standings: [Standing], line: Int) -> Bool {

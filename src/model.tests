@@ -329,10 +329,10 @@ fn as_seen(records: Contest, each: Submission) -> (Int, Verdict, Verdict, Int, I
 
 fn remedies(records: Contest, team: Str) -> List<Remedy> {
   tried = records.problems.filter(problem => submitted(records, team, problem).size > 0)
-  tried.map(problem => outcome(records, team, problem))
+  tried.map(problem => remedy_on(records, team, problem))
 }
 
-fn outcome(records: Contest, team: Str, problem: Str) -> Remedy {
+fn remedy_on(records: Contest, team: Str, problem: Str) -> Remedy {
   whole_log = submitted(records, team, problem)
   log = until_correct(whole_log)
   correct = log.first_where(each => each.corrected is :accepted)

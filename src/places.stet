@@ -1,4 +1,4 @@
-// Decides who goes through to the next round, and how many extra places that takes.
+// Decides who has a place in the next round, and how many extra places that takes.
 part proofs/limits, proofs/qualifying, proofs/filling
 
 import ./contest { Contest, Team }
@@ -159,9 +159,13 @@ pub table place_for(is_qualified: Bool, is_invited: Bool, qualifies_if_corrected
   false | false | false => :no_place
 }
 
-// The places that nobody qualified for go to protected teams, and then to entitled ones. `hopefuls`
-// is the number of provisional teams that have no place.
-pub fn extra_places(awarded: [Place], hopefuls: Size, available: Size) -> ExtraPlaces {
+// The places that nobody qualified for go to protected teams, and then to entitled ones.
+// `provisional_without_place` is the number of provisional teams that have no place.
+pub fn extra_places(
+  awarded: [Place],
+  provisional_without_place: Size,
+  available: Size,
+) -> ExtraPlaces {
   claim result.for_ties == max(awarded.count(place => place is :qualified) - available, 0)
   claim 0 <= result.for_invitations <= awarded.count(place => place is :protected)
   claim result.for_ties + result.for_invitations + result.for_remedies
@@ -173,8 +177,10 @@ pub fn extra_places(awarded: [Place], hopefuls: Size, available: Size) -> ExtraP
     0,
   )
   claim 0 <= result.for_remedies <= awarded.count(place => place is :entitled)
-  claim result.at_most
-    == max(awarded.count(place => place is not :no_place) + hopefuls - available, 0)
+  claim result.at_most == max(
+    awarded.count(place => place is not :no_place) + provisional_without_place - available,
+    0,
+  )
 
   qualified = awarded.count(place => place is :qualified)
   protected = awarded.count(place => place is :protected)
@@ -184,7 +190,7 @@ pub fn extra_places(awarded: [Place], hopefuls: Size, available: Size) -> ExtraP
     for_ties: max(qualified - available, 0),
     for_invitations: max(protected - unfilled, 0),
     for_remedies: max(entitled - max(unfilled - protected, 0), 0),
-    at_most: max(qualified + protected + entitled + hopefuls - available, 0),
+    at_most: max(qualified + protected + entitled + provisional_without_place - available, 0),
   }
 }
 
@@ -235,29 +241,24 @@ pub spec fn seated_from(institution: Text?, awarded: [Place], teams: [Team]) -> 
 }
 
 // Says for each team whether the open cases might change whether it qualifies. `scores` counts
-// them all as revoked, and `hopes` as upheld. It compares the team's best and worst outcomes
+// them all as revoked, and `best` as upheld. It compares the team's best and worst outcomes
 // without knowing which teams share a case, so it can flag a team that is safe.
-pub fn provisional(
-  scores: [Score],
-  hopes: [Score],
-  roster: Roster,
-  contest: Contest,
-) -> List<Bool> {
+pub fn provisional(scores: [Score], best: [Score], roster: Roster, contest: Contest) -> List<Bool> {
   proved require is_roster(roster, contest)
-  proved require scores.size == contest.teams.size, hopes.size == scores.size
+  proved require scores.size == contest.teams.size, best.size == scores.size
   claim result.size == scores.size
   claim every at, is_marked in result {
-    is_marked == is_in_doubt(at, merits(scores), merits(hopes), contest)
+    is_marked == is_provisional(at, merits(scores), merits(best), contest)
   }
 
-  at_best = outcomes(hopes, scores, roster, contest)
-  at_worst = outcomes(scores, hopes, roster, contest)
+  at_best = outcomes(best, scores, roster, contest)
+  at_worst = outcomes(scores, best, roster, contest)
   List.filled_by(scores.size, at => at_best[at] is :qualifies and at_worst[at] is not :qualifies)
 }
 
 // The team would qualify if only its own open cases were upheld, and wouldn't if only its rivals'
 // were. `unmarked_places_are_final` shows that no other place can change.
-pub spec fn is_in_doubt(at: Int, now: [Merit], best: [Merit], contest: Contest) -> Bool {
+pub spec fn is_provisional(at: Int, now: [Merit], best: [Merit], contest: Contest) -> Bool {
   0 <= at < min(now.size, best.size)
     and outcome_for(at, best[at], now, contest) is :qualifies
     and outcome_for(at, now[at], best, contest) is not :qualifies

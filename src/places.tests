@@ -87,7 +87,7 @@ test "places that hang on a ruling are provisional until it's made" {
   expect awarded(records) == "ants qualified, bees qualified, cats entitled, dogs no_place"
 }
 
-test "a team's own open case can't put its place in doubt" {
+test "a team's own open case can't make its place provisional" {
   records = contest_of(
     ["ants"],
     [("ants", "A", attempt(10, :correct)), ("ants", "B", attempt(20, :falsely_accepted))],

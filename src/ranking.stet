@@ -26,23 +26,23 @@ pub spec fn adds_up(score: Score, solves: [Solve]) -> Bool {
     }
 }
 
-// A score as a key, for claims about results that no Score was made for. The higher key is ahead.
+// A score as a key, for claims about solves that no Score was made for. The higher key is ahead.
 pub type Merit = (Int, Int, Int)
 
 pub spec fn Score.merit(self) -> (Int, Int, Int) { (@solved, -@penalty, -@last_solve) }
 
-// `results` has a team's solve on each problem, or none.
-pub spec fn merit_of(results: [Solve?]) -> (Int, Int, Int) {
-  solved = results.count(each => each is not none)
-  (solved, -results.sum(each => each?.penalty else 0), -last_minute(results))
+// `solves` has a team's solve on each problem, or none.
+pub spec fn merit_of(solves: [Solve?]) -> (Int, Int, Int) {
+  solved = solves.count(each => each is not none)
+  (solved, -solves.sum(each => each?.penalty else 0), -last_minute(solves))
 }
 
-pub spec fn last_minute(results: [Solve?]) -> Int {
-  claim result >= 0 and every each in results { (each?.minute else 0) <= result }
-  claim result == 0 or any each in results { each?.minute == result }
+pub spec fn last_minute(solves: [Solve?]) -> Int {
+  claim result >= 0 and every each in solves { (each?.minute else 0) <= result }
+  claim result == 0 or any each in solves { each?.minute == result }
 
-  last = results.last() else return 0
-  max(last_minute(results[..results.size - 1]), last?.minute else 0)
+  last = solves.last() else return 0
+  max(last_minute(solves[..solves.size - 1]), last?.minute else 0)
 }
 
 pub fn score_of(solves: [Solve]) -> Score {

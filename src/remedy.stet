@@ -37,9 +37,10 @@ pub fn Remedy.open_case(self) -> FalseAcceptance? {
   if acceptance.action is :refer { acceptance } else { none }
 }
 
-// The solve that the team would have if its open case were upheld.
+// The solve that the team would have if its open case were upheld. "Best" means that everywhere, as
+// in a best score or a best merit.
 pub fn Remedy.best_solve(self) -> Solve? {
-  claim result == hoped_for(self)
+  claim result == best_solve_of(self)
 
   @open_case()?.solve_if_upheld else @solve
 }

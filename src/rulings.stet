@@ -224,7 +224,7 @@ pub spec fn are_open_cases(cases: [Case], contest: Contest) -> Bool {
     }
 }
 
-// It names every team that has its history and no other, and has that history's two outcomes.
+// It names every team that has its history and no other, and has that history's two solves.
 pub spec fn is_open_case(open: Case, contest: Contest) -> Bool {
   first = open.teams.first() else return false
   counted = counted_attempts(contest, first, open.problem)
@@ -234,7 +234,7 @@ pub spec fn is_open_case(open: Case, contest: Contest) -> Bool {
 
 pub spec fn is_case_on(open: Case, counted: [Attempt], contest: Contest) -> Bool {
   is_open(open.problem, counted, contest)
-    and remedy.is_outcome(
+    and remedy.is_counted_remedy(
       open.solve_if_revoked, open.acceptance, counted, contest.policy, contest.duration, none,
     )
 }

@@ -35,8 +35,8 @@ proof fn scores_agree(x: Standing, of_x: Contest, y: Standing, of_y: Contest) {
     remedies_agree(own, x.team, of_x, y.remedies[at], y.team, of_y)
   }
 
-  prove x.remedies.map(each => remedy.hoped_for(each))
-    == y.remedies.map(each => remedy.hoped_for(each))
+  prove x.remedies.map(each => remedy.best_solve_of(each))
+    == y.remedies.map(each => remedy.best_solve_of(each))
   ranking.score_has_merit(x.score, x.remedies, each => each.solve)
   ranking.score_has_merit(y.score, y.remedies, each => each.solve)
 }

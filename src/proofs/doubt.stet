@@ -1,7 +1,7 @@
-// Why further rulings leave each team between its present result and the one that it hopes for.
+// Why further rulings leave each team between its present result and its best one.
 part of rejudge
 
-proof fn rulings_keep_solve_within_hopes(
+proof fn rulings_keep_solve_between_now_and_best(
   x: Remedy,
   y: Remedy,
   team: Str,
@@ -12,14 +12,14 @@ proof fn rulings_keep_solve_within_hopes(
     adds_only_rulings(contest, ruled),
     rulings.are_sound(ruled.rulings, ruled)
   require x.problem == y.problem, rulings.is_owed(x, team, contest), rulings.is_owed(y, team, ruled)
-  claim remedy.is_as_good(y.solve, x.solve) and remedy.is_as_good(remedy.hoped_for(x), y.solve)
+  claim remedy.is_as_good(y.solve, x.solve) and remedy.is_as_good(remedy.best_solve_of(x), y.solve)
 
   counted = counted_attempts(contest, team, x.problem)
   prove counted == counted_attempts(ruled, team, x.problem)
 
   if rulings.is_open(x.problem, counted, contest) {
     history.are_own_submissions(contest, team, x.problem)
-    remedy.ruling_is_within_hopes(
+    remedy.ruling_is_between_now_and_best(
       x,
       y,
       counted,
@@ -31,7 +31,7 @@ proof fn rulings_keep_solve_within_hopes(
   }
 }
 
-proof fn rulings_keep_score_within_hopes(
+proof fn rulings_keep_score_between_now_and_best(
   x: Standing,
   contest: Contest,
   y: Standing,
@@ -43,18 +43,18 @@ proof fn rulings_keep_score_within_hopes(
 
   prove every at, own in x.remedies {
     remedy.is_as_good(y.remedies[at].solve, own.solve)
-      and remedy.is_as_good(remedy.hoped_for(own), y.remedies[at].solve)
+      and remedy.is_as_good(remedy.best_solve_of(own), y.remedies[at].solve)
   } by {
-    rulings_keep_solve_within_hopes(own, y.remedies[at], x.team, contest, ruled)
+    rulings_keep_solve_between_now_and_best(own, y.remedies[at], x.team, contest, ruled)
   }
 
   solves = y.remedies.map(each => each.solve)
-  ranking.better_results_have_more_merit(x.remedies.map(each => each.solve), solves)
-  ranking.better_results_have_more_merit(solves, x.remedies.map(each => remedy.hoped_for(each)))
+  ranking.better_solves_have_more_merit(x.remedies.map(each => each.solve), solves)
+  ranking.better_solves_have_more_merit(solves, x.remedies.map(each => remedy.best_solve_of(each)))
   ranking.score_has_merit(x.score, x.remedies, each => each.solve)
 }
 
-spec fn is_within_hopes(team: Str, before: Revision, after: Revision) -> Bool {
+spec fn is_between_now_and_best(team: Str, before: Revision, after: Revision) -> Bool {
   row_in(before, team) is some(x)
     and row_in(after, team) is some(y)
     and x.score.merit() <= y.score.merit() <= best_merit(x)

@@ -1,14 +1,14 @@
 // Lemmas about how many teams qualify. Teams are positions in the contest's list.
 part of places
 
-pub spec fn is_through(at: Int, field: [Merit], contest: Contest) -> Bool {
+pub spec fn is_qualified(at: Int, field: [Merit], contest: Contest) -> Bool {
   0 <= at < field.size and outcome_for(at, field[at], field, contest) is :qualifies
 }
 
 pub spec fn are_untied(teams: [Int], field: [Merit], contest: Contest) -> Bool {
   every a in teams {
     every b in teams {
-      if is_through(a, field, contest) and is_through(b, field, contest) {
+      if is_qualified(a, field, contest) and is_qualified(b, field, contest) {
         a == b or field[a] != field[b]
       }
     }
@@ -33,20 +33,20 @@ pub proof fn untied_teams_keep_to_the_limit(institution: Text?, field: [Merit], 
   require field.size == contest.teams.size, are_untied(own, field, contest)
 
   claim if limit_of(institution, contest) is some(limit) {
-    own.count(at => is_through(at, field, contest)) <= limit
+    own.count(at => is_qualified(at, field, contest)) <= limit
   }
 
-  through = own.filter(at => is_through(at, field, contest))
-  if through.size > 0 {
-    last = lowest(through, field)
-    prove own.has(last) and is_through(last, field, contest)
+  qualified = own.filter(at => is_qualified(at, field, contest))
+  if qualified.size > 0 {
+    last = lowest(qualified, field)
+    prove own.has(last) and is_qualified(last, field, contest)
     prove every at in own {
-      if at != last and is_through(at, field, contest) { is_above(at, field[last], field) }
+      if at != last and is_qualified(at, field, contest) { is_above(at, field[last], field) }
     }
 
-    prove own.count(at => at != last and is_through(at, field, contest))
+    prove own.count(at => at != last and is_qualified(at, field, contest))
       <= ahead_from(institution, last, field[last], field, contest.teams)
-    without_one(institution, last, contest.teams, at => is_through(at, field, contest))
+    without_one(institution, last, contest.teams, at => is_qualified(at, field, contest))
   }
 }
 
@@ -55,42 +55,42 @@ pub proof fn untied_teams_fit(field: [Merit], contest: Contest) {
 
   require field.size == contest.teams.size, are_untied(all, field, contest)
 
-  claim all.count(at => is_through(at, field, contest)) <= contest.places
+  claim all.count(at => is_qualified(at, field, contest)) <= contest.places
 
   teams = contest.teams
-  through = all.filter(at => is_through(at, field, contest))
-  if through.size > 0 {
-    last = lowest(through, field)
-    prove is_through(last, field, contest)
+  qualified = all.filter(at => is_qualified(at, field, contest))
+  if qualified.size > 0 {
+    last = lowest(qualified, field)
+    prove is_qualified(last, field, contest)
     prove every at in all {
-      if at != last and is_through(at, field, contest) { is_above(at, field[last], field) }
+      if at != last and is_qualified(at, field, contest) { is_above(at, field[last], field) }
     } by {
-      prove through.has(at)
+      prove qualified.has(at)
     }
 
     prove every name in names_of(teams) {
-      members(name, teams).count(at => at != last and is_through(at, field, contest))
+      members(name, teams).count(at => at != last and is_qualified(at, field, contest))
         <= capped(ahead_from(name, last, field[last], field, teams), limit_of(name, contest))
     } by {
       prove every at in members(name, teams) { all.has(at) }
       untied_teams_keep_to_the_limit(name, field, contest)
-      without_one(name, last, teams, at => is_through(at, field, contest))
+      without_one(name, last, teams, at => is_qualified(at, field, contest))
     }
 
-    institutions_add_up(teams, at => at != last and is_through(at, field, contest))
-    prove all.count(at => at != last and is_through(at, field, contest))
+    institutions_add_up(teams, at => at != last and is_qualified(at, field, contest))
+    prove all.count(at => at != last and is_qualified(at, field, contest))
       <= counted_ahead(last, field[last], field, contest)
     count_differs_at(
       all,
       last,
-      at => at != last and is_through(at, field, contest),
-      at => is_through(at, field, contest),
+      at => at != last and is_qualified(at, field, contest),
+      at => is_qualified(at, field, contest),
     )
   }
 }
 
-pub spec fn is_through_above(at: Int, own: Merit, field: [Merit], contest: Contest) -> Bool {
-  is_through(at, field, contest) and is_above(at, own, field)
+pub spec fn is_qualified_above(at: Int, own: Merit, field: [Merit], contest: Contest) -> Bool {
+  is_qualified(at, field, contest) and is_above(at, own, field)
 }
 
 // Every team above the score is within the contest's places, though maybe not within its limit.
@@ -115,22 +115,22 @@ proof fn institution_sends_its_share(
   require all_fit_above(own, field, contest)
 
   spec teams = members(institution, contest.teams)
-  claim teams.count(at => is_through_above(at, own, field, contest))
+  claim teams.count(at => is_qualified_above(at, own, field, contest))
     >= capped(above_from(institution, own, field, contest.teams), limit_of(institution, contest))
 
   decreases field.count(each => each > own)
 
-  if teams.first_where(at => is_above(at, own, field) and not is_through(at, field, contest))
+  if teams.first_where(at => is_above(at, own, field) and not is_qualified(at, field, contest))
       is some(out) {
     leaving_out(out, field[out], field, contest)
     fewer_are_above(out, own, field)
     institution_sends_its_share(institution, field[out], field, contest)
-    prove teams.count(at => is_through_above(at, field[out], field, contest))
-      <= teams.count(at => is_through_above(at, own, field, contest))
+    prove teams.count(at => is_qualified_above(at, field[out], field, contest))
+      <= teams.count(at => is_qualified_above(at, own, field, contest))
   } else {
     count_same(
       teams,
-      at => is_through_above(at, own, field, contest),
+      at => is_qualified_above(at, own, field, contest),
       at => is_above(at, own, field),
     )
   }
@@ -139,8 +139,9 @@ proof fn institution_sends_its_share(
 proof fn places_are_filled_from_above(own: Merit, field: [Merit], contest: Contest) {
   require field.size == contest.teams.size, own.0 >= contest.policy.min_solved
 
-  spec through = range_list(0, field.size).count(at => is_through_above(at, own, field, contest))
-  claim through >= min(counted_above(own, field, contest), contest.places)
+  spec qualified =
+    range_list(0, field.size).count(at => is_qualified_above(at, own, field, contest))
+  claim qualified >= min(counted_above(own, field, contest), contest.places)
 
   decreases field.count(each => each > own)
 
@@ -149,13 +150,13 @@ proof fn places_are_filled_from_above(own: Merit, field: [Merit], contest: Conte
     places_are_filled_from_above(field[out], field, contest)
   } else {
     prove every name in names_of(contest.teams) {
-      members(name, contest.teams).count(at => is_through_above(at, own, field, contest))
+      members(name, contest.teams).count(at => is_qualified_above(at, own, field, contest))
         >= capped(above_from(name, own, field, contest.teams), limit_of(name, contest))
     } by {
       institution_sends_its_share(name, own, field, contest)
     }
 
-    institutions_add_up(contest.teams, at => is_through_above(at, own, field, contest))
+    institutions_add_up(contest.teams, at => is_qualified_above(at, own, field, contest))
   }
 }
 
@@ -169,13 +170,13 @@ pub proof fn only_qualifiers_keep_a_team_out(
   require field.size == contest.teams.size, 0 <= team < field.size
   require own == field[team],
     own.0 >= contest.policy.min_solved,
-    not is_through(team, field, contest)
+    not is_qualified(team, field, contest)
 
   spec home = contest.teams[team].institution
-  claim range_list(0, field.size).count(at => is_through_above(at, own, field, contest))
+  claim range_list(0, field.size).count(at => is_qualified_above(at, own, field, contest))
       >= contest.places
     or limit_of(home, contest) is some(limit)
-      and members(home, contest.teams).count(at => is_through_above(at, own, field, contest))
+      and members(home, contest.teams).count(at => is_qualified_above(at, own, field, contest))
         >= limit
 
   leaving_out(team, own, field, contest)

@@ -12,7 +12,7 @@ proof fn longer_fix_delays_solve(
   require rulings.is_owed(x, team, contest), rulings.is_owed(y, team, slower)
   claim remedy.is_only_delayed(x, y)
 
-  remedy.longer_fix_delays_outcome(
+  remedy.longer_fix_delays_counted_remedy(
     x,
     y,
     counted_attempts(contest, team, x.problem),
@@ -35,7 +35,7 @@ proof fn longer_fix_delays_score(x: Standing, contest: Contest, y: Standing, slo
   was = x.remedies.map(each => each.solve)
   now = y.remedies.map(each => each.solve)
   prove was == now or any own in x.remedies { own.false_acceptance?.action == :uphold }
-  ranking.better_results_have_more_merit(now, was)
+  ranking.better_solves_have_more_merit(now, was)
   ranking.score_has_merit(x.score, x.remedies, each => each.solve)
   ranking.score_has_merit(y.score, y.remedies, each => each.solve)
 }

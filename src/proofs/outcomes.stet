@@ -1,7 +1,7 @@
-// Lemmas that compare two outcomes of one history.
+// Lemmas that compare two remedies for one history.
 part of remedy
 
-pub proof fn outcome_is_unique(
+pub proof fn counted_remedy_is_unique(
   solve: Solve?,
   acceptance: FalseAcceptance?,
   other_solve: Solve?,
@@ -11,13 +11,13 @@ pub proof fn outcome_is_unique(
   duration: Int,
   ruling: Decision?,
 ) {
-  require is_outcome(solve, acceptance, counted, policy, duration, ruling)
-  require is_outcome(other_solve, other_acceptance, counted, policy, duration, ruling)
+  require is_counted_remedy(solve, acceptance, counted, policy, duration, ruling)
+  require is_counted_remedy(other_solve, other_acceptance, counted, policy, duration, ruling)
   claim solve == other_solve and acceptance == other_acceptance
 }
 
 // No solve is later than a correct program, or charged for more than the rejections before it.
-pub proof fn correct_program_bounds_the_outcome(
+pub proof fn correct_program_bounds_the_solve(
   solve: Solve?,
   acceptance: FalseAcceptance?,
   counted: [Attempt],
@@ -25,7 +25,7 @@ pub proof fn correct_program_bounds_the_outcome(
   duration: Int,
   ruling: Decision?,
 ) {
-  require is_outcome(solve, acceptance, counted, policy, duration, ruling)
+  require is_counted_remedy(solve, acceptance, counted, policy, duration, ruling)
   require counted.last()?.corrected == :accepted
 
   spec last = counted.size - 1
@@ -43,7 +43,7 @@ pub proof fn solve_has_a_source(
   duration: Int,
   ruling: Decision?,
 ) {
-  require is_outcome(solve, acceptance, counted, policy, duration, ruling)
+  require is_counted_remedy(solve, acceptance, counted, policy, duration, ruling)
 
   spec minute = solve.minute + solve.refunded_minutes - solve.added_minutes
   claim reliance.at_issue(counted, policy, duration) is some(at)
@@ -53,9 +53,8 @@ pub proof fn solve_has_a_source(
       and last.submitted_at / 60 == minute
 }
 
-// A ruling on a referred case gives a solve between the one that counts meanwhile and the one hoped
-// for.
-pub proof fn ruling_is_within_hopes(
+// A ruling on a referred case gives a solve between the one that counts meanwhile and the best one.
+pub proof fn ruling_is_between_now_and_best(
   before: Remedy,
   after: Remedy,
   counted: [Attempt],
@@ -64,13 +63,13 @@ pub proof fn ruling_is_within_hopes(
 ) {
   require every each in counted { each.submitted_at <= counted[counted.size - 1].submitted_at }
   require action_on(counted, contest.policy, contest.duration, none) is :refer
-  require is_outcome(
+  require is_counted_remedy(
     before.solve, before.false_acceptance, counted, contest.policy, contest.duration, none,
   )
-  require is_outcome(
+  require is_counted_remedy(
     after.solve, after.false_acceptance, counted, contest.policy, contest.duration, ruling,
   )
-  claim is_as_good(after.solve, before.solve) and is_as_good(hoped_for(before), after.solve)
+  claim is_as_good(after.solve, before.solve) and is_as_good(best_solve_of(before), after.solve)
 }
 
 pub spec fn has_longer_fix(policy: Policy, slower: Policy) -> Bool {
@@ -84,7 +83,7 @@ pub spec fn is_only_delayed(before: Remedy, after: Remedy) -> Bool {
     and (before.solve == after.solve or before.false_acceptance?.action == :uphold)
 }
 
-pub proof fn longer_fix_delays_outcome(
+pub proof fn longer_fix_delays_counted_remedy(
   before: Remedy,
   after: Remedy,
   counted: [Attempt],
@@ -94,7 +93,9 @@ pub proof fn longer_fix_delays_outcome(
   ruling: Decision?,
 ) {
   require has_longer_fix(policy, slower)
-  require is_outcome(before.solve, before.false_acceptance, counted, policy, duration, ruling)
-  require is_outcome(after.solve, after.false_acceptance, counted, slower, duration, ruling)
+  require is_counted_remedy(
+    before.solve, before.false_acceptance, counted, policy, duration, ruling,
+  )
+  require is_counted_remedy(after.solve, after.false_acceptance, counted, slower, duration, ruling)
   claim is_only_delayed(before, after)
 }

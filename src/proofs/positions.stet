@@ -60,7 +60,7 @@ proof fn row_goes_by_rank(at: Int, contest: Contest, revision: Revision) {
   prove is_placed(row, at, now, best, contest) and is_ranked(row, standings, contest)
   prove every i, each in rows { now[i] <= best[i] } by {
     prove standings.has(each)
-    rulings_keep_score_within_hopes(each, contest, each, contest)
+    rulings_keep_score_between_now_and_best(each, contest, each, contest)
   }
 
   prove is_placed_on_rank(row, standings, contest) and not row.is_passed_over by {
@@ -74,7 +74,7 @@ proof fn row_goes_by_rank(at: Int, contest: Contest, revision: Revision) {
     prove corrected.count(each => each > corrected[at]) == ahead_when_corrected(row.team, contest)
   }
 
-  prove row.is_provisional == is_in_doubt_on_rank(row, standings, contest) by {
+  prove row.is_provisional == is_provisional_on_rank(row, standings, contest) by {
     places.only_rank_counts(at, best[at], now, contest)
     places.only_rank_counts(at, now[at], best, contest)
     places.better_odds(at, now[at], best, contest, best[at], now, contest)
@@ -88,7 +88,7 @@ proof fn row_goes_by_rank(at: Int, contest: Contest, revision: Revision) {
   }
 }
 
-proof fn qualified_rows_are_through(contest: Contest, revision: Revision) {
+proof fn rows_qualify_by_position(contest: Contest, revision: Revision) {
   require revise(contest) returns revision
 
   spec rows = in_team_order(revision.standings, contest)
@@ -96,7 +96,7 @@ proof fn qualified_rows_are_through(contest: Contest, revision: Revision) {
     revision.standings.has(row)
       and row.team == contest.teams[at].name
       and row.institution == contest.teams[at].institution
-      and (row.place is :qualified) == places.is_through(at, merits_now(rows), contest)
+      and (row.place is :qualified) == places.is_qualified(at, merits_now(rows), contest)
   }
 }
 

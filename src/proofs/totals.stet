@@ -1,4 +1,4 @@
-// Lemmas that compare the scores of two lists of results, problem by problem.
+// Lemmas that compare the scores of two lists of solves, problem by problem.
 part of ranking
 
 pub proof fn score_has_merit<T: Exact>(score: Score, problems: [T], solve: fn(T) -> Solve?) {
@@ -14,13 +14,13 @@ proof fn filter_map_adds_up<T: Exact>(problems: [T], solve: fn(T) -> Solve?) {
     == problems.map(solve).sum(each => each?.penalty else 0)
 }
 
-pub proof fn better_results_have_more_merit(low: [Solve?], high: [Solve?]) {
+pub proof fn better_solves_have_more_merit(low: [Solve?], high: [Solve?]) {
   require low.size == high.size, every at, each in low { remedy.is_as_good(high[at], each) }
   claim merit_of(low) <= merit_of(high)
   decreases low.size
 
   if low.size > 0 {
-    better_results_have_more_merit(low[..low.size - 1], high[..high.size - 1])
+    better_solves_have_more_merit(low[..low.size - 1], high[..high.size - 1])
   }
 }
 

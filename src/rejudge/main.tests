@@ -97,9 +97,9 @@ test "bad records exit with 1 and say why" with scenarios {
     ("has_confirmed_invitation", "invited", "line 1: the name at column 79 isn't allowed here"),
   )
   with_tool(() => {
-    outcome = run_command("", input: valid.replace(from, to))
-    expect outcome.exit_code == 1 and outcome.stdout == ""
-    expect outcome.stderr.contains(why)
+    printed = run_command("", input: valid.replace(from, to))
+    expect printed.exit_code == 1 and printed.stdout == ""
+    expect printed.stderr.contains(why)
   })
 }
 
@@ -107,9 +107,9 @@ test "a fix_minutes that isn't a whole number from 0 to 65,535 exits with 1" wit
   valid = json.encode(small_contest())
   value = each("-1", "1.5", "65536", `"30"`, "true", "null")
   with_tool(() => {
-    outcome = run_command("", input: valid.replace(`"fix_minutes":0`, "\"fix_minutes\":{value}"))
-    expect outcome.exit_code == 1 and outcome.stdout == ""
-    expect outcome.stderr.contains("policy.fix_minutes")
+    printed = run_command("", input: valid.replace(`"fix_minutes":0`, "\"fix_minutes\":{value}"))
+    expect printed.exit_code == 1 and printed.stdout == ""
+    expect printed.stderr.contains("policy.fix_minutes")
   })
 }
 
@@ -130,9 +130,9 @@ test "bad institutions and limits exit with 1 and say why" with scenarios {
     (`"places_per_institution":1`, `"places_per_institution":1.5`, "places_per_institution"),
   )
   with_tool(() => {
-    outcome = run_command("", input: valid.replace(from, to))
-    expect outcome.exit_code == 1 and outcome.stdout == ""
-    expect outcome.stderr.contains(why)
+    printed = run_command("", input: valid.replace(from, to))
+    expect printed.exit_code == 1 and printed.stdout == ""
+    expect printed.stderr.contains(why)
   })
 }
 
@@ -145,9 +145,9 @@ fn from_institutions(of_ants: Str, of_bees: Str) -> Contest {
 }
 
 fn expect_refusal(input: Str, parts: [Str]) {
-  outcome = run_command("", input: input)
-  expect outcome.exit_code == 1 and outcome.stdout == ""
-  for wanted in parts { expect outcome.stderr.contains(wanted) }
+  printed = run_command("", input: input)
+  expect printed.exit_code == 1 and printed.stdout == ""
+  for wanted in parts { expect printed.stderr.contains(wanted) }
 }
 
 test "two spellings of an institution exit with 1, and both are quoted" with scenarios {
@@ -184,9 +184,9 @@ fn upholding(records: Contest, time: Int?) -> Text {
 
 // Each team's name, last solve, penalty and place.
 fn results_of(input: Str) -> List<Text> {
-  outcome = run_command("--json", input: input)
-  expect outcome.stderr == ""
-  json.decode<Revision>(outcome.stdout).standings.map(row => {
+  printed = run_command("--json", input: input)
+  expect printed.stderr == ""
+  json.decode<Revision>(printed.stdout).standings.map(row => {
     "{row.team} {row.score.last_solve} {row.score.penalty} {row.place}"
   })
 }

@@ -115,14 +115,14 @@ fn waivers_section(waivers: [Waiver]) -> Text {
 fn reasons_for(remedy: Remedy) -> List<Text> {
   var reasons = List<Text>()
   if remedy.false_acceptance is some(acceptance) {
-    outcome = match acceptance.action {
+    action = match acceptance.action {
       :uphold => "upheld"
       :revoke => "revoked"
       :refer => "needs a ruling"
     }
 
     source = if acceptance.is_by_ruling { " by ruling" } else { "" }
-    reasons.push("{acceptance_text(acceptance)}: {outcome}{source}")
+    reasons.push("{acceptance_text(acceptance)}: {action}{source}")
   }
 
   if remedy.wrongful_rejection is some(rejection) {

@@ -11,15 +11,16 @@ pub spec fn is_remedy_for(
   ruling: Decision?,
 ) -> Bool {
   counted = counted_part(attempts)
-  is_outcome(
+  is_counted_remedy(
     remedy.solve, remedy.false_acceptance, counted, contest.policy, contest.duration, ruling,
   )
     and is_original_solve(remedy.original_solve, attempts, contest.policy)
     and is_wrongful_rejection(remedy.wrongful_rejection, counted, attempts.size - counted.size)
 }
 
-// The solve and the false acceptance that follow from the attempts that count, and from no others.
-pub spec fn is_outcome(
+// The part of a remedy that follows from the counted attempts alone: its solve and false
+// acceptance.
+pub spec fn is_counted_remedy(
   solve: Solve?,
   acceptance: FalseAcceptance?,
   counted: [Attempt],
@@ -167,7 +168,7 @@ pub spec fn merit_on_corrected_verdicts(tried: [[Attempt]], policy: Policy) -> (
   (rest.0 + 1, rest.1 - penalty, min(rest.2, -(counted[at].submitted_at / 60)))
 }
 
-pub spec fn hoped_for(remedy: Remedy) -> Solve? {
+pub spec fn best_solve_of(remedy: Remedy) -> Solve? {
   found = remedy.false_acceptance else return remedy.solve
   if found.action is :refer { found.solve_if_upheld } else { remedy.solve }
 }
