@@ -12,7 +12,7 @@ import ./src/contest
 import ./src/history { Attempt, Entrant, History, attempts_of, comes_before, counted_attempts }
 import ./src/institutions { Roster, limit_of }
 import ./src/places
-import ./src/ranking { Merit }
+import ./src/ranking { Merit, solved_in }
 import ./src/reliance
 import ./src/remedy { Precedents }
 import ./src/rulings
@@ -281,7 +281,7 @@ spec fn merits_now(rows: [Standing]) -> [Merit] { rows.map(row => row.score.meri
 
 spec fn merits_at_best(rows: [Standing]) -> [Merit] { rows.map(row => best_merit(row)) }
 
-spec fn best_merit(row: Standing) -> (Int, Int, Int) {
+spec fn best_merit(row: Standing) -> Merit {
   ranking.merit_of(row.remedies.map(each => remedy.best_solve_of(each)))
 }
 

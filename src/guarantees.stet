@@ -27,7 +27,7 @@ pub spec fn ahead_when_corrected(team: Str, contest: Contest) -> Int {
 }
 
 // The team's score from the log, with nothing upheld or refunded, as a key like `Score.merit`.
-pub spec fn corrected_merit(team: Str, contest: Contest) -> (Int, Int, Int) {
+pub spec fn corrected_merit(team: Str, contest: Contest) -> Merit {
   tried = history.problems_tried(contest, team)
   remedy.merit_on_corrected_verdicts(
     tried.map(each => counted_attempts(contest, team, each)),
@@ -710,7 +710,7 @@ pub spec fn is_entitled_on_rank(row: Standing, contest: Contest) -> Bool {
   row.place is :qualified | :protected
     or (row.place is :entitled) == places.is_enough(
       ahead_when_corrected(row.team, contest),
-      corrected_merit(row.team, contest).0,
+      solved_in(corrected_merit(row.team, contest)),
       contest,
     )
 }
@@ -720,8 +720,8 @@ pub spec fn is_provisional_on_rank(row: Standing, standings: [Standing], contest
   best = best_merit(row)
   ahead_at_best = standings.count(rival => rival.score.merit() > best)
   ahead_at_worst = standings.count(rival => best_merit(rival) > now) - Int(best > now)
-  places.is_enough(ahead_at_best, best.0, contest)
-    != places.is_enough(ahead_at_worst, now.0, contest)
+  places.is_enough(ahead_at_best, solved_in(best), contest)
+    != places.is_enough(ahead_at_worst, solved_in(now), contest)
 }
 
 // The former name of `is_provisional_on_rank`, which callers' own claims may use.

@@ -3,7 +3,7 @@ part proofs/limits, proofs/qualifying, proofs/filling
 
 import ./contest { Contest, Team }
 import ./institutions { Institution, Roster, is_roster, limit_of, members, names_of }
-import ./ranking { Merit, Score, is_ahead }
+import ./ranking { Merit, Score, is_ahead, solved_in }
 
 // A `protected` team no longer qualifies, but keeps its confirmed invitation. An `entitled` one
 // qualifies on the corrected verdicts alone, and was only overtaken through other teams' remedies.
@@ -63,7 +63,7 @@ pub fn outcomes(
 // score, in the contest's order.
 pub spec fn outcome_for(at: Int, own: Merit, field: [Merit], contest: Contest) -> Outcome {
   institution = contest.teams.get(at)?.institution
-  if not is_enough(counted_ahead(at, own, field, contest), own.0, contest) {
+  if not is_enough(counted_ahead(at, own, field, contest), solved_in(own), contest) {
     :falls_short
   } else if limit_of(institution, contest) is some(limit)
       and ahead_from(institution, at, own, field, contest.teams) >= limit {

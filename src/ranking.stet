@@ -26,13 +26,21 @@ pub spec fn adds_up(score: Score, solves: [Solve]) -> Bool {
     }
 }
 
-// A score as a key, for claims about solves that no Score was made for. The higher key is ahead.
+// A score as a key, for claims about solves that no Score was made for. It has the problems solved,
+// and then the penalty and the last solve negated, so that the higher key is ahead.
 pub type Merit = (Int, Int, Int)
 
-pub spec fn Score.merit(self) -> (Int, Int, Int) { (@solved, -@penalty, -@last_solve) }
+pub spec fn solved_in(merit: Merit) -> Int { merit.0 }
+
+pub spec fn with_solve(merit: Merit, minute: Int, penalty: Int) -> Merit {
+  (solved, negated_penalty, negated_last_solve) = merit
+  (solved + 1, negated_penalty - penalty, min(negated_last_solve, -minute))
+}
+
+pub spec fn Score.merit(self) -> Merit { (@solved, -@penalty, -@last_solve) }
 
 // `solves` has a team's solve on each problem, or none.
-pub spec fn merit_of(solves: [Solve?]) -> (Int, Int, Int) {
+pub spec fn merit_of(solves: [Solve?]) -> Merit {
   solved = solves.count(each => each is not none)
   (solved, -solves.sum(each => each?.penalty else 0), -last_minute(solves))
 }

@@ -3,6 +3,7 @@ part spec/remedy, proofs/outcomes
 
 import ./contest { Action, Contest, Decision, Policy, Seconds, Verdict }
 import ./history { Attempt, History, are_within, counted_part, is_cut }
+import ./ranking { Merit }
 import ./reliance { Finding }
 
 // `penalty` is the minute of the solve plus the charge for the rejections before it. `minute` is

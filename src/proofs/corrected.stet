@@ -46,7 +46,7 @@ proof fn corrected_rankings_agree(a: Contest, b: Contest) {
 
 proof fn remedies_take_no_solve_away(row: Standing, contest: Contest) {
   require is_scored(row, contest)
-  claim row.score.solved >= corrected_merit(row.team, contest).0
+  claim row.score.solved >= solved_in(corrected_merit(row.team, contest))
 
   tried = history.problems_tried(contest, row.team)
   counted = tried.map(each => counted_attempts(contest, row.team, each))

@@ -111,7 +111,7 @@ proof fn institution_sends_its_share(
   field: [Merit],
   contest: Contest,
 ) {
-  require field.size == contest.teams.size, own.0 >= contest.policy.min_solved
+  require field.size == contest.teams.size, solved_in(own) >= contest.policy.min_solved
   require all_fit_above(own, field, contest)
 
   spec teams = members(institution, contest.teams)
@@ -137,7 +137,7 @@ proof fn institution_sends_its_share(
 }
 
 proof fn places_are_filled_from_above(own: Merit, field: [Merit], contest: Contest) {
-  require field.size == contest.teams.size, own.0 >= contest.policy.min_solved
+  require field.size == contest.teams.size, solved_in(own) >= contest.policy.min_solved
 
   spec qualified =
     range_list(0, field.size).count(at => is_qualified_above(at, own, field, contest))
@@ -169,7 +169,7 @@ pub proof fn only_qualifiers_keep_a_team_out(
 ) {
   require field.size == contest.teams.size, 0 <= team < field.size
   require own == field[team],
-    own.0 >= contest.policy.min_solved,
+    solved_in(own) >= contest.policy.min_solved,
     not is_qualified(team, field, contest)
 
   spec home = contest.teams[team].institution

@@ -125,7 +125,7 @@ pub proof fn only_rank_counts(at: Int, own: Merit, field: [Merit], contest: Cont
 
   spec ahead = field.count(each => each > own) - Int(field[at] > own)
   claim outcome_for(at, own, field, contest)
-    == if is_enough(ahead, own.0, contest) { :qualifies } else { :falls_short }
+    == if is_enough(ahead, solved_in(own), contest) { :qualifies } else { :falls_short }
 
   leaving_out(at, own, field, contest)
   institutions_add_up(contest.teams, other => is_above(other, own, field))

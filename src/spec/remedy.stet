@@ -155,17 +155,15 @@ spec fn corrected_penalty(attempts: [Attempt], at: Int, policy: Policy) -> Int {
   attempts[at].submitted_at / 60 + rejections * policy.penalty_minutes
 }
 
-// What the usual contest rules make of a team's counted attempts on each problem: its solves, and
-// its penalty and last solve negated, so that the higher key is ahead.
-pub spec fn merit_on_corrected_verdicts(tried: [[Attempt]], policy: Policy) -> (Int, Int, Int) {
-  claim result.0 == tried.count(each => each.last()?.corrected == :accepted)
+// What the usual contest rules make of a team's counted attempts on each problem.
+pub spec fn merit_on_corrected_verdicts(tried: [[Attempt]], policy: Policy) -> Merit {
+  claim ranking.solved_in(result) == tried.count(each => each.last()?.corrected == :accepted)
 
   counted = tried.last() else return (0, 0, 0)
   rest = merit_on_corrected_verdicts(tried[..tried.size - 1], policy)
   if counted.last()?.corrected != :accepted { return rest }
   at = counted.size - 1
-  penalty = corrected_penalty(counted, at, policy)
-  (rest.0 + 1, rest.1 - penalty, min(rest.2, -(counted[at].submitted_at / 60)))
+  ranking.with_solve(rest, counted[at].submitted_at / 60, corrected_penalty(counted, at, policy))
 }
 
 pub spec fn best_solve_of(remedy: Remedy) -> Solve? {
