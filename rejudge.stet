@@ -332,10 +332,10 @@ fn standings_of(
 
   scores = scores_by(remedies, each => each.solve)
   originals = scores_by(remedies, each => each.original_solve)
-  ranks = ranking.ranks(scores, scores)
-  original_ranks = ranking.ranks(originals, originals)
+  ranks = ranking.ranks(scores)
+  original_ranks = ranking.ranks(originals)
   corrected = corrected_scores(entrants, contest)
-  corrected_ranks = ranking.ranks(corrected, corrected)
+  corrected_ranks = ranking.ranks(corrected)
   best = scores_by(remedies, each => each.best_solve())
   outcomes = places.outcomes(scores, scores, roster, contest)
   corrected_outcomes = places.outcomes(corrected, corrected, roster, contest)

@@ -26,6 +26,9 @@ pub fn ExtraPlaces.total(self) -> Int { @for_ties + @for_invitations + @for_reme
 pub type Outcome = qualifies | over_limit | falls_short
 
 // Gives each team's outcome with its entry in `scores`, if the other teams have theirs in `field`.
+// The two lists only differ for `provisional`, which sets a team's best score against its rivals'
+// present ones, and then its present score against their best.
+//
 // Only the scores count here, so a protected or entitled team can't push another one out, or use up
 // a limit.
 pub fn outcomes(
@@ -48,12 +51,15 @@ pub fn outcomes(
     home = roster.homes[at]
     proof sides_count_rivals(at, score, field, sides, roster, contest)
 
-    // A team can't be beaten by its own better outcome. If the others fill its institution's limit,
-    // that made no difference to the count.
-    itself = Int(field[at].beats(score))
+    // The counts below are of the whole field, which has an entry for this team too. If that's its
+    // best score and `score` is its present one, it may be counted as a rival, and has to come off.
+    own_entry = Int(field[at].beats(score))
     is_full = roster.institutions[home].limit is some(limit)
-      and ranking.count_ahead(sides[home], score) - itself >= limit
-    ahead = ranking.count_ahead(counted, score) - (if is_full { 0 } else { itself })
+      and ranking.count_ahead(sides[home], score) - own_entry >= limit
+
+    // A full institution counts for just its limit, with that entry or without it, so there's then
+    // nothing to take off. Otherwise all of its entries that are ahead were counted, that one too.
+    ahead = ranking.count_ahead(counted, score) - (if is_full { 0 } else { own_entry })
     if score.solved < contest.policy.min_solved or ahead >= contest.places { return :falls_short }
     if is_full { :over_limit } else { :qualifies }
   })

@@ -72,14 +72,14 @@ pub fn Score.beats(self, other: Score) -> Bool {
   @last_solve < other.last_solve
 }
 
-// Returns the rank that each of `scores` has among `field`. Equal scores share a rank.
-pub fn ranks(scores: [Score], field: [Score]) -> List<Int> {
+// Returns each score's rank among them all. Equal scores share a rank.
+pub fn ranks(scores: [Score]) -> List<Int> {
   claim result.size == scores.size
   claim every at, score in scores {
-    result[at] == 1 + field.count(rival => is_ahead(rival, score))
+    result[at] == 1 + scores.count(rival => is_ahead(rival, score))
   }
 
-  sorted = best_first(field)
+  sorted = best_first(scores)
   scores.map(score => 1 + count_ahead(sorted, score))
 }
 

@@ -20,6 +20,6 @@ test "problems count first, then the penalty, then the last solve, and ties shar
     score(2, 100, 60),
     score(3, 900, 299),
   ]
-  expect ranks(field, field) == [6, 3, 5, 2, 3, 1]
-  expect ranks([score(0, 0, 0)], []) == [1]
+  expect ranks(field) == [6, 3, 5, 2, 3, 1]
+  expect ranks([score(0, 0, 0)]) == [1]
 }
