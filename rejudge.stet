@@ -13,6 +13,7 @@ import ./src/history { Attempt, Entrant, History, attempts_of, comes_before, cou
 import ./src/institutions { Roster, limit_of }
 import ./src/places
 import ./src/ranking { Merit, solved_in }
+import ./src/refusals { Accepted }
 import ./src/reliance
 import ./src/remedy { Precedents }
 import ./src/rulings
@@ -78,11 +79,7 @@ pub fn revise(contest: Contest) -> Revision fails Invalid {
   claim never panics except [remedy.Credit.to_solve, prelude.Slice.sum]
 
   // Records are refused just when they contradict themselves.
-  claim succeeds
-    == (history.is_sound_log(contest)
-      and spelling.are_sound(contest)
-      and institutions.are_sound(contest)
-      and rulings.are_sound(contest.rulings, contest))
+  claim succeeds == refusals.is_acceptable(contest)
 
   // Each team has one row, whose remedies and scores come from its own submissions.
   claim if succeeds {
@@ -168,10 +165,7 @@ pub fn revise(contest: Contest) -> Revision fails Invalid {
 
   claim if succeeds { is_best_first(result.standings, contest.teams) }
 
-  entrants = history.entrants(contest)
-  spelling.check_names(contest)
-  roster = institutions.roster(contest)
-  precedents = rulings.precedents(entrants, contest)
+  Accepted { entrants, roster, precedents } = refusals.check(contest)
   proof history.histories_are_within(entrants, contest)
   remedies = entrants.map(entrant => remedies_for(entrant.histories, contest, precedents))
   prove every at, team in contest.teams {

@@ -76,8 +76,8 @@ pub data Contest {
 
 pub Contest is Json
 
-// Why a contest's records were refused. An `id` is a submission's, and `case_time` is when
-// the acceptance that a ruling's case names was submitted.
+// Why a contest's records were refused, as `refusals.check` found. An `id` is a submission's, and
+// `case_time` is when the acceptance that a ruling's case names was submitted.
 pub type Invalid =
   | duplicate_team(team: Text)
   | duplicate_problem(problem: Text)

@@ -85,7 +85,7 @@ pub fn entrants(contest: Contest) -> List<Entrant> {
   List.filled_by(contest.teams.size, at => entrant_of(contest.teams[at], logs[at], contest))
 }
 
-// The records that must be accepted, leaving the rulings aside.
+// No name or id is repeated, and each submission could have happened.
 pub spec fn is_sound_log(contest: Contest) -> Bool {
   contest.problems.all_distinct(name => name)
     and contest.teams.all_distinct(team => team.name)

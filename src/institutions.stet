@@ -12,20 +12,33 @@ pub data Roster {
 
 // Fails if an institution's name is empty, or a limit is repeated or is for no team's institution.
 pub fn roster(contest: Contest) -> Roster {
-  claim succeeds == are_sound(contest)
+  claim succeeds == has_sound_institutions(contest)
   claim if succeeds { is_roster(result, contest) }
 
-  if contest.teams.first_where(team => team.institution == "") is some(team) {
+  check_for_empty_names(contest.teams)
+  var groups = group_teams(contest)
+  override_limits(edit groups.institutions, groups.positions, contest)
+  Roster { institutions: take groups.institutions, homes: take groups.homes }
+}
+
+fn check_for_empty_names(teams: [Team]) {
+  if teams.first_where(team => team.institution == "") is some(team) {
     fail Invalid.empty_institution(team.name)
   }
+}
+
+// A roster that only has the general limit so far, with each institution's position by its name.
+data Groups { institutions: List<Institution>, homes: List<Int>, positions: Map<Text?, Int> }
+
+fn group_teams(contest: Contest) -> Groups {
+  claim are_grouped(result.institutions, [], contest)
+  claim are_homes(result.homes, names_of(contest.teams), contest.teams)
+  claim are_positions(result.positions, result.institutions)
 
   var positions = Map<Text?, Int>(), institutions = List<Institution>(), homes = List<Int>()
   for at, team in contest.teams {
     invariant institutions.map(each => each.name) == names_of(contest.teams[..at])
-    invariant every name: Text? {
-      positions.get(name) == institutions.find_where(each => each.name == name)
-    }
-
+    invariant are_positions(positions, institutions)
     invariant every each in institutions {
       each.limit == limit_under(each.name, [], contest.places_per_institution)
         and each.teams
@@ -45,7 +58,21 @@ pub fn roster(contest: Contest) -> Roster {
     homes.push(home)
   }
 
-  spec grouped = institutions
+  Groups { institutions, homes, positions }
+}
+
+// Gives each institution in `institution_limits` its own limit.
+fn override_limits(
+  edit institutions: List<Institution>,
+  positions: Map<Text?, Int>,
+  contest: Contest,
+) {
+  proved require are_grouped(institutions, [], contest), are_positions(positions, institutions)
+  claim succeeds == are_sound_limits(contest.institution_limits, contest.teams)
+  claim if succeeds {
+    are_grouped(institutions, contest.institution_limits, contest)
+  }
+
   var overridden = Set<Text>()
   for done, entry in contest.institution_limits {
     invariant every name: Text {
@@ -54,15 +81,7 @@ pub fn roster(contest: Contest) -> Roster {
     }
 
     invariant are_sound_limits(contest.institution_limits[..done], contest.teams)
-    invariant institutions.size == grouped.size and every at, each in institutions {
-      each.name == grouped[at].name
-        and each.teams == grouped[at].teams
-        and each.limit == limit_under(
-          each.name,
-          contest.institution_limits[..done],
-          contest.places_per_institution,
-        )
-    }
+    invariant are_grouped(institutions, contest.institution_limits[..done], contest)
 
     name = entry.institution
     home = positions.get(name) else fail Invalid.unknown_institution(name)
@@ -70,12 +89,10 @@ pub fn roster(contest: Contest) -> Roster {
     overridden.add(name)
     institutions[home].limit = entry.places
   }
-
-  Roster { institutions, homes }
 }
 
-// The institutions and limits that must be accepted.
-pub spec fn are_sound(contest: Contest) -> Bool {
+// No institution's name is empty, and each limit is the only one for some team's institution.
+pub spec fn has_sound_institutions(contest: Contest) -> Bool {
   (every team in contest.teams { team.institution != "" })
     and are_sound_limits(contest.institution_limits, contest.teams)
 }
@@ -86,11 +103,26 @@ spec fn are_sound_limits(limits: [InstitutionLimit], teams: [Team]) -> Bool {
 }
 
 pub spec fn is_roster(roster: Roster, contest: Contest) -> Bool {
-  roster.institutions.map(each => each.name) == names_of(contest.teams)
+  are_grouped(roster.institutions, contest.institution_limits, contest)
     and are_homes(roster.homes, names_of(contest.teams), contest.teams)
-    and every each in roster.institutions {
-      each.limit == limit_of(each.name, contest) and each.teams == members(each.name, contest.teams)
-    }
+}
+
+// Each institution has its teams, and the limit that it gets if just these `limits` override.
+spec fn are_grouped(
+  institutions: [Institution],
+  limits: [InstitutionLimit],
+  contest: Contest,
+) -> Bool {
+  institutions.map(each => each.name) == names_of(contest.teams) and every each in institutions {
+    each.limit == limit_under(each.name, limits, contest.places_per_institution)
+      and each.teams == members(each.name, contest.teams)
+  }
+}
+
+spec fn are_positions(positions: Map<Text?, Int>, institutions: [Institution]) -> Bool {
+  every name: Text? {
+    positions.get(name) == institutions.find_where(each => each.name == name)
+  }
 }
 
 spec fn are_homes(homes: [Int], names: [Text?], teams: [Team]) -> Bool {

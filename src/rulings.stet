@@ -19,14 +19,14 @@ pub data Case {
 // rulings on one history disagree.
 pub fn precedents(entrants: [Entrant], contest: Contest) -> Precedents {
   proved require is_sound_log(contest), are_entrants(entrants, contest)
-  claim succeeds == are_sound(contest.rulings, contest)
+  claim succeeds == fit_their_cases(contest.rulings, contest)
   claim if succeeds { are_precedents(result, contest.rulings, contest) }
 
   positions = Map.of_pairs(List.filled_by(entrants.size, at => (entrants[at].name[..], at)))
   prove every at, entrant in entrants { positions.get(entrant.name) == at }
   var decided = Precedents()
   for done, ruling in contest.rulings {
-    invariant are_sound(contest.rulings[..done], contest)
+    invariant fit_their_cases(contest.rulings[..done], contest)
     invariant are_precedents(decided, contest.rulings[..done], contest)
 
     no_case = Invalid.no_such_case(ruling.team, ruling.problem)
@@ -72,7 +72,7 @@ fn check_time(ruling: Ruling, case_time: Seconds, counted: [Attempt]) {
 
 // Each ruling is on a case that the policy referred and on the acceptance that it names, and those
 // on one history agree.
-pub spec fn are_sound(rulings: [Ruling], contest: Contest) -> Bool {
+pub spec fn fit_their_cases(rulings: [Ruling], contest: Contest) -> Bool {
   every ruling in rulings {
     is_referred(ruled_on(ruling, contest), contest)
       and is_on_the_named_acceptance(ruling, contest)

@@ -3,7 +3,7 @@ import unicode
 import ./contest { Contest, Invalid }
 
 pub fn check_names(contest: Contest) {
-  claim succeeds == are_sound(contest)
+  claim succeeds == has_one_spelling_per_name(contest)
 
   check_each(contest.teams.map(team => team.name), (a, b) => :team_spelled_twice(a, b))
   check_each(contest.problems, (a, b) => :problem_spelled_twice(a, b))
@@ -12,8 +12,8 @@ pub fn check_names(contest: Contest) {
   check_each(institutions, (a, b) => :institution_spelled_twice(a, b))
 }
 
-// The names that must be accepted.
-pub spec fn are_sound(contest: Contest) -> Bool {
+// No team, problem or institution is spelled in two ways.
+pub spec fn has_one_spelling_per_name(contest: Contest) -> Bool {
   have_one_spelling(contest.teams.map(team => team.name))
     and have_one_spelling(contest.problems)
     and have_one_spelling(
@@ -31,7 +31,7 @@ spec fn have_one_spelling(names: [Text]) -> Bool {
 spec fn tidied(name: Str) -> [u8] { unicode.nfc_spec(unicode.trim(name)) }
 
 pub proof fn institutions_have_one_spelling(contest: Contest, x: Text, y: Text) {
-  require are_sound(contest)
+  require has_one_spelling_per_name(contest)
   require contest.teams.any(team => team.institution == x),
     contest.teams.any(team => team.institution == y)
   claim if unicode.trim(x) == unicode.trim(y) { x == y }

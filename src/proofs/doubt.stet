@@ -10,7 +10,7 @@ proof fn rulings_keep_solve_between_now_and_best(
 ) {
   require history.is_sound_log(contest),
     adds_only_rulings(contest, ruled),
-    rulings.are_sound(ruled.rulings, ruled)
+    rulings.fit_their_cases(ruled.rulings, ruled)
   require x.problem == y.problem, rulings.is_owed(x, team, contest), rulings.is_owed(y, team, ruled)
   claim remedy.is_as_good(y.solve, x.solve) and remedy.is_as_good(remedy.best_solve_of(x), y.solve)
 
@@ -37,7 +37,7 @@ proof fn rulings_keep_score_between_now_and_best(
   y: Standing,
   ruled: Contest,
 ) {
-  require adds_only_rulings(contest, ruled), rulings.are_sound(ruled.rulings, ruled)
+  require adds_only_rulings(contest, ruled), rulings.fit_their_cases(ruled.rulings, ruled)
   require x.team == y.team, is_scored(x, contest), is_scored(y, ruled)
   claim x.score.merit() <= y.score.merit() <= best_merit(x)
 
