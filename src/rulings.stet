@@ -29,29 +29,48 @@ pub fn precedents(entrants: [Entrant], contest: Contest) -> Precedents {
     invariant fit_their_cases(contest.rulings[..done], contest)
     invariant are_precedents(decided, contest.rulings[..done], contest)
 
-    no_case = Invalid.no_such_case(ruling.team, ruling.problem)
-    proof history.only_tried_problems_have_attempts(contest, ruling.team, ruling.problem)
-    at = positions.get(ruling.team) else fail no_case
-    prove entrants[at].name == ruling.team
-    tried =
-      entrants[at].histories.first_where(each => each.problem == ruling.problem) else fail no_case
-    prove tried.until_solved().attempts == ruled_on(ruling, contest)
-    proof history.attempts_are_within(contest, ruling.team, ruling.problem)
-    acceptance = remedy.remedy_for(tried, contest, Precedents()).open_case() else fail no_case
-    counted = tried.until_solved()
-    prove reliance.at_issue(ruled_on(ruling, contest), contest.policy, contest.duration)
-        is some(named)
-      and ruled_on(ruling, contest)[named].submitted_at == acceptance.submitted_at
-    prove counted.attempts.count(each => reliance.is_false(each)) >= 1
-    check_time(ruling, acceptance.submitted_at, counted.attempts)
-    prove is_on_the_named_acceptance(ruling, contest)
-
-    if decided.get_or_insert(counted, ruling.decision) != ruling.decision {
-      fail Invalid.conflicting_ruling(ruling.team, ruling.problem)
-    }
+    (counted, case_time) = find_case(ruling, entrants, positions, contest)
+      else fail Invalid.no_such_case(ruling.team, ruling.problem)
+    check_time(ruling, case_time, counted.attempts)
+    record_decision(edit decided, counted, ruling)
   }
 
   decided
+}
+
+// Returns the counted history that a ruling is on, and the time of the acceptance that its case
+// names, or none if the policy refers no such case. `positions` finds an entrant by its name.
+fn find_case(
+  ruling: Ruling,
+  entrants: [Entrant],
+  positions: Map<Str, Int>,
+  contest: Contest,
+) -> (History, Seconds)? {
+  proved require is_sound_log(contest), are_entrants(entrants, contest)
+  proved require every at, entrant in entrants { positions.get(entrant.name) == at }
+  proved require every name, at in positions {
+    0 <= at < entrants.size and entrants[at].name == name
+  }
+
+  claim (result is not none) == is_referred(ruled_on(ruling, contest), contest)
+  claim if result is some((counted, case_time)) {
+    counted.problem == ruling.problem
+      and counted.attempts == ruled_on(ruling, contest)
+      and counted.attempts.count(each => reliance.is_false(each)) >= 1
+      and reliance.at_issue(counted.attempts, contest.policy, contest.duration) is some(named)
+      and counted.attempts[named].submitted_at == case_time
+  }
+
+  proof history.only_tried_problems_have_attempts(contest, ruling.team, ruling.problem)
+  proof history.attempts_are_within(contest, ruling.team, ruling.problem)
+  entrant = entrants[try positions.get(ruling.team)]
+  tried = try entrant.histories.first_where(each => each.problem == ruling.problem)
+
+  // This asks what the policy alone does. With the earlier rulings, a case that one of them settled
+  // would no longer be open, and a second ruling on it would be refused even if it agreed.
+  no_rulings = Precedents()
+  acceptance = try remedy.remedy_for(tried, contest, no_rulings).open_case()
+  (tried.until_solved(), acceptance.submitted_at)
 }
 
 // An edit to the log can make a case name another acceptance, and its ruling mustn't go with it.
@@ -67,6 +86,12 @@ fn check_time(ruling: Ruling, case_time: Seconds, counted: [Attempt]) {
     }
   } else if counted.count(attempt => attempt.is_false_acceptance()) > 1 {
     fail Invalid.ruling_needs_time(ruling.team, ruling.problem, case_time)
+  }
+}
+
+fn record_decision(edit decided: Precedents, take counted: History, ruling: Ruling) {
+  if decided.get_or_insert(counted, ruling.decision) != ruling.decision {
+    fail Invalid.conflicting_ruling(ruling.team, ruling.problem)
   }
 }
 
