@@ -1,5 +1,5 @@
 // Decides who has a place in the next round, and how many extra places that takes.
-part proofs/limits, proofs/qualifying, proofs/filling
+part spec/places, proofs/limits, proofs/qualifying, proofs/filling
 
 import ./contest { Contest, Team }
 import ./institutions { Institution, Roster, is_roster, limit_of, members, names_of }
@@ -65,59 +65,6 @@ pub fn outcomes(
   })
 }
 
-// The rule on qualifying, for the team at `at` if it has the score `own`. `field` has each team's
-// score, in the contest's order.
-pub spec fn outcome_for(at: Int, own: Merit, field: [Merit], contest: Contest) -> Outcome {
-  institution = contest.teams.get(at)?.institution
-  if not is_enough(counted_ahead(at, own, field, contest), solved_in(own), contest) {
-    :falls_short
-  } else if limit_of(institution, contest) is some(limit)
-      and ahead_from(institution, at, own, field, contest.teams) >= limit {
-    :over_limit
-  } else {
-    :qualifies
-  }
-}
-
-pub spec fn is_enough(ahead: Int, solved: Int, contest: Contest) -> Bool {
-  ahead < contest.places and solved >= contest.policy.min_solved
-}
-
-pub spec fn has_no_limits(contest: Contest) -> Bool {
-  every team in contest.teams { limit_of(team.institution, contest) is none }
-}
-
-// They're the same institution, or neither has a limit.
-pub spec fn are_limited_alike(a: Text?, b: Text?, contest: Contest) -> Bool {
-  a == b or limit_of(a, contest) is none and limit_of(b, contest) is none
-}
-
-// No institution counts against a team for more than its limit.
-pub spec fn counted_ahead(at: Int, own: Merit, field: [Merit], contest: Contest) -> Int {
-  names_of(contest.teams)
-    .sum(name => capped(ahead_from(name, at, own, field, contest.teams), limit_of(name, contest)))
-}
-
-pub spec fn ahead_from(
-  institution: Text?,
-  at: Int,
-  own: Merit,
-  field: [Merit],
-  teams: [Team],
-) -> Int {
-  members(institution, teams).count(other => other != at and is_above(other, own, field))
-}
-
-pub spec fn is_above(at: Int, own: Merit, field: [Merit]) -> Bool {
-  0 <= at < field.size and field[at] > own
-}
-
-pub spec fn capped(count: Int, limit: Size?) -> Int {
-  if limit is some(most) { min(count, most) } else { count }
-}
-
-pub spec fn merits(scores: [Score]) -> [Merit] { scores.map(score => score.merit()) }
-
 // The institution's scores. If it has a limit, they're best first.
 fn side_of(institution: Institution, field: [Score]) -> List<Score> {
   proved require every at in institution.teams { 0 <= at < field.size }
@@ -156,6 +103,22 @@ fn within_limits(sides: [List<Score>], institutions: [Institution]) -> List<Scor
   }
 
   counted
+}
+
+// Says for each team whether the open cases might change whether it qualifies. `scores` counts
+// them all as revoked, and `best` as upheld. It compares the team's best and worst outcomes
+// without knowing which teams share a case, so it can flag a team that is safe.
+pub fn provisional(scores: [Score], best: [Score], roster: Roster, contest: Contest) -> List<Bool> {
+  proved require is_roster(roster, contest)
+  proved require scores.size == contest.teams.size, best.size == scores.size
+  claim result.size == scores.size
+  claim every at, is_marked in result {
+    is_marked == is_provisional(at, merits(scores), merits(best), contest)
+  }
+
+  at_best = outcomes(best, scores, roster, contest)
+  at_worst = outcomes(scores, best, roster, contest)
+  List.filled_by(scores.size, at => at_best[at] is :qualifies and at_worst[at] is not :qualifies)
 }
 
 pub table place_for(is_qualified: Bool, is_invited: Bool, qualifies_if_corrected: Bool) -> Place {
@@ -216,56 +179,4 @@ pub fn waivers(awarded: [Place], roster: Roster, contest: ProofOnly<Contest>) ->
   }
 
   found
-}
-
-// There's one for each institution that's over its limit, in the order of their first teams.
-pub spec fn are_waivers(waivers: [Waiver], awarded: [Place], contest: Contest) -> Bool {
-  lists_waivers(waivers, names_of(contest.teams), awarded, contest)
-}
-
-spec fn lists_waivers(
-  waivers: [Waiver],
-  names: [Text?],
-  awarded: [Place],
-  contest: Contest,
-) -> Bool {
-  over = names.filter(name => is_over(name, awarded, contest))
-  waivers.size == over.size and every at, waiver in waivers {
-    over[at] == waiver.institution
-      and limit_of(over[at], contest) == waiver.limit
-      and seated_from(over[at], awarded, contest.teams) == waiver.places
-  }
-}
-
-spec fn is_over(institution: Text?, awarded: [Place], contest: Contest) -> Bool {
-  limit_of(institution, contest) is some(limit)
-    and seated_from(institution, awarded, contest.teams) > limit
-}
-
-pub spec fn seated_from(institution: Text?, awarded: [Place], teams: [Team]) -> Int {
-  members(institution, teams).count(at => awarded.get(at) != :no_place)
-}
-
-// Says for each team whether the open cases might change whether it qualifies. `scores` counts
-// them all as revoked, and `best` as upheld. It compares the team's best and worst outcomes
-// without knowing which teams share a case, so it can flag a team that is safe.
-pub fn provisional(scores: [Score], best: [Score], roster: Roster, contest: Contest) -> List<Bool> {
-  proved require is_roster(roster, contest)
-  proved require scores.size == contest.teams.size, best.size == scores.size
-  claim result.size == scores.size
-  claim every at, is_marked in result {
-    is_marked == is_provisional(at, merits(scores), merits(best), contest)
-  }
-
-  at_best = outcomes(best, scores, roster, contest)
-  at_worst = outcomes(scores, best, roster, contest)
-  List.filled_by(scores.size, at => at_best[at] is :qualifies and at_worst[at] is not :qualifies)
-}
-
-// The team would qualify if only its own open cases were upheld, and wouldn't if only its rivals'
-// were. `unmarked_places_are_final` shows that no other place can change.
-pub spec fn is_provisional(at: Int, now: [Merit], best: [Merit], contest: Contest) -> Bool {
-  0 <= at < min(now.size, best.size)
-    and outcome_for(at, best[at], now, contest) is :qualifies
-    and outcome_for(at, now[at], best, contest) is not :qualifies
 }
