@@ -96,11 +96,10 @@ pub fn revise(contest: Contest) -> Revision fails Invalid {
   // The cases are just the histories that are waiting for a ruling.
   claim if succeeds { rulings.are_open_cases(result.cases, contest) }
 
-  // Every team is in the standings, and a confirmed invitation is never withdrawn.
-  claim if succeeds { result.standings.size == contest.teams.size }
+  // A confirmed invitation is never withdrawn.
   claim if succeeds {
     every team in contest.teams {
-      any row in result.standings { is_fair_to(team, row) }
+      any row in result.standings { honors_invitation(team, row) }
     }
   }
 
@@ -123,20 +122,6 @@ pub fn revise(contest: Contest) -> Revision fails Invalid {
   claim if succeeds {
     awarded = in_team_order(result.standings, contest).map(row => row.place)
     places.are_waivers(result.waivers, awarded, contest)
-  }
-
-  // Teams with the same history receive the same remedy.
-  claim if succeeds {
-    entered = history.entrants(contest)
-    every a in entered {
-      every b in entered {
-        if a.histories == b.histories {
-          any x in result.standings {
-            any y in result.standings { are_treated_alike(a, x, b, y, contest) }
-          }
-        }
-      }
-    }
   }
 
   // There are just enough extra places to seat everyone.
@@ -203,7 +188,7 @@ spec fn is_added_up(row: Standing, standings: [Standing]) -> Bool {
 }
 
 // `row` is the team's. If invited it's qualified or protected, and if not it's never protected.
-spec fn is_fair_to(team: Team, row: Standing) -> Bool {
+spec fn honors_invitation(team: Team, row: Standing) -> Bool {
   row.team == team.name
     and if team.has_confirmed_invitation {
       row.place is :qualified | :protected
@@ -224,25 +209,6 @@ spec fn is_listed_above(above: Standing, below: Standing, teams: [Team]) -> Bool
     or above.rank == below.rank and any j, later in teams {
       later.name == below.team and any i in 0..j { teams[i].name == above.team }
     }
-}
-
-// `x` and `y` are the rows of `a` and `b`, and only an invitation or a limit can set them apart.
-spec fn are_treated_alike(
-  a: Entrant,
-  x: Standing,
-  b: Entrant,
-  y: Standing,
-  contest: Contest,
-) -> Bool {
-  x.team == a.name
-    and y.team == b.name
-    and x.remedies == y.remedies
-    and x.score == y.score
-    and x.rank == y.rank
-    and if a.has_confirmed_invitation == b.has_confirmed_invitation
-        and places.are_limited_alike(x.institution, y.institution, contest) {
-          x.place == y.place
-        }
 }
 
 // Ranks ignore institutions.
@@ -316,13 +282,6 @@ fn standings_of(
   claim every at, row in result { row.remedies == remedies[at] and is_added_up(row, result) }
   claim every row in result { is_ranked(row, result, contest) }
   claim are_placed(result, contest)
-  claim every i, a in entrants {
-    every j, b in entrants {
-      if remedies[i] == remedies[j] and a.histories == b.histories {
-        are_treated_alike(a, result[i], b, result[j], contest)
-      }
-    }
-  }
 
   scores = scores_by(remedies, each => each.solve)
   originals = scores_by(remedies, each => each.original_solve)
@@ -370,19 +329,6 @@ fn standings_of(
     is_placed(row, at, merits_now(rows), merits_at_best(rows), contest)
   }
 
-  prove every i, a in entrants {
-    every j, b in entrants {
-      if remedies[i] == remedies[j]
-          and a.histories == b.histories
-          and places.are_limited_alike(rows[i].institution, rows[j].institution, contest) {
-        outcomes[i] == outcomes[j] and corrected_outcomes[i] == corrected_outcomes[j]
-      }
-    }
-  } by {
-    places.twins_fare_alike(i, j, scores[i].merit(), places.merits(scores), contest)
-    places.twins_fare_alike(i, j, corrected[i].merit(), places.merits(corrected), contest)
-  }
-
   rows
 }
 
@@ -394,12 +340,6 @@ fn scores_by(remedies: [List<Remedy>], solve: fn(Remedy) -> Solve?) -> List<Scor
 fn corrected_scores(entrants: [Entrant], contest: Contest) -> List<Score> {
   proved require history.are_entrants(entrants, contest)
   claim result.size == entrants.size
-  claim every i, a in entrants {
-    every j, b in entrants {
-      if a.histories == b.histories { result[i] == result[j] }
-    }
-  }
-
   claim places.merits(result) == corrected_merits(contest)
   claim every at, score in result {
     result.count(rival => ranking.is_ahead(rival, score))

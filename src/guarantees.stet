@@ -209,6 +209,17 @@ pub proof fn same_histories_same_standing(contest: Contest, revision: Revision, 
             and x.is_provisional == y.is_provisional
         }
 
+  // If they also sent the same after their correct programs, nothing in their remedies differs.
+  claim if every problem in contest.problems {
+    attempts_of(contest, a.name, problem) == attempts_of(contest, b.name, problem)
+  } {
+    row_in(revision, a.name)?.remedies == row_in(revision, b.name)?.remedies
+  } by {
+    if row_in(revision, a.name) is some(x) and row_in(revision, b.name) is some(y) {
+      same_attempts_same_remedies(x, y, contest)
+    }
+  }
+
   each_team_has_one_row(contest, revision)
   corrected_merits_agree(a.name, contest, b.name, contest)
   if row_in(revision, a.name) is some(x) and row_in(revision, b.name) is some(y) {
@@ -431,7 +442,7 @@ pub proof fn unmarked_places_are_final(
 
   prove every at, x in was { x.is_provisional or x.place == now[at].place } by {
     unmarked_outcome_is_final(at, was, contest, now, ruled)
-    prove is_fair_to(contest.teams[at], x) and is_fair_to(contest.teams[at], now[at])
+    prove honors_invitation(contest.teams[at], x) and honors_invitation(contest.teams[at], now[at])
   }
 }
 

@@ -41,6 +41,20 @@ proof fn scores_agree(x: Standing, of_x: Contest, y: Standing, of_y: Contest) {
   ranking.score_has_merit(y.score, y.remedies, each => each.solve)
 }
 
+proof fn same_attempts_same_remedies(x: Standing, y: Standing, contest: Contest) {
+  require is_scored(x, contest), is_scored(y, contest)
+  require every problem in contest.problems {
+    attempts_of(contest, x.team, problem) == attempts_of(contest, y.team, problem)
+  }
+
+  claim x.remedies == y.remedies
+
+  history.same_problems_tried(contest, x.team, contest, y.team)
+  prove every at, own in x.remedies { own == y.remedies[at] } by {
+    remedies_agree(own, x.team, contest, y.remedies[at], y.team, contest)
+  }
+}
+
 proof fn same_scores_same_places(a: Contest, before: Revision, b: Contest, after: Revision) {
   require revise(a) returns before, revise(b) returns after
   require have_same_rules(a, b), have_same_histories(a, b), places.have_same_places(a, b)
@@ -84,6 +98,6 @@ proof fn same_scores_same_places(a: Contest, before: Revision, b: Contest, after
   prove merits_now(was) == merits_now(now)
   prove every at, x in was { x.place == now[at].place } by {
     places.same_places_same_outcome(at, x.score.merit(), merits_now(was), a, b)
-    prove is_fair_to(a.teams[at], x) and is_fair_to(a.teams[at], now[at])
+    prove honors_invitation(a.teams[at], x) and honors_invitation(a.teams[at], now[at])
   }
 }

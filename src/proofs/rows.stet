@@ -59,7 +59,7 @@ proof fn each_team_has_one_row(contest: Contest, revision: Revision) {
   require revise(contest) returns revision
   claim every row in revision.standings { row_in(revision, row.team) == row }
   claim every team in contest.teams {
-    row_in(revision, team.name) is some(row) and is_fair_to(team, row)
+    row_in(revision, team.name) is some(row) and honors_invitation(team, row)
   }
 
   claim every row in revision.standings { contest.teams.any(team => team.name == row.team) }
