@@ -2,6 +2,7 @@
 // into revised results.
 pub module
 
+part src/standings, src/spec/standings
 part src/guarantees, src/proofs/standings, src/proofs/rows, src/proofs/comparing
 part src/proofs/retries, src/proofs/doubt, src/proofs/corrected, src/proofs/positions
 part src/proofs/fixes
@@ -151,13 +152,8 @@ pub fn revise(contest: Contest) -> Revision fails Invalid {
   claim if succeeds { is_best_first(result.standings, contest.teams) }
 
   Accepted { entrants, roster, precedents } = refusals.check(contest)
-  proof history.histories_are_within(entrants, contest)
-  remedies = entrants.map(entrant => remedies_for(entrant.histories, contest, precedents))
-  prove every at, team in contest.teams {
-    rulings.are_remedies_of(remedies[at], team.name, contest)
-  }
-
-  var standings = standings_of(entrants, remedies, roster, contest)
+  remedies = rulings.remedies_of_all(entrants, precedents, contest)
+  var standings = rows_of(entrants, remedies, roster, contest)
   prove standings.map(row => row.team) == contest.teams.map(team => team.name)
   waivers = places.waivers(standings.map(row => row.place), roster, proof_only(contest))
   spec unsorted = standings
@@ -177,200 +173,4 @@ pub fn revise(contest: Contest) -> Revision fails Invalid {
       contest.places,
     ),
   }
-}
-
-// The row's scores add up its remedies, and its original rank goes by the original scores.
-spec fn is_added_up(row: Standing, standings: [Standing]) -> Bool {
-  ranking.adds_up(row.score, row.remedies.filter_map(each => each.solve))
-    and ranking.adds_up(row.original_score, row.remedies.filter_map(each => each.original_solve))
-    and row.original_rank
-      == 1 + standings.count(rival => ranking.is_ahead(rival.original_score, row.original_score))
-}
-
-// `row` is the team's. If invited it's qualified or protected, and if not it's never protected.
-spec fn honors_invitation(team: Team, row: Standing) -> Bool {
-  row.team == team.name
-    and if team.has_confirmed_invitation {
-      row.place is :qualified | :protected
-    } else {
-      row.place is not :protected
-    }
-}
-
-// The best team comes first, and tied teams are in the order of `teams`.
-spec fn is_best_first(standings: [Standing], teams: [Team]) -> Bool {
-  every j in 0..standings.size {
-    every i in 0..j { is_listed_above(standings[i], standings[j], teams) }
-  }
-}
-
-spec fn is_listed_above(above: Standing, below: Standing, teams: [Team]) -> Bool {
-  above.rank < below.rank
-    or above.rank == below.rank and any j, later in teams {
-      later.name == below.team and any i in 0..j { teams[i].name == above.team }
-    }
-}
-
-// Ranks ignore institutions.
-spec fn is_ranked(row: Standing, standings: [Standing], contest: Contest) -> Bool {
-  row.rank == standings.count(rival => ranking.is_ahead(rival.score, row.score)) + 1
-    and row.corrected_rank == ahead_when_corrected(row.team, contest) + 1
-}
-
-pub spec fn in_team_order(standings: [Standing], contest: Contest) -> [Standing] {
-  contest.teams.filter_map(team => standings.first_where(row => row.team == team.name))
-}
-
-// `rows` are in the order of `teams`, and each has the place and the marks that the scores earn.
-spec fn are_placed(rows: [Standing], contest: Contest) -> Bool {
-  every at, row in rows {
-    is_placed(row, at, merits_now(rows), merits_at_best(rows), contest)
-  }
-}
-
-spec fn is_placed(row: Standing, at: Int, now: [Merit], best: [Merit], contest: Contest) -> Bool {
-  outcome = places.outcome_for(at, row.score.merit(), now, contest)
-  (row.place is :qualified) == (outcome is :qualifies)
-    and (row.place is :qualified | :protected
-      or (row.place is :entitled) == qualifies_when_corrected(at, contest))
-    and row.is_passed_over == (row.place is :no_place and outcome is :over_limit)
-    and row.is_provisional == places.is_provisional(at, now, best, contest)
-}
-
-spec fn merits_now(rows: [Standing]) -> [Merit] { rows.map(row => row.score.merit()) }
-
-spec fn merits_at_best(rows: [Standing]) -> [Merit] { rows.map(row => best_merit(row)) }
-
-spec fn best_merit(row: Standing) -> Merit {
-  ranking.merit_of(row.remedies.map(each => remedy.best_solve_of(each)))
-}
-
-fn remedies_for(histories: [History], contest: Contest, precedents: Precedents) -> List<Remedy> {
-  proved require rulings.are_precedents(precedents, contest.rulings, contest)
-  proved require every tried in histories { history.are_within(tried.attempts, contest.duration) }
-  claim result.size == histories.size
-  claim every at, tried in histories {
-    counted = history.counted_part(tried.attempts)
-    decision = rulings.decision_on(tried.problem, counted, contest.rulings, contest)
-    result[at].problem == tried.problem
-      and remedy.is_remedy_for(result[at], tried.attempts, contest, decision)
-  }
-
-  histories.map(each => remedy.remedy_for(each, contest, precedents))
-}
-
-// `remedies` and the result are in the order of `entrants`.
-fn standings_of(
-  entrants: [Entrant],
-  remedies: [List<Remedy>],
-  roster: Roster,
-  contest: Contest,
-) -> List<Standing> {
-  proved require remedies.size == entrants.size, history.are_entrants(entrants, contest)
-  proved require institutions.is_roster(roster, contest)
-  claim result.size == entrants.size
-  claim every at, row in result {
-    row.team == entrants[at].name
-      and row.institution == contest.teams[at].institution
-      and if entrants[at].has_confirmed_invitation {
-        row.place is :qualified | :protected
-      } else {
-        row.place is not :protected
-      }
-  }
-
-  claim every at, row in result { row.remedies == remedies[at] and is_added_up(row, result) }
-  claim every row in result { is_ranked(row, result, contest) }
-  claim are_placed(result, contest)
-
-  scores = scores_by(remedies, each => each.solve)
-  originals = scores_by(remedies, each => each.original_solve)
-  ranks = ranking.ranks(scores)
-  original_ranks = ranking.ranks(originals)
-  corrected = corrected_scores(entrants, contest)
-  corrected_ranks = ranking.ranks(corrected)
-  best = scores_by(remedies, each => each.best_solve())
-  outcomes = places.outcomes(scores, scores, roster, contest)
-  corrected_outcomes = places.outcomes(corrected, corrected, roster, contest)
-  provisional = places.provisional(scores, best, roster, contest)
-
-  rows = List.filled_by(entrants.size, at => {
-    place = places.place_for(
-      outcomes[at] is :qualifies,
-      entrants[at].has_confirmed_invitation,
-      corrected_outcomes[at] is :qualifies,
-    )
-    Standing {
-      team: entrants[at].name,
-      institution: contest.teams[at].institution,
-      rank: ranks[at],
-      score: scores[at],
-      original_rank: original_ranks[at],
-      original_score: originals[at],
-      corrected_rank: corrected_ranks[at],
-      place,
-      is_passed_over: place is :no_place and outcomes[at] is :over_limit,
-      is_provisional: provisional[at],
-      remedies: remedies[at],
-    }
-  })
-
-  prove rows.map(row => row.score) == scores and rows.map(row => row.original_score) == originals
-  prove every row in rows { is_added_up(row, rows) }
-  prove every row in rows { is_ranked(row, rows, contest) }
-  prove every at, row in rows {
-    row.score == scores[at] and best[at].merit() == best_merit(row)
-  } by {
-    ranking.score_has_merit(best[at], row.remedies, each => remedy.best_solve_of(each))
-  }
-
-  prove merits_now(rows) == places.merits(scores) and merits_at_best(rows) == places.merits(best)
-  prove every at, row in rows {
-    is_placed(row, at, merits_now(rows), merits_at_best(rows), contest)
-  }
-
-  rows
-}
-
-fn scores_by(remedies: [List<Remedy>], solve: fn(Remedy) -> Solve?) -> List<Score> {
-  remedies.map(own => ranking.score_of(own.filter_map(solve)))
-}
-
-// Each entrant's score on the corrected verdicts alone.
-fn corrected_scores(entrants: [Entrant], contest: Contest) -> List<Score> {
-  proved require history.are_entrants(entrants, contest)
-  claim result.size == entrants.size
-  claim places.merits(result) == corrected_merits(contest)
-  claim every at, score in result {
-    result.count(rival => ranking.is_ahead(rival, score))
-      == ahead_when_corrected(entrants[at].name, contest)
-  }
-
-  scores = entrants.map(entrant => corrected_score(entrant.histories, contest.policy))
-  prove every at, team in contest.teams {
-    scores[at].merit() == corrected_merit(team.name, contest)
-  } by {
-    prove entrants[at].histories.map(each => history.counted_part(each.attempts))
-      == history.problems_tried(contest, team.name)
-        .map(each => counted_attempts(contest, team.name, each))
-  }
-
-  scores
-}
-
-fn corrected_score(histories: [History], policy: Policy) -> Score {
-  claim result.merit() == remedy.merit_on_corrected_verdicts(
-    histories.map(each => history.counted_part(each.attempts)),
-    policy,
-  )
-
-  solves = histories.map(each => remedy.solve_on_corrected_verdicts(each, policy))
-  score = ranking.score_of(solves.filter_map(each => each))
-  proof ranking.score_has_merit(score, solves, each => each)
-  proof ranking.corrected_solves_add_up(
-    solves,
-    histories.map(each => history.counted_part(each.attempts)),
-    policy,
-  )
-  score
 }

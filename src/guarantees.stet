@@ -10,31 +10,6 @@ pub proof fn no_remedy_costs_a_place(contest: Contest, revision: Revision, at: I
   claim row_in(revision, contest.teams[at].name) is some(row) and row.place is not :no_place
 }
 
-// `at` is the team's position in `teams`.
-pub spec fn qualifies_when_corrected(at: Int, contest: Contest) -> Bool {
-  field = corrected_merits(contest)
-  0 <= at < field.size and places.outcome_for(at, field[at], field, contest) is :qualifies
-}
-
-pub spec fn corrected_merits(contest: Contest) -> [Merit] {
-  contest.teams.map(team => corrected_merit(team.name, contest))
-}
-
-pub spec fn ahead_when_corrected(team: Str, contest: Contest) -> Int {
-  contest.teams.count(
-    rival => corrected_merit(rival.name, contest) > corrected_merit(team, contest)
-  )
-}
-
-// The team's score from the log, with nothing upheld or refunded, as a key like `Score.merit`.
-pub spec fn corrected_merit(team: Str, contest: Contest) -> Merit {
-  tried = history.problems_tried(contest, team)
-  remedy.merit_on_corrected_verdicts(
-    tried.map(each => counted_attempts(contest, team, each)),
-    contest.policy,
-  )
-}
-
 // Submissions after a first correct program change no team's remedies, score, rank or place, and
 // nor does the order of the log. `busier` is `contest` with any number of those added.
 pub proof fn later_submissions_change_nothing(

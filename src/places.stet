@@ -22,8 +22,60 @@ pub data Waiver { institution: Text, limit: Size, places: Int }
 
 pub fn ExtraPlaces.total(self) -> Int { @for_ties + @for_invitations + @for_remedies }
 
+// A team's place, and the marks on it.
+pub data Award { place: Place, is_passed_over: Bool, is_provisional: Bool }
+
 // What a score earns. A team that's `over_limit` is kept out only by its institution's limit.
 pub type Outcome = qualifies | over_limit | falls_short
+
+// Each list has a score for each team: as things stand, with its open cases upheld, and on the
+// corrected verdicts alone.
+pub fn awards(
+  now: [Score],
+  best: [Score],
+  corrected: [Score],
+  roster: Roster,
+  contest: Contest,
+) -> List<Award> {
+  proved require is_roster(roster, contest), now.size == contest.teams.size
+  proved require best.size == now.size, corrected.size == now.size
+
+  outcomes_now = outcomes(now, now, roster, contest)
+  corrected_outcomes = outcomes(corrected, corrected, roster, contest)
+  marks = provisional(now, best, roster, contest)
+  List.filled_by(now.size, at => {
+    place = place_for(
+      outcomes_now[at] is :qualifies,
+      contest.teams[at].has_confirmed_invitation,
+      corrected_outcomes[at] is :qualifies,
+    )
+    is_passed_over = place is :no_place and outcomes_now[at] is :over_limit
+    Award { place, is_passed_over, is_provisional: marks[at] }
+  })
+}
+
+table place_for(is_qualified: Bool, is_invited: Bool, qualifies_if_corrected: Bool) -> Place {
+  true  | _     | _     => :qualified
+  false | true  | _     => :protected
+  false | false | true  => :entitled
+  false | false | false => :no_place
+}
+
+// Says for each team whether the open cases might change whether it qualifies. `now` counts
+// them all as revoked, and `best` as upheld. It compares the team's best and worst outcomes
+// without knowing which teams share a case, so it can flag a team that is safe.
+fn provisional(now: [Score], best: [Score], roster: Roster, contest: Contest) -> List<Bool> {
+  proved require is_roster(roster, contest)
+  proved require now.size == contest.teams.size, best.size == now.size
+  claim result.size == now.size
+  claim every at, is_marked in result {
+    is_marked == is_provisional(at, merits(now), merits(best), contest)
+  }
+
+  at_best = outcomes(best, now, roster, contest)
+  at_worst = outcomes(now, best, roster, contest)
+  List.filled_by(now.size, at => at_best[at] is :qualifies and at_worst[at] is not :qualifies)
+}
 
 // Gives each team's outcome with its entry in `scores`, if the other teams have theirs in `field`.
 // The two lists only differ for `provisional`, which sets a team's best score against its rivals'
@@ -31,12 +83,7 @@ pub type Outcome = qualifies | over_limit | falls_short
 //
 // Only the scores count here, so a protected or entitled team can't push another one out, or use up
 // a limit.
-pub fn outcomes(
-  scores: [Score],
-  field: [Score],
-  roster: Roster,
-  contest: Contest,
-) -> List<Outcome> {
+fn outcomes(scores: [Score], field: [Score], roster: Roster, contest: Contest) -> List<Outcome> {
   proved require is_roster(roster, contest)
   proved require scores.size == contest.teams.size, field.size == scores.size
   claim result.size == scores.size
@@ -103,29 +150,6 @@ fn within_limits(sides: [List<Score>], institutions: [Institution]) -> List<Scor
   }
 
   counted
-}
-
-// Says for each team whether the open cases might change whether it qualifies. `scores` counts
-// them all as revoked, and `best` as upheld. It compares the team's best and worst outcomes
-// without knowing which teams share a case, so it can flag a team that is safe.
-pub fn provisional(scores: [Score], best: [Score], roster: Roster, contest: Contest) -> List<Bool> {
-  proved require is_roster(roster, contest)
-  proved require scores.size == contest.teams.size, best.size == scores.size
-  claim result.size == scores.size
-  claim every at, is_marked in result {
-    is_marked == is_provisional(at, merits(scores), merits(best), contest)
-  }
-
-  at_best = outcomes(best, scores, roster, contest)
-  at_worst = outcomes(scores, best, roster, contest)
-  List.filled_by(scores.size, at => at_best[at] is :qualifies and at_worst[at] is not :qualifies)
-}
-
-pub table place_for(is_qualified: Bool, is_invited: Bool, qualifies_if_corrected: Bool) -> Place {
-  true  | _     | _     => :qualified
-  false | true  | _     => :protected
-  false | false | true  => :entitled
-  false | false | false => :no_place
 }
 
 // The places that nobody qualified for go to protected teams, and then to entitled ones.

@@ -95,6 +95,34 @@ fn record_decision(edit decided: Precedents, take counted: History, ruling: Ruli
   }
 }
 
+// Returns a list for each entrant, with what the policy and the rulings give each of its histories.
+pub fn remedies_of_all(
+  entrants: [Entrant],
+  decided: Precedents,
+  contest: Contest,
+) -> List<List<Remedy>> {
+  proved require is_sound_log(contest), are_entrants(entrants, contest)
+  proved require are_precedents(decided, contest.rulings, contest)
+  claim are_remedies_of_all(result, contest)
+
+  proof history.histories_are_within(entrants, contest)
+  entrants.map(entrant => remedies_for(entrant.histories, decided, contest))
+}
+
+fn remedies_for(histories: [History], decided: Precedents, contest: Contest) -> List<Remedy> {
+  proved require are_precedents(decided, contest.rulings, contest)
+  proved require every tried in histories { history.are_within(tried.attempts, contest.duration) }
+  claim result.size == histories.size
+  claim every at, tried in histories {
+    counted = history.counted_part(tried.attempts)
+    decision = decision_on(tried.problem, counted, contest.rulings, contest)
+    result[at].problem == tried.problem
+      and remedy.is_remedy_for(result[at], tried.attempts, contest, decision)
+  }
+
+  histories.map(each => remedy.remedy_for(each, contest, decided))
+}
+
 // `remedies` has a list for each entrant, with a remedy for each of its histories.
 pub fn open_cases(
   entrants: [Entrant],
@@ -102,11 +130,7 @@ pub fn open_cases(
   contest: ProofOnly<Contest>,
 ) -> List<Case> {
   proved require is_sound_log(contest), are_entrants(entrants, contest)
-  proved require remedies.size == entrants.size
-  proved require every at, team in contest.teams {
-    are_remedies_of(remedies[at], team.name, contest)
-  }
-
+  proved require are_remedies_of_all(remedies, contest)
   claim are_open_cases(result, contest)
 
   var cases = Map<History, Case>()

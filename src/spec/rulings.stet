@@ -50,6 +50,12 @@ pub spec fn are_precedents(decided: Precedents, rulings: [Ruling], contest: Cont
   }
 }
 
+// `remedies` has a list for each team, in the order of `teams`.
+pub spec fn are_remedies_of_all(remedies: [List<Remedy>], contest: Contest) -> Bool {
+  remedies.size == contest.teams.size
+    and every at, team in contest.teams { are_remedies_of(remedies[at], team.name, contest) }
+}
+
 // `remedies` has what the rules and the rulings give the team on each problem that it tried.
 pub spec fn are_remedies_of(remedies: [Remedy], team: Str, contest: Contest) -> Bool {
   remedies.map(each => each.problem) == history.problems_tried(contest, team)
