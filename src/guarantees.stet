@@ -663,7 +663,7 @@ pub proof fn without_limits_places_go_by_rank(contest: Contest, revision: Revisi
   prove revision.waivers.is_empty()
   rows = in_team_order(standings, contest)
   prove every at, row in rows { goes_by_rank(row, standings, contest) } by {
-    row_goes_by_rank(at, contest, revision)
+    row_goes_by_rank(at, standings, contest)
   }
 
   permutation_has_same_items(standings, rows)

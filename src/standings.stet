@@ -98,3 +98,21 @@ fn corrected_score(histories: [History], policy: Policy) -> Score {
   )
   score
 }
+
+// Tied teams stay in the order of `teams`.
+fn in_rank_order(take rows: List<Standing>, contest: ProofOnly<Contest>) -> List<Standing> {
+  proved require history.is_sound_log(contest), are_rows_of(rows, contest)
+  claim are_standings_of(result, contest) and in_team_order(result, contest) == old rows
+
+  rows.sort_by(row => row.rank)
+  proof sorted_rows_are_standings(rows, old rows, contest)
+  rows
+}
+
+fn extra_places_for(standings: [Standing], available: Size) -> ExtraPlaces {
+  claim are_just_enough(result, standings, available)
+
+  proof places_add_up(standings)
+  provisional_without_place = standings.count(row => row.is_provisional and row.place is :no_place)
+  places.extra_places(standings.map(row => row.place), provisional_without_place, available)
+}

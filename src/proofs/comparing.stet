@@ -100,4 +100,12 @@ proof fn same_scores_same_places(a: Contest, before: Revision, b: Contest, after
     places.same_places_same_outcome(at, x.score.merit(), merits_now(was), a, b)
     prove honors_invitation(a.teams[at], x) and honors_invitation(a.teams[at], now[at])
   }
+
+  prove every at, team in a.teams {
+    row_in(before, team.name) == was[at]
+      and row_in(after, team.name) == now[at]
+      and was[at].corrected_rank == now[at].corrected_rank
+  } by {
+    prove is_ranked(was[at], before.standings, a) and is_ranked(now[at], after.standings, b)
+  }
 }

@@ -12,6 +12,15 @@ proof fn team_order_undoes_sorting(sorted: [Standing], rows: [Standing], contest
   claim in_team_order(sorted, contest) == rows
 }
 
+proof fn team_order_keeps_counts(
+  standings: [Standing],
+  contest: Contest,
+  test: fn(Standing) -> Bool,
+) {
+  require is_permutation(standings, in_team_order(standings, contest))
+  claim standings.count(test) == in_team_order(standings, contest).count(test)
+}
+
 proof fn equal_scores_are_placed_alike(rows: [Standing], i: Int, j: Int, contest: Contest) {
   require are_placed(rows, contest),
     rows.size == contest.teams.size,
@@ -43,12 +52,10 @@ proof fn equal_scores_are_placed_alike(rows: [Standing], i: Int, j: Int, contest
   places.twins_fare_alike(i, j, corrected[i], corrected, contest)
 }
 
-proof fn row_goes_by_rank(at: Int, contest: Contest, revision: Revision) {
-  require revise(contest) returns revision,
-    places.has_no_limits(contest),
-    0 <= at < contest.teams.size
+proof fn row_goes_by_rank(at: Int, standings: [Standing], contest: Contest) {
+  require are_standings_of(standings, contest), refusals.is_acceptable(contest)
+  require places.has_no_limits(contest), 0 <= at < contest.teams.size
 
-  spec standings = revision.standings
   spec rows = in_team_order(standings, contest)
   claim goes_by_rank(rows[at], standings, contest)
 
@@ -65,8 +72,7 @@ proof fn row_goes_by_rank(at: Int, contest: Contest, revision: Revision) {
 
   prove is_placed_on_rank(row, standings, contest) and not row.is_passed_over by {
     places.only_rank_counts(at, now[at], now, contest)
-    prove now.count(each => each > now[at])
-      == rows.count(rival => ranking.is_ahead(rival.score, row.score))
+    merits_count_rivals(standings, contest, row.score.merit())
   }
 
   prove is_entitled_on_rank(row, contest) by {
@@ -78,14 +84,23 @@ proof fn row_goes_by_rank(at: Int, contest: Contest, revision: Revision) {
     places.only_rank_counts(at, best[at], now, contest)
     places.only_rank_counts(at, now[at], best, contest)
     places.better_odds(at, now[at], best, contest, best[at], now, contest)
-    prove now.count(each => each > best[at])
-      == standings.count(rival => rival.score.merit() > best_merit(row))
-    prove now[at] == row.score.merit()
-    prove best.count(each => each > now[at])
-      == rows.count(rival => best_merit(rival) > row.score.merit())
-    prove best.count(each => each > now[at])
-      == standings.count(rival => best_merit(rival) > row.score.merit())
+    merits_count_rivals(standings, contest, best_merit(row))
+    merits_count_rivals(standings, contest, row.score.merit())
   }
+}
+
+proof fn merits_count_rivals(standings: [Standing], contest: Contest, own: Merit) {
+  spec rows = in_team_order(standings, contest)
+
+  require is_permutation(standings, rows)
+
+  claim merits_now(rows).count(each => each > own)
+    == standings.count(rival => rival.score.merit() > own)
+  claim merits_at_best(rows).count(each => each > own)
+    == standings.count(rival => best_merit(rival) > own)
+
+  team_order_keeps_counts(standings, contest, rival => rival.score.merit() > own)
+  team_order_keeps_counts(standings, contest, rival => best_merit(rival) > own)
 }
 
 proof fn rows_qualify_by_position(contest: Contest, revision: Revision) {
@@ -119,11 +134,15 @@ proof fn count_by_position(
     == institutions.members(institution, contest.teams).count(by_position)
 
   all = range_list(0, contest.teams.size)
+  team_order_keeps_counts(revision.standings, contest, by_row)
   prove rows.count(by_row) == all.count(by_position)
   prove rows.count(row => row.institution == institution and by_row(row))
     == all.count(at => institutions.is_from(institution, at, contest.teams) and by_position(at))
-  prove revision.standings.count(row => row.institution == institution and by_row(row))
-    == rows.count(row => row.institution == institution and by_row(row))
+  team_order_keeps_counts(
+    revision.standings,
+    contest,
+    row => row.institution == institution and by_row(row),
+  )
   members_are_counted(institution, contest.teams, by_position)
 }
 

@@ -90,4 +90,8 @@ proof fn count_by_team(contest: Contest, revision: Revision, test: fn(Standing) 
   require revise(contest) returns revision
   claim revision.standings.count(test)
     == contest.teams.count(team => row_in(revision, team.name) is some(row) and test(row))
+
+  rows = in_team_order(revision.standings, contest)
+  team_order_keeps_counts(revision.standings, contest, test)
+  prove every at, team in contest.teams { row_in(revision, team.name) == rows[at] }
 }

@@ -1,6 +1,22 @@
 // Lemmas about the order of the standings.
 part of rejudge
 
+proof fn sorted_rows_are_standings(sorted: [Standing], rows: [Standing], contest: Contest) {
+  require history.is_sound_log(contest), are_rows_of(rows, contest), is_permutation(sorted, rows)
+  require keeps_ties(sorted, rows, (a, b) => a.rank < b.rank)
+  require sorted.sorted((a, b) => a.rank < b.rank)
+  claim are_standings_of(sorted, contest) and in_team_order(sorted, contest) == rows
+
+  prove rows.map(row => row.team) == contest.teams.map(team => team.name)
+
+  permutation_map(sorted, rows, row => row.team)
+  sorting_keeps_ties(sorted, rows, contest.teams)
+  team_order_undoes_sorting(sorted, rows, contest)
+  permutation_has_same_items(sorted, rows)
+  prove has_one_row_each(sorted, contest)
+  prove every row in sorted { is_added_up(row, sorted) and is_ranked(row, sorted, contest) }
+}
+
 proof fn sorting_keeps_ties(sorted: [Standing], rows: [Standing], teams: [Team]) {
   require keeps_ties(sorted, rows, (a, b) => a.rank < b.rank)
   require sorted.sorted((a, b) => a.rank < b.rank)

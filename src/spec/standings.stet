@@ -1,6 +1,53 @@
 // What the standings have to be, for claims. It's written apart from the code on purpose.
 part of rejudge
 
+// Each team has one row with all that the rules give it, and the best come first.
+spec fn are_standings_of(standings: [Standing], contest: Contest) -> Bool {
+  has_one_row_each(standings, contest)
+    and (every row in standings {
+      rulings.are_remedies_of(row.remedies, row.team, contest)
+        and is_added_up(row, standings)
+        and is_ranked(row, standings, contest)
+    })
+    and is_best_first(standings, contest.teams)
+    and are_placed(in_team_order(standings, contest), contest)
+    and every team in contest.teams {
+      any row in standings { honors_invitation(team, row) }
+    }
+}
+
+// The rules on places go by each team's position in `teams`, so this also ties the rows to those.
+spec fn has_one_row_each(standings: [Standing], contest: Contest) -> Bool {
+  rows = in_team_order(standings, contest)
+  is_permutation(standings.map(row => row.team), contest.teams.map(team => team.name))
+    and is_permutation(standings, rows)
+    and rows.size == contest.teams.size
+    and every at, team in contest.teams {
+      standings.first_where(row => row.team == team.name) == rows[at]
+        and rows[at].institution == team.institution
+    }
+}
+
+spec fn are_waivers_for(waivers: [Waiver], standings: [Standing], contest: Contest) -> Bool {
+  places.are_waivers(waivers, in_team_order(standings, contest).map(row => row.place), contest)
+}
+
+// The extra places seat everyone who has a place, and the ceiling every provisional team as well.
+// The `available` places go to the qualified teams, then the protected, and then the entitled.
+spec fn are_just_enough(extra: ExtraPlaces, standings: [Standing], available: Int) -> Bool {
+  qualified = standings.count(row => row.place is :qualified)
+  protected = standings.count(row => row.place is :protected)
+  entitled = standings.count(row => row.place is :entitled)
+  seated = standings.count(row => row.place is not :no_place)
+  seated_or_provisional = standings.count(row => row.place is not :no_place or row.is_provisional)
+  extra.total() == max(seated - available, 0)
+    and extra.for_ties == max(qualified - available, 0)
+    and extra.for_ties + extra.for_invitations == max(qualified + protected - available, 0)
+    and 0 <= extra.for_invitations <= protected
+    and 0 <= extra.for_remedies <= entitled
+    and extra.at_most == max(seated_or_provisional - available, 0)
+}
+
 // There's a row for each team, in the order of `teams`, with all that the rules give it.
 spec fn are_rows_of(rows: [Standing], contest: Contest) -> Bool {
   rows.size == contest.teams.size
