@@ -3,7 +3,9 @@
 pub module
 
 part src/standings, src/spec/standings
-part src/guarantees, src/proofs/standings, src/proofs/rows, src/proofs/comparing
+part src/guarantees, src/guarantees/results, src/guarantees/acceptances, src/guarantees/rulings
+part src/guarantees/places, src/guarantees/institutions
+part src/proofs/standings, src/proofs/rows, src/proofs/comparing
 part src/proofs/retries, src/proofs/doubt, src/proofs/corrected, src/proofs/positions
 part src/proofs/fixes
 
@@ -75,7 +77,7 @@ pub fn read_contest(source: [u8]) -> Contest fails json.Error {
 }
 
 // Fails if the records contradict themselves. src/spec/ spells out what these claims say, and
-// src/guarantees.stet has the rules that follow from them.
+// src/guarantees.stet says where each rule is proved.
 pub fn revise(contest: Contest) -> Revision fails Invalid {
   // No records crash it, unless a penalty overflows, which takes over 10^11 submissions.
   claim never panics except [remedy.Credit.to_solve, prelude.Slice.sum]
