@@ -5,9 +5,11 @@ pub module
 part src/standings, src/spec/standings
 part src/guarantees, src/guarantees/results, src/guarantees/acceptances, src/guarantees/rulings
 part src/guarantees/places, src/guarantees/institutions
-part src/proofs/standings, src/proofs/rows, src/proofs/comparing
-part src/proofs/retries, src/proofs/doubt, src/proofs/corrected, src/proofs/positions
-part src/proofs/fixes
+part src/proofs/rejudge/final_standings, src/proofs/rejudge/team_order
+part src/proofs/rejudge/log_to_row, src/proofs/rejudge/same_histories
+part src/proofs/rejudge/needless_retries, src/proofs/rejudge/further_rulings
+part src/proofs/rejudge/longer_fix, src/proofs/rejudge/corrected_ranking
+part src/proofs/rejudge/without_limits
 
 import json { Json }
 import unicode
@@ -18,7 +20,7 @@ import ./src/places
 import ./src/ranking { Merit, solved_in }
 import ./src/refusals { Accepted }
 import ./src/reliance
-import ./src/remedy { Precedents }
+import ./src/remedy
 import ./src/rulings
 import ./src/spelling
 

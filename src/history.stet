@@ -1,5 +1,5 @@
 // Checks the judges' log, and sorts it into what each team did and saw on each problem.
-part proofs/sorting
+part proofs/history/sorting_the_log
 
 import ./contest { Contest, Invalid, Seconds, Submission, Team, Verdict }
 

@@ -1,5 +1,6 @@
 // Decides who has a place in the next round, and how many extra places that takes.
-part spec/places, proofs/limits, proofs/qualifying, proofs/filling
+part spec/places, proofs/places/counting_rivals
+part proofs/places/comparing_outcomes, proofs/places/how_many_qualify
 
 import ./contest { Contest, Team }
 import ./institutions { Institution, Roster, is_roster, limit_of, members, names_of }

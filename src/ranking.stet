@@ -1,5 +1,5 @@
 // Scores and their order.
-part proofs/totals
+part proofs/ranking/adding_up_scores
 
 import ./contest { Policy }
 import ./history { Attempt }

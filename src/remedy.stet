@@ -1,5 +1,5 @@
 // Rebuilds one team's result on one problem.
-part spec/remedy, proofs/outcomes
+part spec/remedy, proofs/remedy/comparing_remedies
 
 import ./contest { Action, Contest, Decision, Policy, Seconds, Verdict }
 import ./history { Attempt, History, are_within, counted_part, is_cut }

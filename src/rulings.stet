@@ -1,6 +1,6 @@
 // The cases that the policy refers to the judges, and their rulings on them. A case is a history
 // and not a team, so one ruling settles it for every team that has that history.
-part spec/rulings, proofs/cases
+part spec/rulings, proofs/rulings/listing_cases
 
 import ./contest { Contest, Decision, Invalid, Ruling, Seconds, Team }
 import ./history { Attempt, Entrant, History, are_entrants, counted_attempts, is_sound_log }

@@ -52,57 +52,6 @@ proof fn equal_scores_are_placed_alike(rows: [Standing], i: Int, j: Int, contest
   places.twins_fare_alike(i, j, corrected[i], corrected, contest)
 }
 
-proof fn row_goes_by_rank(at: Int, standings: [Standing], contest: Contest) {
-  require are_standings_of(standings, contest), refusals.is_acceptable(contest)
-  require places.has_no_limits(contest), 0 <= at < contest.teams.size
-
-  spec rows = in_team_order(standings, contest)
-  claim goes_by_rank(rows[at], standings, contest)
-
-  row = rows[at]
-  now = merits_now(rows)
-  best = merits_at_best(rows)
-  corrected = corrected_merits(contest)
-  prove standings.has(row) and row.team == contest.teams[at].name
-  prove is_placed(row, at, now, best, contest) and is_ranked(row, standings, contest)
-  prove every i, each in rows { now[i] <= best[i] } by {
-    prove standings.has(each)
-    rulings_keep_score_between_now_and_best(each, contest, each, contest)
-  }
-
-  prove is_placed_on_rank(row, standings, contest) and not row.is_passed_over by {
-    places.only_rank_counts(at, now[at], now, contest)
-    merits_count_rivals(standings, contest, row.score.merit())
-  }
-
-  prove is_entitled_on_rank(row, contest) by {
-    places.only_rank_counts(at, corrected[at], corrected, contest)
-    prove corrected.count(each => each > corrected[at]) == ahead_when_corrected(row.team, contest)
-  }
-
-  prove row.is_provisional == is_provisional_on_rank(row, standings, contest) by {
-    places.only_rank_counts(at, best[at], now, contest)
-    places.only_rank_counts(at, now[at], best, contest)
-    places.better_odds(at, now[at], best, contest, best[at], now, contest)
-    merits_count_rivals(standings, contest, best_merit(row))
-    merits_count_rivals(standings, contest, row.score.merit())
-  }
-}
-
-proof fn merits_count_rivals(standings: [Standing], contest: Contest, own: Merit) {
-  spec rows = in_team_order(standings, contest)
-
-  require is_permutation(standings, rows)
-
-  claim merits_now(rows).count(each => each > own)
-    == standings.count(rival => rival.score.merit() > own)
-  claim merits_at_best(rows).count(each => each > own)
-    == standings.count(rival => best_merit(rival) > own)
-
-  team_order_keeps_counts(standings, contest, rival => rival.score.merit() > own)
-  team_order_keeps_counts(standings, contest, rival => best_merit(rival) > own)
-}
-
 proof fn rows_qualify_by_position(contest: Contest, revision: Revision) {
   require revise(contest) returns revision
 

@@ -1,4 +1,4 @@
-// Lemmas about the order of the standings.
+// Why sorting the rows gives the standings, and why the counts of their places add up.
 part of rejudge
 
 proof fn sorted_rows_are_standings(sorted: [Standing], rows: [Standing], contest: Contest) {
@@ -22,32 +22,6 @@ proof fn sorting_keeps_ties(sorted: [Standing], rows: [Standing], teams: [Team])
   require sorted.sorted((a, b) => a.rank < b.rank)
   require rows.size == teams.size, every at, row in rows { row.team == teams[at].name }
   claim is_best_first(sorted, teams)
-}
-
-proof fn rank_is_at_most_position(standings: [Standing], at: Int, contest: Contest) {
-  require every row in standings { is_placed_on_rank(row, standings, contest) }
-  require is_best_first(standings, contest.teams), 0 <= at < standings.size
-  claim standings[at].rank <= at + 1
-
-  own = standings[at].score
-  prove every row in standings[at..] { not ranking.is_ahead(row.score, own) }
-  prove standings[at..].count(row => ranking.is_ahead(row.score, own)) == 0
-}
-
-proof fn too_many_qualify_only_on_a_tie(standings: [Standing], contest: Contest) {
-  require every row in standings { is_placed_on_rank(row, standings, contest) }
-  require is_best_first(standings, contest.teams)
-  require standings.count(row => row.place is :qualified) > contest.places
-  claim has_tie_across(standings, contest.places)
-
-  line = contest.places
-  prove standings[line..].count(row => row.place is :qualified) > 0
-  prove standings[line].rank <= line
-  first_out = standings[line].score
-  last_in = standings[line - 1].score
-  if ranking.is_ahead(last_in, first_out) {
-    prove standings[..line].count(row => ranking.is_ahead(row.score, first_out)) == line
-  }
 }
 
 proof fn places_add_up(standings: [Standing]) {

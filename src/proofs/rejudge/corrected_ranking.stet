@@ -43,33 +43,3 @@ proof fn corrected_rankings_agree(a: Contest, b: Contest) {
   field = corrected_merits(a)
   prove field == corrected_merits(b)
 }
-
-proof fn remedies_take_no_solve_away(row: Standing, contest: Contest) {
-  require is_scored(row, contest)
-  claim row.score.solved >= solved_in(corrected_merit(row.team, contest))
-
-  tried = history.problems_tried(contest, row.team)
-  counted = tried.map(each => counted_attempts(contest, row.team, each))
-  prove every at, own in row.remedies {
-    if counted[at].last()?.corrected == :accepted { own.solve is not none }
-  }
-
-  ranking.score_has_merit(row.score, row.remedies, each => each.solve)
-  prove counted.count(each => each.last()?.corrected == :accepted)
-    <= row.remedies.count(own => own.solve is not none)
-}
-
-// An entitled team has solved enough, so it missed out on rank alone, and the teams above the line
-// have solved enough too.
-proof fn entitled_only_when_full(standings: [Standing], at: Int, contest: Contest) {
-  require every row in standings { is_placed_on_rank(row, standings, contest) }
-  require is_best_first(standings, contest.teams)
-  require 0 <= at < standings.size, standings[at].place is :entitled
-  require is_scored(standings[at], contest), is_entitled_on_rank(standings[at], contest)
-  claim standings.count(row => row.place is :qualified) >= contest.places
-
-  line = contest.places
-  remedies_take_no_solve_away(standings[at], contest)
-  rank_is_at_most_position(standings, at, contest)
-  prove every i in 0..line { standings[i].place is :qualified }
-}
