@@ -1,6 +1,6 @@
 import random
 import ./src/contest { Decision, Ruling, Submission, Verdict }
-import ./src/helpers { ants_against_bees, attempt, contest_of, judged }
+import ./src/helpers { ants_against_bees, at_minute, at_second, contest_of }
 import ./src/model
 
 test "a wrongly rejected team moves up, and every team is ranked" {
@@ -8,11 +8,11 @@ test "a wrongly rejected team moves up, and every team is ranked" {
     contest_of(
       ["idle", "ants", "bees"],
       [
-        ("ants", "A", attempt(40, :correct)),
-        ("ants", "B", attempt(60, :correct)),
-        ("bees", "A", attempt(10, :wrongly_rejected)),
-        ("bees", "A", attempt(20, :wrong)),
-        ("bees", "B", attempt(70, :correct)),
+        ("ants", "A", at_minute(40, :correct)),
+        ("ants", "B", at_minute(60, :correct)),
+        ("bees", "A", at_minute(10, :wrongly_rejected)),
+        ("bees", "A", at_minute(20, :wrong)),
+        ("bees", "B", at_minute(70, :correct)),
       ],
     )
   ).standings
@@ -33,7 +33,7 @@ test "the largest times and charges give exact penalties" {
   for problem in ["A", "B"] {
     for fate in [helpers.Fate.wrong, :falsely_accepted, :wrongly_rejected] {
       last_second = history.Attempt {
-        ..attempt(0, fate),
+        ..at_minute(0, fate),
         submitted_at: end - 1,
         announced_at: end,
         correction_announced_at: end,
@@ -94,9 +94,9 @@ test "the time for a fix goes into the last solve, and can make a tie" {
 
 test "the time for a fix doesn't let a ruling to uphold take a place away" {
   log: List<(Str, Str, history.Attempt)> = [
-    ("Ants", "A", attempt(10, :falsely_accepted, told: 100)),
-    ("Ants", "A", attempt(115, :correct)),
-    ("Bees", "A", attempt(45, :correct)),
+    ("Ants", "A", at_minute(10, :falsely_accepted, told_minute: 100)),
+    ("Ants", "A", at_minute(115, :correct)),
+    ("Bees", "A", at_minute(45, :correct)),
   ]
   policy = contest.Policy { refunds_idle_time: true, fix_minutes: each(34, 35, 60) }
   records = Contest { ..contest_of(["Ants", "Bees"], log), policy }
@@ -118,7 +118,8 @@ test "a late false acceptance doesn't revive one that the team kept working on" 
   expect revision.row("Ants").score.last_solve == 250
   expect revision.extra_places.total() == 0
 
-  in_a_row = ants_against_bees([judged(600, :falsely_accepted), judged(900, :falsely_accepted)])
+  in_a_row =
+    ants_against_bees([at_second(600, :falsely_accepted), at_second(900, :falsely_accepted)])
   expect revise(in_a_row).row("Ants").score == Score { solved: 1, penalty: 35, last_solve: 15 }
 }
 
@@ -136,7 +137,7 @@ test "an acceptance that the team kept working on counts if the policy upholds t
 }
 
 test "the reader keeps every field, and refuses a misspelling of any one" {
-  var records = helpers.falsely_accepted_twice(told: 9000)
+  var records = helpers.falsely_accepted_twice(told_second: 9000)
   records.teams[0].institution = "North"
   records.places_per_institution = 2
   records.institution_limits = [helpers.limit_on("North", 1)]
@@ -468,12 +469,12 @@ test "records are refused just when they spell one name in two ways" (a: Spellin
 
 test "time lost on needless retries isn't made up on another problem" {
   log: List<(Str, Str, history.Attempt)> = [
-    ("Ants", "A", judged(600, :wrongly_rejected)),
-    ("Ants", "A", judged(3600, :wrong)),
-    ("Ants", "A", judged(7200, :correct)),
-    ("Ants", "B", judged(9000, :correct)),
-    ("Bees", "A", judged(1200, :correct)),
-    ("Bees", "B", judged(4800, :correct)),
+    ("Ants", "A", at_second(600, :wrongly_rejected)),
+    ("Ants", "A", at_second(3600, :wrong)),
+    ("Ants", "A", at_second(7200, :correct)),
+    ("Ants", "B", at_second(9000, :correct)),
+    ("Bees", "A", at_second(1200, :correct)),
+    ("Bees", "B", at_second(4800, :correct)),
   ]
   policy = Policy { refunds_idle_time: true }
   revision = revise(Contest { ..contest_of(["Ants", "Bees"], log), policy })

@@ -1,4 +1,4 @@
-// Builders that the tests share. Times are in minutes unless noted, and a contest lasts five hours.
+// Builders that the tests share. A contest lasts five hours.
 import ./contest { Contest, InstitutionLimit, Policy, Submission, Team, Verdict }
 import ./history { Attempt, History }
 
@@ -14,14 +14,19 @@ pub table Fate     | original: Verdict | corrected: Verdict {
   falsely_accepted | :accepted         | :rejected
 }
 
-// The team sees the verdict at once, and learns of any correction at the minute `told`.
-pub fn attempt(minute: Int, fate: Fate, told: Int = 300) -> Attempt {
+// The team sees the verdict at once, and is told of any correction at `told_minute`.
+pub fn at_minute(minute: Int, fate: Fate, told_minute: Int = duration / 60) -> Attempt {
+  Attempt { ..at_second(minute * 60, fate, told_minute * 60), announced_at: minute * 60 }
+}
+
+// The team sees the verdict 30 seconds later, and is told of any correction at `told_second`.
+pub fn at_second(second: Int, fate: Fate, told_second: Int = duration) -> Attempt {
   Attempt {
-    submitted_at: minute * 60,
+    submitted_at: second,
     original: fate.original,
     corrected: fate.corrected,
-    announced_at: minute * 60,
-    correction_announced_at: told * 60,
+    announced_at: second + 30,
+    correction_announced_at: told_second,
   }
 }
 
@@ -55,22 +60,12 @@ pub fn contest_of(teams: [Str], log: [(Str, Str, Attempt)]) -> Contest {
   }
 }
 
-// Its times are in seconds, and the team sees the verdict 30 seconds after it submits.
-pub fn judged(second: Int, fate: Fate, told: Int = duration) -> Attempt {
-  Attempt {
-    ..attempt(0, fate),
-    submitted_at: second,
-    announced_at: second + 30,
-    correction_announced_at: told,
-  }
-}
-
 // Cats are second for two places on both sets of tests, and third once Ants' acceptance is upheld.
 pub fn overtaken_by_an_acceptance() -> Contest {
   log: List<(Str, Str, Attempt)> = [
-    ("Ants", "A", judged(600, :falsely_accepted)),
-    ("Bees", "A", judged(1200, :wrongly_rejected)),
-    ("Cats", "A", judged(1800, :correct)),
+    ("Ants", "A", at_second(600, :falsely_accepted)),
+    ("Bees", "A", at_second(1200, :wrongly_rejected)),
+    ("Cats", "A", at_second(1800, :correct)),
   ]
   Contest {
     ..contest_of(["Ants", "Bees", "Cats"], log),
@@ -82,9 +77,9 @@ pub fn overtaken_by_an_acceptance() -> Contest {
 // Bees win the one place on the corrected tests, and are second once Ants' idle hour is refunded.
 pub fn overtaken_by_a_refund() -> Contest {
   log: List<(Str, Str, Attempt)> = [
-    ("Ants", "A", judged(600, :falsely_accepted, told: 4230)),
-    ("Ants", "A", judged(4800, :correct)),
-    ("Bees", "A", judged(3000, :correct)),
+    ("Ants", "A", at_second(600, :falsely_accepted, told_second: 4230)),
+    ("Ants", "A", at_second(4800, :correct)),
+    ("Bees", "A", at_second(3000, :correct)),
   ]
   Contest {
     ..contest_of(["Ants", "Bees"], log),
@@ -95,8 +90,8 @@ pub fn overtaken_by_a_refund() -> Contest {
 // Ants' acceptance at minute 60 is upheld with half an hour for a fix, and Bees solve at minute 80.
 pub fn overtaken_during_a_fix() -> Contest {
   log: List<(Str, Str, Attempt)> = [
-    ("Ants", "A", judged(3600, :falsely_accepted)),
-    ("Bees", "A", judged(4800, :correct)),
+    ("Ants", "A", at_second(3600, :falsely_accepted)),
+    ("Bees", "A", at_second(4800, :correct)),
   ]
   Contest {
     ..contest_of(["Ants", "Bees"], log),
@@ -107,7 +102,7 @@ pub fn overtaken_during_a_fix() -> Contest {
 // Ants make these attempts on A, and Bees solve it at minute 80. The policy upholds an acceptance
 // that stopped a team, and revokes one that didn't.
 pub fn ants_against_bees(attempts: [Attempt]) -> Contest {
-  var log: List<(Str, Str, Attempt)> = [("Bees", "A", judged(4800, :correct))]
+  var log: List<(Str, Str, Attempt)> = [("Bees", "A", at_second(4800, :correct))]
   for made in attempts { log.push(("Ants", "A", made)) }
   Contest {
     ..contest_of(["Ants", "Bees"], log),
@@ -119,16 +114,16 @@ pub fn ants_against_bees(attempts: [Attempt]) -> Contest {
 // Ants keep working after a false acceptance at minute 10, and stop after another at minute 250.
 pub fn stopped_by_the_second_acceptance() -> Contest {
   ants_against_bees([
-    judged(600, :falsely_accepted, told: 1500),
-    judged(1200, :wrong),
-    judged(15_000, :falsely_accepted),
+    at_second(600, :falsely_accepted, told_second: 1500),
+    at_second(1200, :wrong),
+    at_second(15_000, :falsely_accepted),
   ])
 }
 
 // Ants stop after false acceptances at minutes 10 and 250, which are referred. The first one's
-// correction is fair notice if it's `told` by the second 14,400.
-pub fn falsely_accepted_twice(told: Int) -> Contest {
-  attempts = [judged(600, :falsely_accepted, told), judged(15_000, :falsely_accepted)]
+// correction is fair notice if `told_second` is at most 14,400.
+pub fn falsely_accepted_twice(told_second: Int) -> Contest {
+  attempts = [at_second(600, :falsely_accepted, told_second), at_second(15_000, :falsely_accepted)]
   Contest {
     ..ants_against_bees(attempts),
     policy: Policy { fair_notice: 3600, if_kept_working: :revoke },
@@ -138,7 +133,7 @@ pub fn falsely_accepted_twice(told: Int) -> Contest {
 // Each team has a name and an institution. They solve A in turn, ten minutes apart, for two places.
 pub fn solving_in_turn(teams: [(Str, Str?)]) -> Contest {
   var log = List<(Str, Str, Attempt)>()
-  for at, (name, _) in teams { log.push((name, "A", judged(600 * (at + 1), :correct))) }
+  for at, (name, _) in teams { log.push((name, "A", at_second(600 * (at + 1), :correct))) }
   Contest {
     ..contest_of([], log),
     places: 2,

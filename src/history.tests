@@ -1,32 +1,32 @@
-import ./helpers { attempt, contest_of, duration }
+import ./helpers { at_minute, contest_of, duration }
 
 test "attempts are grouped by team and problem, and ordered by time and then by id" {
   var records = contest_of(
     ["ants", "bees", "cats"],
     [
-      ("bees", "C", attempt(5, :correct)),
-      ("bees", "A", attempt(30, :wrong)),
-      ("ants", "A", attempt(20, :wrong)),
-      ("bees", "A", attempt(30, :correct)),
-      ("bees", "A", attempt(10, :uncompiled)),
+      ("bees", "C", at_minute(5, :correct)),
+      ("bees", "A", at_minute(30, :wrong)),
+      ("ants", "A", at_minute(20, :wrong)),
+      ("bees", "A", at_minute(30, :correct)),
+      ("bees", "A", at_minute(10, :uncompiled)),
     ],
   )
   if each(false, true) { records.submissions.reverse() }
 
   [ants, bees, cats] = entrants(records) else panic("three teams entered")
-  expect ants.histories == [History { problem: "A", attempts: [attempt(20, :wrong)] }]
+  expect ants.histories == [History { problem: "A", attempts: [at_minute(20, :wrong)] }]
   expect bees.histories == [
     History {
       problem: "A",
-      attempts: [attempt(10, :uncompiled), attempt(30, :wrong), attempt(30, :correct)],
+      attempts: [at_minute(10, :uncompiled), at_minute(30, :wrong), at_minute(30, :correct)],
     },
-    History { problem: "C", attempts: [attempt(5, :correct)] },
+    History { problem: "C", attempts: [at_minute(5, :correct)] },
   ]
   expect cats.histories.is_empty()
 }
 
 fn one_false_acceptance() -> Contest {
-  contest_of(["ants"], [("ants", "A", attempt(10, :falsely_accepted))])
+  contest_of(["ants"], [("ants", "A", at_minute(10, :falsely_accepted))])
 }
 
 test "every announcement after the contest is the same to a team" {
@@ -34,12 +34,12 @@ test "every announcement after the contest is the same to a team" {
   records.submissions[0].announced_at = duration + each(0, 7)
   records.submissions[0].correction_announced_at = each(none, duration + 7, duration + 900)
   expect entrants(records)[0].histories[0].attempts
-    == [Attempt { ..attempt(10, :falsely_accepted), announced_at: duration }]
+    == [Attempt { ..at_minute(10, :falsely_accepted), announced_at: duration }]
 }
 
 test "the time of a correction that changed nothing is ignored" {
-  records = contest_of(["ants"], [("ants", "A", attempt(10, :wrong, told: each(5, 50)))])
-  expect entrants(records)[0].histories[0].attempts == [attempt(10, :wrong)]
+  records = contest_of(["ants"], [("ants", "A", at_minute(10, :wrong, told_minute: each(5, 50)))])
+  expect entrants(records)[0].histories[0].attempts == [at_minute(10, :wrong)]
 }
 
 test "a repeated name or id is refused" {

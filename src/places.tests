@@ -1,12 +1,14 @@
 import ./contest { Ruling }
-import ./helpers { Fate, attempt, contest_of, judged, limit_on, one_place_each, solving_in_turn }
+import ./helpers {
+  Fate, at_minute, at_second, contest_of, limit_on, one_place_each, solving_in_turn,
+}
 import ../rejudge { revise }
 
 // Each team makes one submission, on A.
 fn qualifier(places: Size, log: [(Str, Int, Fate)], invited: [Str] = []) -> Contest {
   var records = contest_of(
     log.map(row => row.0),
-    log.map(((team, minute, fate)) => (team, "A", attempt(minute, fate))),
+    log.map(((team, minute, fate)) => (team, "A", at_minute(minute, fate))),
   )
   records.places = places
   for edit team in records.teams { team.has_confirmed_invitation = invited.has(team.name) }
@@ -90,7 +92,7 @@ test "places that hang on a ruling are provisional until it's made" {
 test "a team's own open case can't make its place provisional" {
   records = contest_of(
     ["ants"],
-    [("ants", "A", attempt(10, :correct)), ("ants", "B", attempt(20, :falsely_accepted))],
+    [("ants", "A", at_minute(10, :correct)), ("ants", "B", at_minute(20, :falsely_accepted))],
   )
   expect awarded(records) == "ants qualified"
 }
@@ -122,10 +124,10 @@ test "all the teams that tie for the last place on the corrected verdicts are en
   var records = contest_of(
     ["Ants", "Bees", "Cats", "Dogs"],
     [
-      ("Ants", "A", judged(600, :falsely_accepted)),
-      ("Bees", "A", judged(1800, :correct)),
-      ("Cats", "A", judged(1830, :correct)),
-      ("Dogs", "A", judged(2400, :correct)),
+      ("Ants", "A", at_second(600, :falsely_accepted)),
+      ("Bees", "A", at_second(1800, :correct)),
+      ("Cats", "A", at_second(1830, :correct)),
+      ("Dogs", "A", at_second(2400, :correct)),
     ],
   )
   records.policy.if_stopped_work = :uphold
@@ -139,9 +141,9 @@ test "a team is only entitled if it has enough correct solves" {
   var records = contest_of(
     ["Ants", "Bees"],
     [
-      ("Ants", "A", judged(600, :correct)),
-      ("Ants", "B", judged(1200, :falsely_accepted)),
-      ("Bees", "A", judged(300, :correct)),
+      ("Ants", "A", at_second(600, :correct)),
+      ("Ants", "B", at_second(1200, :falsely_accepted)),
+      ("Bees", "A", at_second(300, :correct)),
     ],
   )
   records.policy = contest.Policy { if_stopped_work: :uphold, min_solved: 2 }
@@ -324,10 +326,10 @@ test "teams that share a case are provisional, though any ruling moves them toge
   var records = contest_of(
     ["Ants", "Bees"],
     [
-      ("Ants", "A", judged(600, :correct)),
-      ("Bees", "A", judged(600, :correct)),
-      ("Ants", "B", judged(1200, :falsely_accepted)),
-      ("Bees", "B", judged(1200, :falsely_accepted)),
+      ("Ants", "A", at_second(600, :correct)),
+      ("Bees", "A", at_second(600, :correct)),
+      ("Ants", "B", at_second(1200, :falsely_accepted)),
+      ("Bees", "B", at_second(1200, :falsely_accepted)),
     ],
   )
   one_for_a_tie = ExtraPlaces { for_ties: 1, for_invitations: 0, for_remedies: 0, at_most: 1 }

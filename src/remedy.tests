@@ -1,4 +1,4 @@
-import ./helpers { attempt, contest_of, history_of, judged, policy }
+import ./helpers { at_minute, at_second, contest_of, history_of, policy }
 
 fn remedy_of(attempts: [Attempt], chosen: Policy = policy) -> Remedy {
   remedy_for(history_of(attempts), Contest { ..contest_of([], []), policy: chosen }, Precedents())
@@ -6,10 +6,10 @@ fn remedy_of(attempts: [Attempt], chosen: Policy = policy) -> Remedy {
 
 test "a solve costs its minute and a charge for each earlier rejection" {
   attempts = [
-    attempt(5, :wrong),
-    attempt(6, :uncompiled),
-    attempt(7, :wrong),
-    attempt(30, :correct),
+    at_minute(5, :wrong),
+    at_minute(6, :uncompiled),
+    at_minute(7, :wrong),
+    at_minute(30, :correct),
   ]
   remedy = remedy_of(attempts)
   expect remedy.solve == Solve { minute: 30, penalty: 70, refunded_minutes: 0 }
@@ -19,22 +19,22 @@ test "a solve costs its minute and a charge for each earlier rejection" {
 }
 
 test "a part of a minute isn't charged" {
-  late = Attempt { ..attempt(3, :correct), submitted_at: 179 }
+  late = Attempt { ..at_minute(3, :correct), submitted_at: 179 }
   expect remedy_of([late]).solve == Solve { minute: 2, penalty: 2, refunded_minutes: 0 }
 }
 
 test "an unsolved problem costs nothing" {
-  expect remedy_of([attempt(5, :wrong)]).solve is none
+  expect remedy_of([at_minute(5, :wrong)]).solve is none
   expect remedy_of([]).solve is none
 }
 
 test "the retries after a wrongful rejection are disregarded" {
   remedy = remedy_of([
-    attempt(10, :wrong),
-    attempt(20, :wrongly_rejected),
-    attempt(30, :wrong),
-    attempt(40, :wrongly_rejected),
-    attempt(50, :correct),
+    at_minute(10, :wrong),
+    at_minute(20, :wrongly_rejected),
+    at_minute(30, :wrong),
+    at_minute(40, :wrongly_rejected),
+    at_minute(50, :correct),
   ])
   expect remedy.original_solve == Solve { minute: 50, penalty: 130, refunded_minutes: 0 }
   expect remedy.solve == Solve { minute: 20, penalty: 40, refunded_minutes: 0 }
@@ -42,14 +42,14 @@ test "the retries after a wrongful rejection are disregarded" {
 }
 
 test "a wrongful rejection after an acceptance needs no remedy" {
-  remedy = remedy_of([attempt(10, :correct), attempt(20, :wrongly_rejected)])
+  remedy = remedy_of([at_minute(10, :correct), at_minute(20, :wrongly_rejected)])
   expect remedy.solve == Solve { minute: 10, penalty: 10, refunded_minutes: 0 }
   expect remedy.wrongful_rejection is none
 }
 
 test "the policy decides a false acceptance that stopped a team" {
   action = each(Action.all)
-  remedy = remedy_of([attempt(5, :wrong), attempt(10, :falsely_accepted)], Policy {
+  remedy = remedy_of([at_minute(5, :wrong), at_minute(10, :falsely_accepted)], Policy {
     if_stopped_work: action,
     if_kept_working: each(Action.all),
   })
@@ -69,7 +69,7 @@ test "the policy decides a false acceptance that stopped a team" {
 
 test "a team that kept working has a rule of its own, and its later solve still counts" {
   action = each(Action.all)
-  remedy = remedy_of([attempt(10, :falsely_accepted), attempt(50, :correct)], Policy {
+  remedy = remedy_of([at_minute(10, :falsely_accepted), at_minute(50, :correct)], Policy {
     if_stopped_work: each(Action.all),
     if_kept_working: action,
   })
@@ -78,19 +78,19 @@ test "a team that kept working has a rule of its own, and its later solve still 
 }
 
 test "fixing the program after a late correction doesn't cost an upheld acceptance" {
-  attempts = [attempt(10, :falsely_accepted, told: 290), attempt(295, :correct)]
+  attempts = [at_minute(10, :falsely_accepted, told_minute: 290), at_minute(295, :correct)]
   expect remedy_of(attempts, Policy { if_stopped_work: :uphold }).solve?.penalty == 10
 }
 
 test "an acceptance is revoked if the team was warned in time or never misled" {
   lenient = Policy { fair_notice: 1800, if_stopped_work: :uphold, if_kept_working: :uphold }
-  remedy = remedy_of([attempt(10, :falsely_accepted, told: each(10, 100))], lenient)
+  remedy = remedy_of([at_minute(10, :falsely_accepted, told_minute: each(10, 100))], lenient)
   expect remedy.solve is none
   expect remedy.false_acceptance?.action == :revoke
 }
 
 test "idle time comes off the later solve if the policy refunds it" {
-  attempts = [attempt(10, :falsely_accepted, told: 100), attempt(115, :correct)]
+  attempts = [at_minute(10, :falsely_accepted, told_minute: 100), at_minute(115, :correct)]
   expect remedy_of(attempts, Policy { fair_notice: 1800 }).solve
     == Solve { minute: 115, penalty: 135, refunded_minutes: 0 }
   expect remedy_of(attempts, Policy { fair_notice: 1800, refunds_idle_time: true }).solve
@@ -100,7 +100,10 @@ test "idle time comes off the later solve if the policy refunds it" {
 test "the refunded minutes are the whole minutes that the solve moved by" {
   (idle, solved_at, minute, refunded_minutes) =
     each((59, 1259, 20, 0), (1, 1200, 19, 1), (61, 1200, 18, 2))
-  attempts = [judged(600, :falsely_accepted, told: 630 + idle), judged(solved_at, :correct)]
+  attempts = [
+    at_second(600, :falsely_accepted, told_second: 630 + idle),
+    at_second(solved_at, :correct),
+  ]
   remedy = remedy_of(attempts, Policy { refunds_idle_time: true })
   expect remedy.solve == Solve { minute, penalty: minute + 20, refunded_minutes }
   expect remedy.original_solve?.refunded_minutes == 0
@@ -115,35 +118,39 @@ fn fixed_at(minute: Size, penalty: Int, added_minutes: Size) -> Solve {
 }
 
 test "an upheld acceptance counts after the time for a fix, and its charges stay as they are" {
-  accepted = judged(3600, :falsely_accepted)
+  accepted = at_second(3600, :falsely_accepted)
   expect remedy_of([accepted], upholding(30)).solve == fixed_at(90, 90, 30)
   expect remedy_of([accepted], upholding(30)).original_solve == fixed_at(60, 60, 0)
   expect remedy_of([accepted], upholding(0)).solve == fixed_at(60, 60, 0)
-  expect remedy_of([judged(1800, :wrong), accepted], upholding(30)).solve == fixed_at(90, 110, 30)
-  expect remedy_of([accepted, judged(4200, :wrong)], upholding(20)).solve == fixed_at(80, 80, 20)
+  expect remedy_of([at_second(1800, :wrong), accepted], upholding(30)).solve
+    == fixed_at(90, 110, 30)
+  expect remedy_of([accepted, at_second(4200, :wrong)], upholding(20)).solve == fixed_at(80, 80, 20)
 }
 
 test "a correct program needs no fix" {
-  expect remedy_of([judged(4800, each(:correct, :wrongly_rejected))], upholding(30)).solve
+  expect remedy_of([at_second(4800, each(:correct, :wrongly_rejected))], upholding(30)).solve
     == fixed_at(80, 80, 0)
 }
 
 test "a fix ends by the contest's last minute" {
   (second, fix_minutes, added) = each((17_400, 30, 9), (17_950, 30, 0), (3600, 65_535, 239))
-  expect remedy_of([judged(second, :falsely_accepted)], upholding(u16(fix_minutes))).solve
+  expect remedy_of([at_second(second, :falsely_accepted)], upholding(u16(fix_minutes))).solve
     == fixed_at(299, 299, added)
 }
 
 test "the contest's last minute is that of its last second" {
   (duration, last) = each((1, 0), (60, 0), (61, 1), (119, 1), (120, 1), (0xffff_ffff, 65_535))
   records = Contest { ..contest_of([], []), duration, policy: upholding(65_535) }
-  accepted = Attempt { ..attempt(0, :falsely_accepted), correction_announced_at: duration }
+  accepted = Attempt { ..at_minute(0, :falsely_accepted), correction_announced_at: duration }
   expect remedy_for(history_of([accepted]), records, Precedents()).solve
     == fixed_at(last, last, last)
 }
 
 test "the time for a fix is added after the refund" {
-  attempts = [judged(3600, :falsely_accepted, told: 5430), judged(7200, :falsely_accepted)]
+  attempts = [
+    at_second(3600, :falsely_accepted, told_second: 5430),
+    at_second(7200, :falsely_accepted),
+  ]
   chosen = Policy { ..upholding(15), fair_notice: 3600, refunds_idle_time: true }
   expect remedy_of(attempts, chosen).solve
     == Solve { minute: 105, penalty: 125, refunded_minutes: 30, added_minutes: 15 }
@@ -153,13 +160,16 @@ test "the time for a fix is added after the refund" {
 
 test "a fix ends by the minute when the team sent a correct program" {
   (fix_minutes, added) = each((9, 9), (10, 10), (11, 10), (30, 10), (65_535, 10))
-  attempts = [judged(3600, :falsely_accepted), judged(4259, each(:correct, :wrongly_rejected))]
+  attempts = [
+    at_second(3600, :falsely_accepted),
+    at_second(4259, each(:correct, :wrongly_rejected)),
+  ]
   expect remedy_of(attempts, upholding(u16(fix_minutes))).solve
     == fixed_at(60 + added, 60 + added, added)
 }
 
 test "a refunded correct program counts instead just when the fix would leave the team worse off" {
-  attempts = [attempt(10, :falsely_accepted, told: 100), attempt(115, :correct)]
+  attempts = [at_minute(10, :falsely_accepted, told_minute: 100), at_minute(115, :correct)]
   refunding = Policy { ..upholding(34), refunds_idle_time: true }
   expect remedy_of(attempts, refunding).solve == fixed_at(44, 44, 34)
 

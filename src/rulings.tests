@@ -1,5 +1,5 @@
 import ./contest { Decision, Ruling }
-import ./helpers { attempt, contest_of, judged }
+import ./helpers { at_minute, at_second, contest_of }
 import ../rejudge { revise }
 
 // On A, ants and bees have the same history. So would cats, but its acceptance came later.
@@ -7,11 +7,11 @@ fn disputed(rulings: [Ruling]) -> Contest {
   records = contest_of(
     ["ants", "bees", "cats"],
     [
-      ("ants", "A", attempt(10, :falsely_accepted)),
-      ("bees", "A", attempt(10, :falsely_accepted)),
-      ("cats", "A", attempt(11, :falsely_accepted)),
-      ("cats", "B", attempt(10, :falsely_accepted)),
-      ("cats", "C", attempt(20, :correct)),
+      ("ants", "A", at_minute(10, :falsely_accepted)),
+      ("bees", "A", at_minute(10, :falsely_accepted)),
+      ("cats", "A", at_minute(11, :falsely_accepted)),
+      ("cats", "B", at_minute(10, :falsely_accepted)),
+      ("cats", "C", at_minute(20, :correct)),
     ],
   )
   Contest { ..records, rulings: copy rulings }
@@ -42,11 +42,11 @@ test "what follows a correct program doesn't split a case" {
   records = contest_of(
     ["ants", "bees"],
     [
-      ("ants", "A", attempt(10, :falsely_accepted)),
-      ("ants", "A", attempt(20, :correct)),
-      ("bees", "A", attempt(10, :falsely_accepted)),
-      ("bees", "A", attempt(20, :correct)),
-      ("bees", "A", attempt(30, :wrong)),
+      ("ants", "A", at_minute(10, :falsely_accepted)),
+      ("ants", "A", at_minute(20, :correct)),
+      ("bees", "A", at_minute(10, :falsely_accepted)),
+      ("bees", "A", at_minute(20, :correct)),
+      ("bees", "A", at_minute(30, :wrong)),
     ],
   )
   expect case_names(records) == ["A: ants bees"]
@@ -75,9 +75,9 @@ test "a ruling needs a case that was referred" {
 
 test "a false acceptance after a correct program doesn't make a ruling need a time" {
   log: List<(Str, Str, Attempt)> = [
-    ("ants", "A", attempt(10, :falsely_accepted)),
-    ("ants", "A", attempt(20, :correct)),
-    ("ants", "A", attempt(30, :falsely_accepted)),
+    ("ants", "A", at_minute(10, :falsely_accepted)),
+    ("ants", "A", at_minute(20, :correct)),
+    ("ants", "A", at_minute(30, :falsely_accepted)),
   ]
   expect revise(Contest { ..contest_of(["ants"], log), rulings: [on_a("ants", :uphold)] }) succeeds
 }
@@ -93,10 +93,10 @@ test "a ruling's time is checked even if another ruling has settled its history"
 
 test "cases follow the order of the teams, and then of the problems" {
   log: List<(Str, Str, Attempt)> = [
-    ("Ants", "A", judged(600, :falsely_accepted)),
-    ("Ants", "B", judged(1200, :falsely_accepted)),
-    ("Bees", "A", judged(1800, :falsely_accepted)),
-    ("Bees", "B", judged(2400, :falsely_accepted)),
+    ("Ants", "A", at_second(600, :falsely_accepted)),
+    ("Ants", "B", at_second(1200, :falsely_accepted)),
+    ("Bees", "A", at_second(1800, :falsely_accepted)),
+    ("Bees", "B", at_second(2400, :falsely_accepted)),
   ]
   records = Contest { ..contest_of(["Bees", "Ants"], log), problems: ["B", "A"] }
   revision = revise(records)
@@ -115,18 +115,18 @@ fn ants_upheld(attempts: [Attempt], submitted_at: Seconds?) -> Contest {
 }
 
 test "a ruling stands if an edit to the log only changes what its acceptance is worth" {
-  accepted = judged(600, :falsely_accepted)
+  accepted = at_second(600, :falsely_accepted)
   expect revise(ants_upheld([accepted], 600)).standings
       .map(row => (row.team[..], row.score.penalty, row.place))
     == [("Ants", 10, :qualified), ("Bees", 80, :entitled)]
 
-  ants = revise(ants_upheld([judged(300, :wrong), accepted], 600)).standings[0]
+  ants = revise(ants_upheld([at_second(300, :wrong), accepted], 600)).standings[0]
   expect ants.team == "Ants"
   expect ants.remedies[0].solve == Solve { minute: 10, penalty: 30, refunded_minutes: 0 }
 }
 
 test "a ruling only follows an acceptance that was moved if it gives no time" {
-  moved = judged(900, :falsely_accepted)
+  moved = at_second(900, :falsely_accepted)
   expect revise(ants_upheld([moved], 600)) fails :ruling_has_wrong_time("Ants", "A", 900)
 
   ants = revise(ants_upheld([moved], none)).standings[0]

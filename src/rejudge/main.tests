@@ -2,7 +2,7 @@
 import random
 import rejudge { Contest, Revision }
 import server/scenarios { CommandResult, run_command, start_command }
-import ../helpers { attempt, contest_of, judged }
+import ../helpers { at_minute, at_second, contest_of }
 import ../model
 
 const readme: [u8] = embed "../../README.md"
@@ -12,9 +12,9 @@ fn small_contest() -> Contest {
   contest_of(
     ["ants", "bees"],
     [
-      ("ants", "A", attempt(40, :correct)),
-      ("bees", "A", attempt(10, :wrongly_rejected)),
-      ("bees", "A", attempt(20, :wrong)),
+      ("ants", "A", at_minute(40, :correct)),
+      ("bees", "A", at_minute(10, :wrongly_rejected)),
+      ("bees", "A", at_minute(20, :wrong)),
     ],
   )
 }
@@ -193,19 +193,19 @@ fn results_of(input: Str) -> List<Text> {
 
 test "a ruling exits with 1 once its case names another acceptance" with scenarios {
   with_tool(() => {
-    expect results_of(upholding(helpers.falsely_accepted_twice(told: 9000), 15_000))
+    expect results_of(upholding(helpers.falsely_accepted_twice(told_second: 9000), 15_000))
       == ["Bees 80 80 qualified", "Ants 250 270 no_place"]
 
-    mended = helpers.falsely_accepted_twice(told: 14_500)
+    mended = helpers.falsely_accepted_twice(told_second: 14_500)
     expect_refusal(upholding(mended, 15_000), [`"Ants"`, `"A"`, " 600"])
     expect results_of(upholding(mended, 600)) == ["Ants 10 10 qualified", "Bees 80 80 entitled"]
   })
 }
 
 test "a ruling with no time exits with 1 unless there's just one false acceptance" with scenarios {
-  twice = helpers.falsely_accepted_twice(told: 9000)
+  twice = helpers.falsely_accepted_twice(told_second: 9000)
   once = Contest {
-    ..helpers.ants_against_bees([judged(600, :falsely_accepted)]),
+    ..helpers.ants_against_bees([at_second(600, :falsely_accepted)]),
     policy: twice.policy,
   }
 
@@ -255,7 +255,7 @@ test "the example prints what README.md shows, and its ruling settles the case" 
 test "a second spelling in a submission or a ruling is just an unknown name" with scenarios {
   valid = contest_of(
     ["Ants", "Bees"],
-    [("Ants", "A", judged(600, :falsely_accepted)), ("Bees", "A", judged(4800, :correct))],
+    [("Ants", "A", at_second(600, :falsely_accepted)), ("Bees", "A", at_second(4800, :correct))],
   )
   var in_the_log = copy valid
   in_the_log.submissions[0].team = "Ants "
@@ -272,7 +272,7 @@ test "a fault in the log is given first, then a spelling, a limit and a ruling" 
   with_tool(() => {
     var records = contest_of(
       ["Ants", "Bees"],
-      [("Ants", "A", judged(600, :correct)), ("Bees", "A", judged(4800, :correct))],
+      [("Ants", "A", at_second(600, :correct)), ("Bees", "A", at_second(4800, :correct))],
     )
     records.submissions[1].id = 1
     records.teams[0].institution = "North"

@@ -1,20 +1,20 @@
 import random
-import ../helpers { attempt, contest_of, judged }
+import ../helpers { at_minute, at_second, contest_of }
 import ../contest
 import ../history
 import ../model
 import ../viewer
 
 test "the report has the standings, and a remedy for each result that changed" {
-  recompiled = history.Attempt { ..attempt(5, :wrong), corrected: :compile_error }
+  recompiled = history.Attempt { ..at_minute(5, :wrong), corrected: :compile_error }
   var records = contest_of(
     ["ants", "bees"],
     [
       ("ants", "A", recompiled),
-      ("ants", "A", attempt(40, :correct)),
-      ("ants", "B", attempt(50, :wrong)),
-      ("bees", "A", attempt(10, :wrongly_rejected)),
-      ("bees", "A", attempt(20, :wrong)),
+      ("ants", "A", at_minute(40, :correct)),
+      ("ants", "B", at_minute(50, :wrong)),
+      ("bees", "A", at_minute(10, :wrongly_rejected)),
+      ("bees", "A", at_minute(20, :wrong)),
     ],
   )
   records.teams[0].has_confirmed_invitation = true
@@ -40,10 +40,10 @@ test "the standings show the last solve, which breaks a tie" {
   records = contest_of(
     ["Ants", "Bees"],
     [
-      ("Ants", "A", judged(600, :correct)),
-      ("Ants", "B", judged(3000, :correct)),
-      ("Bees", "A", judged(1200, :correct)),
-      ("Bees", "B", judged(2400, :correct)),
+      ("Ants", "A", at_second(600, :correct)),
+      ("Ants", "B", at_second(3000, :correct)),
+      ("Bees", "A", at_second(1200, :correct)),
+      ("Bees", "B", at_second(2400, :correct)),
     ],
   )
   expect text(rejudge.revise(records)).starts_with("""
@@ -167,10 +167,10 @@ test "the report says what a false acceptance did to a team, and what became of 
   var records = contest_of(
     ["ants"],
     [
-      ("ants", "A", attempt(10, :falsely_accepted)),
-      ("ants", "B", attempt(20, :falsely_accepted, told: 20)),
-      ("ants", "C", attempt(30, :falsely_accepted)),
-      ("ants", "C", attempt(40, :wrong)),
+      ("ants", "A", at_minute(10, :falsely_accepted)),
+      ("ants", "B", at_minute(20, :falsely_accepted, told_minute: 20)),
+      ("ants", "C", at_minute(30, :falsely_accepted)),
+      ("ants", "C", at_minute(40, :wrong)),
     ],
   )
   records.policy.if_stopped_work = :uphold
@@ -184,11 +184,14 @@ test "the report names the earliest acceptance after which the team stopped" {
   expect text(rejudge.revise(helpers.stopped_by_the_second_acceptance()))
     .contains("  290 min  falsely accepted at 4:10:00, stopped work, idle for 0:49:30: upheld\n")
 
-  in_a_row = [judged(600, :falsely_accepted), judged(900, :falsely_accepted)]
+  in_a_row = [at_second(600, :falsely_accepted), at_second(900, :falsely_accepted)]
   expect text(rejudge.revise(helpers.ants_against_bees(in_a_row)))
     .contains("  35 min  falsely accepted at 0:15:00, stopped work, idle for 4:44:30: upheld\n")
 
-  both_stops = [judged(600, :falsely_accepted, told: 1500), judged(15_000, :falsely_accepted)]
+  both_stops = [
+    at_second(600, :falsely_accepted, told_second: 1500),
+    at_second(15_000, :falsely_accepted),
+  ]
   expect text(rejudge.revise(helpers.ants_against_bees(both_stops)))
     .contains("  10 min  falsely accepted at 0:10:00, stopped work, idle for 1:04:00: upheld\n")
 }
@@ -212,7 +215,7 @@ test "the report says how much time was really added for a fix" {
   expect text(rejudge.revise(records)).contains("  60 min  60 min  {why}\n")
 
   (second, ending) = each((17_400, ": upheld; 9 min added for a fix\n"), (17_950, ": upheld\n"))
-  late = contest_of(["Ants"], [("Ants", "A", judged(second, :falsely_accepted))])
+  late = contest_of(["Ants"], [("Ants", "A", at_second(second, :falsely_accepted))])
   policy = helpers.overtaken_during_a_fix().policy
   expect text(rejudge.revise(contest.Contest { ..late, policy })).contains(ending)
 }
@@ -221,8 +224,8 @@ test "the report gives the time for a fix after a refund" {
   var records = contest_of(
     ["Ants"],
     [
-      ("Ants", "A", judged(3600, :falsely_accepted, told: 5430)),
-      ("Ants", "A", judged(7200, :falsely_accepted)),
+      ("Ants", "A", at_second(3600, :falsely_accepted, told_second: 5430)),
+      ("Ants", "A", at_second(7200, :falsely_accepted)),
     ],
   )
   records.policy = contest.Policy {
@@ -269,9 +272,9 @@ test "the report lists the open cases, and marks what a ruling settled" {
   var records = contest_of(
     ["ants", "bees"],
     [
-      ("ants", "A", attempt(10, :falsely_accepted)),
-      ("bees", "A", attempt(10, :falsely_accepted)),
-      ("bees", "B", attempt(20, :falsely_accepted)),
+      ("ants", "A", at_minute(10, :falsely_accepted)),
+      ("bees", "A", at_minute(10, :falsely_accepted)),
+      ("bees", "B", at_minute(20, :falsely_accepted)),
     ],
   )
   records.rulings.push(contest.Ruling { team: "bees", problem: "B", decision: :uphold })
@@ -379,9 +382,9 @@ const cairo = "القاهرة"
 
 fn with_an_arabic_name(institution: Str?) -> Text {
   log: List<(Str, Str, history.Attempt)> = [
-    (falcons, "A", judged(600, :wrong)),
-    (falcons, "A", judged(1200, :wrongly_rejected)),
-    ("Bees", "A", judged(4800, :correct)),
+    (falcons, "A", at_second(600, :wrong)),
+    (falcons, "A", at_second(1200, :wrongly_rejected)),
+    ("Bees", "A", at_second(4800, :correct)),
   ]
   var records = contest_of([falcons, "Bees"], log)
   records.teams[0].institution = institution
@@ -443,8 +446,8 @@ type Name = List<Piece> where 1 <= it.size <= 4
 // The team and its institution have a row in each table that can show them.
 fn with_every_table(team: Str, institution: Str, problem: Str) -> Text {
   log: List<(Str, Str, history.Attempt)> = [
-    (team, problem, judged(600, :falsely_accepted)),
-    ("Bees", "A", judged(4800, :wrongly_rejected)),
+    (team, problem, at_second(600, :falsely_accepted)),
+    ("Bees", "A", at_second(4800, :wrongly_rejected)),
   ]
   var records = contest_of([team, "Bees"], log)
   records.teams[0] = contest.Team { name: team, has_confirmed_invitation: true, institution }
