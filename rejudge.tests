@@ -1,10 +1,10 @@
 import random
 import ./src/contest { Decision, Ruling, Submission, Verdict }
-import ./src/helpers { ants_against_bees, at_minute, at_second, contest_of }
+import ./src/helpers { ants_against_bees, at_minute, at_second, contest_of, row_of, summary }
 import ./src/model
 
 test "a wrongly rejected team moves up, and every team is ranked" {
-  standings = revise(
+  revision = revise(
     contest_of(
       ["idle", "ants", "bees"],
       [
@@ -15,12 +15,11 @@ test "a wrongly rejected team moves up, and every team is ranked" {
         ("bees", "B", at_minute(70, :correct)),
       ],
     )
-  ).standings
+  )
 
-  expect standings.map(row => "{row.team} {row.original_rank}>{row.rank}")
-    == ["bees 2>1", "ants 1>2", "idle 3>3"]
-  expect standings[0].original_score == Score { solved: 1, penalty: 70, last_solve: 70 }
-  expect standings[0].score == Score { solved: 2, penalty: 80, last_solve: 70 }
+  expect summary(revision, [:original_rank, :rank]) == "bees 2 1, ants 1 2, idle 3 3"
+  expect row_of(revision, "bees").original_score == Score { solved: 1, penalty: 70, last_solve: 70 }
+  expect row_of(revision, "bees").score == Score { solved: 2, penalty: 80, last_solve: 70 }
 }
 
 test "a contest with no teams has no standings" {
@@ -50,10 +49,6 @@ test "the largest times and charges give exact penalties" {
     == Score { solved: 2, penalty: 2 * (minute + 2 * 65_535), last_solve: minute }
 }
 
-fn Revision.row(self, team: Str) -> Standing {
-  @standings.first_where(row => row.team == team) else panic("every team has a standing")
-}
-
 fn ruling_on(open: Case, decision: Decision) -> Ruling {
   submitted_at = open.acceptance.submitted_at
   Ruling { team: open.teams[0], problem: open.problem, submitted_at, decision }
@@ -62,13 +57,11 @@ fn ruling_on(open: Case, decision: Decision) -> Ruling {
 test "the time for a fix can put a team behind one that solved the problem" {
   var records = helpers.overtaken_during_a_fix()
   revision = revise(records)
-  expect revision.standings.map(row => (row.team[..], row.score.penalty, row.place))
-    == [("Bees", 80, :qualified), ("Ants", 90, :no_place)]
+  expect summary(revision, [:penalty, :place]) == "Bees 80 qualified, Ants 90 no_place"
   expect revision.extra_places.total() == 0
 
   records.policy.fix_minutes = 0
-  expect revise(records).standings.map(row => (row.team[..], row.score.penalty, row.place))
-    == [("Ants", 60, :qualified), ("Bees", 80, :entitled)]
+  expect summary(revise(records), [:penalty, :place]) == "Ants 60 qualified, Bees 80 entitled"
 }
 
 test "the time for a fix goes into the last solve, and can make a tie" {
@@ -103,24 +96,21 @@ test "the time for a fix doesn't let a ruling to uphold take a place away" {
   before = revise(records)
   after = revise(Contest { ..records, rulings: [ruling_on(before.cases[0], :uphold)] })
   for revision in [before, after] {
-    expect revision.row("Ants").place is :qualified and not revision.row("Ants").is_provisional
-    expect revision.row("Bees").place is :entitled
+    expect row_of(revision, "Ants").place is :qualified
+      and not row_of(revision, "Ants").is_provisional
+    expect row_of(revision, "Bees").place is :entitled
   }
-}
-
-fn Revision.results(self) -> List<(Text, Int, Place)> {
-  @standings.map(row => (row.team, row.score.penalty, row.place))
 }
 
 test "a late false acceptance doesn't revive one that the team kept working on" {
   revision = revise(helpers.stopped_by_the_second_acceptance())
-  expect revision.results() == [("Bees", 80, :qualified), ("Ants", 290, :no_place)]
-  expect revision.row("Ants").score.last_solve == 250
+  expect summary(revision, [:penalty, :place]) == "Bees 80 qualified, Ants 290 no_place"
+  expect row_of(revision, "Ants").score.last_solve == 250
   expect revision.extra_places.total() == 0
 
   in_a_row =
     ants_against_bees([at_second(600, :falsely_accepted), at_second(900, :falsely_accepted)])
-  expect revise(in_a_row).row("Ants").score == Score { solved: 1, penalty: 35, last_solve: 15 }
+  expect row_of(revise(in_a_row), "Ants").score == Score { solved: 1, penalty: 35, last_solve: 15 }
 }
 
 test "a case is about the acceptance that stopped the team" {
@@ -133,7 +123,7 @@ test "a case is about the acceptance that stopped the team" {
 test "an acceptance that the team kept working on counts if the policy upholds those" {
   var records = helpers.stopped_by_the_second_acceptance()
   records.policy.if_kept_working = :uphold
-  expect revise(records).results() == [("Ants", 10, :qualified), ("Bees", 80, :entitled)]
+  expect summary(revise(records), [:penalty, :place]) == "Ants 10 qualified, Bees 80 entitled"
 }
 
 test "the reader keeps every field, and refuses a misspelling of any one" {
@@ -296,7 +286,7 @@ test "more time for a fix only makes upheld acceptances later" (seed: u64) {
     expect after.cases.map(open => (open.problem, open.teams, open.solve_if_revoked))
       == before.cases.map(open => (open.problem, open.teams, open.solve_if_revoked))
     for was in before.standings {
-      now = after.row(was.team)
+      now = row_of(after, was.team)
       expect now.remedies.map(untimed) == was.remedies.map(untimed)
       expect now.corrected_rank == was.corrected_rank and now.original_rank == was.original_rank
       expect not now.score.beats(was.score)
@@ -326,8 +316,8 @@ test "a rejudge that changes no verdict changes nothing" (seed: u64) {
     before = revise(Contest { ..records, submissions: unchanged })
     expect before.cases.is_empty()
     for row in revise(records).standings {
-      expect before.row(row.team).score == row.original_score
-      expect before.row(row.team).rank == row.original_rank
+      expect row_of(before, row.team).score == row.original_score
+      expect row_of(before, row.team).rank == row.original_rank
     }
   })
 }
@@ -337,8 +327,8 @@ test "whoever would have qualified on correct tests has a place" (seed: u64) {
     never_faulty = records.submissions.map(each => Submission { ..each, original: each.corrected })
     revision = revise(with_some_rulings(records, edit rng))
     for row in revise(Contest { ..records, submissions: never_faulty }).standings {
-      expect revision.row(row.team).corrected_rank == row.rank
-      if row.place is :qualified { expect revision.row(row.team).place is not :no_place }
+      expect row_of(revision, row.team).corrected_rank == row.rank
+      if row.place is :qualified { expect row_of(revision, row.team).place is not :no_place }
     }
   })
 }
@@ -371,11 +361,11 @@ test "any mix of rulings treats twins alike, and moves only provisional places" 
     after = revise(Contest { ..records, rulings: decided })
 
     expect after.cases.is_empty() and not after.standings.any(row => row.is_provisional)
-    expect after.row("ants").remedies == after.row("dogs").remedies
-    expect after.row("ants").rank == after.row("dogs").rank
+    expect row_of(after, "ants").remedies == row_of(after, "dogs").remedies
+    expect row_of(after, "ants").rank == row_of(after, "dogs").rank
     for row in before.standings {
-      expect row.is_provisional or after.row(row.team).place == row.place
-      expect not row.score.beats(after.row(row.team).score)
+      expect row.is_provisional or row_of(after, row.team).place == row.place
+      expect not row.score.beats(row_of(after, row.team).score)
     }
   })
 }
@@ -478,9 +468,9 @@ test "time lost on needless retries isn't made up on another problem" {
   ]
   policy = Policy { refunds_idle_time: true }
   revision = revise(Contest { ..contest_of(["Ants", "Bees"], log), policy })
-  expect revision.results() == [("Bees", 100, :qualified), ("Ants", 160, :no_place)]
+  expect summary(revision, [:penalty, :place]) == "Bees 100 qualified, Ants 160 no_place"
 
-  ants = revision.row("Ants")
+  ants = row_of(revision, "Ants")
   expect ants.original_score.penalty == 310
   expect ants.remedies[0].solve == Solve { minute: 10, penalty: 10, refunded_minutes: 0 }
   expect ants.remedies[0].wrongful_rejection?.needless_retries == 2

@@ -1,6 +1,8 @@
-// Builders that the tests share. A contest lasts five hours.
+// What the tests share: builders, a summary of the standings, and some small contests. A contest
+// lasts five hours.
 import ./contest { Contest, InstitutionLimit, Policy, Submission, Team, Verdict }
 import ./history { Attempt, History }
+import ../rejudge { Revision, Standing }
 
 pub const duration = 300 * 60
 pub const policy = Policy {}
@@ -58,6 +60,34 @@ pub fn contest_of(teams: [Str], log: [(Str, Str, Attempt)]) -> Contest {
     submissions,
     policy,
   }
+}
+
+pub type Column = rank | original_rank | corrected_rank | penalty | last_solve | place
+
+// Each team's name and these columns, best first, as in "Bees 80 qualified, Ants 90 no_place".
+// A provisional place ends in a question mark.
+pub fn summary(revision: Revision, columns: [Column] = [:place]) -> Text {
+  revision.standings
+    .map(row => "{row.team} {columns.map(each => cell(row, each)).join(" ")}")
+    .join(", ")
+}
+
+fn cell(row: Standing, column: Column) -> Text {
+  match column {
+    :rank => "{row.rank}"
+    :original_rank => "{row.original_rank}"
+    :corrected_rank => "{row.corrected_rank}"
+    :penalty => "{row.score.penalty}"
+    :last_solve => "{row.score.last_solve}"
+    :place => {
+      passed_over = if row.is_passed_over { " (passed over)" } else { "" }
+      "{row.place.name}{passed_over}{if row.is_provisional { "?" } else { "" }}"
+    }
+  }
+}
+
+pub fn row_of(revision: Revision, team: Str) -> Standing {
+  revision.standings.first_where(row => row.team == team) else panic("every team has a standing")
 }
 
 // Cats are second for two places on both sets of tests, and third once Ants' acceptance is upheld.

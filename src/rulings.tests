@@ -1,5 +1,5 @@
 import ./contest { Decision, Ruling }
-import ./helpers { at_minute, at_second, contest_of }
+import ./helpers { at_minute, at_second, contest_of, row_of, summary }
 import ../rejudge { revise }
 
 // On A, ants and bees have the same history. So would cats, but its acceptance came later.
@@ -102,7 +102,7 @@ test "cases follow the order of the teams, and then of the problems" {
   revision = revise(records)
   expect case_names(records) == ["B: Bees", "A: Bees", "B: Ants", "A: Ants"]
   expect revision.cases.map(open => open.acceptance.solve_if_upheld.penalty) == [40, 30, 20, 10]
-  expect revision.standings.map(row => (row.team[..], row.rank)) == [("Bees", 1), ("Ants", 1)]
+  expect summary(revision, [:rank]) == "Bees 1, Ants 1"
 }
 
 // Ants make these attempts, and a ruling that gives this time upholds their case.
@@ -116,12 +116,10 @@ fn ants_upheld(attempts: [Attempt], submitted_at: Seconds?) -> Contest {
 
 test "a ruling stands if an edit to the log only changes what its acceptance is worth" {
   accepted = at_second(600, :falsely_accepted)
-  expect revise(ants_upheld([accepted], 600)).standings
-      .map(row => (row.team[..], row.score.penalty, row.place))
-    == [("Ants", 10, :qualified), ("Bees", 80, :entitled)]
+  expect summary(revise(ants_upheld([accepted], 600)), [:penalty, :place])
+    == "Ants 10 qualified, Bees 80 entitled"
 
-  ants = revise(ants_upheld([at_second(300, :wrong), accepted], 600)).standings[0]
-  expect ants.team == "Ants"
+  ants = row_of(revise(ants_upheld([at_second(300, :wrong), accepted], 600)), "Ants")
   expect ants.remedies[0].solve == Solve { minute: 10, penalty: 30, refunded_minutes: 0 }
 }
 
@@ -129,6 +127,6 @@ test "a ruling only follows an acceptance that was moved if it gives no time" {
   moved = at_second(900, :falsely_accepted)
   expect revise(ants_upheld([moved], 600)) fails :ruling_has_wrong_time("Ants", "A", 900)
 
-  ants = revise(ants_upheld([moved], none)).standings[0]
-  expect ants.team == "Ants" and ants.score.penalty == 15
+  ants = row_of(revise(ants_upheld([moved], none)), "Ants")
+  expect ants.score.penalty == 15
 }

@@ -1,4 +1,4 @@
-import ./helpers { contest_of, limit_on, two_from_the_north }
+import ./helpers { contest_of, limit_on, summary, two_from_the_north }
 import ../rejudge { revise }
 
 test "a refusal says what kind of name it is, and has its spellings in order" {
@@ -20,7 +20,6 @@ test "names of different kinds aren't compared" {
 
 test "an institution's name may be a single space" {
   records = helpers.solving_in_turn([("Ants", " "), ("Bees", " ")])
-  expect revise(Contest { ..records, places_per_institution: 1 }).standings
-      .map(row => (row.team[..], row.place, row.is_passed_over))
-    == [("Ants", :qualified, false), ("Bees", :no_place, true)]
+  expect summary(revise(Contest { ..records, places_per_institution: 1 }))
+    == "Ants qualified, Bees no_place (passed over)"
 }

@@ -2,7 +2,7 @@
 import random
 import rejudge { Contest, Revision }
 import server/scenarios { CommandResult, run_command, start_command }
-import ../helpers { at_minute, at_second, contest_of }
+import ../helpers { at_minute, at_second, contest_of, summary }
 import ../model
 
 const readme: [u8] = embed "../../README.md"
@@ -165,14 +165,12 @@ test "two spellings of a team or of a problem exit with 1, and both are quoted" 
 }
 
 test "names are otherwise compared exactly" {
-  same = rejudge.revise(from_institutions("North ", "North ")).standings
-  expect same.map(row => (row.place, row.is_passed_over))
-    == [(:qualified, false), (:no_place, true), (:qualified, false)]
+  expect summary(rejudge.revise(from_institutions("North ", "North ")))
+    == "Ants qualified, Bees no_place (passed over), Cats qualified"
 
   other = each("north", "No rth", "\u{ff2e}orth", "North\u{200b}")
-  apart = rejudge.revise(from_institutions("North", other)).standings
-  expect apart.map(row => (row.place, row.is_passed_over))
-    == [(:qualified, false), (:qualified, false), (:no_place, false)]
+  expect summary(rejudge.revise(from_institutions("North", other)))
+    == "Ants qualified, Bees qualified, Cats no_place"
 }
 
 // The records as JSON, with a ruling that upholds Ants' case and gives this time, if any.
@@ -182,23 +180,24 @@ fn upholding(records: Contest, time: Int?) -> Text {
   json.encode(records).replace(`"rulings":[]`, "\"rulings\":[{ruling}]")
 }
 
-// Each team's name, last solve, penalty and place.
-fn results_of(input: Str) -> List<Text> {
+// The revision that the command prints for these records.
+fn revision_of(input: Str) -> Revision {
   printed = run_command("--json", input: input)
   expect printed.stderr == ""
-  json.decode<Revision>(printed.stdout).standings.map(row => {
-    "{row.team} {row.score.last_solve} {row.score.penalty} {row.place}"
-  })
+  json.decode<Revision>(printed.stdout)
 }
 
 test "a ruling exits with 1 once its case names another acceptance" with scenarios {
   with_tool(() => {
-    expect results_of(upholding(helpers.falsely_accepted_twice(told_second: 9000), 15_000))
-      == ["Bees 80 80 qualified", "Ants 250 270 no_place"]
+    expect summary(
+      revision_of(upholding(helpers.falsely_accepted_twice(told_second: 9000), 15_000)),
+      [:last_solve, :penalty, :place],
+    ) == "Bees 80 80 qualified, Ants 250 270 no_place"
 
     mended = helpers.falsely_accepted_twice(told_second: 14_500)
     expect_refusal(upholding(mended, 15_000), [`"Ants"`, `"A"`, " 600"])
-    expect results_of(upholding(mended, 600)) == ["Ants 10 10 qualified", "Bees 80 80 entitled"]
+    expect summary(revision_of(upholding(mended, 600)), [:last_solve, :penalty, :place])
+      == "Ants 10 10 qualified, Bees 80 80 entitled"
   })
 }
 
@@ -210,7 +209,8 @@ test "a ruling with no time exits with 1 unless there's just one false acceptanc
   }
 
   with_tool(() => {
-    expect results_of(upholding(once, none)) == ["Ants 10 10 qualified", "Bees 80 80 entitled"]
+    expect summary(revision_of(upholding(once, none)), [:last_solve, :penalty, :place])
+      == "Ants 10 10 qualified, Bees 80 80 entitled"
     expect_refusal(upholding(twice, none), [`"Ants"`, `"A"`, " 15000"])
   })
 }
