@@ -1,6 +1,8 @@
-import random
 import ./src/contest { Decision, Ruling, Submission, Verdict }
-import ./src/helpers { ants_against_bees, at_minute, at_second, contest_of, row_of, summary }
+import ./src/generators { for_random_and_crowded_contests, for_random_contests, with_some_rulings }
+import ./src/helpers {
+  ants_against_bees, at_minute, at_second, contest_of, row_of, ruling_on, summary,
+}
 import ./src/model
 
 test "a wrongly rejected team moves up, and every team is ranked" {
@@ -47,11 +49,6 @@ test "the largest times and charges give exact penalties" {
   minute = 71_582_788
   expect revision.standings[0].score
     == Score { solved: 2, penalty: 2 * (minute + 2 * 65_535), last_solve: minute }
-}
-
-fn ruling_on(open: Case, decision: Decision) -> Ruling {
-  submitted_at = open.acceptance.submitted_at
-  Ruling { team: open.teams[0], problem: open.problem, submitted_at, decision }
 }
 
 test "the time for a fix can put a team behind one that solved the problem" {
@@ -142,35 +139,6 @@ test "the reader keeps every field, and refuses a misspelling of any one" {
   }
 }
 
-fn for_random_contests(seed: u64, check: fn(Contest, edit random.Rng)) {
-  var rng = random.new(seed)
-  for _ in 0..10 {
-    records = model.random_contest(edit rng)
-    check(records, edit rng)
-  }
-}
-
-fn for_random_and_crowded_contests(seed: u64, check: fn(Contest, edit random.Rng)) {
-  for_random_contests(seed, check)
-  var rng = random.new(seed)
-  for _ in 0..5 {
-    records = model.crowded_contest(edit rng)
-    check(records, edit rng)
-  }
-}
-
-// Each case is upheld, revoked or left open by itself, in the name of any team that shares it.
-fn with_some_rulings(records: Contest, edit rng: random.Rng) -> Contest {
-  var ruled = copy records
-  for open in revise(records).cases {
-    decision = Decision.all.get(rng.below(3)) else continue
-    team = open.teams[rng.below(open.teams.size)]
-    ruled.rulings.push(Ruling { ..ruling_on(open, decision), team })
-  }
-
-  ruled
-}
-
 test "the revision agrees with a plain model, before and after rulings" (seed: u64) {
   for_random_and_crowded_contests(seed, (records, rng) => {
     partly_ruled = with_some_rulings(records, edit rng)
@@ -202,78 +170,6 @@ test "a ruling is accepted just when it can only mean its case's acceptance" (se
       }
     }
   })
-}
-
-test "the random contests reach the situations that the model is there for" {
-  var rng = random.new(1), revisions = List<Revision>(), has_uneven_case = false
-  for _ in 0..2000 {
-    records = model.random_contest(edit rng)
-    for open in revise(records).cases {
-      sent = records.submissions.filter(each => each.problem == open.problem)
-      counts = open.teams.map(team => sent.count(each => each.team == team))
-      if counts.min() != counts.max() { has_uneven_case = true }
-    }
-
-    revisions.push(revise(with_some_rulings(records, edit rng)))
-  }
-
-  // Two teams share a case though they made different numbers of retries on its problem.
-  expect has_uneven_case
-
-  expect revisions.any(each => each.extra_places.for_ties * each.extra_places.for_invitations > 0)
-  expect revisions.any(each => each.extra_places.for_remedies > 0)
-  expect revisions.any(each => each.standings.any(row => row.is_provisional))
-
-  // Rulings go both ways in one contest, while another case is still open.
-  expect revisions.any(each => {
-    remedies = each.standings.flat_map(row => row.remedies)
-    ruled = remedies.filter_map(own => own.false_acceptance).filter(found => found.is_by_ruling)
-    each.cases.size > 0
-      and ruled.any(found => found.action is :uphold)
-      and ruled.any(found => found.action is :revoke)
-  })
-}
-
-test "the crowded contests reach the situations that limits bring" {
-  var rng = random.new(1), revisions = List<Revision>()
-  for _ in 0..2000 { revisions.push(revise(model.crowded_contest(edit rng))) }
-
-  expect revisions.any(each => each.waivers.size > 1)
-  expect revisions.any(each => each.standings.any(row => row.is_passed_over and row.is_provisional))
-  expect revisions.any(each => {
-    0 < each.extra_places.for_remedies < each.standings.count(row => row.place is :entitled)
-  })
-
-  // Only a tie has taken an institution over its limit.
-  expect revisions.any(each => {
-    each.waivers.size > 0 and each.standings.all(row => row.place is :qualified | :no_place)
-  })
-}
-
-test "the random contests reach each way in which a fix can end" {
-  var rng = random.new(1), endings = Set<Text>()
-  for _ in 0..2000 {
-    records = model.random_contest(edit rng)
-    for own in revise(records).standings.flat_map(row => row.remedies) {
-      found = own.false_acceptance else continue
-      if found.action is not :refer { continue }
-      upheld = found.solve_if_upheld
-      endings.add(
-        if upheld.minute + upheld.refunded_minutes - upheld.added_minutes
-            != found.submitted_at / 60 {
-          "a refunded solve is better"
-        } else if upheld.added_minutes == records.policy.fix_minutes {
-          "in full"
-        } else if own.solve is none {
-          "the contest ends"
-        } else {
-          "a correct program is sent"
-        }
-      )
-    }
-  }
-
-  expect endings.size == 4
 }
 
 test "more time for a fix only makes upheld acceptances later" (seed: u64) {

@@ -1,8 +1,8 @@
 // What the tests share: builders, a summary of the standings, and some small contests. A contest
 // lasts five hours.
-import ./contest { Contest, InstitutionLimit, Policy, Submission, Team, Verdict }
+import ./contest { Contest, Decision, InstitutionLimit, Policy, Ruling, Submission, Team, Verdict }
 import ./history { Attempt, History }
-import ../rejudge { Revision, Standing }
+import ../rejudge { Case, Revision, Standing }
 
 pub const duration = 300 * 60
 pub const policy = Policy {}
@@ -60,6 +60,11 @@ pub fn contest_of(teams: [Str], log: [(Str, Str, Attempt)]) -> Contest {
     submissions,
     policy,
   }
+}
+
+pub fn ruling_on(open: Case, decision: Decision) -> Ruling {
+  submitted_at = open.acceptance.submitted_at
+  Ruling { team: open.teams[0], problem: open.problem, submitted_at, decision }
 }
 
 pub type Column = rank | original_rank | corrected_rank | penalty | last_solve | place

@@ -1,132 +1,14 @@
 // A slow, plain model of the rules in README.md, which works straight from the judges' log and
-// uses only the library's types. It also makes the random contests that the two are compared on.
-import random
-import ./contest {
-  Action, Contest, Decision, InstitutionLimit, Policy, Seconds, Submission, Team, Verdict,
-}
+// uses only the library's types. It only suits the contests from generators.tests, as `idle_before`
+// explains.
+import ./contest { Action, Contest, Decision, Seconds, Submission, Verdict }
+import ./generators { tick }
 import ./places { ExtraPlaces, Place, Waiver }
 import ./ranking { Score }
 import ../rejudge { Revision, Standing }
 import ./reliance { Finding }
 import ./remedy { FalseAcceptance, Remedy, Solve, WrongfulRejection }
 import ./rulings { Case }
-
-// Random contests keep their times on a coarse grid, so that events often coincide.
-const tick = 45
-
-pub fn random_contest(edit rng: random.Rng) -> Contest {
-  teams: List<Text> = ["ants", "bees", "cats", "dogs", "eels"]
-  problems: List<Text> = ["A", "B"]
-  var submissions = List<Submission>()
-  for id in 0..rng.below(16) {
-    submitted_at = tick * rng.below(8)
-    announced_at = submitted_at + tick * rng.below(3)
-    submissions.push(Submission {
-      id,
-      team: teams[rng.below(3)],
-      problem: problems[rng.below(2)],
-      submitted_at,
-      original: [Verdict.accepted, :accepted, :rejected, :compile_error][rng.below(4)],
-      corrected: [Verdict.accepted, :rejected, :rejected, :compile_error][rng.below(4)],
-      announced_at,
-      correction_announced_at: if rng.below(3) == 0 {
-        none
-      } else {
-        announced_at + tick * rng.below(5)
-      },
-    })
-  }
-
-  // Dogs have the same history as ants. Eels have nearly the same as bees, so the two may share a
-  // case on just one problem, or differ only in their retries.
-  twins = submissions.filter(each => each.team == "ants")
-  submissions.append(twins.map(each => Submission { ..each, id: each.id + 100, team: "dogs" }))
-  for each in submissions.filter(one => one.team == "bees") {
-    var near = Submission { ..each, id: each.id + 200, team: "eels" }
-    match rng.below(12) {
-      0 => continue
-      1 => near.submitted_at = tick * rng.below(each.submitted_at / tick + 1)
-      2 => near.original = Verdict.all[rng.below(3)]
-      3 => near.announced_at = each.submitted_at
-      4 => near.correction_announced_at = none
-      else => {}
-    }
-
-    submissions.push(near)
-    if near.corrected is :accepted and rng.below(2) == 0 {
-      submissions.push(Submission { ..near, id: near.id + 100, corrected: :rejected })
-    }
-  }
-
-  rng.shuffle(edit submissions)
-
-  var records = Contest {
-    duration: 8 * tick,
-    places: rng.below(5),
-    problems,
-    teams: teams.map(name => Team { name, has_confirmed_invitation: rng.below(3) == 0 }),
-    submissions,
-    policy: Policy {
-      penalty_minutes: u16(rng.below(3)),
-      fair_notice: if rng.below(3) == 0 { none } else { tick * rng.below(5) },
-      if_stopped_work: Action.all[rng.below(3)],
-      if_kept_working: Action.all[rng.below(3)],
-      refunds_idle_time: rng.below(2) == 0,
-      fix_minutes: u16(rng.below(5)),
-      min_solved: rng.below(3),
-    },
-  }
-
-  if rng.below(4) > 0 { add_institutions(edit records, edit rng) }
-  records
-}
-
-fn add_institutions(edit records: Contest, edit rng: random.Rng) {
-  names: List<Text> = ["North", "North", "South", "West"]
-  for edit team in records.teams { team.institution = names.get(rng.below(5)) }
-  if rng.below(3) > 0 { records.places_per_institution = rng.below(4) }
-  for institution in names[1..] {
-    if rng.below(4) == 0 and records.teams.any(team => team.institution == institution) {
-      records.institution_limits.push(InstitutionLimit { institution, places: rng.below(4) })
-    }
-  }
-
-  rng.shuffle(edit records.institution_limits)
-}
-
-// More teams with simpler histories and many ties, so that limits decide more of the places.
-pub fn crowded_contest(edit rng: random.Rng) -> Contest {
-  var teams = List<Team>(), submissions = List<Submission>()
-  for at in 0..4 + rng.below(8) {
-    teams.push(Team { name: "team {at}", has_confirmed_invitation: rng.below(6) == 0 })
-    submitted_at = tick * rng.below(12)
-    submissions.push(Submission {
-      id: at,
-      team: teams[at].name,
-      problem: "A",
-      submitted_at,
-      original: if rng.below(6) == 0 { :rejected } else { :accepted },
-      corrected: if rng.below(3) == 0 { :rejected } else { :accepted },
-      announced_at: submitted_at,
-    })
-  }
-
-  var records = Contest {
-    duration: 12 * tick,
-    places: rng.below(8),
-    problems: ["A"],
-    teams,
-    submissions,
-    policy: Policy {
-      if_stopped_work: Action.all[rng.below(3)],
-      fix_minutes: u16(rng.below(3)),
-      min_solved: rng.below(2),
-    },
-  }
-
-  add_institutions(edit records, edit rng)
-  records
-}
 
 pub fn revision(records: Contest) -> Revision {
   scores = records.teams.map(team => scores_of(records, team.name))
@@ -451,7 +333,12 @@ fn belief_end(records: Contest, acceptance: Submission) -> Int {
   min(acceptance.correction_announced_at else records.duration, records.duration)
 }
 
+// This only looks at one second in each tick, so it's only right if every time is on the
+// generators' grid.
 fn idle_before(records: Contest, stops: [Submission], time: Int) -> Int {
+  require time % tick == 0
+  require stops.all(stop => stop.announced_at % tick == 0 and belief_end(records, stop) % tick == 0)
+
   var idle = 0
   for now in 0..time by tick {
     if stops.any(stop => stop.announced_at <= now < belief_end(records, stop)) { idle += tick }

@@ -2,6 +2,7 @@
 import random
 import rejudge { Contest, Revision }
 import server/scenarios { CommandResult, run_command, start_command }
+import ../generators
 import ../helpers { at_minute, at_second, contest_of, summary }
 import ../model
 
@@ -79,7 +80,7 @@ test "output from before there were added minutes still reads as a revision" {
 
 test "nothing is lost on the way in or out as JSON" (seed: u64) with scenarios {
   var rng = random.new(seed)
-  records = model.random_contest(edit rng)
+  records = generators.random_contest(edit rng)
   with_tool(() => {
     printed = run_command("--json", input: json.encode(records)).stdout
     expect json.decode<Revision>(printed) == model.revision(records)

@@ -1,4 +1,5 @@
 import random
+import ../generators
 import ../helpers { at_minute, at_second, contest_of }
 import ../contest
 import ../history
@@ -293,7 +294,7 @@ test "the report lists the open cases, and marks what a ruling settled" {
 
 test "the report asks for just enough extra places to seat everyone" (seed: u64) {
   var rng = random.new(seed)
-  records = model.random_contest(edit rng)
+  records = generators.random_contest(edit rng)
   revision = rejudge.revise(records)
   seated = revision.standings.count(row => row.place is not :no_place)
   needed = max(seated - records.places, 0)
@@ -327,7 +328,7 @@ test "the report leaves out no place, mark, false acceptance, refund, fix, case 
   seed: u64,
 ) {
   var rng = random.new(seed)
-  revision = rejudge.revise(model.random_contest(edit rng))
+  revision = rejudge.revise(generators.random_contest(edit rng))
   printed = text(revision)
 
   standings = rows_under("Standings", printed)
