@@ -194,9 +194,7 @@ fn until_correct(log: [Submission]) -> List<Submission> {
 
 // Those that came before the team's first truly correct submission.
 pub fn false_acceptance_times(records: Contest, team: Str, problem: Str) -> List<Seconds> {
-  until_correct(submitted(records, team, problem))
-    .filter(each => each.original is :accepted and each.corrected is not :accepted)
-    .map(each => each.submitted_at)
+  falsely_accepted(until_correct(submitted(records, team, problem))).map(each => each.submitted_at)
 }
 
 fn have_same_history(records: Contest, team: Str, other: Str, problem: Str) -> Bool {
@@ -218,21 +216,45 @@ fn remedy_on(records: Contest, team: Str, problem: Str) -> Remedy {
   whole_log = submitted(records, team, problem)
   log = until_correct(whole_log)
   correct = log.first_where(each => each.corrected is :accepted)
+  acceptance = false_acceptance(records, log, decision_for(records, team, problem))
+  Remedy {
+    problem,
+    original_solve: original_solve(records, whole_log),
+    solve: if acceptance?.action == :uphold {
+      acceptance?.solve_if_upheld
+    } else {
+      correct.map(each => solve_by(records, each, log, stops_in(records, log)))
+    },
+    wrongful_rejection: wrongful_rejection(correct, whole_log.size - log.size),
+    false_acceptance: acceptance,
+  }
+}
 
-  accepted = log.filter(each => each.original is :accepted and each.corrected is not :accepted)
-  believed = accepted.filter(each => {
-    each.announced_at < belief_end(records, each)
-      and not (correct is some(good) and good.submitted_at <= each.announced_at)
+fn decision_for(records: Contest, team: Str, problem: Str) -> Decision? {
+  ruling = records.rulings.first_where(each => {
+    each.problem == problem and have_same_history(records, team, each.team, problem)
   })
 
-  stops = believed.filter(each => {
-    not log.any(other => each.announced_at < other.submitted_at < belief_end(records, each))
-  })
+  ruling?.decision
+}
 
-  unwarned = believed.filter(each => {
-    told = belief_end(records, each)
-    told == records.duration or records.duration - told < (records.policy.fair_notice else 9999)
-  })
+fn original_solve(records: Contest, whole_log: [Submission]) -> Solve? {
+  as_first_judged = whole_log.map(each => Submission { ..each, corrected: each.original })
+  first_accepted = as_first_judged.first_where(each => each.corrected is :accepted)
+  first_accepted.map(each => solve_by(records, each, as_first_judged, []))
+}
+
+fn wrongful_rejection(correct: Submission?, needless_retries: Size) -> WrongfulRejection? {
+  good = try correct
+  if good.original is :accepted { return none }
+  WrongfulRejection { submitted_at: good.submitted_at, needless_retries }
+}
+
+// Here and below, `log` ends at the team's first truly correct submission.
+fn false_acceptance(records: Contest, log: [Submission], decision: Decision?) -> FalseAcceptance? {
+  believed = believed_in(records, log)
+  stops = stops_in(records, log)
+  unwarned = believed.filter(each => not had_fair_notice(records, each))
 
   var finding = Finding.not_misled, action = Action.revoke
   if unwarned.any(each => stops.has(each)) {
@@ -245,12 +267,8 @@ fn remedy_on(records: Contest, team: Str, problem: Str) -> Remedy {
     finding = :warned_in_time
   }
 
-  ruling = records.rulings.first_where(each => {
-    each.problem == problem and have_same_history(records, team, each.team, problem)
-  })
-
-  if ruling is some(made) {
-    action = if made.decision == Decision.uphold { :uphold } else { :revoke }
+  if decision is some(made) {
+    action = if made is :uphold { :uphold } else { :revoke }
   }
 
   // An acceptance that the team kept working on only counts in its own right.
@@ -258,34 +276,38 @@ fn remedy_on(records: Contest, team: Str, problem: Str) -> Remedy {
     finding is :kept_working or stops.has(each) or records.policy.if_kept_working is :uphold
   })
 
-  false_acceptance = (could_count + believed + accepted).first().map(at_issue => FalseAcceptance {
+  (could_count + believed + falsely_accepted(log)).first().map(at_issue => FalseAcceptance {
     submitted_at: at_issue.submitted_at,
     finding,
     idle_seconds: idle_before(records, stops, records.duration),
     action,
-    is_by_ruling: ruling is not none,
+    is_by_ruling: decision is not none,
     solve_if_upheld: solve_after_fix(records, at_issue, log, stops),
   })
+}
 
-  var wrongful_rejection: WrongfulRejection? = none
-  if correct is some(good) and good.original is not :accepted {
-    needless_retries = whole_log.size - log.size
-    wrongful_rejection = WrongfulRejection { submitted_at: good.submitted_at, needless_retries }
-  }
+fn falsely_accepted(log: [Submission]) -> List<Submission> {
+  log.filter(each => each.original is :accepted and each.corrected is not :accepted)
+}
 
-  as_first_judged = whole_log.map(each => Submission { ..each, corrected: each.original })
-  first_accepted = as_first_judged.first_where(each => each.corrected is :accepted)
-  Remedy {
-    problem,
-    original_solve: first_accepted.map(each => solve_by(records, each, as_first_judged, [])),
-    solve: if action is :uphold {
-      could_count.first().map(each => solve_after_fix(records, each, log, stops))
-    } else {
-      correct.map(each => solve_by(records, each, log, stops))
-    },
-    wrongful_rejection,
-    false_acceptance,
-  }
+fn believed_in(records: Contest, log: [Submission]) -> List<Submission> {
+  correct = log.first_where(each => each.corrected is :accepted)
+  falsely_accepted(log).filter(each => {
+    each.announced_at < belief_end(records, each)
+      and not (correct is some(good) and good.submitted_at <= each.announced_at)
+  })
+}
+
+fn stops_in(records: Contest, log: [Submission]) -> List<Submission> {
+  believed_in(records, log).filter(each => {
+    not log.any(other => each.announced_at < other.submitted_at < belief_end(records, each))
+  })
+}
+
+fn had_fair_notice(records: Contest, acceptance: Submission) -> Bool {
+  needed = records.policy.fair_notice else return false
+  told = belief_end(records, acceptance)
+  told < records.duration and records.duration - told >= needed
 }
 
 fn solve_by(
