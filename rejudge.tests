@@ -308,51 +308,6 @@ test "limits change no score, remedy, rank or case" (seed: u64) {
   })
 }
 
-// Each is a different name, with its spellings in NFC and in another form that means the same.
-table Name  | composed: Str  | other: Str {
-  blank     | ""             | ""
-  plain     | "Liege"        | "Liege"
-  lower     | "liege"        | "liege"
-  spaced    | "Lie ge"       | "Lie ge"
-  grave     | "Li\u{e8}ge"   | "Lie\u{300}ge"
-  two_marks | "Li\u{1ec7}ge" | "Lie\u{302}\u{323}ge"
-  hangul    | "\u{d55c}"     | "\u{1112}\u{1161}\u{11ab}"
-  angstrom  | "\u{c5}"       | "\u{212b}"
-}
-
-table Padding | text: Str {
-  nothing     | ""
-  space       | " "
-  several     | " \t\r\n"
-  no_break    | "\u{a0}"
-  wide        | "\u{2003}\u{3000}"
-}
-
-data Spelling { name: Name, is_composed: Bool, before: Padding, after: Padding }
-
-fn Spelling.text(self) -> Text {
-  "{@before.text}{if @is_composed { @name.composed } else { @name.other }}{@after.text}"
-}
-
-test "records are refused just when they spell one name in two ways" (a: Spelling, b: Spelling) {
-  second = Spelling { ..b, name: each(a.name, b.name) }
-  (x, y) = (a.text(), second.text())
-  if x == y or x == "" or y == "" { return }  // Other tests cover repeated and empty names.
-
-  records = each(
-    contest_of([x, "Other", y], []),
-    Contest { ..contest_of([], []), problems: [x, "Other", y] },
-    helpers.solving_in_turn([("Ants", x), ("Bees", none), ("Cats", x), ("Dogs", y)]),
-  )
-  _ = revise(records) catch refusal {
-    expect a.name == second.name
-    expect "{refusal}".contains(json.quote(x)) and "{refusal}".contains(json.quote(y))
-    return
-  }
-
-  expect a.name != second.name
-}
-
 test "time lost on needless retries isn't made up on another problem" {
   log: List<(Str, Str, history.Attempt)> = [
     ("Ants", "A", at_second(600, :wrongly_rejected)),

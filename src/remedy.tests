@@ -109,7 +109,7 @@ test "the refunded minutes are the whole minutes that the solve moved by" {
   expect remedy.original_solve?.refunded_minutes == 0
 }
 
-fn upholding(fix_minutes: u16) -> Policy {
+fn policy_upholding(fix_minutes: u16) -> Policy {
   Policy { if_stopped_work: :uphold, if_kept_working: :uphold, fix_minutes }
 }
 
@@ -119,28 +119,29 @@ fn fixed_at(minute: Size, penalty: Int, added_minutes: Size) -> Solve {
 
 test "an upheld acceptance counts after the time for a fix, and its charges stay as they are" {
   accepted = at_second(3600, :falsely_accepted)
-  expect remedy_of([accepted], upholding(30)).solve == fixed_at(90, 90, 30)
-  expect remedy_of([accepted], upholding(30)).original_solve == fixed_at(60, 60, 0)
-  expect remedy_of([accepted], upholding(0)).solve == fixed_at(60, 60, 0)
-  expect remedy_of([at_second(1800, :wrong), accepted], upholding(30)).solve
+  expect remedy_of([accepted], policy_upholding(30)).solve == fixed_at(90, 90, 30)
+  expect remedy_of([accepted], policy_upholding(30)).original_solve == fixed_at(60, 60, 0)
+  expect remedy_of([accepted], policy_upholding(0)).solve == fixed_at(60, 60, 0)
+  expect remedy_of([at_second(1800, :wrong), accepted], policy_upholding(30)).solve
     == fixed_at(90, 110, 30)
-  expect remedy_of([accepted, at_second(4200, :wrong)], upholding(20)).solve == fixed_at(80, 80, 20)
+  expect remedy_of([accepted, at_second(4200, :wrong)], policy_upholding(20)).solve
+    == fixed_at(80, 80, 20)
 }
 
 test "a correct program needs no fix" {
-  expect remedy_of([at_second(4800, each(:correct, :wrongly_rejected))], upholding(30)).solve
+  expect remedy_of([at_second(4800, each(:correct, :wrongly_rejected))], policy_upholding(30)).solve
     == fixed_at(80, 80, 0)
 }
 
 test "a fix ends by the contest's last minute" {
   (second, fix_minutes, added) = each((17_400, 30, 9), (17_950, 30, 0), (3600, 65_535, 239))
-  expect remedy_of([at_second(second, :falsely_accepted)], upholding(u16(fix_minutes))).solve
+  expect remedy_of([at_second(second, :falsely_accepted)], policy_upholding(u16(fix_minutes))).solve
     == fixed_at(299, 299, added)
 }
 
 test "the contest's last minute is that of its last second" {
   (duration, last) = each((1, 0), (60, 0), (61, 1), (119, 1), (120, 1), (0xffff_ffff, 65_535))
-  records = Contest { ..contest_of([], []), duration, policy: upholding(65_535) }
+  records = Contest { ..contest_of([], []), duration, policy: policy_upholding(65_535) }
   accepted = Attempt { ..at_minute(0, :falsely_accepted), correction_announced_at: duration }
   expect remedy_for(history_of([accepted]), records, Precedents()).solve
     == fixed_at(last, last, last)
@@ -151,7 +152,7 @@ test "the time for a fix is added after the refund" {
     at_second(3600, :falsely_accepted, told_second: 5430),
     at_second(7200, :falsely_accepted),
   ]
-  chosen = Policy { ..upholding(15), fair_notice: 3600, refunds_idle_time: true }
+  chosen = Policy { ..policy_upholding(15), fair_notice: 3600, refunds_idle_time: true }
   expect remedy_of(attempts, chosen).solve
     == Solve { minute: 105, penalty: 125, refunded_minutes: 30, added_minutes: 15 }
   expect remedy_of(attempts, Policy { ..chosen, fix_minutes: 65_535 }).solve
@@ -164,13 +165,13 @@ test "a fix ends by the minute when the team sent a correct program" {
     at_second(3600, :falsely_accepted),
     at_second(4259, each(:correct, :wrongly_rejected)),
   ]
-  expect remedy_of(attempts, upholding(u16(fix_minutes))).solve
+  expect remedy_of(attempts, policy_upholding(u16(fix_minutes))).solve
     == fixed_at(60 + added, 60 + added, added)
 }
 
 test "a refunded correct program counts instead just when the fix would leave the team worse off" {
   attempts = [at_minute(10, :falsely_accepted, told_minute: 100), at_minute(115, :correct)]
-  refunding = Policy { ..upholding(34), refunds_idle_time: true }
+  refunding = Policy { ..policy_upholding(34), refunds_idle_time: true }
   expect remedy_of(attempts, refunding).solve == fixed_at(44, 44, 34)
 
   // With 35 the penalties are level, and the later minute could lose a tie.

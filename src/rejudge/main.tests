@@ -20,8 +20,22 @@ fn small_contest() -> Contest {
   )
 }
 
-fn with_tool(scene: fn()) {
+pub fn with_tool(scene: fn()) {
   scenarios.run(main, autostart: false, files: [("in", json.encode(small_contest()))], scene)
+}
+
+// The command exits with 1 and prints no results, and its reason has each of `parts`.
+pub fn expect_refusal(input: Str, parts: [Str]) {
+  printed = run_command("", input: input)
+  expect printed.exit_code == 1 and printed.stdout == ""
+  for wanted in parts { expect printed.stderr.contains(wanted) }
+}
+
+// The revision that the command prints for these records.
+fn revision_of(input: Str) -> Revision {
+  printed = run_command("--json", input: input)
+  expect printed.stderr == ""
+  json.decode<Revision>(printed.stdout)
 }
 
 test "it prints a report on a file or on standard input" with scenarios {
@@ -97,21 +111,15 @@ test "bad records exit with 1 and say why" with scenarios {
     (`"penalty_minutes":20`, `"penalty_minutes":65536`, "policy.penalty_minutes"),
     ("has_confirmed_invitation", "invited", "line 1: the name at column 79 isn't allowed here"),
   )
-  with_tool(() => {
-    printed = run_command("", input: valid.replace(from, to))
-    expect printed.exit_code == 1 and printed.stdout == ""
-    expect printed.stderr.contains(why)
-  })
+  with_tool(() => expect_refusal(valid.replace(from, to), [why]))
 }
 
 test "a fix_minutes that isn't a whole number from 0 to 65,535 exits with 1" with scenarios {
   valid = json.encode(small_contest())
   value = each("-1", "1.5", "65536", `"30"`, "true", "null")
-  with_tool(() => {
-    printed = run_command("", input: valid.replace(`"fix_minutes":0`, "\"fix_minutes\":{value}"))
-    expect printed.exit_code == 1 and printed.stdout == ""
-    expect printed.stderr.contains("policy.fix_minutes")
-  })
+  with_tool(() => expect_refusal(valid.replace(`"fix_minutes":0`, "\"fix_minutes\":{value}"), [
+    "policy.fix_minutes",
+  ]))
 }
 
 test "bad institutions and limits exit with 1 and say why" with scenarios {
@@ -130,74 +138,28 @@ test "bad institutions and limits exit with 1 and say why" with scenarios {
     (`"places_per_institution":1`, `"places_per_institution":-1`, "places_per_institution"),
     (`"places_per_institution":1`, `"places_per_institution":1.5`, "places_per_institution"),
   )
-  with_tool(() => {
-    printed = run_command("", input: valid.replace(from, to))
-    expect printed.exit_code == 1 and printed.stdout == ""
-    expect printed.stderr.contains(why)
-  })
+  with_tool(() => expect_refusal(valid.replace(from, to), [why]))
 }
 
 fn with_limits(entries: Str) -> Text { "\"institution_limits\":[{entries}]" }
 
-// Ants and Bees are from these institutions, and Cats are from South. Each has one of two places.
-fn from_institutions(of_ants: Str, of_bees: Str) -> Contest {
-  records = helpers.solving_in_turn([("Ants", of_ants), ("Bees", of_bees), ("Cats", "South")])
-  Contest { ..records, places_per_institution: 1 }
-}
-
-fn expect_refusal(input: Str, parts: [Str]) {
-  printed = run_command("", input: input)
-  expect printed.exit_code == 1 and printed.stdout == ""
-  for wanted in parts { expect printed.stderr.contains(wanted) }
-}
-
-test "two spellings of an institution exit with 1, and both are quoted" with scenarios {
-  (first, second) = each(("North", "North "), ("Li\u{e8}ge", "Lie\u{300}ge"))
-  records = Contest { ..from_institutions(first, second), places_per_institution: each(1, none) }
-  with_tool(() => expect_refusal(json.encode(records), ["\"{first}\"", "\"{second}\""]))
-}
-
-test "two spellings of a team or of a problem exit with 1, and both are quoted" with scenarios {
-  with_tool(() => {
-    expect_refusal(json.encode(contest_of(["X", " X"], [])), [`"X"`, `" X"`])
-    records = Contest { ..small_contest(), problems: ["A", "A\u{a0}"] }
-    expect_refusal(json.encode(records), [`"A"`, "\"A\u{a0}\""])
-  })
-}
-
-test "names are otherwise compared exactly" {
-  expect summary(rejudge.revise(from_institutions("North ", "North ")))
-    == "Ants qualified, Bees no_place (passed over), Cats qualified"
-
-  other = each("north", "No rth", "\u{ff2e}orth", "North\u{200b}")
-  expect summary(rejudge.revise(from_institutions("North", other)))
-    == "Ants qualified, Bees qualified, Cats no_place"
-}
-
 // The records as JSON, with a ruling that upholds Ants' case and gives this time, if any.
-fn upholding(records: Contest, time: Int?) -> Text {
+fn json_with_ruling(records: Contest, time: Int?) -> Text {
   field = time.map(second => "\"submitted_at\":{second},") else ""
   ruling = "\{\"team\":\"Ants\",\"problem\":\"A\",{field}\"decision\":\"uphold\"}"
   json.encode(records).replace(`"rulings":[]`, "\"rulings\":[{ruling}]")
 }
 
-// The revision that the command prints for these records.
-fn revision_of(input: Str) -> Revision {
-  printed = run_command("--json", input: input)
-  expect printed.stderr == ""
-  json.decode<Revision>(printed.stdout)
-}
-
 test "a ruling exits with 1 once its case names another acceptance" with scenarios {
   with_tool(() => {
     expect summary(
-      revision_of(upholding(helpers.falsely_accepted_twice(told_second: 9000), 15_000)),
+      revision_of(json_with_ruling(helpers.falsely_accepted_twice(told_second: 9000), 15_000)),
       [:last_solve, :penalty, :place],
     ) == "Bees 80 80 qualified, Ants 250 270 no_place"
 
     mended = helpers.falsely_accepted_twice(told_second: 14_500)
-    expect_refusal(upholding(mended, 15_000), [`"Ants"`, `"A"`, " 600"])
-    expect summary(revision_of(upholding(mended, 600)), [:last_solve, :penalty, :place])
+    expect_refusal(json_with_ruling(mended, 15_000), [`"Ants"`, `"A"`, " 600"])
+    expect summary(revision_of(json_with_ruling(mended, 600)), [:last_solve, :penalty, :place])
       == "Ants 10 10 qualified, Bees 80 80 entitled"
   })
 }
@@ -210,9 +172,9 @@ test "a ruling with no time exits with 1 unless there's just one false acceptanc
   }
 
   with_tool(() => {
-    expect summary(revision_of(upholding(once, none)), [:last_solve, :penalty, :place])
+    expect summary(revision_of(json_with_ruling(once, none)), [:last_solve, :penalty, :place])
       == "Ants 10 10 qualified, Bees 80 80 entitled"
-    expect_refusal(upholding(twice, none), [`"Ants"`, `"A"`, " 15000"])
+    expect_refusal(json_with_ruling(twice, none), [`"Ants"`, `"A"`, " 15000"])
   })
 }
 
@@ -250,22 +212,6 @@ test "the example prints what README.md shows, and its ruling settles the case" 
     expect settled.contains("2  Bees       2      105    80  qualified  rank 1")
     expect settled.contains("3  Ants       2      120   100  protected  rank 2")
     expect settled.contains("Cases needing a ruling: none")
-  })
-}
-
-test "a second spelling in a submission or a ruling is just an unknown name" with scenarios {
-  valid = contest_of(
-    ["Ants", "Bees"],
-    [("Ants", "A", at_second(600, :falsely_accepted)), ("Bees", "A", at_second(4800, :correct))],
-  )
-  var in_the_log = copy valid
-  in_the_log.submissions[0].team = "Ants "
-  ruling = rejudge.Ruling { team: "Ants ", problem: "A", decision: :uphold }
-  with_tool(() => {
-    expect_refusal(json.encode(in_the_log), [`submission 1 is from the unknown team "Ants "`])
-    expect_refusal(json.encode(Contest { ..valid, rulings: [ruling] }), [
-      `the ruling for "Ants " on "A" isn't on a case that was referred`,
-    ])
   })
 }
 
