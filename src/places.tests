@@ -20,6 +20,8 @@ fn waived(records: Contest) -> Text {
   revise(records).waivers.map(each => "{each.institution} {each.limit} {each.places}").join(", ")
 }
 
+// Qualifying, ties and invitations
+
 test "a team that now qualifies gets a place, and the one it displaced keeps its invitation" {
   records = qualifier(
     1,
@@ -62,27 +64,7 @@ test "a team that lost its only solve is protected, in a place that nobody else 
   expect summary(revise(records)) == "bees qualified, ants qualified, cats qualified"
 }
 
-test "places that hang on a ruling are provisional until it's made" {
-  var records = qualifier(2, [
-    ("ants", 10, :correct),
-    ("bees", 20, :falsely_accepted),
-    ("cats", 30, :correct),
-    ("dogs", 40, :falsely_accepted),
-  ])
-  expect summary(revise(records))
-    == "ants qualified, cats qualified?, bees no_place?, dogs no_place"
-
-  records.rulings.push(Ruling { team: "bees", problem: "A", decision: :uphold })
-  expect summary(revise(records)) == "ants qualified, bees qualified, cats entitled, dogs no_place"
-}
-
-test "a team's own open case can't make its place provisional" {
-  records = contest_of(
-    ["ants"],
-    [("ants", "A", at_minute(10, :correct)), ("ants", "B", at_minute(20, :falsely_accepted))],
-  )
-  expect summary(revise(records)) == "ants qualified"
-}
+// Entitlements
 
 test "an upheld acceptance doesn't cost another team its place" {
   var records = helpers.overtaken_by_an_acceptance()
@@ -153,6 +135,50 @@ test "a team is only entitled if it has enough correct solves" {
   expect summary(revise(records), [:rank, :penalty, :corrected_rank]) == "Ants 1 30 2, Bees 2 32 1"
 }
 
+// Provisional places and the ceiling
+
+test "places that hang on a ruling are provisional until it's made" {
+  var records = qualifier(2, [
+    ("ants", 10, :correct),
+    ("bees", 20, :falsely_accepted),
+    ("cats", 30, :correct),
+    ("dogs", 40, :falsely_accepted),
+  ])
+  expect summary(revise(records))
+    == "ants qualified, cats qualified?, bees no_place?, dogs no_place"
+
+  records.rulings.push(Ruling { team: "bees", problem: "A", decision: :uphold })
+  expect summary(revise(records)) == "ants qualified, bees qualified, cats entitled, dogs no_place"
+}
+
+test "a team's own open case can't make its place provisional" {
+  records = contest_of(
+    ["ants"],
+    [("ants", "A", at_minute(10, :correct)), ("ants", "B", at_minute(20, :falsely_accepted))],
+  )
+  expect summary(revise(records)) == "ants qualified"
+}
+
+test "teams that share a case are provisional, though any ruling moves them together" {
+  var records = contest_of(
+    ["Ants", "Bees"],
+    [
+      ("Ants", "A", at_second(600, :correct)),
+      ("Bees", "A", at_second(600, :correct)),
+      ("Ants", "B", at_second(1200, :falsely_accepted)),
+      ("Bees", "B", at_second(1200, :falsely_accepted)),
+    ],
+  )
+  one_for_a_tie = ExtraPlaces { for_ties: 1, for_invitations: 0, for_remedies: 0, at_most: 1 }
+  expect revise(records).cases.map(open => open.teams.join(" ")) == ["Ants Bees"]
+  expect summary(revise(records)) == "Ants qualified?, Bees qualified?"
+  expect revise(records).extra_places == one_for_a_tie
+
+  records.rulings = [Ruling { team: "Ants", problem: "B", decision: each(:uphold, :revoke) }]
+  expect summary(revise(records)) == "Ants qualified, Bees qualified"
+  expect revise(records).extra_places == one_for_a_tie
+}
+
 test "the ceiling allows for a place that a ruling may add" {
   var records = Contest { ..helpers.overtaken_by_an_acceptance(), policy: helpers.policy }
   expect summary(revise(records)) == "Bees qualified, Cats qualified?, Ants no_place?"
@@ -174,6 +200,8 @@ test "a provisional team doesn't raise the ceiling if there's a spare place for 
   expect revise(records).extra_places.at_most == 0
 }
 
+// Institutions' limits and waivers
+
 test "an institution counts against other teams for no more than its limit" {
   expect summary(revise(one_place_each()))
     == "Ants qualified, Bees no_place (passed over), Cats qualified, Dogs no_place"
@@ -181,6 +209,37 @@ test "an institution counts against other teams for no more than its limit" {
   expect revise(one_place_each()).extra_places.total() == 0
   expect summary(revise(helpers.two_from_the_north()))
     == "Ants qualified, Bees qualified, Cats no_place, Dogs no_place"
+}
+
+test "guests take no place, and teams with no institution have no limit" {
+  var records = solving_in_turn([
+    ("Ants", "Guests"),
+    ("Bees", "North"),
+    ("Cats", "North"),
+    ("Dogs", "North"),
+    ("Eels", none),
+    ("Foxes", none),
+  ])
+  records.places = 4
+  records.places_per_institution = 1
+  records.institution_limits = [limit_on("Guests", 0), limit_on("North", 2)]
+  expect summary(revise(records))
+    == "Ants no_place (passed over), Bees qualified, Cats qualified, Dogs no_place (passed over), "
+      + "Eels qualified, Foxes qualified"
+  expect revise(records).standings.map(row => row.rank) == [1, 2, 3, 4, 5, 6]
+  expect waived(records) == ""
+  expect revise(records).extra_places.total() == 0
+}
+
+test "teams that tie for their institution's last place all qualify, and count as one" {
+  var records = one_place_each()
+  records.submissions[1].submitted_at = 600
+  records.submissions[1].announced_at = 630
+  expect summary(revise(records)) == "Ants qualified, Bees qualified, Cats qualified, Dogs no_place"
+  expect revise(records).standings.map(row => row.rank) == [1, 1, 3, 4]
+  expect waived(records) == "North 1 2"
+  expect revise(records).extra_places
+    == ExtraPlaces { for_ties: 1, for_invitations: 0, for_remedies: 0, at_most: 1 }
 }
 
 test "an invitation stands though its institution is full" {
@@ -193,15 +252,17 @@ test "an invitation stands though its institution is full" {
     == ExtraPlaces { for_ties: 0, for_invitations: 1, for_remedies: 0, at_most: 1 }
 }
 
-test "teams that tie for their institution's last place all qualify, and count as one" {
-  var records = one_place_each()
-  records.submissions[1].submitted_at = 600
-  records.submissions[1].announced_at = 630
-  expect summary(revise(records)) == "Ants qualified, Bees qualified, Cats qualified, Dogs no_place"
-  expect revise(records).standings.map(row => row.rank) == [1, 1, 3, 4]
-  expect waived(records) == "North 1 2"
+test "an invitation stands under a limit of 0" {
+  var records = Contest {
+    ..helpers.two_from_the_north(),
+    institution_limits: [limit_on("South", 0)],
+  }
+
+  records.teams[2].has_confirmed_invitation = true
+  expect summary(revise(records)) == "Ants qualified, Bees qualified, Cats protected, Dogs no_place"
+  expect waived(records) == "South 0 1"
   expect revise(records).extra_places
-    == ExtraPlaces { for_ties: 1, for_invitations: 0, for_remedies: 0, at_most: 1 }
+    == ExtraPlaces { for_ties: 0, for_invitations: 1, for_remedies: 0, at_most: 1 }
 }
 
 test "a place that a limit leaves unfilled goes to a protected team, or else an entitled one" {
@@ -226,6 +287,19 @@ test "a place that a limit leaves unfilled goes to a protected team, or else an 
   expect revise(records).extra_places
     == ExtraPlaces { for_ties: 0, for_invitations: 0, for_remedies: 1, at_most: 1 }
 }
+
+test "waivers follow the order of the teams, and not the standings or the limits" {
+  var records = Contest {
+    ..helpers.two_from_the_north(),
+    institution_limits: [limit_on("North", 0), limit_on("West", 0)],
+  }
+
+  for edit team in records.teams { team.has_confirmed_invitation = true }
+  records.teams.reverse()
+  expect waived(records) == "West 0 1, North 0 2"
+}
+
+// Open cases under a limit
 
 test "an open case within an institution marks only the teams that it could move" {
   var records = one_place_each()
@@ -258,50 +332,6 @@ test "a team's own open case can't use up its institution's limit" {
     == "Ants qualified, Bees no_place (passed over), Cats qualified, Dogs no_place"
 }
 
-test "guests take no place, and teams with no institution have no limit" {
-  var records = solving_in_turn([
-    ("Ants", "Guests"),
-    ("Bees", "North"),
-    ("Cats", "North"),
-    ("Dogs", "North"),
-    ("Eels", none),
-    ("Foxes", none),
-  ])
-  records.places = 4
-  records.places_per_institution = 1
-  records.institution_limits = [limit_on("Guests", 0), limit_on("North", 2)]
-  expect summary(revise(records))
-    == "Ants no_place (passed over), Bees qualified, Cats qualified, Dogs no_place (passed over), "
-      + "Eels qualified, Foxes qualified"
-  expect revise(records).standings.map(row => row.rank) == [1, 2, 3, 4, 5, 6]
-  expect waived(records) == ""
-  expect revise(records).extra_places.total() == 0
-}
-
-test "an invitation stands under a limit of 0" {
-  var records = Contest {
-    ..helpers.two_from_the_north(),
-    institution_limits: [limit_on("South", 0)],
-  }
-
-  records.teams[2].has_confirmed_invitation = true
-  expect summary(revise(records)) == "Ants qualified, Bees qualified, Cats protected, Dogs no_place"
-  expect waived(records) == "South 0 1"
-  expect revise(records).extra_places
-    == ExtraPlaces { for_ties: 0, for_invitations: 1, for_remedies: 0, at_most: 1 }
-}
-
-test "waivers follow the order of the teams, and not the standings or the limits" {
-  var records = Contest {
-    ..helpers.two_from_the_north(),
-    institution_limits: [limit_on("North", 0), limit_on("West", 0)],
-  }
-
-  for edit team in records.teams { team.has_confirmed_invitation = true }
-  records.teams.reverse()
-  expect waived(records) == "West 0 1, North 0 2"
-}
-
 test "a ruling can change whether a team is passed over, though it has no mark" {
   var records = solving_in_turn([("Ants", "South"), ("Bees", "North"), ("Cats", "North")])
   records.places_per_institution = 1
@@ -310,24 +340,4 @@ test "a ruling can change whether a team is passed over, though it has no mark" 
 
   records.rulings = [Ruling { team: "Ants", problem: "A", decision: :uphold }]
   expect summary(revise(records)) == "Ants qualified, Bees qualified, Cats no_place"
-}
-
-test "teams that share a case are provisional, though any ruling moves them together" {
-  var records = contest_of(
-    ["Ants", "Bees"],
-    [
-      ("Ants", "A", at_second(600, :correct)),
-      ("Bees", "A", at_second(600, :correct)),
-      ("Ants", "B", at_second(1200, :falsely_accepted)),
-      ("Bees", "B", at_second(1200, :falsely_accepted)),
-    ],
-  )
-  one_for_a_tie = ExtraPlaces { for_ties: 1, for_invitations: 0, for_remedies: 0, at_most: 1 }
-  expect revise(records).cases.map(open => open.teams.join(" ")) == ["Ants Bees"]
-  expect summary(revise(records)) == "Ants qualified?, Bees qualified?"
-  expect revise(records).extra_places == one_for_a_tie
-
-  records.rulings = [Ruling { team: "Ants", problem: "B", decision: each(:uphold, :revoke) }]
-  expect summary(revise(records)) == "Ants qualified, Bees qualified"
-  expect revise(records).extra_places == one_for_a_tie
 }

@@ -1,8 +1,14 @@
-import ./helpers { at_minute, at_second, contest_of, history_of, policy }
+import ./contest { Submission }
+import ./helpers {
+  at_minute, at_second, contest_of, history_of, policy, row_of, ruling_on, summary,
+}
+import ../rejudge { revise }
 
 fn remedy_of(attempts: [Attempt], chosen: Policy = policy) -> Remedy {
   remedy_for(history_of(attempts), Contest { ..contest_of([], []), policy: chosen }, Precedents())
 }
+
+// Solves and penalties
 
 test "a solve costs its minute and a charge for each earlier rejection" {
   attempts = [
@@ -28,6 +34,8 @@ test "an unsolved problem costs nothing" {
   expect remedy_of([]).solve is none
 }
 
+// Wrongful rejections
+
 test "the retries after a wrongful rejection are disregarded" {
   remedy = remedy_of([
     at_minute(10, :wrong),
@@ -46,6 +54,28 @@ test "a wrongful rejection after an acceptance needs no remedy" {
   expect remedy.solve == Solve { minute: 10, penalty: 10, refunded_minutes: 0 }
   expect remedy.wrongful_rejection is none
 }
+
+test "time lost on needless retries isn't made up on another problem" {
+  log: List<(Str, Str, Attempt)> = [
+    ("Ants", "A", at_second(600, :wrongly_rejected)),
+    ("Ants", "A", at_second(3600, :wrong)),
+    ("Ants", "A", at_second(7200, :correct)),
+    ("Ants", "B", at_second(9000, :correct)),
+    ("Bees", "A", at_second(1200, :correct)),
+    ("Bees", "B", at_second(4800, :correct)),
+  ]
+  chosen = Policy { refunds_idle_time: true }
+  revision = revise(Contest { ..contest_of(["Ants", "Bees"], log), policy: chosen })
+  expect summary(revision, [:penalty, :place]) == "Bees 100 qualified, Ants 160 no_place"
+
+  ants = row_of(revision, "Ants")
+  expect ants.original_score.penalty == 310
+  expect ants.remedies[0].solve == Solve { minute: 10, penalty: 10, refunded_minutes: 0 }
+  expect ants.remedies[0].wrongful_rejection?.needless_retries == 2
+  expect ants.remedies[1].solve == Solve { minute: 150, penalty: 150, refunded_minutes: 0 }
+}
+
+// False acceptances
 
 test "the policy decides a false acceptance that stopped a team" {
   action = each(Action.all)
@@ -89,6 +119,8 @@ test "an acceptance is revoked if the team was warned in time or never misled" {
   expect remedy.false_acceptance?.action == :revoke
 }
 
+// Refunds
+
 test "idle time comes off the later solve if the policy refunds it" {
   attempts = [at_minute(10, :falsely_accepted, told_minute: 100), at_minute(115, :correct)]
   expect remedy_of(attempts, Policy { fair_notice: 1800 }).solve
@@ -108,6 +140,8 @@ test "the refunded minutes are the whole minutes that the solve moved by" {
   expect remedy.solve == Solve { minute, penalty: minute + 20, refunded_minutes }
   expect remedy.original_solve?.refunded_minutes == 0
 }
+
+// The time for a fix
 
 fn policy_upholding(fix_minutes: u16) -> Policy {
   Policy { if_stopped_work: :uphold, if_kept_working: :uphold, fix_minutes }
@@ -133,6 +167,18 @@ test "a correct program needs no fix" {
     == fixed_at(80, 80, 0)
 }
 
+test "the time for a fix is added after the refund" {
+  attempts = [
+    at_second(3600, :falsely_accepted, told_second: 5430),
+    at_second(7200, :falsely_accepted),
+  ]
+  chosen = Policy { ..policy_upholding(15), fair_notice: 3600, refunds_idle_time: true }
+  expect remedy_of(attempts, chosen).solve
+    == Solve { minute: 105, penalty: 125, refunded_minutes: 30, added_minutes: 15 }
+  expect remedy_of(attempts, Policy { ..chosen, fix_minutes: 65_535 }).solve
+    == Solve { minute: 299, penalty: 319, refunded_minutes: 30, added_minutes: 209 }
+}
+
 test "a fix ends by the contest's last minute" {
   (second, fix_minutes, added) = each((17_400, 30, 9), (17_950, 30, 0), (3600, 65_535, 239))
   expect remedy_of([at_second(second, :falsely_accepted)], policy_upholding(u16(fix_minutes))).solve
@@ -145,18 +191,6 @@ test "the contest's last minute is that of its last second" {
   accepted = Attempt { ..at_minute(0, :falsely_accepted), correction_announced_at: duration }
   expect remedy_for(history_of([accepted]), records, Precedents()).solve
     == fixed_at(last, last, last)
-}
-
-test "the time for a fix is added after the refund" {
-  attempts = [
-    at_second(3600, :falsely_accepted, told_second: 5430),
-    at_second(7200, :falsely_accepted),
-  ]
-  chosen = Policy { ..policy_upholding(15), fair_notice: 3600, refunds_idle_time: true }
-  expect remedy_of(attempts, chosen).solve
-    == Solve { minute: 105, penalty: 125, refunded_minutes: 30, added_minutes: 15 }
-  expect remedy_of(attempts, Policy { ..chosen, fix_minutes: 65_535 }).solve
-    == Solve { minute: 299, penalty: 319, refunded_minutes: 30, added_minutes: 209 }
 }
 
 test "a fix ends by the minute when the team sent a correct program" {
@@ -180,4 +214,52 @@ test "a refunded correct program counts instead just when the fix would leave th
 
   expect remedy_of(attempts, Policy { ..refunding, fix_minutes: 15, penalty_minutes: 0 }).solve
     == fixed_at(25, 25, 15)
+}
+
+test "the time for a fix can put a team behind one that solved the problem" {
+  var records = helpers.overtaken_during_a_fix()
+  revision = revise(records)
+  expect summary(revision, [:penalty, :place]) == "Bees 80 qualified, Ants 90 no_place"
+  expect revision.extra_places.total() == 0
+
+  records.policy.fix_minutes = 0
+  expect summary(revise(records), [:penalty, :place]) == "Ants 60 qualified, Bees 80 entitled"
+}
+
+test "the time for a fix goes into the last solve, and can make a tie" {
+  var records = helpers.overtaken_during_a_fix()
+  records.policy.fix_minutes = 20
+  records.policy.if_kept_working = :uphold
+  records.submissions.push(Submission {
+    ..records.submissions[0],
+    id: 3,
+    submitted_at: 4200,
+    announced_at: 4230,
+    original: :rejected,
+  })
+
+  revision = revise(records)
+  for row in revision.standings {
+    expect row.score == ranking.Score { solved: 1, penalty: 80, last_solve: 80 }
+    expect row.rank == 1 and row.place is :qualified
+  }
+
+  expect revision.extra_places.for_ties == 1
+}
+
+test "the time for a fix doesn't let a ruling to uphold take a place away" {
+  log: List<(Str, Str, Attempt)> = [
+    ("Ants", "A", at_minute(10, :falsely_accepted, told_minute: 100)),
+    ("Ants", "A", at_minute(115, :correct)),
+    ("Bees", "A", at_minute(45, :correct)),
+  ]
+  chosen = Policy { refunds_idle_time: true, fix_minutes: each(34, 35, 60) }
+  records = Contest { ..contest_of(["Ants", "Bees"], log), policy: chosen }
+  before = revise(records)
+  after = revise(Contest { ..records, rulings: [ruling_on(before.cases[0], :uphold)] })
+  for revision in [before, after] {
+    expect row_of(revision, "Ants").place is :qualified
+      and not row_of(revision, "Ants").is_provisional
+    expect row_of(revision, "Bees").place is :entitled
+  }
 }
