@@ -38,6 +38,8 @@ fn revision_of(input: Str) -> Revision {
   json.decode<Revision>(printed.stdout)
 }
 
+// The report
+
 test "it prints a report on a file or on standard input" with scenarios {
   expected = CommandResult { stdout: report.text(rejudge.revise(small_contest())) }
   with_tool(() => {
@@ -45,6 +47,23 @@ test "it prints a report on a file or on standard input" with scenarios {
     expect run_command("", input: json.encode(small_contest())) == expected
   })
 }
+
+test "the example prints what README.md shows, and its ruling settles the case" with scenarios {
+  input = regional.utf8_lossy()
+  ruling =
+    `"rulings": [{"team": "Bees", "problem": "B", "submitted_at": 4800, "decision": "uphold"}]`
+  with_tool(() => {
+    expect readme.contains("```text\n{run_command("", input: input).stdout}```")
+    expect readme.contains(ruling)
+
+    settled = run_command("", input: input.replace(`"policy"`, "{ruling}, \"policy\"")).stdout
+    expect settled.contains("2  Bees       2      105    80  qualified  rank 1")
+    expect settled.contains("3  Ants       2      120   100  protected  rank 2")
+    expect settled.contains("Cases needing a ruling: none")
+  })
+}
+
+// JSON output
 
 test "--json prints the whole revision" with scenarios {
   with_tool(() => {
@@ -69,13 +88,6 @@ test "--json has each row's institution, who was passed over, and the waivers" w
   })
 }
 
-test "output from before there were institutions still reads as a revision" {
-  revision = rejudge.revise(small_contest())
-  earlier =
-    json.encode(revision).replace(`"is_passed_over":false,`, "").replace(`"waivers":[],`, "")
-  expect json.decode<Revision>(earlier) == revision
-}
-
 test "--json has the added minutes of every solve" with scenarios {
   with_tool(() => {
     printed = run_command("--json", input: json.encode(helpers.overtaken_during_a_fix())).stdout
@@ -86,12 +98,6 @@ test "--json has the added minutes of every solve" with scenarios {
   })
 }
 
-test "output from before there were added minutes still reads as a revision" {
-  revision = rejudge.revise(small_contest())
-  earlier = json.encode(revision).replace(`,"added_minutes":0`, "")
-  expect not earlier.contains("added_minutes") and json.decode<Revision>(earlier) == revision
-}
-
 test "nothing is lost on the way in or out as JSON" (seed: u64) with scenarios {
   var rng = random.new(seed)
   records = generators.random_contest(edit rng)
@@ -100,6 +106,21 @@ test "nothing is lost on the way in or out as JSON" (seed: u64) with scenarios {
     expect json.decode<Revision>(printed) == model.revision(records)
   })
 }
+
+test "output from before there were institutions still reads as a revision" {
+  revision = rejudge.revise(small_contest())
+  earlier =
+    json.encode(revision).replace(`"is_passed_over":false,`, "").replace(`"waivers":[],`, "")
+  expect json.decode<Revision>(earlier) == revision
+}
+
+test "output from before there were added minutes still reads as a revision" {
+  revision = rejudge.revise(small_contest())
+  earlier = json.encode(revision).replace(`,"added_minutes":0`, "")
+  expect not earlier.contains("added_minutes") and json.decode<Revision>(earlier) == revision
+}
+
+// Refusals. Those of spellings are in spelling.tests, and their order is in refusals.tests.
 
 test "bad records exit with 1 and say why" with scenarios {
   valid = json.encode(small_contest())
@@ -178,6 +199,15 @@ test "a ruling with no time exits with 1 unless there's just one false acceptanc
   })
 }
 
+test "damaged input is revised or refused, and never panics" (position: u16, new_byte: u8?) {
+  var input = json.encode(small_contest()).into_bytes()
+  index = Int(position) % input.size
+  if new_byte is some(byte) { input[index] = byte } else { input.truncate(index) }
+  _ = report.text(rejudge.revise(rejudge.read_contest(input))) catch _ { return }
+}
+
+// Files and pipes
+
 test "a missing file exits with 2" with scenarios {
   with_tool(() => {
     expect run_command("x")
@@ -190,53 +220,5 @@ test "a reader that goes away ends the tool with 141" with scenarios {
     process = start_command("in")
     process.close_output()
     expect process.wait_for_exit(1m) == 141
-  })
-}
-
-test "damaged input is revised or refused, and never panics" (position: u16, new_byte: u8?) {
-  var input = json.encode(small_contest()).into_bytes()
-  index = Int(position) % input.size
-  if new_byte is some(byte) { input[index] = byte } else { input.truncate(index) }
-  _ = report.text(rejudge.revise(rejudge.read_contest(input))) catch _ { return }
-}
-
-test "the example prints what README.md shows, and its ruling settles the case" with scenarios {
-  input = regional.utf8_lossy()
-  ruling =
-    `"rulings": [{"team": "Bees", "problem": "B", "submitted_at": 4800, "decision": "uphold"}]`
-  with_tool(() => {
-    expect readme.contains("```text\n{run_command("", input: input).stdout}```")
-    expect readme.contains(ruling)
-
-    settled = run_command("", input: input.replace(`"policy"`, "{ruling}, \"policy\"")).stdout
-    expect settled.contains("2  Bees       2      105    80  qualified  rank 1")
-    expect settled.contains("3  Ants       2      120   100  protected  rank 2")
-    expect settled.contains("Cases needing a ruling: none")
-  })
-}
-
-test "a fault in the log is given first, then a spelling, a limit and a ruling" with scenarios {
-  with_tool(() => {
-    var records = contest_of(
-      ["Ants", "Bees"],
-      [("Ants", "A", at_second(600, :correct)), ("Bees", "A", at_second(4800, :correct))],
-    )
-    records.submissions[1].id = 1
-    records.teams[0].institution = "North"
-    records.teams[1].institution = "North "
-    records.institution_limits = [helpers.limit_on("West", 1)]
-    records.rulings = [rejudge.Ruling { team: "Bees", problem: "A", decision: :uphold }]
-    expect_refusal(json.encode(records), ["two submissions have the id 1"])
-
-    records.submissions[1].id = 2
-    expect_refusal(json.encode(records), [`the institutions "North" and "North " differ only in`])
-
-    records.teams[1].institution = "North"
-    expect_refusal(json.encode(records), [`the institution "West" has a limit but no team`])
-
-    records.institution_limits = []
-    expect_refusal(json.encode(records), [
-      `the ruling for "Bees" on "A" isn't on a case that was referred`,
-    ])
   })
 }

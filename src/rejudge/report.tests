@@ -6,6 +6,16 @@ import ../history
 import ../model
 import ../viewer
 
+// The lines of the table under `title`, without its heading, and with one space between words.
+fn rows_under(title: Str, printed: Str) -> List<Text> {
+  lines = printed.lines()
+  start = lines.find(title) else return []
+  table_lines = lines[start + 2..].split_where(line => line.is_empty())[0]
+  table_lines.map(line => line.words().list().join(" "))
+}
+
+// The whole report
+
 test "the report has the standings, and a remedy for each result that changed" {
   recompiled = history.Attempt { ..at_minute(5, :wrong), corrected: :compile_error }
   var records = contest_of(
@@ -36,6 +46,62 @@ test "the report has the standings, and a remedy for each result that changed" {
 
     """
 }
+
+test "the report leaves out no place, mark, false acceptance, refund, fix, case or waiver" (
+  seed: u64,
+) {
+  var rng = random.new(seed)
+  revision = rejudge.revise(generators.random_contest(edit rng))
+  printed = text(revision)
+
+  standings = rows_under("Standings", printed)
+  remedies = rows_under("Remedies", printed)
+  has_institutions = revision.standings.any(row => row.institution is not none)
+  expect standings.size == revision.standings.size
+  for at, row in revision.standings {
+    place: Text = if row.is_passed_over {
+      "passed over"
+    } else if row.place is :no_place {
+      "-"
+    } else {
+      row.place.name
+    }
+
+    mark = if row.is_provisional { " (provisional)" } else { "" }
+    score = "{row.score.solved} {row.score.penalty} {row.score.last_solve}"
+    team = if has_institutions { "{row.team} {row.institution else "-"}" } else { row.team }
+    expect standings[at].starts_with("{row.rank} {team} {score} {place}{mark} rank ")
+
+    for own in row.remedies {
+      line = remedies.first_where(each => each.starts_with("{row.team} {own.problem} ")) else ""
+      expect line.contains("falsely accepted") == (own.false_acceptance is not none)
+      expect line.contains("stopped work") == (own.false_acceptance?.finding == :stopped_work)
+      expect line.contains("wrongly rejected") == (own.wrongful_rejection is not none)
+      refunded = own.solve?.refunded_minutes else 0
+      added = own.solve?.added_minutes else 0
+      fix = "; {added} min added for a fix"
+      expect line.ends_with(fix) == (added > 0)
+      expect line.trim_suffix(fix).ends_with("; {refunded} min refunded") == (refunded > 0)
+      expect not line.is_empty() or own.solve == own.original_solve
+    }
+  }
+
+  var expected = List<Text>()
+  for at, open in revision.cases {
+    for team in open.teams {
+      upheld = open.acceptance.solve_if_upheld.penalty
+      revoked = open.solve_if_revoked.map(solve => "{solve.penalty} min") else "unsolved"
+      expected.push("{at + 1} {team} {open.problem} {upheld} min {revoked}")
+    }
+  }
+
+  cases = rows_under("Cases needing a ruling", printed)
+  expect cases.map(line => "{line.cut_text(" falsely").0}") == expected
+  expect rows_under("Institutions over their limit", printed)
+    == revision.waivers.map(each => "{each.institution} {each.limit} {each.places}")
+}
+
+// Standings
 
 test "the standings show the last solve, which breaks a tie" {
   records = contest_of(
@@ -103,30 +169,6 @@ test "a team that's passed over is marked if a ruling could put it first in its 
     .contains("Bees  North             1       20    20  passed over (provisional)  rank")
 }
 
-test "the report lists the waivers between the cases and the extra places" {
-  var records = helpers.one_place_each()
-  records.submissions[0].original = :rejected
-  for edit team in records.teams[1..3] { team.has_confirmed_invitation = true }
-  expect text(rejudge.revise(records)).ends_with("""
-
-    Cases needing a ruling: none
-
-    Institutions over their limit
-    Institution  Limit  Places
-    North            1       2
-
-    Extra places: 1 (1 to protect invitations, 0 for remedies, 0 for ties)
-
-    """)
-}
-
-test "an institution's name can't forge a line of the report" {
-  var records = helpers.solving_in_turn([("Ants", "North\nSouth")])
-  records.places_per_institution = 0
-  records.teams[0].has_confirmed_invitation = true
-  expect text(rejudge.revise(records)).count("North\u{FFFD}South") == 2
-}
-
 test "the report shows an entitled team, and counts its place" {
   var records = helpers.overtaken_by_an_acceptance()
   printed = text(rejudge.revise(records))
@@ -142,27 +184,7 @@ test "the report shows an entitled team, and counts its place" {
     .ends_with("\nExtra places: 1 (1 to protect invitations, 0 for remedies, 0 for ties)\n")
 }
 
-test "the report gives a ceiling just while a case is open" {
-  var records = helpers.overtaken_by_an_acceptance()
-  records.policy = helpers.policy
-  expect text(rejudge.revise(records)).ends_with("\nExtra places: none\nAt most 1 after rulings\n")
-
-  // The case is still open, though there's now room for everyone.
-  expect text(rejudge.revise(contest.Contest { ..records, places: 3 }))
-    .ends_with("\nExtra places: none\nAt most 0 after rulings\n")
-
-  records.rulings = [contest.Ruling { team: "Ants", problem: "A", decision: :uphold }]
-  expect text(rejudge.revise(records))
-    .ends_with("\nExtra places: 1 (0 to protect invitations, 1 for remedies, 0 for ties)\n")
-
-  records.rulings[0].decision = :revoke
-  expect text(rejudge.revise(records)).ends_with("\nExtra places: none\n")
-}
-
-test "a team's name can't forge a line of the report" {
-  printed = text(rejudge.revise(contest_of(["ants\n1  bees"], [])))
-  expect printed.contains("ants\u{FFFD}1  bees")
-}
+// Remedies
 
 test "the report says what a false acceptance did to a team, and what became of it" {
   var records = contest_of(
@@ -241,6 +263,31 @@ test "the report gives the time for a fix after a refund" {
     .contains("  125 min  {why}; 30 min refunded; 15 min added for a fix\n")
 }
 
+// Cases and rulings
+
+test "the report lists the open cases, and marks what a ruling settled" {
+  var records = contest_of(
+    ["ants", "bees"],
+    [
+      ("ants", "A", at_minute(10, :falsely_accepted)),
+      ("bees", "A", at_minute(10, :falsely_accepted)),
+      ("bees", "B", at_minute(20, :falsely_accepted)),
+    ],
+  )
+  records.rulings.push(contest.Ruling { team: "bees", problem: "B", decision: :uphold })
+  printed = text(rejudge.revise(records))
+  expect printed.contains("idle for 4:40:00: upheld by ruling\n")
+  expect printed.contains("- (provisional)")
+    and printed.ends_with("Extra places: none\nAt most 1 after rulings\n")
+  expect printed.contains("""
+    Cases needing a ruling
+    Case  Team  Problem  If upheld  If revoked  Why
+       1  ants  A        10 min     unsolved    falsely accepted at 0:10:00, stopped work, idle for 4:50:00
+       1  bees  A        10 min     unsolved    falsely accepted at 0:10:00, stopped work, idle for 4:50:00
+
+    """)
+}
+
 test "an open case, the marks and the ceiling allow for the time for a fix" {
   var records = helpers.overtaken_during_a_fix()
   records.policy.if_stopped_work = :refer
@@ -269,27 +316,40 @@ test "a ruling adds the time for a fix just when it upholds" {
   expect revoked.starts_with("Ants A 60 min unsolved ") and revoked.ends_with(": revoked by ruling")
 }
 
-test "the report lists the open cases, and marks what a ruling settled" {
-  var records = contest_of(
-    ["ants", "bees"],
-    [
-      ("ants", "A", at_minute(10, :falsely_accepted)),
-      ("bees", "A", at_minute(10, :falsely_accepted)),
-      ("bees", "B", at_minute(20, :falsely_accepted)),
-    ],
-  )
-  records.rulings.push(contest.Ruling { team: "bees", problem: "B", decision: :uphold })
-  printed = text(rejudge.revise(records))
-  expect printed.contains("idle for 4:40:00: upheld by ruling\n")
-  expect printed.contains("- (provisional)")
-    and printed.ends_with("Extra places: none\nAt most 1 after rulings\n")
-  expect printed.contains("""
-    Cases needing a ruling
-    Case  Team  Problem  If upheld  If revoked  Why
-       1  ants  A        10 min     unsolved    falsely accepted at 0:10:00, stopped work, idle for 4:50:00
-       1  bees  A        10 min     unsolved    falsely accepted at 0:10:00, stopped work, idle for 4:50:00
+// Waivers and extra places
+
+test "the report lists the waivers between the cases and the extra places" {
+  var records = helpers.one_place_each()
+  records.submissions[0].original = :rejected
+  for edit team in records.teams[1..3] { team.has_confirmed_invitation = true }
+  expect text(rejudge.revise(records)).ends_with("""
+
+    Cases needing a ruling: none
+
+    Institutions over their limit
+    Institution  Limit  Places
+    North            1       2
+
+    Extra places: 1 (1 to protect invitations, 0 for remedies, 0 for ties)
 
     """)
+}
+
+test "the report gives a ceiling just while a case is open" {
+  var records = helpers.overtaken_by_an_acceptance()
+  records.policy = helpers.policy
+  expect text(rejudge.revise(records)).ends_with("\nExtra places: none\nAt most 1 after rulings\n")
+
+  // The case is still open, though there's now room for everyone.
+  expect text(rejudge.revise(contest.Contest { ..records, places: 3 }))
+    .ends_with("\nExtra places: none\nAt most 0 after rulings\n")
+
+  records.rulings = [contest.Ruling { team: "Ants", problem: "A", decision: :uphold }]
+  expect text(rejudge.revise(records))
+    .ends_with("\nExtra places: 1 (0 to protect invitations, 1 for remedies, 0 for ties)\n")
+
+  records.rulings[0].decision = :revoke
+  expect text(rejudge.revise(records)).ends_with("\nExtra places: none\n")
 }
 
 test "the report asks for just enough extra places to seat everyone" (seed: u64) {
@@ -316,67 +376,21 @@ test "the report asks for just enough extra places to seat everyone" (seed: u64)
   expect text(revision).ends_with("\nExtra places: {expected}\n{ceiling}")
 }
 
-// The lines of the table under `title`, without its heading, and with one space between words.
-fn rows_under(title: Str, printed: Str) -> List<Text> {
-  lines = printed.lines()
-  start = lines.find(title) else return []
-  table_lines = lines[start + 2..].split_where(line => line.is_empty())[0]
-  table_lines.map(line => line.words().list().join(" "))
+// Names with control characters
+
+test "a team's name can't forge a line of the report" {
+  printed = text(rejudge.revise(contest_of(["ants\n1  bees"], [])))
+  expect printed.contains("ants\u{FFFD}1  bees")
 }
 
-test "the report leaves out no place, mark, false acceptance, refund, fix, case or waiver" (
-  seed: u64,
-) {
-  var rng = random.new(seed)
-  revision = rejudge.revise(generators.random_contest(edit rng))
-  printed = text(revision)
-
-  standings = rows_under("Standings", printed)
-  remedies = rows_under("Remedies", printed)
-  has_institutions = revision.standings.any(row => row.institution is not none)
-  expect standings.size == revision.standings.size
-  for at, row in revision.standings {
-    place: Text = if row.is_passed_over {
-      "passed over"
-    } else if row.place is :no_place {
-      "-"
-    } else {
-      row.place.name
-    }
-
-    mark = if row.is_provisional { " (provisional)" } else { "" }
-    score = "{row.score.solved} {row.score.penalty} {row.score.last_solve}"
-    team = if has_institutions { "{row.team} {row.institution else "-"}" } else { row.team }
-    expect standings[at].starts_with("{row.rank} {team} {score} {place}{mark} rank ")
-
-    for own in row.remedies {
-      line = remedies.first_where(each => each.starts_with("{row.team} {own.problem} ")) else ""
-      expect line.contains("falsely accepted") == (own.false_acceptance is not none)
-      expect line.contains("stopped work") == (own.false_acceptance?.finding == :stopped_work)
-      expect line.contains("wrongly rejected") == (own.wrongful_rejection is not none)
-      refunded = own.solve?.refunded_minutes else 0
-      added = own.solve?.added_minutes else 0
-      fix = "; {added} min added for a fix"
-      expect line.ends_with(fix) == (added > 0)
-      expect line.trim_suffix(fix).ends_with("; {refunded} min refunded") == (refunded > 0)
-      expect not line.is_empty() or own.solve == own.original_solve
-    }
-  }
-
-  var expected = List<Text>()
-  for at, open in revision.cases {
-    for team in open.teams {
-      upheld = open.acceptance.solve_if_upheld.penalty
-      revoked = open.solve_if_revoked.map(solve => "{solve.penalty} min") else "unsolved"
-      expected.push("{at + 1} {team} {open.problem} {upheld} min {revoked}")
-    }
-  }
-
-  cases = rows_under("Cases needing a ruling", printed)
-  expect cases.map(line => "{line.cut_text(" falsely").0}") == expected
-  expect rows_under("Institutions over their limit", printed)
-    == revision.waivers.map(each => "{each.institution} {each.limit} {each.places}")
+test "an institution's name can't forge a line of the report" {
+  var records = helpers.solving_in_turn([("Ants", "North\nSouth")])
+  records.places_per_institution = 0
+  records.teams[0].has_confirmed_invitation = true
+  expect text(rejudge.revise(records)).count("North\u{FFFD}South") == 2
 }
+
+// Right-to-left names
 
 const falcons = "الصقور"
 const cairo = "القاهرة"
