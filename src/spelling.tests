@@ -53,7 +53,7 @@ test "two spellings of an institution exit with 1, and both are quoted" with sce
 test "two spellings of a team or of a problem exit with 1, and both are quoted" with scenarios {
   with_tool(() => {
     expect_refusal(json.encode(contest_of(["X", " X"], [])), [`"X"`, `" X"`])
-    records = Contest { ..contest_of([], []), problems: ["A", "A\u{a0}"] }
+    records = Contest { ..two_from_the_north(), problems: ["A", "A\u{a0}"] }
     expect_refusal(json.encode(records), [`"A"`, "\"A\u{a0}\""])
   })
 }
