@@ -34,6 +34,3 @@ They're worded from a team's side, and README.md explains their terms.
 - No name is trimmed or changed, so an institution's name that's only spaces isn't empty.
 - Second spellings are looked for in `teams`, `problems` and `institution_limits`. In a submission or a ruling, one is refused like any other unknown name.
 - Any character from Unicode's ranges for right-to-left scripts counts as right-to-left text in the report, even an Arabic digit.
-- Of two submissions in the same second, the one with the lower id came first.
-- These are refused: an unknown JSON field, a repeated or unknown name, two spellings of one name, an empty institution name, a negative limit, an entry in `institution_limits` that repeats an institution or names one that no team has, a repeated id, a submission at or after the contest's end, a verdict announced before its submission, a correction announced before its verdict (even after the contest), a ruling on a case that the policy didn't refer, a ruling whose `submitted_at` isn't its case's or is left out where it's needed, and rulings that disagree on one history.
-- A time is at most 4,294,967,295 seconds and `penalty_minutes` at most 65,535, so that no real contest's penalties can overflow.

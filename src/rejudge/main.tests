@@ -8,6 +8,7 @@ import ../model
 
 const readme: [u8] = embed "../../README.md"
 const regional: [u8] = embed "../../examples/regional.json"
+const regional_ruled: [u8] = embed "../../examples/regional-ruled.json"
 
 fn small_contest() -> Contest {
   contest_of(
@@ -53,10 +54,14 @@ test "the example prints what README.md shows, and its ruling settles the case" 
   ruling =
     `"rulings": [{"team": "Bees", "problem": "B", "submitted_at": 4800, "decision": "uphold"}]`
   with_tool(() => {
+    expect readme.contains("```json\n{input}```")
     expect readme.contains("```text\n{run_command("", input: input).stdout}```")
     expect readme.contains(ruling)
 
-    settled = run_command("", input: input.replace(`"policy"`, "{ruling}, \"policy\"")).stdout
+    ruled = regional_ruled.utf8_lossy()
+    expect ruled == input.replace(`"policy"`, "{ruling},\n  \"policy\"")
+    settled = run_command("", input: ruled).stdout
+    expect readme.contains("```text\n{settled}```")
     expect settled.contains("2  Bees       2      105    80  qualified  rank 1")
     expect settled.contains("3  Ants       2      120   100  protected  rank 2")
     expect settled.contains("Cases needing a ruling: none")
