@@ -112,7 +112,6 @@ fn in_rank_order(take rows: List<Standing>, contest: ProofOnly<Contest>) -> List
 fn extra_places_for(standings: [Standing], available: Size) -> ExtraPlaces {
   claim are_just_enough(result, standings, available)
 
-  proof places_add_up(standings)
   provisional_without_place = standings.count(row => row.is_provisional and row.place is :no_place)
   places.extra_places(standings.map(row => row.place), provisional_without_place, available)
 }

@@ -16,7 +16,6 @@ pub proof fn only_qualified_teams_keep_us_out(contest: Contest, revision: Revisi
 
   rows = in_team_order(revision.standings, contest)
   now = merits_now(rows)
-  rows_qualify_by_position(contest, revision)
   at = rows.find_where(row => row == us) else 0
   prove rows.has(us) and rows[at] == us
   own = us.score.merit()

@@ -21,7 +21,6 @@ pub proof fn referred_acceptances_are_cases(
   counted = counted_attempts(contest, team, problem)
   remedy_is_owed(contest, revision, team, problem)
   history.only_tried_problems_have_attempts(contest, team, problem)
-  prove (own?.false_acceptance?.action == :refer) == rulings.is_open(problem, counted, contest)
   prove every open in revision.cases {
     if open.problem == problem and open.teams.has(team) {
       own?.false_acceptance == open.acceptance

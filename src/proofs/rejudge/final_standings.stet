@@ -12,9 +12,6 @@ proof fn sorted_rows_are_standings(sorted: [Standing], rows: [Standing], contest
   permutation_map(sorted, rows, row => row.team)
   sorting_keeps_ties(sorted, rows, contest.teams)
   team_order_undoes_sorting(sorted, rows, contest)
-  permutation_has_same_items(sorted, rows)
-  prove has_one_row_each(sorted, contest)
-  prove every row in sorted { is_added_up(row, sorted) and is_ranked(row, sorted, contest) }
 }
 
 proof fn sorting_keeps_ties(sorted: [Standing], rows: [Standing], teams: [Team]) {

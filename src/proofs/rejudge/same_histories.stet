@@ -78,7 +78,6 @@ proof fn same_scores_same_places(a: Contest, before: Revision, b: Contest, after
   } by {
     if row_in(before, team.name) is some(x) and row_in(after, team.name) is some(y) {
       prove is_ranked(x, before.standings, a) and is_ranked(y, after.standings, b)
-      prove x.score == y.score
       count_by_team(a, before, rival => ranking.is_ahead(rival.score, x.score))
       count_by_team(b, after, rival => ranking.is_ahead(rival.score, y.score))
       count_same(
@@ -98,7 +97,6 @@ proof fn same_scores_same_places(a: Contest, before: Revision, b: Contest, after
   prove merits_now(was) == merits_now(now)
   prove every at, x in was { x.place == now[at].place } by {
     places.same_places_same_outcome(at, x.score.merit(), merits_now(was), a, b)
-    prove honors_invitation(a.teams[at], x) and honors_invitation(a.teams[at], now[at])
   }
 
   prove every at, team in a.teams {

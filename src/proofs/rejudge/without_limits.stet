@@ -15,7 +15,6 @@ proof fn row_goes_by_rank(at: Int, standings: [Standing], contest: Contest) {
   prove standings.has(row) and row.team == contest.teams[at].name
   prove is_placed(row, at, now, best, contest) and is_ranked(row, standings, contest)
   prove every i, each in rows { now[i] <= best[i] } by {
-    prove standings.has(each)
     rulings_keep_score_between_now_and_best(each, contest, each, contest)
   }
 
@@ -33,6 +32,9 @@ proof fn row_goes_by_rank(at: Int, standings: [Standing], contest: Contest) {
     places.only_rank_counts(at, best[at], now, contest)
     places.only_rank_counts(at, now[at], best, contest)
     places.better_odds(at, now[at], best, contest, best[at], now, contest)
+
+    // Those count rivals in the order of `teams`, and the rule on rank counts them in the
+    // standings.
     merits_count_rivals(standings, contest, best_merit(row))
     merits_count_rivals(standings, contest, row.score.merit())
   }
@@ -48,6 +50,7 @@ proof fn merits_count_rivals(standings: [Standing], contest: Contest, own: Merit
   claim merits_at_best(rows).count(each => each > own)
     == standings.count(rival => best_merit(rival) > own)
 
+  // Both counts are of the same rows, in another order.
   team_order_keeps_counts(standings, contest, rival => rival.score.merit() > own)
   team_order_keeps_counts(standings, contest, rival => best_merit(rival) > own)
 }
